@@ -1,0 +1,49 @@
+# Notes
+
+## Open questions
+The brief leaves these open. Each has the answer that the app gives today.
+
+- **Do measurements go out of date?** A heap shrinks in the lean season. Today an approved measurement counts for prices of every date until a supervisor retires it, so approving or retiring one also moves past prices per kilogram.
+- **When every chain has to borrow, is a shorter one better than one that borrows less?** The brief says "shortest", so it is. Fewer borrowed figures only break a tie.
+- **May a supervisor approve a measurement of their own?** They may, since a team may have only one supervisor. It waits like any other, and shows who measured it and who approved it.
+- **Who may read the book?** Anyone who makes an account. They see collectors' names, but not their email addresses.
+
+## Rules that always hold
+
+### Who may see and do what
+| Person | May see | May do |
+|-|-|-|
+| A visitor | Nothing | Sign in, or join as a reader |
+| A reader | Prices, charts, approved and retired measurements, who borrows from whom, and what's missing | Change their own name and password |
+| A collector | The same, and their own unapproved measurements | Also record prices and measurements, correct or delete their own prices, and correct or withdraw their own unapproved measurements |
+| A supervisor | All of that, everyone's unapproved measurements, and the accounts | Also approve, send back and retire measurements, delete any price, say who borrows from whom, keep the lists of markets, crops and measures, and give out roles |
+
+### Measurements
+1. A measurement counts only once a supervisor has approved it.
+2. What's approved is just what the collector sent, and just what the supervisor saw.
+3. Once a measurement is approved, nobody can change or delete it. A supervisor can retire it, with a reason. It then stops counting for good, and stays on record.
+4. Until it's approved, only its collector can change its figures, and only they and the supervisors can see it.
+
+### Prices per kilogram
+5. A weight measured for one crop is never applied to another. Nor is a count, such as tins to a sack.
+6. A chain of local measurements always outranks one with a borrowed figure, however long it is.
+7. Apart from that, the shortest chain is used.
+8. A market only borrows from the markets that a supervisor has named for it. Borrowing goes one way, and a market never lends what it has borrowed.
+9. If there's a chain, the app finds it. If there's none, it shows no price per kilogram, and names what's missing.
+
+### Records
+10. Nobody records a price or a measurement in someone else's name, or for a day that hasn't come.
+11. Only its collector can correct a price. They or a supervisor can delete it.
+12. Only a supervisor changes the lists or the borrowing, and a market, crop or measure that's in use can't be removed.
+
+## Other rules that a user would notice
+- A price counts as soon as it's recorded. Only measurements wait for approval.
+- A market's approved measurements of the same thing are averaged into one figure. Those of different markets never are.
+- A count works in both directions: if a sack holds 40 tins and weighs 100 kg, a tin weighs 2.5 kg. Counts that were written opposite ways round are averaged the way round that the earliest was written.
+- If chains tie on length and on borrowed figures, the one whose first step has the most measurements is used, and then the one whose first step was measured last. The rest of the chain is chosen in the same way.
+- Sums are exact. A price per kilogram is rounded once, to the nearest pesewa, with halves going up.
+- A market's price for a day is the average of that day's prices per kilogram. It's marked as borrowed if any of them is.
+- A market's bar shows its latest day, in the chosen period, that has a price per kilogram.
+- A measurement that's sent back can't be approved until its collector sends it again.
+- Prices are in cedis, from 0.01 to 1,000,000. A measurement is from 0.001 to 10,000. Days are Ghana's, which are UTC's, from the year 2000 on.
+- Two names in one list can't differ only in capitals or spacing. Renaming is for spelling: the records keep pointing at the same market, crop or measure.
