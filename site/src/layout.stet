@@ -1,0 +1,90 @@
+// The frames that go around the screens.
+import avatar { Avatar }
+import icons { Icon }
+import router
+import widgets/dialog
+import widgets/toasts
+import widgets/tooltips
+import ../../src/account
+import ./sign_in { SignInAgain }
+
+// Goes around every screen.
+view Layout(children: view()) {
+  <title>"Market Measures"</title>
+  if Server.session_ended { <SignInAgain/> }
+
+  // An invisible screen keeps its typing and its scroll position.
+  <div class.signed-out={Server.session_ended}>children()</div>
+  <dialog.ConfirmDialog/>
+  <toasts.ToastList/>
+  <tooltips.Tooltips/>
+
+  // The last title wins, and the screen's may be private.
+  if Server.session_ended { <title>"Sign in again"</title> }
+}
+
+// Goes around the screens that a visitor can see.
+pub view Doorway(children: view()) in Layout {
+  <div class="doorway">
+    <aside>
+      <p class="brand"><Icon name={icons.scale}/>"Market Measures"</p>
+      <p class="pitch">"Sold by the tin, heap or sack. Compared by the kilogram."</p>
+      <p class="wide-only">
+        "A price book for Ghana's food markets, which shows the weighings behind every figure."
+      </p>
+    </aside>
+    <main class="stack">children()</main>
+  </div>
+}
+
+// Goes around the screens that need an account.
+pub view Shell(children: view()) in Layout {
+  live me = await Server.account.me()
+  live section = router.segments().first() else ""
+
+  task live { await Server.follow_changes() }
+
+  <div class="shell side">
+    <header>
+      <a class="brand" href="/"><Icon name={icons.scale}/>"Market Measures"</a>
+      <nav aria-label="Main">
+        <a href="/" aria-current={if @section is "" | "people" | "account" { "page" }}>
+          <Icon name={icons.settings}/>"Settings"
+        </a>
+      </nav>
+      <a class="row me" href="/account" aria-label="Your account">
+        <Avatar name={@me.name}/>
+        <span class="wide-only">{@me.name}<small>{@me.role.name}</small></span>
+      </a>
+    </header>
+    <main class="flow">children()</main>
+  </div>
+}
+
+pub view Settings(children: view()) in Shell {
+  live me = await Server.account.me()
+
+  <header>
+    <h1>"Settings"</h1>
+    <button on.click={Server.sign_out("/")}><Icon name={icons.log_out}/>"Sign out"</button>
+  </header>
+  <nav class="subnav" aria-label="Kinds of setting">
+    <SubLink href="/" label="Lists"/>
+    if @me.may_supervise { <SubLink href="/people" label="People"/> }
+    <SubLink href="/account" label="Account"/>
+  </nav>
+  children()
+}
+
+// A link to one of a section's screens, which is marked while that screen is open.
+pub view SubLink(href: Href, label: Str) {
+  live path: Text = "/{router.segments().join("/")}"
+
+  <a href={href} aria-current={if "{href}" == @path { "page" }}>
+    {label}
+  </a>
+}
+
+// An input and its label. If what's typed is refused, Stet puts the reason after the label, inside
+// the div.
+pub view Field(label: Str, ...input) {<div><label>{label} <input .../></label></div>}

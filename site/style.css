@@ -1,0 +1,41 @@
+@import "stet/look";
+
+/* The greens, golds and reds of a market stall. Green is for what's local, and gold for what's borrowed. */
+@palette { color: #1f6b45; gray: warm }
+
+:root {
+  --font-heading: "Iowan Old Style", Charter, "Bitstream Charter", Georgia, serif;
+  --local: light-dark(#2c7d54, #58b787);
+  --borrowed: light-dark(#c4850c, #e0aa3e);
+  --kente: repeating-linear-gradient(90deg, #e3a81f 0 28px, #1d1a14 28px 32px, #b8382b 32px 52px, #1d1a14 52px 56px, #2c7d54 56px 84px, #1d1a14 84px 88px);
+}
+
+body::before { content: ""; position: fixed; inset: 0 0 auto; z-index: 20; height: 4px; background: var(--kente) }
+
+/* The frame */
+.me { color: inherit; text-decoration: none; flex-wrap: nowrap }
+.me small { display: block; color: var(--muted-foreground); text-transform: capitalize }
+.subnav { display: flex; gap: 1.5rem; overflow-x: auto; border-bottom: 1px solid var(--border) }
+.subnav a { padding-block: .6rem; border-bottom: 2px solid transparent; color: var(--muted-foreground); font-weight: 500; text-decoration: none; white-space: nowrap }
+.subnav a[aria-current] { border-color: var(--primary); color: var(--foreground) }
+
+/* Signing in */
+.doorway { display: grid; grid-template-rows: auto 1fr; min-height: 100dvh }
+.doorway > aside { display: grid; align-content: center; gap: 1.25rem; padding: clamp(1.5rem, 6vw, 5rem); background: #16402c; color: #f3ecd9 }
+.doorway .brand { display: flex; align-items: center; gap: .5rem; color: #ecc15a; font-weight: 600 }
+.doorway .brand svg { color: inherit }
+.doorway .pitch { font: 600 clamp(1.5rem, 3.4vw, 2.9rem) / 1.15 var(--font-heading) }
+.doorway > main { place-self: center; width: min(100%, 27rem); padding: 1.5rem }
+@media (width >= 48rem) { .doorway { grid-template: 1fr / 1fr 1fr } }
+.sign-in { width: 100%; max-width: 24rem; margin-inline: auto }
+.signed-out { visibility: hidden }
+.sign-in-again { width: 26rem; border: 0; background: none; box-shadow: none }
+.sign-in-again[open] { display: grid; gap: 1rem }
+.sign-in-again > .row { order: -1 }
+.sign-in-again::backdrop { background: var(--background) }
+fieldset[name=code] { display: contents }
+
+/* Forms */
+.inline-form { display: flex; flex-flow: row wrap; align-items: start; gap: .5rem; width: 100% }
+.inline-form > div { flex: 1 1 7rem }
+.inline-form > .form-error { flex-basis: 100% }

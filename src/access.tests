@@ -1,0 +1,47 @@
+import server/access_test { Customer }
+import server/scenarios { anonymous }
+import server/two_worlds
+import ./account { joined, signed_in }
+import ./main { play }
+import ./people { invited }
+
+// This finds each export by itself, and fails if a user can see or change what's another's, or use
+// what's only for a higher role. What's listed as shared is the book that everyone reads.
+test "each route keeps users apart" with scenarios {
+  set_time_limit(5m)
+  access_test.run(play, set_up_users, [
+    :shared("/_calls/account/join"),
+    :shared("/_calls/reset/*"),
+    :shared("/_calls/lists/all"),
+  ])
+}
+
+// The test above lets a `:shared` route send anything. This one plays a scene twice, changing only
+// a secret, and fails if any route then sends an outsider something different.
+test "only a supervisor can tell what someone's email address is" with scenarios {
+  set_time_limit(5m)
+  two_worlds.run(play, worlds => {
+    (supervisor, (kofi, _)) = (signed_in("supervisor"), invited("kofi", :collector))
+    _ = worlds.secretly_either(
+      owner: supervisor,
+      outsiders: [kofi, anonymous()],
+      () => supervisor.post_call(Server.people.invite("Ama", "ama@example.com", :reader)),
+      () => supervisor.post_call(Server.people.invite("Ama", "aba@example.com", :reader)),
+    )
+  })
+}
+
+// This is called for each of two collectors, on one server.
+fn set_up_users(name: Str) -> Customer {
+  (supervisor, signed_out) = (signed_in("supervisor"), joined("old-{name}"))
+  expect signed_out.post("/_calls/sign_out", "").status() == 204
+  (collector, _) = invited(name, :collector)
+  (leaver, leaver_id) = invited("left-{name}", :supervisor)
+  Customer {
+    people: [collector],
+    staff: [copy supervisor],
+    staff_only: ["/_calls/people/*", "/_calls/lists/add"],
+    refused: [(signed_out, "/_calls/account/me")],
+    leavers: [(leaver, supervisor.new_call(Server.people.set_disabled(leaver_id, true)))],
+  }
+}

@@ -1,0 +1,42 @@
+// The lists of markets, crops and measures. Supervisors keep them, and everyone reads them.
+import calls
+import unicode
+import server/backend { Tx, User }
+import ../share/catalog { Catalog, Entry, Kind, Name }
+import ./access
+import ./state { Listing, State }
+
+export query all(_user: User, db: State) -> Catalog {
+  Catalog {
+    markets: entries(db, :market),
+    crops: entries(db, :crop),
+    measures: entries(db, :measure),
+  }
+}
+
+// One list, in alphabetical order.
+pub fn entries(db: State, kind: Kind) -> List<Entry> {
+  db.listings
+    .all_by(it => it.name)
+    .under(kind.name)
+    .map(row => Entry { id: row.key(), name: row.value().name })
+}
+
+export mutation add(user: User, edit db: State, edit tx: Tx, kind: Kind, name: Name) {
+  access.check_supervisor(user, "change the lists")
+  id = tx.new_id()
+  db.listings.insert(id, unique_listing(db, id, kind, name))
+}
+
+// Tidies the spaces in a name, and refuses it if anything else in its list has it.
+fn unique_listing(db: State, id: Str, kind: Kind, typed: Name) -> Listing {
+  words = unicode.trim(typed).words().list().map(word => Text(word))
+  name = Name.of(words.join(" ")) else fail calls.invalid("Enter a name.")
+  listing = Listing { kind, name }
+  if db.listings.find(it => it.name, listing.name_key()) is some((other_id, other))
+      and other_id != id {
+    fail calls.invalid("There's already a {kind.name} called {other.name}.")
+  }
+
+  listing
+}
