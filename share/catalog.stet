@@ -21,3 +21,5 @@ pub fn Catalog.entries(self, kind: Kind) -> [Entry] {
     :measure => @measures
   }
 }
+
+pub fn Catalog.has_empty_list(self) -> Bool { Kind.all.any(kind => @entries(kind).is_empty()) }

@@ -38,4 +38,4 @@ fieldset[name=code] { display: contents }
 /* Forms */
 .inline-form { display: flex; flex-flow: row wrap; align-items: start; gap: .5rem; width: 100% }
 .inline-form > div { flex: 1 1 7rem }
-.inline-form > .form-error { flex-basis: 100% }
+.inline-form > :is(.form-error, small) { flex-basis: 100% }

@@ -1,10 +1,11 @@
 // The lists of markets, crops and measures. Supervisors keep them, and everyone reads them.
-import calls
+import calls { Edit, Seen }
 import unicode
 import server/backend { Tx, User }
 import ../share/catalog { Catalog, Entry, Kind, Name }
 import ./access
 import ./state { Listing, State }
+import ./usual_names
 
 export query all(_user: User, db: State) -> Catalog {
   Catalog {
@@ -26,6 +27,31 @@ export mutation add(user: User, edit db: State, edit tx: Tx, kind: Kind, name: N
   access.check_supervisor(user, "change the lists")
   id = tx.new_id()
   db.listings.insert(id, unique_listing(db, id, kind, name))
+}
+
+// Gives a new book something to start from. A list that already has an entry is left alone.
+export mutation add_usual(user: User, edit db: State, edit tx: Tx) {
+  access.check_supervisor(user, "change the lists")
+  for kind in Kind.all {
+    if not entries(db, kind).is_empty() { continue }
+    for name in usual_names.of(kind) { db.listings.insert(tx.new_id(), Listing { kind, name }) }
+  }
+}
+
+export mutation rename(user: User, edit db: State, id: Text, name: Edit<Name>) -> Name {
+  access.check_supervisor(user, "change the lists")
+  saved = db.listings.get(id) else fail calls.not_found("That has been removed from the list.")
+  renamed = unique_listing(db, id, saved.kind, name.over(saved.name))
+  db.listings.put(id, renamed)
+  renamed.name
+}
+
+export mutation remove(user: User, edit db: State, seen: Seen<Entry>) {
+  access.check_supervisor(user, "change the lists")
+  id = seen.value.id
+  saved = db.listings.get(id) else return
+  seen.check_unchanged(Entry { id, name: saved.name })
+  db.listings.remove(id)
 }
 
 // Tidies the spaces in a name, and refuses it if anything else in its list has it.

@@ -29,3 +29,32 @@ test "a collector can only read the lists, and a visitor can't do that" with tes
     expect anonymous().send(Server.lists.all()) fails e and e.kind is :signed_out
   })
 }
+
+test "the usual names fill only the lists that are empty" with test_tabs {
+  play(() => {
+    supervisor = signed_in("supervisor")
+    supervisor.send(Server.lists.add(:crop, "Fonio"))
+    tab = supervisor.open_tab("/")
+    tab.click("Start with Ghana's usual ones")
+    expect tab.texts(css(".crop-list li p")) == ["Fonio"]
+    expect tab.is_visible("Techiman") and tab.is_visible("olonka")
+    expect not tab.is_visible("Start with Ghana's usual ones")
+  })
+}
+
+test "a supervisor renames an entry, but not to another's name, and removes it" with test_tabs {
+  play(() => {
+    supervisor = signed_in("supervisor")
+    supervisor.send(Server.lists.add(:crop, "Gari"))
+    supervisor.send(Server.lists.add(:crop, "maize"))
+    tab = supervisor.open_tab("/")
+    tab.click("Rename maize")
+    tab.type("Name", "gari")
+    tab.click("Save")
+    expect tab.is_visible("There's already a crop called Gari.")
+    tab.type("Name", "Maize")
+    tab.click("Save")
+    tab.click("Remove Gari")
+    expect tab.texts(css(".crop-list li p")) == ["Maize"]
+  })
+}

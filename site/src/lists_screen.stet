@@ -1,4 +1,7 @@
 // The markets, crops and measures that collectors choose from.
+import calls
+import editing { Draft }
+import icons { Icon }
 import ../../share/catalog { Entry, Kind }
 import ../../src/account
 import ../../src/lists
@@ -9,6 +12,14 @@ view ListsScreen() at "/" in Settings {
   live catalog = await Server.lists.all()
 
   <title>"Lists"</title>
+  if @me.may_supervise and @catalog.has_empty_list() {
+    <div class="empty">
+      <p>"Collectors need a market, a crop and a measure before they can record anything."</p>
+      <button class="primary" on.click={await Server.lists.add_usual()}>
+        "Start with Ghana's usual ones"
+      </button>
+    </div>
+  }
   <div class="columns">
     for kind in Kind.all {
       <ListCard kind={kind} entries={@catalog.entries(kind)} may_change={@me.may_supervise}/>
@@ -35,7 +46,57 @@ view ListCard(kind: Kind, entries: [Entry], may_change: Bool) {
     }
     if entries.is_empty() { <p class="muted">"There are no {kind.name}s yet."</p> }
     <ul class="list">
-      for entry in entries { <li><p>{entry.name}</p></li> }
+      for entry in entries { <EntryRow entry={entry} may_change={may_change}/> }
     </ul>
   </div>
+}
+
+view EntryRow(entry: Entry, may_change: Bool) {
+  live decision = calls.deciding_on(entry)
+  var is_renaming = false
+
+  <li tabindex="-1">
+    if @is_renaming {
+      <Renamer entry={entry} on.close={@is_renaming = false}/>
+    } else {
+      <p>{entry.name}</p>
+      if may_change {
+        <button
+          class="ghost icon small"
+          aria-label="Rename {entry.name}"
+          data-tip="Correct the spelling"
+          on.click={@is_renaming = true}
+        >
+          <Icon name={icons.pencil}/>
+        </button>
+        <button
+          class="ghost icon small"
+          aria-label="Remove {entry.name}"
+          data-tip="Remove"
+          on.click={await Server.lists.remove(@decision.seen)}
+        >
+          <Icon name={icons.x}/>
+        </button>
+      }
+    }
+  </li>
+}
+
+view Renamer(entry: Entry, on.close) {
+  var draft = Draft.of(entry.name)
+
+  <form
+    class="inline-form"
+    edits={edit @draft}
+    key={entry.id}
+    on.submit={
+      await Server.lists.rename(entry.id, form)
+      on.close()
+    }
+  >
+    <div><input aria-label="Name" value={edit @draft} required autofocus/></div>
+    <button class="primary">"Save"</button>
+    <button type="button" on.click={on.close()}>"Cancel"</button>
+    <small>"This is for spelling. Every record about {entry.name} will show the new name."</small>
+  </form>
 }
