@@ -35,7 +35,11 @@ body::before { content: ""; position: fixed; inset: 0 0 auto; z-index: 20; heigh
 .sign-in-again::backdrop { background: var(--background) }
 fieldset[name=code] { display: contents }
 
+.badge + .badge { margin-inline-start: .35rem }
+
 /* Forms */
+.fields { display: grid; grid-template-columns: repeat(auto-fit, minmax(8.5rem, 1fr)); gap: 1rem; align-items: start }
+.fields :is(input, select) { width: 100% }
 .inline-form { display: flex; flex-flow: row wrap; align-items: start; gap: .5rem; width: 100% }
 .inline-form > div { flex: 1 1 7rem }
 .inline-form > :is(.form-error, small) { flex-basis: 100% }

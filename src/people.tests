@@ -31,9 +31,11 @@ test "a supervisor invites a collector, demotes them, and disables them" with sc
 
     ama = signed_in("ama")
     expect ama.send(Server.account.me()).may_record
-    office.click("Make ama@example.com reader")
+    office.click("Change ama@example.com")
+    office.click("Make reader")
     expect not ama.send(Server.account.me()).may_record
-    office.click("Disable ama@example.com")
+    office.click("Change ama@example.com")
+    office.click("Disable")
     expect ama.send(Server.account.me()) fails e and e.kind is :signed_out
   })
 }
