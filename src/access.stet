@@ -3,11 +3,43 @@
 import calls
 import server/backend { User }
 import ./roles { Role }
+import ./state { Price, State }
 
 pub fn may_record(user: User) -> Bool { user.role >= Role.collector.rank() }
 pub fn may_supervise(user: User) -> Bool { user.role >= Role.supervisor.rank() }
 
+const not_a_collector = "Ask a supervisor to make you a collector first."
+
+pub fn check_collector(user: User) {
+  if not may_record(user) { fail calls.forbidden(not_a_collector) }
+}
+
 // `task` completes the sentence "Only a supervisor can…".
 pub fn check_supervisor(user: User, task: Str) {
   if not may_supervise(user) { fail calls.forbidden("Only a supervisor can {task}.") }
+}
+
+// ## Prices
+
+pub type PriceAction = read | correct | delete
+
+// Returns why `user` may not do `action` to this price, or none if they may. Queries ask this too,
+// so the page offers only what the server would allow.
+pub fn price_refusal(user: User, saved: Price, action: PriceAction) -> Str? {
+  price_rules(action, saved.collector_id == user.id, may_record(user), may_supervise(user))
+}
+
+table price_rules(action: PriceAction, is_own: Bool, records: Bool, supervises: Bool) -> Str? {
+  :read    | _    | _     | _    => none
+  _        | _    | false | _    => not_a_collector
+  _        | true | _     | _    => none
+  :delete  | _    | _     | true => none
+  :delete  | _    | _     | _    => "Only its collector or a supervisor can delete a price."
+  :correct | _    | _     | _    => "Only its collector can correct a price."
+}
+
+pub fn price(db: State, user: User, id: Str, action: PriceAction) -> Price {
+  saved = db.prices.get(id) else fail calls.not_found("That price has been deleted.")
+  if price_refusal(user, saved, action) is some(reason) { fail calls.forbidden(reason) }
+  saved
 }

@@ -1,9 +1,13 @@
+import calls { Edit, Seen }
 import server/access_test { Customer }
 import server/scenarios { anonymous }
 import server/two_worlds
 import ./account { joined, signed_in }
 import ./main { play }
 import ./people { invited }
+import ./team { Team }
+import ./lists
+import ./prices
 
 // This finds each export by itself, and fails if a user can see or change what's another's, or use
 // what's only for a higher role. What's listed as shared is the book that everyone reads.
@@ -37,6 +41,9 @@ fn set_up_users(name: Str) -> Customer {
   expect signed_out.post("/_calls/sign_out", "").status() == 204
   (collector, _) = invited(name, :collector)
   (leaver, leaver_id) = invited("left-{name}", :supervisor)
+  supervisor.send(Server.lists.add_usual())
+  team = Team { supervisor, ama: collector, catalog: supervisor.send(Server.lists.all()) }
+  add_records(team)
   Customer {
     people: [collector],
     staff: [copy supervisor],
@@ -44,4 +51,12 @@ fn set_up_users(name: Str) -> Customer {
     refused: [(signed_out, "/_calls/account/me")],
     leavers: [(leaver, supervisor.new_call(Server.people.set_disabled(leaver_id, true)))],
   }
+}
+
+// Sends each call that the test couldn't make up by itself.
+fn add_records(team: Team) {
+  quote = team.quote("Tamale Maize tin", 15)
+  (kept, deleted) = (team.price("Tamale Maize tin", 15), team.price("Tamale Maize tin", 15))
+  _ = team.ama.send(Server.prices.correct(kept, Edit.of(quote, quote)))
+  team.ama.send(Server.prices.delete(deleted, Seen.of(quote)))
 }

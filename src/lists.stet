@@ -51,6 +51,10 @@ export mutation remove(user: User, edit db: State, seen: Seen<Entry>) {
   id = seen.value.id
   saved = db.listings.get(id) else return
   seen.check_unchanged(Entry { id, name: saved.name })
+  if db.uses(id) {
+    fail calls.invalid("“{saved.name}” is in use, so it can't be removed.")
+  }
+
   db.listings.remove(id)
 }
 

@@ -1,10 +1,13 @@
-// What the server saves, and the rules that it follows. Rows are held in memory, and each change is
-// synced to a log on disk before the reply is sent.
+// What the server saves. rules.stet has the rules that every change to it has to follow.
+part rules
+
+import time
 import unicode
 import server/members
 import server/saved_state
 import server/store
 import ../share/catalog { Kind, Name }
+import ../share/records { Quote, Subject }
 import ./roles { Role }
 
 // A form shows the message that follows each `where`.
@@ -22,13 +25,38 @@ pub ListingIndexes is store.Indexes<Text, Listing> {
   fn add_keys(edit self, _id: Text, listing: Listing) { @name.add_unique(listing.name_key()) }
 }
 
+pub data Price { collector_id: Text, quote: Quote }
+
+// In each table, `mentions` finds the rows that are about a listing.
+pub data PriceIndexes { crop_and_day: store.Index<(Text, time.Date)>, mentions: store.Index<Text> }
+
+pub PriceIndexes is store.Indexes<Text, Price> {
+  fn add_keys(edit self, _id: Text, price: Price) {
+    @crop_and_day.add((price.quote.subject.crop_id, price.quote.day))
+    add_subject(edit @mentions, price.quote.subject)
+  }
+}
+
+fn add_subject(edit mentions: store.Index<Text>, subject: Subject) {
+  mentions.add(subject.market_id)
+  mentions.add(subject.crop_id)
+  mentions.add(subject.measure_id)
+}
+
 pub type State {
   // By user id. Others are shown these, and not email addresses.
   pub names: store.Table<Text, UserName> = store.Table(),
   pub listings: store.Table<Text, Listing, store.InMemory, ListingIndexes> = store.Table(),
+  pub prices: store.Table<Text, Price, store.InMemory, PriceIndexes> = store.Table(),
 }
 
 pub State is store.Tables
+
+pub fn State.lists(self, kind: Kind, id: Str) -> Bool { @listings.get(id)?.kind == kind }
+
+pub fn State.uses(self, listing_id: Str) -> Bool {
+  @prices.count_by(it => it.mentions, listing_id) > 0
+}
 
 pub const database = saved_state.Database<State>.new()
 
@@ -50,8 +78,8 @@ pub State is saved_state.Stored {
   // This runs after every change, and nothing is saved if a rule is broken. `stet prove` shows that
   // no mutation breaks one.
   fn rules(before: State, after: State, edit tx: saved_state.Tx) {
-    State { names, listings } = after
-    is_supervisor = tx.role >= Role.supervisor.rank()
+    State { names, listings, prices: _ } = after
+    is_supervisor = is_by_supervisor(tx)
 
     only_own_name = names.all_changes(before.names, (user_id, _, _) => user_id == tx.user_id)
     kept_names =
@@ -61,5 +89,21 @@ pub State is saved_state.Stored {
     same_lists = listings.all_changes(before.listings, (_, _, _) => false)
     kept_lists = tx.keeps_rule("only a supervisor changes the lists", same_lists or is_supervisor)
     proved require kept_lists
+
+    kept_prices = tx.keeps_rule(
+      "only its collector writes a price, and only they or a supervisor delete it",
+      are_prices_own(before, after, tx),
+    )
+    proved require kept_prices
+
+    kept_days =
+      tx.keeps_rule("nothing is recorded for a day to come", have_days_come(before, after, tx.now))
+    proved require kept_days
+  }
+
+  // These run after every change too, and on the saved rows when a new release starts.
+  fn invariants(before: State, after: State, edit checks: saved_state.Checks) {
+    checks.guard_rule("a record is about what's on the lists", are_records_listed(before, after))
+    checks.guard_rule("what's in use stays on its list", do_used_listings_stay(before, after))
   }
 }

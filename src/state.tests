@@ -22,14 +22,24 @@ fn sample_state() -> State {
     sample.listings.insert(id, Listing { kind: :measure, name: id })
   }
 
+  sample.prices.insert("price", price_by("ama"))
   sample
+}
+
+const today = time.Date { year: 2027, month: 3, day: 1 }
+const tomorrow = time.Date { year: 2027, month: 3, day: 2 }
+
+fn tin_of(crop_id: Str) -> Subject { Subject { market_id: "tamale", crop_id, measure_id: "tin" } }
+
+fn price_by(collector_id: Str, crop_id: Str = "maize", day: time.Date = today) -> Price {
+  Price { collector_id, quote: Quote { subject: tin_of(crop_id), cost: 15, day } }
 }
 
 // Returns whether the rules let `user_id` make this edit to the sample.
 fn is_allowed(user_id: Str, make_edit: fn(edit State)) -> Bool {
   before = sample_state()
   var after = copy before
-  var tx = saved_state.fake_tx(user_id, Moment.epoch(), role_of(user_id).rank())
+  var tx = saved_state.fake_tx(user_id, today.start_of_day(), role_of(user_id).rank())
   make_edit(edit after)
   saved_state.run_rules(before, after, edit tx)
   tx.broken_rule is none
@@ -46,4 +56,27 @@ test "only a supervisor changes the lists" {
   expect is_allowed(user_id, db => db.listings.put("yam", yam)) == (user_id == "esi")
   expect is_allowed(user_id, db => db.listings.put("gari", yam)) == (user_id == "esi")
   expect is_allowed(user_id, db => db.listings.remove("gari")) == (user_id == "esi")
+}
+
+test "only its collector writes a price" {
+  user_id = each("esi", "ama", "kofi", "yaw")
+  expect is_allowed(user_id, db => db.prices.put("new", price_by(user_id))) == (user_id != "yaw")
+  for id in ["new", "price"] {
+    expect is_allowed(user_id, db => db.prices.put(id, price_by("ama", "gari")))
+      == (user_id == "ama")
+  }
+
+  expect not is_allowed(user_id, db => db.prices.put("price", price_by("kofi")))
+}
+
+test "only its collector or a supervisor deletes a price" {
+  user_id = each("esi", "ama", "kofi", "yaw")
+  expect is_allowed(user_id, db => db.prices.remove("price")) == (user_id is "ama" | "esi")
+}
+
+test "a price is for a day that has come, and for a crop that stays listed" {
+  expect not is_allowed("ama", db => db.prices.put("new", price_by("ama", day: tomorrow)))
+  expect not is_allowed("ama", db => db.prices.put("new", price_by("ama", each("yam", "sack"))))
+  expect not is_allowed("esi", db => db.listings.remove("maize"))
+  expect not is_allowed("esi", db => db.listings.put("maize", Listing { kind: :market, name: "M" }))
 }

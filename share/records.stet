@@ -1,0 +1,13 @@
+// What collectors write down. A form shows the message that follows each `where`.
+import time
+
+pub type Cedis = Decimal(2)
+pub type Cost = Cedis where 0.01 <= it <= 1_000_000, "Enter a price from 0.01 to 1,000,000 cedis."
+pub type Day = time.Date where it.year >= 2000, "Choose a day in the year 2000 or later."
+pub type Note = Text where it.char_count() <= 300, "Keep the note to 300 characters."
+
+// What a price or a measurement is about, such as a tin of maize in Tamale.
+pub data Subject { market_id: Text, crop_id: Text, measure_id: Text }
+
+// What one of the subject cost on a day.
+pub data Quote { subject: Subject, cost: Cost, day: Day, note: Note = "" }

@@ -1,0 +1,44 @@
+// The people and the lists that most scenes start from, and short ways to add records.
+import time
+import server/scenarios { TestClient }
+import ../share/catalog { Catalog }
+import ../share/records { Cost, Day, Quote, Subject }
+import ./account { joined, signed_in }
+import ./lists
+import ./people { invited }
+import ./prices
+
+// Ama collects. A scene's first day is 2027-03-01.
+pub data Team { supervisor: TestClient, ama: TestClient, catalog: Catalog }
+
+pub fn Team.new() -> Team {
+  supervisor = signed_in("supervisor")
+  supervisor.send(Server.lists.add_usual())
+  Team { catalog: supervisor.send(Server.lists.all()), supervisor, ama: collector("ama") }
+}
+
+pub fn collector(name: Str) -> TestClient { invited(name, :collector).0 }
+pub fn reader() -> TestClient { joined("yaw") }
+
+pub fn day(text: Str) -> Day { time.Date.parse(text) else panic("that isn't a date") }
+
+// The id of a market, a crop or a measure.
+pub fn Team.id(self, name: Str) -> Text {
+  entries = @catalog.markets + @catalog.crops + @catalog.measures
+  copy (entries.first_where(entry => entry.name == name) else panic("that isn't listed")).id
+}
+
+// Reads words such as "Tamale Maize tin".
+pub fn Team.subject(self, words: Str) -> Subject {
+  ids = words.split(' ').list().map(name => @id(name))
+  Subject { market_id: ids[0], crop_id: ids[1], measure_id: ids[2] }
+}
+
+pub fn Team.quote(self, subject: Str, cost: Cost, date: Str = "2027-03-01") -> Quote {
+  Quote { subject: @subject(subject), cost, day: day(date) }
+}
+
+// Has Ama record a price, and returns its id.
+pub fn Team.price(self, subject: Str, cost: Cost, date: Str = "2027-03-01") -> Text {
+  @ama.send(Server.prices.record(@quote(subject, cost, date)))
+}
