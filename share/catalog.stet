@@ -23,3 +23,10 @@ pub fn Catalog.entries(self, kind: Kind) -> [Entry] {
 }
 
 pub fn Catalog.has_empty_list(self) -> Bool { Kind.all.any(kind => @entries(kind).is_empty()) }
+
+pub fn plural(measure: Str) -> Text {
+  hisses = ["s", "x", "ch", "sh"].any(ending => measure.ends_with(ending))
+  if hisses { "{measure}es" } else { "{measure}s" }
+}
+
+expect plural("tin") == "tins" and plural("bunch") == "bunches"

@@ -11,3 +11,11 @@ pub data Subject { market_id: Text, crop_id: Text, measure_id: Text }
 
 // What one of the subject cost on a day.
 pub data Quote { subject: Subject, cost: Cost, day: Day, note: Note = "" }
+
+pub type Unit = kilogram | measure(Text)
+pub type Thousandths = Decimal(3)
+pub type Amount = Thousandths where 0.001 <= it <= 10_000, "Enter an amount from 0.001 to 10,000."
+
+// What one of the subject came to, such as 2.5 kilograms or 40 tins.
+pub data Observation { subject: Subject, amount: Amount, unit: Unit, day: Day, note: Note = "" }
+  where unit != :measure(subject.measure_id), "Choose two different measures."

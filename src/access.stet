@@ -2,8 +2,9 @@
 // themselves.
 import calls
 import server/backend { User }
+import server/private_rows { Private }
 import ./roles { Role }
-import ./state { Price, State }
+import ./state { Price, State, Submission }
 
 pub fn may_record(user: User) -> Bool { user.role >= Role.collector.rank() }
 pub fn may_supervise(user: User) -> Bool { user.role >= Role.supervisor.rank() }
@@ -41,5 +42,43 @@ table price_rules(action: PriceAction, is_own: Bool, records: Bool, supervises: 
 pub fn price(db: State, user: User, id: Str, action: PriceAction) -> Price {
   saved = db.prices.get(id) else fail calls.not_found("That price has been deleted.")
   if price_refusal(user, saved, action) is some(reason) { fail calls.forbidden(reason) }
+  saved
+}
+
+// ## Unapproved measurements
+
+// Returns none if the user may not see it.
+pub fn unseal(user: User, stored: Private<Submission>) -> Submission? {
+  claim (result is not none) == (stored.owner == user.id or user.role >= Role.supervisor.rank())
+
+  if stored.owner != user.id and not may_supervise(user) { return none }
+  copy try stored.read(private_rows.read_as(stored.owner))
+}
+
+pub fn submission_ids(db: State, user: User) -> List<Text> {
+  if may_supervise(user) { return db.submissions.all().keys() }
+  db.submissions.all_with_key(it => it.collector, user.id).keys()
+}
+
+// Returns its collector's id too. Someone else's is refused just as one that has gone is.
+pub fn submission(db: State, user: User, id: Str) -> (Text, Submission) {
+  if db.submissions.get(id) is some(stored) and unseal(user, stored) is some(saved) {
+    return (stored.owner, saved)
+  }
+
+  fail calls.not_found("That measurement has been withdrawn.")
+}
+
+pub fn may_change_work_of(user: User, collector_id: Str) -> Bool {
+  collector_id == user.id and may_record(user)
+}
+
+pub fn own_submission(db: State, user: User, id: Str) -> Submission {
+  check_collector(user)
+  (collector_id, saved) = submission(db, user, id)
+  if not may_change_work_of(user, collector_id) {
+    fail calls.forbidden("Only its collector can change a measurement.")
+  }
+
   saved
 }

@@ -5,9 +5,10 @@ import server/two_worlds
 import ./account { joined, signed_in }
 import ./main { play }
 import ./people { invited }
-import ./team { Team }
+import ./team { Team, collector }
 import ./lists
 import ./prices
+import ./submissions
 
 // This finds each export by itself, and fails if a user can see or change what's another's, or use
 // what's only for a higher role. What's listed as shared is the book that everyone reads.
@@ -25,13 +26,33 @@ test "each route keeps users apart" with scenarios {
 test "only a supervisor can tell what someone's email address is" with scenarios {
   set_time_limit(5m)
   two_worlds.run(play, worlds => {
-    (supervisor, (kofi, _)) = (signed_in("supervisor"), invited("kofi", :collector))
+    team = Team()
+    supervisor = team.supervisor
     _ = worlds.secretly_either(
       owner: supervisor,
-      outsiders: [kofi, anonymous()],
-      () => supervisor.post_call(Server.people.invite("Ama", "ama@example.com", :reader)),
-      () => supervisor.post_call(Server.people.invite("Ama", "aba@example.com", :reader)),
+      outsiders: [team.ama, anonymous()],
+      () => supervisor.post_call(Server.people.invite("Aba", "abena@example.com", :reader)),
+      () => supervisor.post_call(Server.people.invite("Aba", "aba@example.com", :reader)),
     )
+    add_records(team)
+  })
+}
+
+test "another collector can't tell what an unapproved measurement says" with scenarios {
+  set_time_limit(5m)
+  two_worlds.run(play, worlds => {
+    (team, kofi) = (Team(), collector("kofi"))
+    _ = worlds.secretly_either(
+      owner: team.ama,
+      outsiders: [copy kofi, anonymous()],
+      () => team.ama.post_call(
+        Server.submissions.submit(team.observation("Tamale Maize tin = 3 kg"))
+      ),
+      () => team.ama.post_call(
+        Server.submissions.submit(team.observation("Wa Gari sack = 37 tin"))
+      ),
+    )
+    add_records(Team { ..team, ama: kofi })
   })
 }
 
@@ -39,13 +60,13 @@ test "only a supervisor can tell what someone's email address is" with scenarios
 fn set_up_users(name: Str) -> Customer {
   (supervisor, signed_out) = (signed_in("supervisor"), joined("old-{name}"))
   expect signed_out.post("/_calls/sign_out", "").status() == 204
-  (collector, _) = invited(name, :collector)
+  member = collector(name)
   (leaver, leaver_id) = invited("left-{name}", :supervisor)
   supervisor.send(Server.lists.add_usual())
-  team = Team { supervisor, ama: collector, catalog: supervisor.send(Server.lists.all()) }
+  team = Team { supervisor, ama: member, catalog: supervisor.send(Server.lists.all()) }
   add_records(team)
   Customer {
-    people: [collector],
+    people: [member],
     staff: [copy supervisor],
     staff_only: ["/_calls/people/*", "/_calls/lists/* except /_calls/lists/all"],
     refused: [(signed_out, "/_calls/account/me")],
@@ -59,4 +80,9 @@ fn add_records(team: Team) {
   (kept, deleted) = (team.price("Tamale Maize tin", 15), team.price("Tamale Maize tin", 15))
   _ = team.ama.send(Server.prices.correct(kept, Edit.of(quote, quote)))
   team.ama.send(Server.prices.delete(deleted, Seen.of(quote)))
+
+  words = "Tamale Maize tin = 2.5 kg"
+  weighed = team.observation(words)
+  _ = team.ama.send(Server.submissions.correct(team.submit(words), Edit.of(weighed, weighed)))
+  team.ama.send(Server.submissions.withdraw(team.submit(words), Seen.of(weighed)))
 }

@@ -18,19 +18,49 @@ fn are_prices_own(before: State, after: State, tx: saved_state.Tx) -> Bool {
   })
 }
 
+fn are_submissions_own(before: State, after: State, tx: saved_state.Tx) -> Bool {
+  after.submissions.all_changes(before.submissions, (_, old_row, new_row) => {
+    match (old_row, new_row) {
+      (none, some(added)) => is_by_collector(tx, added.owner)
+      (some(was), some(now)) => now.owner == was.owner and is_by_collector(tx, was.owner)
+      (some(was), none) => is_by_collector(tx, was.owner)
+      (none, none) => true
+    }
+  })
+}
+
+// Lets the rules look inside a private row. No other module can call this.
+fn inside(stored: Private<Submission>) -> Submission? {
+  copy try stored.read(private_rows.read_as(stored.owner))
+}
+
 fn have_days_come(before: State, after: State, now: Moment) -> Bool {
   today = time.date(now)
   after.prices.all_new_values(before.prices, price => price.quote.day, day => day <= today)
+    and after.submissions.all_new_values(
+      before.submissions,
+      stored => inside(stored)?.observation.day,
+      found => found is some(day) and day <= today,
+    )
 }
 
 // ## Invariants
 
 fn are_records_listed(before: State, after: State) -> Bool {
-  after.prices.all_new_values(
-    before.prices,
-    row => row.quote.subject,
-    it => after.lists_subject(it),
-  )
+  prices_are = after.prices.all_changes(before.prices, (_, _, row) => {
+    after.lists_subject(row?.quote.subject else return true)
+  })
+
+  submissions_are = after.submissions.all_changes(before.submissions, (_, _, row) => {
+    inside(row else return true) is some(saved) and after.lists_observation(saved.observation)
+  })
+
+  prices_are and submissions_are
+}
+
+fn State.lists_observation(self, observation: Observation) -> Bool {
+  if observation.unit is :measure(id) and not @lists(:measure, id) { return false }
+  @lists_subject(observation.subject)
 }
 
 fn State.lists_subject(self, subject: Subject) -> Bool {

@@ -4,10 +4,11 @@ part rules
 import time
 import unicode
 import server/members
+import server/private_rows { Private }
 import server/saved_state
 import server/store
 import ../share/catalog { Kind, Name }
-import ../share/records { Quote, Subject }
+import ../share/records { Observation, Quote, Subject }
 import ./roles { Role }
 
 // A form shows the message that follows each `where`.
@@ -37,6 +38,24 @@ pub PriceIndexes is store.Indexes<Text, Price> {
   }
 }
 
+// A measurement that hasn't been approved. Its row's owner is its collector.
+pub data Submission { observation: Observation }
+
+pub data SubmissionIndexes { collector: store.Index<Text>, mentions: store.Index<Text> }
+
+pub SubmissionIndexes is store.Indexes<Text, Private<Submission>> {
+  fn add_keys(edit self, _id: Text, stored: Private<Submission>) {
+    @collector.add(stored.owner)
+    observation = copy stored.read_for_index(@mentions).observation
+    add_observation(edit @mentions, observation)
+  }
+}
+
+fn add_observation(edit mentions: store.Index<Text>, observation: Observation) {
+  add_subject(edit mentions, observation.subject)
+  if observation.unit is :measure(id) { mentions.add(id) }
+}
+
 fn add_subject(edit mentions: store.Index<Text>, subject: Subject) {
   mentions.add(subject.market_id)
   mentions.add(subject.crop_id)
@@ -48,6 +67,8 @@ pub type State {
   pub names: store.Table<Text, UserName> = store.Table(),
   pub listings: store.Table<Text, Listing, store.InMemory, ListingIndexes> = store.Table(),
   pub prices: store.Table<Text, Price, store.InMemory, PriceIndexes> = store.Table(),
+  pub submissions: store.Table<Text, Private<Submission>, store.InMemory, SubmissionIndexes> =
+    store.Table(),
 }
 
 pub State is store.Tables
@@ -56,6 +77,7 @@ pub fn State.lists(self, kind: Kind, id: Str) -> Bool { @listings.get(id)?.kind 
 
 pub fn State.uses(self, listing_id: Str) -> Bool {
   @prices.count_by(it => it.mentions, listing_id) > 0
+    or @submissions.count_by(it => it.mentions, listing_id) > 0
 }
 
 pub const database = saved_state.Database<State>.new()
@@ -78,7 +100,7 @@ pub State is saved_state.Stored {
   // This runs after every change, and nothing is saved if a rule is broken. `stet prove` shows that
   // no mutation breaks one.
   fn rules(before: State, after: State, edit tx: saved_state.Tx) {
-    State { names, listings, prices: _ } = after
+    State { names, listings, prices: _, submissions: _ } = after
     is_supervisor = is_by_supervisor(tx)
 
     only_own_name = names.all_changes(before.names, (user_id, _, _) => user_id == tx.user_id)
@@ -95,6 +117,12 @@ pub State is saved_state.Stored {
       are_prices_own(before, after, tx),
     )
     proved require kept_prices
+
+    kept_submissions = tx.keeps_rule(
+      "only its collector changes an unapproved measurement",
+      are_submissions_own(before, after, tx),
+    )
+    proved require kept_submissions
 
     kept_days =
       tx.keeps_rule("nothing is recorded for a day to come", have_days_come(before, after, tx.now))

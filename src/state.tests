@@ -1,6 +1,8 @@
 // These tests break each rule in `State.rules` on purpose. The mutations never do, so nothing else
 // would notice if a rule were weakened or removed.
 
+import ../share/records { Amount }
+
 // Esi supervises, Ama and Kofi collect, and anyone else reads.
 table role_of(user_id: Str) -> Role {
   "esi"           => :supervisor
@@ -23,6 +25,7 @@ fn sample_state() -> State {
   }
 
   sample.prices.insert("price", price_by("ama"))
+  sample.submissions.insert("waiting", sent_by("ama", weighing(2.5)))
   sample
 }
 
@@ -33,6 +36,14 @@ fn tin_of(crop_id: Str) -> Subject { Subject { market_id: "tamale", crop_id, mea
 
 fn price_by(collector_id: Str, crop_id: Str = "maize", day: time.Date = today) -> Price {
   Price { collector_id, quote: Quote { subject: tin_of(crop_id), cost: 15, day } }
+}
+
+fn weighing(amount: Amount, crop_id: Str = "maize", day: time.Date = today) -> Observation {
+  Observation { subject: tin_of(crop_id), amount, unit: :kilogram, day }
+}
+
+fn sent_by(collector_id: Str, observation: Observation) -> Private<Submission> {
+  Private(collector_id, Submission { observation })
 }
 
 // Returns whether the rules let `user_id` make this edit to the sample.
@@ -79,4 +90,17 @@ test "a price is for a day that has come, and for a crop that stays listed" {
   expect not is_allowed("ama", db => db.prices.put("new", price_by("ama", each("yam", "sack"))))
   expect not is_allowed("esi", db => db.listings.remove("maize"))
   expect not is_allowed("esi", db => db.listings.put("maize", Listing { kind: :market, name: "M" }))
+}
+
+test "only its collector changes an unapproved measurement" {
+  (user_id, id) = (each("esi", "ama", "kofi", "yaw"), each("new", "waiting"))
+  is_ama = user_id == "ama"
+  expect is_allowed(user_id, db => db.submissions.put(id, sent_by("ama", weighing(3)))) == is_ama
+  expect is_allowed(user_id, db => db.submissions.remove("waiting")) == is_ama
+  expect not is_allowed(user_id, db => db.submissions.put(id, sent_by("yaw", weighing(2.5))))
+}
+
+test "a measurement is for a day that has come, and for a listed crop" {
+  observation = each(weighing(3, day: tomorrow), weighing(3, "yam"))
+  expect not is_allowed("ama", db => db.submissions.put("new", sent_by("ama", observation)))
 }

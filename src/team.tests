@@ -2,11 +2,12 @@
 import time
 import server/scenarios { TestClient }
 import ../share/catalog { Catalog }
-import ../share/records { Cost, Day, Quote, Subject }
+import ../share/records { Cost, Day, Observation, Quote, Subject, Thousandths }
 import ./account { joined, signed_in }
 import ./lists
 import ./people { invited }
 import ./prices
+import ./submissions
 
 // Ama collects. A scene's first day is 2027-03-01.
 pub data Team { supervisor: TestClient, ama: TestClient, catalog: Catalog }
@@ -41,4 +42,21 @@ pub fn Team.quote(self, subject: Str, cost: Cost, date: Str = "2027-03-01") -> Q
 // Has Ama record a price, and returns its id.
 pub fn Team.price(self, subject: Str, cost: Cost, date: Str = "2027-03-01") -> Text {
   @ama.send(Server.prices.record(@quote(subject, cost, date)))
+}
+
+// Reads words such as "Tamale Maize tin = 2.5 kg" or "Tamale Maize sack = 40 tin".
+pub fn Team.observation(self, words: Str, date: Str = "2027-03-01") -> Observation {
+  (subject, some(quantity)) = words.cut_text(" = ") else panic("there's no =")
+  (amount, some(unit)) = quantity.cut(' ') else panic("there's no unit")
+  Observation {
+    subject: @subject(subject),
+    amount: Thousandths.read(amount) else panic("that isn't an amount"),
+    unit: if unit == "kg" { :kilogram } else { :measure(@id(unit)) },
+    day: day(date),
+  }
+}
+
+// Has Ama send in a measurement, and returns its id.
+pub fn Team.submit(self, words: Str, date: Str = "2027-03-01") -> Text {
+  @ama.send(Server.submissions.submit(@observation(words, date)))
 }

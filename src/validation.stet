@@ -2,12 +2,18 @@
 import calls
 import time
 import ../share/catalog { Kind }
-import ../share/records { Day, Quote, Subject }
+import ../share/records { Day, Observation, Quote, Subject }
 import ./state { State }
 
 pub fn check_quote(db: State, quote: Quote, now: Moment) {
   check_subject(db, quote.subject)
   check_day(quote.day, now)
+}
+
+pub fn check_observation(db: State, observation: Observation, now: Moment) {
+  check_subject(db, observation.subject)
+  if observation.unit is :measure(id) { check_listed(db, :measure, id) }
+  check_day(observation.day, now)
 }
 
 pub fn check_listed(db: State, kind: Kind, id: Str) {

@@ -1,0 +1,62 @@
+// Measurements that haven't been approved. They're in a table of their own, which nothing that
+// works out a price ever reads.
+import calls { Edit, Seen }
+import server/backend { Tx, User }
+import server/private_rows { Private }
+import ../share/records { Observation }
+import ./access
+import ./account
+import ./state { State, Submission }
+import ./validation
+import ./wording { Names }
+
+pub data Unapproved {
+  key id: Text,
+  observation: Observation,
+  names: Names,
+  finding: Text,
+  collector: Text,
+  may_change: Bool,
+}
+
+// Those that the user may see, oldest first.
+export query list(user: User, db: State) -> List<Unapproved> {
+  access.submission_ids(db, user).map(id => {
+    (collector_id, saved) = access.submission(db, user, id)
+    Unapproved {
+      id,
+      observation: saved.observation,
+      names: wording.names(db, saved.observation.subject),
+      finding: wording.finding(db, saved.observation),
+      collector: account.name_of(db, collector_id),
+      may_change: access.may_change_work_of(user, collector_id),
+    }
+  })
+}
+
+// Returns the new measurement's id.
+export mutation submit(user: User, edit db: State, edit tx: Tx, observation: Observation) -> Text {
+  access.check_collector(user)
+  validation.check_observation(db, observation, tx.now)
+  id = tx.new_id()
+  db.submissions.insert(id, Private(user.id, Submission { observation }))
+  id
+}
+
+export mutation correct(
+  user: User,
+  edit db: State,
+  edit tx: Tx,
+  id: Text,
+  change: Edit<Observation>,
+) -> Observation {
+  observation = change.over(access.own_submission(db, user, id).observation)
+  validation.check_observation(db, observation, tx.now)
+  db.submissions.put(id, Private(user.id, Submission { observation }))
+  observation
+}
+
+export mutation withdraw(user: User, edit db: State, id: Text, seen: Seen<Observation>) {
+  seen.check_unchanged(access.own_submission(db, user, id).observation)
+  db.submissions.remove(id)
+}

@@ -1,0 +1,45 @@
+// Puts records into the words that the page shows.
+import ../share/catalog { plural }
+import ../share/records { Observation, Subject, Unit }
+import ./state { State }
+
+pub data Names { market: Text, crop: Text, measure: Text }
+
+pub fn name_of(db: State, listing_id: Str) -> Text {
+  db.listings.get(listing_id)?.name else panic("what's in use stays on its list")
+}
+
+pub fn names(db: State, subject: Subject) -> Names {
+  Names {
+    market: name_of(db, subject.market_id),
+    crop: name_of(db, subject.crop_id),
+    measure: name_of(db, subject.measure_id),
+  }
+}
+
+// As in "1 tin weighs 2.5 kg" or "1 sack holds 40 tins".
+pub fn finding(db: State, observation: Observation) -> Text {
+  verb = if observation.unit is :kilogram { "weighs" } else { "holds" }
+  amount = quantity(db, "{observation.amount}", observation.unit)
+  "1 {name_of(db, observation.subject.measure_id)} {verb} {amount}"
+}
+
+// As in "2.5 kg" or "40 tins".
+pub fn quantity(db: State, digits: Str, unit: Unit) -> Text {
+  number = without_spare_zeros(digits)
+  match unit {
+    :kilogram => "{number} kg"
+    :measure(id) if number == "1" => "1 {name_of(db, id)}"
+    :measure(id) => "{number} {plural(name_of(db, id))}"
+  }
+}
+
+fn without_spare_zeros(digits: Str) -> Str {
+  if not digits.has('.') { return digits }
+  var rest = digits
+  while rest.strip_suffix("0") is some(shorter) { rest = shorter }
+  rest.strip_suffix(".") else rest
+}
+
+expect without_spare_zeros("2.500") == "2.5"
+expect without_spare_zeros(each("100.000", "100")) == "100"
