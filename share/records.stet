@@ -6,6 +6,9 @@ pub type Cost = Cedis where 0.01 <= it <= 1_000_000, "Enter a price from 0.01 to
 pub type Day = time.Date where it.year >= 2000, "Choose a day in the year 2000 or later."
 pub type Note = Text where it.char_count() <= 300, "Keep the note to 300 characters."
 
+pub type Reason = Text
+  where not it.is_blank() and it.char_count() <= 300, "Give a reason, in up to 300 characters."
+
 // What a price or a measurement is about, such as a tin of maize in Tamale.
 pub data Subject { market_id: Text, crop_id: Text, measure_id: Text }
 

@@ -62,6 +62,10 @@ pub fn submission_ids(db: State, user: User) -> List<Text> {
 
 // Returns its collector's id too. Someone else's is refused just as one that has gone is.
 pub fn submission(db: State, user: User, id: Str) -> (Text, Submission) {
+  if db.measurements.has(id) {
+    fail calls.forbidden("That measurement has been approved, and can't be changed any more.")
+  }
+
   if db.submissions.get(id) is some(stored) and unseal(user, stored) is some(saved) {
     return (stored.owner, saved)
   }

@@ -9,6 +9,7 @@ import ./team { Team, collector }
 import ./lists
 import ./prices
 import ./submissions
+import ./measurements
 
 // This finds each export by itself, and fails if a user can see or change what's another's, or use
 // what's only for a higher role. What's listed as shared is the book that everyone reads.
@@ -18,6 +19,7 @@ test "each route keeps users apart" with scenarios {
     :shared("/_calls/account/join"),
     :shared("/_calls/reset/*"),
     :shared("/_calls/lists/all"),
+    :shared("/_calls/measurements/*"),
   ])
 }
 
@@ -68,7 +70,11 @@ fn set_up_users(name: Str) -> Customer {
   Customer {
     people: [member],
     staff: [copy supervisor],
-    staff_only: ["/_calls/people/*", "/_calls/lists/* except /_calls/lists/all"],
+    staff_only: [
+      "/_calls/people/*",
+      "/_calls/review/*",
+      "/_calls/lists/* except /_calls/lists/all",
+    ],
     refused: [(signed_out, "/_calls/account/me")],
     leavers: [(leaver, supervisor.new_call(Server.people.set_disabled(leaver_id, true)))],
   }
@@ -85,4 +91,5 @@ fn add_records(team: Team) {
   weighed = team.observation(words)
   _ = team.ama.send(Server.submissions.correct(team.submit(words), Edit.of(weighed, weighed)))
   team.ama.send(Server.submissions.withdraw(team.submit(words), Seen.of(weighed)))
+  _ = team.ama.send(Server.measurements.one(team.measure(words)))
 }

@@ -4,9 +4,11 @@ import server/http
 import ./account
 import ./account_mail
 import ./lists
+import ./measurements
 import ./people
 import ./prices
 import ./reset
+import ./review
 import ./state { database }
 import ./submissions
 
@@ -20,9 +22,11 @@ pub fn config() -> http.Config {
 pub fn add(edit router: backend.Router) {
   account.add_routes(edit router)
   lists.add_routes(edit router)
+  measurements.add_routes(edit router)
   people.add_routes(edit router)
   prices.add_routes(edit router)
   reset.add_routes(edit router)
+  review.add_routes(edit router)
   submissions.add_routes(edit router)
   backend.add_sign_out(edit router, database)
   router.background(() => account_mail.send_codes(database))

@@ -18,14 +18,40 @@ fn are_prices_own(before: State, after: State, tx: saved_state.Tx) -> Bool {
   })
 }
 
+// All that a supervisor can do to someone else's is send it back or approve it.
 fn are_submissions_own(before: State, after: State, tx: saved_state.Tx) -> Bool {
-  after.submissions.all_changes(before.submissions, (_, old_row, new_row) => {
+  after.submissions.all_changes(before.submissions, (id, old_row, new_row) => {
     match (old_row, new_row) {
       (none, some(added)) => is_by_collector(tx, added.owner)
-      (some(was), some(now)) => now.owner == was.owner and is_by_collector(tx, was.owner)
-      (some(was), none) => is_by_collector(tx, was.owner)
+      (some(was), some(now)) => {
+        says_the_same = inside(now)?.observation == inside(was)?.observation
+        may_edit = is_by_collector(tx, was.owner) or (is_by_supervisor(tx) and says_the_same)
+        may_edit and now.owner == was.owner
+      }
+      (some(was), none) => is_by_collector(tx, was.owner) or after.measurements.has(id)
       (none, none) => true
     }
+  })
+}
+
+fn are_approvals_faithful(before: State, after: State, tx: saved_state.Tx) -> Bool {
+  after.measurements.all_changes(before.measurements, (id, old_row, new_row) => {
+    (none, some(approved)) = (old_row, new_row) else return true
+    sent = before.submissions.get(id) else return false
+    is_by_supervisor(tx)
+      and approved.approver_id == tx.user_id
+      and approved.collector_id == sent.owner
+      and inside(sent) == Submission { observation: approved.observation, sent_back: none }
+  })
+}
+
+fn are_measurements_fixed(before: State, after: State, tx: saved_state.Tx) -> Bool {
+  after.measurements.all_changes(before.measurements, (_, old_row, new_row) => {
+    was = old_row else return true
+    now = new_row else return false
+    is_by_supervisor(tx)
+      and was == Measurement { ..now, retired: none }
+      and now.retired?.supervisor_id == tx.user_id
   })
 }
 
@@ -55,7 +81,11 @@ fn are_records_listed(before: State, after: State) -> Bool {
     inside(row else return true) is some(saved) and after.lists_observation(saved.observation)
   })
 
-  prices_are and submissions_are
+  measurements_are = after.measurements.all_changes(before.measurements, (_, _, row) => {
+    after.lists_observation(row?.observation else return true)
+  })
+
+  prices_are and submissions_are and measurements_are
 }
 
 fn State.lists_observation(self, observation: Observation) -> Bool {

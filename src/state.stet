@@ -8,7 +8,7 @@ import server/private_rows { Private }
 import server/saved_state
 import server/store
 import ../share/catalog { Kind, Name }
-import ../share/records { Observation, Quote, Subject }
+import ../share/records { Observation, Quote, Reason, Subject }
 import ./roles { Role }
 
 // A form shows the message that follows each `where`.
@@ -38,8 +38,11 @@ pub PriceIndexes is store.Indexes<Text, Price> {
   }
 }
 
+// Why a supervisor sent a measurement back, or retired it.
+pub data Objection { supervisor_id: Text, at: Moment, reason: Reason }
+
 // A measurement that hasn't been approved. Its row's owner is its collector.
-pub data Submission { observation: Observation }
+pub data Submission { observation: Observation, sent_back: Objection? = none }
 
 pub data SubmissionIndexes { collector: store.Index<Text>, mentions: store.Index<Text> }
 
@@ -48,6 +51,23 @@ pub SubmissionIndexes is store.Indexes<Text, Private<Submission>> {
     @collector.add(stored.owner)
     observation = copy stored.read_for_index(@mentions).observation
     add_observation(edit @mentions, observation)
+  }
+}
+
+// A measurement that has been approved. It counts until it's retired.
+pub data Measurement {
+  collector_id: Text,
+  observation: Observation,
+  approver_id: Text,
+  approved_at: Moment,
+  retired: Objection? = none,
+}
+
+pub data MeasurementIndexes { mentions: store.Index<Text> }
+
+pub MeasurementIndexes is store.Indexes<Text, Measurement> {
+  fn add_keys(edit self, _id: Text, measurement: Measurement) {
+    add_observation(edit @mentions, measurement.observation)
   }
 }
 
@@ -69,6 +89,8 @@ pub type State {
   pub prices: store.Table<Text, Price, store.InMemory, PriceIndexes> = store.Table(),
   pub submissions: store.Table<Text, Private<Submission>, store.InMemory, SubmissionIndexes> =
     store.Table(),
+  pub measurements: store.Table<Text, Measurement, store.InMemory, MeasurementIndexes> =
+    store.Table(),
 }
 
 pub State is store.Tables
@@ -78,6 +100,7 @@ pub fn State.lists(self, kind: Kind, id: Str) -> Bool { @listings.get(id)?.kind 
 pub fn State.uses(self, listing_id: Str) -> Bool {
   @prices.count_by(it => it.mentions, listing_id) > 0
     or @submissions.count_by(it => it.mentions, listing_id) > 0
+    or @measurements.count_by(it => it.mentions, listing_id) > 0
 }
 
 pub const database = saved_state.Database<State>.new()
@@ -100,7 +123,7 @@ pub State is saved_state.Stored {
   // This runs after every change, and nothing is saved if a rule is broken. `stet prove` shows that
   // no mutation breaks one.
   fn rules(before: State, after: State, edit tx: saved_state.Tx) {
-    State { names, listings, prices: _, submissions: _ } = after
+    State { names, listings, prices: _, submissions: _, measurements: _ } = after
     is_supervisor = is_by_supervisor(tx)
 
     only_own_name = names.all_changes(before.names, (user_id, _, _) => user_id == tx.user_id)
@@ -123,6 +146,18 @@ pub State is saved_state.Stored {
       are_submissions_own(before, after, tx),
     )
     proved require kept_submissions
+
+    kept_approvals = tx.keeps_rule(
+      "a measurement is approved by a supervisor, just as its collector sent it",
+      are_approvals_faithful(before, after, tx),
+    )
+    proved require kept_approvals
+
+    kept_measurements = tx.keeps_rule(
+      "an approved measurement never changes, except that a supervisor can retire it",
+      are_measurements_fixed(before, after, tx),
+    )
+    proved require kept_measurements
 
     kept_days =
       tx.keeps_rule("nothing is recorded for a day to come", have_days_come(before, after, tx.now))

@@ -26,6 +26,9 @@ fn sample_state() -> State {
 
   sample.prices.insert("price", price_by("ama"))
   sample.submissions.insert("waiting", sent_by("ama", weighing(2.5)))
+  sample.submissions.insert("sent back", sent_back(weighing(2.5)))
+  sample.measurements.insert("approved", approved_by("esi"))
+  sample.measurements.insert("retired", retired_by("esi"))
   sample
 }
 
@@ -44,6 +47,27 @@ fn weighing(amount: Amount, crop_id: Str = "maize", day: time.Date = today) -> O
 
 fn sent_by(collector_id: Str, observation: Observation) -> Private<Submission> {
   Private(collector_id, Submission { observation })
+}
+
+fn objection_by(supervisor_id: Str) -> Objection {
+  Objection { supervisor_id, at: Moment.epoch(), reason: "Too light" }
+}
+
+fn sent_back(observation: Observation) -> Private<Submission> {
+  Private("ama", Submission { observation, sent_back: objection_by("esi") })
+}
+
+fn approved_by(approver_id: Str, amount: Amount = 2.5, collector_id: Str = "ama") -> Measurement {
+  Measurement {
+    collector_id,
+    observation: weighing(amount),
+    approver_id,
+    approved_at: Moment.epoch(),
+  }
+}
+
+fn retired_by(user_id: Str, amount: Amount = 2.5) -> Measurement {
+  Measurement { ..approved_by("esi", amount), retired: objection_by(user_id) }
 }
 
 // Returns whether the rules let `user_id` make this edit to the sample.
@@ -103,4 +127,36 @@ test "only its collector changes an unapproved measurement" {
 test "a measurement is for a day that has come, and for a listed crop" {
   observation = each(weighing(3, day: tomorrow), weighing(3, "yam"))
   expect not is_allowed("ama", db => db.submissions.put("new", sent_by("ama", observation)))
+}
+
+test "a supervisor can send a measurement back, but not with other figures" {
+  expect is_allowed("esi", db => db.submissions.put("waiting", sent_back(weighing(2.5))))
+  expect not is_allowed("esi", db => db.submissions.put("waiting", sent_back(weighing(3))))
+  expect not is_allowed("kofi", db => db.submissions.put("waiting", sent_back(weighing(2.5))))
+}
+
+fn may_approve(user_id: Str, id: Str, approved: Measurement) -> Bool {
+  is_allowed(user_id, db => {
+    db.submissions.remove(id)
+    db.measurements.put(id, approved)
+  })
+}
+
+test "a measurement is approved by a supervisor, just as its collector sent it" {
+  expect may_approve("esi", "waiting", approved_by("esi"))
+  expect not may_approve("ama", "waiting", approved_by(each("ama", "esi")))
+  expect not may_approve("esi", "waiting", approved_by("kofi"))
+  expect not may_approve("esi", "waiting", approved_by("esi", amount: 3))
+  expect not may_approve("esi", "waiting", approved_by("esi", collector_id: "kofi"))
+  expect not may_approve("esi", each("sent back", "never sent"), approved_by("esi"))
+}
+
+test "an approved measurement never changes, except that a supervisor can retire it" {
+  user_id = each("esi", "ama")
+  expect is_allowed(user_id, db => db.measurements.put("approved", retired_by(user_id)))
+    == (user_id == "esi")
+  expect not is_allowed(user_id, db => db.measurements.put("approved", approved_by("esi", 3)))
+  expect not is_allowed(user_id, db => db.measurements.put("approved", retired_by(user_id, 3)))
+  expect not is_allowed(user_id, db => db.measurements.put("retired", approved_by("esi")))
+  expect not is_allowed(user_id, db => db.measurements.remove("approved"))
 }

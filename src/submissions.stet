@@ -8,7 +8,7 @@ import ./access
 import ./account
 import ./state { State, Submission }
 import ./validation
-import ./wording { Names }
+import ./wording { Names, Remark }
 
 pub data Unapproved {
   key id: Text,
@@ -16,6 +16,7 @@ pub data Unapproved {
   names: Names,
   finding: Text,
   collector: Text,
+  sent_back: Remark?,
   may_change: Bool,
 }
 
@@ -29,6 +30,7 @@ export query list(user: User, db: State) -> List<Unapproved> {
       names: wording.names(db, saved.observation.subject),
       finding: wording.finding(db, saved.observation),
       collector: account.name_of(db, collector_id),
+      sent_back: saved.sent_back.map(objection => wording.remark(db, objection)),
       may_change: access.may_change_work_of(user, collector_id),
     }
   })
@@ -43,6 +45,7 @@ export mutation submit(user: User, edit db: State, edit tx: Tx, observation: Obs
   id
 }
 
+// If the measurement was sent back, this sends it in again.
 export mutation correct(
   user: User,
   edit db: State,

@@ -1,4 +1,5 @@
 // The people and the lists that most scenes start from, and short ways to add records.
+import calls { Seen }
 import time
 import server/scenarios { TestClient }
 import ../share/catalog { Catalog }
@@ -8,6 +9,7 @@ import ./lists
 import ./people { invited }
 import ./prices
 import ./submissions
+import ./review
 
 // Ama collects. A scene's first day is 2027-03-01.
 pub data Team { supervisor: TestClient, ama: TestClient, catalog: Catalog }
@@ -59,4 +61,11 @@ pub fn Team.observation(self, words: Str, date: Str = "2027-03-01") -> Observati
 // Has Ama send in a measurement, and returns its id.
 pub fn Team.submit(self, words: Str, date: Str = "2027-03-01") -> Text {
   @ama.send(Server.submissions.submit(@observation(words, date)))
+}
+
+// The same, and the supervisor approves it.
+pub fn Team.measure(self, words: Str, date: Str = "2027-03-01") -> Text {
+  id = @submit(words, date)
+  @supervisor.send(Server.review.approve(id, Seen.of(@observation(words, date))))
+  id
 }

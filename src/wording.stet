@@ -1,9 +1,12 @@
 // Puts records into the words that the page shows.
+import time
 import ../share/catalog { plural }
 import ../share/records { Observation, Subject, Unit }
-import ./state { State }
+import ./account
+import ./state { Objection, State }
 
 pub data Names { market: Text, crop: Text, measure: Text }
+pub data Remark { supervisor: Text, day: time.Date, reason: Text }
 
 pub fn name_of(db: State, listing_id: Str) -> Text {
   db.listings.get(listing_id)?.name else panic("what's in use stays on its list")
@@ -14,6 +17,14 @@ pub fn names(db: State, subject: Subject) -> Names {
     market: name_of(db, subject.market_id),
     crop: name_of(db, subject.crop_id),
     measure: name_of(db, subject.measure_id),
+  }
+}
+
+pub fn remark(db: State, objection: Objection) -> Remark {
+  Remark {
+    supervisor: account.name_of(db, objection.supervisor_id),
+    day: time.date(objection.at),
+    reason: objection.reason,
   }
 }
 

@@ -1,0 +1,63 @@
+// A supervisor's decisions about measurements.
+import calls { Seen }
+import server/backend { Tx, User }
+import server/private_rows { Private }
+import ../share/records { Observation, Reason }
+import ./access
+import ./state { Measurement, Objection, State, Submission }
+
+// Moves a measurement to the table of those that count. It keeps its id.
+export mutation approve(
+  user: User,
+  edit db: State,
+  edit tx: Tx,
+  id: Text,
+  seen: Seen<Observation>,
+) {
+  access.check_supervisor(user, "approve a measurement")
+  (collector_id, observation) = waiting(db, user, id, seen)
+  db.submissions.remove(id)
+  db.measurements.insert(id, Measurement {
+    collector_id,
+    observation,
+    approver_id: user.id,
+    approved_at: tx.now,
+  })
+}
+
+export mutation send_back(
+  user: User,
+  edit db: State,
+  edit tx: Tx,
+  id: Text,
+  seen: Seen<Observation>,
+  reason: Reason,
+) {
+  access.check_supervisor(user, "send a measurement back")
+  (collector_id, observation) = waiting(db, user, id, seen)
+  objection = Objection { supervisor_id: user.id, at: tx.now, reason }
+  db.submissions.put(id, Private(collector_id, Submission { observation, sent_back: objection }))
+}
+
+// An approved measurement never changes, so its id says just what the supervisor saw.
+export mutation retire(user: User, edit db: State, edit tx: Tx, id: Text, reason: Reason) {
+  access.check_supervisor(user, "retire a measurement")
+  saved = db.measurements.get(id) else fail calls.not_found("That measurement isn't approved.")
+  if saved.retired is not none {
+    fail calls.invalid("That measurement has already been retired.")
+  }
+
+  objection = Objection { supervisor_id: user.id, at: tx.now, reason }
+  db.measurements.put(id, Measurement { ..saved, retired: objection })
+}
+
+// Returns who sent a measurement and what it says, if it's still waiting as the supervisor saw it.
+fn waiting(db: State, user: User, id: Str, seen: Seen<Observation>) -> (Text, Observation) {
+  (collector_id, saved) = access.submission(db, user, id)
+  if saved.sent_back is not none {
+    fail calls.invalid("That measurement has been sent back to its collector.")
+  }
+
+  seen.check_unchanged(saved.observation)
+  (collector_id, saved.observation)
+}
