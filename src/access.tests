@@ -19,6 +19,7 @@ test "each route keeps users apart" with scenarios {
     :shared("/_calls/account/join"),
     :shared("/_calls/reset/*"),
     :shared("/_calls/lists/all"),
+    :shared("/_calls/borrowing/list"),
     :shared("/_calls/measurements/*"),
   ])
 }
@@ -73,6 +74,7 @@ fn set_up_users(name: Str) -> Customer {
     staff_only: [
       "/_calls/people/*",
       "/_calls/review/*",
+      "/_calls/borrowing/* except /_calls/borrowing/list",
       "/_calls/lists/* except /_calls/lists/all",
     ],
     refused: [(signed_out, "/_calls/account/me")],

@@ -71,6 +71,18 @@ pub MeasurementIndexes is store.Indexes<Text, Measurement> {
   }
 }
 
+// Lets one market borrow from another.
+pub data Permission { supervisor_id: Text, since: Moment }
+
+pub data PermissionIndexes { mentions: store.Index<Text> }
+
+pub PermissionIndexes is store.Indexes<(Text, Text), Permission> {
+  fn add_keys(edit self, markets: (Text, Text), _permission: Permission) {
+    @mentions.add(markets.0)
+    @mentions.add(markets.1)
+  }
+}
+
 fn add_observation(edit mentions: store.Index<Text>, observation: Observation) {
   add_subject(edit mentions, observation.subject)
   if observation.unit is :measure(id) { mentions.add(id) }
@@ -91,6 +103,10 @@ pub type State {
     store.Table(),
   pub measurements: store.Table<Text, Measurement, store.InMemory, MeasurementIndexes> =
     store.Table(),
+
+  // The key is the borrower's id and then the lender's.
+  pub borrowings: store.Table<(Text, Text), Permission, store.InMemory, PermissionIndexes> =
+    store.Table(),
 }
 
 pub State is store.Tables
@@ -101,6 +117,7 @@ pub fn State.uses(self, listing_id: Str) -> Bool {
   @prices.count_by(it => it.mentions, listing_id) > 0
     or @submissions.count_by(it => it.mentions, listing_id) > 0
     or @measurements.count_by(it => it.mentions, listing_id) > 0
+    or @borrowings.count_by(it => it.mentions, listing_id) > 0
 }
 
 pub const database = saved_state.Database<State>.new()
@@ -123,7 +140,7 @@ pub State is saved_state.Stored {
   // This runs after every change, and nothing is saved if a rule is broken. `stet prove` shows that
   // no mutation breaks one.
   fn rules(before: State, after: State, edit tx: saved_state.Tx) {
-    State { names, listings, prices: _, submissions: _, measurements: _ } = after
+    State { names, listings, prices: _, submissions: _, measurements: _, borrowings } = after
     is_supervisor = is_by_supervisor(tx)
 
     only_own_name = names.all_changes(before.names, (user_id, _, _) => user_id == tx.user_id)
@@ -134,6 +151,11 @@ pub State is saved_state.Stored {
     same_lists = listings.all_changes(before.listings, (_, _, _) => false)
     kept_lists = tx.keeps_rule("only a supervisor changes the lists", same_lists or is_supervisor)
     proved require kept_lists
+
+    same_borrowing = borrowings.all_changes(before.borrowings, (_, _, _) => false)
+    kept_borrowing =
+      tx.keeps_rule("only a supervisor says who borrows", same_borrowing or is_supervisor)
+    proved require kept_borrowing
 
     kept_prices = tx.keeps_rule(
       "only its collector writes a price, and only they or a supervisor delete it",

@@ -160,3 +160,10 @@ test "an approved measurement never changes, except that a supervisor can retire
   expect not is_allowed(user_id, db => db.measurements.put("retired", approved_by("esi")))
   expect not is_allowed(user_id, db => db.measurements.remove("approved"))
 }
+
+test "only a supervisor says who borrows" {
+  user_id = each("esi", "ama")
+  permission = Permission { supervisor_id: "esi", since: Moment.epoch() }
+  expect is_allowed(user_id, db => db.borrowings.put(("makola", "tamale"), permission))
+    == (user_id == "esi")
+}

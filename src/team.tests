@@ -10,6 +10,7 @@ import ./people { invited }
 import ./prices
 import ./submissions
 import ./review
+import ./borrowing
 
 // Ama collects. A scene's first day is 2027-03-01.
 pub data Team { supervisor: TestClient, ama: TestClient, catalog: Catalog }
@@ -68,4 +69,8 @@ pub fn Team.measure(self, words: Str, date: Str = "2027-03-01") -> Text {
   id = @submit(words, date)
   @supervisor.send(Server.review.approve(id, Seen.of(@observation(words, date))))
   id
+}
+
+pub fn Team.let_borrow(self, borrower: Str, lender: Str) {
+  @supervisor.send(Server.borrowing.allow(@id(borrower), @id(lender)))
 }

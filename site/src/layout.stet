@@ -48,7 +48,10 @@ pub view Shell(children: view()) in Layout {
     <header>
       <a class="brand" href="/"><Icon name={icons.scale}/>"Market Measures"</a>
       <nav aria-label="Main">
-        <a href="/" aria-current={if @section is "" | "people" | "account" { "page" }}>
+        <a
+          href="/"
+          aria-current={if @section is "" | "borrowing" | "people" | "account" { "page" }}
+        >
           <Icon name={icons.settings}/>"Settings"
         </a>
       </nav>
@@ -70,6 +73,7 @@ pub view Settings(children: view()) in Shell {
   </header>
   <nav class="subnav" aria-label="Kinds of setting">
     <SubLink href="/" label="Lists"/>
+    <SubLink href="/borrowing" label="Borrowing"/>
     if @me.may_supervise { <SubLink href="/people" label="People"/> }
     <SubLink href="/account" label="Account"/>
   </nav>
