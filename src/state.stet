@@ -63,10 +63,11 @@ pub data Measurement {
   retired: Objection? = none,
 }
 
-pub data MeasurementIndexes { mentions: store.Index<Text> }
+pub data MeasurementIndexes { crop: store.Index<Text>, mentions: store.Index<Text> }
 
 pub MeasurementIndexes is store.Indexes<Text, Measurement> {
   fn add_keys(edit self, _id: Text, measurement: Measurement) {
+    @crop.add(measurement.observation.subject.crop_id)
     add_observation(edit @mentions, measurement.observation)
   }
 }
