@@ -1,4 +1,6 @@
 // Chooses the measurements that turn a tin, a heap or a sack into kilograms.
+part conversion_proofs
+
 import ../share/records { Observation, Subject, Unit }
 import ./chains { Hop }
 import ./state { Measurement, State }
@@ -24,6 +26,14 @@ pub fn of_crop(db: State, crop_id: Str) -> List<Evidence> {
 
 // Those that are the subject's market's own, or that it may borrow.
 pub fn usable(db: State, subject: Subject) -> List<Evidence> {
+  claim every it in result {
+    db.measurements.row(it.0) == it.1 and may_use(db, subject, it.1)
+  }
+
+  claim every id: Text {
+    if db.measurements.row(id) is some(row) and may_use(db, subject, row) { result.has((id, row)) }
+  }
+
   of_crop(db, subject.crop_id).filter(((_, saved)) => {
     source_id = saved.observation.subject.market_id
     source_id == subject.market_id or db.borrowings.has((subject.market_id, source_id))
@@ -31,16 +41,30 @@ pub fn usable(db: State, subject: Subject) -> List<Evidence> {
 }
 
 pub fn chain_from(pool: [Evidence], subject: Subject) -> List<Step>? {
-  var hops = hops_in(pool, subject.market_id)
-  hops.sort_by(hop => tie_break(behind(hop, pool, subject.market_id)))
-  chain = try chains.best(hops, :measure(subject.measure_id))
+  chain = try chains.best(ranked_hops(pool, subject.market_id), :measure(subject.measure_id))
   chain.map(hop => Step { hop, evidence: behind(hop, pool, subject.market_id) })
+}
+
+fn ranked_hops(pool: [Evidence], market_id: Str) -> List<Hop> {
+  claim every hop: Hop {
+    result.has(hop) == any it in pool { measures(it.1, hop, market_id) }
+  }
+
+  hops_in(pool, market_id).sorted_by(hop => tie_break(behind(hop, pool, market_id)))
 }
 
 // Each hop that the measurements allow a market, once.
 pub fn hops_in(pool: [Evidence], market_id: Str) -> List<Hop> {
+  claim every hop: Hop {
+    result.has(hop) == any it in pool { measures(it.1, hop, market_id) }
+  }
+
   var hops = List<Hop>()
-  for (_, saved) in pool {
+  for done, (_, saved) in pool {
+    invariant every hop: Hop {
+      hops.has(hop) == any it in pool[..done] { measures(it.1, hop, market_id) }
+    }
+
     forward = hop_of(saved.observation, market_id)
     if not hops.has(forward) { hops.push(forward) }
     if not hops.has(reversed(forward)) { hops.push(reversed(forward)) }
@@ -62,6 +86,10 @@ fn reversed(hop: Hop) -> Hop { Hop { from: hop.to, to: hop.from, lender_id: hop.
 
 // The measurements of a hop, whichever way round they were written.
 pub fn behind(hop: Hop, pool: [Evidence], market_id: Str) -> List<Evidence> {
+  claim every it: Evidence {
+    result.has(it) == (pool.has(it) and measures(it.1, hop, market_id))
+  }
+
   backward = reversed(hop)
   pool.filter(((_, saved)) => {
     measured = hop_of(saved.observation, market_id)
