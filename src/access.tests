@@ -10,6 +10,7 @@ import ./lists
 import ./prices
 import ./submissions
 import ./measurements
+import ./borrowing
 
 // This finds each export by itself, and fails if a user can see or change what's another's, or use
 // what's only for a higher role. What's listed as shared is the book that everyone reads.
@@ -19,6 +20,7 @@ test "each route keeps users apart" with scenarios {
     :shared("/_calls/account/join"),
     :shared("/_calls/reset/*"),
     :shared("/_calls/lists/all"),
+    :shared("/_calls/workings/*"),
     :shared("/_calls/borrowing/list"),
     :shared("/_calls/measurements/*"),
   ])
@@ -38,6 +40,7 @@ test "only a supervisor can tell what someone's email address is" with scenarios
       () => supervisor.post_call(Server.people.invite("Aba", "aba@example.com", :reader)),
     )
     add_records(team)
+    expect team.ama.send(Server.borrowing.allow(team.id("Ho"), team.id("Wa"))) fails _
   })
 }
 

@@ -10,7 +10,11 @@ pub data Figure { measure_id: Text, amount: Fraction, unit: Unit }
 pub fn figure(step: Step) -> Figure {
   first = step.evidence[0].1.observation
   amounts = step.evidence.map(((_, saved)) => amount_in(first.unit, saved.observation))
-  Figure { measure_id: first.subject.measure_id, amount: fraction.average(amounts), unit: first.unit }
+  Figure {
+    measure_id: first.subject.measure_id,
+    amount: fraction.average(amounts),
+    unit: first.unit,
+  }
 }
 
 // A measurement has two ends. This is how many of `unit` make one of the other end.

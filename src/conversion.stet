@@ -35,12 +35,15 @@ pub fn usable(db: State, subject: Subject) -> List<Evidence> {
   }
 
   of_crop(db, subject.crop_id).filter(((_, saved)) => {
-    source_id = saved.observation.subject.market_id
-    source_id == subject.market_id or db.borrowings.has((subject.market_id, source_id))
+    may_draw_on(db, subject.market_id, saved.observation.subject.market_id)
   })
 }
 
-pub fn chain_from(pool: [Evidence], subject: Subject) -> List<Step>? {
+pub fn may_draw_on(db: State, market_id: Str, source_id: Str) -> Bool {
+  source_id == market_id or db.borrowings.has((market_id, source_id))
+}
+
+fn chain_from(pool: [Evidence], subject: Subject) -> List<Step>? {
   chain = try chains.best(ranked_hops(pool, subject.market_id), :measure(subject.measure_id))
   chain.map(hop => Step { hop, evidence: behind(hop, pool, subject.market_id) })
 }

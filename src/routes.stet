@@ -12,6 +12,7 @@ import ./reset
 import ./review
 import ./state { database }
 import ./submissions
+import ./workings
 
 pub fn config() -> http.Config {
   http.Config {
@@ -30,6 +31,7 @@ pub fn add(edit router: backend.Router) {
   reset.add_routes(edit router)
   review.add_routes(edit router)
   submissions.add_routes(edit router)
+  workings.add_routes(edit router)
   backend.add_sign_out(edit router, database)
   router.background(() => account_mail.send_codes(database))
   router.background(() => account_mail.send_links(database))

@@ -3,6 +3,8 @@ import time
 import ../share/catalog { plural }
 import ../share/records { Observation, Subject, Unit }
 import ./account
+import ./arithmetic { Figure }
+import ./fraction { Fraction }
 import ./state { Objection, State }
 
 pub data Names { market: Text, crop: Text, measure: Text }
@@ -28,15 +30,20 @@ pub fn remark(db: State, objection: Objection) -> Remark {
   }
 }
 
-// As in "1 tin weighs 2.5 kg" or "1 sack holds 40 tins".
 pub fn finding(db: State, observation: Observation) -> Text {
-  verb = if observation.unit is :kilogram { "weighs" } else { "holds" }
-  amount = quantity(db, "{observation.amount}", observation.unit)
-  "1 {name_of(db, observation.subject.measure_id)} {verb} {amount}"
+  (measure_id, unit) = (observation.subject.measure_id, observation.unit)
+  figure(db, Figure { measure_id, amount: arithmetic.amount_in(unit, observation), unit })
+}
+
+// As in "1 tin weighs 2.5 kg" or "1 sack holds 40 tins".
+pub fn figure(db: State, found: Figure) -> Text {
+  verb = if found.unit is :kilogram { "weighs" } else { "holds" }
+  "1 {name_of(db, found.measure_id)} {verb} {quantity(db, found.amount, found.unit)}"
 }
 
 // As in "2.5 kg" or "40 tins".
-pub fn quantity(db: State, digits: Str, unit: Unit) -> Text {
+pub fn quantity(db: State, amount: Fraction, unit: Unit) -> Text {
+  digits = amount.digits()
   number = without_spare_zeros(digits)
   match unit {
     :kilogram => "{number} kg"
@@ -45,12 +52,12 @@ pub fn quantity(db: State, digits: Str, unit: Unit) -> Text {
   }
 }
 
+// `digits` always has a decimal point.
 fn without_spare_zeros(digits: Str) -> Str {
-  if not digits.has('.') { return digits }
   var rest = digits
   while rest.strip_suffix("0") is some(shorter) { rest = shorter }
   rest.strip_suffix(".") else rest
 }
 
 expect without_spare_zeros("2.500") == "2.5"
-expect without_spare_zeros(each("100.000", "100")) == "100"
+expect without_spare_zeros("100.000") == "100"

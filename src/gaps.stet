@@ -1,0 +1,70 @@
+// Names what's missing where no chain leads to a weight.
+import graph
+import server/backend { User }
+import ../share/catalog { Entry }
+import ../share/records { Subject, Unit }
+import ./access
+import ./chains { Hop }
+import ./conversion
+import ./lists
+import ./state { State, Submission }
+import ./wording { Names }
+
+pub data Gap {
+  subject: Subject,
+  names: Names,
+
+  // The measures that have been counted against the subject's. Weighing one of these would do too.
+  linked_measures: List<Entry>,
+
+  // Letting the market borrow from any one of these would complete a chain.
+  possible_lenders: List<Entry>,
+
+  // Whether the measurements that the user can see waiting would complete one, if approved.
+  awaits_approval: Bool,
+}
+
+pub fn describe(db: State, user: User, subject: Subject) -> Gap {
+  hops = conversion.hops_in(conversion.usable(db, subject), subject.market_id)
+  Gap {
+    subject,
+    names: wording.names(db, subject),
+    linked_measures: linked_measures(db, subject, hops),
+    possible_lenders: possible_lenders(db, subject, hops),
+    awaits_approval: reached(subject, hops + waiting_hops(db, user, subject)).has(:kilogram),
+  }
+}
+
+// The units that the subject's measure leads to, by taking hops in either direction.
+fn reached(subject: Subject, hops: [Hop]) -> Set<Unit> {
+  graph.reachable([Unit.measure(subject.measure_id)], unit => {
+    hops.filter(hop => hop.from == unit).map(hop => hop.to)
+      + hops.filter(hop => hop.to == unit).map(hop => hop.from)
+  })
+}
+
+fn linked_measures(db: State, subject: Subject, hops: [Hop]) -> List<Entry> {
+  units = reached(subject, hops)
+  lists.entries(db, :measure)
+    .filter(it => it.id != subject.measure_id and units.has(:measure(it.id)))
+}
+
+fn possible_lenders(db: State, subject: Subject, hops: [Hop]) -> List<Entry> {
+  everywhere = conversion.hops_in(conversion.of_crop(db, subject.crop_id), subject.market_id)
+  lists.entries(db, :market).filter(market => {
+    reached(subject, hops + everywhere.filter(hop => hop.lender_id == market.id)).has(:kilogram)
+  })
+}
+
+fn waiting_hops(db: State, user: User, subject: Subject) -> List<Hop> {
+  access.submission_ids(db, user).filter_map(id => {
+    (_, Submission { observation, sent_back }) = access.submission(db, user, id)
+    would_count = observation.subject.crop_id == subject.crop_id
+      and conversion.may_draw_on(db, subject.market_id, observation.subject.market_id)
+    if would_count and sent_back is none {
+      conversion.hop_of(observation, subject.market_id)
+    } else {
+      none
+    }
+  })
+}

@@ -1,0 +1,62 @@
+// Shows how a price comes to a price per kilogram, with every measurement behind it.
+import server/backend { User }
+import ../share/records { Quote }
+import ./access
+import ./account
+import ./arithmetic
+import ./conversion { Step }
+import ./gaps { Gap }
+import ./measurements { Approved }
+import ./rates { Rate }
+import ./state { State }
+import ./wording { Names }
+
+// One step of a chain. `finding` is the average of its measurements.
+pub data Link { finding: Text, lender: Text?, measurements: List<Approved> }
+
+// `weight` is what the quoted measure comes to, as in "100 kg".
+pub data Chain { links: List<Link>, weight: Text }
+
+pub type Basis = chain(Chain) | missing(Gap)
+
+pub data Working {
+  quote: Quote,
+  names: Names,
+  collector: Text,
+  rate: Rate?,
+  basis: Basis,
+  may_correct: Bool,
+  may_delete: Bool,
+}
+
+export query of_price(user: User, db: State, id: Text) -> Working {
+  saved = access.price(db, user, id, :read)
+  subject = saved.quote.subject
+  Working {
+    quote: saved.quote,
+    names: wording.names(db, subject),
+    collector: account.name_of(db, saved.collector_id),
+    rate: rates.rate_of(db, saved.quote),
+    basis: match conversion.chain_for(db, subject) {
+      some(steps) => :chain(describe_chain(db, steps))
+      none => :missing(gaps.describe(db, user, subject))
+    },
+    may_correct: access.price_refusal(user, saved, :correct) is none,
+    may_delete: access.price_refusal(user, saved, :delete) is none,
+  }
+}
+
+fn describe_chain(db: State, steps: [Step]) -> Chain {
+  Chain {
+    links: steps.map(step => describe_link(db, step)),
+    weight: wording.quantity(db, arithmetic.kilograms(steps), :kilogram),
+  }
+}
+
+fn describe_link(db: State, step: Step) -> Link {
+  Link {
+    finding: wording.figure(db, arithmetic.figure(step)),
+    lender: step.hop.lender_id.map(id => wording.name_of(db, id)),
+    measurements: step.evidence.map(((id, saved)) => measurements.describe(db, id, saved)),
+  }
+}
