@@ -35,6 +35,11 @@ body::before { content: ""; position: fixed; inset: 0 0 auto; z-index: 20; heigh
 .sign-in-again::backdrop { background: var(--background) }
 fieldset[name=code] { display: contents }
 
+/* What several screens show */
+.note { font-style: italic; overflow-wrap: anywhere }
+.gap { --gap: .6rem }
+.gap p:not(.status) { color: var(--muted-foreground) }
+.gap .row:empty { display: none }
 .badge + .badge { margin-inline-start: .35rem }
 
 /* Forms */

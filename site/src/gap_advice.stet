@@ -1,0 +1,50 @@
+// What's missing from a chain, and the ways to supply it.
+import icons { Icon }
+import locale
+import widgets/dialog
+import ../../share/catalog { Entry }
+import ../../src/account
+import ../../src/borrowing
+import ../../src/gaps { Gap }
+
+pub view GapAdvice(gap: Gap, me: account.Profile) {
+  live names = gap.names
+  live linked = gap.linked_measures.map(it => "one {it.name}")
+  live lenders = gap.possible_lenders.map(it => Text(it.name))
+
+  <div class="stack gap">
+    <h3>"Missing: what one {@names.measure} of {@names.crop} weighs in {@names.market}"</h3>
+    if not @linked.is_empty() {
+      <p>
+        "Weighing {locale.list(@linked, :disjunction)} would do too, since the counts are known."
+      </p>
+    }
+    if not @lenders.is_empty() {
+      <p>
+        "It could be borrowed from {locale.list(@lenders, :disjunction)}, if a supervisor allows that."
+      </p>
+    }
+    if gap.awaits_approval {
+      <p class="status warning">"It has been measured, and is waiting for approval."</p>
+    }
+    <div class="row">
+      for lender in gap.possible_lenders if me.may_supervise {
+        <button on.click={await allow_after_asking(gap, lender)}>
+          <Icon name={icons.handshake}/>"Borrow from {lender.name}"
+        </button>
+      }
+    </div>
+  </div>
+}
+
+// The permission reaches further than this one gap, which the supervisor may not expect.
+fn allow_after_asking(gap: Gap, lender: Entry) {
+  is_sure = await dialog.confirm(
+    "Let {gap.names.market} borrow from {lender.name}?",
+    detail: "This goes for every crop, wherever {gap.names.market} has no chain of its own.",
+    accept: "Allow",
+  )
+  if is_sure {
+    await Server.borrowing.allow(gap.subject.market_id, lender.id)
+  }
+}
