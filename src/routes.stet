@@ -7,6 +7,7 @@ import ./borrowing
 import ./lists
 import ./measurements
 import ./people
+import ./price_list
 import ./prices
 import ./reset
 import ./review
@@ -27,6 +28,7 @@ pub fn add(edit router: backend.Router) {
   lists.add_routes(edit router)
   measurements.add_routes(edit router)
   people.add_routes(edit router)
+  price_list.add_routes(edit router)
   prices.add_routes(edit router)
   reset.add_routes(edit router)
   review.add_routes(edit router)

@@ -6,6 +6,7 @@ import ./account_screen
 import ./borrowing_screen
 import ./lists_screen
 import ./people_screen
+import ./price_list_screen
 import ./price_screen
 import ./reset_screens
 import ./sign_in { SignInForm }

@@ -48,6 +48,9 @@ pub view Shell(children: view()) in Layout {
     <header>
       <a class="brand" href="/"><Icon name={icons.scale}/>"Market Measures"</a>
       <nav aria-label="Main">
+        <a href="/prices" aria-current={if @section == "prices" { "page" }}>
+          <Icon name={icons.tags}/>"Prices"
+        </a>
         <a
           href="/"
           aria-current={if @section is "" | "borrowing" | "people" | "account" { "page" }}

@@ -1,13 +1,21 @@
 // Small pieces that several screens show.
 import locale
+import extra/data_table { FilterOption }
+import ../../share/catalog { Entry }
 import ../../share/records { Cedis }
+import ../../src/rates { Rate }
 
 pub fn cedis(amount: Cedis) -> Text { "GH₵{locale.number(amount, decimals: 2)}" }
 
-pub view SourceBadge(is_borrowed: Bool) {
-  if is_borrowed {
-    <span class="badge warning">"Borrowed"</span>
-  } else {
-    <span class="badge success">"Local"</span>
+pub fn filter_options(entries: [Entry]) -> List<FilterOption> {
+  entries.map(entry => FilterOption { value: entry.id, label: entry.name })
+}
+
+// Says what kind of chain is behind a price per kilogram.
+pub view SourceBadge(rate: Rate?) {
+  match rate?.is_borrowed {
+    some(false) => <span class="badge success">"Local"</span>
+    some(true) => <span class="badge warning">"Borrowed"</span>
+    none => <span class="badge danger">"Missing"</span>
   }
 }

@@ -51,7 +51,7 @@ view Sum(working: Working) {
     <p class="answer">
       if working.rate is some(rate) {
         <strong>{cedis(rate.per_kg)}</strong>
-        <small>"per kilogram " <SourceBadge is_borrowed={rate.is_borrowed}/></small>
+        <small>"per kilogram " <SourceBadge rate={rate}/></small>
       } else {
         <strong>"Not known"</strong>
         <small>"per kilogram"</small>

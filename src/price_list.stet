@@ -1,0 +1,101 @@
+// Every price, as a table or a spreadsheet.
+import csv
+import fields
+import time
+import unicode
+import extra/data_table { Query, ServerPage }
+import server/backend { User }
+import ../share/records { Cedis }
+import ./account
+import ./rates { Rate, Scale }
+import ./state { Price, State }
+import ./table_query
+import ./wording { Names }
+
+pub data PriceRow {
+  key id: Text,
+  day: time.Date,
+  names: Names,
+  cost: Cedis,
+  rate: Rate?,
+  collector: Text,
+  note: Text,
+}
+
+pub PriceRow is fields.Fields
+
+export query page(_user: User, db: State, query: Query) -> ServerPage<PriceRow> {
+  query.page_of(matching(db, query))
+}
+
+// The rows of all the pages, as CSV.
+export query sheet(_user: User, db: State, query: Query) -> Text {
+  var writer = csv.Writer.for_people(',')
+  writer.write_row([
+    "Day", "Market", "Crop", "Measure", "GHS", "GHS per kg", "Chain", "Collector", "Note",
+  ])
+  for row in matching(db, query) {
+    Names { market, crop, measure } = row.names
+    per_kg = row.rate.map(rate => "{rate.per_kg}") else ""
+    writer.write_row([
+      "{row.day}",
+      market,
+      crop,
+      measure,
+      "{row.cost}",
+      per_kg,
+      chain_kind(row.rate),
+      row.collector,
+      row.note,
+    ])
+  }
+
+  writer.take_text()
+}
+
+fn matching(db: State, query: Query) -> List<PriceRow> {
+  var rows = List<PriceRow>(), scale = Scale()
+  for stored in db.prices.all() {
+    saved = stored.value()
+    if not table_query.allows_subject(query, saved.quote.subject) { continue }
+    row = describe(db, edit scale, stored.key(), saved)
+    if table_query.allows(query, "chain", chain_kind(row.rate))
+        and table_query.finds(query, row.names, row.collector, row.note) {
+      rows.push(row)
+    }
+  }
+
+  sort(edit rows, query.order("-day"))
+  rows
+}
+
+fn describe(db: State, edit scale: Scale, id: Str, saved: Price) -> PriceRow {
+  PriceRow {
+    id,
+    day: saved.quote.day,
+    names: wording.names(db, saved.quote.subject),
+    cost: saved.quote.cost,
+    rate: scale.rate(db, saved.quote),
+    collector: account.name_of(db, saved.collector_id),
+    note: saved.quote.note,
+  }
+}
+
+fn chain_kind(rate: Rate?) -> Str {
+  known = rate else return "missing"
+  if known.is_borrowed { "borrowed" } else { "local" }
+}
+
+fn sort(edit rows: List<PriceRow>, order: data_table.Sort) {
+  match order.field {
+    "market" => rows.sort_by(row => unicode.name_key(row.names.market))
+    "crop" => rows.sort_by(row => unicode.name_key(row.names.crop))
+    "per_kg" => rows.sort_by(row => row.rate?.per_kg else 0)
+    else => rows.sort_by(row => row.day)
+  }
+
+  if order.is_descending { rows.reverse() }
+
+  // A price that isn't known is neither the cheapest nor the dearest.
+  if order.field == "per_kg" { rows.sort_by(row => row.rate is none) }
+}

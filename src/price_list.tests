@@ -1,0 +1,67 @@
+import test_tabs { BrowserTab, css }
+import server/scenarios
+import ./main { play }
+import ./team { Team, reader }
+
+with scenarios, test_tabs
+
+// The order of the prices per kilogram isn't that of the days, or of the quoted prices.
+fn team_with_prices() -> Team {
+  team = Team()
+  team.let_borrow("Ho", "Wa")
+  _ = (team.measure("Wa Maize tin = 2.5 kg"), team.measure("Wa Maize sack = 100 kg"))
+  _ = team.price("Wa Maize sack", 500, "2027-02-02")
+  _ = team.price("Wa Gari tin", 30, "2027-02-03")
+  _ = team.price("Ho Maize tin", 20, "2027-02-01")
+  team
+}
+
+fn column(tab: BrowserTab, number: Int) -> List<Text> {
+  tab.texts(css("tbody tr > :nth-child({number})"))
+}
+
+test "the table has each price, newest first, and leads to its working" {
+  play(() => {
+    tab = team_with_prices().ama.open_tab("/prices")
+    expect column(tab, 1) == ["Gari", "Maize", "Maize"] and column(tab, 2) == ["Wa", "Wa", "Ho"]
+    expect column(tab, 3) == ["Feb 3, 2027", "Feb 2, 2027", "Feb 1, 2027"]
+    expect column(tab, 4) == ["GH₵30.00 per tin", "GH₵500.00 per sack", "GH₵20.00 per tin"]
+    expect column(tab, 5) == ["–", "GH₵5.00", "GH₵8.00"]
+    expect column(tab, 6) == ["Missing", "Local", "Borrowed"]
+    tab.click("Gari")
+    expect tab.is_visible("Gari by the tin in Wa")
+  })
+}
+
+test "the table is sorted, filtered and searched, with unknown prices last" {
+  play(() => {
+    team = team_with_prices()
+    tab = team.ama.open_tab("/prices?sort=per_kg")
+    expect column(tab, 5) == ["GH₵5.00", "GH₵8.00", "–"]
+    tab.visit("/prices?sort=-per_kg")
+    expect column(tab, 5) == ["GH₵8.00", "GH₵5.00", "–"]
+    tab.visit("/prices?filter=crop:{team.id("Maize")},market:{team.id("Wa")}")
+    expect column(tab, 5) == ["GH₵5.00"]
+    tab.visit("/prices?filter=chain:borrowed")
+    expect column(tab, 5) == ["GH₵8.00"]
+    tab.visit("/prices?search=tin+wa")
+    expect column(tab, 1) == ["Gari"]
+  })
+}
+
+test "the spreadsheet has the rows that match" {
+  play(() => {
+    tab = team_with_prices().ama.open_tab("/prices?search=tin")
+    tab.click("Download")
+    expect tab.downloads()[0].text().lines()[1..] == [
+      "2027-02-03,Wa,Gari,tin,30.00,,missing,ama,",
+      "2027-02-01,Ho,Maize,tin,20.00,8.00,borrowed,ama,",
+    ]
+  })
+}
+
+test "a new book says that it has no prices" {
+  play(() => {
+    expect reader().open_tab("/prices").is_visible("No prices have been recorded yet.")
+  })
+}
