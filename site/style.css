@@ -15,9 +15,6 @@ body::before { content: ""; position: fixed; inset: 0 0 auto; z-index: 20; heigh
 /* The frame */
 .me { color: inherit; text-decoration: none; flex-wrap: nowrap }
 .me small { display: block; color: var(--muted-foreground); text-transform: capitalize }
-.subnav { display: flex; gap: 1.5rem; overflow-x: auto; border-bottom: 1px solid var(--border) }
-.subnav a { padding-block: .6rem; border-bottom: 2px solid transparent; color: var(--muted-foreground); font-weight: 500; text-decoration: none; white-space: nowrap }
-.subnav a[aria-current] { border-color: var(--primary); color: var(--foreground) }
 
 /* Signing in */
 .doorway { display: grid; grid-template-rows: auto 1fr; min-height: 100dvh }

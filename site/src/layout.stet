@@ -6,6 +6,7 @@ import widgets/dialog
 import widgets/toasts
 import widgets/tooltips
 import ../../src/account
+import ./section_tabs { SectionTabs, Tab }
 import ./sign_in { SignInAgain }
 
 // Goes around every screen.
@@ -69,27 +70,14 @@ pub view Shell(children: view()) in Layout {
 
 pub view Settings(children: view()) in Shell {
   live me = await Server.account.me()
+  live tabs =
+    [Tab.lists, :borrowing, :people, :account].filter(tab => tab != :people or @me.may_supervise)
 
   <header>
     <h1>"Settings"</h1>
     <button on.click={Server.sign_out("/")}><Icon name={icons.log_out}/>"Sign out"</button>
   </header>
-  <nav class="subnav" aria-label="Kinds of setting">
-    <SubLink href="/" label="Lists"/>
-    <SubLink href="/borrowing" label="Borrowing"/>
-    if @me.may_supervise { <SubLink href="/people" label="People"/> }
-    <SubLink href="/account" label="Account"/>
-  </nav>
-  children()
-}
-
-// A link to one of a section's screens, which is marked while that screen is open.
-pub view SubLink(href: Href, label: Str) {
-  live path: Text = "/{router.segments().join("/")}"
-
-  <a href={href} aria-current={if "{href}" == @path { "page" }}>
-    {label}
-  </a>
+  <SectionTabs items={@tabs}>children()</SectionTabs>
 }
 
 // An input and its label. If what's typed is refused, Stet puts the reason after the label, inside
