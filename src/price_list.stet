@@ -28,6 +28,12 @@ export query page(_user: User, db: State, query: Query) -> ServerPage<PriceRow> 
   query.page_of(matching(db, query))
 }
 
+export query my_latest(user: User, db: State) -> List<PriceRow> {
+  var scale = Scale()
+  latest = db.prices.all_with_key(it => it.collector, user.id).reversed().limit(6)
+  latest.map(stored => describe(db, edit scale, stored.key(), stored.value()))
+}
+
 // The rows of all the pages, as CSV.
 export query sheet(_user: User, db: State, query: Query) -> Text {
   var writer = csv.Writer.for_people(',')

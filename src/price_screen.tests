@@ -51,3 +51,25 @@ test "a price with no chain says what's missing, and a supervisor can borrow it 
     expect becomes_true(15s, () => field.is_visible("GH₵6.00"))
   })
 }
+
+test "its collector corrects a price, a supervisor deletes it, and a reader is offered neither" {
+  play(() => {
+    team = Team()
+    _ = team.measure("Ho Maize tin = 2.5 kg")
+    address = "/prices/{team.price("Ho Maize tin", 150)}"
+    field = team.ama.open_tab(address)
+    field.click("Correct")
+    field.type("Price of one, in cedis", "15")
+    field.click("Save")
+    expect field.texts(css(".sum strong")) == ["GH₵15.00", "2.5 kg", "GH₵6.00"]
+
+    (home, office) = (reader().open_tab(address), team.supervisor.open_tab(address))
+    expect not home.is_visible("Correct") and not home.is_visible("Delete")
+    expect not office.is_visible("Correct")
+    office.click("Delete")
+    office.click("Delete it")
+    expect office.is_visible("No prices have been recorded yet.")
+    home.reload()
+    expect home.is_visible("That price has been deleted.")
+  })
+}

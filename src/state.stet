@@ -29,10 +29,15 @@ pub ListingIndexes is store.Indexes<Text, Listing> {
 pub data Price { collector_id: Text, quote: Quote }
 
 // In each table, `mentions` finds the rows that are about a listing.
-pub data PriceIndexes { crop_and_day: store.Index<(Text, time.Date)>, mentions: store.Index<Text> }
+pub data PriceIndexes {
+  collector: store.Index<Text>,
+  crop_and_day: store.Index<(Text, time.Date)>,
+  mentions: store.Index<Text>,
+}
 
 pub PriceIndexes is store.Indexes<Text, Price> {
   fn add_keys(edit self, _id: Text, price: Price) {
+    @collector.add(price.collector_id)
     @crop_and_day.add((price.quote.subject.crop_id, price.quote.day))
     add_subject(edit @mentions, price.quote.subject)
   }

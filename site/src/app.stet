@@ -8,6 +8,7 @@ import ./lists_screen
 import ./people_screen
 import ./price_list_screen
 import ./price_screen
+import ./record_screens
 import ./reset_screens
 import ./sign_in { SignInForm }
 

@@ -41,7 +41,6 @@ pub view Doorway(children: view()) in Layout {
 // Goes around the screens that need an account.
 pub view Shell(children: view()) in Layout {
   live me = await Server.account.me()
-  live section = router.segments().first() else ""
 
   task live { await Server.follow_changes() }
 
@@ -49,15 +48,15 @@ pub view Shell(children: view()) in Layout {
     <header>
       <a class="brand" href="/"><Icon name={icons.scale}/>"Market Measures"</a>
       <nav aria-label="Main">
-        <a href="/prices" aria-current={if @section == "prices" { "page" }}>
-          <Icon name={icons.tags}/>"Prices"
-        </a>
-        <a
-          href="/"
-          aria-current={if @section is "" | "borrowing" | "people" | "account" { "page" }}
-        >
+        <NavLink href="/prices" sections={["prices"]}><Icon name={icons.tags}/>"Prices"</NavLink>
+        if @me.may_record {
+          <NavLink href="/record" sections={["record"]}>
+            <Icon name={icons.notebook_pen}/>"Record"
+          </NavLink>
+        }
+        <NavLink href="/" sections={["", "borrowing", "people", "account"]}>
           <Icon name={icons.settings}/>"Settings"
-        </a>
+        </NavLink>
       </nav>
       <a class="row me" href="/account" aria-label="Your account">
         <Avatar name={@me.name}/>
@@ -66,6 +65,15 @@ pub view Shell(children: view()) in Layout {
     </header>
     <main class="flow">children()</main>
   </div>
+}
+
+// It's marked as current while the address begins with one of `sections`.
+view NavLink(sections: [Str], children: view(), ...a) {
+  live is_current = sections.has(router.segments().first() else "")
+
+  <a aria-current={if @is_current { "page" }} ...>
+    children()
+  </a>
 }
 
 pub view Settings(children: view()) in Shell {

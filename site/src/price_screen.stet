@@ -1,14 +1,17 @@
 // One price, with the working that turns it into a price per kilogram.
 import locale
 import ../../src/account
+import ../../src/lists
 import ../../src/measurements { Approved }
 import ../../src/workings { Link, Working }
 import ./gap_advice { GapAdvice }
 import ./layout { Shell }
 import ./parts { SourceBadge, cedis }
+import ./price_actions { PriceActions }
 
 view PriceScreen(id: Text) at "/prices/{id}" in Shell {
   live me = await Server.account.me()
+  live catalog = await Server.lists.all()
   live working = await Server.workings.of_price(id)
   live names = @working.names
 
@@ -19,6 +22,7 @@ view PriceScreen(id: Text) at "/prices/{id}" in Shell {
       <p>"{locale.date(@working.quote.day)} · recorded by {@working.collector}"</p>
       if not @working.quote.note.is_blank() { <p class="note">{@working.quote.note}</p> }
     </hgroup>
+    <PriceActions id={id} working={@working} catalog={@catalog}/>
   </header>
   <Sum working={@working}/>
   match @working.basis {

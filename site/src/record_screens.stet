@@ -1,0 +1,82 @@
+// Where a collector writes down what they find in a market.
+import editing { Draft }
+import locale
+import time
+import widgets/toasts
+import ../../share/records { Quote, Subject }
+import ../../src/account
+import ../../src/lists
+import ../../src/price_list { PriceRow }
+import ../../src/prices
+import ./layout { Shell }
+import ./parts { SourceBadge, cedis }
+import ./record_fields { QuoteFields }
+
+view Recording(children: view()) in Shell {
+  live me = await Server.account.me()
+  live catalog = await Server.lists.all()
+
+  <h1>"Record"</h1>
+  if not @me.may_record {
+    <p class="empty">"Ask a supervisor to make you a collector first."</p>
+  } else if @catalog.has_empty_list() {
+    <p class="empty">
+      "A supervisor has to list the markets, crops and measures first, in Settings."
+    </p>
+  } else {
+    children()
+  }
+}
+
+view RecordPrice() at "/record" in Recording {
+  live catalog = await Server.lists.all()
+  live latest = await Server.price_list.my_latest()
+
+  // A collector enters many prices on one visit, so each starts from the one before.
+  var subject = Subject { market_id: "", crop_id: "", measure_id: "" }
+  var day = time.date(Clock.now())
+  var draft = Draft<Quote>.blank().preset((edit new) => {
+    new.subject.set(@subject)
+    editing.enter(edit new.day, "{@day}")
+  })
+
+  <title>"Record a price"</title>
+  <div class="columns">
+    <form
+      class="card"
+      edits={edit @draft}
+      key="price"
+      on.submit={
+        _ = await Server.prices.record(form)
+        if @draft.value() is some(saved) { (@subject, @day) = (saved.subject, saved.day) }
+        form.reset()
+        toasts.show("The price has been recorded.", kind: :success)
+      }
+    >
+      <QuoteFields quote={edit @draft} catalog={@catalog}/>
+      <button class="primary">"Record price"</button>
+    </form>
+    <div class="stack">
+      <h2>"Your latest prices"</h2>
+      if @latest.is_empty() {
+        <p class="empty">"Each price that you record shows here, per kilogram."</p>
+      }
+      <ul class="list latest">
+        for row in @latest { <LatestPrice row={row}/> }
+      </ul>
+    </div>
+  </div>
+}
+
+view LatestPrice(row: PriceRow) {
+  <li>
+    <div>
+      <a href="/prices/{row.id}">"{row.names.crop} in {row.names.market}"</a>
+      <small>
+        "{cedis(row.cost)} per {row.names.measure} · {locale.date(row.day, :month_and_day)}"
+      </small>
+    </div>
+    if row.rate is some(rate) { <strong class="number">"{cedis(rate.per_kg)}/kg"</strong> }
+    <SourceBadge rate={row.rate}/>
+  </li>
+}

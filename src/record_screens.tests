@@ -1,0 +1,72 @@
+import test_tabs { BrowserTab, css }
+import server/scenarios { wait }
+import ./main { play }
+import ./team { Team, reader }
+import ./prices
+
+with scenarios, test_tabs
+
+fn choose(tab: BrowserTab, market: Str, crop: Str, measure: Str) {
+  tab.type("Market", market)
+  tab.type("Crop", crop)
+  tab.type("Measure", measure)
+}
+
+fn record_price(tab: BrowserTab, cost: Str) {
+  tab.type("Price of one, in cedis", cost)
+  tab.click("Record price")
+}
+
+test "a collector records one price after another, and sees each per kilogram" {
+  play(() => {
+    team = Team()
+    _ = team.measure("Tamale Maize tin = 2.5 kg")
+    _ = team.supervisor.send(Server.prices.record(team.quote("Wa Rice cup", 9)))
+    tab = team.ama.open_tab("/record")
+    expect tab.value("Day") == "2027-03-01"
+    choose(tab, "Tamale", "Maize", "tin")
+    tab.type("Day", "2027-02-27")
+    record_price(tab, "15.50")
+    expect tab.value("Price of one, in cedis") == ""
+
+    tab.type("Crop", "Gari")
+    record_price(tab, "30")
+    expect tab.texts(css(".latest a")) == ["Gari in Tamale", "Maize in Tamale"]
+    expect tab.texts(css(".latest small"))
+      == ["GH₵30.00 per tin · Feb 27", "GH₵15.50 per tin · Feb 27"]
+    expect tab.texts(css(".latest strong")) == ["GH₵6.20/kg"]
+    expect tab.texts(css(".latest .badge")) == ["Missing", "Local"]
+  })
+}
+
+test "a mistake in a price is explained, and what was typed stays" {
+  play(() => {
+    tab = Team().ama.open_tab("/record")
+    choose(tab, "Tamale", "Maize", "tin")
+    record_price(tab, "0")
+    expect tab.is_visible("Enter a price from 0.01 to 1,000,000 cedis.")
+    tab.type("Day", "2027-03-02")
+    record_price(tab, "15")
+    expect tab.is_visible("That day hasn't come yet.")
+    expect tab.value("Price of one, in cedis") == "15" and tab.count(css(".latest li")) == 0
+  })
+}
+
+test "a price is recorded once, whatever the network does" {
+  play(() => {
+    tab = Team().ama.open_tab("/record")
+    choose(tab, "Tamale", "Maize", "tin")
+    tab.set_network(each(:lost_request(1), :lost_reply(1), :repeat(5s)))
+    record_price(tab, "15")
+    wait(45s)
+    expect tab.count(css(".latest li")) == 1
+  })
+}
+
+test "a reader is told how to become a collector" {
+  play(() => {
+    tab = reader().open_tab("/record")
+    expect tab.is_visible("Ask a supervisor to make you a collector first.")
+    expect not tab.is_visible("Record price")
+  })
+}
