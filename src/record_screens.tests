@@ -70,3 +70,31 @@ test "a reader is told how to become a collector" {
     expect not tab.is_visible("Record price")
   })
 }
+
+test "a collector follows a missing weight to a form that's filled in, and sends it" {
+  play(() => {
+    team = Team()
+    tab = team.ama.open_tab("/prices/{team.price("Ho Tomato heap", 10)}")
+    tab.click("Record a weighing")
+    tab.type("Kilograms, without the container", "0.65")
+    tab.click("Send for approval")
+    expect tab.texts(css(".latest a, .latest small, .latest .badge"))
+      == ["Tomato in Ho", "1 heap weighs 0.65 kg", "Waiting"]
+  })
+}
+
+test "a count needs two different measures" {
+  play(() => {
+    tab = Team().ama.open_tab("/record")
+    tab.click("A measurement")
+    choose(tab, "Tamale", "Maize", "sack")
+    tab.type("What you did", "measure")
+    tab.type("How many fill it", "40")
+    tab.type("Of which measure", "sack")
+    tab.click("Send for approval")
+    expect tab.is_visible("Choose two different measures.")
+    tab.type("Of which measure", "tin")
+    tab.click("Send for approval")
+    expect tab.texts(css(".latest small")) == ["1 sack holds 40 tins"]
+  })
+}

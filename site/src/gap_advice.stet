@@ -3,6 +3,7 @@ import icons { Icon }
 import locale
 import widgets/dialog
 import ../../share/catalog { Entry }
+import ../../share/records { Subject }
 import ../../src/account
 import ../../src/borrowing
 import ../../src/gaps { Gap }
@@ -28,6 +29,15 @@ pub view GapAdvice(gap: Gap, me: account.Profile) {
       <p class="status warning">"It has been measured, and is waiting for approval."</p>
     }
     <div class="row">
+      if me.may_record and not gap.awaits_approval {
+        Subject { market_id, crop_id, measure_id } = gap.subject
+        <a
+          class="button"
+          href="/record/measurement?market={market_id}&crop={crop_id}&measure={measure_id}"
+        >
+          <Icon name={icons.weight}/>"Record a weighing"
+        </a>
+      }
       for lender in gap.possible_lenders if me.may_supervise {
         <button on.click={await allow_after_asking(gap, lender)}>
           <Icon name={icons.handshake}/>"Borrow from {lender.name}"

@@ -3,14 +3,16 @@ import editing { Draft }
 import locale
 import time
 import widgets/toasts
-import ../../share/records { Quote, Subject }
+import ../../share/records { Observation, Quote, Subject }
 import ../../src/account
 import ../../src/lists
 import ../../src/price_list { PriceRow }
 import ../../src/prices
+import ../../src/submissions
 import ./layout { Shell }
 import ./parts { SourceBadge, cedis }
-import ./record_fields { QuoteFields }
+import ./record_fields { ObservationFields, QuoteFields }
+import ./section_tabs { SectionTabs }
 
 view Recording(children: view()) in Shell {
   live me = await Server.account.me()
@@ -24,7 +26,7 @@ view Recording(children: view()) in Shell {
       "A supervisor has to list the markets, crops and measures first, in Settings."
     </p>
   } else {
-    children()
+    <SectionTabs items={[:record_price, :record_measurement]}>children()</SectionTabs>
   }
 }
 
@@ -79,4 +81,66 @@ view LatestPrice(row: PriceRow) {
     if row.rate is some(rate) { <strong class="number">"{cedis(rate.per_kg)}/kg"</strong> }
     <SourceBadge rate={row.rate}/>
   </li>
+}
+
+// A link from something that's missing fills in what to measure.
+view RecordMeasurement(
+  market: Text = "",
+  crop: Text = "",
+  measure: Text = "",
+) at "/record/measurement" in Recording {
+  live catalog = await Server.lists.all()
+  live unapproved = await Server.submissions.list()
+  var subject = Subject { market_id: market, crop_id: crop, measure_id: measure }
+  var day = time.date(Clock.now())
+  var draft = Draft<Observation>.blank().preset((edit new) => {
+    new.subject.set(@subject)
+    new.unit.set(:kilogram)
+    editing.enter(edit new.day, "{@day}")
+  })
+
+  <title>"Record a measurement"</title>
+  <div class="columns">
+    <form
+      class="card"
+      edits={edit @draft}
+      key="measurement"
+      on.submit={
+        _ = await Server.submissions.submit(form)
+        if @draft.value() is some(sent) { (@subject, @day) = (sent.subject, sent.day) }
+        form.reset()
+        toasts.show("Sent. It will count once it's approved.", kind: :success)
+      }
+    >
+      <ObservationFields found={edit @draft} catalog={@catalog}/>
+      <button class="primary">"Send for approval"</button>
+    </form>
+    <OwnSubmissions sent={@unapproved.filter(it => it.may_change).reversed()}/>
+  </div>
+}
+
+view OwnSubmissions(sent: [submissions.Unapproved]) {
+  <div class="stack">
+    <h2>"Yours, not yet approved"</h2>
+    if sent.is_empty() {
+      <p class="empty">"A measurement counts once a supervisor has approved it."</p>
+    }
+    <ul class="list latest">
+      for submission in sent {
+        <li>
+          <div>
+            <a href="/measurements/waiting">
+              "{submission.names.crop} in {submission.names.market}"
+            </a>
+            <small>{submission.finding}</small>
+          </div>
+          if submission.sent_back is none {
+            <span class="badge">"Waiting"</span>
+          } else {
+            <span class="badge danger">"Sent back"</span>
+          }
+        </li>
+      }
+    </ul>
+  </div>
 }

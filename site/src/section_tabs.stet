@@ -2,11 +2,13 @@
 import router
 import widgets/tabs
 
-pub table Tab | label: Str  | address: Href {
-  lists       | "Lists"     | "/"
-  borrowing   | "Borrowing" | "/borrowing"
-  people      | "People"    | "/people"
-  account     | "Account"   | "/account"
+pub table Tab        | label: Str      | address: Href {
+  record_price       | "A price"       | "/record"
+  record_measurement | "A measurement" | "/record/measurement"
+  lists              | "Lists"         | "/"
+  borrowing          | "Borrowing"     | "/borrowing"
+  people             | "People"        | "/people"
+  account            | "Account"       | "/account"
 }
 
 pub view SectionTabs(items: [Tab], children: view()) {
