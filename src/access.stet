@@ -86,3 +86,9 @@ pub fn own_submission(db: State, user: User, id: Str) -> Submission {
 
   saved
 }
+
+// A measurement waits for a supervisor, unless it has been sent back to its collector.
+pub fn is_turn_of(db: State, user: User, id: Str) -> Bool {
+  (collector_id, saved) = submission(db, user, id)
+  if saved.sent_back is none { may_supervise(user) } else { may_change_work_of(user, collector_id) }
+}

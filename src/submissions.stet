@@ -6,6 +6,7 @@ import server/private_rows { Private }
 import ../share/records { Observation }
 import ./access
 import ./account
+import ./comparison { Comparison }
 import ./state { State, Submission }
 import ./validation
 import ./wording { Names, Remark }
@@ -17,7 +18,9 @@ pub data Unapproved {
   finding: Text,
   collector: Text,
   sent_back: Remark?,
+  comparison: Comparison,
   may_change: Bool,
+  is_my_turn: Bool,
 }
 
 // Those that the user may see, oldest first.
@@ -31,9 +34,15 @@ export query list(user: User, db: State) -> List<Unapproved> {
       finding: wording.finding(db, saved.observation),
       collector: account.name_of(db, collector_id),
       sent_back: saved.sent_back.map(objection => wording.remark(db, objection)),
+      comparison: comparison.compare(db, saved.observation),
       may_change: access.may_change_work_of(user, collector_id),
+      is_my_turn: access.is_turn_of(db, user, id),
     }
   })
+}
+
+export query count_for_me(user: User, db: State) -> Int {
+  access.submission_ids(db, user).count(id => access.is_turn_of(db, user, id))
 }
 
 // Returns the new measurement's id.

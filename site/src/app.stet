@@ -10,6 +10,7 @@ import ./price_list_screen
 import ./price_screen
 import ./record_screens
 import ./reset_screens
+import ./waiting_screen
 import ./sign_in { SignInForm }
 
 const config = site.Config {}

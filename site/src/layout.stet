@@ -6,6 +6,7 @@ import widgets/dialog
 import widgets/toasts
 import widgets/tooltips
 import ../../src/account
+import ../../src/submissions
 import ./section_tabs { SectionTabs, Tab }
 import ./sign_in { SignInAgain }
 
@@ -41,6 +42,7 @@ pub view Doorway(children: view()) in Layout {
 // Goes around the screens that need an account.
 pub view Shell(children: view()) in Layout {
   live me = await Server.account.me()
+  live to_do = await Server.submissions.count_for_me()
 
   task live { await Server.follow_changes() }
 
@@ -54,6 +56,12 @@ pub view Shell(children: view()) in Layout {
             <Icon name={icons.notebook_pen}/>"Record"
           </NavLink>
         }
+        <NavLink href="/measurements/waiting" sections={["measurements"]}>
+          <Icon name={icons.weight}/>"Weighings"
+          if @to_do > 0 {
+            <span class="badge warning" aria-label="{@to_do} waiting for you">"{@to_do}"</span>
+          }
+        </NavLink>
         <NavLink href="/" sections={["", "borrowing", "people", "account"]}>
           <Icon name={icons.settings}/>"Settings"
         </NavLink>
@@ -74,6 +82,11 @@ view NavLink(sections: [Str], children: view(), ...a) {
   <a aria-current={if @is_current { "page" }} ...>
     children()
   </a>
+}
+
+pub view Measuring(children: view()) in Shell {
+  <h1>"Weighings and counts"</h1>
+  <SectionTabs items={[:waiting]}>children()</SectionTabs>
 }
 
 pub view Settings(children: view()) in Shell {

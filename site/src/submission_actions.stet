@@ -1,0 +1,84 @@
+// The buttons on a measurement that hasn't been approved.
+import calls
+import editing { Draft }
+import icons { Icon }
+import widgets/dialog
+import widgets/toasts
+import ../../share/catalog { Catalog }
+import ../../src/review
+import ../../src/submissions { Unapproved }
+import ./reason_dialog { ReasonDialog }
+import ./record_fields { ObservationFields }
+
+// Each decision carries the figures that were on screen, and is refused if they've changed.
+pub view SubmissionActions(submission: Unapproved, catalog: Catalog, may_decide: Bool) {
+  live decision = calls.deciding_on(submission.observation)
+  var is_correcting = false
+  var is_sending_back = false
+
+  <div class="row">
+    if submission.may_change {
+      <button on.click={@is_correcting = true}><Icon name={icons.pencil}/>"Correct"</button>
+      <button
+        class="ghost"
+        on.click={
+          if await dialog.confirm(
+            "Withdraw this measurement?",
+            accept: "Withdraw it",
+            is_destructive: true,
+          ) {
+            await Server.submissions.withdraw(submission.id, @decision.seen)
+          }
+        }
+      >
+        "Withdraw"
+      </button>
+    }
+    if may_decide and submission.sent_back is none {
+      <button on.click={@is_sending_back = true}>"Send back"</button>
+      <button
+        class="primary"
+        on.click={
+          await Server.review.approve(submission.id, @decision.seen)
+          toasts.show("Approved. It counts from now on.", kind: :success)
+        }
+      >
+        <Icon name={icons.check}/>"Approve"
+      </button>
+    }
+  </div>
+  if @is_correcting {
+    <Editor submission={submission} catalog={catalog} on.close={@is_correcting = false}/>
+  }
+  if @is_sending_back {
+    <ReasonDialog
+      title="Send back to {submission.collector}"
+      detail="They can correct “{submission.finding}” and send it again."
+      accept="Send it back"
+      on.answer={await Server.review.send_back(submission.id, @decision.seen, value)}
+      on.close={@is_sending_back = false}
+    />
+  }
+}
+
+view Editor(submission: Unapproved, catalog: Catalog, on.close) {
+  var draft = Draft.of(submission.observation)
+
+  <dialog.Dialog aria-label="Correct this measurement" on.close={on.close()}>
+    <form
+      edits={edit @draft}
+      key={submission.id}
+      on.submit={
+        await Server.submissions.correct(submission.id, form)
+        on.close()
+      }
+    >
+      <h2>"Correct this measurement"</h2>
+      <ObservationFields found={edit @draft} catalog={catalog}/>
+      <footer>
+        <button type="button" on.click={on.close()}>"Cancel"</button>
+        <button class="primary">"Send again"</button>
+      </footer>
+    </form>
+  </dialog.Dialog>
+}

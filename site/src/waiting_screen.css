@@ -1,0 +1,4 @@
+.submission { display: flex; flex-wrap: wrap; align-items: start; gap: 1rem }
+.submission > .stack { --gap: .6rem; flex: 1 1 22rem }
+.benchmarks { display: flex; flex-wrap: wrap; align-items: center; gap: .35rem; color: var(--muted-foreground) }
+.benchmarks .badge { margin: 0 }

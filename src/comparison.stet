@@ -1,0 +1,42 @@
+// Sets a new measurement beside the approved ones of the same thing, so that a slip stands out.
+import ../share/records { Observation }
+import ./arithmetic { amount_in }
+import ./chains { Hop }
+import ./conversion { Evidence }
+import ./fraction { Fraction }
+import ./lists
+import ./state { State }
+import ./wording
+
+// A market's approved average, as in "2.5 kg".
+pub data Benchmark { market: Text, average: Text }
+
+// `percent_above` is against the measurement's own market, and is negative if it's below.
+pub data Comparison { benchmarks: List<Benchmark>, percent_above: Int? }
+
+pub fn compare(db: State, observation: Observation) -> Comparison {
+  pool = conversion.of_crop(db, observation.subject.crop_id)
+  benchmarks = lists.entries(db, :market).filter_map(market => {
+    average = try average_in(market.id, pool, observation)
+    some(Benchmark {
+      market: market.name,
+      average: wording.quantity(db, average, observation.unit),
+    })
+  })
+
+  Comparison { benchmarks, percent_above: percent_above(pool, observation) }
+}
+
+fn percent_above(pool: [Evidence], observation: Observation) -> Int? {
+  usual = try average_in(observation.subject.market_id, pool, observation)
+  share = amount_in(observation.unit, observation).times(usual.inverse())
+  (try share.times(Fraction(100)).rounded()) - 100
+}
+
+// What a market has found for the same measure and unit as `like`.
+fn average_in(market_id: Str, pool: [Evidence], like: Observation) -> Fraction? {
+  hop = Hop { from: :measure(like.subject.measure_id), to: like.unit, lender_id: none }
+  evidence = conversion.behind(hop, pool, market_id)
+  if evidence.is_empty() { return none }
+  fraction.average(evidence.map(((_, saved)) => amount_in(like.unit, saved.observation)))
+}

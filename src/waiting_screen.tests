@@ -1,0 +1,96 @@
+import calls { Edit }
+import test_tabs { css }
+import server/scenarios { becomes_true }
+import ./main { play }
+import ./team { Team }
+import ./review
+import ./submissions
+import ./measurements
+
+with scenarios, test_tabs
+
+const waiting = "/measurements/waiting"
+
+test "a measurement is flagged, sent back, corrected and approved" {
+  play(() => {
+    team = Team()
+    for words in [
+      "Ho Maize tin = 2 kg",
+      "Ho Maize tin = 3 kg",
+      "Wa Maize tin = 4 kg",
+      "Ho Gari tin = 9 kg",
+    ] {
+      _ = team.measure(words)
+    }
+
+    _ = team.submit("Ho Maize tin = 26 kg")
+    (field, office) = (team.ama.open_tab(waiting), team.supervisor.open_tab(waiting))
+    expect office.texts(css(".benchmarks .badge")) == ["Ho 2.5 kg", "Wa 4 kg"]
+    expect office.is_visible("That's 940% above the average in Ho.")
+    expect office.texts(css("nav .badge")) == ["1"] and field.count(css("nav .badge")) == 0
+    expect not field.is_visible("Approve") and not office.is_visible("Correct")
+
+    office.click("Send back")
+    office.type("Reason", "Did you mean 2.6?")
+    office.click("Send it back")
+    expect becomes_true(15s, () => field.is_visible("Supervisor sent this back: Did you mean 2.6?"))
+    expect field.texts(css("nav .badge")) == ["1"] and office.count(css("nav .badge")) == 0
+    expect not office.is_visible("Approve")
+
+    field.click("Correct")
+    field.type("Kilograms, without the container", "2.6")
+    field.click("Send again")
+    office.reload()
+    expect office.is_visible("Maize in Ho: 1 tin weighs 2.6 kg")
+      and office.count(css(".alert")) == 0
+    office.click("Approve")
+    expect office.is_visible("Nothing is waiting for approval.")
+  })
+}
+
+test "a collector can stand by a figure that was sent back, or withdraw it" {
+  play(() => {
+    (team, words) = (Team(), "Ho Maize tin = 3 kg")
+    seen = calls.Seen.of(team.observation(words))
+    team.supervisor.send(Server.review.send_back(team.submit(words), seen, "Are you sure?"))
+    tab = team.ama.open_tab(waiting)
+    tab.click("Correct")
+    tab.click("Send again")
+    expect tab.count(css(".submission")) == 1 and tab.count(css(".alert")) == 0
+    tab.click("Withdraw")
+    tab.click("Withdraw it")
+    expect tab.is_visible("Nothing of yours is waiting.")
+  })
+}
+
+test "Approve is refused once if the figure has changed under the supervisor's eyes" {
+  play(() => {
+    team = Team()
+    id = team.submit("Ho Maize tin = 3 kg")
+    office = team.supervisor.open_tab(waiting)
+    change =
+      Edit.of(team.observation("Ho Maize tin = 3 kg"), team.observation("Ho Maize tin = 8 kg"))
+    _ = team.ama.send(Server.submissions.correct(id, change))
+    expect becomes_true(15s, () => office.is_visible("Maize in Ho: 1 tin weighs 8 kg"))
+    office.click("Approve")
+    expect office.has_text(css("body"), "has changed since") and office.is_visible("Approve")
+  })
+}
+
+test "a collector whose correction is overtaken by the approval is told so" {
+  play(() => {
+    team = Team()
+    id = team.submit("Ho Maize tin = 3 kg")
+    (field, office) = (team.ama.open_tab(waiting), team.supervisor.open_tab(waiting))
+    field.click("Correct")
+    field.type("Kilograms, without the container", "8")
+    field.set_network(:late_request(2s))
+    field.click("Send again")
+    office.click("Approve")
+    expect becomes_true(
+      15s,
+      () => field.has_text(css("body"), "has been approved, and can't be changed"),
+    )
+    expect team.ama.send(Server.measurements.one(id)).finding == "1 tin weighs 3 kg"
+  })
+}
