@@ -1,9 +1,13 @@
 // Approved measurements, which everyone may read.
 import calls
+import fields
 import time
+import unicode
+import extra/data_table { Query, ServerPage }
 import server/backend { User }
 import ./account
 import ./state { Measurement, State }
+import ./table_query
 import ./wording { Names, Remark }
 
 pub data Approved {
@@ -16,6 +20,35 @@ pub data Approved {
   approver: Text,
   approved_on: time.Date,
   retired: Remark?,
+}
+
+pub Approved is fields.Fields
+
+export query page(_user: User, db: State, query: Query) -> ServerPage<Approved> {
+  var rows = List<Approved>()
+  for stored in db.measurements.all() {
+    saved = stored.value()
+    if not table_query.allows_subject(query, saved.observation.subject) { continue }
+    row = describe(db, stored.key(), saved)
+    status = if row.retired is none { "counts" } else { "retired" }
+    if table_query.allows(query, "status", status)
+        and table_query.finds(query, row.names, row.collector, row.note) {
+      rows.push(row)
+    }
+  }
+
+  sort(edit rows, query.order("-day"))
+  query.page_of(rows)
+}
+
+fn sort(edit rows: List<Approved>, order: data_table.Sort) {
+  match order.field {
+    "market" => rows.sort_by(row => unicode.name_key(row.names.market))
+    "crop" => rows.sort_by(row => unicode.name_key(row.names.crop))
+    else => rows.sort_by(row => row.day)
+  }
+
+  if order.is_descending { rows.reverse() }
 }
 
 export query one(_user: User, db: State, id: Text) -> Approved {

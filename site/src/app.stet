@@ -5,6 +5,8 @@ import ./layout { Doorway }
 import ./account_screen
 import ./borrowing_screen
 import ./lists_screen
+import ./measurement_screen
+import ./measurements_screen
 import ./people_screen
 import ./price_list_screen
 import ./price_screen

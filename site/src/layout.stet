@@ -56,7 +56,10 @@ pub view Shell(children: view()) in Layout {
             <Icon name={icons.notebook_pen}/>"Record"
           </NavLink>
         }
-        <NavLink href="/measurements/waiting" sections={["measurements"]}>
+        <NavLink
+          href={if @to_do > 0 { "/measurements/waiting" } else { "/measurements" }}
+          sections={["measurements"]}
+        >
           <Icon name={icons.weight}/>"Weighings"
           if @to_do > 0 {
             <span class="badge warning" aria-label="{@to_do} waiting for you">"{@to_do}"</span>
@@ -85,8 +88,11 @@ view NavLink(sections: [Str], children: view(), ...a) {
 }
 
 pub view Measuring(children: view()) in Shell {
+  live me = await Server.account.me()
+  live tabs = [Tab.approved, :waiting].filter(tab => tab != :waiting or @me.may_record)
+
   <h1>"Weighings and counts"</h1>
-  <SectionTabs items={[:waiting]}>children()</SectionTabs>
+  <SectionTabs items={@tabs}>children()</SectionTabs>
 }
 
 pub view Settings(children: view()) in Shell {

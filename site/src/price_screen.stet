@@ -88,7 +88,7 @@ view LinkCard(link: Link, market: Str) {
 view MeasurementLine(measurement: Approved) {
   <li>
     <div>
-      <span class="finding">{measurement.finding}</span>
+      <a class="finding" href="/measurements/{measurement.id}">{measurement.finding}</a>
       <small>
         "{locale.date(measurement.day)} · measured by {measurement.collector} · approved by {measurement.approver}"
       </small>

@@ -5,6 +5,7 @@ import widgets/tabs
 pub table Tab        | label: Str      | address: Href {
   record_price       | "A price"       | "/record"
   record_measurement | "A measurement" | "/record/measurement"
+  approved           | "Approved"      | "/measurements"
   waiting            | "Waiting"       | "/measurements/waiting"
   lists              | "Lists"         | "/"
   borrowing          | "Borrowing"     | "/borrowing"

@@ -40,7 +40,7 @@ pub view SubmissionActions(submission: Unapproved, catalog: Catalog, may_decide:
         class="primary"
         on.click={
           await Server.review.approve(submission.id, @decision.seen)
-          toasts.show("Approved. It counts from now on.", kind: :success)
+          toasts.show("Approved. It now counts.", kind: :success)
         }
       >
         <Icon name={icons.check}/>"Approve"

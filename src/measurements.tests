@@ -1,0 +1,47 @@
+import test_tabs { css }
+import server/scenarios
+import ./main { play }
+import ./team { Team, reader }
+
+with scenarios, test_tabs
+
+test "the table has the approved measurements, newest first, and no others" {
+  play(() => {
+    team = Team()
+    _ = team.measure("Wa Gari sack = 40 tin", "2027-02-10")
+    _ = team.measure("Ho Maize tin = 2.5 kg", "2027-02-01")
+    _ = team.submit("Ho Maize tin = 9 kg")
+    tab = reader().open_tab("/measurements")
+    expect tab.texts(css(".row-link")) == ["1 sack holds 40 tins", "1 tin weighs 2.5 kg"]
+    tab.visit("/measurements?filter=market:{team.id("Ho")}")
+    expect tab.texts(css("tbody tr > *"))
+      == ["1 tin weighs 2.5 kg", "Maize", "Ho", "Feb 1, 2027", "ama", "Counts"]
+  })
+}
+
+test "a supervisor follows a price to a bad weighing and retires it, which moves the price" {
+  play(() => {
+    team = Team()
+    _ = team.measure("Ho Maize tin = 2.5 kg")
+    bad_id = team.measure("Ho Maize tin = 7.5 kg", "2027-02-01")
+    expect not team.ama.open_tab("/measurements/{bad_id}").is_visible("Retire")
+
+    tab = team.supervisor.open_tab("/prices/{team.price("Ho Maize tin", 15)}")
+    expect tab.is_visible("GH₵3.00")
+    tab.click("1 tin weighs 7.5 kg")
+    tab.click("Retire")
+    tab.type("Reason", "Three tins were weighed")
+    tab.click("Retire it")
+    expect tab.texts(css(".history :is(p, small)")) == [
+      "Measured by ama",
+      "Approved by Supervisor",
+      "Retired by Supervisor",
+      "Three tins were weighed",
+    ]
+    expect tab.texts(css(".history span")) == ["Feb 1, 2027", "Mar 1, 2027", "Mar 1, 2027"]
+    tab.back()
+    expect tab.is_visible("GH₵6.00")
+    tab.visit("/measurements?filter=status:retired")
+    expect tab.texts(css(".row-link, tbody .status")) == ["1 tin weighs 7.5 kg", "Retired"]
+  })
+}
