@@ -34,7 +34,11 @@ pub fn kilograms(chain: [Step]) -> Fraction {
   total
 }
 
-// This is none if the weight is so absurdly small that the answer can't be written down.
-pub fn per_kilogram(cost: Cost, weight: Fraction) -> Cedis? {
-  Cedis.units(try Fraction(cost.units).times(weight.inverse()).rounded())
+// The limit is the highest price over the lightest weighing. Only an absurd chain can pass it.
+pub type PerKilogram = Cedis where 0 <= it <= 1_000_000_000
+
+// This is none if it would be over the limit.
+pub fn per_kilogram(cost: Cost, weight: Fraction) -> PerKilogram? {
+  pesewas = try Fraction(cost.units).times(weight.inverse()).rounded()
+  PerKilogram.of(Cedis.units(pesewas))
 }

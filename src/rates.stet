@@ -34,3 +34,12 @@ fn weigh(db: State, subject: Subject) -> Weight? {
     is_borrowed: chain.any(step => step.hop.is_borrowed()),
   }
 }
+
+pub fn average(rates: [Rate]) -> Rate {
+  require not rates.is_empty()
+
+  Rate {
+    per_kg: rates.sum(rate => rate.per_kg).div(rates.size, :half_up),
+    is_borrowed: rates.any(rate => rate.is_borrowed),
+  }
+}

@@ -3,6 +3,7 @@ import server/backend
 import server/http
 import ./account
 import ./account_mail
+import ./book
 import ./borrowing
 import ./lists
 import ./measurements
@@ -24,6 +25,7 @@ pub fn config() -> http.Config {
 // A file's add_routes serves its queries and mutations.
 pub fn add(edit router: backend.Router) {
   account.add_routes(edit router)
+  book.add_routes(edit router)
   borrowing.add_routes(edit router)
   lists.add_routes(edit router)
   measurements.add_routes(edit router)
