@@ -8,7 +8,7 @@ with scenarios
 
 test "a supervisor adds to a list, which is kept in order and has no name twice" with test_tabs {
   play(() => {
-    tab = signed_in("supervisor").open_tab("/")
+    tab = signed_in("supervisor").open_tab("/lists")
     for name in ["Yam", " local   rice ", "Maize", "LOCAL RICE"] {
       tab.type("New crop", name)
       tab.click("Add crop")
@@ -23,7 +23,7 @@ test "a supervisor adds to a list, which is kept in order and has no name twice"
 test "a collector can only read the lists, and a visitor can't do that" with test_tabs {
   play(() => {
     (ama, _) = invited("ama", :collector)
-    expect not ama.open_tab("/").is_visible("Add crop")
+    expect not ama.open_tab("/lists").is_visible("Add crop")
     expect ama.send(Server.lists.add(:crop, "Yam")) fails e
       and e.message == "Only a supervisor can change the lists."
     expect anonymous().send(Server.lists.all()) fails e and e.kind is :signed_out
@@ -34,7 +34,7 @@ test "the usual names fill only the lists that are empty" with test_tabs {
   play(() => {
     supervisor = signed_in("supervisor")
     supervisor.send(Server.lists.add(:crop, "Fonio"))
-    tab = supervisor.open_tab("/")
+    tab = supervisor.open_tab("/lists")
     tab.click("Start with Ghana's usual ones")
     expect tab.texts(css(".crop-list li p")) == ["Fonio"]
     expect tab.is_visible("Techiman") and tab.is_visible("olonka")
@@ -47,7 +47,7 @@ test "a supervisor renames an entry, but not to another's name, and removes it" 
     supervisor = signed_in("supervisor")
     supervisor.send(Server.lists.add(:crop, "Gari"))
     supervisor.send(Server.lists.add(:crop, "maize"))
-    tab = supervisor.open_tab("/")
+    tab = supervisor.open_tab("/lists")
     tab.click("Rename maize")
     tab.type("Name", "gari")
     tab.click("Save")

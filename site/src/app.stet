@@ -3,6 +3,7 @@ import calls { CallError }
 import site
 import ./layout { Doorway }
 import ./account_screen
+import ./book_screens
 import ./borrowing_screen
 import ./lists_screen
 import ./measurement_screen

@@ -50,6 +50,7 @@ pub view Shell(children: view()) in Layout {
     <header>
       <a class="brand" href="/"><Icon name={icons.scale}/>"Market Measures"</a>
       <nav aria-label="Main">
+        <NavLink href="/" sections={["", "crops"]}><Icon name={icons.chart_bar}/>"Book"</NavLink>
         <NavLink href="/prices" sections={["prices"]}><Icon name={icons.tags}/>"Prices"</NavLink>
         if @me.may_record {
           <NavLink href="/record" sections={["record"]}>
@@ -65,7 +66,7 @@ pub view Shell(children: view()) in Layout {
             <span class="badge warning" aria-label="{@to_do} waiting for you">"{@to_do}"</span>
           }
         </NavLink>
-        <NavLink href="/" sections={["", "borrowing", "people", "account"]}>
+        <NavLink href="/lists" sections={["lists", "borrowing", "people", "account"]}>
           <Icon name={icons.settings}/>"Settings"
         </NavLink>
       </nav>

@@ -7,7 +7,7 @@ import ../../src/account
 import ../../src/lists
 import ./layout { Settings }
 
-view ListsScreen() at "/" in Settings {
+view ListsScreen() at "/lists" in Settings {
   live me = await Server.account.me()
   live catalog = await Server.lists.all()
 

@@ -1,11 +1,19 @@
 // Small pieces that several screens show.
 import locale
+import time
 import extra/data_table { FilterOption }
 import ../../share/catalog { Entry }
 import ../../share/records { Cedis }
 import ../../src/rates { Rate }
 
 pub fn cedis(amount: Cedis) -> Text { "GH₵{locale.number(amount, decimals: 2)}" }
+
+var this_year = time.date(Clock.now()).year
+
+// Leaves out the year if it's this one.
+pub fn short_day(day: time.Date) -> Text {
+  locale.date(day, if day.year == @this_year { :month_and_day } else { :medium })
+}
 
 pub fn filter_options(entries: [Entry]) -> List<FilterOption> {
   entries.map(entry => FilterOption { value: entry.id, label: entry.name })

@@ -1,6 +1,5 @@
 // Where a collector writes down what they find in a market.
 import editing { Draft }
-import locale
 import time
 import widgets/toasts
 import ../../share/records { Observation, Quote, Subject }
@@ -10,7 +9,7 @@ import ../../src/price_list { PriceRow }
 import ../../src/prices
 import ../../src/submissions
 import ./layout { Shell }
-import ./parts { SourceBadge, cedis }
+import ./parts { SourceBadge, cedis, short_day }
 import ./record_fields { ObservationFields, QuoteFields }
 import ./section_tabs { SectionTabs }
 
@@ -74,9 +73,7 @@ view LatestPrice(row: PriceRow) {
   <li>
     <div>
       <a href="/prices/{row.id}">"{row.names.crop} in {row.names.market}"</a>
-      <small>
-        "{cedis(row.cost)} per {row.names.measure} · {locale.date(row.day, :month_and_day)}"
-      </small>
+      <small>"{cedis(row.cost)} per {row.names.measure} · {short_day(row.day)}"</small>
     </div>
     if row.rate is some(rate) { <strong class="number">"{cedis(rate.per_kg)}/kg"</strong> }
     <SourceBadge rate={row.rate}/>

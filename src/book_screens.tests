@@ -1,0 +1,68 @@
+import test_tabs { css }
+import server/scenarios
+import ./main { play }
+import ./team { Team, reader }
+
+with scenarios, test_tabs
+
+// A tin of maize is quoted lowest in Tamale, but the tin there is so small that it's the dearest.
+fn team_with_prices() -> Team {
+  team = Team()
+  team.let_borrow("Ho", "Wa")
+  _ = (team.measure("Wa Maize tin = 4 kg"), team.measure("Tamale Maize tin = 2 kg"))
+  _ = team.price("Wa Maize tin", 16, "2027-01-20")
+  _ = team.price("Wa Maize tin", 20)
+  _ = team.price("Tamale Maize tin", 16, "2027-01-30")
+  _ = team.price("Ho Maize tin", 24, "2027-02-19")
+  _ = team.price("Makola Maize sack", 700)
+  _ = team.price("Wa Gari tin", 30)
+  team
+}
+
+test "the book charts each crop that has a price, cheapest market first" {
+  play(() => {
+    tab = team_with_prices().ama.open_tab("/")
+    expect tab.texts(css(".crop h2")) == ["Gari", "Maize"]
+    expect tab.texts(css(".market")) == ["Wa", "Wa", "Ho", "Tamale", "Makola"]
+    expect tab.texts(css(".bars strong")) == ["GH₵5.00", "GH₵6.00", "GH₵8.00"]
+    expect tab.texts(css(".day")) == ["Mar 1", "Feb 19", "Jan 30"]
+    expect tab.texts(css(".lack")) == ["No weight for the tin", "No weight for the sack"]
+    for index, width in ["62.5%", "75%", "100%"] {
+      bar = css(".bars li:nth-child({index + 1}) .bar")
+      expect tab.attribute(bar, "style")?.contains(width) == true
+      expect tab.attribute(bar, "class")?.contains("borrowed") == (index == 1)
+    }
+  })
+}
+
+test "a crop's screen has its extremes for the period, and leads to the prices behind each bar" {
+  play(() => {
+    tab = team_with_prices().ama.open_tab("/")
+    tab.click("Maize")
+    expect tab.texts(css("dd"))
+      == ["GH₵5.00", "Wa", "GH₵8.00", "Tamale", "GH₵3.00", "Across 3 markets"]
+    tab.click("30 days")
+    expect tab.texts(css("dd")) == ["GH₵5.00", "Wa", "GH₵6.00", "Ho", "GH₵1.00", "Across 2 markets"]
+    expect tab.texts(css(".sources a"))
+      == ["GH₵20.00 per tin", "GH₵24.00 per tin", "GH₵700.00 per sack, not weighed"]
+    tab.click("GH₵24.00 per tin")
+    expect tab.is_visible("Borrowed from Wa")
+  })
+}
+
+test "a price from another year says which" {
+  play(() => {
+    team = Team()
+    _ = (team.measure("Wa Maize tin = 4 kg"), team.price("Wa Maize tin", 16, "2026-02-20"))
+    expect team.ama.open_tab("/?period=ever").texts(css(".day")) == ["Feb 20, 2026"]
+  })
+}
+
+test "an empty book says so, and offers a reader nothing that they can't do" {
+  play(() => {
+    tab = reader().open_tab("/")
+    expect tab.is_visible("There are no prices in this period.") and tab.count(css("main a")) == 0
+    tab.visit("/crops/unknown")
+    expect tab.is_visible("That crop isn't on the list.")
+  })
+}
