@@ -50,6 +50,32 @@ test "a crop's screen has its extremes for the period, and leads to the prices b
   })
 }
 
+test "the chart over time puts each market's days and prices in their places" {
+  play(() => {
+    team = team_with_prices()
+    tab = team.ama.open_tab("/crops/{team.id("Maize")}")
+    expect tab.texts(css(".price-label")) == ["GH₵4.00", "GH₵5.00", "GH₵6.00", "GH₵7.00", "GH₵8.00"]
+    expect tab.attribute(css(".price-label", text: "GH₵5.00"), "y") == "75%"
+    expect tab.texts(css(".day-label")) == ["Jan 20", "Feb 9", "Mar 1"]
+    points = [
+      ("Wa, Jan 20: GH₵4.00", "0%", "100%"),
+      ("Wa, Mar 1: GH₵5.00", "100%", "75%"),
+      ("Tamale, Jan 30: GH₵8.00", "25%", "0%"),
+      ("Ho, Feb 19: GH₵6.00", "75%", "50%"),
+    ]
+    for (tip, x, y) in points {
+      expect tab.attribute(css(".series circle[cx='{x}'][cy='{y}']"), "data-tip") == tip
+    }
+
+    expect tab.count(css(".series circle")) == 4 and tab.attribute(css(".hollow"), "cx") == "75%"
+    expect ["x1", "y1", "x2", "y2"].map(name => tab.attribute(css(".series line"), name) else "")
+      == ["0%", "100%", "100%", "75%"]
+
+    tab.click(css(".legend button", text: "Tamale"))
+    expect tab.attribute(css(".series:not(.faded) circle"), "cx") == "25%"
+  })
+}
+
 test "a price from another year says which" {
   play(() => {
     team = Team()

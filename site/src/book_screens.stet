@@ -6,6 +6,7 @@ import ../../src/book { CropPrices, MarketPrices }
 import ./layout { Shell }
 import ./market_bars { BarKey, MarketBars }
 import ./parts { cedis }
+import ./trend_chart { TrendChart }
 
 view BookScreen(edit period: Period = :quarter) at "/" in Shell {
   live me = await Server.account.me()
@@ -67,6 +68,7 @@ view CropScreen(id: Text, edit period: Period = :quarter) at "/crops/{id}" in Sh
       <MarketBars markets={@prices.markets} shows_sources={true}/>
       <BarKey/>
     </div>
+    <TrendChart markets={@prices.markets}/>
   }
   <p><a href="/prices?filter=crop:{id}">"Every price of {@prices.crop.name}"</a></p>
 }
