@@ -24,6 +24,25 @@ pub data Gap {
   awaits_approval: Bool,
 }
 
+// A gap, and how many prices it holds up.
+pub data Need { key id: Text, gap: Gap, price_count: Int }
+
+// In order of market, and in each the gap that holds up the most prices is first.
+export query list(user: User, db: State) -> List<Need> {
+  var price_counts = Map<Subject, Int>(), needs = List<Need>()
+  for stored in db.prices.all() {
+    price_counts.get_or_insert(stored.value().quote.subject, 0) += 1
+  }
+
+  for subject, price_count in price_counts {
+    if conversion.chain_for(db, subject) is not none { continue }
+    id: Text = "{subject.market_id} {subject.crop_id} {subject.measure_id}"
+    needs.push(Need { id, gap: describe(db, user, subject), price_count })
+  }
+
+  needs.sorted_by(need => (need.gap.names.market[..], -need.price_count))
+}
+
 pub fn describe(db: State, user: User, subject: Subject) -> Gap {
   hops = conversion.hops_in(conversion.usable(db, subject), subject.market_id)
   Gap {

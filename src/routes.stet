@@ -5,6 +5,7 @@ import ./account
 import ./account_mail
 import ./book
 import ./borrowing
+import ./gaps
 import ./lists
 import ./measurements
 import ./people
@@ -27,6 +28,7 @@ pub fn add(edit router: backend.Router) {
   account.add_routes(edit router)
   book.add_routes(edit router)
   borrowing.add_routes(edit router)
+  gaps.add_routes(edit router)
   lists.add_routes(edit router)
   measurements.add_routes(edit router)
   people.add_routes(edit router)

@@ -8,6 +8,7 @@ import ./borrowing_screen
 import ./lists_screen
 import ./measurement_screen
 import ./measurements_screen
+import ./missing_screen
 import ./people_screen
 import ./price_list_screen
 import ./price_screen

@@ -90,7 +90,7 @@ view NavLink(sections: [Str], children: view(), ...a) {
 
 pub view Measuring(children: view()) in Shell {
   live me = await Server.account.me()
-  live tabs = [Tab.approved, :waiting].filter(tab => tab != :waiting or @me.may_record)
+  live tabs = [Tab.approved, :waiting, :missing].filter(tab => tab != :waiting or @me.may_record)
 
   <h1>"Weighings and counts"</h1>
   <SectionTabs items={@tabs}>children()</SectionTabs>

@@ -7,6 +7,7 @@ pub table Tab        | label: Str      | address: Href {
   record_measurement | "A measurement" | "/record/measurement"
   approved           | "Approved"      | "/measurements"
   waiting            | "Waiting"       | "/measurements/waiting"
+  missing            | "Missing"       | "/measurements/missing"
   lists              | "Lists"         | "/lists"
   borrowing          | "Borrowing"     | "/borrowing"
   people             | "People"        | "/people"
