@@ -13,6 +13,7 @@
 body::before { content: ""; position: fixed; inset: 0 0 auto; z-index: 20; height: 4px; background: var(--kente) }
 
 /* The frame */
+@media (width >= 48rem) { .shell nav .badge { background: var(--warning-soft); color: var(--warning); font-weight: 600 } }
 .me { color: inherit; text-decoration: none; flex-wrap: nowrap }
 .me small { display: block; color: var(--muted-foreground); text-transform: capitalize }
 
@@ -33,6 +34,7 @@ body::before { content: ""; position: fixed; inset: 0 0 auto; z-index: 20; heigh
 fieldset[name=code] { display: contents }
 
 /* What several screens show */
+.list small { white-space: normal }
 .note { font-style: italic; overflow-wrap: anywhere }
 .gap { --gap: .6rem }
 .gap p:not(.status) { color: var(--muted-foreground) }
@@ -40,6 +42,7 @@ fieldset[name=code] { display: contents }
 .badge + .badge { margin-inline-start: .35rem }
 
 /* Forms */
+.columns { column-gap: 1.75rem }
 .fields { display: grid; grid-template-columns: repeat(auto-fit, minmax(8.5rem, 1fr)); gap: 1rem; align-items: start }
 .fields :is(input, select) { width: 100% }
 .inline-form { display: flex; flex-flow: row wrap; align-items: start; gap: .5rem; width: 100% }

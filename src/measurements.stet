@@ -30,7 +30,7 @@ export query page(_user: User, db: State, query: Query) -> ServerPage<Approved> 
     saved = stored.value()
     if not table_query.allows_subject(query, saved.observation.subject) { continue }
     row = describe(db, stored.key(), saved)
-    status = if row.retired is none { "counts" } else { "retired" }
+    status = if row.retired is none { "in_force" } else { "retired" }
     if table_query.allows(query, "status", status)
         and table_query.finds(query, row.names, row.collector, row.note) {
       rows.push(row)

@@ -15,7 +15,7 @@ test "the table has the approved measurements, newest first, and no others" {
     expect tab.texts(css(".row-link")) == ["1 sack holds 40 tins", "1 tin weighs 2.5 kg"]
     tab.visit("/measurements?filter=market:{team.id("Ho")}")
     expect tab.texts(css("tbody tr > *"))
-      == ["1 tin weighs 2.5 kg", "Maize", "Ho", "Feb 1, 2027", "ama", "Counts"]
+      == ["1 tin weighs 2.5 kg", "Maize", "Ho", "Feb 1, 2027", "ama", "In force"]
   })
 }
 

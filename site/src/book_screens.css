@@ -5,3 +5,9 @@
 
 /* The link covers the whole card. */
 .crop a::after { content: ""; position: absolute; inset: 0 }
+
+.stats { grid-template-columns: repeat(3, 1fr); margin-block-end: .75rem }
+@media (width < 36rem) {
+  .stats { column-gap: .75rem }
+  .stats dt + dd { font-size: 1.15rem }
+}

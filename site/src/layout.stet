@@ -11,7 +11,7 @@ import ./section_tabs { SectionTabs, Tab }
 import ./sign_in { SignInAgain }
 
 // Goes around every screen.
-view Layout(children: view()) {
+pub view Layout(children: view()) {
   <title>"Market Measures"</title>
   if Server.session_ended { <SignInAgain/> }
 
@@ -25,8 +25,10 @@ view Layout(children: view()) {
   if Server.session_ended { <title>"Sign in again"</title> }
 }
 
-// Goes around the screens that a visitor can see.
-pub view Doorway(children: view()) in Layout {
+pub view VisitorLayout(children: view()) in Layout { <Doorway>children()</Doorway> }
+
+// Goes around the forms that a visitor can use.
+pub view Doorway(children: view()) {
   <div class="doorway">
     <aside>
       <p class="brand"><Icon name={icons.scale}/>"Market Measures"</p>

@@ -9,7 +9,7 @@ import ./parts { filter_options }
 
 fn columns_for(catalog: Catalog) -> List<Column> {
   statuses = [
-    FilterOption { value: "counts", label: "Counts" },
+    FilterOption { value: "in_force", label: "In force" },
     FilterOption { value: "retired", label: "Retired" },
   ]
 
@@ -79,7 +79,7 @@ view MeasurementCell(row: Approved, field: Str) {
     "day" => "{locale.date(row.day)}"
     "collector" => "{row.collector}"
     else => if row.retired is none {
-      <span class="status success">"Counts"</span>
+      <span class="status success">"In force"</span>
     } else {
       <span class="status">"Retired"</span>
     }

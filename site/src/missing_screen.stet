@@ -13,9 +13,9 @@ view MissingScreen() at "/measurements/missing" in Measuring {
     <p class="empty">"Nothing is missing. Every price has a weight."</p>
   }
   for need in @needs {
-    <article class="card need" tabindex="-1">
+    <div class="card need" tabindex="-1">
       <GapAdvice gap={need.gap} me={@me}/>
       <span class="badge danger">"Holds up {need.price_count.with_noun("price", "prices")}"</span>
-    </article>
+    </div>
   }
 }

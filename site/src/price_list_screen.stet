@@ -22,7 +22,13 @@ fn columns_for(catalog: Catalog) -> List<Column> {
     data_table.column("day", "Day"),
     data_table.column("cost", "As quoted", sortable: false),
     data_table.column("per_kg", "Per kg", numeric: true),
-    data_table.column("chain", "Chain", sortable: false, options: chain_kinds),
+    data_table.column(
+      "chain",
+      "Chain",
+      sortable: false,
+      options: chain_kinds,
+      cell_class: "card-top",
+    ),
     data_table.column("collector", "Collector", sortable: false, cell_class: "wide-only"),
   ]
 }

@@ -39,6 +39,9 @@ view PriceScreen(id: Text) at "/prices/{id}" in Shell {
     }
     :missing(gap) => <div class="card"><GapAdvice gap={gap} me={@me}/></div>
   }
+  <p>
+    <a href="/crops/{@working.quote.subject.crop_id}">"Compare {@names.crop} across the markets"</a>
+  </p>
 }
 
 view Sum(working: Working) {

@@ -34,7 +34,7 @@ view WaitingScreen() at "/measurements/waiting" in Measuring {
 view SubmissionCard(submission: Unapproved, catalog: Catalog, may_decide: Bool) {
   live observation = submission.observation
 
-  <article class="card submission" tabindex="-1">
+  <div class="card submission" tabindex="-1">
     <div class="stack">
       <hgroup>
         <h2>"{submission.names.crop} in {submission.names.market}: {submission.finding}"</h2>
@@ -47,7 +47,7 @@ view SubmissionCard(submission: Unapproved, catalog: Catalog, may_decide: Bool) 
       }
     </div>
     <SubmissionActions submission={submission} catalog={catalog} may_decide={may_decide}/>
-  </article>
+  </div>
 }
 
 view Benchmarks(comparison: Comparison, market: Str) {
