@@ -63,6 +63,19 @@ test "a price is recorded once, whatever the network does" {
   })
 }
 
+test "a form that's left open overnight starts afresh, on the new day" {
+  play(() => {
+    tab = Team().ama.open_tab("/record")
+    choose(tab, "Tamale", "Maize", "tin")
+    record_price(tab, "15")
+    tab.hide()
+    wait(16h)
+    tab.show()
+    wait(15s)
+    expect tab.value("Day") == "2027-03-02" and tab.value("Market") == ""
+  })
+}
+
 test "a reader is told how to become a collector" {
   play(() => {
     tab = reader().open_tab("/record")
@@ -80,6 +93,10 @@ test "a collector follows a missing weight to a form that's filled in, and sends
     tab.click("Send for approval")
     expect tab.texts(css(".latest a, .latest small, .latest .badge"))
       == ["Tomato in Ho", "1 heap weighs 0.65 kg", "Waiting"]
+
+    tab.type("Kilograms, without the container", "0.7")
+    tab.click("Send for approval")
+    expect tab.texts(css(".latest a")) == ["Tomato in Ho", "Tomato in Ho"]
   })
 }
 

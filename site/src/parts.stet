@@ -5,14 +5,13 @@ import extra/data_table { FilterOption }
 import ../../share/catalog { Entry }
 import ../../share/records { Cedis }
 import ../../src/rates { Rate }
+import ./visit
 
 pub fn cedis(amount: Cedis) -> Text { "GH₵{locale.number(amount, decimals: 2)}" }
 
-var this_year = time.date(Clock.now()).year
-
 // Leaves out the year if it's this one.
 pub fn short_day(day: time.Date) -> Text {
-  locale.date(day, if day.year == @this_year { :month_and_day } else { :medium })
+  locale.date(day, if day.year == visit.today.year { :month_and_day } else { :medium })
 }
 
 pub fn filter_options(entries: [Entry]) -> List<FilterOption> {

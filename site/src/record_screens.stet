@@ -1,6 +1,6 @@
 // Where a collector writes down what they find in a market.
 import editing { Draft }
-import time
+import router
 import widgets/toasts
 import ../../share/records { Observation, Quote, Subject }
 import ../../src/account
@@ -12,6 +12,7 @@ import ./layout { Shell }
 import ./parts { SourceBadge, cedis, short_day }
 import ./record_fields { ObservationFields, QuoteFields }
 import ./section_tabs { SectionTabs }
+import ./visit
 
 view Recording(children: view()) in Shell {
   live me = await Server.account.me()
@@ -32,13 +33,9 @@ view Recording(children: view()) in Shell {
 view RecordPrice() at "/record" in Recording {
   live catalog = await Server.lists.all()
   live latest = await Server.price_list.my_latest()
-
-  // A collector enters many prices on one visit, so each starts from the one before.
-  var subject = Subject { market_id: "", crop_id: "", measure_id: "" }
-  var day = time.date(Clock.now())
   var draft = Draft<Quote>.blank().preset((edit new) => {
-    new.subject.set(@subject)
-    editing.enter(edit new.day, "{@day}")
+    new.subject.set(visit.subject)
+    editing.enter(edit new.day, "{visit.day}")
   })
 
   <title>"Record a price"</title>
@@ -49,7 +46,7 @@ view RecordPrice() at "/record" in Recording {
       key="price"
       on.submit={
         _ = await Server.prices.record(form)
-        if @draft.value() is some(saved) { (@subject, @day) = (saved.subject, saved.day) }
+        if @draft.value() is some(saved) { visit.go_on_from(saved.subject, saved.day) }
         form.reset()
         toasts.show("The price has been recorded.", kind: :success)
       }
@@ -88,12 +85,11 @@ view RecordMeasurement(
 ) at "/record/measurement" in Recording {
   live catalog = await Server.lists.all()
   live unapproved = await Server.submissions.list()
-  var subject = Subject { market_id: market, crop_id: crop, measure_id: measure }
-  var day = time.date(Clock.now())
+  live linked = Subject { market_id: market, crop_id: crop, measure_id: measure }
   var draft = Draft<Observation>.blank().preset((edit new) => {
-    new.subject.set(@subject)
+    new.subject.set(if market.is_empty() { visit.subject } else { @linked })
     new.unit.set(:kilogram)
-    editing.enter(edit new.day, "{@day}")
+    editing.enter(edit new.day, "{visit.day}")
   })
 
   <title>"Record a measurement"</title>
@@ -104,8 +100,9 @@ view RecordMeasurement(
       key="measurement"
       on.submit={
         _ = await Server.submissions.submit(form)
-        if @draft.value() is some(sent) { (@subject, @day) = (sent.subject, sent.day) }
+        if @draft.value() is some(sent) { visit.go_on_from(sent.subject, sent.day) }
         form.reset()
+        router.replace("/record/measurement")
         toasts.show("Sent. It will count once it's approved.", kind: :success)
       }
     >
