@@ -39,6 +39,18 @@ export mutation send_back(
   db.submissions.put(id, Private(collector_id, Submission { observation, sent_back: objection }))
 }
 
+// Clears away a measurement that was sent back and never corrected, as when its collector has left.
+export mutation discard(user: User, edit db: State, id: Text, seen: Seen<Observation>) {
+  access.check_supervisor(user, "discard a measurement")
+  (_, saved) = access.submission(db, user, id)
+  if saved.sent_back is none {
+    fail calls.invalid("That measurement is waiting for you to approve it or send it back.")
+  }
+
+  seen.check_unchanged(saved.observation)
+  db.submissions.remove(id)
+}
+
 // An approved measurement never changes, so its id says just what the supervisor saw.
 export mutation retire(user: User, edit db: State, edit tx: Tx, id: Text, reason: Reason) {
   access.check_supervisor(user, "retire a measurement")

@@ -27,13 +27,14 @@ test "once a measurement is approved, its collector can't change or withdraw it"
   })
 }
 
-test "a collector can't approve, send back or retire, even their own" {
+test "a collector can't approve, send back, discard or retire, even their own" {
   play(() => {
     team = Team()
     (id, seen) = (team.submit(weighed), Seen.of(team.observation(weighed)))
     for call in [
       Server.review.approve(id, seen),
       Server.review.send_back(id, seen, "Too light"),
+      Server.review.discard(id, seen),
       Server.review.retire(team.measure(weighed), "Too light"),
     ] {
       expect team.ama.send(call) fails e and e.message.starts_with("Only a supervisor can")

@@ -18,7 +18,8 @@ fn are_prices_own(before: State, after: State, tx: saved_state.Tx) -> Bool {
   })
 }
 
-// All that a supervisor can do to someone else's is send it back or approve it.
+// All that a supervisor can do to someone else's is approve it, or send it back and then discard
+// it.
 fn are_submissions_own(before: State, after: State, tx: saved_state.Tx) -> Bool {
   after.submissions.all_changes(before.submissions, (id, old_row, new_row) => {
     match (old_row, new_row) {
@@ -28,7 +29,10 @@ fn are_submissions_own(before: State, after: State, tx: saved_state.Tx) -> Bool 
         may_edit = is_by_collector(tx, was.owner) or (is_by_supervisor(tx) and says_the_same)
         may_edit and now.owner == was.owner
       }
-      (some(was), none) => is_by_collector(tx, was.owner) or after.measurements.has(id)
+      (some(was), none) => {
+        may_discard = is_by_supervisor(tx) and inside(was)?.sent_back is not none
+        is_by_collector(tx, was.owner) or after.measurements.has(id) or may_discard
+      }
       (none, none) => true
     }
   })

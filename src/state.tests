@@ -135,6 +135,11 @@ test "a supervisor can send a measurement back, but not with other figures" {
   expect not is_allowed("kofi", db => db.submissions.put("waiting", sent_back(weighing(2.5))))
 }
 
+test "a supervisor can discard a measurement once it has been sent back" {
+  expect is_allowed("esi", db => db.submissions.remove("sent back"))
+  expect not is_allowed("kofi", db => db.submissions.remove("sent back"))
+}
+
 fn may_approve(user_id: Str, id: Str, approved: Measurement) -> Bool {
   is_allowed(user_id, db => {
     db.submissions.remove(id)

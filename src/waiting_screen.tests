@@ -94,3 +94,19 @@ test "a collector whose correction is overtaken by the approval is told so" {
     expect team.ama.send(Server.measurements.one(id)).finding == "1 tin weighs 3 kg"
   })
 }
+
+test "a supervisor discards a measurement, but only after sending it back" {
+  play(() => {
+    (team, words) = (Team(), "Ho Maize tin = 30 kg")
+    (id, seen) = (team.submit(words), calls.Seen.of(team.observation(words)))
+    office = team.supervisor.open_tab(waiting)
+    expect not office.is_visible("Discard")
+    expect team.supervisor.send(Server.review.discard(id, seen)) fails e and e.kind is :invalid
+
+    team.supervisor.send(Server.review.send_back(id, seen, "Too heavy"))
+    office.reload()
+    office.click("Discard")
+    office.click("Discard it")
+    expect office.is_visible("Nothing is waiting for approval.")
+  })
+}

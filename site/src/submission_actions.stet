@@ -45,6 +45,21 @@ pub view SubmissionActions(submission: Unapproved, catalog: Catalog, may_decide:
       >
         <Icon name={icons.check}/>"Approve"
       </button>
+    } else if may_decide and not submission.may_change {
+      <button
+        class="ghost"
+        on.click={
+          if await dialog.confirm(
+            "Discard this measurement?",
+            accept: "Discard it",
+            is_destructive: true,
+          ) {
+            await Server.review.discard(submission.id, @decision.seen)
+          }
+        }
+      >
+        "Discard"
+      </button>
     }
   </div>
   if @is_correcting {
