@@ -11,6 +11,7 @@ import ./prices
 import ./submissions
 import ./measurements
 import ./borrowing
+import ./book
 
 // This finds each export by itself, and fails if a user can see or change what's another's, or use
 // what's only for a higher role. What's listed as shared is the book that everyone reads.
@@ -43,6 +44,7 @@ test "only a supervisor can tell what someone's email address is" with scenarios
       () => supervisor.post_call(Server.people.invite("Aba", "aba@example.com", :reader)),
     )
     add_records(team)
+    _ = team.ama.send(Server.book.of_crop(team.id("Maize"), :ever))
     expect team.ama.send(Server.borrowing.allow(team.id("Ho"), team.id("Wa"))) fails _
   })
 }
@@ -51,6 +53,7 @@ test "another collector can't tell what an unapproved measurement says" with sce
   set_time_limit(5m)
   two_worlds.run(play, worlds => {
     (team, kofi) = (Team(), collector("kofi"))
+    _ = team.price("Tamale Maize tin", 15)
     _ = worlds.secretly_either(
       owner: team.ama,
       outsiders: [copy kofi, anonymous()],
@@ -61,6 +64,7 @@ test "another collector can't tell what an unapproved measurement says" with sce
         Server.submissions.submit(team.observation("Wa Gari sack = 37 tin"))
       ),
     )
+    _ = kofi.send(Server.book.of_crop(team.id("Maize"), :ever))
     add_records(Team { ..team, ama: kofi })
   })
 }

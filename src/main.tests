@@ -1,4 +1,5 @@
 // Scenes run the real main on a simulated network, disk and clock.
+import test_tabs
 import server/scenarios
 import ./season { busy_team }  // so that stet eval has it
 
@@ -13,4 +14,8 @@ pub fn play(scene: fn()) {
   ]
 
   scenarios.run(main, settings: settings, scene)
+}
+
+test "the server starts with no settings and no data" with scenarios, test_tabs {
+  scenarios.run(main, () => { expect test_tabs.open_tab("/").is_visible("Sign in") })
 }

@@ -14,6 +14,9 @@ test "an unapproved measurement is seen by its collector and the supervisor alon
     expect kofi.send(listing).map(it => it.finding) == ["1 sack holds 40 tins"]
     expect team.supervisor.send(listing).map(it => it.collector) == ["ama", "kofi"]
     expect reader().send(listing).is_empty()
+
+    counting = Server.submissions.count_for_me()
+    expect team.supervisor.send(counting) == 2 and kofi.send(counting) == 0
   })
 }
 
