@@ -1,0 +1,96 @@
+#!/usr/bin/env python3
+"""Fills the built server with a few years of work, checks its answers, and prints their times."""
+import contextlib, datetime, http.client, itertools, json, os, socket, subprocess, tempfile, time
+from concurrent.futures import ThreadPoolExecutor
+
+WEEKS = 150
+WEIGHINGS_OF_A_TIN = 20
+
+
+class Client:
+    def __init__(self, port):
+        self.port, self.cookie = port, ""
+
+    def call(self, export, **arguments):
+        headers = {
+            "content-type": "application/json",
+            "origin": f"http://127.0.0.1:{self.port}",
+            "cookie": self.cookie,
+        }
+        connection = http.client.HTTPConnection("127.0.0.1", self.port, timeout=60)
+        with contextlib.closing(connection):
+            connection.request("POST", f"/_calls/{export}", json.dumps(arguments), headers)
+            reply = connection.getresponse()
+            body = reply.read()
+        assert reply.status == 200, (export, reply.status, body)
+        if cookies := reply.headers.get_all("set-cookie"):
+            self.cookie = "; ".join(cookie.split(";")[0] for cookie in cookies)
+        return json.loads(body or "null")
+
+    def timed(self, export, **arguments):
+        start = time.monotonic()
+        result = self.call(export, **arguments)
+        print(f"{export}: {time.monotonic() - start:.3f} s")
+        return result
+
+
+@contextlib.contextmanager
+def running_server():
+    port = int(os.environ["PORT"])
+    with tempfile.TemporaryDirectory() as folder:
+        settings = {
+            "PORT": str(port),
+            "DATA": os.path.join(folder, "data"),
+            "ADMIN_EMAIL": "esi@example.com",
+            "ADMIN_PASSWORD": "a-password",
+        }
+        quiet = subprocess.DEVNULL
+        server = subprocess.Popen([os.environ["PROGRAM"]], env=settings, stdout=quiet, stderr=quiet)
+        try:
+            for _ in range(300):
+                with contextlib.suppress(OSError), socket.create_connection(("127.0.0.1", port)):
+                    break
+                time.sleep(0.1)
+            yield Client(port)
+        finally:
+            server.kill()
+            server.wait()
+
+
+def fill(client, tin, sack):
+    """A tin averages 2.5 kg and a sack holds 40, so every price comes to 6 cedis a kilogram."""
+    findings = [(tin, ("2.4", "2.6")[i % 2], "kilogram") for i in range(WEIGHINGS_OF_A_TIN)]
+    findings.append((sack, "40", {"measure": tin["measure_id"]}))
+    for subject, amount, unit in findings:
+        found = {"subject": subject, "amount": amount, "unit": unit, "day": "2020-01-01", "note": ""}
+        client.call("review/approve", id=client.call("submissions/submit", observation=found), seen=found)
+    for week in range(WEEKS):
+        day = datetime.date(2020, 1, 1) + datetime.timedelta(weeks=week)
+        for subject, cost in [(tin, "15"), (sack, "600")]:
+            quote = {"subject": subject, "cost": cost, "day": str(day), "note": ""}
+            client.call("prices/record", quote=quote)
+
+
+with running_server() as client:
+    client.call("account/sign_in", email="esi@example.com", password="a-password")
+    client.call("lists/add_usual")
+    lists = client.call("lists/all")
+    measure_ids = {entry["name"]: entry["id"] for entry in lists["measures"]}
+    stalls = [
+        [
+            {"market_id": market["id"], "crop_id": crop["id"], "measure_id": measure_ids[name]}
+            for name in ("tin", "sack")
+        ]
+        for market, crop in itertools.product(lists["markets"], lists["crops"])
+    ]
+    with ThreadPoolExecutor(8) as pool:
+        list(pool.map(lambda stall: fill(client, *stall), stalls))
+
+    price_count = len(stalls) * WEEKS * 2
+    book = client.timed("book/overview", period="ever")
+    latest = [market["latest"]["rate"]["per_kg"] for crop in book for market in crop["markets"]]
+    assert [float(price) for price in latest] == [6.0] * len(stalls)
+    assert client.timed("price_list/page", query={})["total"] == price_count
+    assert client.timed("price_list/page", query={"search": "sack"})["total"] == price_count / 2
+    assert client.timed("price_list/sheet", query={}).count(",6.00,local,") == price_count
+    assert client.timed("gaps/list") == []
