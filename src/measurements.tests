@@ -13,6 +13,8 @@ test "the table has the approved measurements, newest first, and no others" {
     _ = team.submit("Ho Maize tin = 9 kg")
     tab = reader().open_tab("/measurements")
     expect tab.texts(css(".row-link")) == ["1 sack holds 40 tins", "1 tin weighs 2.5 kg"]
+    tab.visit("/measurements?sort={each("market", "-crop")}")
+    expect tab.texts(css(".row-link")) == ["1 tin weighs 2.5 kg", "1 sack holds 40 tins"]
     tab.visit("/measurements?filter=market:{team.id("Ho")}")
     expect tab.texts(css("tbody tr > *"))
       == ["1 tin weighs 2.5 kg", "Maize", "Ho", "Feb 1, 2027", "ama", "In force"]

@@ -42,6 +42,10 @@ test "the table is sorted, filtered and searched, with unknown prices last" {
     expect column(tab, 5) == ["GH₵8.00", "GH₵5.00", "–"]
     tab.visit("/prices?filter=crop:{team.id("Maize")},market:{team.id("Wa")}")
     expect column(tab, 5) == ["GH₵5.00"]
+    tab.visit("/prices?sort=market")
+    expect column(tab, 2) == ["Ho", "Wa", "Wa"]
+    tab.visit("/prices?sort=crop")
+    expect column(tab, 1) == ["Gari", "Maize", "Maize"]
     tab.visit("/prices?filter=chain:borrowed")
     expect column(tab, 5) == ["GH₵8.00"]
     tab.visit("/prices?search=tin+wa")

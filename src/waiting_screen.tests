@@ -48,6 +48,17 @@ test "a measurement is flagged, sent back, corrected and approved" {
   })
 }
 
+test "a count is flagged from 15% below one that was written the other way round" {
+  play(() => {
+    team = Team()
+    _ = team.measure("Ho Maize tin = 0.025 sack")
+    _ = (team.submit("Ho Maize sack = 34 tin"), team.submit("Ho Maize sack = 34.4 tin"))
+    office = team.supervisor.open_tab(waiting)
+    expect office.texts(css(".benchmarks .badge")) == ["Ho 40 tins", "Ho 40 tins"]
+    expect office.texts(css(".alert")) == ["That's 15% below the average in Ho."]
+  })
+}
+
 test "a collector can stand by a figure that was sent back, or withdraw it" {
   play(() => {
     (team, words) = (Team(), "Ho Maize tin = 3 kg")

@@ -70,6 +70,9 @@ test "only those who can see a waiting measurement are told that it would fill a
       _ = team.submit(words)
     }
 
+    slip = "Ho Maize tin = 30 kg"
+    seen = Seen.of(team.observation(slip))
+    team.supervisor.send(Server.review.send_back(team.submit(slip), seen, "Too heavy"))
     expect team.ama.send(asking).basis is :missing(Gap { awaits_approval: false, .. })
     _ = team.submit("Ho Maize cup = 0.5 kg")
     expect team.ama.send(asking).basis is :missing(Gap { awaits_approval: true, .. })
