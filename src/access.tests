@@ -3,15 +3,15 @@ import server/access_test { Customer }
 import server/scenarios { anonymous }
 import server/two_worlds
 import ./account { joined, signed_in }
-import ./main { play }
-import ./people { invited }
-import ./team { Team, collector }
+import ./book
+import ./borrowing
 import ./lists
+import ./main { play }
+import ./measurements
+import ./people { invited }
 import ./prices
 import ./submissions
-import ./measurements
-import ./borrowing
-import ./book
+import ./team { Team, collector }
 
 // This finds each export by itself, and fails if a user can see or change what's another's, or use
 // what's only for a higher role. What's listed as shared is the book that everyone reads.

@@ -1,8 +1,8 @@
 import server/scenarios { anonymous }
 import ../share/catalog { Entry }
+import ./lists
 import ./main { play }
 import ./team { Team, collector, reader }
-import ./lists
 
 with scenarios
 

@@ -1,8 +1,8 @@
 import test_tabs { BrowserTab, css }
 import server/scenarios { wait }
 import ./main { play }
-import ./team { Team, reader }
 import ./prices
+import ./team { Team, reader }
 
 with scenarios, test_tabs
 

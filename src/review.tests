@@ -1,9 +1,9 @@
 import calls { Edit }
 import server/scenarios
 import ./main { play }
-import ./team { Team }
-import ./submissions
 import ./measurements
+import ./submissions
+import ./team { Team }
 
 with scenarios
 

@@ -5,12 +5,12 @@ import server/scenarios { TestClient }
 import ../share/catalog { Catalog }
 import ../share/records { Cost, Day, Observation, Quote, Subject, Thousandths }
 import ./account { joined, signed_in }
+import ./borrowing
 import ./lists
 import ./people { invited }
 import ./prices
-import ./submissions
 import ./review
-import ./borrowing
+import ./submissions
 
 // Ama collects. A scene's first day is 2027-03-01.
 pub data Team { supervisor: TestClient, ama: TestClient, catalog: Catalog }

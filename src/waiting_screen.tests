@@ -2,10 +2,10 @@ import calls { Edit }
 import test_tabs { css }
 import server/scenarios { becomes_true }
 import ./main { play }
-import ./team { Team }
+import ./measurements
 import ./review
 import ./submissions
-import ./measurements
+import ./team { Team }
 
 with scenarios, test_tabs
 

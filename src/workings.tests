@@ -1,9 +1,9 @@
 import calls { Seen }
 import server/scenarios
-import ./main { play }
-import ./team { Team, collector }
-import ./review
 import ./borrowing
+import ./main { play }
+import ./review
+import ./team { Team, collector }
 
 with scenarios
 
