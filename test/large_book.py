@@ -1,60 +1,19 @@
 #!/usr/bin/env python3
 """Fills the built server with a few years of work, checks its answers, and prints their times."""
-import contextlib, datetime, http.client, itertools, json, os, socket, subprocess, tempfile, time
+import datetime, itertools, time
 from concurrent.futures import ThreadPoolExecutor
+from built_server import Client, running_server
 
 WEEKS = 150
 WEIGHINGS_OF_A_TIN = 20
 
 
-class Client:
-    def __init__(self, port):
-        self.port, self.cookie = port, ""
-
-    def call(self, export, **arguments):
-        headers = {
-            "content-type": "application/json",
-            "origin": f"http://127.0.0.1:{self.port}",
-            "cookie": self.cookie,
-        }
-        connection = http.client.HTTPConnection("127.0.0.1", self.port, timeout=60)
-        with contextlib.closing(connection):
-            connection.request("POST", f"/_calls/{export}", json.dumps(arguments), headers)
-            reply = connection.getresponse()
-            body = reply.read()
-        assert reply.status == 200, (export, reply.status, body)
-        if cookies := reply.headers.get_all("set-cookie"):
-            self.cookie = "; ".join(cookie.split(";")[0] for cookie in cookies)
-        return json.loads(body or "null")
-
+class TimingClient(Client):
     def timed(self, export, **arguments):
         start = time.monotonic()
         result = self.call(export, **arguments)
         print(f"{export}: {time.monotonic() - start:.3f} s")
         return result
-
-
-@contextlib.contextmanager
-def running_server():
-    port = int(os.environ["PORT"])
-    with tempfile.TemporaryDirectory() as folder:
-        settings = {
-            "PORT": str(port),
-            "DATA": os.path.join(folder, "data"),
-            "ADMIN_EMAIL": "esi@example.com",
-            "ADMIN_PASSWORD": "a-password",
-        }
-        quiet = subprocess.DEVNULL
-        server = subprocess.Popen([os.environ["PROGRAM"]], env=settings, stdout=quiet, stderr=quiet)
-        try:
-            for _ in range(300):
-                with contextlib.suppress(OSError), socket.create_connection(("127.0.0.1", port)):
-                    break
-                time.sleep(0.1)
-            yield Client(port)
-        finally:
-            server.kill()
-            server.wait()
 
 
 def fill(client, tin, sack):
@@ -71,7 +30,8 @@ def fill(client, tin, sack):
             client.call("prices/record", quote=quote)
 
 
-with running_server() as client:
+with running_server({"ADMIN_EMAIL": "esi@example.com", "ADMIN_PASSWORD": "a-password"}):
+    client = TimingClient()
     client.call("account/sign_in", email="esi@example.com", password="a-password")
     client.call("lists/add_usual")
     lists = client.call("lists/all")

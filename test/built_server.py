@@ -1,0 +1,67 @@
+"""Starts the built server for a script, and calls it as the page does."""
+import contextlib, http.client, json, os, pathlib, re, subprocess, tempfile, time
+
+PORT = int(os.environ["PORT"])
+
+
+class Refused(Exception):
+    pass
+
+
+class Client:
+    def __init__(self):
+        self.cookie = ""
+
+    def call(self, export, **arguments):
+        headers = {
+            "content-type": "application/json",
+            "origin": f"http://127.0.0.1:{PORT}",
+            "cookie": self.cookie,
+        }
+        connection = http.client.HTTPConnection("127.0.0.1", PORT, timeout=60)
+        with contextlib.closing(connection):
+            connection.request("POST", f"/_calls/{export}", json.dumps(arguments), headers)
+            reply = connection.getresponse()
+            body = reply.read()
+        if reply.status != 200:
+            raise Refused(f"{export}: {reply.status} {body.decode()}")
+        if cookies := reply.headers.get_all("set-cookie"):
+            self.cookie = "; ".join(cookie.split(";")[0] for cookie in cookies)
+        return json.loads(body or "null")
+
+
+class Server:
+    def __init__(self, process, log):
+        self.process, self.log = process, log
+
+    def printed(self, pattern):
+        """Waits until the server has printed a match, and returns the pattern's group."""
+        for _ in range(300):
+            if found := re.search(pattern, self.log.read_text()):
+                return found[1]
+            if self.process.poll() is not None:
+                break
+            time.sleep(0.1)
+        raise AssertionError(f"the server didn't print {pattern}:\n{self.log.read_text()}")
+
+
+@contextlib.contextmanager
+def running_server(settings):
+    """Runs it in an empty folder, with just these settings and a port."""
+    with tempfile.TemporaryDirectory() as folder:
+        log = pathlib.Path(folder, "log")
+        with log.open("w") as output:
+            process = subprocess.Popen(
+                [os.environ["PROGRAM"]],
+                cwd=folder,
+                env={**settings, "PORT": str(PORT)},
+                stdout=output,
+                stderr=output,
+            )
+        try:
+            server = Server(process, log)
+            server.printed(r"ready (\d+)")
+            yield server
+        finally:
+            process.kill()
+            process.wait()
