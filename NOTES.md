@@ -22,7 +22,7 @@ The brief leaves these open. Each has the answer that the app gives today.
 1. A measurement counts only once a supervisor has approved it.
 2. What's approved is just what the collector sent, and just what the supervisor saw.
 3. Once a measurement is approved, nobody can change or delete it. A supervisor can retire it, with a reason. It then stops counting for good, and stays on record.
-4. Until it's approved, only its collector can change its figures, and only they and the supervisors can see it.
+4. Until it's approved, only its collector can change its figures or send it again, and only they and the supervisors can see it.
 
 ### Prices per kilogram
 5. A weight measured for one crop is never applied to another. Nor is a count, such as tins to a sack.
@@ -35,6 +35,7 @@ The brief leaves these open. Each has the answer that the app gives today.
 10. Nobody records a price or a measurement in someone else's name, or for a day that hasn't come.
 11. Only its collector can correct a price. They or a supervisor can delete it.
 12. Only a supervisor changes the lists or the borrowing, and a market, crop or measure that's in use can't be removed.
+13. An approval, a "sent back" remark, a retirement or a permission to borrow bears the name of the supervisor who made it, and the time that they did. Nobody can reword a remark.
 
 ## Other rules that a user would notice
 - A price counts as soon as it's recorded. Only measurements wait for approval.

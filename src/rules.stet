@@ -8,6 +8,18 @@ fn is_by_collector(tx: saved_state.Tx, collector_id: Str) -> Bool {
 
 fn is_by_supervisor(tx: saved_state.Tx) -> Bool { tx.role >= Role.supervisor.rank() }
 
+// Whether a decision that bears this name and time is the one that a supervisor is making now.
+fn is_signed(tx: saved_state.Tx, supervisor_id: Str, at: Moment) -> Bool {
+  is_by_supervisor(tx) and supervisor_id == tx.user_id and at == tx.now
+}
+
+fn is_borrowing_supervised(before: State, after: State, tx: saved_state.Tx) -> Bool {
+  after.borrowings.all_changes(before.borrowings, (_, _, new_row) => match new_row {
+    some(permission) => is_signed(tx, permission.supervisor_id, permission.since)
+    none => is_by_supervisor(tx)
+  })
+}
+
 fn are_prices_own(before: State, after: State, tx: saved_state.Tx) -> Bool {
   after.prices.all_changes(before.prices, (_, old_row, new_row) => match (old_row, new_row) {
     (none, some(added)) => is_by_collector(tx, added.collector_id)
@@ -23,29 +35,41 @@ fn are_prices_own(before: State, after: State, tx: saved_state.Tx) -> Bool {
 fn are_submissions_own(before: State, after: State, tx: saved_state.Tx) -> Bool {
   after.submissions.all_changes(before.submissions, (id, old_row, new_row) => {
     match (old_row, new_row) {
-      (none, some(added)) => is_by_collector(tx, added.owner)
-      (some(was), some(now)) => {
-        says_the_same = inside(now)?.observation == inside(was)?.observation
-        may_edit = is_by_collector(tx, was.owner) or (is_by_supervisor(tx) and says_the_same)
-        may_edit and now.owner == was.owner
-      }
+      (none, some(added)) => sends_in(tx, added)
+      (some(was), some(now)) =>
+        now.owner == was.owner and (sends_in(tx, now) or sends_back(tx, was, now))
       (some(was), none) => {
+        is_approval = after.measurements.has(id) and not before.measurements.has(id)
         may_discard = is_by_supervisor(tx) and inside(was)?.sent_back is not none
-        is_by_collector(tx, was.owner) or after.measurements.has(id) or may_discard
+        is_by_collector(tx, was.owner) or is_approval or may_discard
       }
       (none, none) => true
     }
   })
 }
 
+// What a collector saves never has a supervisor's remark on it.
+fn sends_in(tx: saved_state.Tx, now: Private<Submission>) -> Bool {
+  is_by_collector(tx, now.owner) and inside(now) is some(saved) and saved.sent_back is none
+}
+
+// Whether the change just adds this supervisor's remark to a measurement that was waiting.
+fn sends_back(tx: saved_state.Tx, was: Private<Submission>, now: Private<Submission>) -> Bool {
+  saved = inside(now) else return false
+  objection = saved.sent_back else return false
+  is_signed(tx, objection.supervisor_id, objection.at)
+    and inside(was) == Submission { observation: saved.observation, sent_back: none }
+}
+
 fn are_approvals_faithful(before: State, after: State, tx: saved_state.Tx) -> Bool {
   after.measurements.all_changes(before.measurements, (id, old_row, new_row) => {
     (none, some(approved)) = (old_row, new_row) else return true
     sent = before.submissions.get(id) else return false
-    is_by_supervisor(tx)
-      and approved.approver_id == tx.user_id
+    is_signed(tx, approved.approver_id, approved.approved_at)
       and approved.collector_id == sent.owner
       and inside(sent) == Submission { observation: approved.observation, sent_back: none }
+      and approved.retired is none
+      and not after.submissions.has(id)
   })
 }
 
@@ -53,9 +77,9 @@ fn are_measurements_fixed(before: State, after: State, tx: saved_state.Tx) -> Bo
   after.measurements.all_changes(before.measurements, (_, old_row, new_row) => {
     was = old_row else return true
     now = new_row else return false
-    is_by_supervisor(tx)
+    objection = now.retired else return false
+    is_signed(tx, objection.supervisor_id, objection.at)
       and was == Measurement { ..now, retired: none }
-      and now.retired?.supervisor_id == tx.user_id
   })
 }
 
@@ -90,6 +114,13 @@ fn are_records_listed(before: State, after: State) -> Bool {
   })
 
   prices_are and submissions_are and measurements_are
+}
+
+fn is_borrowing_between_markets(before: State, after: State) -> Bool {
+  after.borrowings.all_changes(before.borrowings, (markets, _, row) => {
+    are_listed = after.lists(:market, markets.0) and after.lists(:market, markets.1)
+    row is none or (are_listed and markets.0 != markets.1)
+  })
 }
 
 fn State.lists_observation(self, observation: Observation) -> Bool {

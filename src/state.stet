@@ -146,7 +146,7 @@ pub State is saved_state.Stored {
   // This runs after every change, and nothing is saved if a rule is broken. `stet prove` shows that
   // no mutation breaks one.
   fn rules(before: State, after: State, edit tx: saved_state.Tx) {
-    State { names, listings, prices: _, submissions: _, measurements: _, borrowings } = after
+    State { names, listings, prices: _, submissions: _, measurements: _, borrowings: _ } = after
     is_supervisor = is_by_supervisor(tx)
 
     only_own_name = names.all_changes(before.names, (user_id, _, _) => user_id == tx.user_id)
@@ -158,9 +158,10 @@ pub State is saved_state.Stored {
     kept_lists = tx.keeps_rule("only a supervisor changes the lists", same_lists or is_supervisor)
     proved require kept_lists
 
-    same_borrowing = borrowings.all_changes(before.borrowings, (_, _, _) => false)
-    kept_borrowing =
-      tx.keeps_rule("only a supervisor says who borrows", same_borrowing or is_supervisor)
+    kept_borrowing = tx.keeps_rule(
+      "only a supervisor says who borrows",
+      is_borrowing_supervised(before, after, tx),
+    )
     proved require kept_borrowing
 
     kept_prices = tx.keeps_rule(
@@ -195,6 +196,10 @@ pub State is saved_state.Stored {
   // These run after every change too, and on the saved rows when a new release starts.
   fn invariants(before: State, after: State, edit checks: saved_state.Checks) {
     checks.guard_rule("a record is about what's on the lists", are_records_listed(before, after))
+    checks.guard_rule(
+      "borrowing is between two markets",
+      is_borrowing_between_markets(before, after),
+    )
     checks.guard_rule("what's in use stays on its list", do_used_listings_stay(before, after))
   }
 }

@@ -3,16 +3,16 @@
 
 import ../share/records { Amount }
 
-// Esi supervises, Ama and Kofi collect, and anyone else reads.
+// Esi and Abena supervise, Ama and Kofi collect, and anyone else reads.
 table role_of(user_id: Str) -> Role {
-  "esi"           => :supervisor
-  "ama" or "kofi" => :collector
-  else            => :reader
+  "esi" or "abena" => :supervisor
+  "ama" or "kofi"  => :collector
+  else             => :reader
 }
 
 fn sample_state() -> State {
   var sample = State {}
-  for id in ["tamale", "makola"] {
+  for id in ["tamale", "makola", "wa"] {
     sample.listings.insert(id, Listing { kind: :market, name: id })
   }
 
@@ -26,14 +26,16 @@ fn sample_state() -> State {
 
   sample.prices.insert("price", price_by("ama"))
   sample.submissions.insert("waiting", sent_by("ama", weighing(2.5)))
-  sample.submissions.insert("sent back", sent_back(weighing(2.5)))
+  sample.submissions.insert("sent back", sent_back(objection_by("esi")))
   sample.measurements.insert("approved", approved_by("esi"))
   sample.measurements.insert("retired", retired_by("esi"))
+  sample.borrowings.insert(("wa", "tamale"), permission_by("esi"))
   sample
 }
 
 const today = time.Date { year: 2027, month: 3, day: 1 }
 const tomorrow = time.Date { year: 2027, month: 3, day: 2 }
+const this_moment = today.start_of_day()
 
 fn tin_of(crop_id: Str) -> Subject { Subject { market_id: "tamale", crop_id, measure_id: "tin" } }
 
@@ -49,32 +51,31 @@ fn sent_by(collector_id: Str, observation: Observation) -> Private<Submission> {
   Private(collector_id, Submission { observation })
 }
 
-fn objection_by(supervisor_id: Str) -> Objection {
-  Objection { supervisor_id, at: Moment.epoch(), reason: "Too light" }
+fn objection_by(supervisor_id: Str, at: Moment = this_moment) -> Objection {
+  Objection { supervisor_id, at, reason: "Too light" }
 }
 
-fn sent_back(observation: Observation) -> Private<Submission> {
-  Private("ama", Submission { observation, sent_back: objection_by("esi") })
+fn sent_back(objection: Objection, amount: Amount = 2.5) -> Private<Submission> {
+  Private("ama", Submission { observation: weighing(amount), sent_back: objection })
 }
 
 fn approved_by(approver_id: Str, amount: Amount = 2.5, collector_id: Str = "ama") -> Measurement {
-  Measurement {
-    collector_id,
-    observation: weighing(amount),
-    approver_id,
-    approved_at: Moment.epoch(),
-  }
+  Measurement { collector_id, observation: weighing(amount), approver_id, approved_at: this_moment }
 }
 
 fn retired_by(user_id: Str, amount: Amount = 2.5) -> Measurement {
   Measurement { ..approved_by("esi", amount), retired: objection_by(user_id) }
 }
 
+fn permission_by(supervisor_id: Str, since: Moment = this_moment) -> Permission {
+  Permission { supervisor_id, since }
+}
+
 // Returns whether the rules let `user_id` make this edit to the sample.
 fn is_allowed(user_id: Str, make_edit: fn(edit State)) -> Bool {
   before = sample_state()
   var after = copy before
-  var tx = saved_state.fake_tx(user_id, today.start_of_day(), role_of(user_id).rank())
+  var tx = saved_state.fake_tx(user_id, this_moment, role_of(user_id).rank())
   make_edit(edit after)
   saved_state.run_rules(before, after, edit tx)
   tx.broken_rule is none
@@ -130,9 +131,36 @@ test "a measurement is for a day that has come, and for a listed crop" {
 }
 
 test "a supervisor can send a measurement back, but not with other figures" {
-  expect is_allowed("esi", db => db.submissions.put("waiting", sent_back(weighing(2.5))))
-  expect not is_allowed("esi", db => db.submissions.put("waiting", sent_back(weighing(3))))
-  expect not is_allowed("kofi", db => db.submissions.put("waiting", sent_back(weighing(2.5))))
+  expect is_allowed("esi", db => db.submissions.put("waiting", sent_back(objection_by("esi"))))
+  expect not is_allowed(
+    "esi",
+    db => db.submissions.put("waiting", sent_back(objection_by("esi"), 3)),
+  )
+  expect not is_allowed("kofi", db => db.submissions.put("waiting", sent_back(objection_by("esi"))))
+}
+
+test "only its collector sends a measurement again" {
+  (user_id, again) = (each("esi", "ama", "kofi"), sent_by("ama", weighing(each(2.5, 3))))
+  expect is_allowed(user_id, db => db.submissions.put("sent back", again)) == (user_id == "ama")
+}
+
+test "only a supervisor sends a measurement back, in their own name and at that moment" {
+  (user_id, name) = (each("esi", "ama"), each("esi", "abena", "ama"))
+  expect is_allowed(user_id, db => db.submissions.put("waiting", sent_back(objection_by(name))))
+    == (user_id == "esi" and name == "esi")
+  expect not is_allowed(user_id, db => db.submissions.put("new", sent_back(objection_by(name))))
+
+  backdated = sent_back(objection_by("esi", Moment.epoch()))
+  expect not is_allowed("esi", db => db.submissions.put("waiting", backdated))
+}
+
+test "nobody rewords a remark, or leaves it on other figures" {
+  user_id = each("esi", "abena", "ama")
+  changed = each(
+    sent_back(Objection { ..objection_by("esi"), reason: "Well done" }),
+    sent_back(objection_by("esi"), amount: 3),
+  )
+  expect not is_allowed(user_id, db => db.submissions.put("sent back", changed))
 }
 
 test "a supervisor can discard a measurement once it has been sent back" {
@@ -156,6 +184,13 @@ test "a measurement is approved by a supervisor, just as its collector sent it" 
   expect not may_approve("esi", each("sent back", "never sent"), approved_by("esi"))
 }
 
+test "an approval isn't backdated or already retired, and leaves nothing waiting" {
+  backdated = Measurement { ..approved_by("esi"), approved_at: Moment.epoch() }
+  expect not may_approve("esi", "waiting", backdated)
+  expect not may_approve("esi", "waiting", retired_by("abena"))
+  expect not is_allowed("esi", db => db.measurements.put("waiting", approved_by("esi")))
+}
+
 test "an approved measurement never changes, except that a supervisor can retire it" {
   user_id = each("esi", "ama")
   expect is_allowed(user_id, db => db.measurements.put("approved", retired_by(user_id)))
@@ -166,9 +201,44 @@ test "an approved measurement never changes, except that a supervisor can retire
   expect not is_allowed(user_id, db => db.measurements.remove("approved"))
 }
 
+test "a supervisor retires a measurement in their own name, and at that moment" {
+  objection = each(objection_by("abena"), objection_by("esi", Moment.epoch()))
+  retired = Measurement { ..approved_by("esi"), retired: objection }
+  expect not is_allowed("esi", db => db.measurements.put("approved", retired))
+}
+
 test "only a supervisor says who borrows" {
   user_id = each("esi", "ama")
-  permission = Permission { supervisor_id: "esi", since: Moment.epoch() }
-  expect is_allowed(user_id, db => db.borrowings.put(("makola", "tamale"), permission))
+  expect is_allowed(user_id, db => db.borrowings.put(("makola", "tamale"), permission_by(user_id)))
     == (user_id == "esi")
+  expect is_allowed(user_id, db => db.borrowings.remove(("wa", "tamale"))) == (user_id == "esi")
+}
+
+test "a supervisor allows borrowing in their own name, and at that moment" {
+  (user_id, permission) = each(
+    ("ama", permission_by("esi")),
+    ("esi", permission_by("abena")),
+    ("esi", permission_by("esi", Moment.epoch())),
+  )
+  expect not is_allowed(user_id, db => db.borrowings.put(("makola", "tamale"), permission))
+}
+
+test "borrowing is between two different markets, which stay listed" {
+  markets: (Text, Text) = each(("wa", "wa"), ("wa", "maize"), ("kumasi", "wa"))
+  expect not is_allowed("esi", db => db.borrowings.put(markets, permission_by("esi")))
+  expect not is_allowed("esi", db => db.listings.remove("wa"))
+}
+
+test "a record's market and measures are on the right lists" {
+  subject = each(
+    Subject { ..tin_of("maize"), market_id: "gari" },
+    Subject { ..tin_of("maize"), measure_id: "gari" },
+  )
+  price = Price { collector_id: "ama", quote: Quote { subject, cost: 15, day: today } }
+  expect not is_allowed("ama", db => db.prices.put("new", price))
+
+  for unit_id in ["sack", "gari"] {
+    count = sent_by("ama", Observation { ..weighing(0.025), unit: :measure(unit_id) })
+    expect is_allowed("ama", db => db.submissions.put("new", count)) == (unit_id == "sack")
+  }
 }
