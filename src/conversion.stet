@@ -18,6 +18,8 @@ pub fn chain_for(db: State, subject: Subject) -> List<Step>? {
 
 // The measurements of a crop that count, from every market.
 pub fn of_crop(db: State, crop_id: Str) -> List<Evidence> {
+  claim has_no_repeats(result)
+
   db.measurements
     .all_with_key(it => it.crop, crop_id)
     .to_list()
@@ -33,6 +35,8 @@ pub fn usable(db: State, subject: Subject) -> List<Evidence> {
   claim every id: Text {
     if db.measurements.row(id) is some(row) and may_use(db, subject, row) { result.has((id, row)) }
   }
+
+  claim has_no_repeats(result)
 
   of_crop(db, subject.crop_id).filter(((_, saved)) => {
     may_draw_on(db, subject.market_id, saved.observation.subject.market_id)
@@ -92,6 +96,8 @@ pub fn behind(hop: Hop, pool: [Evidence], market_id: Str) -> List<Evidence> {
   claim every it: Evidence {
     result.has(it) == (pool.has(it) and measures(it.1, hop, market_id))
   }
+
+  claim if has_no_repeats(pool) { has_no_repeats(result) }
 
   backward = reversed(hop)
   pool.filter(((_, saved)) => {

@@ -37,6 +37,25 @@ pub proof fn chain_is_permitted(db: State, subject: Subject) {
   }
 }
 
+// A step's average has every measurement that belongs in it, and none of them twice.
+pub proof fn steps_are_complete(db: State, subject: Subject) {
+  claim if chain_for(db, subject) is some(chain) {
+    every step in chain {
+      every id: Text {
+        if db.measurements.row(id) is some(saved) and supports(db, subject, saved, step.hop) {
+          step.evidence.has((id, saved))
+        }
+      }
+    }
+  }
+
+  claim if chain_for(db, subject) is some(chain) {
+    every step in chain { has_no_repeats(step.evidence) }
+  }
+}
+
+spec fn has_no_repeats(evidence: [Evidence]) -> Bool { evidence.all_distinct(it => it.0) }
+
 // Take any way to the kilogram that the saved measurements allow, where `ids` has a measurement for
 // each hop. Then a chain is found. It's local if the rival is, and no longer than a rival of its
 // kind.
