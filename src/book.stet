@@ -52,10 +52,10 @@ fn first_day(period: Period, now: Moment) -> time.Date {
 }
 
 fn compare(db: State, crop: Entry, since: time.Date) -> CropPrices {
-  var scale = Scale(), by_market = Map<Text, List<Priced>>()
+  var scale = Scale(db), by_market = Map<Text, List<Priced>>()
   for stored in db.prices.all_by(it => it.crop_and_day).under(crop.id).from((crop.id, since)) {
     quote = stored.value().quote
-    priced = Priced { id: stored.key(), quote, rate: scale.rate(db, quote) }
+    priced = Priced { id: stored.key(), quote, rate: scale.rate(quote) }
     by_market.get_or_insert(quote.subject.market_id, []).push(priced)
   }
 

@@ -78,3 +78,9 @@ pub proof fn chain_is_best(db: State, subject: Subject, rival: [Hop], ids: [Text
 spec fn is_local(chain: [Step]) -> Bool {
   every step in chain { step.hop.lender_id is none }
 }
+
+pub spec fn is_all_measured_in(market_id: Str, chain: [Step]) -> Bool {
+  every step in chain {
+    every it in step.evidence { it.1.observation.subject.market_id == market_id }
+  }
+}

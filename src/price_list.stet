@@ -7,7 +7,7 @@ import extra/data_table { Query, ServerPage }
 import server/backend { User }
 import ../share/records { Cedis }
 import ./account
-import ./rates { Rate, Scale }
+import ./rates { Rate, Scale, rate_of }
 import ./state { Price, State }
 import ./table_query
 import ./wording { Names }
@@ -24,12 +24,25 @@ pub data PriceRow {
 
 pub PriceRow is fields.Fields
 
+// Whether a row shows a saved price, under its own names and with its own price per kilogram.
+spec fn is_faithful(db: State, row: PriceRow) -> Bool {
+  quote = db.prices.row(row.id)?.quote else return false
+  row.day == quote.day
+    and row.cost == quote.cost
+    and row.names == wording.names(db, quote.subject)
+    and row.rate == rate_of(db, quote)
+}
+
 export query page(_user: User, db: State, query: Query) -> ServerPage<PriceRow> {
+  claim succeeds and every row in result.rows { is_faithful(db, row) }
+
   query.page_of(matching(db, query))
 }
 
 export query my_latest(user: User, db: State) -> List<PriceRow> {
-  var scale = Scale()
+  claim succeeds and every row in result { is_faithful(db, row) }
+
+  var scale = Scale(db)
   latest = db.prices.all_with_key(it => it.collector, user.id).reversed().limit(6)
   latest.map(stored => describe(db, edit scale, stored.key(), stored.value()))
 }
@@ -60,8 +73,12 @@ export query sheet(_user: User, db: State, query: Query) -> Text {
 }
 
 fn matching(db: State, query: Query) -> List<PriceRow> {
-  var rows = List<PriceRow>(), scale = Scale()
+  claim every row in result { is_faithful(db, row) }
+
+  var rows = List<PriceRow>(), scale = Scale(db)
   for stored in db.prices.all() {
+    invariant identical(scale.db, db) and every row in rows { is_faithful(db, row) }
+
     saved = stored.value()
     if not table_query.allows_subject(query, saved.quote.subject) { continue }
     row = describe(db, edit scale, stored.key(), saved)
@@ -76,12 +93,15 @@ fn matching(db: State, query: Query) -> List<PriceRow> {
 }
 
 fn describe(db: State, edit scale: Scale, id: Str, saved: Price) -> PriceRow {
+  proved require identical(scale.db, db) and db.prices.row(id) == saved
+  claim is_faithful(db, result) and identical(scale.db, db)
+
   PriceRow {
     id,
     day: saved.quote.day,
     names: wording.names(db, saved.quote.subject),
     cost: saved.quote.cost,
-    rate: scale.rate(db, saved.quote),
+    rate: scale.rate(saved.quote),
     collector: account.name_of(db, saved.collector_id),
     note: saved.quote.note,
   }
@@ -93,6 +113,8 @@ fn chain_kind(rate: Rate?) -> Str {
 }
 
 fn sort(edit rows: List<PriceRow>, order: data_table.Sort) {
+  claim is_permutation(rows, old rows)
+
   match order.field {
     "market" => rows.sort_by(row => unicode.name_key(row.names.market))
     "crop" => rows.sort_by(row => unicode.name_key(row.names.crop))

@@ -1,5 +1,5 @@
 // Turns quoted prices into prices per kilogram.
-import ../share/records { Cedis, Quote, Subject }
+import ../share/records { Cedis, Cost, Quote, Subject }
 import ./arithmetic
 import ./conversion
 import ./fraction { Fraction }
@@ -9,22 +9,37 @@ pub data Rate { per_kg: Cedis, is_borrowed: Bool }
 
 data Weight { kilograms: Fraction, is_borrowed: Bool }
 
-// Many prices have the same subject, so a query keeps one of these to find each chain only once.
-// It doesn't notice a change to the State, and so mustn't outlast the query.
-pub type Scale { weights: Map<Subject, Weight?> = Map() }
+pub fn rate_of(db: State, quote: Quote) -> Rate? {
+  // The figure comes from the chain for the price's own market, crop and measure, or there's none.
+  claim match conversion.chain_for(db, quote.subject) {
+    some(chain) =>
+      result?.per_kg == arithmetic.per_kilogram(quote.cost, arithmetic.kilograms(chain))
+    none => result is none
+  }
 
-pub fn Scale.new() -> Scale { Scale {} }
+  // It's marked as borrowed just when another market made one of the measurements behind it.
+  claim if result is some(rate) and conversion.chain_for(db, quote.subject) is some(chain) {
+    rate.is_borrowed != conversion.is_all_measured_in(quote.subject.market_id, chain)
+  }
 
-pub fn Scale.rate(edit self, db: State, quote: Quote) -> Rate? {
-  if not @weights.has(quote.subject) { @weights[quote.subject] = weigh(db, quote.subject) }
-  some(some(weight)) = @weights.get(quote.subject) else return none
-  per_kg = try arithmetic.per_kilogram(quote.cost, weight.kilograms)
-  Rate { per_kg, is_borrowed: weight.is_borrowed }
+  proof conversion.chain_is_permitted(db, quote.subject)
+  rate_by(try weigh(db, quote.subject), quote.cost)
 }
 
-pub fn rate_of(db: State, quote: Quote) -> Rate? {
-  var scale = Scale()
-  scale.rate(db, quote)
+// Many prices have the same subject, so a query keeps one of these to find each chain only once.
+// It borrows the State, which therefore can't change under it.
+pub type Scale { pub readonly db: read State, weights: Map<Subject, Weight?> = Map() }
+  claim every subject, weight in @weights { identical(weight, weigh(@db, subject)) }
+
+pub fn Scale.new(db: State) -> Scale { Scale { db } }
+
+pub fn Scale.rate(edit self, quote: Quote) -> Rate? {
+  claim result == rate_of(@db, quote)
+  claim identical(@db, old @db)
+
+  if not @weights.has(quote.subject) { @weights[quote.subject] = weigh(@db, quote.subject) }
+  some(some(weight)) = @weights.get(quote.subject) else return none
+  rate_by(weight, quote.cost)
 }
 
 fn weigh(db: State, subject: Subject) -> Weight? {
@@ -33,6 +48,11 @@ fn weigh(db: State, subject: Subject) -> Weight? {
     kilograms: arithmetic.kilograms(chain),
     is_borrowed: chain.any(step => step.hop.is_borrowed()),
   }
+}
+
+fn rate_by(weight: Weight, cost: Cost) -> Rate? {
+  per_kg = try arithmetic.per_kilogram(cost, weight.kilograms)
+  Rate { per_kg, is_borrowed: weight.is_borrowed }
 }
 
 pub fn average(rates: [Rate]) -> Rate {

@@ -30,6 +30,21 @@ pub data Working {
 }
 
 export query of_price(user: User, db: State, id: Text) -> Working {
+  claim if db.prices.row(id) is some(price)
+      and conversion.chain_for(db, price.quote.subject) is not none {
+    succeeds
+  }
+
+  claim if succeeds { db.prices.row(id)?.quote == result.quote }
+  claim if succeeds { result.rate == rates.rate_of(db, result.quote) }
+  claim if succeeds {
+    match (result.basis, conversion.chain_for(db, result.quote.subject)) {
+      (:chain(shown), some(steps)) => shows_evidence(shown.links, steps)
+      (:missing(gap), none) => gap.subject == result.quote.subject
+      else => false
+    }
+  }
+
   saved = access.price(db, user, id, :read)
   subject = saved.quote.subject
   Working {
@@ -46,6 +61,17 @@ export query of_price(user: User, db: State, id: Text) -> Working {
   }
 }
 
+// Whether the links list just the measurements behind the steps.
+spec fn shows_evidence(links: [Link], steps: [Step]) -> Bool {
+  links.size == steps.size and every i in 0..steps.size { lists_evidence(links[i], steps[i]) }
+}
+
+spec fn lists_evidence(link: Link, step: Step) -> Bool {
+  link.measurements.size == step.evidence.size
+    and (link.lender is none) == (step.hop.lender_id is none)
+    and every i in 0..step.evidence.size { link.measurements[i].id == step.evidence[i].0 }
+}
+
 fn describe_chain(db: State, steps: [Step]) -> Chain {
   Chain {
     links: steps.map(step => describe_link(db, step)),
@@ -54,6 +80,8 @@ fn describe_chain(db: State, steps: [Step]) -> Chain {
 }
 
 fn describe_link(db: State, step: Step) -> Link {
+  claim lists_evidence(result, step)
+
   Link {
     finding: wording.figure(db, arithmetic.figure(step)),
     lender: step.hop.lender_id.map(id => wording.name_of(db, id)),
