@@ -1,4 +1,6 @@
 // The price book, which compares each crop's price per kilogram across the markets.
+part book_proofs
+
 import calls
 import time
 import server/backend { Now, User }
@@ -31,16 +33,25 @@ data Priced { id: Text, quote: Quote, rate: Rate? }
 
 // The crops that have a price in the period. Their histories are left out, to keep the reply small.
 export query overview(_user: User, db: State, now: Now, period: Period) -> List<CropPrices> {
-  var crops = lists.entries(db, :crop).map(crop => compare(db, crop, first_day(period, now)))
-  crops.retain(prices => not prices.markets.is_empty())
-  for edit prices in crops {
-    for edit market in prices.markets { market.history.clear() }
-  }
+  claim succeeds and every prices in result { is_faithful(db, prices, first_day(period, now)) }
 
-  crops
+  lists.entries(db, :crop)
+    .map(crop => bars_of(db, crop, first_day(period, now)))
+    .filter(prices => not prices.markets.is_empty())
+}
+
+fn bars_of(db: State, crop: Entry, since: time.Date) -> CropPrices {
+  claim is_faithful(db, result, since)
+
+  markets = compare(db, crop, since).markets
+  CropPrices { crop, markets: markets.map(market => MarketPrices { ..market, history: [] }) }
 }
 
 export query of_crop(_user: User, db: State, now: Now, id: Text, period: Period) -> CropPrices {
+  claim if succeeds {
+    result.crop.id == id and is_faithful(db, result, first_day(period, now))
+  }
+
   crop = lists.entries(db, :crop).first_where(it => it.id == id)
     else fail calls.not_found("That crop isn't on the list.")
   compare(db, crop, first_day(period, now))
@@ -52,20 +63,38 @@ fn first_day(period: Period, now: Moment) -> time.Date {
 }
 
 fn compare(db: State, crop: Entry, since: time.Date) -> CropPrices {
-  var scale = Scale(db), by_market = Map<Text, List<Priced>>()
-  for stored in db.prices.all_by(it => it.crop_and_day).under(crop.id).from((crop.id, since)) {
-    quote = stored.value().quote
-    priced = Priced { id: stored.key(), quote, rate: scale.rate(quote) }
-    by_market.get_or_insert(quote.subject.market_id, []).push(priced)
-  }
+  claim result.crop == crop and is_faithful(db, result, since)
 
+  by_market = prices_since(db, crop.id, since).group_by(price => price.quote.subject.market_id)
   var markets = by_market.map((market_id, prices) => summarize(db, market_id, prices))
   markets.sort_by(it => (it.latest is none, it.latest?.rate.per_kg else 0, it.name[..]))
   CropPrices { crop, markets }
 }
 
+// A crop's prices, in order of day. That these are just the ones from `since` on is only tested,
+// since the prover doesn't know how an index orders dates.
+fn prices_since(db: State, crop_id: Str, since: time.Date) -> List<Priced> {
+  claim every price in result { is_price_of(db, crop_id, price) }
+
+  rows = db.prices.all_by(it => it.crop_and_day).under(crop_id).from((crop_id, since)).to_list()
+  prove every it in rows {
+    db.prices.row(it.0) == it.1 and it.1.quote.subject.crop_id == crop_id
+  }
+
+  var scale = Scale(db), prices = List<Priced>()
+  for (id, saved) in rows {
+    invariant identical(scale.db, db) and every price in prices { is_price_of(db, crop_id, price) }
+
+    prices.push(Priced { id, quote: saved.quote, rate: scale.rate(saved.quote) })
+  }
+
+  prices
+}
+
 // `prices` is in order of day.
 fn summarize(db: State, market_id: Str, prices: [Priced]) -> MarketPrices {
+  claim summarizes(db, result, market_id, prices)
+
   history = daily_averages(prices)
   latest = history.last()
   var sources = List<Source>(), unweighed = Map<Text, Source>()
@@ -82,8 +111,17 @@ fn summarize(db: State, market_id: Str, prices: [Priced]) -> MarketPrices {
 }
 
 fn daily_averages(prices: [Priced]) -> List<DayPrice> {
+  claim every point in result { is_average_of(point, prices) }
+
   var by_day = Map<time.Date, List<Rate>>()
-  for price in prices {
+  for done, price in prices {
+    invariant every day: time.Date {
+      match by_day.get(day) {
+        some(on_day) => not on_day.is_empty() and on_day == rates_on(day, prices[..done])
+        none => rates_on(day, prices[..done]).is_empty()
+      }
+    }
+
     if price.rate is some(rate) { by_day.get_or_insert(price.quote.day, []).push(rate) }
   }
 

@@ -1,11 +1,11 @@
 // Turns quoted prices into prices per kilogram.
-import ../share/records { Cedis, Cost, Quote, Subject }
-import ./arithmetic
+import ../share/records { Cost, Quote, Subject }
+import ./arithmetic { PerKilogram }
 import ./conversion
 import ./fraction { Fraction }
 import ./state { State }
 
-pub data Rate { per_kg: Cedis, is_borrowed: Bool }
+pub data Rate { per_kg: PerKilogram, is_borrowed: Bool }
 
 data Weight { kilograms: Fraction, is_borrowed: Bool }
 
@@ -57,9 +57,17 @@ fn rate_by(weight: Weight, cost: Cost) -> Rate? {
 
 pub fn average(rates: [Rate]) -> Rate {
   require not rates.is_empty()
+  claim is_average(result, rates)
 
   Rate {
     per_kg: rates.sum(rate => rate.per_kg).div(rates.size, :half_up),
     is_borrowed: rates.any(rate => rate.is_borrowed),
   }
+}
+
+// Whether it's their mean to the nearest pesewa, with halves going up, and is borrowed if any is.
+pub spec fn is_average(mean: Rate, rates: [Rate]) -> Bool {
+  excess = mean.per_kg.units * rates.size - rates.sum(rate => rate.per_kg.units)
+  is_nearest = -rates.size < 2 * excess <= rates.size
+  is_nearest and mean.is_borrowed == any rate in rates { rate.is_borrowed }
 }
