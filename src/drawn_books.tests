@@ -1,0 +1,155 @@
+// Compares the queries with the model on drawn books. There's no server here, so many are tried.
+import random
+import time
+import server/backend
+import server/private_rows { Private }
+import ../share/records { Amount, Cedis, Cost, Observation, Quote, Subject, Thousandths, Unit }
+import ./agreement
+import ./model { Crop, Finding, Goods, Market, Measure, Model, Sale, Status }
+import ./state { Listing, Measurement, Objection, Permission, Price, State, Submission }
+import ./workings
+
+const today = time.Date { year: 2027, month: 3, day: 1 }
+const now = today.start_of_day()
+
+test "each price's figure, chain and advice are the model's" (seed: u64) {
+  model = drawn_book(seed)
+  (db, ama, kofi) = (saved(model), backend.fake_user("ama"), backend.fake_user("kofi"))
+  for sale in model.sales {
+    agreement.expect_working(model, sale, workings.of_price(ama, db, sale.id))
+    agreement.expect_working(model.published(), sale, workings.of_price(kofi, db, sale.id))
+  }
+}
+
+// ## Drawing a book
+// Lists that Stet draws by itself are mostly too sparse to have long chains or ties.
+
+fn drawn_book(seed: u64) -> Model {
+  var dice = random.new(seed), model = Model {}
+  for number in 0..dice.below(30) { model.findings.push(drawn_finding(edit dice, number)) }
+
+  for number in 0..dice.below(20) {
+    model.sales.push(Sale {
+      id: "price {number.zero_pad(2)}",
+      goods: drawn_goods(edit dice),
+      cost: Cedis.units(drawn_size(edit dice, 100_000_000)),
+      day: drawn_day(edit dice),
+    })
+  }
+
+  for borrower in Market.all {
+    for lender in Market.all {
+      if borrower != lender and dice.below(2) == 0 { model.borrowing.push((borrower, lender)) }
+    }
+  }
+
+  model
+}
+
+fn drawn_finding(edit dice: random.Rng, number: Int) -> Finding {
+  (goods, unit) = (drawn_goods(edit dice), one_of(edit dice, Measure.all))
+  Finding {
+    id: "measurement {number.zero_pad(2)}",
+    goods,
+    amount: Thousandths.units(drawn_size(edit dice, 10_000_000)),
+    unit: if unit == goods.measure { none } else { unit },
+    day: drawn_day(edit dice),
+    status: if dice.below(3) == 0 { one_of(edit dice, Status.all) } else { :approved },
+  }
+}
+
+fn drawn_goods(edit dice: random.Rng) -> Goods {
+  Goods {
+    market: one_of(edit dice, Market.all),
+    crop: if dice.below(5) == 0 { :gari } else { :maize },
+    measure: one_of(edit dice, Measure.all),
+  }
+}
+
+// Mostly one of three days, and otherwise just inside or outside a period.
+fn drawn_day(edit dice: random.Rng) -> time.Date {
+  age = if dice.below(4) == 0 {
+    one_of(edit dice, [29, 30, 89, 90, 364, 365])
+  } else {
+    dice.below(3)
+  }
+
+  today.plus_days(-age) else never
+}
+
+// Either end of the range, a round number that leaves halves, an ordinary one, or any at all.
+fn drawn_size(edit dice: random.Rng, most: Int) -> Int {
+  match dice.below(8) {
+    0 => 1
+    1 => most
+    2 | 3 => 2_000
+    4 => 1 + dice.below(most)
+    else => 1 + dice.below(9_000)
+  }
+}
+
+fn one_of<T: Copy>(edit dice: random.Rng, choices: [T]) -> T { choices[dice.below(choices.size)] }
+
+// ## Saving it
+
+fn saved(model: Model) -> State {
+  var db = State {}
+  for it in Market.all {
+    db.listings.insert(it.name, Listing { kind: :market, name: it.title })
+  }
+
+  for it in Crop.all {
+    db.listings.insert(it.name, Listing { kind: :crop, name: it.title })
+  }
+
+  for it in Measure.all {
+    db.listings.insert(it.name, Listing { kind: :measure, name: it.name })
+  }
+
+  for finding in model.findings { save_finding(edit db, finding) }
+
+  for sale in model.sales {
+    quote = Quote { subject: subject_of(sale.goods), cost: sale.cost, day: sale.day }
+    db.prices.insert(sale.id, Price { collector_id: "ama", quote })
+  }
+
+  for (borrower, lender) in model.borrowing {
+    db.borrowings.insert((borrower.name, lender.name), Permission {
+      supervisor_id: "esi",
+      since: now,
+    })
+  }
+
+  db
+}
+
+fn save_finding(edit db: State, finding: Finding) {
+  Finding { id, goods, amount, unit, day, status } = finding
+  observation = Observation {
+    subject: subject_of(goods),
+    amount,
+    unit: unit.map(it => Unit.measure(it.name)) else :kilogram,
+    day,
+  }
+
+  objection: Objection? = match status {
+    :sent_back | :retired => Objection { supervisor_id: "esi", at: now, reason: "Wrong" }
+    :waiting | :approved => none
+  }
+
+  if status is :waiting | :sent_back {
+    db.submissions.insert(id, Private("ama", Submission { observation, sent_back: objection }))
+  } else {
+    db.measurements.insert(id, Measurement {
+      collector_id: "ama",
+      observation,
+      approver_id: "esi",
+      approved_at: now,
+      retired: objection,
+    })
+  }
+}
+
+fn subject_of(goods: Goods) -> Subject {
+  Subject { market_id: goods.market.name, crop_id: goods.crop.name, measure_id: goods.measure.name }
+}

@@ -1,0 +1,181 @@
+// A slow, plain price book, written from NOTES.md, for drawn tests to compare the real one with.
+// It lists every chain and ranks them, and it shares no code with the server, not even fractions.
+import big { Integer }
+import time
+import ../share/records { Amount, Cedis, Cost }
+
+// There are few of each, so that drawn records often meet. Each is in alphabetical order.
+pub table Market | title: Str { ho | "Ho"; tamale | "Tamale"; wa | "Wa" }
+pub table Crop | title: Str { gari | "Gari"; maize | "Maize" }
+pub type Measure = bowl | cup | sack | tin
+
+// What's being sold, and where.
+pub data Goods { market: Market, crop: Crop, measure: Measure }
+
+pub fn Goods.words(self) -> Text { "{@market.title} {@crop.title} {@measure.name}" }
+
+pub type Status = waiting | sent_back | approved | retired
+
+// A measurement. Here a unit of none is the kilogram.
+pub data Finding {
+  id: Text,
+  goods: Goods,
+  amount: Amount,
+  unit: Measure?,
+  day: time.Date,
+  status: Status,
+}
+
+pub data Sale { id: Text, goods: Goods, cost: Cost, day: time.Date }
+
+// Findings and sales are in the order that they were recorded.
+pub data Model {
+  findings: List<Finding> = [],
+  sales: List<Sale> = [],
+  borrowing: List<(Market, Market)> = [],  // The borrower, and then the lender.
+}
+
+// The book as it looks to someone who can't see the unapproved measurements.
+pub fn Model.published(self) -> Model {
+  Model { ..self, findings: @findings.filter(it => it.status is :approved | :retired) }
+}
+
+// ## Chains
+
+// A step, with all that one market has found about it.
+pub data Leg { to: Measure?, source: Market, findings: List<Finding> }
+
+pub fn Model.chain(self, goods: Goods) -> List<Leg>? {
+  ranked = all_chains(@pool(goods), goods.measure, none, [goods.measure]).sorted_by(chain => {
+    borrowed = chain.count(leg => leg.source != goods.market)
+    (borrowed > 0, chain.size, borrowed, chain.map(leg => @standing(leg)))
+  })
+
+  copy try ranked.first()
+}
+
+// The most measurements come first, then the latest, and then what was recorded first.
+fn Model.standing(self, leg: Leg) -> (Int, Int, Int) {
+  latest = leg.findings.map(it => Int(it.day.day_number())).max() else never
+  (-leg.findings.size, -latest, @findings.find(leg.findings[0]) else never)
+}
+
+fn Model.pool(self, goods: Goods) -> List<Finding> {
+  @findings.filter(it => {
+    is_near = it.goods.market == goods.market or @borrowing.has((goods.market, it.goods.market))
+    it.status is :approved and it.goods.crop == goods.crop and is_near
+  })
+}
+
+fn all_chains(pool: [Finding], from: Measure?, goal: Measure?, seen: [Measure?]) -> List<List<Leg>> {
+  if from == goal { return [[]] }
+  var found = List<List<Leg>>()
+  for to in Measure.all.map(it => some(it)) + [none] {
+    for source in Market.all {
+      findings = pool.filter(it => it.goods.market == source and it.joins(from, to))
+      if findings.is_empty() or seen.has(to) { continue }
+      for rest in all_chains(pool, to, goal, seen + [to]) {
+        found.push([Leg { to, source, findings }] + rest)
+      }
+    }
+  }
+
+  found
+}
+
+fn Finding.joins(self, one: Measure?, other: Measure?) -> Bool {
+  (one == @goods.measure and other == @unit) or (other == @goods.measure and one == @unit)
+}
+
+// ## Sums
+
+// A fraction that's never reduced.
+data Ratio { top: Integer, bottom: Integer }
+
+fn ratio(top: Int, bottom: Int) -> Ratio {
+  Ratio { top: Integer.from_int(top), bottom: Integer.from_int(bottom) }
+}
+
+fn Ratio.times(self, other: Ratio) -> Ratio {
+  Ratio { top: @top.mul(other.top), bottom: @bottom.mul(other.bottom) }
+}
+
+fn Ratio.plus(self, other: Ratio) -> Ratio {
+  top = @top.mul(other.bottom).add(other.top.mul(@bottom))
+  Ratio { top, bottom: @bottom.mul(other.bottom) }
+}
+
+fn Ratio.flipped_if(self, is_flipped: Bool) -> Ratio {
+  if is_flipped { Ratio { top: @bottom, bottom: @top } } else { self }
+}
+
+// Adds a half, and drops what's after the point.
+fn Ratio.nearest(self) -> Int? {
+  (try @top.mul_int(2).add(@bottom).div_rem_floor(@bottom.mul_int(2))).quotient.to_int()
+}
+
+fn Ratio.roughly(self) -> F64 { @top.divide_to_float(@bottom) else never }
+
+// The mean of a leg's findings, the way round that the first was written.
+fn Leg.mean(self) -> Ratio {
+  var sum = ratio(0, 1)
+  for it in @findings {
+    sum = sum.plus(ratio(it.amount.units, 1_000).flipped_if(it.unit != @findings[0].unit))
+  }
+
+  sum.times(ratio(1, @findings.size))
+}
+
+pub fn Leg.amount(self) -> F64 { @mean().roughly() }
+
+pub fn kilograms(chain: [Leg]) -> F64 { carried(ratio(1, 1), chain).flipped_if(true).roughly() }
+
+// Carries a price along the chain: from a sack's to a tin's, and from that to a kilogram's.
+fn carried(take price: Ratio, chain: [Leg]) -> Ratio {
+  for leg in chain { price = price.times(leg.mean().flipped_if(leg.findings[0].unit == leg.to)) }
+
+  price
+}
+
+pub data Answer { per_kg: Cedis, is_borrowed: Bool }
+
+pub fn Model.answer(self, sale: Sale) -> Answer? {
+  chain = try @chain(sale.goods)
+  pesewas = try carried(ratio(sale.cost.units, 1), chain).nearest()
+  if pesewas > 100 * 1_000_000_000 { return none }
+  Answer {
+    per_kg: Cedis.units(pesewas),
+    is_borrowed: chain.any(leg => leg.source != sale.goods.market),
+  }
+}
+
+// ## Advice
+// Each piece of advice is found by taking it, and seeing whether there's then a chain.
+
+pub fn Model.other_measures_to_weigh(self, goods: Goods) -> List<Measure> {
+  Measure.all.filter(measure => {
+    weighing = Finding {
+      id: "new",
+      goods: Goods { ..goods, measure },
+      amount: 1,
+      unit: none,
+      day: time.Date { year: 2000, month: 1, day: 1 },
+      status: :approved,
+    }
+
+    weighed = Model { ..self, findings: @findings + [weighing] }
+    measure != goods.measure and weighed.chain(goods) is not none
+  })
+}
+
+pub fn Model.markets_to_borrow_from(self, goods: Goods) -> List<Market> {
+  Market.all.filter(lender => {
+    allowed = Model { ..self, borrowing: @borrowing + [(goods.market, lender)] }
+    allowed.chain(goods) is not none
+  })
+}
+
+pub fn Model.would_approving_do(self, goods: Goods) -> Bool {
+  findings = @findings.map(it => if it.status is :waiting { Finding { ..it, status: :approved } } else { it })
+  Model { ..self, findings }.chain(goods) is not none
+}
