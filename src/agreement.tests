@@ -1,6 +1,9 @@
 // What it takes for each of the server's replies to agree with the model.
-import ./gaps { Gap }
-import ./model { Answer, Goods, Leg, Model, Sale, kilograms }
+import ../share/period { Period }
+import ./book { CropPrices, MarketPrices, Source }
+import ./gaps { Gap, Need }
+import ./model { Answer, Crop, Goods, Leg, Market, Measure, Model, Sale, kilograms, today }
+import ./price_list { PriceRow }
 import ./rates { Rate }
 import ./wording { Names }
 import ./workings { Chain, Working }
@@ -50,4 +53,94 @@ fn expect_advice(model: Model, goods: Goods, gap: Gap) {
   expect gap.possible_lenders.map(it => Text(it.name))
     == model.markets_to_borrow_from(goods).map(it => Text(it.title))
   expect gap.awaits_approval == model.would_approving_do(goods)
+}
+
+pub fn expect_needs(model: Model, needs: [Need]) {
+  held_up = model.sales.filter(sale => model.chain(sale.goods) is none).group_by(sale => sale.goods)
+  expect needs.size == held_up.size
+  for goods, sales in held_up {
+    need = needs.first_where(it => words(it.gap.names) == goods.words()) else panic("not listed")
+    expect need.price_count == sales.size
+    expect_advice(model, goods, need.gap)
+  }
+
+  order = needs.map(need => (need.gap.names.market, -need.price_count))
+  expect order == order.sorted()
+}
+
+// ## The table and the download
+
+fn newest_first(model: Model) -> List<Sale> { model.sales.sorted_by(sale => sale.day).reversed() }
+
+pub fn expect_table(model: Model, rows: [PriceRow]) {
+  expect rows.map(it => (it.id, it.day, words(it.names), it.cost.units, answer_in(it.rate)))
+    == newest_first(model).map(it => (it.id, it.day, it.goods.words(), it.cost.units, model.answer(it)))
+}
+
+pub fn expect_sheet(model: Model, sheet: Str) {
+  expect sheet.lines()[1..].map(line => Text(line)) == newest_first(model).map(sale => {
+    figure: Text = match model.answer(sale) {
+      some(answer) if answer.is_borrowed => "{answer.per_kg},borrowed"
+      some(answer) => "{answer.per_kg},local"
+      none => ",missing"
+    }
+
+    Text("{sale.day},{sale.goods.words().replace(" ", ",")},{sale.cost},{figure},ama,")
+  })
+}
+
+// ## The charts
+
+table days_in(period: Period) -> Int {
+  :month   => 30
+  :quarter => 90
+  :year    => 365
+  :ever    => Int.max_value()
+}
+
+fn sales_in(model: Model, crop: Crop, market: Market, period: Period) -> List<Sale> {
+  model.sales.filter(sale => {
+    age = today.day_number() - sale.day.day_number()
+    sale.goods.crop == crop and sale.goods.market == market and age < days_in(period)
+  })
+}
+
+// `charts` has each crop's own screen, in order, and `overview` is the first screen.
+pub fn expect_charts(model: Model, period: Period, charts: [CropPrices], overview: [CropPrices]) {
+  for crop in Crop.all { expect_chart(model, crop, period, charts[Int(crop)]) }
+
+  expect overview == charts.filter(chart => not chart.markets.is_empty()).map(chart => {
+    CropPrices { ..chart, markets: chart.markets.map(it => MarketPrices { ..it, history: [] }) }
+  })
+}
+
+fn expect_chart(model: Model, crop: Crop, period: Period, chart: CropPrices) {
+  markets = Market.all.filter(market => not sales_in(model, crop, market, period).is_empty())
+  expect chart.crop.name == crop.title and chart.markets.size == markets.size
+  for market in markets {
+    shown = chart.markets.first_where(it => it.name == market.title) else panic("not charted")
+    expect_market(model, sales_in(model, crop, market, period), shown)
+  }
+
+  order = chart.markets.map(it => (it.latest?.rate.per_kg.units else Int.max_value(), it.name))
+  expect order == order.sorted()
+}
+
+fn expect_market(model: Model, sales: [Sale], shown: MarketPrices) {
+  expect shown.history.map(point => (point.day, answer_in(point.rate) else never))
+    == model.history(sales)
+  expect shown.latest == shown.history.last()
+
+  behind_bar = sales.filter(it => it.day == shown.latest?.day and model.answer(it) is not none)
+  expect shown.sources == behind_bar.map(as_source)
+
+  unweighed = sales.filter(it => model.answer(it) is none).sorted_by(it => it.day)
+  newest = Measure.all.filter_map(measure => {
+    unweighed.last_where(it => it.goods.measure == measure).map(as_source)
+  })
+  expect shown.unweighed.sorted_by(it => it.measure) == newest
+}
+
+fn as_source(sale: Sale) -> Source {
+  Source { price_id: sale.id, cost: sale.cost, measure: sale.goods.measure.name }
 }

@@ -1,15 +1,19 @@
 // Compares the queries with the model on drawn books. There's no server here, so many are tried.
 import random
 import time
+import extra/data_table { Query }
 import server/backend
 import server/private_rows { Private }
+import ../share/period { Period }
 import ../share/records { Amount, Cedis, Cost, Observation, Quote, Subject, Thousandths, Unit }
 import ./agreement
-import ./model { Crop, Finding, Goods, Market, Measure, Model, Sale, Status }
+import ./book
+import ./gaps
+import ./model { Crop, Finding, Goods, Market, Measure, Model, Sale, Status, today }
+import ./price_list
 import ./state { Listing, Measurement, Objection, Permission, Price, State, Submission }
 import ./workings
 
-const today = time.Date { year: 2027, month: 3, day: 1 }
 const now = today.start_of_day()
 
 test "each price's figure, chain and advice are the model's" (seed: u64) {
@@ -19,6 +23,21 @@ test "each price's figure, chain and advice are the model's" (seed: u64) {
     agreement.expect_working(model, sale, workings.of_price(ama, db, sale.id))
     agreement.expect_working(model.published(), sale, workings.of_price(kofi, db, sale.id))
   }
+}
+
+test "the table, the download and the list of what's missing are the model's" (seed: u64) {
+  model = drawn_book(seed)
+  (db, ama) = (saved(model), backend.fake_user("ama"))
+  agreement.expect_table(model, price_list.page(ama, db, Query {}).rows)
+  agreement.expect_sheet(model, price_list.sheet(ama, db, Query {}))
+  agreement.expect_needs(model, gaps.list(ama, db))
+}
+
+test "the charts are the model's" (seed: u64, period: Period) {
+  model = drawn_book(seed)
+  (db, ama) = (saved(model), backend.fake_user("ama"))
+  charts = Crop.all.map(crop => book.of_crop(ama, db, now, crop.name, period))
+  agreement.expect_charts(model, period, charts, book.overview(ama, db, now, period))
 }
 
 // ## Drawing a book
@@ -94,6 +113,7 @@ fn one_of<T: Copy>(edit dice: random.Rng, choices: [T]) -> T { choices[dice.belo
 
 fn saved(model: Model) -> State {
   var db = State {}
+  db.names.insert("ama", "ama")
   for it in Market.all {
     db.listings.insert(it.name, Listing { kind: :market, name: it.title })
   }

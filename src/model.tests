@@ -4,6 +4,9 @@ import big { Integer }
 import time
 import ../share/records { Amount, Cedis, Cost }
 
+// This is also a scene's first day.
+pub const today = time.Date { year: 2027, month: 3, day: 1 }
+
 // There are few of each, so that drawn records often meet. Each is in alphabetical order.
 pub table Market | title: Str { ho | "Ho"; tamale | "Tamale"; wa | "Wa" }
 pub table Crop | title: Str { gari | "Gari"; maize | "Maize" }
@@ -147,6 +150,20 @@ pub fn Model.answer(self, sale: Sale) -> Answer? {
     per_kg: Cedis.units(pesewas),
     is_borrowed: chain.any(leg => leg.source != sale.goods.market),
   }
+}
+
+// A market's price on each day that has one, oldest first.
+pub fn Model.history(self, sales: [Sale]) -> List<(time.Date, Answer)> {
+  var points = List<(time.Date, Answer)>()
+  for day in sales.map(sale => sale.day).sorted() {
+    answers = sales.filter(sale => sale.day == day).filter_map(sale => @answer(sale))
+    if answers.is_empty() or points.any(point => point.0 == day) { continue }
+    mean = ratio(answers.sum(it => it.per_kg.units), answers.size).nearest() else never
+    is_borrowed = answers.any(it => it.is_borrowed)
+    points.push((day, Answer { per_kg: Cedis.units(mean), is_borrowed }))
+  }
+
+  points
 }
 
 // ## Advice
