@@ -70,7 +70,7 @@ pub fn expect_needs(model: Model, needs: [Need]) {
 
 // ## The table and the download
 
-fn newest_first(model: Model) -> List<Sale> { model.sales.sorted_by(sale => sale.day).reversed() }
+pub fn newest_first(model: Model) -> List<Sale> { model.sales.sorted_by(sale => sale.day).reversed() }
 
 pub fn expect_table(model: Model, rows: [PriceRow]) {
   expect rows.map(it => (it.id, it.day, words(it.names), it.cost.units, answer_in(it.rate)))

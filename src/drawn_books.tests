@@ -45,15 +45,12 @@ test "the charts are the model's" (seed: u64, period: Period) {
 
 fn drawn_book(seed: u64) -> Model {
   var dice = random.new(seed), model = Model {}
-  for number in 0..dice.below(30) { model.findings.push(drawn_finding(edit dice, number)) }
+  for number in 0..dice.below(30) {
+    model.findings.push(drawn_finding(edit dice, "measurement {number.zero_pad(2)}"))
+  }
 
   for number in 0..dice.below(20) {
-    model.sales.push(Sale {
-      id: "price {number.zero_pad(2)}",
-      goods: drawn_goods(edit dice),
-      cost: Cedis.units(drawn_size(edit dice, 100_000_000)),
-      day: drawn_day(edit dice),
-    })
+    model.sales.push(drawn_sale(edit dice, "price {number.zero_pad(2)}"))
   }
 
   for borrower in Market.all {
@@ -65,10 +62,19 @@ fn drawn_book(seed: u64) -> Model {
   model
 }
 
-fn drawn_finding(edit dice: random.Rng, number: Int) -> Finding {
+pub fn drawn_sale(edit dice: random.Rng, id: Str) -> Sale {
+  Sale {
+    id,
+    goods: drawn_goods(edit dice),
+    cost: Cedis.units(drawn_size(edit dice, 100_000_000)),
+    day: drawn_day(edit dice),
+  }
+}
+
+pub fn drawn_finding(edit dice: random.Rng, id: Str) -> Finding {
   (goods, unit) = (drawn_goods(edit dice), one_of(edit dice, Measure.all))
   Finding {
-    id: "measurement {number.zero_pad(2)}",
+    id,
     goods,
     amount: Thousandths.units(drawn_size(edit dice, 10_000_000)),
     unit: if unit == goods.measure { none } else { unit },
@@ -107,7 +113,7 @@ fn drawn_size(edit dice: random.Rng, most: Int) -> Int {
   }
 }
 
-fn one_of<T: Copy>(edit dice: random.Rng, choices: [T]) -> T { choices[dice.below(choices.size)] }
+pub fn one_of<T: Copy>(edit dice: random.Rng, choices: [T]) -> T { choices[dice.below(choices.size)] }
 
 // ## Saving it
 

@@ -1,0 +1,206 @@
+// Takes drawn steps on the real server and on the model. After every few, each reply has to agree
+// with the model, and at the end so do the screens.
+import calls { Edit, Seen }
+import random
+import test_tabs { css }
+import extra/data_table { Query }
+import server/scenarios { TestClient, kill, start }
+import ../share/records { Observation, Quote, Unit }
+import ./agreement
+import ./book
+import ./borrowing
+import ./drawn_books { drawn_finding, drawn_sale, one_of }
+import ./gaps
+import ./main { play }
+import ./model { Answer, Crop, Finding, Market, Model, Sale, Status }
+import ./price_list
+import ./prices
+import ./review
+import ./submissions
+import ./team { Team, reader }
+import ./workings
+
+with scenarios, test_tabs
+
+test "every view of the book agrees, whatever is approved, retired or borrowed" (seed: u64) {
+  set_time_limit(5m)
+  play(() => {
+    (team, yaw) = (Team(), reader())
+    var dice = random.new(seed), model = Model {}
+    for _ in 0..8 { record_price(team, edit model, edit dice) }
+
+    for round in 0..4 {
+      for _ in 0..8 { take_step(team, edit model, edit dice) }
+
+      if round % 2 == 0 {
+        expect_replies(team, team.supervisor, model)
+      } else {
+        expect_replies(team, yaw, model.published())
+      }
+    }
+
+    expect_screens(team, yaw, model)
+  })
+}
+
+// ## The steps
+
+fn take_step(team: Team, edit model: Model, edit dice: random.Rng) {
+  match dice.below(20) {
+    0 => {
+      kill()
+      start([])
+    }
+    1 => correct_price(team, edit model, edit dice)
+    2 => {
+      delete_price(team, edit model, edit dice)
+      record_price(team, edit model, edit dice)
+    }
+    3..=6 => switch_borrowing(team, edit model, edit dice)
+    7..=12 if not model.findings.is_empty() => {
+      (index, deed) = (dice.below(model.findings.size), one_of(edit dice, Deed.all))
+      attempt(team, edit model, edit dice, index, deed)
+    }
+    else => {
+      finding = drawn_finding(edit dice, "")
+      id = team.ama.send(Server.submissions.submit(observation_of(team, finding)))
+      model.findings.push(Finding { ..finding, id, status: :waiting })
+      (index, deed) = (model.findings.size - 1, one_of(edit dice, first_deeds))
+      attempt(team, edit model, edit dice, index, deed)
+    }
+  }
+}
+
+type Deed = approve | send_back | retire | discard | correct | withdraw
+type Outcome = becomes(Status) | goes | refused
+
+const first_deeds: [Deed] = [:approve, :approve, :approve, :approve, :send_back, :correct]
+
+table outcome_of(deed: Deed, status: Status) -> Outcome {
+  :approve   | :waiting               => :becomes(:approved)
+  :send_back | :waiting               => :becomes(:sent_back)
+  :retire    | :approved              => :becomes(:retired)
+  :discard   | :sent_back             => :goes
+  :correct   | :waiting or :sent_back => :becomes(:waiting)
+  :withdraw  | :waiting or :sent_back => :goes
+  _          | _                      => :refused
+}
+
+// Tries a deed on a measurement, whether or not it should be allowed.
+fn attempt(team: Team, edit model: Model, edit dice: random.Rng, index: Int, deed: Deed) {
+  was = copy model.findings[index]
+  (id, sent) = (was.id, observation_of(team, was))
+  wanted = if deed is :correct { drawn_finding(edit dice, id) } else { copy was }
+  reply = match deed {
+    :approve => team.supervisor.post_call(Server.review.approve(id, Seen.of(sent)))
+    :send_back => team.supervisor.post_call(Server.review.send_back(id, Seen.of(sent), "Wrong"))
+    :retire => team.supervisor.post_call(Server.review.retire(id, "Wrong"))
+    :discard => team.supervisor.post_call(Server.review.discard(id, Seen.of(sent)))
+    :withdraw => team.ama.post_call(Server.submissions.withdraw(id, Seen.of(sent)))
+    :correct => team.ama.post_call(
+      Server.submissions.correct(id, Edit.of(sent, observation_of(team, wanted)))
+    )
+  }
+
+  outcome = outcome_of(deed, was.status)
+  expect if outcome is :refused { 400 <= reply.status() < 500 } else { reply.status() == 200 }
+  match outcome {
+    :becomes(status) => model.findings[index] = Finding { ..wanted, status }
+    :goes => _ = model.findings.remove(index)
+    :refused => {}
+  }
+}
+
+fn switch_borrowing(team: Team, edit model: Model, edit dice: random.Rng) {
+  borrower = one_of(edit dice, Market.all)
+  lender = one_of(edit dice, Market.all.filter(market => market != borrower))
+  if model.borrowing.has((borrower, lender)) {
+    team.supervisor.send(Server.borrowing.stop(team.id(borrower.title), team.id(lender.title)))
+    model.borrowing.retain(pair => pair != (borrower, lender))
+  } else {
+    team.let_borrow(borrower.title, lender.title)
+    model.borrowing.push((borrower, lender))
+  }
+}
+
+fn record_price(team: Team, edit model: Model, edit dice: random.Rng) {
+  sale = drawn_sale(edit dice, "")
+  id = team.ama.send(Server.prices.record(quote_of(team, sale)))
+  model.sales.push(Sale { ..sale, id })
+}
+
+fn correct_price(team: Team, edit model: Model, edit dice: random.Rng) {
+  edit sale = model.sales[dice.below(model.sales.size)]
+  wanted = drawn_sale(edit dice, sale.id)
+  change = Edit.of(quote_of(team, sale), quote_of(team, wanted))
+  _ = team.ama.send(Server.prices.correct(sale.id, change))
+  sale = wanted
+}
+
+fn delete_price(team: Team, edit model: Model, edit dice: random.Rng) {
+  sale = model.sales.remove(dice.below(model.sales.size))
+  team.supervisor.send(Server.prices.delete(sale.id, Seen.of(quote_of(team, sale))))
+}
+
+fn quote_of(team: Team, sale: Sale) -> Quote {
+  Quote { subject: team.subject(sale.goods.words()), cost: sale.cost, day: sale.day }
+}
+
+fn observation_of(team: Team, finding: Finding) -> Observation {
+  Observation {
+    subject: team.subject(finding.goods.words()),
+    amount: finding.amount,
+    unit: finding.unit.map(it => Unit.measure(team.id(it.name))) else :kilogram,
+    day: finding.day,
+  }
+}
+
+// ## The comparisons
+
+fn expect_replies(team: Team, asker: TestClient, model: Model) {
+  for sale in model.sales {
+    agreement.expect_working(model, sale, asker.send(Server.workings.of_price(sale.id)))
+  }
+
+  agreement.expect_table(model, asker.send(Server.price_list.page(Query {})).rows)
+  agreement.expect_sheet(model, asker.send(Server.price_list.sheet(Query {})))
+  agreement.expect_needs(model, asker.send(Server.gaps.list()))
+  charts = Crop.all.map(crop => asker.send(Server.book.of_crop(team.id(crop.title), :year)))
+  agreement.expect_charts(model, :year, charts, asker.send(Server.book.overview(:year)))
+}
+
+fn expect_screens(team: Team, asker: TestClient, model: Model) {
+  (table, tab) = (asker.open_tab("/prices"), asker.open_tab("/"))
+  figures = table.texts(css("tbody tr > :nth-child(5)"))
+  marks = table.texts(css("tbody tr > :nth-child(6)"))
+  for row, sale in agreement.newest_first(model) {
+    answer = model.answer(sale)
+    expect figures[row] == (answer.map(in_cedis) else "–") and marks[row] == mark_of(answer)
+    tab.visit("/prices/{sale.id}")
+    expect tab.texts(css(".answer :is(strong, .badge)")).join(" ")
+      == (answer.map(it => Text("{in_cedis(it)} {mark_of(it)}")) else "Not known")
+  }
+
+  tab.visit("/crops/{team.id("Maize")}?period=ever")
+  histories = Market.all.map(market => {
+    sales = model.sales.filter(it => it.goods.crop is :maize and it.goods.market == market)
+    model.history(sales).map(point => point.1)
+  })
+
+  bars =
+    histories.filter_map(history => history.last().map(it => copy it)).sorted_by(it => it.per_kg)
+  expect tab.texts(css(".bars strong")) == bars.map(in_cedis)
+  expect tab.count(css(".bars .borrowed")) == bars.count(it => it.is_borrowed)
+  expect tab.count(css(".series circle")) == histories.sum(history => history.size)
+  expect tab.count(css(".hollow")) == histories.sum(history => history.count(it => it.is_borrowed))
+}
+
+fn in_cedis(answer: Answer) -> Text {
+  pesewas = answer.per_kg.units
+  "GH₵{(pesewas / 100).with_commas()}.{(pesewas % 100).zero_pad(2)}"
+}
+
+fn mark_of(answer: Answer?) -> Str {
+  known = answer else return "Missing"
+  if known.is_borrowed { "Borrowed" } else { "Local" }
+}
