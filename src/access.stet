@@ -55,7 +55,14 @@ pub fn unseal(user: User, stored: Private<Submission>) -> Submission? {
   copy try stored.read(private_rows.read_as(stored.owner))
 }
 
+pub spec fn may_see(db: State, user: User, id: Str) -> Bool {
+  stored = db.submissions.row(id) else return false
+  stored.owner == user.id or user.role >= Role.supervisor.rank()
+}
+
 pub fn submission_ids(db: State, user: User) -> List<Text> {
+  claim every id: Text { result.has(id) == may_see(db, user, id) }
+
   if may_supervise(user) { return db.submissions.all().keys() }
   db.submissions.all_with_key(it => it.collector, user.id).keys()
 }

@@ -54,6 +54,9 @@ test "another collector can't tell what an unapproved measurement says" with sce
   two_worlds.run(play, worlds => {
     (team, kofi) = (Team(), collector("kofi"))
     _ = team.price("Tamale Maize tin", 15)
+
+    // This price's gap stays open to the end, and just one of the two secrets would fill it.
+    _ = (team.price("Wa Gari sack", 600), team.measure("Wa Gari tin = 2 kg"))
     _ = worlds.secretly_either(
       owner: team.ama,
       outsiders: [copy kofi, anonymous()],

@@ -32,7 +32,8 @@ fn expect_chain(best: [Leg], goods: Goods, shown: Chain) {
   expect ends_with_quantity(shown.weight, kilograms(best), "kg")
   for index, leg in best {
     (link, first) = (shown.links[index], leg.findings[0])
-    expect link.lender == if leg.source == goods.market { none } else { some(Text(leg.source.title)) }
+    expect link.lender
+      == if leg.source == goods.market { none } else { some(Text(leg.source.title)) }
     expect link.finding.starts_with("1 {first.goods.measure.name} ")
     expect ends_with_quantity(link.finding, leg.amount(), first.unit?.name else "kg")
   }
@@ -70,11 +71,14 @@ pub fn expect_needs(model: Model, needs: [Need]) {
 
 // ## The table and the download
 
-pub fn newest_first(model: Model) -> List<Sale> { model.sales.sorted_by(sale => sale.day).reversed() }
+pub fn newest_first(model: Model) -> List<Sale> {
+  model.sales.sorted_by(sale => sale.day).reversed()
+}
 
 pub fn expect_table(model: Model, rows: [PriceRow]) {
   expect rows.map(it => (it.id, it.day, words(it.names), it.cost.units, answer_in(it.rate)))
-    == newest_first(model).map(it => (it.id, it.day, it.goods.words(), it.cost.units, model.answer(it)))
+    == newest_first(model)
+      .map(it => (it.id, it.day, it.goods.words(), it.cost.units, model.answer(it)))
 }
 
 pub fn expect_sheet(model: Model, sheet: Str) {
@@ -138,6 +142,7 @@ fn expect_market(model: Model, sales: [Sale], shown: MarketPrices) {
   newest = Measure.all.filter_map(measure => {
     unweighed.last_where(it => it.goods.measure == measure).map(as_source)
   })
+
   expect shown.unweighed.sorted_by(it => it.measure) == newest
 }
 

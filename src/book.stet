@@ -81,11 +81,11 @@ fn prices_since(db: State, crop_id: Str, since: time.Date) -> List<Priced> {
     db.prices.row(it.0) == it.1 and it.1.quote.subject.crop_id == crop_id
   }
 
-  var scale = Scale(db), prices = List<Priced>()
+  var scale = Scale(), prices = List<Priced>()
   for (id, saved) in rows {
-    invariant identical(scale.db, db) and every price in prices { is_price_of(db, crop_id, price) }
+    invariant scale.is_true_to(db) and every price in prices { is_price_of(db, crop_id, price) }
 
-    prices.push(Priced { id, quote: saved.quote, rate: scale.rate(saved.quote) })
+    prices.push(Priced { id, quote: saved.quote, rate: scale.rate(db, saved.quote) })
   }
 
   prices

@@ -113,7 +113,9 @@ fn drawn_size(edit dice: random.Rng, most: Int) -> Int {
   }
 }
 
-pub fn one_of<T: Copy>(edit dice: random.Rng, choices: [T]) -> T { choices[dice.below(choices.size)] }
+pub fn one_of<T: Copy>(edit dice: random.Rng, choices: [T]) -> T {
+  choices[dice.below(choices.size)]
+}
 
 // ## Saving it
 

@@ -8,8 +8,17 @@ import ../share/records { Amount, Cedis, Cost }
 pub const today = time.Date { year: 2027, month: 3, day: 1 }
 
 // There are few of each, so that drawn records often meet. Each is in alphabetical order.
-pub table Market | title: Str { ho | "Ho"; tamale | "Tamale"; wa | "Wa" }
-pub table Crop | title: Str { gari | "Gari"; maize | "Maize" }
+pub table Market | title: Str {
+  ho             | "Ho"
+  tamale         | "Tamale"
+  wa             | "Wa"
+}
+
+pub table Crop | title: Str {
+  gari         | "Gari"
+  maize        | "Maize"
+}
+
 pub type Measure = bowl | cup | sack | tin
 
 // What's being sold, and where.
@@ -70,7 +79,12 @@ fn Model.pool(self, goods: Goods) -> List<Finding> {
   })
 }
 
-fn all_chains(pool: [Finding], from: Measure?, goal: Measure?, seen: [Measure?]) -> List<List<Leg>> {
+fn all_chains(
+  pool: [Finding],
+  from: Measure?,
+  goal: Measure?,
+  seen: [Measure?],
+) -> List<List<Leg>> {
   if from == goal { return [[]] }
   var found = List<List<Leg>>()
   for to in Measure.all.map(it => some(it)) + [none] {
@@ -135,7 +149,9 @@ pub fn kilograms(chain: [Leg]) -> F64 { carried(ratio(1, 1), chain).flipped_if(t
 
 // Carries a price along the chain: from a sack's to a tin's, and from that to a kilogram's.
 fn carried(take price: Ratio, chain: [Leg]) -> Ratio {
-  for leg in chain { price = price.times(leg.mean().flipped_if(leg.findings[0].unit == leg.to)) }
+  for leg in chain {
+    price = price.times(leg.mean().flipped_if(leg.findings[0].unit == leg.to))
+  }
 
   price
 }
@@ -193,6 +209,11 @@ pub fn Model.markets_to_borrow_from(self, goods: Goods) -> List<Market> {
 }
 
 pub fn Model.would_approving_do(self, goods: Goods) -> Bool {
-  findings = @findings.map(it => if it.status is :waiting { Finding { ..it, status: :approved } } else { it })
+  findings = @findings.map(it => if it.status is :waiting {
+    Finding { ..it, status: :approved }
+  } else {
+    it
+  })
+
   Model { ..self, findings }.chain(goods) is not none
 }

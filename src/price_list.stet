@@ -42,9 +42,14 @@ export query page(_user: User, db: State, query: Query) -> ServerPage<PriceRow> 
 export query my_latest(user: User, db: State) -> List<PriceRow> {
   claim succeeds and every row in result { is_faithful(db, row) }
 
-  var scale = Scale(db)
-  latest = db.prices.all_with_key(it => it.collector, user.id).reversed().limit(6)
-  latest.map(stored => describe(db, edit scale, stored.key(), stored.value()))
+  var rows = List<PriceRow>(), scale = Scale()
+  for stored in db.prices.all_with_key(it => it.collector, user.id).reversed().limit(6) {
+    invariant scale.is_true_to(db) and every row in rows { is_faithful(db, row) }
+
+    rows.push(describe(db, edit scale, stored.key(), stored.value()))
+  }
+
+  rows
 }
 
 // The rows of all the pages, as CSV.
@@ -75,9 +80,9 @@ export query sheet(_user: User, db: State, query: Query) -> Text {
 fn matching(db: State, query: Query) -> List<PriceRow> {
   claim every row in result { is_faithful(db, row) }
 
-  var rows = List<PriceRow>(), scale = Scale(db)
+  var rows = List<PriceRow>(), scale = Scale()
   for stored in db.prices.all() {
-    invariant identical(scale.db, db) and every row in rows { is_faithful(db, row) }
+    invariant scale.is_true_to(db) and every row in rows { is_faithful(db, row) }
 
     saved = stored.value()
     if not table_query.allows_subject(query, saved.quote.subject) { continue }
@@ -93,15 +98,15 @@ fn matching(db: State, query: Query) -> List<PriceRow> {
 }
 
 fn describe(db: State, edit scale: Scale, id: Str, saved: Price) -> PriceRow {
-  proved require identical(scale.db, db) and db.prices.row(id) == saved
-  claim is_faithful(db, result) and identical(scale.db, db)
+  proved require scale.is_true_to(db) and db.prices.row(id) == saved
+  claim is_faithful(db, result) and scale.is_true_to(db)
 
   PriceRow {
     id,
     day: saved.quote.day,
     names: wording.names(db, saved.quote.subject),
     cost: saved.quote.cost,
-    rate: scale.rate(saved.quote),
+    rate: scale.rate(db, saved.quote),
     collector: account.name_of(db, saved.collector_id),
     note: saved.quote.note,
   }

@@ -27,17 +27,21 @@ pub fn rate_of(db: State, quote: Quote) -> Rate? {
 }
 
 // Many prices have the same subject, so a query keeps one of these to find each chain only once.
-// It borrows the State, which therefore can't change under it.
-pub type Scale { pub readonly db: read State, weights: Map<Subject, Weight?> = Map() }
-  claim every subject, weight in @weights { identical(weight, weigh(@db, subject)) }
+pub type Scale { weights: Map<Subject, Weight?> = Map() }
 
-pub fn Scale.new(db: State) -> Scale { Scale { db } }
+pub fn Scale.new() -> Scale { Scale {} }
 
-pub fn Scale.rate(edit self, quote: Quote) -> Rate? {
-  claim result == rate_of(@db, quote)
-  claim identical(@db, old @db)
+// Whether each remembered weight is the one that this State gives its subject.
+pub spec fn Scale.is_true_to(self, db: State) -> Bool {
+  every subject, weight in @weights { identical(weight, weigh(db, subject)) }
+}
 
-  if not @weights.has(quote.subject) { @weights[quote.subject] = weigh(@db, quote.subject) }
+pub fn Scale.rate(edit self, db: State, quote: Quote) -> Rate? {
+  proved require @is_true_to(db)  // So a Scale can't be used once its weights are out of date.
+  claim result == rate_of(db, quote)
+  claim @is_true_to(db)
+
+  if not @weights.has(quote.subject) { @weights[quote.subject] = weigh(db, quote.subject) }
   some(some(weight)) = @weights.get(quote.subject) else return none
   rate_by(weight, quote.cost)
 }

@@ -25,6 +25,10 @@ pub data Unapproved {
 
 // Those that the user may see, oldest first.
 export query list(user: User, db: State) -> List<Unapproved> {
+  claim if succeeds {
+    every it in result { access.may_see(db, user, it.id) }
+  }
+
   access.submission_ids(db, user).map(id => {
     (collector_id, saved) = access.submission(db, user, id)
     Unapproved {
