@@ -11,8 +11,11 @@ import ./wording
 // A market's approved average, as in "2.5 kg".
 pub data Benchmark { market: Text, average: Text }
 
-// `percent_above` is against the measurement's own market, and is negative if it's below.
-pub data Comparison { benchmarks: List<Benchmark>, percent_above: Int? }
+// A measurement is flagged if it's at least this far from its own market's approved average.
+const surprising_percent = 15
+
+// If it's flagged, `surprise` is how many percent above that it is, or is negative if it's below.
+pub data Comparison { benchmarks: List<Benchmark>, surprise: Int? }
 
 pub fn compare(db: State, observation: Observation) -> Comparison {
   pool = conversion.of_crop(db, observation.subject.crop_id)
@@ -24,12 +27,15 @@ pub fn compare(db: State, observation: Observation) -> Comparison {
     })
   })
 
-  Comparison { benchmarks, percent_above: percent_above(pool, observation) }
+  Comparison { benchmarks, surprise: surprise(pool, observation) }
 }
 
-fn percent_above(pool: [Evidence], observation: Observation) -> Int? {
+fn surprise(pool: [Evidence], observation: Observation) -> Int? {
   usual = try average_in(observation.subject.market_id, pool, observation)
   share = amount_in(observation.unit, observation).times(usual.inverse())
+  is_high = share.is_at_least(Fraction(100 + surprising_percent, 100))
+  is_low = Fraction(100 - surprising_percent, 100).is_at_least(share)
+  if not is_high and not is_low { return none }
   (try share.times(Fraction(100)).rounded()) - 100
 }
 

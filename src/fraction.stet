@@ -31,6 +31,10 @@ fn Fraction.plus(self, other: Fraction) -> Fraction {
   in_lowest_terms(numerator, @denominator.mul(other.denominator))
 }
 
+pub fn Fraction.is_at_least(self, other: Fraction) -> Bool {
+  @numerator.mul(other.denominator).compare(other.numerator.mul(@denominator)) >= 0
+}
+
 pub fn average(fractions: [Fraction]) -> Fraction {
   require not fractions.is_empty()
 

@@ -59,6 +59,19 @@ test "a count is flagged from 15% below one that was written the other way round
   })
 }
 
+test "a measurement isn't flagged if it only rounds to 15% from the average" {
+  play(() => {
+    team = Team()
+    _ = team.measure("Ho Maize sack = 100 kg")
+    for weight in ["85", "85.001", "114.999", "115"] {
+      _ = team.submit("Ho Maize sack = {weight} kg")
+    }
+
+    expect team.supervisor.open_tab(waiting).texts(css(".alert"))
+      == ["That's 15% below the average in Ho.", "That's 15% above the average in Ho."]
+  })
+}
+
 test "a collector can stand by a figure that was sent back, or withdraw it" {
   play(() => {
     (team, words) = (Team(), "Ho Maize tin = 3 kg")

@@ -8,9 +8,6 @@ import ../../src/submissions { Unapproved }
 import ./layout { Measuring }
 import ./submission_actions { SubmissionActions }
 
-// A measurement is flagged if it's at least this far from its market's approved average.
-const surprising_percent = 15
-
 view WaitingScreen() at "/measurements/waiting" in Measuring {
   live me = await Server.account.me()
   live catalog = await Server.lists.all()
@@ -63,7 +60,7 @@ view Benchmarks(comparison: Comparison, market: Str) {
       </span>
     }
   </p>
-  if comparison.percent_above is some(percent) and percent.abs() >= surprising_percent {
+  if comparison.surprise is some(percent) {
     direction = if percent > 0 { "above" } else { "below" }
     <p class="alert warning">"That's {percent.abs()}% {direction} the average in {market}."</p>
   }
