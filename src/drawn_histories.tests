@@ -1,5 +1,4 @@
-// Takes drawn steps on the real server and on the model. After every few, each reply has to agree
-// with the model, and at the end so do the screens.
+// Takes drawn steps on the real server and on the model, and compares what each then shows.
 import calls { Edit, Seen }
 import random
 import test_tabs { css }
@@ -20,30 +19,43 @@ import ./submissions
 import ./team { Team, reader }
 import ./workings
 
-with scenarios, test_tabs
+with scenarios
 
-test "every view of the book agrees, whatever is approved, retired or borrowed" (seed: u64) {
-  set_time_limit(5m)
+test "every reply agrees, whatever is approved, retired or borrowed" (seed: u64) {
+  set_time_limit(2m)
   play(() => {
     (team, yaw) = (Team(), reader())
-    var dice = random.new(seed), model = Model {}
-    for _ in 0..8 { record_price(team, edit model, edit dice) }
-
-    for round in 0..4 {
+    var dice = random.new(seed), model = first_prices(team, edit dice)
+    for _ in 0..4 {
       for _ in 0..8 { take_step(team, edit model, edit dice) }
 
-      if round % 2 == 0 {
-        expect_replies(team, team.supervisor, model)
-      } else {
-        expect_replies(team, yaw, model.published())
-      }
+      expect_replies(team, team.supervisor, model)
+      expect_replies(team, yaw, model.published())
     }
+  })
+}
 
-    expect_screens(team, yaw, model)
+// Drawing the screens is slow, so this tries fewer histories.
+test "every screen agrees, whatever is approved, retired or borrowed" with test_tabs {
+  set_time_limit(2m)
+  seed: u64 = each(1, 2, 3, 4, 5, 6, 7, 8)
+  play(() => {
+    team = Team()
+    var dice = random.new(seed), model = first_prices(team, edit dice)
+    for _ in 0..50 { take_step(team, edit model, edit dice) }
+
+    expect_screens(team, reader(), model)
   })
 }
 
 // ## The steps
+
+fn first_prices(team: Team, edit dice: random.Rng) -> Model {
+  var model = Model {}
+  for _ in 0..8 { record_price(team, edit model, edit dice) }
+
+  model
+}
 
 fn take_step(team: Team, edit model: Model, edit dice: random.Rng) {
   match dice.below(20) {
