@@ -11,6 +11,7 @@ pub fn Hop.is_borrowed(self) -> Bool { @lender_id is not none }
 // chain whose first hop is earliest in `hops`.
 pub fn best(hops: [Hop], start: Unit) -> List<Hop>? {
   claim if result is some(chain) { is_chain(hops, start, chain) }
+  claim terminates
 
   local_hops = hops.filter(hop => not hop.is_borrowed())
   if shortest_chains(local_hops).get(start) is some(local) { return local }
@@ -22,16 +23,26 @@ fn shortest_chains(hops: [Hop]) -> Map<Unit, List<Hop>> {
   claim every unit, chain in result { is_chain(hops, unit, chain) }
   claim result.get(:kilogram)?.size == 0
   claim every hop in hops { not is_shortcut(hop, result) }
+  claim terminates
 
   var chains = Map<Unit, List<Hop>>()
   chains[:kilogram] = []
   while hops.any(hop => is_shortcut(hop, chains)) {
+    decreases (unreached(hops, chains), total_rank(hops, chains))
+
     known = copy chains
-    for hop in hops {
+    for done, hop in hops {
+      invariant is_no_worse(chains, known)
+      invariant every tried in hops[..done] {
+        if is_shortcut(tried, known) { has_gained(tried.from, chains, known) }
+      }
+
       rest = known.get(hop.to) else continue
       if chains.get(hop.from) is some(current) and not is_better(hop, rest, current) { continue }
       chains[hop.from] = [hop] + rest
     }
+
+    proof a_pass_gains(hops, chains, known)
   }
 
   chains
@@ -67,13 +78,20 @@ pub spec fn is_local(chain: [Hop]) -> Bool {
   every hop in chain { hop.lender_id is none }
 }
 
+// Whether `chain` is shorter than `rival`, or as short and borrows no more.
+pub spec fn is_as_good(chain: [Hop], rival: [Hop]) -> Bool {
+  chain.size < rival.size or (chain.size == rival.size and loans_in(chain) <= loans_in(rival))
+}
+
+spec fn loans_in(chain: [Hop]) -> Int { chain.count(hop => hop.lender_id is not none) }
+
 // If there's any chain at all, one is found, and no rival outranks it.
 pub proof fn no_rival_is_better(hops: [Hop], start: Unit, rival: [Hop]) {
   require is_chain(hops, start, rival)
   claim best(hops, start) is not none
   claim if best(hops, start) is some(chosen) and is_local(rival) { is_local(chosen) }
   claim if best(hops, start) is some(chosen) and is_local(chosen) == is_local(rival) {
-    chosen.size <= rival.size
+    is_as_good(chosen, rival)
   }
 
   local_hops = hops.filter(hop => not hop.is_borrowed())
@@ -89,7 +107,52 @@ proof fn is_shortest(hops: [Hop], chains: Map<Unit, List<Hop>>, start: Unit, riv
   require chains.get(:kilogram)?.size == 0
   require every hop in hops { not is_shortcut(hop, chains) }
   require is_chain(hops, start, rival)
-  claim chains.get(start) is some(chain) and chain.size <= rival.size
+  claim chains.get(start) is some(chain) and is_as_good(chain, rival)
 
   if rival.size > 0 { is_shortest(hops, chains, rival[0].to, rival[1..]) }
+}
+
+// ## Why the search ends
+// Each pass gives some unit its first chain, or else lowers the rank of one that it had.
+
+// A chain has no more loans than hops, so a shorter one always ranks lower.
+spec fn rank(chain: [Hop]) -> Int {
+  claim result >= 0
+
+  chain.size * chain.size + loans_in(chain)
+}
+
+spec fn rank_of(unit: Unit, chains: Map<Unit, List<Hop>>) -> Int {
+  if chains.get(unit) is some(chain) { rank(chain) } else { 0 }
+}
+
+spec fn unreached(hops: [Hop], chains: Map<Unit, List<Hop>>) -> Int {
+  hops.count(hop => not chains.has(hop.from))
+}
+
+spec fn total_rank(hops: [Hop], chains: Map<Unit, List<Hop>>) -> Int {
+  claim result >= 0
+
+  hops.sum(hop => rank_of(hop.from, chains))
+}
+
+spec fn is_no_worse(now: Map<Unit, List<Hop>>, was: Map<Unit, List<Hop>>) -> Bool {
+  every unit: Unit {
+    if was.has(unit) { now.has(unit) and rank_of(unit, now) <= rank_of(unit, was) }
+  }
+}
+
+spec fn has_gained(unit: Unit, now: Map<Unit, List<Hop>>, was: Map<Unit, List<Hop>>) -> Bool {
+  now.has(unit) and (not was.has(unit) or rank_of(unit, now) < rank_of(unit, was))
+}
+
+proof fn a_pass_gains(hops: [Hop], now: Map<Unit, List<Hop>>, was: Map<Unit, List<Hop>>) {
+  require is_no_worse(now, was)
+  claim unreached(hops, now) <= unreached(hops, was)
+  claim if unreached(hops, now) == unreached(hops, was) {
+    gain = if any hop in hops { has_gained(hop.from, now, was) } { 1 } else { 0 }
+    total_rank(hops, now) + gain <= total_rank(hops, was)
+  }
+
+  if hops.size > 0 { a_pass_gains(hops[..hops.size - 1], now, was) }
 }

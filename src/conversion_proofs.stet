@@ -58,7 +58,7 @@ spec fn has_no_repeats(evidence: [Evidence]) -> Bool { evidence.all_distinct(it 
 
 // Take any way to the kilogram that the saved measurements allow, where `ids` has a measurement for
 // each hop. Then a chain is found. It's local if the rival is, and no longer than a rival of its
-// kind.
+// kind. If it's just as long, it borrows no more.
 pub proof fn chain_is_best(db: State, subject: Subject, rival: [Hop], ids: [Text]) {
   require chains.leads_to_kilogram(:measure(subject.measure_id), rival) and ids.size == rival.size
   require every i in 0..rival.size {
@@ -68,7 +68,7 @@ pub proof fn chain_is_best(db: State, subject: Subject, rival: [Hop], ids: [Text
   claim chain_for(db, subject) is not none
   claim if chain_for(db, subject) is some(chain) and chains.is_local(rival) { is_local(chain) }
   claim if chain_for(db, subject) is some(chain) and is_local(chain) == chains.is_local(rival) {
-    chain.size <= rival.size
+    chains.is_as_good(chain.map(step => step.hop), rival)
   }
 
   hops = ranked_hops(usable(db, subject), subject.market_id)
