@@ -1,13 +1,18 @@
 // The sums along a chain.
+part arithmetic_proofs
+
 import ../share/records { Cedis, Cost, Observation, Unit }
 import ./conversion { Step }
 import ./fraction { Fraction }
+import ./ratio { Ratio }
 
 // What one of a measure comes to, on average.
 pub data Figure { measure_id: Text, amount: Fraction, unit: Unit }
 
 // Averages a step's measurements, the way round that the first of them was written.
 pub fn figure(step: Step) -> Figure {
+  claim result.amount.equals(mean_of(step)) and result.unit == first_unit(step)
+
   first = step.evidence[0].1.observation
   amounts = step.evidence.map(((_, saved)) => amount_in(first.unit, saved.observation))
   Figure {
@@ -19,16 +24,31 @@ pub fn figure(step: Step) -> Figure {
 
 // A measurement has two ends. This is how many of `unit` make one of the other end.
 pub fn amount_in(unit: Unit, observation: Observation) -> Fraction {
+  claim result.value() == written_in(unit, observation)
+
   amount = Fraction(observation.amount.units, 1_000)
   if observation.unit == unit { amount } else { amount.inverse() }
 }
 
 // What the measure at the start of the chain weighs.
 pub fn kilograms(chain: [Step]) -> Fraction {
+  claim result.equals(weight_by(chain))
+
   var total = Fraction(1)
-  for step in chain {
+  for done, step in chain {
+    invariant total.equals(weight_by(chain[..done]))
+
     Figure { amount, unit, .. } = figure(step)
-    total = total.times(if unit == step.hop.to { amount } else { amount.inverse() })
+    factor = if unit == step.hop.to { amount } else { amount.inverse() }
+    spec product = ratio.times(total.value(), factor.value())
+    proof ratio.equal_products(
+      total.value(),
+      factor.value(),
+      weight_by(chain[..done]),
+      factor_of(step),
+    )
+    total = total.times(factor)
+    proof ratio.equal_in_turn(total.value(), product, weight_by(chain[..done + 1]))
   }
 
   total
@@ -39,6 +59,17 @@ pub type PerKilogram = Cedis where 0 <= it <= 1_000_000_000
 
 // This is none if it would be over the limit.
 pub fn per_kilogram(cost: Cost, weight: Fraction) -> PerKilogram? {
-  pesewas = try Fraction(cost.units).times(weight.inverse()).rounded()
+  claim every like: Ratio {
+    if weight.equals(like) { is_price(result, cost, like) }
+  }
+
+  exact = Fraction(cost.units).times(weight.inverse())
+  prove every like: Ratio {
+    if weight.equals(like) { ratio.round_alike(exact.value(), pesewas_per_kg(cost, like)) }
+  } by {
+    equal_weights(exact.value(), cost, weight.value(), like)
+  }
+
+  pesewas = try exact.rounded()
   PerKilogram.of(Cedis.units(pesewas))
 }

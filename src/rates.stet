@@ -1,6 +1,6 @@
 // Turns quoted prices into prices per kilogram.
 import ../share/records { Cost, Quote, Subject }
-import ./arithmetic { PerKilogram }
+import ./arithmetic { PerKilogram, is_price, weight_by }
 import ./conversion
 import ./fraction { Fraction }
 import ./state { State }
@@ -12,8 +12,7 @@ data Weight { kilograms: Fraction, is_borrowed: Bool }
 pub fn rate_of(db: State, quote: Quote) -> Rate? {
   // The figure comes from the chain for the price's own market, crop and measure, or there's none.
   claim match conversion.chain_for(db, quote.subject) {
-    some(chain) =>
-      result?.per_kg == arithmetic.per_kilogram(quote.cost, arithmetic.kilograms(chain))
+    some(chain) => is_price(result?.per_kg, quote.cost, weight_by(chain))
     none => result is none
   }
 

@@ -1,0 +1,53 @@
+// What the sums should come to. The definitions here don't call the code that they judge.
+part of arithmetic
+
+// How many of `unit` a measurement found in one of its other unit.
+spec fn written_in(unit: Unit, observation: Observation) -> Ratio {
+  thousandths = observation.amount.units
+  if observation.unit == unit { ratio.of(thousandths, 1_000) } else { ratio.of(1_000, thousandths) }
+}
+
+// A step always has a measurement, so the `else` is never taken.
+spec fn first_unit(step: Step) -> Unit {
+  (_, saved) = step.evidence.first() else return step.hop.to
+  saved.observation.unit
+}
+
+// The mean of a step's measurements, the way round that the first was written.
+spec fn mean_of(step: Step) -> Ratio {
+  unit = first_unit(step)
+  ratio.mean(step.evidence.map(it => written_in(unit, it.1.observation)))
+}
+
+// How many of the unit that a step leads to make one of the unit that it leaves.
+spec fn factor_of(step: Step) -> Ratio {
+  if first_unit(step) == step.hop.to { mean_of(step) } else { ratio.inverse(mean_of(step)) }
+}
+
+pub spec fn weight_by(chain: [Step]) -> Ratio {
+  last = chain.last() else return ratio.of(1, 1)
+  ratio.times(weight_by(chain[..chain.size - 1]), factor_of(last))
+}
+
+spec fn pesewas_per_kg(cost: Cost, weight: Ratio) -> Ratio {
+  ratio.times(ratio.of(cost.units, 1), ratio.inverse(weight))
+}
+
+// Whether it's the cost over the weight, to the nearest pesewa, or is none since that's over a
+// billion cedis.
+pub spec fn is_price(price: PerKilogram?, cost: Cost, weight: Ratio) -> Bool {
+  match price {
+    some(cedis) => ratio.rounds_to(pesewas_per_kg(cost, weight), cedis.units)
+    none => ratio.rounds_above(pesewas_per_kg(cost, weight), 100 * 1_000_000_000)
+  }
+}
+
+proof fn equal_weights(pesewas: Ratio, cost: Cost, weight: Ratio, like: Ratio) {
+  require ratio.are_equal(pesewas, pesewas_per_kg(cost, weight)) and ratio.are_equal(weight, like)
+  claim ratio.round_alike(pesewas, pesewas_per_kg(cost, like))
+
+  paid = ratio.of(cost.units, 1)
+  ratio.equal_products(paid, ratio.inverse(weight), paid, ratio.inverse(like))
+  ratio.equal_in_turn(pesewas, pesewas_per_kg(cost, weight), pesewas_per_kg(cost, like))
+  ratio.equal_roundings(pesewas, pesewas_per_kg(cost, like))
+}
