@@ -96,6 +96,7 @@ test "of two lenders, the one with more measurements is used, and then the later
   expect price_in_ho(book([wa, tamale], lenders), 20, "tin") == 5
   expect price_in_ho(book([tamale, wa], lenders), 20, "tin") == 10
   expect price_in_ho(book([wa, wa, tamale], lenders), 20, "tin") == 10
+  expect price_in_ho(book([wa, tamale, tamale, wa], lenders), 20, "tin") == 10
 }
 
 test "a weight that's absurdly small gives no price" {

@@ -47,3 +47,16 @@ test "a supervisor follows a price to a bad weighing and retires it, which moves
     expect tab.texts(css(".row-link, tbody .status")) == ["1 tin weighs 7.5 kg", "Retired"]
   })
 }
+
+test "sorting by market or crop doesn't just follow the days" {
+  play(() => {
+    team = Team()
+    _ = team.measure("Tamale Rice tin = 1 kg", "2027-02-01")
+    _ = team.measure("Wa Gari tin = 2 kg", "2027-02-02")
+    _ = team.measure("Ho Maize tin = 3 kg", "2027-02-03")
+    tab = team.ama.open_tab("/measurements?sort=market")
+    expect tab.texts(css("tbody tr > :nth-child(3)")) == ["Ho", "Tamale", "Wa"]
+    tab.visit("/measurements?sort=crop")
+    expect tab.texts(css("tbody tr > :nth-child(2)")) == ["Gari", "Maize", "Rice"]
+  })
+}

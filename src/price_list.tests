@@ -53,6 +53,19 @@ test "the table is sorted, filtered and searched, with unknown prices last" {
   })
 }
 
+test "sorting by market or crop doesn't just follow the days" {
+  play(() => {
+    team = Team()
+    _ = team.price("Tamale Rice tin", 10, "2027-02-01")
+    _ = team.price("Wa Gari tin", 20, "2027-02-02")
+    _ = team.price("Ho Maize tin", 30, "2027-02-03")
+    tab = team.ama.open_tab("/prices?sort=market")
+    expect column(tab, 2) == ["Ho", "Tamale", "Wa"]
+    tab.visit("/prices?sort=crop")
+    expect column(tab, 1) == ["Gari", "Maize", "Rice"]
+  })
+}
+
 test "the spreadsheet has the rows that match" {
   play(() => {
     tab = team_with_prices().ama.open_tab("/prices?search=tin")
