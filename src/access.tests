@@ -72,6 +72,10 @@ test "another collector can't tell what an unapproved measurement says" with sce
   })
 }
 
+// `:shared` alone would let a part of the book be opened to visitors too.
+const closed_to_visitors =
+  "/_calls/* except /_calls/account/join /_calls/account/sign_in /_calls/reset/*"
+
 // This is called for each of two collectors, on one server.
 fn set_up_users(name: Str) -> Customer {
   (supervisor, signed_out) = (signed_in("supervisor"), joined("old-{name}"))
@@ -90,7 +94,7 @@ fn set_up_users(name: Str) -> Customer {
       "/_calls/borrowing/* except /_calls/borrowing/list",
       "/_calls/lists/* except /_calls/lists/all",
     ],
-    refused: [(signed_out, "/_calls/account/me")],
+    refused: [(signed_out, "/_calls/account/me"), (anonymous(), closed_to_visitors)],
     leavers: [(leaver, supervisor.new_call(Server.people.set_disabled(leaver_id, true)))],
   }
 }
