@@ -19,28 +19,52 @@ Inviting and joining both need mail. With SMTP=log the server prints each mail a
 - Only a supervisor approves a measurement, and what's approved is just what its collector sent.
 - An approved measurement is never changed or deleted, except that a supervisor can retire it, once.
 - Only its collector writes a price, or the figures of an unapproved measurement. Only they or a supervisor can remove one.
+- Only a supervisor sends a measurement back, and nobody can reword the remark. It can't then be approved until its collector, and nobody else, sends it again.
+- An approval, a remark, a retirement or a permission to borrow bears the name of the supervisor who made it, and the time that they did.
 - No price or measurement is recorded for a day that hasn't come.
 - Only a supervisor changes the lists, or who may borrow from whom.
 
-**Proved for the chain that's chosen,** whatever has been saved (src/conversion_proofs.stet):
+A server that refused everything would keep those too. That people can do what they're allowed to is tested.
+
+**Proved for the chain that's chosen,** whatever has been saved (src/conversion_proofs.stet and src/chains.stet):
 - It leads from the quoted measure to the kilogram.
 - Every measurement behind it is approved, isn't retired, and is of the same crop. Each is the market's own, or from a market that it may borrow from.
-- If there's any chain, one is found. If there's a local one, the chosen one is local.
-- No local chain is shorter than a chosen local one, and no chain at all is shorter than a chosen one that borrows.
+- Each step has all such measurements that one market made between its two units, and none of them twice.
+- The search ends. If there's any chain, one is found. If there's a local one, the chosen one is local.
+- No local chain is shorter than a chosen local one. If the chosen one borrows, no chain at all is shorter, or is as short and borrows less.
 
-These take it for granted that the search ends, and that Stet's store works as it says.
+**Proved for a price per kilogram** (src/rates.stet and src/arithmetic_proofs.stet):
+- It's the quoted price over the weight that the chain for its own market, crop and measure gives. That weight is the exact product of each step's average, and the price is rounded once, with halves going up.
+- There's no figure just when there's no chain, or it would be over a billion cedis.
+- It's marked as borrowed just when another market made one of the measurements behind it.
+- The weights that a query remembers never change an answer.
 
-**Partly proved:** apart from the store's rules and index, only one function can open an unapproved measurement, and it does so just for its collector or a supervisor. That no reply gives one away is tested.
+**Proved for what the server sends** (src/workings.stet, src/price_list.stet and src/book_proofs.stet):
+- A price's screen, and each row of the table, is sent that price's own figure and mark. The screen is sent just the measurements behind each step.
+- Each bar and point is the average of such figures, for one day's prices of that crop in that market. It's marked as borrowed just when one of them is. Finding the period's prices is only tested, and so is that a bar has the latest day.
 
-**Checked on every change:** a price or a measurement is about a market, a crop and measures that are on the lists, and those can't be removed.
+These stop at the reply. That no row, market or day is left out of it, the words for each weight, and writing the rows as CSV are only tested.
+
+**Proved about unapproved measurements** (src/privacy.stet and src/access.stet):
+- They make no difference to any price per kilogram, or to the charts, the tables, the download, the lists or the borrowing.
+- The list of waiting measurements has none but the user's own, unless they're a supervisor. For anyone else, looking up another's by its id is refused just as if it didn't exist.
+- Apart from the store's rules and index, only one function can open one, and it does so just for its collector or a supervisor.
+
+That the other replies give nothing away, such as the advice about what's missing and the refusals of changes, is only tested. Nothing covers how long a reply takes. Ids start with a counter, so they can hint at how many records there are.
+
+All the proofs take it for granted that Stet's store and libraries work as they say. They say nothing of a call that panics or runs out of memory or time.
+
+**Checked as it runs:**
+- On every change: a price or a measurement is about a market, a crop and measures that are on the lists, borrowing is between two listed markets, and none of those can be removed.
+- On every sum: reducing a fraction leaves nothing over. The proof of the sums rests on that.
 
 **Only tested:**
-- The sums: averaging measurements, multiplying along the chain, rounding, and each day's average.
-- How ties between chains are broken. The search is also compared with one that ranks every possible chain.
-- That each price is given the chain for its own market, crop and measure, and the advice about what's missing.
-- That people can do what they're allowed to, and that a decision is refused if its screen was out of date.
+- Against a slow, plain model (src/model.tests), on thousands of drawn books: the other ties between chains, the advice about what's missing, and that a price's screen, the table, the download and the charts all agree. The real server is compared with it too, after drawn approvals, retirements, corrections, restarts and changes to the borrowing.
+- That a visitor is refused everything but joining, signing in and resetting a password, and that only supervisors see email addresses.
+- That a decision is refused if its screen was out of date, and which waiting measurements are flagged.
 - Accounts and roles, people acting at once, lost replies, restarts and crashes.
-- Everything on the page, including where each bar and point is drawn.
+- Everything on the page, including where each bar and point is drawn, and the tables' sorting and filters.
+- "Starting it", on the built server, as far as a collector and a reader signing in (test/first_start.py).
 
 ## Working on it
 
