@@ -115,3 +115,16 @@ test "a count needs two different measures" {
     expect tab.texts(css(".latest small")) == ["1 sack holds 40 tins"]
   })
 }
+
+// ## Unsent work
+
+test "a weighing that's been typed is still there after a look at the other tab" {
+  play(() => {
+    tab = Team().ama.open_tab("/record/measurement")
+    choose(tab, "Tamale", "Maize", "tin")
+    tab.type("Kilograms, without the container", "2.5")
+    tab.click("A price")
+    tab.click("A measurement")
+    expect tab.value("Kilograms, without the container") == "2.5"
+  })
+}
