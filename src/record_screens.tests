@@ -128,3 +128,71 @@ test "a weighing that's been typed is still there after a look at the other tab"
     expect tab.value("Kilograms, without the container") == "2.5"
   })
 }
+
+table Form    | tab: Str        | address: Str          | figure: Str                        | button: Str {
+  price       | "A price"       | "/record"             | "Price of one, in cedis"           | "Record price"
+  measurement | "A measurement" | "/record/measurement" | "Kilograms, without the container" | "Send for approval"
+}
+
+fn Form.other(self) -> Form {
+  if self is :price { :measurement } else { :price }
+}
+
+fn Form.send(self, tab: BrowserTab, figure: Str) {
+  tab.type(@figure, figure)
+  tab.click(@button)
+}
+
+fn Form.entries(self, tab: BrowserTab) -> List<Text> {
+  ["Market", "Day", "Crop", "Measure", @figure, "Note"].map(label => tab.value(label))
+}
+
+// Sends one record for an earlier day, so that the next form starts from a visit.
+fn Form.open_on_a_visit(self, team: Team) -> BrowserTab {
+  tab = team.ama.open_tab(@address)
+  choose(tab, "Tamale", "Maize", "tin")
+  tab.type("Day", "2027-02-20")
+  @send(tab, "3")
+  tab
+}
+
+type Interruption = other_tab | other_screen | other_record | reload | closed_tab
+
+test "whatever interrupts a record, it comes back whole, with its own crop and day" {
+  set_time_limit(2m)
+  play(() => {
+    (team, form) = (Team(), each(Form.all))
+    var tab = form.open_on_a_visit(team)
+    tab.type(form.figure, "2.5")
+    tab.type("Note", "Heaped")
+    typed = form.entries(tab)
+
+    match each(Interruption.all) {
+      :other_tab => tab.click(form.other().tab)
+      :other_screen => {
+        tab.click("Prices")
+        tab.click("Record")
+      }
+      :other_record => {
+        tab.click(form.other().tab)
+        tab.type("Crop", "Gari")
+        form.other().send(tab, "30")
+      }
+      :reload => tab.reload()
+      :closed_tab => {
+        tab.close()
+        tab = team.ama.open_tab("/record")
+      }
+    }
+
+    tab.click(form.tab)
+    if tab.is_visible("Continue here") { tab.click("Continue here") }
+    expect form.entries(tab) == typed
+
+    // Once it's sent, it isn't offered again.
+    tab.click(form.button)
+    tab.reload()
+    expect tab.count(css(".latest li")) == 2
+    expect tab.value(form.figure) == "" and not tab.is_visible("Continue here")
+  })
+}
