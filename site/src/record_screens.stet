@@ -1,4 +1,5 @@
 // Where a collector writes down what they find in a market.
+import drafts
 import editing { Draft }
 import router
 import widgets/toasts
@@ -52,6 +53,7 @@ view RecordPrice() at "/record" in Recording {
       }
     >
       <QuoteFields quote={edit @draft} catalog={@catalog}/>
+      <drafts.Autosave name="price"/>
       <button class="primary">"Record price"</button>
     </form>
     <div class="stack">
@@ -107,6 +109,7 @@ view RecordMeasurement(
       }
     >
       <ObservationFields found={edit @draft} catalog={@catalog}/>
+      <drafts.Autosave name="measurement"/>
       <button class="primary">"Send for approval"</button>
     </form>
     <OwnSubmissions sent={@unapproved.filter(it => it.may_change).reversed()}/>
