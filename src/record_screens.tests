@@ -68,10 +68,7 @@ test "a form that's left open overnight starts afresh, on the new day" {
     tab = Team().ama.open_tab("/record")
     choose(tab, "Tamale", "Maize", "tin")
     record_price(tab, "15")
-    tab.hide()
-    wait(16h)
-    tab.show()
-    wait(15s)
+    leave_overnight(tab)
     expect tab.value("Day") == "2027-03-02" and tab.value("Market") == ""
   })
 }
@@ -194,5 +191,25 @@ test "whatever interrupts a record, it comes back whole, with its own crop and d
     tab.reload()
     expect tab.count(css(".latest li")) == 2
     expect tab.value(form.figure) == "" and not tab.is_visible("Continue here")
+  })
+}
+
+// ## A new day
+
+fn leave_overnight(tab: BrowserTab) {
+  tab.hide()
+  wait(16h)
+  tab.show()
+  wait(15s)
+}
+
+test "a price isn't put under yesterday because its crop was chosen then" {
+  play(() => {
+    tab = Team().ama.open_tab("/record")
+    tab.type("Crop", "Gari")
+    leave_overnight(tab)
+    choose(tab, "Wa", "Rice", "cup")
+    record_price(tab, "9")
+    expect tab.texts(css(".latest small")) == ["GH₵9.00 per cup · Mar 2"]
   })
 }
