@@ -213,3 +213,20 @@ test "a price isn't put under yesterday because its crop was chosen then" {
     expect tab.texts(css(".latest small")) == ["GH₵9.00 per cup · Mar 2"]
   })
 }
+
+test "on a new day a form starts afresh, whatever was left in it, and offers that back" {
+  set_time_limit(2m)
+  play(() => {
+    (team, form) = (Team(), each(Form.all))
+    tab = form.open_on_a_visit(team)
+    (label, text) = each(("Crop", "Gari"), ("Day", "2027-02-21"), (form.figure, "2.5"))
+    tab.type(label, text)
+    typed = form.entries(tab)
+
+    leave_overnight(tab)
+    if each(false, true) { tab.reload() }
+    expect form.entries(tab) == ["", "2027-03-02", "", "", "", ""]
+    tab.click("Continue here")
+    expect form.entries(tab) == typed
+  })
+}
