@@ -68,7 +68,7 @@ test "a form that's left open overnight starts afresh, on the new day" {
     tab = Team().ama.open_tab("/record")
     choose(tab, "Tamale", "Maize", "tin")
     record_price(tab, "15")
-    leave_overnight(tab)
+    put_away(tab, 16h)
     expect tab.value("Day") == "2027-03-02" and tab.value("Market") == ""
   })
 }
@@ -196,9 +196,9 @@ test "whatever interrupts a record, it comes back whole, with its own crop and d
 
 // ## A new day
 
-fn leave_overnight(tab: BrowserTab) {
+fn put_away(tab: BrowserTab, time: Duration) {
   tab.hide()
-  wait(16h)
+  wait(time)
   tab.show()
   wait(15s)
 }
@@ -207,7 +207,7 @@ test "a price isn't put under yesterday because its crop was chosen then" {
   play(() => {
     tab = Team().ama.open_tab("/record")
     tab.type("Crop", "Gari")
-    leave_overnight(tab)
+    put_away(tab, 16h)
     choose(tab, "Wa", "Rice", "cup")
     record_price(tab, "9")
     expect tab.texts(css(".latest small")) == ["GH₵9.00 per cup · Mar 2"]
@@ -218,12 +218,13 @@ test "on a new day a form starts afresh, whatever was left in it, and offers tha
   set_time_limit(2m)
   play(() => {
     (team, form) = (Team(), each(Form.all))
+    wait(14h + 55m)  // Until just before midnight. Hours pass much sooner with no tab open.
     tab = form.open_on_a_visit(team)
     (label, text) = each(("Crop", "Gari"), ("Day", "2027-02-21"), (form.figure, "2.5"))
     tab.type(label, text)
     typed = form.entries(tab)
 
-    leave_overnight(tab)
+    put_away(tab, 10m)
     if each(false, true) { tab.reload() }
     expect form.entries(tab) == ["", "2027-03-02", "", "", "", ""]
     tab.click("Continue here")

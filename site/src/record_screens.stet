@@ -3,6 +3,7 @@ import drafts
 import editing { Draft }
 import router
 import widgets/toasts
+import ../../share/catalog { Catalog }
 import ../../share/records { Observation, Quote, Subject }
 import ../../src/account
 import ../../src/lists
@@ -34,28 +35,10 @@ view Recording(children: view()) in Shell {
 view RecordPrice() at "/record" in Recording {
   live catalog = await Server.lists.all()
   live latest = await Server.price_list.my_latest()
-  var draft = Draft<Quote>.blank().preset((edit new) => {
-    new.subject.set(visit.subject)
-    editing.enter(edit new.day, "{visit.day}")
-  })
 
   <title>"Record a price"</title>
   <div class="columns">
-    <form
-      class="card"
-      edits={edit @draft}
-      key="price"
-      on.submit={
-        _ = await Server.prices.record(form)
-        if @draft.value() is some(saved) { visit.go_on_from(saved.subject, saved.day) }
-        form.reset()
-        toasts.show("The price has been recorded.", kind: :success)
-      }
-    >
-      <QuoteFields quote={edit @draft} catalog={@catalog}/>
-      <drafts.Autosave name="price"/>
-      <button class="primary">"Record price"</button>
-    </form>
+    <PriceForm key={visit.today} catalog={@catalog}/>
     <div class="stack">
       <h2>"Your latest prices"</h2>
       if @latest.is_empty() {
@@ -66,6 +49,31 @@ view RecordPrice() at "/record" in Recording {
       </ul>
     </div>
   </div>
+}
+
+// A form that's been begun ignores a new preset, so each is drawn with today as its key. It then
+// starts afresh at midnight, and Autosave offers back what was in it.
+view PriceForm(catalog: Catalog) {
+  var draft = Draft<Quote>.blank().preset((edit new) => {
+    new.subject.set(visit.subject)
+    editing.enter(edit new.day, "{visit.day}")
+  })
+
+  <form
+    class="card"
+    edits={edit @draft}
+    key="price"
+    on.submit={
+      _ = await Server.prices.record(form)
+      if @draft.value() is some(saved) { visit.go_on_from(saved.subject, saved.day) }
+      form.reset()
+      toasts.show("The price has been recorded.", kind: :success)
+    }
+  >
+    <QuoteFields quote={edit @draft} catalog={catalog}/>
+    <drafts.Autosave name="price"/>
+    <button class="primary">"Record price"</button>
+  </form>
 }
 
 view LatestPrice(row: PriceRow) {
@@ -88,32 +96,41 @@ view RecordMeasurement(
   live catalog = await Server.lists.all()
   live unapproved = await Server.submissions.list()
   live linked = Subject { market_id: market, crop_id: crop, measure_id: measure }
+
+  <title>"Record a measurement"</title>
+  <div class="columns">
+    <MeasurementForm
+      key={visit.today}
+      catalog={@catalog}
+      subject={if market.is_empty() { visit.subject } else { @linked }}
+    />
+    <OwnSubmissions sent={@unapproved.filter(it => it.may_change).reversed()}/>
+  </div>
+}
+
+view MeasurementForm(catalog: Catalog, subject: Subject) {
   var draft = Draft<Observation>.blank().preset((edit new) => {
-    new.subject.set(if market.is_empty() { visit.subject } else { @linked })
+    new.subject.set(subject)
     new.unit.set(:kilogram)
     editing.enter(edit new.day, "{visit.day}")
   })
 
-  <title>"Record a measurement"</title>
-  <div class="columns">
-    <form
-      class="card"
-      edits={edit @draft}
-      key="measurement"
-      on.submit={
-        _ = await Server.submissions.submit(form)
-        if @draft.value() is some(sent) { visit.go_on_from(sent.subject, sent.day) }
-        form.reset()
-        router.replace("/record/measurement")
-        toasts.show("Sent. It will count once it's approved.", kind: :success)
-      }
-    >
-      <ObservationFields found={edit @draft} catalog={@catalog}/>
-      <drafts.Autosave name="measurement"/>
-      <button class="primary">"Send for approval"</button>
-    </form>
-    <OwnSubmissions sent={@unapproved.filter(it => it.may_change).reversed()}/>
-  </div>
+  <form
+    class="card"
+    edits={edit @draft}
+    key="measurement"
+    on.submit={
+      _ = await Server.submissions.submit(form)
+      if @draft.value() is some(sent) { visit.go_on_from(sent.subject, sent.day) }
+      form.reset()
+      router.replace("/record/measurement")
+      toasts.show("Sent. It will count once it's approved.", kind: :success)
+    }
+  >
+    <ObservationFields found={edit @draft} catalog={catalog}/>
+    <drafts.Autosave name="measurement"/>
+    <button class="primary">"Send for approval"</button>
+  </form>
 }
 
 view OwnSubmissions(sent: [submissions.Unapproved]) {
