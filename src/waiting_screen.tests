@@ -59,6 +59,17 @@ test "a count is flagged from 15% below one that was written the other way round
   })
 }
 
+test "a count that matches the average isn't flagged for being written the other way round" {
+  play(() => {
+    team = Team()
+    _ = (team.measure("Ho Maize sack = 30 tin"), team.measure("Ho Maize sack = 70 tin"))
+    _ = (team.submit("Ho Maize sack = 50 tin"), team.submit("Ho Maize tin = 0.02 sack"))
+    office = team.supervisor.open_tab(waiting)
+    expect office.texts(css(".alert")) == []
+    expect office.texts(css(".benchmarks .badge")) == ["Ho 50 tins", "Ho 0.02 sacks"]
+  })
+}
+
 test "a measurement isn't flagged if it only rounds to 15% from the average" {
   play(() => {
     team = Team()
