@@ -1,10 +1,12 @@
 // What it takes for each of the server's replies to agree with the model.
 import ../share/period { Period }
 import ./book { CropPrices, MarketPrices, Source }
+import ./comparison { Comparison }
 import ./gaps { Gap, Need }
 import ./model { Answer, Crop, Goods, Leg, Market, Measure, Model, Sale, kilograms, today }
 import ./price_list { PriceRow }
 import ./rates { Rate }
+import ./submissions { Unapproved }
 import ./wording { Names }
 import ./workings { Chain, Working }
 
@@ -67,6 +69,22 @@ pub fn expect_needs(model: Model, needs: [Need]) {
 
   order = needs.map(need => (need.gap.names.market, -need.price_count))
   expect order == order.sorted()
+}
+
+// Each unapproved measurement is set beside the figures that prices are worked out from.
+pub fn expect_comparisons(model: Model, listed: [Unapproved]) {
+  unapproved = model.findings.filter(it => it.status is :waiting | :sent_back)
+  expect listed.map(it => it.id) == unapproved.map(it => it.id)
+  for index, sent in unapproved {
+    Comparison { benchmarks, surprise } = listed[index].comparison
+    legs = Market.all.filter_map(market => model.usual(sent, market))
+    expect benchmarks.map(it => it.market) == legs.map(leg => Text(leg.source.title))
+    for i, leg in legs {
+      expect ends_with_quantity(benchmarks[i].average, kilograms([leg]), sent.unit?.name else "kg")
+    }
+
+    expect surprise == model.surprise(sent)
+  }
 }
 
 // ## The table and the download

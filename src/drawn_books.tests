@@ -12,6 +12,7 @@ import ./gaps
 import ./model { Crop, Finding, Goods, Market, Measure, Model, Sale, Status, today }
 import ./price_list
 import ./state { Listing, Measurement, Objection, Permission, Price, State, Submission }
+import ./submissions
 import ./workings
 
 const now = today.start_of_day()
@@ -38,6 +39,11 @@ test "the charts are the model's" (seed: u64, period: Period) {
   (db, ama) = (saved(model), backend.fake_user("ama"))
   charts = Crop.all.map(crop => book.of_crop(ama, db, now, crop.name, period))
   agreement.expect_charts(model, period, charts, book.overview(ama, db, now, period))
+}
+
+test "the averages and flags beside unapproved measurements are the model's" (seed: u64) {
+  model = drawn_book(seed)
+  agreement.expect_comparisons(model, submissions.list(backend.fake_user("ama"), saved(model)))
 }
 
 // ## Drawing a book

@@ -182,6 +182,23 @@ pub fn Model.history(self, sales: [Sale]) -> List<(time.Date, Answer)> {
   points
 }
 
+// ## Beside the approved ones
+
+// The step that a market's approved findings make, from `sent`'s measure to its unit.
+pub fn Model.usual(self, sent: Finding, market: Market) -> Leg? {
+  findings = @pool(Goods { ..sent.goods, market })
+    .filter(it => it.goods.market == market and it.joins(sent.goods.measure, sent.unit))
+  if findings.is_empty() { none } else { Leg { to: sent.unit, source: market, findings } }
+}
+
+// How many percent above its own market's step it is, if that's 15 or more either way.
+pub fn Model.surprise(self, sent: Finding) -> Int? {
+  percent = carried(ratio(sent.amount.units, 10), [try @usual(sent, sent.goods.market)])
+  is_near = percent.top.compare(percent.bottom.mul_int(85)) > 0
+    and percent.top.compare(percent.bottom.mul_int(115)) < 0
+  if is_near { none } else { (percent.nearest() else never) - 100 }
+}
+
 // ## Advice
 // Each piece of advice is found by taking it, and seeing whether there's then a chain.
 
