@@ -30,6 +30,14 @@ pub fn amount_in(unit: Unit, observation: Observation) -> Fraction {
   if observation.unit == unit { amount } else { amount.inverse() }
 }
 
+// How many of the unit that a step leads to make one of the unit that it leaves.
+pub fn factor(step: Step) -> Fraction {
+  claim result.equals(factor_of(step))
+
+  Figure { amount, unit, .. } = figure(step)
+  if unit == step.hop.to { amount } else { amount.inverse() }
+}
+
 // What the measure at the start of the chain weighs.
 pub fn kilograms(chain: [Step]) -> Fraction {
   claim result.equals(weight_by(chain))
@@ -38,16 +46,10 @@ pub fn kilograms(chain: [Step]) -> Fraction {
   for done, step in chain {
     invariant total.equals(weight_by(chain[..done]))
 
-    Figure { amount, unit, .. } = figure(step)
-    factor = if unit == step.hop.to { amount } else { amount.inverse() }
-    spec product = ratio.times(total.value(), factor.value())
-    proof ratio.equal_products(
-      total.value(),
-      factor.value(),
-      weight_by(chain[..done]),
-      factor_of(step),
-    )
-    total = total.times(factor)
+    next = factor(step)
+    spec product = ratio.times(total.value(), next.value())
+    proof ratio.equal_products(total.value(), next.value(), weight_by(chain[..done]), factor_of(step))
+    total = total.times(next)
     proof ratio.equal_in_turn(total.value(), product, weight_by(chain[..done + 1]))
   }
 

@@ -2,7 +2,7 @@
 import ../share/records { Observation }
 import ./arithmetic { amount_in }
 import ./chains { Hop }
-import ./conversion { Evidence }
+import ./conversion { Evidence, Step }
 import ./fraction { Fraction }
 import ./lists
 import ./state { State }
@@ -39,10 +39,10 @@ fn surprise(pool: [Evidence], observation: Observation) -> Int? {
   (try share.times(Fraction(100)).rounded()) - 100
 }
 
-// What a market has found for the same measure and unit as `like`.
+// What a chain would take from a market for the same measure and unit as `like`.
 fn average_in(market_id: Str, pool: [Evidence], like: Observation) -> Fraction? {
   hop = Hop { from: :measure(like.subject.measure_id), to: like.unit, lender_id: none }
   evidence = conversion.behind(hop, pool, market_id)
   if evidence.is_empty() { return none }
-  fraction.average(evidence.map(((_, saved)) => amount_in(like.unit, saved.observation)))
+  arithmetic.factor(Step { hop, evidence })
 }
