@@ -58,3 +58,13 @@ test "a supervisor renames an entry, but not to another's name, and removes it" 
     expect tab.texts(css(".crop-list li p")) == ["Maize"]
   })
 }
+
+test "a crop can't be listed again with other spacing" {
+  play(() => {
+    supervisor = signed_in("supervisor")
+    supervisor.send(Server.lists.add(:crop, "Sweet potato"))
+    name: Name = each("Sweetpotato", "Sweet\u{a0}potato", "Sweet potato\u{200b}")
+    expect supervisor.send(Server.lists.add(:crop, name)) fails e
+      and e.message == "There's already a crop called Sweet potato."
+  })
+}
