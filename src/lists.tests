@@ -68,3 +68,24 @@ test "a crop can't be listed again with other spacing" {
       and e.message == "There's already a crop called Sweet potato."
   })
 }
+
+test "no space or invisible character makes a new name, wherever it is, and a letter does" {
+  var db = State {}
+  db.listings.insert("first", Listing { kind: :crop, name: "Kontomire" })
+  blanks = List
+    .filled_by(0x10000, code => Char.of(code))
+    .filter_map(char => char)
+    .filter(char => char.is_space() or unicode.is_default_ignorable(char))
+  (before, after) = each(("", "kontomire"), ("KONTO", "mire"), ("Kontomire", ""))
+  for blank in blanks {
+    name: Name = "{before}{blank}{after}"
+    expect unique_listing(db, "second", :crop, name) fails _
+    expect unique_listing(db, "first", :crop, name).kind == :crop
+    expect unique_listing(db, "second", :market, name).kind == :market
+  }
+
+  for letter in "aɛɔé2".chars {
+    name: Name = "{before}{letter}{after}"
+    expect unique_listing(db, "second", :crop, name).name == name
+  }
+}
