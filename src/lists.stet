@@ -62,11 +62,20 @@ export mutation remove(user: User, edit db: State, seen: Seen<Entry>) {
 fn unique_listing(db: State, id: Str, kind: Kind, typed: Name) -> Listing {
   words = unicode.trim(typed).words().list().map(word => Text(word))
   name = Name.of(words.join(" ")) else fail calls.invalid("Enter a name.")
-  listing = Listing { kind, name }
-  if db.listings.find(it => it.name, listing.name_key()) is some((other_id, other))
-      and other_id != id {
-    fail calls.invalid("There's already a {kind.name} called {other.name}.")
+  others = entries(db, kind).filter(entry => entry.id != id)
+  if others.first_where(other => spelling(other.name) == spelling(name)) is some(twin) {
+    fail calls.invalid("There's already a {kind.name} called {twin.name}.")
   }
 
-  listing
+  Listing { kind, name }
+}
+
+// What's left of a name without its capitals, its spaces or anything invisible.
+fn spelling(name: Str) -> Text {
+  var visible = ""
+  for char in name.chars {
+    if not char.is_space() and not unicode.is_default_ignorable(char) { visible.push_char(char) }
+  }
+
+  unicode.name_key(visible)
 }
