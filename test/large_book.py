@@ -9,6 +9,11 @@ WEIGHINGS_OF_A_TIN = 20
 
 
 class TimingClient(Client):
+    def seconds(self, export, **arguments):
+        start = time.monotonic()
+        self.call(export, **arguments)
+        return time.monotonic() - start
+
     def timed(self, export, **arguments):
         start = time.monotonic()
         result = self.call(export, **arguments)
@@ -28,6 +33,18 @@ def fill(client, tin, sack):
         for subject, cost in [(tin, "15"), (sack, "600")]:
             quote = {"subject": subject, "cost": cost, "day": str(day), "note": ""}
             client.call("prices/record", quote=quote)
+
+
+def check_no_slower(what, seconds, usual_seconds):
+    """There's room here for a busy machine, but not for work that's repeated for every row."""
+    print(f"{what}: {seconds:.3f} s")
+    assert seconds < 3 * usual_seconds + 2, f"{what} took {seconds:.1f} s, not {usual_seconds:.1f} s"
+
+
+def check_a_long_filter(client):
+    usual = client.seconds("price_list/page", query={})
+    padded = client.seconds("price_list/page", query={"filter": "x:y," * 2_000})
+    check_no_slower("a long filter", padded, usual)
 
 
 with running_server({"ADMIN_EMAIL": "esi@example.com", "ADMIN_PASSWORD": "a-password"}):
@@ -54,3 +71,4 @@ with running_server({"ADMIN_EMAIL": "esi@example.com", "ADMIN_PASSWORD": "a-pass
     assert client.timed("price_list/page", query={"search": "sack"})["total"] == price_count / 2
     assert client.timed("price_list/sheet", query={}).count(",6.00,local,") == price_count
     assert client.timed("gaps/list") == []
+    check_a_long_filter(client)
