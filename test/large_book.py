@@ -41,10 +41,25 @@ def check_no_slower(what, seconds, usual_seconds):
     assert seconds < 3 * usual_seconds + 2, f"{what} took {seconds:.1f} s, not {usual_seconds:.1f} s"
 
 
-def check_a_long_filter(client):
-    usual = client.seconds("price_list/page", query={})
-    padded = client.seconds("price_list/page", query={"filter": "x:y," * 2_000})
-    check_no_slower("a long filter", padded, usual)
+def check_long_queries(client):
+    """Pads each text in a query, in ways that leave every row to be looked at."""
+    paddings = {
+        "filter": [
+            "x:y," * 20_000,
+            *(
+                ",".join(f"{field}:{number}" for number in range(20_000))
+                for field in ("market", "crop", "chain", "status")
+            ),
+        ],
+        "search": ["e " * 100_000, "é" * 100_000, " ".join(map(str, range(20_000)))],
+        "sort": ["day," * 20_000],
+    }
+    for export in ("price_list/page", "price_list/sheet", "measurements/page"):
+        usual = client.seconds(export, query={})
+        for field, texts in paddings.items():
+            for text in texts:
+                padded = client.seconds(export, query={field: text})
+                check_no_slower(f"{export} with {field}={text[:9]}…", padded, usual)
 
 
 with running_server({"ADMIN_EMAIL": "esi@example.com", "ADMIN_PASSWORD": "a-password"}):
@@ -71,4 +86,4 @@ with running_server({"ADMIN_EMAIL": "esi@example.com", "ADMIN_PASSWORD": "a-pass
     assert client.timed("price_list/page", query={"search": "sack"})["total"] == price_count / 2
     assert client.timed("price_list/sheet", query={}).count(",6.00,local,") == price_count
     assert client.timed("gaps/list") == []
-    check_a_long_filter(client)
+    check_long_queries(client)
