@@ -50,4 +50,5 @@ The brief leaves these open. Each has the answer that the app gives today.
 - A new record that's typed and not sent stays on the device, for that account alone, until it's sent or discarded. If the form would now start from something else, as it does after midnight, "Continue here" brings it back with its own market, crop, measure and day.
 - A waiting measurement is flagged if it's 15% or more from its market's approved average.
 - Prices are in cedis, from 0.01 to 1,000,000. A measurement is from 0.001 to 10,000. Days are Ghana's, which are UTC's, from the year 2000 on.
+- A table's search, filters and order are refused if they come to over 20,000 bytes, which is about 500 ticked boxes.
 - Two names in one list can't differ only in capitals, spacing or invisible characters. Renaming is for spelling: the records keep pointing at the same market, crop or measure.

@@ -7,7 +7,7 @@ import extra/data_table { Query, ServerPage }
 import server/backend { User }
 import ./account
 import ./state { Measurement, State }
-import ./table_query
+import ./table_query { Sieve }
 import ./wording { Names, Remark }
 
 pub data Approved {
@@ -25,14 +25,14 @@ pub data Approved {
 pub Approved is fields.Fields
 
 export query page(_user: User, db: State, query: Query) -> ServerPage<Approved> {
+  sieve = Sieve(query, "status")
   var rows = List<Approved>()
   for stored in db.measurements.all() {
     saved = stored.value()
-    if not table_query.allows_subject(query, saved.observation.subject) { continue }
+    if not sieve.allows_subject(saved.observation.subject) { continue }
     row = describe(db, stored.key(), saved)
     status = if row.retired is none { "in_force" } else { "retired" }
-    if table_query.allows(query, "status", status)
-        and table_query.finds(query, row.names, row.collector, row.note) {
+    if sieve.allows_kind(status) and sieve.finds(row.names, row.collector, row.note) {
       rows.push(row)
     }
   }

@@ -9,7 +9,7 @@ import ../share/records { Cedis }
 import ./account
 import ./rates { Rate, Scale, rate_of }
 import ./state { Price, State }
-import ./table_query
+import ./table_query { Sieve }
 import ./wording { Names }
 
 pub data PriceRow {
@@ -34,7 +34,10 @@ spec fn is_faithful(db: State, row: PriceRow) -> Bool {
 }
 
 export query page(_user: User, db: State, query: Query) -> ServerPage<PriceRow> {
-  claim succeeds and every row in result.rows { is_faithful(db, row) }
+  claim fails == table_query.is_too_long(query)
+  claim if succeeds {
+    every row in result.rows { is_faithful(db, row) }
+  }
 
   query.page_of(matching(db, query))
 }
@@ -78,17 +81,20 @@ export query sheet(_user: User, db: State, query: Query) -> Text {
 }
 
 fn matching(db: State, query: Query) -> List<PriceRow> {
-  claim every row in result { is_faithful(db, row) }
+  claim fails == table_query.is_too_long(query)
+  claim if succeeds {
+    every row in result { is_faithful(db, row) }
+  }
 
+  sieve = Sieve(query, "chain")
   var rows = List<PriceRow>(), scale = Scale()
   for stored in db.prices.all() {
     invariant scale.is_true_to(db) and every row in rows { is_faithful(db, row) }
 
     saved = stored.value()
-    if not table_query.allows_subject(query, saved.quote.subject) { continue }
+    if not sieve.allows_subject(saved.quote.subject) { continue }
     row = describe(db, edit scale, stored.key(), saved)
-    if table_query.allows(query, "chain", chain_kind(row.rate))
-        and table_query.finds(query, row.names, row.collector, row.note) {
+    if sieve.allows_kind(chain_kind(row.rate)) and sieve.finds(row.names, row.collector, row.note) {
       rows.push(row)
     }
   }

@@ -50,6 +50,17 @@ test "the table is sorted, filtered and searched, with unknown prices last" {
     expect column(tab, 5) == ["GH₵8.00"]
     tab.visit("/prices?search=tin+wa")
     expect column(tab, 1) == ["Gari"]
+    tab.visit("/prices?search=G%C3%81RI")
+    expect column(tab, 1) == ["Gari"]
+  })
+}
+
+test "a filter can have 450 markets ticked" {
+  play(() => {
+    team = team_with_prices()
+    filter = List.filled_by(449, i => Text("market:{i.zero_pad(32)},")).join("")
+    query = Query { filter: "{filter}market:{team.id("Ho")}" }
+    expect team.ama.send(Server.price_list.page(query)).total == 1
   })
 }
 

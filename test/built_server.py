@@ -8,6 +8,14 @@ class Refused(Exception):
     pass
 
 
+def refusal_of(call):
+    try:
+        call()
+    except Refused as refusal:
+        return str(refusal)
+    raise AssertionError("the call wasn't refused")
+
+
 class Client:
     def __init__(self):
         self.cookie = ""

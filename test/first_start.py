@@ -5,7 +5,7 @@ Only `stet test --thorough --scripts` gives this the build that README.md makes.
 it gets a development build, which prints its mail even with no mail settings.
 """
 import pathlib, re, urllib.request
-from built_server import Client, Refused, running_server
+from built_server import Client, refusal_of, running_server
 
 PASSWORD = "a-password"
 
@@ -55,14 +55,6 @@ def check_that_a_reader_can_read(server):
     yaw = signed_in("yaw@example.com")
     assert yaw.call("account/me")["role"] == "reader"
     assert [row["collector"] for row in yaw.call("price_list/page", query={})["rows"]] == ["Ama"]
-
-
-def refusal_of(call):
-    try:
-        call()
-    except Refused as refusal:
-        return str(refusal)
-    raise AssertionError("the call wasn't refused")
 
 
 settings = settings_in_readme()

@@ -2,10 +2,11 @@
 """Fills the built server with a few years of work, checks its answers, and prints their times."""
 import datetime, itertools, time
 from concurrent.futures import ThreadPoolExecutor
-from built_server import Client, running_server
+from built_server import Client, refusal_of, running_server
 
 WEEKS = 150
 WEIGHINGS_OF_A_TIN = 20
+LONGEST_QUERY = 20_000
 
 
 class TimingClient(Client):
@@ -43,23 +44,26 @@ def check_no_slower(what, seconds, usual_seconds):
 
 def check_long_queries(client):
     """Pads each text in a query, in ways that leave every row to be looked at."""
+    numbers = [str(number) for number in range(20_000)]
     paddings = {
         "filter": [
             "x:y," * 20_000,
             *(
-                ",".join(f"{field}:{number}" for number in range(20_000))
+                ",".join(f"{field}:{number}" for number in numbers)
                 for field in ("market", "crop", "chain", "status")
             ),
         ],
-        "search": ["e " * 100_000, "é" * 100_000, " ".join(map(str, range(20_000)))],
-        "sort": ["day," * 20_000],
+        "search": ["e " * 100_000, "e" * 100_000, " ".join(numbers)],
+        "sort": ["day," * 20_000, ",".join(numbers)],
     }
     for export in ("price_list/page", "price_list/sheet", "measurements/page"):
         usual = client.seconds(export, query={})
         for field, texts in paddings.items():
             for text in texts:
-                padded = client.seconds(export, query={field: text})
+                padded = client.seconds(export, query={field: text[:LONGEST_QUERY]})
                 check_no_slower(f"{export} with {field}={text[:9]}…", padded, usual)
+                refusal = refusal_of(lambda: client.call(export, query={field: text}))
+                assert "That search or filter is too long." in refusal
 
 
 with running_server({"ADMIN_EMAIL": "esi@example.com", "ADMIN_PASSWORD": "a-password"}):
