@@ -66,6 +66,31 @@ def check_long_queries(client):
                 assert "That search or filter is too long." in refusal
 
 
+def add_a_survey(client, lists):
+    """Prices every crop by every measure in 50 new markets, and returns what's left to weigh."""
+    for number in range(50):
+        client.call("lists/add", kind="market", name=f"Village {number}")
+    villages = [it for it in client.call("lists/all")["markets"] if it["name"].startswith("Village")]
+    subjects = [
+        {"market_id": market["id"], "crop_id": crop["id"], "measure_id": measure["id"]}
+        for market, crop, measure in itertools.product(villages, lists["crops"], lists["measures"])
+    ]
+    quotes = [{"subject": it, "cost": "15", "day": "2020-01-01", "note": ""} for it in subjects]
+    with ThreadPoolExecutor(8) as pool:
+        list(pool.map(lambda quote: client.call("prices/record", quote=quote), quotes))
+    return subjects
+
+
+def check_a_backlog(client, subjects):
+    """Sends in a weighing for each gap, and approves none."""
+    usual = client.seconds("gaps/list")
+    weighing = {"amount": "2", "unit": "kilogram", "day": "2020-01-01", "note": ""}
+    with ThreadPoolExecutor(8) as pool:
+        observations = [{"subject": it, **weighing} for it in subjects]
+        list(pool.map(lambda found: client.call("submissions/submit", observation=found), observations))
+    check_no_slower("gaps/list with a backlog", client.seconds("gaps/list"), usual)
+
+
 with running_server({"ADMIN_EMAIL": "esi@example.com", "ADMIN_PASSWORD": "a-password"}):
     client = TimingClient()
     client.call("account/sign_in", email="esi@example.com", password="a-password")
@@ -91,3 +116,4 @@ with running_server({"ADMIN_EMAIL": "esi@example.com", "ADMIN_PASSWORD": "a-pass
     assert client.timed("price_list/sheet", query={}).count(",6.00,local,") == price_count
     assert client.timed("gaps/list") == []
     check_long_queries(client)
+    check_a_backlog(client, add_a_survey(client, lists))
