@@ -82,13 +82,25 @@ def add_a_survey(client, lists):
 
 
 def check_a_backlog(client, subjects):
-    """Sends in a weighing for each gap, and approves none."""
-    usual = client.seconds("gaps/list")
+    """Sends in a weighing for each gap, and approves none. That mustn't slow any of the book."""
+    queries = {
+        "book/overview": {"period": "ever"},
+        "book/of_crop": {"id": subjects[0]["crop_id"], "period": "ever"},
+        "price_list/page": {"query": {}},
+        "price_list/sheet": {"query": {}},
+        "price_list/my_latest": {},
+        "workings/of_price": {"id": client.call("price_list/my_latest")[0]["id"]},
+        "measurements/page": {"query": {}},
+        "submissions/count_for_me": {},
+        "gaps/list": {},
+    }
+    usual = {export: client.seconds(export, **arguments) for export, arguments in queries.items()}
     weighing = {"amount": "2", "unit": "kilogram", "day": "2020-01-01", "note": ""}
     with ThreadPoolExecutor(8) as pool:
         observations = [{"subject": it, **weighing} for it in subjects]
         list(pool.map(lambda found: client.call("submissions/submit", observation=found), observations))
-    check_no_slower("gaps/list with a backlog", client.seconds("gaps/list"), usual)
+    for export, arguments in queries.items():
+        check_no_slower(f"{export} with a backlog", client.seconds(export, **arguments), usual[export])
 
 
 with running_server({"ADMIN_EMAIL": "esi@example.com", "ADMIN_PASSWORD": "a-password"}):
