@@ -43,7 +43,7 @@ pub fn usable(db: State, subject: Subject) -> List<Evidence> {
   })
 }
 
-pub fn may_draw_on(db: State, market_id: Str, source_id: Str) -> Bool {
+fn may_draw_on(db: State, market_id: Str, source_id: Str) -> Bool {
   source_id == market_id or db.borrowings.has((market_id, source_id))
 }
 

@@ -2,7 +2,7 @@
 import graph
 import server/backend { User }
 import ../share/catalog { Entry }
-import ../share/records { Subject, Unit }
+import ../share/records { Observation, Subject, Unit }
 import ./access
 import ./chains { Hop }
 import ./conversion
@@ -34,23 +34,24 @@ export query list(user: User, db: State) -> List<Need> {
     price_counts.get_or_insert(stored.value().quote.subject, 0) += 1
   }
 
+  backlog = Backlog(db, user)
   for subject, price_count in price_counts {
     if conversion.chain_for(db, subject) is not none { continue }
     id: Text = "{subject.market_id} {subject.crop_id} {subject.measure_id}"
-    needs.push(Need { id, gap: describe(db, user, subject), price_count })
+    needs.push(Need { id, gap: describe(db, backlog, subject), price_count })
   }
 
   needs.sorted_by(need => (need.gap.names.market[..], -need.price_count))
 }
 
-pub fn describe(db: State, user: User, subject: Subject) -> Gap {
+pub fn describe(db: State, backlog: Backlog, subject: Subject) -> Gap {
   hops = conversion.hops_in(conversion.usable(db, subject), subject.market_id)
   Gap {
     subject,
     names: wording.names(db, subject),
     linked_measures: linked_measures(db, subject, hops),
     possible_lenders: possible_lenders(db, subject, hops),
-    awaits_approval: reached(subject, hops + waiting_hops(db, user, subject)).has(:kilogram),
+    awaits_approval: reached(subject, hops + backlog.hops_for(db, subject)).has(:kilogram),
   }
 }
 
@@ -75,15 +76,23 @@ fn possible_lenders(db: State, subject: Subject, hops: [Hop]) -> List<Entry> {
   })
 }
 
-fn waiting_hops(db: State, user: User, subject: Subject) -> List<Hop> {
-  access.submission_ids(db, user).filter_map(id => {
+// The waiting measurements that a user may see, by market and crop.
+pub type Backlog { waiting: Map<(Text, Text), List<Observation>> }
+
+pub fn Backlog.new(db: State, user: User) -> Backlog {
+  observations = access.submission_ids(db, user).filter_map(id => {
     (_, Submission { observation, sent_back }) = access.submission(db, user, id)
-    would_count = observation.subject.crop_id == subject.crop_id
-      and conversion.may_draw_on(db, subject.market_id, observation.subject.market_id)
-    if would_count and sent_back is none {
-      conversion.hop_of(observation, subject.market_id)
-    } else {
-      none
-    }
+    if sent_back is none { some(observation) } else { none }
+  })
+
+  Backlog { waiting: observations.group_by(it => (it.subject.market_id, it.subject.crop_id)) }
+}
+
+// The hops that approving them would give the subject.
+fn Backlog.hops_for(self, db: State, subject: Subject) -> List<Hop> {
+  lender_ids = db.borrowings.all().under(subject.market_id).keys().map(markets => markets.1)
+  ([subject.market_id] + lender_ids).flat_map(source_id => {
+    observations = @waiting.get((source_id, subject.crop_id)) else return []
+    observations.map(it => conversion.hop_of(it, subject.market_id))
   })
 }

@@ -5,7 +5,7 @@ import ./access
 import ./account
 import ./arithmetic
 import ./conversion { Step }
-import ./gaps { Gap }
+import ./gaps { Backlog, Gap }
 import ./measurements { Approved }
 import ./rates { Rate }
 import ./state { State }
@@ -54,7 +54,7 @@ export query of_price(user: User, db: State, id: Text) -> Working {
     rate: rates.rate_of(db, saved.quote),
     basis: match conversion.chain_for(db, subject) {
       some(steps) => :chain(describe_chain(db, steps))
-      none => :missing(gaps.describe(db, user, subject))
+      none => :missing(gaps.describe(db, Backlog(db, user), subject))
     },
     may_correct: access.price_refusal(user, saved, :correct) is none,
     may_delete: access.price_refusal(user, saved, :delete) is none,
