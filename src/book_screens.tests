@@ -76,6 +76,18 @@ test "the chart over time puts each market's days and prices in their places" {
   })
 }
 
+test "a market's prices over time can be read without a mouse" {
+  play(() => {
+    team = team_with_prices()
+    tab = team.ama.open_tab("/crops/{team.id("Maize")}")
+    tab.press_in(css(".legend button", text: "Wa"), "enter")
+    expect tab.texts(css("tbody tr > *"))
+      == ["Mar 1", "GH₵5.00", "Local", "Jan 20", "GH₵4.00", "Local"]
+    tab.press_in(css(".legend button", text: "Ho"), "enter")
+    expect tab.texts(css("tbody tr > *")) == ["Feb 19", "GH₵6.00", "Borrowed"]
+  })
+}
+
 test "a price from another year says which" {
   play(() => {
     team = Team()
