@@ -52,14 +52,15 @@ fn add_prices(team: Team, week: Int) {
   }
 }
 
+const addresses: [Str] = [
+  "/prices", "/measurements", "/measurements/waiting", "/measurements/missing", "/record",
+  "/record/measurement", "/lists", "/borrowing", "/account",
+]
+
 test "every screen opens for each kind of person" with scenarios, test_tabs {
   set_time_limit(2m)
   play(() => {
     team = busy_team()
-    addresses: [Str] = [
-      "/prices", "/measurements", "/measurements/waiting", "/measurements/missing", "/record",
-      "/record/measurement", "/lists", "/borrowing", "/account",
-    ]
     for person in [copy team.supervisor, copy team.ama, reader()] {
       tab = person.open_tab("/")
       expect tab.texts(css(".crop h2")) == ["Cowpea", "Gari", "Maize", "Tomato"]
@@ -67,6 +68,35 @@ test "every screen opens for each kind of person" with scenarios, test_tabs {
         tab.visit(address)
         expect tab.count(css(".shell h1")) == 1
       }
+    }
+  })
+}
+
+// A button or a link shows its tooltip when it has the focus. A chart's point can't take that.
+const hover_only = "[data-tip]:not(button, a, .series circle)"
+
+test "whatever a tooltip says can be read with a keyboard" with scenarios, test_tabs {
+  set_time_limit(2m)
+  play(() => {
+    team = busy_team()
+    tab = team.supervisor.open_tab("/")
+    for address in addresses {
+      tab.visit(address)
+      expect tab.count(css(hover_only)) == 0
+    }
+
+    tab.visit("/crops/{team.id("Maize")}")
+    expect tab.count(css(hover_only)) == 0 and tab.count(css(".legend button")) == 5
+    for market in tab.texts(css(".legend button")) {
+      tab.press_in(css(".legend button", text: market), "enter")
+      points = ".series:not(.faded) circle"
+      tips = List.filled_by(tab.count(css(points)), i => {
+        tab.attribute(css("{points}:nth-of-type({i + 1})"), "data-tip") else ""
+      })
+
+      rows =
+        tab.texts(css("tbody tr > *")).chunks(3).map(row => Text("{market}, {row[0]}: {row[1]}"))
+      expect rows == tips.reversed()
     }
   })
 }
