@@ -45,6 +45,7 @@ The brief leaves these open. Each has the answer that the app gives today.
 - Sums are exact. A price per kilogram is rounded once, to the nearest pesewa, with halves going up. One of over a billion cedis isn't given, and its screen says to check the measurements.
 - A market's price for a day is the average of that day's prices per kilogram. It's marked as borrowed if any of them is.
 - A market's bar shows its latest day, in the chosen period, that has a price per kilogram.
+- Picking a market under the chart over time lists its figures, newest first.
 - A measurement that's sent back can't be approved until its collector sends it again. Until then, a supervisor can discard it.
 - A form for a new record starts from the last one's market, crop, measure and day, until midnight or a reload.
 - A new record that's typed and not sent stays on the device, for that account alone, until it's sent or discarded. If the form would now start from something else, as it does after midnight, "Continue here" brings it back with its own market, crop, measure and day.

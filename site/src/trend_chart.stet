@@ -3,6 +3,7 @@ import time
 import ../../share/records { Cedis }
 import ../../src/book { DayPrice, MarketPrices }
 import ./axis { Axis }
+import ./history_table { HistoryTable }
 import ./parts { cedis, short_day }
 
 // Positions are percentages, so the chart fits any width and its text stays the same size.
@@ -26,7 +27,7 @@ pub view TrendChart(markets: [MarketPrices]) {
   // In this order a market keeps its color as prices move.
   live charted = markets.filter(it => not it.history.is_empty()).sorted_by(it => it.name)
   var picked: Text? = none
-  live highlighted = @charted.first_where(it => it.name == @picked)?.name
+  live highlighted = @charted.first_where(it => it.name == @picked)
 
   plot = Plot.of(@charted.flat_map(it => it.history)) else return
 
@@ -37,7 +38,7 @@ pub view TrendChart(markets: [MarketPrices]) {
       for i, market in @charted {
         <g
           class="series color-{i % color_count}"
-          class.faded={@highlighted is some(name) and name != market.name}
+          class.faded={@highlighted is some(other) and other.name != market.name}
         >
           <Series market={market} plot={plot}/>
         </g>
@@ -47,14 +48,17 @@ pub view TrendChart(markets: [MarketPrices]) {
       for i, market in @charted {
         <button
           class="ghost small color-{i % color_count}"
-          aria-pressed={@highlighted == market.name}
+          aria-pressed={@highlighted?.name == market.name}
           on.click={@picked = if @picked == market.name { none } else { market.name }}
         >
           {market.name}
         </button>
       }
-      <small class="muted end">"A hollow point uses a borrowed figure."</small>
+      <small class="muted end">
+        "Pick a market for its figures. A hollow point uses a borrowed figure."
+      </small>
     </div>
+    if @highlighted is some(market) { <HistoryTable key={market.name} market={market}/> }
   </div>
 }
 
