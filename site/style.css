@@ -45,6 +45,8 @@ fieldset[name=code] { display: contents }
 .columns { column-gap: 1.75rem }
 .fields { display: grid; grid-template-columns: repeat(auto-fit, minmax(8.5rem, 1fr)); gap: 1rem; align-items: start }
 .fields :is(input, select) { width: 100% }
+/* Those that offer an unsent record back. */
+form.card button + button { margin-inline-start: .5rem }
 .inline-form { display: flex; flex-flow: row wrap; align-items: start; gap: .5rem; width: 100% }
 .inline-form > div { flex: 1 1 7rem }
 .inline-form > :is(.form-error, small) { flex-basis: 100% }

@@ -48,7 +48,12 @@ pub fn kilograms(chain: [Step]) -> Fraction {
 
     next = factor(step)
     spec product = ratio.times(total.value(), next.value())
-    proof ratio.equal_products(total.value(), next.value(), weight_by(chain[..done]), factor_of(step))
+    proof ratio.equal_products(
+      total.value(),
+      next.value(),
+      weight_by(chain[..done]),
+      factor_of(step),
+    )
     total = total.times(next)
     proof ratio.equal_in_turn(total.value(), product, weight_by(chain[..done + 1]))
   }
