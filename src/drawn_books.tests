@@ -46,6 +46,25 @@ test "the averages and flags beside unapproved measurements are the model's" (se
   agreement.expect_comparisons(model, submissions.list(backend.fake_user("ama"), saved(model)))
 }
 
+// privacy.stet can't cover these replies, since they do depend on the user's own measurements.
+test "others' unapproved measurements make no difference to what a reader is sent" (seed: u64) {
+  (model, kofi) = (drawn_book(seed), backend.fake_user("kofi"))
+  var db = saved(model), alone = saved(model.published())
+  for index, finding in model.findings {
+    if index % 2 == 0 and finding.status is :waiting | :sent_back {
+      save_finding(edit db, finding, "kofi")
+      save_finding(edit alone, finding, "kofi")
+    }
+  }
+
+  expect submissions.list(kofi, db) == submissions.list(kofi, alone)
+  expect submissions.count_for_me(kofi, db) == submissions.count_for_me(kofi, alone)
+  expect gaps.list(kofi, db) == gaps.list(kofi, alone)
+  for sale in model.sales {
+    expect workings.of_price(kofi, db, sale.id) == workings.of_price(kofi, alone, sale.id)
+  }
+}
+
 // ## Drawing a book
 // Lists that Stet draws by itself are mostly too sparse to have long chains or ties.
 
@@ -140,7 +159,7 @@ fn saved(model: Model) -> State {
     db.listings.insert(it.name, Listing { kind: :measure, name: it.name })
   }
 
-  for finding in model.findings { save_finding(edit db, finding) }
+  for finding in model.findings { save_finding(edit db, finding, "ama") }
 
   for sale in model.sales {
     quote = Quote { subject: subject_of(sale.goods), cost: sale.cost, day: sale.day }
@@ -157,7 +176,7 @@ fn saved(model: Model) -> State {
   db
 }
 
-fn save_finding(edit db: State, finding: Finding) {
+fn save_finding(edit db: State, finding: Finding, collector_id: Str) {
   Finding { id, goods, amount, unit, day, status } = finding
   observation = Observation {
     subject: subject_of(goods),
@@ -172,10 +191,10 @@ fn save_finding(edit db: State, finding: Finding) {
   }
 
   if status is :waiting | :sent_back {
-    db.submissions.insert(id, Private("ama", Submission { observation, sent_back: objection }))
+    db.submissions.put(id, Private(collector_id, Submission { observation, sent_back: objection }))
   } else {
     db.measurements.insert(id, Measurement {
-      collector_id: "ama",
+      collector_id,
       observation,
       approver_id: "esi",
       approved_at: now,

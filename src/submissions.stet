@@ -46,6 +46,8 @@ export query list(user: User, db: State) -> List<Unapproved> {
 }
 
 export query count_for_me(user: User, db: State) -> Int {
+  claim if succeeds { result <= access.submission_ids(db, user).size }
+
   access.submission_ids(db, user).count(id => access.is_turn_of(db, user, id))
 }
 

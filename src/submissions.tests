@@ -1,6 +1,7 @@
 import server/scenarios
 import ./main { play }
 import ./team { Team, collector, reader }
+import ./review
 
 with scenarios
 
@@ -17,6 +18,20 @@ test "an unapproved measurement is seen by its collector and the supervisor alon
 
     counting = Server.submissions.count_for_me()
     expect team.supervisor.send(counting) == 2 and kofi.send(counting) == 0
+  })
+}
+
+test "a collector's count has only their own that were sent back" {
+  play(() => {
+    (team, words) = (Team(), "Tamale Maize tin = 2.5 kg")
+    kofis = Team { ..team, ama: collector("kofi") }
+    _ = (team.submit(words), kofis.submit(words))
+    for id in [team.submit(words), team.submit(words), kofis.submit(words)] {
+      team.supervisor.send(Server.review.send_back(id, Seen.of(team.observation(words)), "Why?"))
+    }
+
+    counting = Server.submissions.count_for_me()
+    expect [team.ama, kofis.ama, reader()].map(it => it.send(counting)) == [2, 1, 0]
   })
 }
 
