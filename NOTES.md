@@ -7,6 +7,10 @@ The brief leaves these open. Each has the answer that the app gives today.
 - **When every chain has to borrow, is a shorter one better than one that borrows less?** The brief says "shortest", so it is. Fewer borrowed figures only break a tie.
 - **May a supervisor approve a measurement of their own?** They may, since a team may have only one supervisor. It waits like any other, and shows who measured it and who approved it.
 - **Who may read the book?** Anyone who makes an account. They see collectors' names, but not their email addresses.
+- **May a supervisor rename a crop, market or measure that has approved measurements?** They may, after a warning that it's for spelling, and no record is kept. But renaming Maize to Yam shows every maize weighing as yam's, and uses it for yam prices from then on, which gets round rules 3 and 5. The alternatives are to refuse it, which would make a typo permanent, or to show the old names.
+- **May two people have the same name?** They may, and anyone can change theirs at any time, which also changes it on their past work. So a collector can make a measurement read as a colleague's, even to the supervisor who approves it. The alternatives are that only supervisors name collectors, or that supervisors see the email address beside the name.
+- **Should a "sent back" remark be kept?** It's erased when the collector sends the measurement again, even unchanged. So a second supervisor can approve it without knowing that the first objected. The alternative is to show earlier remarks until it's approved.
+- **Should there be a limit on a collector's waiting measurements?** There's none, and supervisors get them all on one screen and clear them one at a time. With 21,000 waiting, that reply took 4 seconds and was 14 MB. The alternatives are a quota, or pages and a way to discard many at once.
 
 ## Rules that always hold
 

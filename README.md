@@ -20,11 +20,13 @@ Inviting and joining both need mail. With SMTP=log the server prints each mail a
 - An approved measurement is never changed or deleted, except that a supervisor can retire it, once.
 - Only its collector writes a price, or the figures of an unapproved measurement. Only they or a supervisor can remove one.
 - Only a supervisor sends a measurement back, and nobody can reword the remark. It can't then be approved until its collector, and nobody else, sends it again.
-- An approval, a remark, a retirement or a permission to borrow bears the name of the supervisor who made it, and the time that they did.
+- An approval, a remark, a retirement or a permission to borrow is saved under the account of the supervisor who made it, with the time that they did.
 - No price or measurement is recorded for a day that hasn't come.
 - Only a supervisor changes the lists, or who may borrow from whom.
 
 A server that refused everything would keep those too. That people can do what they're allowed to is tested.
+
+The proofs know a crop, a market, a measure or a person by its id, and not by the name that's shown. So they don't stop a supervisor from renaming one crop as another, or a collector from taking a colleague's name. NOTES.md asks about both.
 
 **Proved for the chain that's chosen,** whatever has been saved (src/conversion_proofs.stet and src/chains.stet):
 - It leads from the quoted measure to the kilogram.
@@ -47,10 +49,10 @@ These stop at the reply. That no row, market or day is left out of it, the words
 
 **Proved about unapproved measurements** (src/privacy.stet and src/access.stet):
 - They make no difference to any price per kilogram, or to the charts, the tables, the download, the lists or the borrowing.
-- The list of waiting measurements has none but the user's own, unless they're a supervisor. For anyone else, looking up another's by its id is refused just as if it didn't exist.
+- The list of waiting measurements has none but the user's own, unless they're a supervisor, and the count beside Weighings is never more than that list has. For anyone else, looking up another's by its id is refused just as if it didn't exist.
 - Apart from the store's rules and index, only one function can open one, and it does so just for its collector or a supervisor.
 
-That the other replies give nothing away, such as the advice about what's missing and the refusals of changes, is only tested. Nothing covers how long a reply takes. Ids start with a counter, so they can hint at how many records there are.
+That the other replies give nothing away, such as the advice about what's missing and the refusals of changes, is only tested. Nothing covers how long a reply takes. An id shows when its record was made, and how many others were made before it in that millisecond.
 
 All the proofs take it for granted that Stet's store and libraries work as they say. They say nothing of a call that panics or runs out of memory or time.
 
@@ -59,11 +61,12 @@ All the proofs take it for granted that Stet's store and libraries work as they 
 - On every sum: reducing a fraction leaves nothing over. The proof of the sums rests on that.
 
 **Only tested:**
-- Against a slow, plain model (src/model.tests), on thousands of drawn books: the other ties between chains, the advice about what's missing, and that a price's screen, the table, the download and the charts all agree. The real server is compared with it too, after drawn approvals, retirements, corrections, restarts and changes to the borrowing.
+- Against a slow, plain model (src/model.tests), on thousands of drawn books: the other ties between chains, the advice about what's missing, the averages and flags beside a waiting measurement, and that a price's screen, the table, the download and the charts all agree. The real server's prices, charts and advice are compared with it too, after drawn approvals, retirements, corrections, restarts and changes to the borrowing.
 - That a visitor is refused everything but joining, signing in and resetting a password, and that only supervisors see email addresses.
-- That a decision is refused if its screen was out of date, and which waiting measurements are flagged.
+- That a decision is refused if its screen was out of date, and that a name can't be listed twice with other spacing.
+- That neither a long search nor a backlog of waiting measurements slows the book (test/large_book.py).
 - Accounts and roles, people acting at once, lost replies, restarts and crashes.
-- Everything on the page, including where each bar and point is drawn, and the tables' sorting and filters.
+- Everything on the page, including where each bar and point is drawn, the tables' sorting and filters, and that an unsent record is kept under its own day.
 - "Starting it", on the built server, as far as a collector and a reader signing in (test/first_start.py).
 
 ## Working on it
@@ -76,7 +79,7 @@ All the proofs take it for granted that Stet's store and libraries work as they 
 - src/ is the server. Start with state.stet, which has the data, and access.stet, which says who may do what. A price per kilogram comes from chains.stet, conversion.stet, arithmetic.stet and rates.stet, in that order.
 - site/ is the page, which starts in site/src/app.stet. share/ has the types that both sides use.
 - src/season.tests has three months of made-up data, for screenshots.
-- Prices per kilogram aren't saved, but worked out for each query. With the 21,600 prices in test/large_book.py, the queries that read them all took about a tenth of a second.
+- Prices per kilogram aren't saved, but worked out for each query. With the 21,600 prices in test/large_book.py, the queries that read them all took about a tenth of a second. With 3,600 gaps in 50 more markets, they took over half a second, and the list of what's missing took two.
 
 The page uses Stet's look, data tables, dialogs, toasts, tabs, menus, tooltips, icons and MultiSelect. The charts are drawn by hand, since this copy of Stet has no part for them. The forms use plain selects in place of the combobox, since the lists are short and a phone's own picker needs no typing.
 
