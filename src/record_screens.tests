@@ -1,8 +1,9 @@
 import test_tabs { BrowserTab, css }
 import server/scenarios { wait }
+import ./account { sign_in_by_form }
 import ./main { play }
 import ./prices
-import ./team { Team, reader }
+import ./team { Team, collector, reader }
 
 with scenarios, test_tabs
 
@@ -191,6 +192,24 @@ test "whatever interrupts a record, it comes back whole, with its own crop and d
     tab.reload()
     expect tab.count(css(".latest li")) == 2
     expect tab.value(form.figure) == "" and not tab.is_visible("Continue here")
+  })
+}
+
+fn change_to(tab: BrowserTab, name: Str) {
+  tab.click("Settings")
+  tab.click("Sign out")
+  sign_in_by_form(tab, name, "a-password")
+  tab.visit("/record/measurement")
+}
+
+test "on a shared phone, an unsent record is only shown to whoever typed it" {
+  play(() => {
+    (tab, _) = (Team().ama.open_tab("/record/measurement"), collector("kofi"))
+    tab.type("Note", "Heaped")
+    change_to(tab, "kofi")
+    expect tab.value("Note") == "" and not tab.screen().contains("Heaped")
+    change_to(tab, "ama")
+    expect tab.value("Note") == "Heaped"
   })
 }
 
