@@ -3,14 +3,10 @@
 ## Open questions
 The brief leaves these open. Each has the answer that the app gives today.
 
-- **Do measurements go out of date?** A heap shrinks in the lean season. Today an approved measurement counts for prices of every date until a supervisor retires it, so approving or retiring one also moves past prices per kilogram.
-- **When every chain has to borrow, is a shorter one better than one that borrows less?** The brief says "shortest", so it is. Fewer borrowed figures only break a tie.
-- **May a supervisor approve a measurement of their own?** They may, since a team may have only one supervisor. It waits like any other, and shows who measured it and who approved it.
-- **Who may read the book?** Anyone who makes an account. They see collectors' names, but not their email addresses.
+- **Do measurements go out of date?** A heap shrinks in the lean season. Today an approved measurement counts for prices of every date until a supervisor retires it, so approving or retiring one also moves past prices per kilogram. The owner has left this for the next ticket.
 - **May a supervisor rename a crop, market or measure that has approved measurements?** They may, after a warning that it's for spelling, and no record is kept. But renaming Maize to Yam shows every maize weighing as yam's, and uses it for yam prices from then on, which gets round rules 3 and 5. The alternatives are to refuse it, which would make a typo permanent, or to show the old names.
 - **May two people have the same name?** They may, and anyone can change theirs at any time, which also changes it on their past work. So a collector can make a measurement read as a colleague's, even to the supervisor who approves it. The alternatives are that only supervisors name collectors, or that supervisors see the email address beside the name.
 - **Should a "sent back" remark be kept?** It's erased when the collector sends the measurement again, even unchanged. So a second supervisor can approve it without knowing that the first objected. The alternative is to show earlier remarks until it's approved.
-- **Should there be a limit on a collector's waiting measurements?** There's none, and supervisors get them all on one screen and clear them one at a time. With 21,000 waiting, that reply took 4 seconds and was 14 MB. The alternatives are a quota, or pages and a way to discard many at once.
 
 ## Rules that always hold
 
@@ -31,7 +27,7 @@ The brief leaves these open. Each has the answer that the app gives today.
 ### Prices per kilogram
 5. A weight measured for one crop is never applied to another. Nor is a count, such as tins to a sack.
 6. A chain of local measurements always outranks one with a borrowed figure, however long it is.
-7. Apart from that, the shortest chain is used.
+7. Apart from that, the shortest chain is used. So among chains that borrow, the shorter wins, and fewer borrowed figures only break a tie.
 8. A market only borrows from the markets that a supervisor has named for it. Borrowing goes one way, and a market never lends what it has borrowed.
 9. If there's a chain, the app finds it. If there's none, it shows no price per kilogram, and names what's missing.
 
@@ -42,6 +38,9 @@ The brief leaves these open. Each has the answer that the app gives today.
 13. An approval, a "sent back" remark, a retirement or a permission to borrow bears the name of the supervisor who made it, and the time that they did. Nobody can reword a remark.
 
 ## Other rules that a user would notice
+- Anyone with an account reads the book.
+- A supervisor may approve their own measurement. It waits like any other, and shows who measured it and who approved it.
+- There's no limit on waiting measurements.
 - A price counts as soon as it's recorded. Only measurements wait for approval.
 - A market's approved measurements of the same thing are averaged into one figure. Those of different markets never are.
 - A count works in both directions: if a sack holds 40 tins and weighs 100 kg, a tin weighs 2.5 kg. Counts that were written opposite ways round are averaged the way round that the first to be sent in was written.
