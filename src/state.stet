@@ -149,9 +149,14 @@ pub State is saved_state.Stored {
     State { names, listings, prices: _, submissions: _, measurements: _, borrowings: _ } = after
     is_supervisor = is_by_supervisor(tx)
 
-    only_own_name = names.all_changes(before.names, (user_id, _, _) => user_id == tx.user_id)
-    kept_names =
-      tx.keeps_rule("only a supervisor sets someone else's name", only_own_name or is_supervisor)
+    only_joins = names.all_changes(before.names, (user_id, old_name, _) => {
+      old_name is none and user_id == tx.user_id
+    })
+
+    kept_names = tx.keeps_rule(
+      "only a supervisor sets a name, apart from one's own on joining",
+      only_joins or is_supervisor,
+    )
     proved require kept_names
 
     same_lists = listings.all_changes(before.listings, (_, _, _) => false)

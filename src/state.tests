@@ -12,6 +12,8 @@ table role_of(user_id: Str) -> Role {
 
 fn sample_state() -> State {
   var sample = State {}
+  for id in ["esi", "kofi", "yaw"] { sample.names.insert(id, id) }
+
   for id in ["tamale", "makola", "wa"] {
     sample.listings.insert(id, Listing { kind: :market, name: id })
   }
@@ -81,9 +83,15 @@ fn is_allowed(user_id: Str, make_edit: fn(edit State)) -> Bool {
   tx.broken_rule is none
 }
 
-test "only a supervisor sets someone else's name" {
+test "only a supervisor sets someone else's first name" {
   expect is_allowed(each("ama", "esi"), db => db.names.put("ama", "Ama"))
   expect not is_allowed("kofi", db => db.names.put("ama", "Ama"))
+}
+
+test "only a supervisor changes or removes a name, even one's own" {
+  (user_id, named_id) = (each("esi", "kofi", "yaw"), each("esi", "kofi", "yaw"))
+  expect is_allowed(user_id, db => db.names.put(named_id, "Ama")) == (user_id == "esi")
+  expect is_allowed(user_id, db => db.names.remove(named_id)) == (user_id == "esi")
 }
 
 test "only a supervisor changes the lists" {
