@@ -14,9 +14,9 @@ The brief leaves these open. Each has the answer that the app gives today.
 | Person | May see | May do |
 |-|-|-|
 | A visitor | Nothing | Sign in, or join as a reader |
-| A reader | Prices, charts, approved and retired measurements, who borrows from whom, and what's missing | Change their own name and password |
+| A reader | Prices, charts, approved and retired measurements, who borrows from whom, and what's missing | Change their own password |
 | A collector | The same, and their own unapproved measurements | Also record prices and measurements, correct or delete their own prices, and correct or withdraw their own unapproved measurements |
-| A supervisor | All of that, everyone's unapproved measurements, and the accounts | Also approve, send back and retire measurements, delete any price, say who borrows from whom, keep the lists of markets, crops and measures, and give out roles |
+| A supervisor | All of that, everyone's unapproved measurements, and the accounts | Also approve, send back and retire measurements, delete any price, say who borrows from whom, keep the lists of markets, crops and measures, give out roles, and change anyone's name |
 
 ### Measurements
 1. A measurement counts only once a supervisor has approved it.
@@ -36,6 +36,9 @@ The brief leaves these open. Each has the answer that the app gives today.
 11. Only its collector can correct a price. They or a supervisor can delete it.
 12. Only a supervisor changes the lists or the borrowing, and a market, crop or measure that's in use can't be removed.
 13. An approval, a "sent back" remark, a retirement or a permission to borrow bears the name of the supervisor who made it, and the time that they did. Nobody can reword a remark.
+
+### Names
+14. Only a supervisor changes a person's name, their own or anyone else's. Joining or being invited sets the first.
 
 ## Other rules that a user would notice
 - Anyone with an account reads the book.

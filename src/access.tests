@@ -89,6 +89,7 @@ fn set_up_users(name: Str) -> Customer {
     people: [member],
     staff: [copy supervisor],
     staff_only: [
+      "/_calls/account/rename",
       "/_calls/people/*",
       "/_calls/review/*",
       "/_calls/borrowing/* except /_calls/borrowing/list",

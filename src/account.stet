@@ -11,11 +11,15 @@ pub type UserName = state.UserName
 
 pub fn name_of(db: State, user_id: Str) -> Text { db.names.get(user_id) else "" }
 
+pub fn saved_name(db: State, user_id: Str) -> UserName {
+  db.names.get(user_id) else panic("every account is made with a name")
+}
+
 pub data Profile { name: UserName, role: Role, may_record: Bool, may_supervise: Bool }
 
 export query me(user: User, db: State) -> Profile {
   Profile {
-    name: db.names.get(user.id) else panic("every account is made with a name"),
+    name: saved_name(db, user.id),
     role: roles.with_rank(user.role),
     may_record: access.may_record(user),
     may_supervise: access.may_supervise(user),
@@ -23,6 +27,7 @@ export query me(user: User, db: State) -> Profile {
 }
 
 export mutation rename(user: User, edit db: State, name: Edit<UserName>) -> UserName {
+  access.check_supervisor(user, "change a name")
   new_name = name.over(me(user, db).name)
   db.names.put(user.id, new_name)
   new_name

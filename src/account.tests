@@ -83,12 +83,21 @@ test "nobody joins without the code that was mailed to their address" with scena
   })
 }
 
-test "whoever joins is a reader, and can change their name" with scenarios, test_tabs {
+test "whoever joins is a reader, and has to ask to change their name" with scenarios, test_tabs {
   play(() => {
     tab = open_tab("/account")
     join_by_form(tab, "yaw")
+    expect tab.has_text(css(".me"), "yaw") and tab.texts(css(".me small")) == ["reader"]
+    expect tab.texts(css(".own-name p")) == ["yaw", "To change it, ask a supervisor."]
+    expect not tab.is_visible("Save name")
+  })
+}
+
+test "a supervisor changes their name on their account screen" with scenarios, test_tabs {
+  play(() => {
+    tab = signed_in("supervisor").open_tab("/account")
     tab.type("As others see it beside your work", "Yaw Boateng")
     tab.click("Save name")
-    expect tab.has_text(css(".me"), "Yaw Boateng") and tab.texts(css(".me small")) == ["reader"]
+    expect tab.has_text(css(".me"), "Yaw Boateng")
   })
 }

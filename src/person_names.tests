@@ -1,5 +1,6 @@
 // Who may change a person's name, and how two people of one name are told apart.
 import calls { Edit }
+import test_tabs { css }
 import server/scenarios
 import ./account
 import ./january { January }
@@ -26,5 +27,47 @@ test "only a supervisor can change their own name" {
     expect abena.send(Server.measurements.one(weighing_id)).collector == "Ama"
     _ = esi.send(Server.account.rename(Edit.of("Esi", "Esi Mensah")))
     expect esi.send(Server.account.me()).name == "Esi Mensah"
+  })
+}
+
+test "only a supervisor can change a name by its id, even one's own" {
+  play(() => {
+    January { ama, kofi, esi, abena, .. } = January()
+    renaming = Server.people.rename(id_of(esi, "Kofi"), Edit.of("Kofi", "Ama"))
+    for person in [kofi, ama, abena] {
+      expect person.send(renaming) fails e and e.kind is :forbidden
+    }
+
+    expect kofi.send(Server.account.me()).name == "Kofi"
+    expect esi.send(Server.people.rename("nobody", Edit.of("Kofi", "Ama"))) fails e
+      and e.kind is :not_found
+  })
+}
+
+test "on the People screen a supervisor changes anyone's name, their own too" with test_tabs {
+  play(() => {
+    January { kofi, esi, .. } = January()
+    tab = esi.open_tab("/people")
+    for (email, name) in [("kofi@example.com", "Ama"), ("esi@example.com", "Esi Mensah")] {
+      tab.click("Change {email}")
+      expect tab.is_visible("Disable") == (name == "Ama")
+      tab.click("Change name")
+      tab.type("New name", name)
+      tab.click("Save name")
+    }
+
+    expect tab.texts(css("tbody tr > :first-child"))
+      == ["Abena", "Ama", "Ama", "Esi Mensah", "Supervisor", "Yaw"]
+    expect kofi.send(Server.account.me()).name == "Ama"
+  })
+}
+
+test "a supervisor doesn't undo a change of name that they haven't seen" {
+  play(() => {
+    January { kofi, esi, yaw, .. } = January()
+    id = id_of(esi, "Kofi")
+    _ = esi.send(Server.people.rename(id, Edit.of("Kofi", "Kofi Annan")))
+    expect yaw.send(Server.people.rename(id, Edit.of("Kofi", "Kofi Addo"))) fails _
+    expect kofi.send(Server.account.me()).name == "Kofi Annan"
   })
 }

@@ -5,6 +5,7 @@ import server/scenarios
 import ../share/records { Cedis }
 import ./account
 import ./main { play }
+import ./people { id_of }
 import ./review
 import ./team { Team, day, reader }
 
@@ -28,7 +29,8 @@ const opening_prices: [(Str, Int)] = [
 
 pub fn busy_team() -> Team {
   team = Team()
-  _ = team.ama.send(Server.account.rename(calls.Edit.of("ama", "Ama Owusu")))
+  ama_id = id_of(team.supervisor, "ama")
+  _ = team.supervisor.send(Server.people.rename(ama_id, calls.Edit.of("ama", "Ama Owusu")))
   _ = team.supervisor.send(Server.account.rename(calls.Edit.of("Supervisor", "Esi Mensah")))
   team.let_borrow("Kejetia", "Techiman")
   team.let_borrow("Bolgatanga", "Tamale")

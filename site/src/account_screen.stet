@@ -8,7 +8,18 @@ view AccountScreen() at "/account" in Settings {
   live me = await Server.account.me()
 
   <title>"Your account"</title>
-  <div class="columns"><NameForm name={@me.name}/><PasswordForm/></div>
+  <div class="columns">
+    if @me.may_supervise {
+      <NameForm name={@me.name}/>
+    } else {
+      <div class="card stack own-name">
+        <h2>"Your name"</h2>
+        <p>{@me.name}</p>
+        <p class="muted">"To change it, ask a supervisor."</p>
+      </div>
+    }
+    <PasswordForm/>
+  </div>
 }
 
 view NameForm(name: account.UserName) {
