@@ -5,7 +5,6 @@ The brief leaves these open. Each has the answer that the app gives today.
 
 - **Do measurements go out of date?** A heap shrinks in the lean season. Today an approved measurement counts for prices of every date until a supervisor retires it, so approving or retiring one also moves past prices per kilogram. The owner has left this for the next ticket.
 - **May a supervisor rename a crop, market or measure that has approved measurements?** They may, after a warning that it's for spelling, and no record is kept. But renaming Maize to Yam shows every maize weighing as yam's, and uses it for yam prices from then on, which gets round rules 3 and 5. The alternatives are to refuse it, which would make a typo permanent, or to show the old names.
-- **May two people have the same name?** They may, and anyone can change theirs at any time, which also changes it on their past work. So a collector can make a measurement read as a colleague's, even to the supervisor who approves it. The alternatives are that only supervisors name collectors, or that supervisors see the email address beside the name.
 - **Should a "sent back" remark be kept?** It's erased when the collector sends the measurement again, even unchanged. So a second supervisor can approve it without knowing that the first objected. The alternative is to show earlier remarks until it's approved.
 
 ## Rules that always hold
@@ -16,7 +15,7 @@ The brief leaves these open. Each has the answer that the app gives today.
 | A visitor | Nothing | Sign in, or join as a reader |
 | A reader | Prices, charts, approved and retired measurements, who borrows from whom, and what's missing | Change their own password |
 | A collector | The same, and their own unapproved measurements | Also record prices and measurements, correct or delete their own prices, and correct or withdraw their own unapproved measurements |
-| A supervisor | All of that, everyone's unapproved measurements, and the accounts | Also approve, send back and retire measurements, delete any price, say who borrows from whom, keep the lists of markets, crops and measures, give out roles, and change anyone's name |
+| A supervisor | All of that, everyone's unapproved measurements with their collectors' email addresses, and the accounts | Also approve, send back and retire measurements, delete any price, say who borrows from whom, keep the lists of markets, crops and measures, give out roles, and change anyone's name |
 
 ### Measurements
 1. A measurement counts only once a supervisor has approved it.
@@ -39,6 +38,7 @@ The brief leaves these open. Each has the answer that the app gives today.
 
 ### Names
 14. Only a supervisor changes a person's name, their own or anyone else's. Joining or being invited sets the first.
+15. Only supervisors see other people's email addresses. Two people may share a name, so a supervisor sees the collector's address on each unapproved measurement.
 
 ## Other rules that a user would notice
 - Anyone with an account reads the book.

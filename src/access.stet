@@ -2,6 +2,7 @@
 // themselves.
 import calls
 import server/backend { User }
+import server/members { Members }
 import server/private_rows { Private }
 import ./roles { Role }
 import ./state { Price, State, Submission }
@@ -18,6 +19,14 @@ pub fn check_collector(user: User) {
 // `task` completes the sentence "Only a supervisor can…".
 pub fn check_supervisor(user: User, task: Str) {
   if not may_supervise(user) { fail calls.forbidden("Only a supervisor can {task}.") }
+}
+
+// Returns someone's email address, or none if the user may not see it.
+pub fn email_of(accounts: Members, user: User, member_id: Str) -> Text? {
+  claim if result is not none { user.role >= Role.supervisor.rank() }
+
+  if not may_supervise(user) { return none }
+  copy try accounts.get(member_id)?.name
 }
 
 // ## Prices

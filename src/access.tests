@@ -1,6 +1,6 @@
 import calls { Edit, Seen }
 import server/access_test { Customer }
-import server/scenarios { anonymous }
+import server/scenarios { Reply, anonymous }
 import server/two_worlds
 import ./account { joined, signed_in }
 import ./book
@@ -11,7 +11,7 @@ import ./measurements
 import ./people { invited }
 import ./prices
 import ./submissions
-import ./team { Team, collector }
+import ./team { Team, collector, reader }
 
 // This finds each export by itself, and fails if a user can see or change what's another's, or use
 // what's only for a higher role. What's listed as shared is the book that everyone reads.
@@ -47,6 +47,32 @@ test "only a supervisor can tell what someone's email address is" with scenarios
     _ = team.ama.send(Server.book.of_crop(team.id("Maize"), :ever))
     expect team.ama.send(Server.borrowing.allow(team.id("Ho"), team.id("Wa"))) fails _
   })
+}
+
+// Everyone in a scene has the same password, so an outsider could find the address by signing in.
+test "a collector's work doesn't give their email address away" with scenarios {
+  set_time_limit(5m)
+  two_worlds.run(play, except: ["POST /_calls/account/sign_in"], worlds => {
+    (team, yaw) = (Team(), reader())
+    _ = worlds.secretly_either(
+      owner: team.supervisor,
+      outsiders: [team.ama, copy yaw, anonymous()],
+      () => work_as_kofi(team, "kofi"),
+      () => work_as_kofi(team, "addo"),
+    )
+    add_records(team)
+    for outsider in [team.ama, yaw] {
+      expect outsider.send(Server.borrowing.allow(team.id("Ho"), team.id("Wa"))) fails _
+    }
+  })
+}
+
+// `mailbox` is the part of his address before the @.
+fn work_as_kofi(team: Team, mailbox: account.UserName) -> Reply {
+  (kofi, id) = invited(mailbox, :collector)
+  (kofis, words) = (Team { ..team, ama: kofi }, "Ho Maize tin = 9 kg")
+  _ = (kofis.price("Ho Maize tin", 20), kofis.measure(words), kofis.submit(words))
+  team.supervisor.post_call(Server.people.rename(id, Edit.of(mailbox, "Kofi Addo")))
 }
 
 test "another collector can't tell what an unapproved measurement says" with scenarios {

@@ -4,6 +4,7 @@ import time
 import extra/data_table { Query }
 import server/backend
 import server/private_rows { Private }
+import server/saved_state
 import ../share/period { Period }
 import ../share/records { Amount, Cedis, Cost, Observation, Quote, Subject, Thousandths, Unit }
 import ./agreement
@@ -43,7 +44,7 @@ test "the charts are the model's" (seed: u64, period: Period) {
 
 test "the averages and flags beside unapproved measurements are the model's" (seed: u64) {
   model = drawn_book(seed)
-  agreement.expect_comparisons(model, submissions.list(backend.fake_user("ama"), saved(model)))
+  agreement.expect_comparisons(model, unapproved_for(backend.fake_user("ama"), saved(model)))
 }
 
 // privacy.stet can't cover these replies, since they do depend on the user's own measurements.
@@ -57,12 +58,16 @@ test "others' unapproved measurements make no difference to what a reader is sen
     }
   }
 
-  expect submissions.list(kofi, db) == submissions.list(kofi, alone)
+  expect unapproved_for(kofi, db) == unapproved_for(kofi, alone)
   expect submissions.count_for_me(kofi, db) == submissions.count_for_me(kofi, alone)
   expect gaps.list(kofi, db) == gaps.list(kofi, alone)
   for sale in model.sales {
     expect workings.of_price(kofi, db, sale.id) == workings.of_price(kofi, alone, sale.id)
   }
+}
+
+fn unapproved_for(user: backend.User, db: State) -> List<submissions.Unapproved> {
+  submissions.shown_to(user, db, saved_state.fake_tx(user.id, now, 0).members)
 }
 
 // ## Drawing a book

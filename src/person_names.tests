@@ -7,6 +7,8 @@ import ./january { January }
 import ./main { play }
 import ./measurements
 import ./people { id_of }
+import ./submissions
+import ./workings
 
 with scenarios
 
@@ -69,5 +71,35 @@ test "a supervisor doesn't undo a change of name that they haven't seen" {
     _ = esi.send(Server.people.rename(id, Edit.of("Kofi", "Kofi Annan")))
     expect yaw.send(Server.people.rename(id, Edit.of("Kofi", "Kofi Addo"))) fails _
     expect kofi.send(Server.account.me()).name == "Kofi Annan"
+  })
+}
+
+test "supervisors, and nobody else, tell two Amas apart by their addresses" with test_tabs {
+  play(() => {
+    January { team, ama, kofi, esi, yaw, abena, price_id, .. } = January()
+    _ = esi.send(Server.people.rename(id_of(esi, "Kofi"), Edit.of("Kofi", "Ama")))
+    for (collector, weight) in [(kofi, 9), (ama, 3)] {
+      weighing = team.observation("Ho Maize tin = {weight} kg", "2027-01-08")
+      _ = collector.send(Server.submissions.submit(weighing))
+      expect not collector.post_call(Server.submissions.list()).contains("@example.com")
+    }
+
+    (office, field) =
+      (yaw.open_tab("/measurements/waiting"), kofi.open_tab("/measurements/waiting"))
+    expect field.texts(css(".submission hgroup p")) == ["Jan 8, 2027 · measured by Ama"]
+    expect office.texts(css(".submission hgroup > *")) == [
+      "Maize in Ho: 1 tin weighs 9 kg",
+      "Jan 8, 2027 · measured by Ama (kofi@example.com)",
+      "Maize in Ho: 1 tin weighs 3 kg",
+      "Jan 8, 2027 · measured by Ama (ama@example.com)",
+    ]
+
+    office.click(css(".submission:last-child .primary"))
+    office.click("Approve")
+    for person in [abena, kofi, ama] {
+      reply = person.post_call(Server.workings.of_price(price_id))
+      expect reply.contains("weighs 9 kg") and reply.contains("weighs 3 kg")
+      expect not reply.contains("@example.com")
+    }
   })
 }

@@ -1,13 +1,15 @@
 // Measurements that haven't been approved. They're in a table of their own, which nothing that
 // works out a price ever reads.
 import calls { Edit, Seen }
-import server/backend { Tx, User }
+import server/backend { Request, Tx, User }
+import server/members { Members }
 import server/private_rows { Private }
 import ../share/records { Observation }
 import ./access
 import ./account
 import ./comparison { Comparison }
-import ./state { State, Submission }
+import ./roles { Role }
+import ./state { database, State, Submission }
 import ./validation
 import ./wording { Names, Remark }
 
@@ -17,16 +19,27 @@ pub data Unapproved {
   names: Names,
   finding: Text,
   collector: Text,
+  collector_email: Text?,  // Two people may share a name.
   sent_back: Remark?,
   comparison: Comparison,
   may_change: Bool,
   is_my_turn: Bool,
 }
 
+// Email addresses are kept with the accounts, which a query that takes the State can't read.
+export query list(user: User, request: Request) -> List<Unapproved> {
+  accounts = database.members()
+  database.read(request, db => shown_to(user, db, accounts))
+}
+
 // Those that the user may see, oldest first.
-export query list(user: User, db: State) -> List<Unapproved> {
+pub fn shown_to(user: User, db: State, accounts: Members) -> List<Unapproved> {
   claim if succeeds {
     every it in result { access.may_see(db, user, it.id) }
+  }
+
+  claim if succeeds and user.role < Role.supervisor.rank() {
+    every it in result { it.collector_email is none }
   }
 
   access.submission_ids(db, user).map(id => {
@@ -37,6 +50,7 @@ export query list(user: User, db: State) -> List<Unapproved> {
       names: wording.names(db, saved.observation.subject),
       finding: wording.finding(db, saved.observation),
       collector: account.name_of(db, collector_id),
+      collector_email: access.email_of(accounts, user, collector_id),
       sent_back: saved.sent_back.map(objection => wording.remark(db, objection)),
       comparison: comparison.compare(db, saved.observation),
       may_change: access.may_change_work_of(user, collector_id),

@@ -35,7 +35,10 @@ view SubmissionCard(submission: Unapproved, catalog: Catalog, may_decide: Bool) 
     <div class="stack">
       <hgroup>
         <h2>"{submission.names.crop} in {submission.names.market}: {submission.finding}"</h2>
-        <p>"{locale.date(@observation.day)} · measured by {submission.collector}"</p>
+        <p>
+          "{locale.date(@observation.day)} · measured by {submission.collector}"
+          if submission.collector_email is some(email) { " ({email})" }
+        </p>
       </hgroup>
       if not @observation.note.is_blank() { <p class="note">{@observation.note}</p> }
       <Benchmarks comparison={submission.comparison} market={submission.names.market}/>
