@@ -13,6 +13,17 @@ fn is_signed(tx: saved_state.Tx, supervisor_id: Str, at: Moment) -> Bool {
   is_by_supervisor(tx) and supervisor_id == tx.user_id and at == tx.now
 }
 
+// A listing's renames only go with it, and an invariant keeps one that's in use.
+fn are_renames_recorded(before: State, after: State, tx: saved_state.Tx) -> Bool {
+  after.listings.all_changes(before.listings, (_, old_row, new_row) => {
+    now = new_row else return true
+    was = old_row else return now.renames.is_empty()
+    if now.name == was.name { return now.renames == was.renames }
+    rename = Rename { from: was.name, to: now.name, supervisor_id: tx.user_id, at: tx.now }
+    now.renames == was.renames + [rename]
+  })
+}
+
 fn is_borrowing_supervised(before: State, after: State, tx: saved_state.Tx) -> Bool {
   after.borrowings.all_changes(before.borrowings, (_, _, new_row) => match new_row {
     some(permission) => is_signed(tx, permission.supervisor_id, permission.since)

@@ -15,8 +15,10 @@ import ./roles { Role }
 pub type UserName = Text
   where not it.is_blank() and it.char_count() <= 100, "Enter a name of up to 100 characters."
 
-// A market, a crop or a measure.
-pub data Listing { kind: Kind, name: Name }
+pub data Rename { from: Name, to: Name, supervisor_id: Text, at: Moment }
+
+// A market, a crop or a measure. Its renames are oldest first.
+pub data Listing { kind: Kind, name: Name, renames: List<Rename> = [] }
 
 pub fn Listing.name_key(self) -> (Text, Text) { (@kind.name, unicode.name_key(@name)) }
 
@@ -162,6 +164,12 @@ pub State is saved_state.Stored {
     same_lists = listings.all_changes(before.listings, (_, _, _) => false)
     kept_lists = tx.keeps_rule("only a supervisor changes the lists", same_lists or is_supervisor)
     proved require kept_lists
+
+    kept_renames = tx.keeps_rule(
+      "each rename is put on record, and stays there",
+      are_renames_recorded(before, after, tx),
+    )
+    proved require kept_renames
 
     kept_borrowing = tx.keeps_rule(
       "only a supervisor says who borrows",

@@ -26,6 +26,7 @@ fn sample_state() -> State {
     sample.listings.insert(id, Listing { kind: :measure, name: id })
   }
 
+  sample.listings.insert("millet", millet_after([corn_to_millet]))
   sample.prices.insert("price", price_by("ama"))
   sample.submissions.insert("waiting", sent_by("ama", weighing(2.5)))
   sample.submissions.insert("sent back", sent_back(objection_by("esi")))
@@ -38,6 +39,17 @@ fn sample_state() -> State {
 const today = time.Date { year: 2027, month: 3, day: 1 }
 const tomorrow = time.Date { year: 2027, month: 3, day: 2 }
 const this_moment = today.start_of_day()
+
+const corn_to_millet = Rename {
+  from: "corn",
+  to: "millet",
+  supervisor_id: "abena",
+  at: Moment.epoch(),
+}
+
+fn millet_after(renames: [Rename], name: Name = "millet") -> Listing {
+  Listing { kind: :crop, name, renames }
+}
 
 fn tin_of(crop_id: Str) -> Subject { Subject { market_id: "tamale", crop_id, measure_id: "tin" } }
 
@@ -96,10 +108,44 @@ test "only a supervisor changes or removes a name, even one's own" {
 
 test "only a supervisor changes the lists" {
   user_id = each("esi", "ama", "yaw")
-  yam = Listing { kind: :crop, name: "Yam" }
-  expect is_allowed(user_id, db => db.listings.put("yam", yam)) == (user_id == "esi")
-  expect is_allowed(user_id, db => db.listings.put("gari", yam)) == (user_id == "esi")
+  rice = Listing { kind: :crop, name: "Rice" }
+  rename = Rename { from: "gari", to: "Rice", supervisor_id: user_id, at: this_moment }
+  renamed = Listing { ..rice, renames: [rename] }
+  expect is_allowed(user_id, db => db.listings.put("rice", rice)) == (user_id == "esi")
+  expect is_allowed(user_id, db => db.listings.put("gari", renamed)) == (user_id == "esi")
   expect is_allowed(user_id, db => db.listings.remove("gari")) == (user_id == "esi")
+}
+
+const millet_to_rice = Rename { from: "millet", to: "rice", supervisor_id: "esi", at: this_moment }
+
+fn may_list(id: Str, listing: Listing) -> Bool {
+  is_allowed("esi", db => db.listings.put(id, listing))
+}
+
+test "a name only changes with a true record of who changed it, when, and from what to what" {
+  expect may_list("millet", millet_after([corn_to_millet, millet_to_rice], "rice"))
+  expect not may_list("millet", millet_after([corn_to_millet], "rice"))
+  untrue = each(
+    Rename { ..millet_to_rice, from: "corn" },
+    Rename { ..millet_to_rice, to: "corn" },
+    Rename { ..millet_to_rice, supervisor_id: "abena" },
+    Rename { ..millet_to_rice, at: Moment.epoch() },
+  )
+  expect not may_list("millet", millet_after([corn_to_millet, untrue], "rice"))
+}
+
+test "no rename is changed, removed or made up, but an unused entry's go with it" {
+  reworded = Rename { ..corn_to_millet, from: "millets" }
+  expect not may_list("millet", millet_after([]))
+  expect not may_list("millet", millet_after([reworded]))
+  expect not may_list("millet", millet_after([millet_to_rice], "rice"))
+  expect not may_list("millet", millet_after([reworded, millet_to_rice], "rice"))
+  expect not may_list("millet", millet_after([
+    corn_to_millet,
+    Rename { ..millet_to_rice, to: "millet" },
+  ]))
+  expect not may_list("rice", millet_after([millet_to_rice], "rice"))
+  expect is_allowed("esi", db => db.listings.remove("millet"))
 }
 
 test "only its collector writes a price" {
