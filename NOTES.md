@@ -4,7 +4,6 @@
 The brief leaves these open. Each has the answer that the app gives today.
 
 - **Do measurements go out of date?** A heap shrinks in the lean season. Today an approved measurement counts for prices of every date until a supervisor retires it, so approving or retiring one also moves past prices per kilogram. The owner has left this for the next ticket.
-- **May a supervisor rename a crop, market or measure that has approved measurements?** They may, after a warning that it's for spelling, and no record is kept. But renaming Maize to Yam shows every maize weighing as yam's, and uses it for yam prices from then on, which gets round rules 3 and 5. The alternatives are to refuse it, which would make a typo permanent, or to show the old names.
 - **Should a "sent back" remark be kept?** It's erased when the collector sends the measurement again, even unchanged. So a second supervisor can approve it without knowing that the first objected. The alternative is to show earlier remarks until it's approved.
 
 ## Rules that always hold
@@ -13,7 +12,7 @@ The brief leaves these open. Each has the answer that the app gives today.
 | Person | May see | May do |
 |-|-|-|
 | A visitor | Nothing | Sign in, or join as a reader |
-| A reader | Prices, charts, approved and retired measurements, who borrows from whom, and what's missing | Change their own password |
+| A reader | Prices, charts, approved and retired measurements, renames, who borrows from whom, and what's missing | Change their own password |
 | A collector | The same, and their own unapproved measurements | Also record prices and measurements, correct or delete their own prices, and correct or withdraw their own unapproved measurements |
 | A supervisor | All of that, everyone's unapproved measurements with their collectors' email addresses, and the accounts | Also approve, send back and retire measurements, delete any price, say who borrows from whom, keep the lists of markets, crops and measures, give out roles, and change anyone's name |
 
@@ -39,6 +38,7 @@ The brief leaves these open. Each has the answer that the app gives today.
 ### Names
 14. Only a supervisor changes a person's name, their own or anyone else's. Joining or being invited sets the first.
 15. Only supervisors see other people's email addresses. Two people may share a name, so a supervisor sees the collector's address on each unapproved measurement.
+16. No market, crop or measure changes its name without a record of the old name, the new one, the supervisor and the time. Nobody can change or remove that, except that removing an unused entry takes its renames with it.
 
 ## Other rules that a user would notice
 - Anyone with an account reads the book.
@@ -58,4 +58,6 @@ The brief leaves these open. Each has the answer that the app gives today.
 - A waiting measurement is flagged if it's 15% or more from its market's approved average.
 - Prices are in cedis, from 0.01 to 1,000,000. A measurement is from 0.001 to 10,000. Days are Ghana's, which are UTC's, from the year 2000 on.
 - A table's search, filters and order are refused if they come to over 20,000 bytes, which is about 500 ticked boxes.
-- Two names in one list can't differ only in capitals, spacing or invisible characters. Renaming is for spelling: the records keep pointing at the same market, crop or measure.
+- Two names in one list can't differ only in capitals, spacing or invisible characters. Renaming is for spelling: the records keep pointing at the same market, crop or measure, so no price per kilogram changes.
+- Saving the same name again isn't a rename, even with spare spaces. Changing a capital is.
+- The Lists screen shows each entry's renames to everyone, oldest first. A measurement shows those of its market, its crop and its measures that were made on or after the day it was measured: while it's unapproved, on its own screen, and in a price's working.

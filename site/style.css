@@ -36,6 +36,7 @@ fieldset[name=code] { display: contents }
 /* What several screens show */
 .list small { white-space: normal }
 .note { font-style: italic; overflow-wrap: anywhere }
+.rename { display: block; color: var(--warning); overflow-wrap: anywhere }
 .gap { --gap: .6rem }
 .gap p:not(.status) { color: var(--muted-foreground) }
 .gap .row:empty { display: none }

@@ -21,6 +21,7 @@ test "each route keeps users apart" with scenarios {
     :shared("/_calls/account/join"),
     :shared("/_calls/reset/*"),
     :shared("/_calls/lists/all"),
+    :shared("/_calls/renames/by_entry"),
     :shared("/_calls/gaps/list"),
     :shared("/_calls/book/*"),
     :shared("/_calls/price_list/*"),

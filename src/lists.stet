@@ -4,7 +4,7 @@ import unicode
 import server/backend { Tx, User }
 import ../share/catalog { Catalog, Entry, Kind, Name }
 import ./access
-import ./state { Listing, State }
+import ./state { Listing, Rename, State }
 import ./usual_names
 
 export query all(_user: User, db: State) -> Catalog {
@@ -38,12 +38,21 @@ export mutation add_usual(user: User, edit db: State, edit tx: Tx) {
   }
 }
 
-export mutation rename(user: User, edit db: State, id: Text, name: Edit<Name>) -> Name {
+export mutation rename(
+  user: User,
+  edit db: State,
+  edit tx: Tx,
+  id: Text,
+  name: Edit<Name>,
+) -> Name {
   access.check_supervisor(user, "change the lists")
   saved = db.listings.get(id) else fail calls.not_found("That has been removed from the list.")
-  renamed = unique_listing(db, id, saved.kind, name.over(saved.name))
-  db.listings.put(id, renamed)
-  renamed.name
+  new_name = unique_listing(db, id, saved.kind, name.over(saved.name)).name
+  if new_name == saved.name { return new_name }
+
+  record = Rename { from: saved.name, to: new_name, supervisor_id: user.id, at: tx.now }
+  db.listings.put(id, Listing { ..saved, name: new_name, renames: saved.renames + [record] })
+  new_name
 }
 
 export mutation remove(user: User, edit db: State, seen: Seen<Entry>) {

@@ -6,6 +6,7 @@ import unicode
 import extra/data_table { Query, ServerPage }
 import server/backend { User }
 import ./account
+import ./renames { Renaming }
 import ./state { Measurement, State }
 import ./table_query { Sieve }
 import ./wording { Names, Remark }
@@ -20,6 +21,7 @@ pub data Approved {
   approver: Text,
   approved_on: time.Date,
   retired: Remark?,
+  renames: List<Renaming> = [],  // The table leaves these out.
 }
 
 pub Approved is fields.Fields
@@ -53,10 +55,14 @@ fn sort(edit rows: List<Approved>, order: data_table.Sort) {
 
 export query one(_user: User, db: State, id: Text) -> Approved {
   saved = db.measurements.get(id) else fail calls.not_found("That measurement isn't approved.")
-  describe(db, id, saved)
+  describe_in_full(db, id, saved)
 }
 
-pub fn describe(db: State, id: Str, saved: Measurement) -> Approved {
+pub fn describe_in_full(db: State, id: Str, saved: Measurement) -> Approved {
+  Approved { ..describe(db, id, saved), renames: renames.since(db, saved.observation) }
+}
+
+fn describe(db: State, id: Str, saved: Measurement) -> Approved {
   Approved {
     id,
     names: wording.names(db, saved.observation.subject),

@@ -16,6 +16,7 @@ import ./lists
 import ./measurements { Approved }
 import ./price_list { PriceRow }
 import ./rates { Rate }
+import ./renames { Renaming }
 import ./roles { Role }
 import ./state { State, Submission }
 
@@ -41,6 +42,7 @@ pub data Arguments { id: Text, period: Period, query: Query, quote: Quote }
 data Replies {
   me: Outcome<account.Profile>,
   lists: Outcome<Catalog>,
+  renames: Outcome<Map<Text, List<Renaming>>>,
   borrowing: Outcome<List<Borrower>>,
   overview: Outcome<List<CropPrices>>,
   chart: Outcome<CropPrices>,
@@ -56,6 +58,7 @@ fn replies(user: User, db: State, now: Now, asked: Arguments) -> Replies {
   Replies {
     me: outcome(() => account.me(user, db)),
     lists: outcome(() => lists.all(user, db)),
+    renames: outcome(() => renames.by_entry(user, db)),
     borrowing: outcome(() => borrowing.list(user, db)),
     overview: outcome(() => book.overview(user, db, now, asked.period)),
     chart: outcome(() => book.of_crop(user, db, now, asked.id, asked.period)),

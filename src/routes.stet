@@ -11,6 +11,7 @@ import ./measurements
 import ./people
 import ./price_list
 import ./prices
+import ./renames
 import ./reset
 import ./review
 import ./state { database }
@@ -34,6 +35,7 @@ pub fn add(edit router: backend.Router) {
   people.add_routes(edit router)
   price_list.add_routes(edit router)
   prices.add_routes(edit router)
+  renames.add_routes(edit router)
   reset.add_routes(edit router)
   review.add_routes(edit router)
   submissions.add_routes(edit router)

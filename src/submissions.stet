@@ -8,6 +8,7 @@ import ../share/records { Observation }
 import ./access
 import ./account
 import ./comparison { Comparison }
+import ./renames { Renaming }
 import ./roles { Role }
 import ./state { database, State, Submission }
 import ./validation
@@ -21,6 +22,7 @@ pub data Unapproved {
   collector: Text,
   collector_email: Text?,  // Two people may share a name.
   sent_back: Remark?,
+  renames: List<Renaming>,
   comparison: Comparison,
   may_change: Bool,
   is_my_turn: Bool,
@@ -52,6 +54,7 @@ pub fn shown_to(user: User, db: State, accounts: Members) -> List<Unapproved> {
       collector: account.name_of(db, collector_id),
       collector_email: access.email_of(accounts, user, collector_id),
       sent_back: saved.sent_back.map(objection => wording.remark(db, objection)),
+      renames: renames.since(db, saved.observation),
       comparison: comparison.compare(db, saved.observation),
       may_change: access.may_change_work_of(user, collector_id),
       is_my_turn: access.is_turn_of(db, user, id),

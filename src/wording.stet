@@ -11,7 +11,7 @@ pub data Names { market: Text, crop: Text, measure: Text }
 pub data Remark { supervisor: Text, day: time.Date, reason: Text }
 
 pub fn name_of(db: State, listing_id: Str) -> Text {
-  db.listings.get(listing_id)?.name else panic("what's in use stays on its list")
+  db.listings.read(listing_id, listing => copy listing.name) else panic("what's in use stays on its list")
 }
 
 pub fn names(db: State, subject: Subject) -> Names {

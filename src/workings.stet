@@ -85,6 +85,6 @@ fn describe_link(db: State, step: Step) -> Link {
   Link {
     finding: wording.figure(db, arithmetic.figure(step)),
     lender: step.hop.lender_id.map(id => wording.name_of(db, id)),
-    measurements: step.evidence.map(((id, saved)) => measurements.describe(db, id, saved)),
+    measurements: step.evidence.map(((id, saved)) => measurements.describe_in_full(db, id, saved)),
   }
 }

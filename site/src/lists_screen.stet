@@ -5,11 +5,14 @@ import icons { Icon }
 import ../../share/catalog { Entry, Kind }
 import ../../src/account
 import ../../src/lists
+import ../../src/renames { Renaming }
 import ./layout { Settings }
+import ./parts { Renames }
 
 view ListsScreen() at "/lists" in Settings {
   live me = await Server.account.me()
   live catalog = await Server.lists.all()
+  live history = await Server.renames.by_entry()
 
   <title>"Lists"</title>
   if @me.may_supervise and @catalog.has_empty_list() {
@@ -22,12 +25,12 @@ view ListsScreen() at "/lists" in Settings {
   }
   <div class="columns">
     for kind in Kind.all {
-      <ListCard kind={kind} entries={@catalog.entries(kind)} may_change={@me.may_supervise}/>
+      <ListCard kind={kind} entries={@catalog.entries(kind)} history={@history} may_change={@me.may_supervise}/>
     }
   </div>
 }
 
-view ListCard(kind: Kind, entries: [Entry], may_change: Bool) {
+view ListCard(kind: Kind, entries: [Entry], history: Map<Text, List<Renaming>>, may_change: Bool) {
   <div class="card stack {kind.name}-list">
     <h2>{kind.title}</h2>
     if may_change {
@@ -46,12 +49,12 @@ view ListCard(kind: Kind, entries: [Entry], may_change: Bool) {
     }
     if entries.is_empty() { <p class="muted">"There are no {kind.name}s yet."</p> }
     <ul class="list">
-      for entry in entries { <EntryRow entry={entry} may_change={may_change}/> }
+      for entry in entries { <EntryRow entry={entry} renames={history.get(entry.id) else []} may_change={may_change}/> }
     </ul>
   </div>
 }
 
-view EntryRow(entry: Entry, may_change: Bool) {
+view EntryRow(entry: Entry, renames: [Renaming], may_change: Bool) {
   live decision = calls.deciding_on(entry)
   var is_renaming = false
 
@@ -59,7 +62,7 @@ view EntryRow(entry: Entry, may_change: Bool) {
     if @is_renaming {
       <Renamer entry={entry} on.close={@is_renaming = false}/>
     } else {
-      <p>{entry.name}</p>
+      <div><p>{entry.name}</p><Renames renames={renames}/></div>
       if may_change {
         <button
           class="ghost icon small"
@@ -97,6 +100,6 @@ view Renamer(entry: Entry, on.close) {
     <div><input aria-label="Name" value={edit @draft} required autofocus/></div>
     <button class="primary">"Save"</button>
     <button type="button" on.click={on.close()}>"Cancel"</button>
-    <small>"This is for spelling. Every record about {entry.name} will show the new name."</small>
+    <small>"This is for spelling. Every record about {entry.name} will show the new name, and the change stays on record."</small>
   </form>
 }

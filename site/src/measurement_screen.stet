@@ -5,6 +5,7 @@ import ../../src/account
 import ../../src/measurements
 import ../../src/review
 import ./layout { Shell }
+import ./parts { Renames }
 import ./reason_dialog { ReasonDialog }
 
 view MeasurementScreen(id: Text) at "/measurements/{id}" in Shell {
@@ -31,6 +32,7 @@ view MeasurementScreen(id: Text) at "/measurements/{id}" in Shell {
       }
     </ul>
   </div>
+  if not @record.renames.is_empty() { <p><Renames renames={@record.renames}/></p> }
   if @record.retired is none {
     <p class="muted">
       "Nobody can change this now. If it's wrong or out of date, a supervisor can retire it."

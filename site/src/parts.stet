@@ -5,6 +5,7 @@ import extra/data_table { FilterOption }
 import ../../share/catalog { Entry }
 import ../../share/records { Cedis }
 import ../../src/rates { Rate }
+import ../../src/renames { Renaming }
 import ./visit
 
 pub fn cedis(amount: Cedis) -> Text { "GH₵{locale.number(amount, decimals: 2)}" }
@@ -24,5 +25,13 @@ pub view SourceBadge(rate: Rate?) {
     some(false) => <span class="badge success">"Local"</span>
     some(true) => <span class="badge warning">"Borrowed"</span>
     none => <span class="badge danger">"Missing"</span>
+  }
+}
+
+pub view Renames(renames: [Renaming]) {
+  for i, it in renames key i {
+    <small class="rename">
+      "{it.supervisor} renamed {it.from} to {it.to} on {locale.date(it.day)}"
+    </small>
   }
 }

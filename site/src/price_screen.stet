@@ -6,7 +6,7 @@ import ../../src/measurements { Approved }
 import ../../src/workings { Link, Working }
 import ./gap_advice { GapAdvice }
 import ./layout { Shell }
-import ./parts { SourceBadge, cedis }
+import ./parts { Renames, SourceBadge, cedis }
 import ./price_actions { PriceActions }
 
 view PriceScreen(id: Text) at "/prices/{id}" in Shell {
@@ -96,6 +96,7 @@ view MeasurementLine(measurement: Approved) {
         "{locale.date(measurement.day)} · measured by {measurement.collector} · approved by {measurement.approver}"
       </small>
       if not measurement.note.is_blank() { <small class="note">{measurement.note}</small> }
+      <Renames renames={measurement.renames}/>
     </div>
   </li>
 }

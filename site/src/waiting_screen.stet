@@ -6,6 +6,7 @@ import ../../src/comparison { Comparison }
 import ../../src/lists
 import ../../src/submissions { Unapproved }
 import ./layout { Measuring }
+import ./parts { Renames }
 import ./submission_actions { SubmissionActions }
 
 view WaitingScreen() at "/measurements/waiting" in Measuring {
@@ -41,6 +42,7 @@ view SubmissionCard(submission: Unapproved, catalog: Catalog, may_decide: Bool) 
         </p>
       </hgroup>
       if not @observation.note.is_blank() { <p class="note">{@observation.note}</p> }
+      if not submission.renames.is_empty() { <p><Renames renames={submission.renames}/></p> }
       <Benchmarks comparison={submission.comparison} market={submission.names.market}/>
       if submission.sent_back is some(remark) {
         <p class="alert danger">"{remark.supervisor} sent this back: {remark.reason}"</p>
