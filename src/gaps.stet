@@ -81,7 +81,7 @@ pub type Backlog { waiting: Map<(Text, Text), List<Observation>> }
 
 pub fn Backlog.new(db: State, user: User) -> Backlog {
   observations = access.submission_ids(db, user).filter_map(id => {
-    (_, Submission { observation, sent_back }) = access.submission(db, user, id)
+    (_, Submission { observation, sent_back, .. }) = access.submission(db, user, id)
     if sent_back is none { some(observation) } else { none }
   })
 

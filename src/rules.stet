@@ -59,7 +59,7 @@ fn are_submissions_own(before: State, after: State, tx: saved_state.Tx) -> Bool 
   })
 }
 
-// What a collector saves never has a supervisor's remark on it.
+// What a collector saves is waiting for a supervisor.
 fn sends_in(tx: saved_state.Tx, now: Private<Submission>) -> Bool {
   is_by_collector(tx, now.owner) and inside(now) is some(saved) and saved.sent_back is none
 }
@@ -69,7 +69,17 @@ fn sends_back(tx: saved_state.Tx, was: Private<Submission>, now: Private<Submiss
   saved = inside(now) else return false
   objection = saved.sent_back else return false
   is_signed(tx, objection.supervisor_id, objection.at)
-    and inside(was) == Submission { observation: saved.observation, sent_back: none }
+    and inside(was) == Submission { ..saved, sent_back: none }
+}
+
+// The earlier remarks only ever gain the one that the measurement was sent back with.
+fn do_remarks_stay(before: State, after: State) -> Bool {
+  after.submissions.all_changes(before.submissions, (_, old_row, new_row) => {
+    now = inside(new_row else return true) else return false
+    was = inside(old_row else return now.earlier.is_empty()) else return false
+    objection = was.sent_back else return now.earlier == was.earlier
+    now.earlier == was.earlier + [Round { objection, observation: was.observation }]
+  })
 }
 
 fn are_approvals_faithful(before: State, after: State, tx: saved_state.Tx) -> Bool {
@@ -78,7 +88,8 @@ fn are_approvals_faithful(before: State, after: State, tx: saved_state.Tx) -> Bo
     sent = before.submissions.get(id) else return false
     is_signed(tx, approved.approver_id, approved.approved_at)
       and approved.collector_id == sent.owner
-      and inside(sent) == Submission { observation: approved.observation, sent_back: none }
+      and inside(sent)?.observation == approved.observation
+      and inside(sent)?.sent_back is none
       and approved.retired is none
       and not after.submissions.has(id)
   })

@@ -48,8 +48,16 @@ pub PriceIndexes is store.Indexes<Text, Price> {
 // Why a supervisor sent a measurement back, or retired it.
 pub data Objection { supervisor_id: Text, at: Moment, reason: Reason }
 
-// A measurement that hasn't been approved. Its row's owner is its collector.
-pub data Submission { observation: Observation, sent_back: Objection? = none }
+// A time that a measurement was sent back, and what it said then.
+pub data Round { objection: Objection, observation: Observation }
+
+// A measurement that hasn't been approved. Its row's owner is its collector. When they send it
+// again, `sent_back` moves to the end of `earlier`.
+pub data Submission {
+  observation: Observation,
+  sent_back: Objection? = none,
+  earlier: List<Round> = [],
+}
 
 pub data SubmissionIndexes { collector: store.Index<Text>, mentions: store.Index<Text> }
 
@@ -188,6 +196,12 @@ pub State is saved_state.Stored {
       are_submissions_own(before, after, tx),
     )
     proved require kept_submissions
+
+    kept_remarks = tx.keeps_rule(
+      "a remark stays as it is for as long as its measurement is unapproved",
+      do_remarks_stay(before, after),
+    )
+    proved require kept_remarks
 
     kept_approvals = tx.keeps_rule(
       "a measurement is approved by a supervisor, just as its collector sent it",

@@ -30,6 +30,11 @@ fn sample_state() -> State {
   sample.prices.insert("price", price_by("ama"))
   sample.submissions.insert("waiting", sent_by("ama", weighing(2.5)))
   sample.submissions.insert("sent back", sent_back(objection_by("esi")))
+  sample.submissions.insert("sent again", after_rounds([round_by("abena")]))
+  sample.submissions.insert(
+    "sent back twice",
+    after_rounds([round_by("abena")], objection_by("esi")),
+  )
   sample.measurements.insert("approved", approved_by("esi"))
   sample.measurements.insert("retired", retired_by("esi"))
   sample.borrowings.insert(("wa", "tamale"), permission_by("esi"))
@@ -71,6 +76,18 @@ fn objection_by(supervisor_id: Str, at: Moment = this_moment) -> Objection {
 
 fn sent_back(objection: Objection, amount: Amount = 2.5) -> Private<Submission> {
   Private("ama", Submission { observation: weighing(amount), sent_back: objection })
+}
+
+fn round_by(supervisor_id: Str, amount: Amount = 2.5) -> Round {
+  Round { objection: objection_by(supervisor_id), observation: weighing(amount) }
+}
+
+fn after_rounds(
+  earlier: [Round],
+  objection: Objection? = none,
+  amount: Amount = 2.5,
+) -> Private<Submission> {
+  Private("ama", Submission { observation: weighing(amount), sent_back: objection, earlier })
 }
 
 fn approved_by(approver_id: Str, amount: Amount = 2.5, collector_id: Str = "ama") -> Measurement {
@@ -194,7 +211,8 @@ test "a supervisor can send a measurement back, but not with other figures" {
 }
 
 test "only its collector sends a measurement again" {
-  (user_id, again) = (each("esi", "ama", "kofi"), sent_by("ama", weighing(each(2.5, 3))))
+  user_id = each("esi", "ama", "kofi")
+  again = after_rounds([round_by("esi")], amount: each(2.5, 3))
   expect is_allowed(user_id, db => db.submissions.put("sent back", again)) == (user_id == "ama")
 }
 
@@ -217,6 +235,34 @@ test "nobody rewords a remark, or leaves it on other figures" {
   expect not is_allowed(user_id, db => db.submissions.put("sent back", changed))
 }
 
+test "a change keeps just the remarks that there were, in order, with what each was about" {
+  (abenas, esis) = (round_by("abena"), round_by("esi"))
+  reworded = Round { ..abenas, objection: Objection { ..abenas.objection, reason: "Well done" } }
+  (user_id, id, objection, kept): (Str, Str, Objection?, List<Round>) = each(
+    ("ama", "new", none, []),
+    ("ama", "waiting", none, []),
+    ("ama", "sent back", none, [esis]),
+    ("ama", "sent again", none, [abenas]),
+    ("ama", "sent back twice", none, [abenas, esis]),
+    ("esi", "waiting", objection_by("esi"), []),
+    ("esi", "sent again", objection_by("esi"), [abenas]),
+  )
+  rounds = [abenas, esis, reworded, round_by("abena", 3), round_by("esi", 3)]
+  var histories: List<List<Round>> = [[]]
+  for first in rounds {
+    histories.push([first])
+    for second in rounds { histories.push([first, second]) }
+  }
+
+  amount: Amount = if user_id == "ama" { 3 } else { 2.5 }
+  for earlier in histories {
+    expect is_allowed(
+      user_id,
+      db => db.submissions.put(id, after_rounds(earlier, objection, amount)),
+    ) == (earlier == kept)
+  }
+}
+
 test "a supervisor can discard a measurement once it has been sent back" {
   expect is_allowed("esi", db => db.submissions.remove("sent back"))
   expect not is_allowed("kofi", db => db.submissions.remove("sent back"))
@@ -230,7 +276,7 @@ fn may_approve(user_id: Str, id: Str, approved: Measurement) -> Bool {
 }
 
 test "a measurement is approved by a supervisor, just as its collector sent it" {
-  expect may_approve("esi", "waiting", approved_by("esi"))
+  expect may_approve("esi", each("waiting", "sent again"), approved_by("esi"))
   expect not may_approve("ama", "waiting", approved_by(each("ama", "esi")))
   expect not may_approve("esi", "waiting", approved_by("kofi"))
   expect not may_approve("esi", "waiting", approved_by("esi", amount: 3))
