@@ -1,10 +1,7 @@
 # Notes
 
 ## Open questions
-The brief leaves these open. Each has the answer that the app gives today.
-
 - **Do measurements go out of date?** A heap shrinks in the lean season. Today an approved measurement counts for prices of every date until a supervisor retires it, so approving or retiring one also moves past prices per kilogram. The owner has left this for the next ticket.
-- **Should a "sent back" remark be kept?** It's erased when the collector sends the measurement again, even unchanged. So a second supervisor can approve it without knowing that the first objected. The alternative is to show earlier remarks until it's approved.
 
 ## Rules that always hold
 
@@ -34,11 +31,12 @@ The brief leaves these open. Each has the answer that the app gives today.
 11. Only its collector can correct a price. They or a supervisor can delete it.
 12. Only a supervisor changes the lists or the borrowing, and a market, crop or measure that's in use can't be removed.
 13. An approval, a "sent back" remark, a retirement or a permission to borrow bears the name of the supervisor who made it, and the time that they did. Nobody can reword a remark.
+14. Until a measurement is approved, withdrawn or discarded, nobody can remove a remark on it, and only its collector and the supervisors see one. Then its remarks go.
 
 ### Names
-14. Only a supervisor changes a person's name, their own or anyone else's. Joining or being invited sets the first.
-15. Only supervisors see other people's email addresses. Two people may share a name, so a supervisor sees the collector's address on each unapproved measurement.
-16. No market, crop or measure changes its name without a record of the old name, the new one, the supervisor and the time. Nobody can change or remove that, except that removing an unused entry takes its renames with it.
+15. Only a supervisor changes a person's name, their own or anyone else's. Joining or being invited sets the first.
+16. Only supervisors see other people's email addresses. Two people may share a name, so a supervisor sees the collector's address on each unapproved measurement.
+17. No market, crop or measure changes its name without a record of the old name, the new one, the supervisor and the time. Nobody can change or remove that, except that removing an unused entry takes its renames with it.
 
 ## Other rules that a user would notice
 - Anyone with an account reads the book.
@@ -53,6 +51,8 @@ The brief leaves these open. Each has the answer that the app gives today.
 - A market's bar shows its latest day, in the chosen period, that has a price per kilogram.
 - Picking a market under the chart over time lists its figures, newest first.
 - A measurement that's sent back can't be approved until its collector sends it again. Until then, a supervisor can discard it.
+- A measurement's remarks are shown oldest first, each with its supervisor, its day and what the measurement said then. That's by the names that its market, crop and measures had then, and they count as in use while the remark lasts.
+- A waiting measurement is marked "Sent again unchanged" if everything but its note is as it was when last sent back, even if it was something else in between. It can still be approved.
 - A form for a new record starts from the last one's market, crop, measure and day, until midnight or a reload.
 - A new record that's typed and not sent stays on the device, for that account alone, until it's sent or discarded. If the form would now start from something else, as it does after midnight, "Continue here" brings it back with its own market, crop, measure and day.
 - A waiting measurement is flagged if it's 15% or more from its market's approved average.

@@ -15,11 +15,11 @@ export mutation approve(
   seen: Seen<Observation>,
 ) {
   access.check_supervisor(user, "approve a measurement")
-  (collector_id, observation) = waiting(db, user, id, seen)
+  (collector_id, saved) = waiting(db, user, id, seen)
   db.submissions.remove(id)
   db.measurements.insert(id, Measurement {
     collector_id,
-    observation,
+    observation: saved.observation,
     approver_id: user.id,
     approved_at: tx.now,
   })
@@ -34,9 +34,9 @@ export mutation send_back(
   reason: Reason,
 ) {
   access.check_supervisor(user, "send a measurement back")
-  (collector_id, observation) = waiting(db, user, id, seen)
+  (collector_id, saved) = waiting(db, user, id, seen)
   objection = Objection { supervisor_id: user.id, at: tx.now, reason }
-  db.submissions.put(id, Private(collector_id, Submission { observation, sent_back: objection }))
+  db.submissions.put(id, Private(collector_id, Submission { ..saved, sent_back: objection }))
 }
 
 // Clears away a measurement that was sent back and never corrected, as when its collector has left.
@@ -63,13 +63,13 @@ export mutation retire(user: User, edit db: State, edit tx: Tx, id: Text, reason
   db.measurements.put(id, Measurement { ..saved, retired: objection })
 }
 
-// Returns who sent a measurement and what it says, if it's still waiting as the supervisor saw it.
-fn waiting(db: State, user: User, id: Str, seen: Seen<Observation>) -> (Text, Observation) {
+// Returns a measurement and who sent it, if it's still waiting as the supervisor saw it.
+fn waiting(db: State, user: User, id: Str, seen: Seen<Observation>) -> (Text, Submission) {
   (collector_id, saved) = access.submission(db, user, id)
   if saved.sent_back is not none {
     fail calls.invalid("That measurement has been sent back to its collector.")
   }
 
   seen.check_unchanged(saved.observation)
-  (collector_id, saved.observation)
+  (collector_id, saved)
 }

@@ -58,7 +58,7 @@ test "a measurement that's sent back can't be approved until it's sent again" {
     team = Team()
     (id, sent) = (team.submit(weighed), team.observation(weighed))
     team.supervisor.send(Server.review.send_back(id, Seen.of(sent), "Was it heaped?"))
-    expect team.ama.send(Server.submissions.list())[0].sent_back?.reason == "Was it heaped?"
+    expect team.ama.send(Server.submissions.list())[0].remarks[0].remark.reason == "Was it heaped?"
 
     approving = Server.review.approve(id, Seen.of(sent))
     expect team.supervisor.send(approving) fails e and e.message.contains("has been sent back")

@@ -128,7 +128,9 @@ fn are_records_listed(before: State, after: State) -> Bool {
   })
 
   submissions_are = after.submissions.all_changes(before.submissions, (_, _, row) => {
-    inside(row else return true) is some(saved) and after.lists_observation(saved.observation)
+    inside(row else return true) is some(saved)
+      and after.lists_observation(saved.observation)
+      and saved.earlier.all(round => after.lists_observation(round.observation))
   })
 
   measurements_are = after.measurements.all_changes(before.measurements, (_, _, row) => {

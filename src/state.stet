@@ -59,13 +59,20 @@ pub data Submission {
   earlier: List<Round> = [],
 }
 
+// Each time that it has been sent back, oldest first.
+pub fn Submission.rounds(self) -> List<Round> {
+  objection = @sent_back else return @earlier
+  @earlier + [Round { objection, observation: @observation }]
+}
+
 pub data SubmissionIndexes { collector: store.Index<Text>, mentions: store.Index<Text> }
 
 pub SubmissionIndexes is store.Indexes<Text, Private<Submission>> {
   fn add_keys(edit self, _id: Text, stored: Private<Submission>) {
     @collector.add(stored.owner)
-    observation = copy stored.read_for_index(@mentions).observation
-    add_observation(edit @mentions, observation)
+    saved = copy stored.read_for_index(@mentions)
+    add_observation(edit @mentions, saved.observation)
+    for round in saved.earlier { add_observation(edit @mentions, round.observation) }
   }
 }
 

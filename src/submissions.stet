@@ -1,6 +1,7 @@
 // Measurements that haven't been approved. They're in a table of their own, which nothing that
 // works out a price ever reads.
 import calls { Edit, Seen }
+import time
 import server/backend { Request, Tx, User }
 import server/members { Members }
 import server/private_rows { Private }
@@ -10,9 +11,12 @@ import ./account
 import ./comparison { Comparison }
 import ./renames { Renaming }
 import ./roles { Role }
-import ./state { database, State, Submission }
+import ./state { database, Round, State, Submission }
 import ./validation
 import ./wording { Names, Remark }
+
+// A remark, and what the measurement said then, by the names that it had then.
+pub data RemarkOn { remark: Remark, names: Names, finding: Text, day: time.Date, note: Text }
 
 pub data Unapproved {
   key id: Text,
@@ -21,7 +25,9 @@ pub data Unapproved {
   finding: Text,
   collector: Text,
   collector_email: Text?,  // Two people may share a name.
-  sent_back: Remark?,
+  remarks: List<RemarkOn>,  // Oldest first.
+  is_sent_back: Bool,
+  is_sent_again_unchanged: Bool,
   renames: List<Renaming>,
   comparison: Comparison,
   may_change: Bool,
@@ -53,13 +59,33 @@ pub fn shown_to(user: User, db: State, accounts: Members) -> List<Unapproved> {
       finding: wording.finding(db, saved.observation),
       collector: account.name_of(db, collector_id),
       collector_email: access.email_of(accounts, user, collector_id),
-      sent_back: saved.sent_back.map(objection => wording.remark(db, objection)),
+      remarks: saved.rounds().map(round => describe_round(db, round)),
+      is_sent_back: saved.sent_back is not none,
+      is_sent_again_unchanged: is_sent_again_unchanged(saved),
       renames: renames.since(db, saved.observation),
       comparison: comparison.compare(db, saved.observation),
       may_change: access.may_change_work_of(user, collector_id),
       is_my_turn: access.is_turn_of(db, user, id),
     }
   })
+}
+
+fn describe_round(db: State, round: Round) -> RemarkOn {
+  Round { objection, observation } = round
+  RemarkOn {
+    remark: wording.remark(db, objection),
+    names: wording.names(db, observation.subject, as_of: objection.at),
+    finding: wording.finding(db, observation, as_of: objection.at),
+    day: observation.day,
+    note: observation.note,
+  }
+}
+
+// Whether it's waiting, and all but its note is as it was when it was last sent back.
+fn is_sent_again_unchanged(saved: Submission) -> Bool {
+  last = saved.earlier.last() else return false
+  saved.sent_back is none
+    and saved.observation == Observation { ..last.observation, note: saved.observation.note }
 }
 
 export query count_for_me(user: User, db: State) -> Int {
@@ -77,7 +103,7 @@ export mutation submit(user: User, edit db: State, edit tx: Tx, observation: Obs
   id
 }
 
-// If the measurement was sent back, this sends it in again.
+// If the measurement was sent back, this sends it in again. Its remarks stay on it.
 export mutation correct(
   user: User,
   edit db: State,
@@ -85,9 +111,10 @@ export mutation correct(
   id: Text,
   change: Edit<Observation>,
 ) -> Observation {
-  observation = change.over(access.own_submission(db, user, id).observation)
+  saved = access.own_submission(db, user, id)
+  observation = change.over(saved.observation)
   validation.check_observation(db, observation, tx.now)
-  db.submissions.put(id, Private(user.id, Submission { observation }))
+  db.submissions.put(id, Private(user.id, Submission { observation, earlier: saved.rounds() }))
   observation
 }
 

@@ -35,14 +35,15 @@ test "a measurement is flagged, sent back, corrected and approved" {
     office.click("Send it back")
     expect becomes_true(15s, () => field.is_visible("Supervisor sent this back: Did you mean 2.6?"))
     expect field.texts(css("nav .badge")) == ["1"] and office.count(css("nav .badge")) == 0
-    expect not office.is_visible("Approve")
+    expect not office.is_visible("Approve") and office.count(css(".alert.danger")) == 1
 
     field.click("Correct")
     field.type("Kilograms, without the container", "2.6")
     field.click("Send again")
     office.reload()
     expect office.is_visible("Maize in Ho: 1 tin weighs 2.6 kg")
-      and office.count(css(".alert")) == 0
+      and office.texts(css(".alert > p")) == ["Supervisor sent this back: Did you mean 2.6?"]
+    expect office.count(css(".alert")) == 1 and office.count(css(".alert.danger")) == 0
     office.click("Approve")
     expect office.is_visible("Nothing is waiting for approval.")
   })
@@ -91,7 +92,8 @@ test "a collector can stand by a figure that was sent back, or withdraw it" {
     tab = team.ama.open_tab(waiting)
     tab.click("Correct")
     tab.click("Send again")
-    expect tab.count(css(".submission")) == 1 and tab.count(css(".alert")) == 0
+    expect tab.count(css(".submission")) == 1 and tab.is_visible("Sent again unchanged")
+    expect tab.count(css(".alert")) == 1 and tab.count(css(".alert.danger")) == 0
     tab.click("Withdraw")
     tab.click("Withdraw it")
     expect tab.is_visible("Nothing of yours is waiting.")

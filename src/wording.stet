@@ -10,15 +10,19 @@ import ./state { Objection, State }
 pub data Names { market: Text, crop: Text, measure: Text }
 pub data Remark { supervisor: Text, day: time.Date, reason: Text }
 
-pub fn name_of(db: State, listing_id: Str) -> Text {
-  db.listings.read(listing_id, listing => copy listing.name) else panic("what's in use stays on its list")
+// Here and below, `as_of` asks for the name that something had then, in place of today's.
+pub fn name_of(db: State, listing_id: Str, as_of: Moment? = none) -> Text {
+  db.listings.read(listing_id, listing => {
+    then = as_of else return copy listing.name
+    copy (listing.renames.first_where(rename => rename.at > then)?.from else listing.name)
+  }) else panic("what's in use stays on its list")
 }
 
-pub fn names(db: State, subject: Subject) -> Names {
+pub fn names(db: State, subject: Subject, as_of: Moment? = none) -> Names {
   Names {
-    market: name_of(db, subject.market_id),
-    crop: name_of(db, subject.crop_id),
-    measure: name_of(db, subject.measure_id),
+    market: name_of(db, subject.market_id, as_of: as_of),
+    crop: name_of(db, subject.crop_id, as_of: as_of),
+    measure: name_of(db, subject.measure_id, as_of: as_of),
   }
 }
 
@@ -30,25 +34,26 @@ pub fn remark(db: State, objection: Objection) -> Remark {
   }
 }
 
-pub fn finding(db: State, observation: Observation) -> Text {
+pub fn finding(db: State, observation: Observation, as_of: Moment? = none) -> Text {
   (measure_id, unit) = (observation.subject.measure_id, observation.unit)
-  figure(db, Figure { measure_id, amount: arithmetic.amount_in(unit, observation), unit })
+  figure(db, Figure { measure_id, amount: arithmetic.amount_in(unit, observation), unit }, as_of: as_of)
 }
 
 // As in "1 tin weighs 2.5 kg" or "1 sack holds 40 tins".
-pub fn figure(db: State, found: Figure) -> Text {
+pub fn figure(db: State, found: Figure, as_of: Moment? = none) -> Text {
   verb = if found.unit is :kilogram { "weighs" } else { "holds" }
-  "1 {name_of(db, found.measure_id)} {verb} {quantity(db, found.amount, found.unit)}"
+  measure = name_of(db, found.measure_id, as_of: as_of)
+  "1 {measure} {verb} {quantity(db, found.amount, found.unit, as_of: as_of)}"
 }
 
 // As in "2.5 kg" or "40 tins".
-pub fn quantity(db: State, amount: Fraction, unit: Unit) -> Text {
+pub fn quantity(db: State, amount: Fraction, unit: Unit, as_of: Moment? = none) -> Text {
   digits = amount.digits()
   number = without_spare_zeros(digits)
   match unit {
     :kilogram => "{number} kg"
-    :measure(id) if number == "1" => "1 {name_of(db, id)}"
-    :measure(id) => "{number} {plural(name_of(db, id))}"
+    :measure(id) if number == "1" => "1 {name_of(db, id, as_of: as_of)}"
+    :measure(id) => "{number} {plural(name_of(db, id, as_of: as_of))}"
   }
 }
 

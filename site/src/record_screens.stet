@@ -148,10 +148,10 @@ view OwnSubmissions(sent: [submissions.Unapproved]) {
             </a>
             <small>{submission.finding}</small>
           </div>
-          if submission.sent_back is none {
-            <span class="badge">"Waiting"</span>
-          } else {
+          if submission.is_sent_back {
             <span class="badge danger">"Sent back"</span>
+          } else {
+            <span class="badge">"Waiting"</span>
           }
         </li>
       }

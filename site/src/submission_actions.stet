@@ -34,7 +34,7 @@ pub view SubmissionActions(submission: Unapproved, catalog: Catalog, may_decide:
         "Withdraw"
       </button>
     }
-    if may_decide and submission.sent_back is none {
+    if may_decide and not submission.is_sent_back {
       <button on.click={@is_sending_back = true}>"Send back"</button>
       <button
         class="primary"

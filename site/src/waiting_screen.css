@@ -2,3 +2,4 @@
 .submission > .stack { --gap: .6rem; flex: 1 1 22rem }
 .benchmarks { display: flex; flex-wrap: wrap; align-items: center; gap: .35rem; color: var(--muted-foreground) }
 .benchmarks .badge { margin: 0 }
+.remark { display: grid; gap: .15rem; overflow-wrap: anywhere }

@@ -4,7 +4,7 @@ import ../../share/catalog { Catalog }
 import ../../src/account
 import ../../src/comparison { Comparison }
 import ../../src/lists
-import ../../src/submissions { Unapproved }
+import ../../src/submissions { RemarkOn, Unapproved }
 import ./layout { Measuring }
 import ./parts { Renames }
 import ./submission_actions { SubmissionActions }
@@ -44,11 +44,28 @@ view SubmissionCard(submission: Unapproved, catalog: Catalog, may_decide: Bool) 
       if not @observation.note.is_blank() { <p class="note">{@observation.note}</p> }
       if not submission.renames.is_empty() { <p><Renames renames={submission.renames}/></p> }
       <Benchmarks comparison={submission.comparison} market={submission.names.market}/>
-      if submission.sent_back is some(remark) {
-        <p class="alert danger">"{remark.supervisor} sent this back: {remark.reason}"</p>
+      for i, shown in submission.remarks key i {
+        is_open = submission.is_sent_back and i == submission.remarks.size - 1
+        <RemarkNotice shown={shown} is_open={is_open}/>
+      }
+      if submission.is_sent_again_unchanged {
+        <p><span class="badge warning">"Sent again unchanged"</span></p>
       }
     </div>
     <SubmissionActions submission={submission} catalog={catalog} may_decide={may_decide}/>
+  </div>
+}
+
+// A remark is open until the collector sends the measurement again.
+view RemarkNotice(shown: RemarkOn, is_open: Bool) {
+  RemarkOn { remark, names, finding, day, note } = shown
+
+  <div class="alert remark" class.danger={is_open}>
+    <p>"{remark.supervisor} sent this back: {remark.reason}"</p>
+    <small>
+      "On {locale.date(remark.day)} it said: {names.crop} in {names.market}, {finding}, measured on {locale.date(day)}"
+    </small>
+    if not note.is_blank() { <small class="note">{note}</small> }
   </div>
 }
 
