@@ -65,6 +65,7 @@ test "a measurement shows the renames from its own day on, and the same name aga
 
     expect kofi.open_tab("/measurements/waiting").texts(css(".submission :is(h2, .rename)"))
       == ["Maize in Ho: 1 olonka weighs 2 kg", line, "Maize in Ho: 1 olonka weighs 3 kg"]
+    expect renames_at("/record/measurement", kofi) == [line]
   })
 }
 

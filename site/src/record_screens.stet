@@ -11,7 +11,7 @@ import ../../src/price_list { PriceRow }
 import ../../src/prices
 import ../../src/submissions
 import ./layout { Shell }
-import ./parts { SourceBadge, cedis, short_day }
+import ./parts { Renames, SourceBadge, cedis, short_day }
 import ./record_fields { ObservationFields, QuoteFields }
 import ./section_tabs { SectionTabs }
 import ./visit
@@ -147,6 +147,7 @@ view OwnSubmissions(sent: [submissions.Unapproved]) {
               "{submission.names.crop} in {submission.names.market}"
             </a>
             <small>{submission.finding}</small>
+            <Renames renames={submission.renames}/>
           </div>
           if submission.is_sent_back {
             <span class="badge danger">"Sent back"</span>
