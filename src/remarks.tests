@@ -156,3 +156,29 @@ test "what a remark was about stays on the lists, and keeps the names that it ha
     for removal in removals { esi.send(removal) }
   })
 }
+
+test "Approve is refused once if a remark was made after the screen was drawn" {
+  play(() => {
+    book = January()
+    first = nine_kilograms(book)
+    id = book.kofi.send(Server.submissions.submit(first))
+    tab = book.yaw.open_tab(waiting)
+    is_late = each(true, false)
+    if is_late {
+      tab.set_network(:late_request(5s))
+      tab.click("Approve")
+    }
+
+    book.esi.send(Server.review.send_back(id, Seen.of(first), "The scale was wet"))
+    _ = book.kofi.send(Server.submissions.correct(id, Edit.of(first, first)))
+    wait(15s)
+    tab.set_network(:ok)
+    if not is_late { tab.click("Approve") }
+    wait(15s)
+    expect book.kofi.send(Server.measurements.one(id)) fails e and e.kind is :not_found
+    expect tab.has_text(css("body"), "has changed since") and remarks_on(tab) == esis_remark
+
+    tab.click("Approve")
+    expect book.kofi.send(Server.measurements.one(id)).approver == "Yaw"
+  })
+}
