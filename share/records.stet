@@ -22,3 +22,6 @@ pub type Amount = Thousandths where 0.001 <= it <= 10_000, "Enter an amount from
 // What one of the subject came to, such as 2.5 kilograms or 40 tins.
 pub data Observation { subject: Subject, amount: Amount, unit: Unit, day: Day, note: Note = "" }
   where unit != :measure(subject.measure_id), "Choose two different measures."
+
+// What a supervisor has read of a measurement. Remarks are only ever added, so a count will do.
+pub data Reading { observation: Observation, remark_count: Int = 0 }

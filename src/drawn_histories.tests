@@ -16,7 +16,7 @@ import ./price_list
 import ./prices
 import ./review
 import ./submissions
-import ./team { Team, reader }
+import ./team { Team, as_read, reader }
 import ./workings
 
 with scenarios
@@ -104,7 +104,7 @@ fn attempt(team: Team, edit model: Model, edit dice: random.Rng, index: Int, dee
   (id, sent) = (was.id, observation_of(team, was))
   wanted = if deed is :correct { drawn_finding(edit dice, id) } else { copy was }
   reply = match deed {
-    :approve => team.supervisor.post_call(Server.review.approve(id, Seen.of(sent)))
+    :approve => team.supervisor.post_call(Server.review.approve(id, as_read(sent)))
     :send_back => team.supervisor.post_call(Server.review.send_back(id, Seen.of(sent), "Wrong"))
     :retire => team.supervisor.post_call(Server.review.retire(id, "Wrong"))
     :discard => team.supervisor.post_call(Server.review.discard(id, Seen.of(sent)))

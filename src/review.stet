@@ -2,20 +2,23 @@
 import calls { Seen }
 import server/backend { Tx, User }
 import server/private_rows { Private }
-import ../share/records { Observation, Reason }
+import ../share/records { Observation, Reading, Reason }
 import ./access
 import ./state { Measurement, Objection, State, Submission }
 
 // Moves a measurement to the table of those that count. It keeps its id.
-export mutation approve(
-  user: User,
-  edit db: State,
-  edit tx: Tx,
-  id: Text,
-  seen: Seen<Observation>,
-) {
+export mutation approve(user: User, edit db: State, edit tx: Tx, id: Text, seen: Seen<Reading>) {
+  // The supervisor has been shown these figures, and every remark that was made on the way.
+  claim if succeeds {
+    (old db).submissions.row(id) is some(stored)
+      and access.unseal(user, stored) is some(sent)
+      and seen.value.observation == sent.observation
+      and seen.value.remark_count == sent.earlier.size
+      and sent.sent_back is none
+  }
+
   access.check_supervisor(user, "approve a measurement")
-  (collector_id, saved) = waiting(db, user, id, seen)
+  (collector_id, saved) = waiting(db, user, id, Seen.of(seen.value.observation))
   db.submissions.remove(id)
   db.measurements.insert(id, Measurement {
     collector_id,

@@ -3,7 +3,7 @@ import server/scenarios
 import ./main { play }
 import ./measurements
 import ./submissions
-import ./team { Team }
+import ./team { Team, as_read }
 
 with scenarios
 
@@ -32,7 +32,7 @@ test "a collector can't approve, send back, discard or retire, even their own" {
     team = Team()
     (id, seen) = (team.submit(weighed), Seen.of(team.observation(weighed)))
     for call in [
-      Server.review.approve(id, seen),
+      Server.review.approve(id, as_read(seen.value)),
       Server.review.send_back(id, seen, "Too light"),
       Server.review.discard(id, seen),
       Server.review.retire(team.measure(weighed), "Too light"),
@@ -47,7 +47,7 @@ test "a measurement isn't approved if it has changed since the supervisor saw it
     team = Team()
     (id, sent) = (team.submit(weighed), team.observation(weighed))
     _ = team.ama.send(Server.submissions.correct(id, Edit.of(sent, team.observation(reweighed))))
-    expect team.supervisor.send(Server.review.approve(id, Seen.of(sent))) fails e
+    expect team.supervisor.send(Server.review.approve(id, as_read(sent))) fails e
       and e.code == "changed_elsewhere"
     expect team.ama.send(Server.measurements.one(id)) fails e and e.kind is :not_found
   })
@@ -60,7 +60,7 @@ test "a measurement that's sent back can't be approved until it's sent again" {
     team.supervisor.send(Server.review.send_back(id, Seen.of(sent), "Was it heaped?"))
     expect team.ama.send(Server.submissions.list())[0].remarks[0].remark.reason == "Was it heaped?"
 
-    approving = Server.review.approve(id, Seen.of(sent))
+    approving = Server.review.approve(id, as_read(sent, remark_count: 1))
     expect team.supervisor.send(approving) fails e and e.message.contains("has been sent back")
     _ = team.ama.send(Server.submissions.correct(id, Edit.of(sent, sent)))
     team.supervisor.send(approving)

@@ -3,7 +3,7 @@ import calls { Seen }
 import time
 import server/scenarios { TestClient }
 import ../share/catalog { Catalog }
-import ../share/records { Cost, Day, Observation, Quote, Subject, Thousandths }
+import ../share/records { Cost, Day, Observation, Quote, Reading, Subject, Thousandths }
 import ./account { joined, signed_in }
 import ./borrowing
 import ./lists
@@ -25,6 +25,11 @@ pub fn collector(name: Str) -> TestClient { invited(name, :collector).0 }
 pub fn reader() -> TestClient { joined("yaw") }
 
 pub fn day(text: Str) -> Day { time.Date.parse(text) else panic("that isn't a date") }
+
+// What an approval sends, to say what was on the screen.
+pub fn as_read(observation: Observation, remark_count: Int = 0) -> Seen<Reading> {
+  Seen.of(Reading { observation, remark_count })
+}
 
 // The id of a market, a crop or a measure.
 pub fn Team.id(self, name: Str) -> Text {
@@ -67,7 +72,7 @@ pub fn Team.submit(self, words: Str, date: Str = "2027-03-01") -> Text {
 // The same, and the supervisor approves it.
 pub fn Team.measure(self, words: Str, date: Str = "2027-03-01") -> Text {
   id = @submit(words, date)
-  @supervisor.send(Server.review.approve(id, Seen.of(@observation(words, date))))
+  @supervisor.send(Server.review.approve(id, as_read(@observation(words, date))))
   id
 }
 

@@ -9,7 +9,7 @@ import ./price_list
 import ./prices
 import ./review
 import ./submissions
-import ./team { Team }
+import ./team { Team, as_read }
 import ./workings
 
 with scenarios
@@ -25,7 +25,7 @@ test "of a correction and an approval at once, just one is saved" {
     simulate(only: [], () => {
       were_saved = tasks.map_index(2, i => {
         reply = if i == 0 {
-          team.supervisor.post_call(Server.review.approve(id, Seen.of(sent)))
+          team.supervisor.post_call(Server.review.approve(id, as_read(sent)))
         } else {
           team.ama.post_call(Server.submissions.correct(id, change))
         }
@@ -45,7 +45,7 @@ test "of two supervisors who decide differently at once, just one is heard" {
     (team, (esi, _)) = (Team(), invited("esi", :supervisor))
     (id, seen) = (team.submit(weighed), Seen.of(team.observation(weighed)))
     decisions = [
-      (team.supervisor, Server.review.approve(id, seen)),
+      (team.supervisor, Server.review.approve(id, as_read(seen.value))),
       (esi, Server.review.send_back(id, seen, "Too light")),
     ]
     simulate(only: [], () => {

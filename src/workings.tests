@@ -3,7 +3,7 @@ import server/scenarios
 import ./borrowing
 import ./main { play }
 import ./review
-import ./team { Team, collector }
+import ./team { Team, as_read, collector }
 
 with scenarios
 
@@ -14,7 +14,7 @@ test "a measurement counts from when it's approved until it's retired" {
     id = team.submit("Tamale Maize tin = 2.5 kg")
     expect team.ama.send(asking).rate is none and team.supervisor.send(asking).rate is none
 
-    seen = Seen.of(team.observation("Tamale Maize tin = 2.5 kg"))
+    seen = as_read(team.observation("Tamale Maize tin = 2.5 kg"))
     team.supervisor.send(Server.review.approve(id, seen))
     expect team.ama.send(asking).rate == Rate { per_kg: 6, is_borrowed: false }
 

@@ -28,7 +28,8 @@ def fill(client, tin, sack):
     findings.append((sack, "40", {"measure": tin["measure_id"]}))
     for subject, amount, unit in findings:
         found = {"subject": subject, "amount": amount, "unit": unit, "day": "2020-01-01", "note": ""}
-        client.call("review/approve", id=client.call("submissions/submit", observation=found), seen=found)
+        seen = {"observation": found, "remark_count": 0}
+        client.call("review/approve", id=client.call("submissions/submit", observation=found), seen=seen)
     for week in range(WEEKS):
         day = datetime.date(2020, 1, 1) + datetime.timedelta(weeks=week)
         for subject, cost in [(tin, "15"), (sack, "600")]:

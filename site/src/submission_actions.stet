@@ -5,6 +5,7 @@ import icons { Icon }
 import widgets/dialog
 import widgets/toasts
 import ../../share/catalog { Catalog }
+import ../../share/records { Reading }
 import ../../src/review
 import ../../src/submissions { Unapproved }
 import ./reason_dialog { ReasonDialog }
@@ -13,6 +14,7 @@ import ./record_fields { ObservationFields }
 // Each decision carries the figures that were on screen, and is refused if they've changed.
 pub view SubmissionActions(submission: Unapproved, catalog: Catalog, may_decide: Bool) {
   live decision = calls.deciding_on(submission.observation)
+  live approval = calls.deciding_on(Reading { observation: submission.observation })
   var is_correcting = false
   var is_sending_back = false
 
@@ -39,7 +41,7 @@ pub view SubmissionActions(submission: Unapproved, catalog: Catalog, may_decide:
       <button
         class="primary"
         on.click={
-          await Server.review.approve(submission.id, @decision.seen)
+          await Server.review.approve(submission.id, @approval.seen)
           toasts.show("Approved. It now counts.", kind: :success)
         }
       >
