@@ -15,7 +15,7 @@
 
 ### Measurements
 1. A measurement counts only once a supervisor has approved it.
-2. What's approved is just what the collector sent, and just what the supervisor saw.
+2. What's approved is just what the collector sent, and just what the supervisor saw, with every remark on it.
 3. Once a measurement is approved, nobody can change or delete it. A supervisor can retire it, with a reason. It then stops counting for good, and stays on record.
 4. Until it's approved, only its collector can change its figures or send it again, and only they and the supervisors can see it.
 

@@ -24,4 +24,4 @@ pub data Observation { subject: Subject, amount: Amount, unit: Unit, day: Day, n
   where unit != :measure(subject.measure_id), "Choose two different measures."
 
 // What a supervisor has read of a measurement. Remarks are only ever added, so a count will do.
-pub data Reading { observation: Observation, remark_count: Int = 0 }
+pub data Reading { observation: Observation, remark_count: Int }

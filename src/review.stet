@@ -18,7 +18,8 @@ export mutation approve(user: User, edit db: State, edit tx: Tx, id: Text, seen:
   }
 
   access.check_supervisor(user, "approve a measurement")
-  (collector_id, saved) = waiting(db, user, id, Seen.of(seen.value.observation))
+  (collector_id, saved) = waiting(db, user, id)
+  seen.check_unchanged(Reading { observation: saved.observation, remark_count: saved.earlier.size })
   db.submissions.remove(id)
   db.measurements.insert(id, Measurement {
     collector_id,
@@ -37,7 +38,8 @@ export mutation send_back(
   reason: Reason,
 ) {
   access.check_supervisor(user, "send a measurement back")
-  (collector_id, saved) = waiting(db, user, id, seen)
+  (collector_id, saved) = waiting(db, user, id)
+  seen.check_unchanged(saved.observation)
   objection = Objection { supervisor_id: user.id, at: tx.now, reason }
   db.submissions.put(id, Private(collector_id, Submission { ..saved, sent_back: objection }))
 }
@@ -66,13 +68,12 @@ export mutation retire(user: User, edit db: State, edit tx: Tx, id: Text, reason
   db.measurements.put(id, Measurement { ..saved, retired: objection })
 }
 
-// Returns a measurement and who sent it, if it's still waiting as the supervisor saw it.
-fn waiting(db: State, user: User, id: Str, seen: Seen<Observation>) -> (Text, Submission) {
+// Returns a measurement and who sent it, if it's still waiting.
+fn waiting(db: State, user: User, id: Str) -> (Text, Submission) {
   (collector_id, saved) = access.submission(db, user, id)
   if saved.sent_back is not none {
     fail calls.invalid("That measurement has been sent back to its collector.")
   }
 
-  seen.check_unchanged(saved.observation)
   (collector_id, saved)
 }

@@ -11,10 +11,11 @@ import ../../src/submissions { Unapproved }
 import ./reason_dialog { ReasonDialog }
 import ./record_fields { ObservationFields }
 
-// Each decision carries the figures that were on screen, and is refused if they've changed.
+// Each decision carries the figures that were on screen, and is refused if they've changed. An
+// approval is refused if there's a new remark too.
 pub view SubmissionActions(submission: Unapproved, catalog: Catalog, may_decide: Bool) {
   live decision = calls.deciding_on(submission.observation)
-  live approval = calls.deciding_on(Reading { observation: submission.observation })
+  live approval = calls.deciding_on(Reading { observation: submission.observation, remark_count: submission.remarks.size })
   var is_correcting = false
   var is_sending_back = false
 
