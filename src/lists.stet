@@ -33,8 +33,23 @@ export mutation add(user: User, edit db: State, edit tx: Tx, kind: Kind, name: N
 export mutation add_usual(user: User, edit db: State, edit tx: Tx) {
   access.check_supervisor(user, "change the lists")
   for kind in Kind.all {
+    invariant only_adds(old db, db)
+
     if not entries(db, kind).is_empty() { continue }
-    for name in usual_names.of(kind) { db.listings.insert(tx.new_id(), Listing { kind, name }) }
+    for name in usual_names.of(kind) {
+      invariant only_adds(old db, db)
+
+      db.listings.insert(tx.new_id(), Listing { kind, name })
+    }
+  }
+}
+
+spec fn only_adds(before: State, after: State) -> Bool {
+  every id: Text {
+    match (before.listings.row(id), after.listings.row(id)) {
+      (none, some(added)) => added.renames.is_empty()
+      (was, now) => identical(was, now)
+    }
   }
 }
 

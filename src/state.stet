@@ -71,8 +71,7 @@ pub SubmissionIndexes is store.Indexes<Text, Private<Submission>> {
   fn add_keys(edit self, _id: Text, stored: Private<Submission>) {
     @collector.add(stored.owner)
     saved = copy stored.read_for_index(@mentions)
-    add_observation(edit @mentions, saved.observation)
-    for round in saved.earlier { add_observation(edit @mentions, round.observation) }
+    add_submission(edit @mentions, saved)
   }
 }
 
@@ -104,6 +103,12 @@ pub PermissionIndexes is store.Indexes<(Text, Text), Permission> {
     @mentions.add(markets.0)
     @mentions.add(markets.1)
   }
+}
+
+// A remark shows what the measurement said then, so that has to stay on the lists too.
+fn add_submission(edit mentions: store.Index<Text>, saved: Submission) {
+  add_observation(edit mentions, saved.observation)
+  for round in saved.earlier { add_observation(edit mentions, round.observation) }
 }
 
 fn add_observation(edit mentions: store.Index<Text>, observation: Observation) {
