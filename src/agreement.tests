@@ -87,6 +87,20 @@ pub fn expect_comparisons(model: Model, listed: [Unapproved]) {
   }
 }
 
+pub fn expect_remarks(model: Model, listed: [Unapproved]) {
+  unapproved = model.findings.filter(it => it.status is :waiting | :sent_back)
+  expect listed.map(it => (it.id, it.is_sent_back, it.is_sent_again_unchanged))
+    == unapproved.map(it => (it.id, it.status is :sent_back, it.is_sent_again_unchanged()))
+  for index, sent in unapproved {
+    shown = listed[index].remarks
+    expect shown.map(it => (it.remark.reason, words(it.names), it.day))
+      == sent.remarks.map(it => (it.reason, it.goods.words(), it.day))
+    for i, it in sent.remarks {
+      expect ends_with_quantity(shown[i].finding, F64(it.amount.units) / 1_000.0, it.unit?.name else "kg")
+    }
+  }
+}
+
 // ## The table and the download
 
 pub fn newest_first(model: Model) -> List<Sale> {

@@ -182,7 +182,7 @@ fn saved(model: Model) -> State {
 }
 
 fn save_finding(edit db: State, finding: Finding, collector_id: Str) {
-  Finding { id, goods, amount, unit, day, status } = finding
+  Finding { id, goods, amount, unit, day, status, .. } = finding
   observation = Observation {
     subject: subject_of(goods),
     amount,

@@ -4,7 +4,7 @@ import random
 import test_tabs { css }
 import extra/data_table { Query }
 import server/scenarios { TestClient, kill, start }
-import ../share/records { Observation, Quote, Unit }
+import ../share/records { Observation, Quote, Reason, Unit }
 import ./agreement
 import ./book
 import ./borrowing
@@ -31,6 +31,20 @@ test "every reply agrees, whatever is approved, retired or borrowed" (seed: u64)
 
       expect_replies(team, team.supervisor, model)
       expect_replies(team, yaw, model.published())
+    }
+  })
+}
+
+test "the remarks agree, however often a measurement goes back and forth" (seed: u64) {
+  set_time_limit(2m)
+  play(() => {
+    team = Team()
+    var dice = random.new(seed), model = Model {}
+    submit(team, edit model, edit dice)
+    for _ in 0..16 {
+      deed = one_of(edit dice, [Deed.send_back, :correct])
+      attempt(team, edit model, edit dice, 0, deed)
+      agreement.expect_remarks(model, team.ama.send(Server.submissions.list()))
     }
   })
 }
@@ -74,13 +88,17 @@ fn take_step(team: Team, edit model: Model, edit dice: random.Rng) {
       attempt(team, edit model, edit dice, index, deed)
     }
     else => {
-      finding = drawn_finding(edit dice, "")
-      id = team.ama.send(Server.submissions.submit(observation_of(team, finding)))
-      model.findings.push(Finding { ..finding, id, status: :waiting })
+      submit(team, edit model, edit dice)
       (index, deed) = (model.findings.size - 1, one_of(edit dice, first_deeds))
       attempt(team, edit model, edit dice, index, deed)
     }
   }
+}
+
+fn submit(team: Team, edit model: Model, edit dice: random.Rng) {
+  finding = drawn_finding(edit dice, "")
+  id = team.ama.send(Server.submissions.submit(observation_of(team, finding)))
+  model.findings.push(Finding { ..finding, id, status: :waiting })
 }
 
 type Deed = approve | send_back | retire | discard | correct | withdraw
@@ -102,10 +120,18 @@ table outcome_of(deed: Deed, status: Status) -> Outcome {
 fn attempt(team: Team, edit model: Model, edit dice: random.Rng, index: Int, deed: Deed) {
   was = copy model.findings[index]
   (id, sent) = (was.id, observation_of(team, was))
-  wanted = if deed is :correct { drawn_finding(edit dice, id) } else { copy was }
+  wanted = if deed is :correct and dice.below(3) > 0 {
+    drawn_finding(edit dice, id)
+  } else {
+    copy was
+  }
+
+  reason: Reason = "Remark {was.remarks.size + 1}"
   reply = match deed {
-    :approve => team.supervisor.post_call(Server.review.approve(id, as_read(sent)))
-    :send_back => team.supervisor.post_call(Server.review.send_back(id, Seen.of(sent), "Wrong"))
+    :approve => team.supervisor.post_call(
+      Server.review.approve(id, as_read(sent, remark_count: was.remarks.size))
+    )
+    :send_back => team.supervisor.post_call(Server.review.send_back(id, Seen.of(sent), reason))
     :retire => team.supervisor.post_call(Server.review.retire(id, "Wrong"))
     :discard => team.supervisor.post_call(Server.review.discard(id, Seen.of(sent)))
     :withdraw => team.ama.post_call(Server.submissions.withdraw(id, Seen.of(sent)))
@@ -117,7 +143,10 @@ fn attempt(team: Team, edit model: Model, edit dice: random.Rng, index: Int, dee
   outcome = outcome_of(deed, was.status)
   expect if outcome is :refused { 400 <= reply.status() < 500 } else { reply.status() == 200 }
   match outcome {
-    :becomes(status) => model.findings[index] = Finding { ..wanted, status }
+    :becomes(status) => {
+      model.findings[index] = Finding { ..wanted, status, remarks: was.remarks }
+      if deed is :send_back { model.findings[index].remarks.push(was.remark(reason)) }
+    }
     :goes => _ = model.findings.remove(index)
     :refused => {}
   }
@@ -176,6 +205,7 @@ fn expect_replies(team: Team, asker: TestClient, model: Model) {
 
   agreement.expect_table(model, asker.send(Server.price_list.page(Query {})).rows)
   agreement.expect_sheet(model, asker.send(Server.price_list.sheet(Query {})))
+  agreement.expect_remarks(model, asker.send(Server.submissions.list()))
   agreement.expect_needs(model, asker.send(Server.gaps.list()))
   charts = Crop.all.map(crop => asker.send(Server.book.of_crop(team.id(crop.title), :year)))
   agreement.expect_charts(model, :year, charts, asker.send(Server.book.overview(:year)))

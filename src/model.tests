@@ -36,6 +36,18 @@ pub data Finding {
   unit: Measure?,
   day: time.Date,
   status: Status,
+  remarks: List<Remark> = [],  // Oldest first.
+}
+
+// Why a measurement was sent back, and what it said then.
+pub data Remark { reason: Text, goods: Goods, amount: Amount, unit: Measure?, day: time.Date }
+
+pub fn Finding.remark(self, reason: Str) -> Remark {
+  Remark { reason, goods: @goods, amount: @amount, unit: @unit, day: @day }
+}
+
+pub fn Finding.is_sent_again_unchanged(self) -> Bool {
+  @status is :waiting and @remarks.last() is some(last) and last == @remark(last.reason)
 }
 
 pub data Sale { id: Text, goods: Goods, cost: Cost, day: time.Date }
