@@ -115,12 +115,8 @@ pub fn expect_table(model: Model, rows: [PriceRow]) {
 
 pub fn expect_sheet(model: Model, sheet: Str) {
   expect sheet.lines()[1..].map(line => Text(line)) == newest_first(model).map(sale => {
-    figure: Text = match model.answer(sale) {
-      some(answer) if answer.is_borrowed => "{answer.per_kg},borrowed"
-      some(answer) => "{answer.per_kg},local"
-      none => ",missing"
-    }
-
+    per_kg = model.answer(sale).map(answer => "{answer.per_kg}") else ""
+    figure: Text = "{per_kg},{model.label(sale).lower_ascii()}"
     Text("{sale.day},{sale.goods.words().replace(" ", ",")},{sale.cost},{figure},ama,")
   })
 }
@@ -170,12 +166,13 @@ fn expect_market(model: Model, sales: [Sale], shown: MarketPrices) {
   behind_bar = sales.filter(it => it.day == shown.latest?.day and model.answer(it) is not none)
   expect shown.sources == behind_bar.map(as_source)
 
-  unweighed = sales.filter(it => model.answer(it) is none).sorted_by(it => it.day)
-  newest = Measure.all.filter_map(measure => {
-    unweighed.last_where(it => it.goods.measure == measure).map(as_source)
-  })
+  expect shown.unweighed.sorted_by(it => it.measure) == newest_called("Missing", model, sales)
+}
 
-  expect shown.unweighed.sorted_by(it => it.measure) == newest
+// The newest price by each measure, of those that have this label.
+fn newest_called(label: Str, model: Model, sales: [Sale]) -> List<Source> {
+  called = sales.filter(it => model.label(it) == label).sorted_by(it => it.day)
+  Measure.all.filter_map(measure => called.last_where(it => it.goods.measure == measure).map(as_source))
 }
 
 fn as_source(sale: Sale) -> Source {

@@ -35,6 +35,16 @@ test "the table, the download and the list of what's missing are the model's" (s
   agreement.expect_needs(model, gaps.list(ama, db))
 }
 
+test "each choice of the table's filter gives just the prices that are called that" (seed: u64) {
+  model = drawn_book(seed)
+  (db, ama) = (saved(model), backend.fake_user("ama"))
+  for label in ["Local", "Borrowed", "Check weight", "Missing"] {
+    query = Query { filter: "chain:{label.lower_ascii().replace(" ", "_")}" }
+    expect price_list.page(ama, db, query).rows.map(it => it.id)
+      == agreement.newest_first(model).filter(it => model.label(it) == label).map(it => it.id)
+  }
+}
+
 test "the charts are the model's" (seed: u64, period: Period) {
   model = drawn_book(seed)
   (db, ama) = (saved(model), backend.fake_user("ama"))

@@ -217,10 +217,10 @@ fn expect_screens(team: Team, asker: TestClient, model: Model) {
   marks = table.texts(css("tbody tr > :nth-child(6)"))
   for row, sale in agreement.newest_first(model) {
     answer = model.answer(sale)
-    expect figures[row] == (answer.map(in_cedis) else "–") and marks[row] == mark_of(answer)
+    expect figures[row] == (answer.map(in_cedis) else "–") and marks[row] == model.label(sale)
     tab.visit("/prices/{sale.id}")
     expect tab.texts(css(".answer :is(strong, .badge)")).join(" ")
-      == (answer.map(it => Text("{in_cedis(it)} {mark_of(it)}")) else "Not known")
+      == (answer.map(it => Text("{in_cedis(it)} {model.label(sale)}")) else "Not known")
   }
 
   tab.visit("/crops/{team.id("Maize")}?period=ever")
@@ -240,9 +240,4 @@ fn expect_screens(team: Team, asker: TestClient, model: Model) {
 fn in_cedis(answer: Answer) -> Text {
   pesewas = answer.per_kg.units
   "GH₵{(pesewas / 100).with_commas()}.{(pesewas % 100).zero_pad(2)}"
-}
-
-fn mark_of(answer: Answer?) -> Str {
-  known = answer else return "Missing"
-  if known.is_borrowed { "Borrowed" } else { "Local" }
 }

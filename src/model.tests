@@ -180,6 +180,13 @@ pub fn Model.answer(self, sale: Sale) -> Answer? {
   }
 }
 
+// What the table calls a price.
+pub fn Model.label(self, sale: Sale) -> Str {
+  if @chain(sale.goods) is none { return "Missing" }
+  known = @answer(sale) else return "Check weight"
+  if known.is_borrowed { "Borrowed" } else { "Local" }
+}
+
 // A market's price on each day that has one, oldest first.
 pub fn Model.history(self, sales: [Sale]) -> List<(time.Date, Answer)> {
   var points = List<(time.Date, Answer)>()
