@@ -46,7 +46,8 @@
 - A market's approved measurements of the same thing are averaged into one figure. Those of different markets never are.
 - A count works in both directions: if a sack holds 40 tins and weighs 100 kg, a tin weighs 2.5 kg. Counts that were written opposite ways round are averaged the way round that the first to be sent in was written.
 - If chains tie on length and on borrowed figures, the one whose first step has the most measurements is used, then the one whose first step was measured last, and then the one whose first step was sent in first. The rest of the chain is chosen in the same way.
-- Sums are exact. A price per kilogram is rounded once, to the nearest pesewa, with halves going up. One of over a billion cedis isn't given, and its screen says to check the measurements.
+- Sums are exact. A price per kilogram is rounded once, to the nearest pesewa, with halves going up. One of over a billion cedis isn't given.
+- Such a price has a chain, so it's never called missing. It's "Check weight" in the table, in the table's filter, among a collector's latest prices and beside the bars, and "check weight" in the download. Its own screen says to check the measurements.
 - A market's price for a day is the average of that day's prices per kilogram. It's marked as borrowed if any of them is.
 - A market's bar shows its latest day, in the chosen period, that has a price per kilogram.
 - Picking a market under the chart over time lists its figures, newest first.

@@ -111,6 +111,7 @@ pub fn expect_table(model: Model, rows: [PriceRow]) {
   expect rows.map(it => (it.id, it.day, words(it.names), it.cost.units, answer_in(it.rate)))
     == newest_first(model)
       .map(it => (it.id, it.day, it.goods.words(), it.cost.units, model.answer(it)))
+  expect rows.map(it => Text(it.mark.label)) == newest_first(model).map(it => Text(model.label(it)))
 }
 
 pub fn expect_sheet(model: Model, sheet: Str) {
@@ -167,6 +168,7 @@ fn expect_market(model: Model, sales: [Sale], shown: MarketPrices) {
   expect shown.sources == behind_bar.map(as_source)
 
   expect shown.unweighed.sorted_by(it => it.measure) == newest_called("Missing", model, sales)
+  expect shown.to_check.sorted_by(it => it.measure) == newest_called("Check weight", model, sales)
 }
 
 // The newest price by each measure, of those that have this label.

@@ -5,6 +5,7 @@ import calls
 import time
 import server/backend { Now, User }
 import ../share/catalog { Entry }
+import ../share/marks { Mark }
 import ../share/period { Period }
 import ../share/records { Cedis, Quote }
 import ./lists
@@ -23,13 +24,14 @@ pub data MarketPrices {
   latest: DayPrice?,
   sources: List<Source>,    // The prices behind `latest`.
   unweighed: List<Source>,  // The newest price by each measure that has no weight.
+  to_check: List<Source>,   // The newest by each whose weight was too small to give a figure.
   history: List<DayPrice>,  // Oldest first.
 }
 
 // The cheapest market is first, and those with no price per kilogram are last.
 pub data CropPrices { crop: Entry, markets: List<MarketPrices> }
 
-data Priced { id: Text, quote: Quote, rate: Rate? }
+data Priced { id: Text, quote: Quote, rate: Rate?, mark: Mark }
 
 // The crops that have a price in the period. Their histories are left out, to keep the reply small.
 export query overview(_user: User, db: State, now: Now, period: Period) -> List<CropPrices> {
@@ -85,7 +87,8 @@ fn prices_since(db: State, crop_id: Str, since: time.Date) -> List<Priced> {
   for (id, saved) in rows {
     invariant scale.is_true_to(db) and every price in prices { is_price_of(db, crop_id, price) }
 
-    prices.push(Priced { id, quote: saved.quote, rate: scale.rate(db, saved.quote) })
+    (rate, mark) = scale.rate_and_mark(db, saved.quote)
+    prices.push(Priced { id, quote: saved.quote, rate, mark })
   }
 
   prices
@@ -97,17 +100,18 @@ fn summarize(db: State, market_id: Str, prices: [Priced]) -> MarketPrices {
 
   history = daily_averages(prices)
   latest = history.last()
-  var sources = List<Source>(), unweighed = Map<Text, Source>()
+  var sources = List<Source>(), unweighed = Map<Text, Source>(), to_check = Map<Text, Source>()
   for price in prices {
-    if price.rate is none {
-      unweighed[price.quote.subject.measure_id] = source(db, price)
-    } else if price.quote.day == latest?.day {
-      sources.push(source(db, price))
+    measure_id = price.quote.subject.measure_id
+    match price.mark {
+      :missing => unweighed[measure_id] = source(db, price)
+      :check_weight => to_check[measure_id] = source(db, price)
+      :local | :borrowed => if price.quote.day == latest?.day { sources.push(source(db, price)) }
     }
   }
 
   name = wording.name_of(db, market_id)
-  MarketPrices { name, latest, sources, unweighed: unweighed.values(), history }
+  MarketPrices { name, latest, sources, unweighed: unweighed.values(), to_check: to_check.values(), history }
 }
 
 fn daily_averages(prices: [Priced]) -> List<DayPrice> {

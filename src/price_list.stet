@@ -5,6 +5,7 @@ import time
 import unicode
 import extra/data_table { Query, ServerPage }
 import server/backend { User }
+import ../share/marks { Mark }
 import ../share/records { Cedis }
 import ./account
 import ./rates { Rate, Scale, rate_of }
@@ -18,19 +19,21 @@ pub data PriceRow {
   names: Names,
   cost: Cedis,
   rate: Rate?,
+  mark: Mark,
   collector: Text,
   note: Text,
 }
 
 pub PriceRow is fields.Fields
 
-// Whether a row shows a saved price, under its own names and with its own price per kilogram.
+// Whether a row shows a saved price, under its own names and with its own figure and mark.
 spec fn is_faithful(db: State, row: PriceRow) -> Bool {
   quote = db.prices.row(row.id)?.quote else return false
   row.day == quote.day
     and row.cost == quote.cost
     and row.names == wording.names(db, quote.subject)
     and row.rate == rate_of(db, quote)
+    and row.mark == rates.mark_of(db, quote)
 }
 
 export query page(_user: User, db: State, query: Query) -> ServerPage<PriceRow> {
@@ -71,7 +74,7 @@ export query sheet(_user: User, db: State, query: Query) -> Text {
       measure,
       "{row.cost}",
       per_kg,
-      chain_kind(row.rate),
+      row.mark.label.lower_ascii(),
       row.collector,
       row.note,
     ])
@@ -94,7 +97,7 @@ fn matching(db: State, query: Query) -> List<PriceRow> {
     saved = stored.value()
     if not sieve.allows_subject(saved.quote.subject) { continue }
     row = describe(db, edit scale, stored.key(), saved)
-    if sieve.allows_kind(chain_kind(row.rate)) and sieve.finds(row.names, row.collector, row.note) {
+    if sieve.allows_kind(row.mark.name) and sieve.finds(row.names, row.collector, row.note) {
       rows.push(row)
     }
   }
@@ -107,20 +110,17 @@ fn describe(db: State, edit scale: Scale, id: Str, saved: Price) -> PriceRow {
   proved require scale.is_true_to(db) and db.prices.row(id) == saved
   claim is_faithful(db, result) and scale.is_true_to(db)
 
+  (rate, mark) = scale.rate_and_mark(db, saved.quote)
   PriceRow {
     id,
     day: saved.quote.day,
     names: wording.names(db, saved.quote.subject),
     cost: saved.quote.cost,
-    rate: scale.rate(db, saved.quote),
+    rate,
+    mark,
     collector: account.name_of(db, saved.collector_id),
     note: saved.quote.note,
   }
-}
-
-fn chain_kind(rate: Rate?) -> Str {
-  known = rate else return "missing"
-  if known.is_borrowed { "borrowed" } else { "local" }
 }
 
 fn sort(edit rows: List<PriceRow>, order: data_table.Sort) {

@@ -1,4 +1,5 @@
 // Turns quoted prices into prices per kilogram.
+import ../share/marks { Mark }
 import ../share/records { Cost, Quote, Subject }
 import ./arithmetic { PerKilogram, is_price, weight_by }
 import ./conversion
@@ -35,17 +36,27 @@ pub spec fn Scale.is_true_to(self, db: State) -> Bool {
   every subject, weight in @weights { identical(weight, weigh(db, subject)) }
 }
 
-pub fn Scale.rate(edit self, db: State, quote: Quote) -> Rate? {
+// A price is only called missing if it has no weight, which `weigh` claims is when it has no chain.
+pub spec fn mark_of(db: State, quote: Quote) -> Mark {
+  if weigh(db, quote.subject) is none { return :missing }
+  rate = rate_of(db, quote) else return :check_weight
+  if rate.is_borrowed { :borrowed } else { :local }
+}
+
+pub fn Scale.rate_and_mark(edit self, db: State, quote: Quote) -> (Rate?, Mark) {
   proved require @is_true_to(db)  // So a Scale can't be used once its weights are out of date.
-  claim result == rate_of(db, quote)
+  claim result.0 == rate_of(db, quote) and result.1 == mark_of(db, quote)
   claim @is_true_to(db)
 
   if not @weights.has(quote.subject) { @weights[quote.subject] = weigh(db, quote.subject) }
-  some(some(weight)) = @weights.get(quote.subject) else return none
-  rate_by(weight, quote.cost)
+  some(some(weight)) = @weights.get(quote.subject) else return (none, :missing)
+  rate = rate_by(weight, quote.cost) else return (none, :check_weight)
+  (rate, Mark.of_figure(rate.is_borrowed))
 }
 
 fn weigh(db: State, subject: Subject) -> Weight? {
+  claim (result is none) == (conversion.chain_for(db, subject) is none)
+
   chain = try conversion.chain_for(db, subject)
   Weight {
     kilograms: arithmetic.kilograms(chain),

@@ -1,6 +1,7 @@
 // One market's points on the chart, for someone who can't hover over them.
 import fields
 import extra/data_table
+import ../../share/marks { Mark }
 import ../../src/book { DayPrice, MarketPrices }
 import ./parts { SourceBadge, cedis, short_day }
 
@@ -23,7 +24,7 @@ pub view HistoryTable(market: MarketPrices) {
       match field {
         "day" => "{short_day(point.price.day)}"
         "per_kg" => "{cedis(point.price.rate.per_kg)}"
-        else => <SourceBadge rate={point.price.rate}/>
+        else => <SourceBadge mark={Mark.of_figure(point.price.rate.is_borrowed)}/>
       }
     }
   </data_table.Table>

@@ -13,8 +13,7 @@ pub view MarketBars(markets: [MarketPrices], shows_sources: Bool = false) {
         if market.latest is some(latest) {
           <Bar price={latest} highest={@highest}/>
         } else {
-          measures = market.unweighed.map(source => source.measure)
-          <span class="lack">"No weight for the {locale.list(measures, :disjunction)}"</span>
+          <Lacks market={market}/>
         }
         if shows_sources { <Sources market={market}/> }
       </li>
@@ -34,6 +33,17 @@ view Bar(price: DayPrice, highest: Int) {
   <small class="day">{short_day(price.day)}</small>
 }
 
+view Lacks(market: MarketPrices) {
+  if not market.unweighed.is_empty() {
+    measures = market.unweighed.map(source => source.measure)
+    <span class="lack">"No weight for the {locale.list(measures, :disjunction)}"</span>
+  }
+  if not market.to_check.is_empty() {
+    measures = market.to_check.map(source => source.measure)
+    <span class="lack">"Check weight of the {locale.list(measures)}"</span>
+  }
+}
+
 view Sources(market: MarketPrices) {
   <small class="sources">
     for source in market.sources {
@@ -42,6 +52,11 @@ view Sources(market: MarketPrices) {
     for source in market.unweighed {
       <a class="danger" href="/prices/{source.price_id}">
         "{cedis(source.cost)} per {source.measure}, not weighed"
+      </a>
+    }
+    for source in market.to_check {
+      <a class="danger" href="/prices/{source.price_id}">
+        "{cedis(source.cost)} per {source.measure} · Check weight"
       </a>
     }
   </small>

@@ -3,8 +3,8 @@ import locale
 import time
 import extra/data_table { FilterOption }
 import ../../share/catalog { Entry }
+import ../../share/marks { Mark }
 import ../../share/records { Cedis }
-import ../../src/rates { Rate }
 import ../../src/renames { Renaming }
 import ./visit
 
@@ -19,14 +19,13 @@ pub fn filter_options(entries: [Entry]) -> List<FilterOption> {
   entries.map(entry => FilterOption { value: entry.id, label: entry.name })
 }
 
-// Says what kind of chain is behind a price per kilogram.
-pub view SourceBadge(rate: Rate?) {
-  match rate?.is_borrowed {
-    some(false) => <span class="badge success">"Local"</span>
-    some(true) => <span class="badge warning">"Borrowed"</span>
-    none => <span class="badge danger">"Missing"</span>
-  }
+table tone_of(mark: Mark) -> Literal {
+  :local                    => "success"
+  :borrowed                 => "warning"
+  :check_weight or :missing => "danger"
 }
+
+pub view SourceBadge(mark: Mark) { <span class="badge {tone_of(mark)}">{mark.label}</span> }
 
 pub view Renames(renames: [Renaming]) {
   for i, it in renames key i {

@@ -4,18 +4,14 @@ import icons { Icon }
 import locale
 import extra/data_table { Column, FilterOption, Query }
 import ../../share/catalog { Catalog }
+import ../../share/marks { Mark }
 import ../../src/lists
 import ../../src/price_list { PriceRow }
 import ./layout { Shell }
 import ./parts { SourceBadge, cedis, filter_options }
 
 fn columns_for(catalog: Catalog) -> List<Column> {
-  chain_kinds = [
-    FilterOption { value: "local", label: "Local" },
-    FilterOption { value: "borrowed", label: "Borrowed" },
-    FilterOption { value: "missing", label: "Missing" },
-  ]
-
+  chain_kinds = Mark.all.map(mark => FilterOption { value: mark.name, label: mark.label })
   [
     data_table.column("crop", "Crop", options: filter_options(catalog.crops)),
     data_table.column("market", "Market", options: filter_options(catalog.markets)),
@@ -86,7 +82,7 @@ view PriceCell(row: PriceRow, field: Str) {
     "day" => "{locale.date(row.day)}"
     "cost" => "{cedis(row.cost)} per {row.names.measure}"
     "per_kg" => if row.rate is some(rate) { <strong>{cedis(rate.per_kg)}</strong> } else { "–" }
-    "chain" => <SourceBadge rate={row.rate}/>
+    "chain" => <SourceBadge mark={row.mark}/>
     else => "{row.collector}"
   }
 }

@@ -1,5 +1,6 @@
 // One price, with the working that turns it into a price per kilogram.
 import locale
+import ../../share/marks { Mark }
 import ../../src/account
 import ../../src/lists
 import ../../src/measurements { Approved }
@@ -58,7 +59,7 @@ view Sum(working: Working) {
     <p class="answer">
       if working.rate is some(rate) {
         <strong>{cedis(rate.per_kg)}</strong>
-        <small>"per kilogram " <SourceBadge rate={rate}/></small>
+        <small>"per kilogram " <SourceBadge mark={Mark.of_figure(rate.is_borrowed)}/></small>
       } else {
         <strong>"Not known"</strong>
         <small>"per kilogram"</small>

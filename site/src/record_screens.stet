@@ -83,7 +83,7 @@ view LatestPrice(row: PriceRow) {
       <small>"{cedis(row.cost)} per {row.names.measure} · {short_day(row.day)}"</small>
     </div>
     if row.rate is some(rate) { <strong class="number">"{cedis(rate.per_kg)}/kg"</strong> }
-    <SourceBadge rate={row.rate}/>
+    <SourceBadge mark={row.mark}/>
   </li>
 }
 
