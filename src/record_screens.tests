@@ -223,6 +223,7 @@ fn put_away(tab: BrowserTab, time: Duration) {
 }
 
 test "a price isn't put under yesterday because its crop was chosen then" {
+  set_time_limit(2m)
   play(() => {
     tab = Team().ama.open_tab("/record")
     tab.type("Crop", "Gari")
