@@ -2,6 +2,7 @@
 
 ## Open questions
 - **Do measurements go out of date?** A heap shrinks in the lean season. Today an approved measurement counts for prices of every date until a supervisor retires it, so approving or retiring one also moves past prices per kilogram. The owner has left this for the next ticket.
+- **Should a change of a person's name be kept on record too?** It isn't. A rename, a remark or an approval is saved under its supervisor's account, and shown with that account's present name. So a supervisor who takes a colleague's name makes their own past decisions read as the colleague's.
 
 ## Rules that always hold
 

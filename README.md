@@ -2,16 +2,21 @@
 
 A price book for Ghana's food markets. Collectors record prices by the tin, heap or sack, and measure what those weigh or hold. A supervisor approves the measurements, and says which market may borrow from which. The app follows the shortest chain of measurements to a price per kilogram, shows the weighings behind it, and charts each crop across the markets. Where there's no chain, it names what's missing.
 
-NOTES.md has the rules, and the questions that the brief left open.
+NOTES.md has the rules, and the questions that are still open.
 
 ## Starting it
 
     stet build
     SMTP=log ADMIN_EMAIL=you@example.com ADMIN_PASSWORD=… tmp/main    # then open http://127.0.0.1:8080
 
-The two ADMIN settings make the first supervisor, whose password needs at least 8 characters. Sign in, and in Settings list your markets, crops and measures, or start with Ghana's usual ones. Then invite your collectors. Anyone else can join as a reader. Supervisors can demote or disable each other.
+The two ADMIN settings make the first supervisor, whose password needs at least 8 characters. Sign in, and in Settings list your markets, crops and measures, or start with Ghana's usual ones. Then invite your collectors. Anyone else can join as a reader. Supervisors can demote or disable each other, and only they can change anyone's name.
 
 Inviting and joining both need mail. With SMTP=log the server prints each mail and doesn't send it, so look in its output for a collector's link or a reader's code. With no SMTP at all, it refuses both. Started like this, it serves only your own machine. For other machines and real mail, see "Putting it online".
+
+## What it can't stop
+- **Renaming one crop as another.** Only a person can tell a spelling from another crop, so a supervisor can rename Maize to Yam, and its weighings then count as yam's. The same goes for markets and measures. Each rename is shown on the Lists screen, and on the measurements from that day or before. Any that were made before the app kept them are unknown.
+- **Starting a measurement again.** One that's withdrawn and typed in anew starts with no remarks.
+- **Two people with one name.** Supervisors tell them apart by email address, on the People screen and on unapproved measurements. A change of a person's name shows on all their past work, and no record is kept of it.
 
 ## What's proved, and what's tested
 
@@ -19,14 +24,19 @@ Inviting and joining both need mail. With SMTP=log the server prints each mail a
 - Only a supervisor approves a measurement, and what's approved is just what its collector sent.
 - An approved measurement is never changed or deleted, except that a supervisor can retire it, once.
 - Only its collector writes a price, or the figures of an unapproved measurement. Only they or a supervisor can remove one.
-- Only a supervisor sends a measurement back, and nobody can reword the remark. It can't then be approved until its collector, and nobody else, sends it again.
+- Only a supervisor sends a measurement back. It can't then be approved until its collector, and nobody else, sends it again.
+- Until it's approved, withdrawn or discarded, each remark stays as it was, in order, with what the measurement said then.
 - An approval, a remark, a retirement or a permission to borrow is saved under the account of the supervisor who made it, with the time that they did.
 - No price or measurement is recorded for a day that hasn't come.
 - Only a supervisor changes the lists, or who may borrow from whom.
+- A market, crop or measure only changes its name along with a record of the old name, the new one, the supervisor and the time. No rename is made up or changed, and they only go when their entry does.
+- Only a supervisor changes a person's name. All that anyone else can do is set their own first one.
 
-A server that refused everything would keep those too. That people can do what they're allowed to is tested.
+A server that refused everything would keep those too. That people can do what they're allowed to is tested, and so is which renames and remarks each screen shows.
 
-The proofs know a crop, a market, a measure or a person by its id, and not by the name that's shown. So they don't stop a supervisor from renaming one crop as another, or a collector from taking a colleague's name. NOTES.md asks about both.
+The proofs know a crop, a market, a measure or a person by its id, and not by the name that's shown. See "What it can't stop".
+
+**Proved for an approval** (src/review.stet): it only goes through if it gives the measurement's figures and its number of remarks as they now are. That the page sends the ones on its screen is only tested.
 
 **Proved for the chain that's chosen,** whatever has been saved (src/conversion_proofs.stet and src/chains.stet):
 - It leads from the quoted measure to the kilogram.
@@ -43,13 +53,15 @@ The proofs know a crop, a market, a measure or a person by its id, and not by th
 
 **Proved for what the server sends** (src/workings.stet, src/price_list.stet and src/book_proofs.stet):
 - A price's screen, and each row of the table, is sent that price's own figure and mark. The screen is sent just the measurements behind each step.
+- A row of the table is "Missing" just when it has no chain, and "Check weight" just when it has a chain but no figure. That the filter and the bars call it the same is only tested.
 - Each bar and point is the average of such figures, for one day's prices of that crop in that market. It's marked as borrowed just when one of them is. Finding the period's prices is only tested, and so is that a bar has the latest day.
 
 These stop at the reply. That no row, market or day is left out of it, the words for each weight, and writing the rows as CSV are only tested.
 
-**Proved about unapproved measurements** (src/privacy.stet and src/access.stet):
-- They make no difference to any price per kilogram, or to the charts, the tables, the download, the lists or the borrowing.
+**Proved about unapproved measurements** (src/privacy.stet, src/submissions.stet and src/access.stet):
+- They make no difference to any price per kilogram, or to the charts, the tables, the download, the lists, the renames or the borrowing.
 - The list of waiting measurements has none but the user's own, unless they're a supervisor, and the count beside Weighings is never more than that list has. For anyone else, looking up another's by its id is refused just as if it didn't exist.
+- That list, which is where remarks are shown, only has email addresses for a supervisor. For both claims about it, the two lines that hand it the caller and the data are only tested.
 - Apart from the store's rules and index, only one function can open one, and it does so just for its collector or a supervisor.
 
 That the other replies give nothing away, such as the advice about what's missing and the refusals of changes, is only tested. Nothing covers how long a reply takes. An id shows when its record was made, and how many others were made before it in that millisecond.
@@ -57,16 +69,17 @@ That the other replies give nothing away, such as the advice about what's missin
 All the proofs take it for granted that Stet's store and libraries work as they say. They say nothing of a call that panics or runs out of memory or time.
 
 **Checked as it runs:**
-- On every change: a price or a measurement is about a market, a crop and measures that are on the lists, borrowing is between two listed markets, and none of those can be removed.
+- On every change: a price, a measurement or a remark is about a market, a crop and measures that are on the lists, borrowing is between two listed markets, and none of those can be removed.
 - On every sum: reducing a fraction leaves nothing over. The proof of the sums rests on that.
 
 **Only tested:**
-- Against a slow, plain model (src/model.tests), on thousands of drawn books: the other ties between chains, the advice about what's missing, the averages and flags beside a waiting measurement, and that a price's screen, the table, the download and the charts all agree. The real server's prices, charts and advice are compared with it too, after drawn approvals, retirements, corrections, restarts and changes to the borrowing.
-- That a visitor is refused everything but joining, signing in and resetting a password, and that only supervisors see email addresses.
+- Against a slow, plain model (src/model.tests), on thousands of drawn books: the other ties between chains, the advice about what's missing, the averages and flags beside a waiting measurement, and that a price's screen, the table, the download and the charts all agree. The real server's prices, charts, advice and remarks are compared with it too, after drawn approvals, retirements, corrections, restarts and changes to the borrowing.
+- That a visitor is refused everything but joining, signing in and resetting a password, and that no other reply gives an email address to anyone but a supervisor.
 - That a decision is refused if its screen was out of date, and that a name can't be listed twice with other spacing.
 - That neither a long search nor a backlog of waiting measurements slows the book (test/large_book.py).
 - Accounts and roles, people acting at once, lost replies, restarts and crashes.
 - Everything on the page, including where each bar and point is drawn, the tables' sorting and filters, and that an unsent record is kept under its own day.
+- That a book from before renames and earlier remarks were kept still opens (test/old_book.py). Once it has either, the older server won't start on it.
 - "Starting it", on the built server, as far as a collector and a reader signing in (test/first_start.py).
 
 ## Working on it
