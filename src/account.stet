@@ -11,15 +11,11 @@ pub type UserName = state.UserName
 
 pub fn name_of(db: State, user_id: Str) -> Text { db.names.get(user_id) else "" }
 
-pub fn saved_name(db: State, user_id: Str) -> UserName {
-  db.names.get(user_id) else panic("every account is made with a name")
-}
-
 pub data Profile { name: UserName, role: Role, may_record: Bool, may_supervise: Bool }
 
 export query me(user: User, db: State) -> Profile {
   Profile {
-    name: saved_name(db, user.id),
+    name: db.names.get(user.id) else panic("every account is made with a name"),
     role: roles.with_rank(user.role),
     may_record: access.may_record(user),
     may_supervise: access.may_supervise(user),

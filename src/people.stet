@@ -8,7 +8,6 @@ import fields
 import server/backend { After, Staff, Tx }
 import server/members
 import server/password_reset
-import ./account
 import ./account { UserName }
 import ./account_mail
 import ./roles
@@ -40,9 +39,9 @@ pub data Person {
 pub Person is fields.Fields
 
 export query list(staff: Staff) -> List<Person> {
-  database.members().list().items.map(member => Person {
+  database.members().list().items.filter_map(member => Person {
     id: member.id,
-    name: account.saved_name(database.state(), member.id),
+    name: try database.state().names.get(member.id),  // An invitation may just have been withdrawn.
     email: member.name,
     role: roles.with_rank(member.role),
     is_invited: member.invited,
