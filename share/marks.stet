@@ -8,4 +8,6 @@ pub table Mark | label: Str {
   missing      | "Missing"
 }
 
-pub fn Mark.of_figure(is_borrowed: Bool) -> Mark { if is_borrowed { :borrowed } else { :local } }
+pub fn Mark.of_figure(is_borrowed: Bool) -> Mark {
+  if is_borrowed { :borrowed } else { :local }
+}

@@ -96,7 +96,11 @@ pub fn expect_remarks(model: Model, listed: [Unapproved]) {
     expect shown.map(it => (it.remark.reason, words(it.names), it.day))
       == sent.remarks.map(it => (it.reason, it.goods.words(), it.day))
     for i, it in sent.remarks {
-      expect ends_with_quantity(shown[i].finding, F64(it.amount.units) / 1_000.0, it.unit?.name else "kg")
+      expect ends_with_quantity(
+        shown[i].finding,
+        F64(it.amount.units) / 1_000.0,
+        it.unit?.name else "kg",
+      )
     }
   }
 }
@@ -174,7 +178,9 @@ fn expect_market(model: Model, sales: [Sale], shown: MarketPrices) {
 // The newest price by each measure, of those that have this label.
 fn newest_called(label: Str, model: Model, sales: [Sale]) -> List<Source> {
   called = sales.filter(it => model.label(it) == label).sorted_by(it => it.day)
-  Measure.all.filter_map(measure => called.last_where(it => it.goods.measure == measure).map(as_source))
+  Measure.all.filter_map(
+    measure => called.last_where(it => it.goods.measure == measure).map(as_source)
+  )
 }
 
 fn as_source(sale: Sale) -> Source {

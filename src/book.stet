@@ -111,7 +111,14 @@ fn summarize(db: State, market_id: Str, prices: [Priced]) -> MarketPrices {
   }
 
   name = wording.name_of(db, market_id)
-  MarketPrices { name, latest, sources, unweighed: unweighed.values(), to_check: to_check.values(), history }
+  MarketPrices {
+    name,
+    latest,
+    sources,
+    unweighed: unweighed.values(),
+    to_check: to_check.values(),
+    history,
+  }
 }
 
 fn daily_averages(prices: [Priced]) -> List<DayPrice> {

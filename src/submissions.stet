@@ -24,7 +24,7 @@ pub data Unapproved {
   names: Names,
   finding: Text,
   collector: Text,
-  collector_email: Text?,  // Two people may share a name.
+  collector_email: Text?,   // Two people may share a name.
   remarks: List<RemarkOn>,  // Oldest first.
   is_sent_back: Bool,
   is_sent_again_unchanged: Bool,

@@ -36,7 +36,11 @@ pub fn remark(db: State, objection: Objection) -> Remark {
 
 pub fn finding(db: State, observation: Observation, as_of: Moment? = none) -> Text {
   (measure_id, unit) = (observation.subject.measure_id, observation.unit)
-  figure(db, Figure { measure_id, amount: arithmetic.amount_in(unit, observation), unit }, as_of: as_of)
+  figure(
+    db,
+    Figure { measure_id, amount: arithmetic.amount_in(unit, observation), unit },
+    as_of: as_of,
+  )
 }
 
 // As in "1 tin weighs 2.5 kg" or "1 sack holds 40 tins".

@@ -25,7 +25,12 @@ view ListsScreen() at "/lists" in Settings {
   }
   <div class="columns">
     for kind in Kind.all {
-      <ListCard kind={kind} entries={@catalog.entries(kind)} history={@history} may_change={@me.may_supervise}/>
+      <ListCard
+        kind={kind}
+        entries={@catalog.entries(kind)}
+        history={@history}
+        may_change={@me.may_supervise}
+      />
     }
   </div>
 }
@@ -49,7 +54,9 @@ view ListCard(kind: Kind, entries: [Entry], history: Map<Text, List<Renaming>>, 
     }
     if entries.is_empty() { <p class="muted">"There are no {kind.name}s yet."</p> }
     <ul class="list">
-      for entry in entries { <EntryRow entry={entry} renames={history.get(entry.id) else []} may_change={may_change}/> }
+      for entry in entries {
+        <EntryRow entry={entry} renames={history.get(entry.id) else []} may_change={may_change}/>
+      }
     </ul>
   </div>
 }
@@ -100,6 +107,8 @@ view Renamer(entry: Entry, on.close) {
     <div><input aria-label="Name" value={edit @draft} required autofocus/></div>
     <button class="primary">"Save"</button>
     <button type="button" on.click={on.close()}>"Cancel"</button>
-    <small>"This is for spelling. Every record about {entry.name} will show the new name, and the change stays on record."</small>
+    <small>
+      "This is for spelling. Every record about {entry.name} will show the new name, and the change stays on record."
+    </small>
   </form>
 }

@@ -53,7 +53,9 @@ view PersonMenu(person: Person, on.rename) {
           "Make {role.name}"
         </menus.MenuItem>
       }
-      <menus.MenuItem on.click={await Server.people.set_disabled(person.id, not person.is_disabled)}>
+      <menus.MenuItem
+        on.click={await Server.people.set_disabled(person.id, not person.is_disabled)}
+      >
         if person.is_disabled { "Enable" } else { "Disable" }
       </menus.MenuItem>
     }

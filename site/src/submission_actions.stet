@@ -15,7 +15,11 @@ import ./record_fields { ObservationFields }
 // approval is refused if there's a new remark too.
 pub view SubmissionActions(submission: Unapproved, catalog: Catalog, may_decide: Bool) {
   live decision = calls.deciding_on(submission.observation)
-  live approval = calls.deciding_on(Reading { observation: submission.observation, remark_count: submission.remarks.size })
+  live approval = calls.deciding_on(Reading {
+    observation: submission.observation,
+    remark_count: submission.remarks.size,
+  })
+
   var is_correcting = false
   var is_sending_back = false
 
