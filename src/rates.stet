@@ -23,6 +23,11 @@ pub fn rate_of(db: State, quote: Quote) -> Rate? {
   }
 
   proof conversion.chain_is_permitted(db, quote.subject)
+  prove if conversion.chain_for(db, quote.subject) is some(chain) {
+    chain.any(step => step.hop.is_borrowed())
+      != conversion.is_all_measured_in(quote.subject.market_id, chain)
+  }
+
   rate_by(try weigh(db, quote.subject), quote.cost)
 }
 
