@@ -1,8 +1,7 @@
 # Notes
 
 ## Open questions
-- **Do measurements go out of date?** A heap shrinks in the lean season. Today an approved measurement counts for prices of every date until a supervisor retires it, so approving or retiring one also moves past prices per kilogram. The owner has left this for the next ticket.
-- **Should a change of a person's name be kept on record too?** It isn't. A rename, a remark or an approval is saved under its supervisor's account, and shown with that account's present name. So a supervisor who takes a colleague's name makes their own past decisions read as the colleague's.
+None.
 
 ## Rules that always hold
 
@@ -10,9 +9,9 @@
 | Person | May see | May do |
 |-|-|-|
 | A visitor | Nothing | Sign in, or join as a reader |
-| A reader | Prices, charts, approved and retired measurements, renames, who borrows from whom, and what's missing | Change their own password |
+| A reader | Prices, charts, approved and retired measurements, renames, who borrows from whom, which measures are seasonal, and what's missing | Change their own password |
 | A collector | The same, and their own unapproved measurements | Also record prices and measurements, correct or delete their own prices, and correct or withdraw their own unapproved measurements |
-| A supervisor | All of that, everyone's unapproved measurements with their collectors' email addresses, and the accounts | Also approve, send back and retire measurements, delete any price, say who borrows from whom, keep the lists of markets, crops and measures, give out roles, and change anyone's name |
+| A supervisor | All of that, everyone's unapproved measurements with their collectors' email addresses, and the accounts | Also approve, send back and retire measurements, delete any price, say who borrows from whom, say which measures are seasonal, keep the lists of markets, crops and measures, give out roles, and change anyone's name |
 
 ### Measurements
 1. A measurement counts only once a supervisor has approved it.
@@ -21,6 +20,8 @@
 4. Until it's approved, only its collector can change its figures or send it again, and only they and the supervisors can see it.
 
 ### Prices per kilogram
+These are about the measurements that count for the price's day. See "Seasons".
+
 5. A weight measured for one crop is never applied to another. Nor is a count, such as tins to a sack.
 6. A chain of local measurements always outranks one with a borrowed figure, however long it is.
 7. Apart from that, the shortest chain is used. So among chains that borrow, the shorter wins, and fewer borrowed figures only break a tie.
@@ -31,7 +32,7 @@
 10. Nobody records a price or a measurement in someone else's name, or for a day that hasn't come.
 11. Only its collector can correct a price. They or a supervisor can delete it.
 12. Only a supervisor changes the lists or the borrowing, and a market, crop or measure that's in use can't be removed.
-13. An approval, a "sent back" remark, a retirement or a permission to borrow bears the name of the supervisor who made it, and the time that they did. Nobody can reword a remark.
+13. An approval, a "sent back" remark, a retirement, a permission to borrow or a seasonal setting bears the name of the supervisor who made it, and the time that they did. Nobody can reword a remark.
 14. Until a measurement is approved, withdrawn or discarded, nobody can remove a remark on it, and only its collector and the supervisors see one. Then its remarks go.
 
 ### Names
@@ -39,27 +40,40 @@
 16. Only supervisors see other people's email addresses. Two people may share a name, so a supervisor sees the collector's address on each unapproved measurement.
 17. No market, crop or measure changes its name without a record of the old name, the new one, the supervisor and the time. Nobody can change or remove that, except that removing an unused entry takes its renames with it.
 
+### Seasons
+18. Only a supervisor makes, changes or removes a seasonal setting. It's for one crop's measure in every market, and says how many days its measurements are good for, from 0 to 180. Doing so changes no measurement, and no other crop's price.
+19. A weighing or a count is seasonal if either of its measures is, for its crop. If both are, the fewer days apply. It's good for a price if it was measured at most that many days before or after the price's day.
+20. A seasonal measurement, local or borrowed, has no effect on any price from further away than that.
+21. Among one market's good, approved, unretired measurements of the same thing, only those of the day nearest the price's count. Of two days equally near, the earlier wins. Measurements that aren't seasonal count for every day.
+22. Nearness never chooses between markets or chains.
+
 ## Other rules that a user would notice
 - Anyone with an account reads the book.
 - A supervisor may approve their own measurement. It waits like any other, and shows who measured it and who approved it.
 - There's no limit on waiting measurements.
 - A price counts as soon as it's recorded. Only measurements wait for approval.
-- A market's approved measurements of the same thing are averaged into one figure. Those of different markets never are.
-- A count works in both directions: if a sack holds 40 tins and weighs 100 kg, a tin weighs 2.5 kg. Counts that were written opposite ways round are averaged the way round that the first to be sent in was written.
-- If chains tie on length and on borrowed figures, the one whose first step has the most measurements is used, then the one whose first step was measured last, and then the one whose first step was sent in first. The rest of the chain is chosen in the same way.
+- A market's measurements of the same thing that count for a price are averaged into one figure. Those of different markets never are.
+- A count works in both directions: if a sack holds 40 tins and weighs 100 kg, a tin weighs 2.5 kg. Counts that were written opposite ways round are averaged the way round that the first of them to be sent in was written.
+- If chains tie on length and on borrowed figures, the one whose first step has the most measurements is used, then the one whose first step was measured last, and then the one whose first step was sent in first. The rest of the chain is chosen in the same way. Only the measurements that count for the price are looked at.
 - Sums are exact. A price per kilogram is rounded once, to the nearest pesewa, with halves going up. One of over a billion cedis isn't given.
 - Such a price has a chain, so it's never called missing. It's "Check weight" in the table, in the table's filter, among a collector's latest prices and beside the bars, and "check weight" in the download. Its own screen says to check the measurements.
 - A market's price for a day is the average of that day's prices per kilogram. It's marked as borrowed if any of them is.
 - A market's bar shows its latest day, in the chosen period, that has a price per kilogram.
+- Beside the bars, a measure is "not weighed" only if its newest price in the period is missing.
+- A seasonal setting shows who last set it, and when. Its crop and its measure count as in use, and prices follow a change at once, past ones too.
+- A price's working lists only the measurements that counted. A seasonal step says how many days before or after the price it was measured.
+- A missing price's advice is for its own day: what to weigh, who could lend, and whether waiting measurements would do. For each seasonal measure that it says to weigh, it gives the first and last day on which a weighing would be good, and says if they have passed.
+- The Missing screen has one entry for a market, crop and measure. It counts only the prices with no chain, gives their first and last day, and has the advice for the last.
 - Picking a market under the chart over time lists its figures, newest first.
 - A measurement that's sent back can't be approved until its collector sends it again. Until then, a supervisor can discard it.
 - A measurement's remarks are shown oldest first, each with its supervisor, its day and what the measurement said then. That's by the names that its market, crop and measures had then, and they count as in use while the remark lasts.
 - A waiting measurement is marked "Sent again unchanged" if everything but its note is as it was when last sent back, even if it was something else in between. It can still be approved.
 - A form for a new record starts from the last one's market, crop, measure and day, until midnight or a reload.
 - A new record that's typed and not sent stays on the device, for that account alone, until it's sent or discarded. If the form would now start from something else, as it does after midnight, "Continue here" brings it back with its own market, crop, measure and day.
-- A waiting measurement is flagged if it's 15% or more from its market's approved average.
+- A waiting measurement is set beside each market's figure for the day that it was measured. It's flagged if it's 15% or more from its own market's, if there is one.
 - Prices are in cedis, from 0.01 to 1,000,000. A measurement is from 0.001 to 10,000. Days are Ghana's, which are UTC's, from the year 2000 on.
 - A table's search, filters and order are refused if they come to over 20,000 bytes, which is about 500 ticked boxes.
 - Two names in one list can't differ only in capitals, spacing or invisible characters. Renaming is for spelling: the records keep pointing at the same market, crop or measure, so no price per kilogram changes.
+- A change of a person's name isn't recorded. All their past work shows the new name.
 - Saving the same name again isn't a rename, even with spare spaces. Changing a capital is.
 - The Lists screen shows each entry's renames to everyone, oldest first. A measurement shows those of its market, its crop and its measures that were made on or after the day it was measured: while it's unapproved, on its own screen, and in a price's working.
