@@ -61,7 +61,7 @@ These stop at the reply. That no row, market or day is left out of it, the words
 **Proved about unapproved measurements** (src/privacy.stet, src/submissions.stet and src/access.stet):
 - They make no difference to any price per kilogram, or to the charts, the tables, the download, the lists, the renames or the borrowing.
 - The list of waiting measurements has none but the user's own, unless they're a supervisor, and the count beside Weighings is never more than that list has. For anyone else, looking up another's by its id is refused just as if it didn't exist.
-- That list, which is where remarks are shown, only has email addresses for a supervisor. For both claims about it, the two lines that hand it the caller and the data are only tested.
+- That list, which is where remarks are shown, only has email addresses for a supervisor. Both are proved of the reply that's sent.
 - Apart from the store's rules and index, only one function can open one, and it does so just for its collector or a supervisor.
 
 That the other replies give nothing away, such as the advice about what's missing and the refusals of changes, is only tested. Nothing covers how long a reply takes. An id shows when its record was made, and how many others were made before it in that millisecond.

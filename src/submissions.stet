@@ -5,6 +5,7 @@ import time
 import server/backend { Request, Tx, User }
 import server/members { Members }
 import server/private_rows { Private }
+import server/saved_state
 import ../share/records { Observation }
 import ./access
 import ./account
@@ -36,6 +37,17 @@ pub data Unapproved {
 
 // Email addresses are kept with the accounts, which a query that takes the State can't read.
 export query list(user: User, request: Request) -> List<Unapproved> {
+  // The reply has only what its caller may see of the saved data.
+  claim if succeeds {
+    any saved_state.Database<State>.state(_) returned db {
+      every it in result { access.may_see(db.value, user, it.id) }
+    }
+  }
+
+  claim if succeeds and user.role < Role.supervisor.rank() {
+    every it in result { it.collector_email is none }
+  }
+
   accounts = database.members()
   database.read(request, db => shown_to(user, db, accounts))
 }
