@@ -147,3 +147,18 @@ test "a supervisor discards a measurement, but only after sending it back" {
     expect office.is_visible("Nothing is waiting for approval.")
   })
 }
+
+test "a card's coloured boxes have one width, and Discard looks like Send back" {
+  play(() => {
+    (team, words) = (Team(), "Ho Maize tin = 30 kg")
+    (_, id) = (team.measure("Ho Maize tin = 3 kg"), team.submit(words))
+    office = team.supervisor.open_tab(waiting)
+    look = office.attribute("Send back", "class")
+    team.supervisor.send(Server.review.send_back(id, calls.Seen.of(team.observation(words)), "No"))
+    office.reload()
+    expect office.attribute("Discard", "class") == look
+    office.resize(each(390, 1_280), 800)
+    [flag, remark] = office.bounding_boxes(css(".submission .alert")) else panic("there are two")
+    expect (flag.x, flag.width) == (remark.x, remark.width)
+  })
+}

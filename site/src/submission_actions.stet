@@ -54,7 +54,6 @@ pub view SubmissionActions(submission: Unapproved, catalog: Catalog, may_decide:
       </button>
     } else if may_decide and not submission.may_change {
       <button
-        class="ghost"
         on.click={
           if await dialog.confirm(
             "Discard this measurement?",

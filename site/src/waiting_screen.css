@@ -1,5 +1,7 @@
 .submission { display: flex; flex-wrap: wrap; align-items: start; gap: 1rem }
 .submission > .stack { --gap: .6rem; flex: 1 1 22rem }
+/* The look keeps a paragraph short, which would make the flag narrower than the remarks. */
+.submission .alert { max-width: none }
 .benchmarks { display: flex; flex-wrap: wrap; align-items: center; gap: .35rem; color: var(--muted-foreground) }
 .benchmarks .badge { margin: 0 }
 .remark { display: grid; gap: .15rem; overflow-wrap: anywhere }
