@@ -91,7 +91,7 @@ All the proofs take it for granted that Stet's store and libraries work as they 
 
 - src/ is the server. Start with state.stet, which has the data, and access.stet, which says who may do what. A price per kilogram comes from chains.stet, conversion.stet, arithmetic.stet and rates.stet, in that order.
 - site/ is the page, which starts in site/src/app.stet. share/ has the types that both sides use.
-- src/season.tests has three months of made-up data, for screenshots.
+- src/busy_team.tests has three months of made-up data, for screenshots.
 - Prices per kilogram aren't saved, but worked out for each query. With the 21,600 prices in test/large_book.py, the queries that read them all took about a tenth of a second. With 3,600 gaps in 50 more markets, they took over half a second, and the list of what's missing took two.
 
 The page uses Stet's look, data tables, dialogs, toasts, tabs, menus, tooltips, icons and MultiSelect. The charts are drawn by hand, since this copy of Stet has no part for them. The forms use plain selects in place of the combobox, since the lists are short and a phone's own picker needs no typing.
