@@ -25,3 +25,6 @@ pub data Observation { subject: Subject, amount: Amount, unit: Unit, day: Day, n
 
 // What a supervisor has read of a measurement. Remarks are only ever added, so a count will do.
 pub data Reading { observation: Observation, remark_count: Int }
+
+// How many days before or after a price a seasonal measurement is good for it.
+pub type GoodDays = Int where 0 <= it <= 180, "Enter a whole number of days from 0 to 180."

@@ -27,6 +27,7 @@ test "each route keeps users apart" with scenarios {
     :shared("/_calls/price_list/*"),
     :shared("/_calls/workings/*"),
     :shared("/_calls/borrowing/list"),
+    :shared("/_calls/seasons/list"),
     :shared("/_calls/measurements/*"),
   ])
 }
@@ -120,6 +121,7 @@ fn set_up_users(name: Str) -> Customer {
       "/_calls/people/*",
       "/_calls/review/*",
       "/_calls/borrowing/* except /_calls/borrowing/list",
+      "/_calls/seasons/* except /_calls/seasons/list",
       "/_calls/lists/* except /_calls/lists/all",
     ],
     refused: [(signed_out, "/_calls/account/me"), (anonymous(), closed_to_visitors)],

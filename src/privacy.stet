@@ -18,6 +18,7 @@ import ./price_list { PriceRow }
 import ./rates { Rate }
 import ./renames { Renaming }
 import ./roles { Role }
+import ./seasons { Setting }
 import ./state { State, Submission }
 
 type Outcome<T> = replied(T) | refused(CallError) | broke(Error)
@@ -44,6 +45,7 @@ data Replies {
   lists: Outcome<Catalog>,
   renames: Outcome<Map<Text, List<Renaming>>>,
   borrowing: Outcome<List<Borrower>>,
+  seasons: Outcome<List<Setting>>,
   overview: Outcome<List<CropPrices>>,
   chart: Outcome<CropPrices>,
   prices: Outcome<ServerPage<PriceRow>>,
@@ -60,6 +62,7 @@ fn replies(user: User, db: State, now: Now, asked: Arguments) -> Replies {
     lists: outcome(() => lists.all(user, db)),
     renames: outcome(() => renames.by_entry(user, db)),
     borrowing: outcome(() => borrowing.list(user, db)),
+    seasons: outcome(() => seasons.list(user, db)),
     overview: outcome(() => book.overview(user, db, now, asked.period)),
     chart: outcome(() => book.of_crop(user, db, now, asked.id, asked.period)),
     prices: outcome(() => price_list.page(user, db, asked.query)),

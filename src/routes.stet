@@ -14,6 +14,7 @@ import ./prices
 import ./renames
 import ./reset
 import ./review
+import ./seasons
 import ./state { database }
 import ./submissions
 import ./workings
@@ -38,6 +39,7 @@ pub fn add(edit router: backend.Router) {
   renames.add_routes(edit router)
   reset.add_routes(edit router)
   review.add_routes(edit router)
+  seasons.add_routes(edit router)
   submissions.add_routes(edit router)
   workings.add_routes(edit router)
   backend.add_sign_out(edit router, database)

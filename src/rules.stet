@@ -31,6 +31,19 @@ fn is_borrowing_supervised(before: State, after: State, tx: saved_state.Tx) -> B
   })
 }
 
+fn are_seasons_supervised(before: State, after: State, tx: saved_state.Tx) -> Bool {
+  after.seasons.all_changes(before.seasons, (_, _, new_row) => match new_row {
+    some(season) => is_signed(tx, season.supervisor_id, season.at)
+    none => is_by_supervisor(tx)
+  })
+}
+
+fn do_seasons_leave_measurements(before: State, after: State) -> Bool {
+  if after.seasons.all_changes(before.seasons, (_, _, _) => false) { return true }
+  after.measurements.all_changes(before.measurements, (_, _, _) => false)
+    and after.submissions.all_changes(before.submissions, (_, _, _) => false)
+}
+
 fn are_prices_own(before: State, after: State, tx: saved_state.Tx) -> Bool {
   after.prices.all_changes(before.prices, (_, old_row, new_row) => match (old_row, new_row) {
     (none, some(added)) => is_by_collector(tx, added.collector_id)
@@ -144,6 +157,12 @@ fn is_borrowing_between_markets(before: State, after: State) -> Bool {
   after.borrowings.all_changes(before.borrowings, (markets, _, row) => {
     are_listed = after.lists(:market, markets.0) and after.lists(:market, markets.1)
     row is none or (are_listed and markets.0 != markets.1)
+  })
+}
+
+fn are_seasons_listed(before: State, after: State) -> Bool {
+  after.seasons.all_changes(before.seasons, (ids, _, row) => {
+    row is none or (after.lists(:crop, ids.0) and after.lists(:measure, ids.1))
   })
 }
 

@@ -8,7 +8,7 @@ import server/private_rows { Private }
 import server/saved_state
 import server/store
 import ../share/catalog { Kind, Name }
-import ../share/records { Observation, Quote, Reason, Subject }
+import ../share/records { GoodDays, Observation, Quote, Reason, Subject }
 import ./roles { Role }
 
 // A form shows the message that follows each `where`.
@@ -105,6 +105,18 @@ pub PermissionIndexes is store.Indexes<(Text, Text), Permission> {
   }
 }
 
+// Makes one crop's measure seasonal, in every market.
+pub data Season { good_days: GoodDays, supervisor_id: Text, at: Moment }
+
+pub data SeasonIndexes { mentions: store.Index<Text> }
+
+pub SeasonIndexes is store.Indexes<(Text, Text), Season> {
+  fn add_keys(edit self, ids: (Text, Text), _season: Season) {
+    @mentions.add(ids.0)
+    @mentions.add(ids.1)
+  }
+}
+
 // A remark shows what the measurement said then, so that has to stay on the lists too.
 fn add_submission(edit mentions: store.Index<Text>, saved: Submission) {
   add_observation(edit mentions, saved.observation)
@@ -135,6 +147,9 @@ pub type State {
   // The key is the borrower's id and then the lender's.
   pub borrowings: store.Table<(Text, Text), Permission, store.InMemory, PermissionIndexes> =
     store.Table(),
+
+  // The key is the crop's id and then the measure's.
+  pub seasons: store.Table<(Text, Text), Season, store.InMemory, SeasonIndexes> = store.Table(),
 }
 
 pub State is store.Tables
@@ -146,6 +161,7 @@ pub fn State.uses(self, listing_id: Str) -> Bool {
     or @submissions.count_by(it => it.mentions, listing_id) > 0
     or @measurements.count_by(it => it.mentions, listing_id) > 0
     or @borrowings.count_by(it => it.mentions, listing_id) > 0
+    or @seasons.count_by(it => it.mentions, listing_id) > 0
 }
 
 pub const database = saved_state.Database<State>.new()
@@ -168,7 +184,16 @@ pub State is saved_state.Stored {
   // This runs after every change, and nothing is saved if a rule is broken. `stet prove` shows that
   // no mutation breaks one.
   fn rules(before: State, after: State, edit tx: saved_state.Tx) {
-    State { names, listings, prices: _, submissions: _, measurements: _, borrowings: _ } = after
+    State {
+      names,
+      listings,
+      prices: _,
+      submissions: _,
+      measurements: _,
+      borrowings: _,
+      seasons: _,
+    } = after
+
     is_supervisor = is_by_supervisor(tx)
 
     only_joins = names.all_changes(before.names, (user_id, old_name, _) => {
@@ -196,6 +221,18 @@ pub State is saved_state.Stored {
       is_borrowing_supervised(before, after, tx),
     )
     proved require kept_borrowing
+
+    kept_seasons = tx.keeps_rule(
+      "only a supervisor says which measures are seasonal",
+      are_seasons_supervised(before, after, tx),
+    )
+    proved require kept_seasons
+
+    kept_apart = tx.keeps_rule(
+      "a change to the seasons changes no measurement",
+      do_seasons_leave_measurements(before, after),
+    )
+    proved require kept_apart
 
     kept_prices = tx.keeps_rule(
       "only its collector writes a price, and only they or a supervisor delete it",
@@ -239,6 +276,7 @@ pub State is saved_state.Stored {
       "borrowing is between two markets",
       is_borrowing_between_markets(before, after),
     )
+    checks.guard_rule("a season is for a crop and a measure", are_seasons_listed(before, after))
     checks.guard_rule("what's in use stays on its list", do_used_listings_stay(before, after))
   }
 }

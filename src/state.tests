@@ -38,6 +38,9 @@ fn sample_state() -> State {
   sample.measurements.insert("approved", approved_by("esi"))
   sample.measurements.insert("retired", retired_by("esi"))
   sample.borrowings.insert(("wa", "tamale"), permission_by("esi"))
+  sample.listings.insert("tomato", Listing { kind: :crop, name: "tomato" })
+  sample.listings.insert("heap", Listing { kind: :measure, name: "heap" })
+  sample.seasons.insert(("tomato", "heap"), season_by("abena"))
   sample
 }
 
@@ -100,6 +103,10 @@ fn retired_by(user_id: Str, amount: Amount = 2.5) -> Measurement {
 
 fn permission_by(supervisor_id: Str, since: Moment = this_moment) -> Permission {
   Permission { supervisor_id, since }
+}
+
+fn season_by(supervisor_id: Str, at: Moment = this_moment) -> Season {
+  Season { good_days: 30, supervisor_id, at }
 }
 
 // Returns whether the rules let `user_id` make this edit to the sample.
@@ -327,6 +334,38 @@ test "borrowing is between two different markets, which stay listed" {
   markets: (Text, Text) = each(("wa", "wa"), ("wa", "maize"), ("kumasi", "wa"))
   expect not is_allowed("esi", db => db.borrowings.put(markets, permission_by("esi")))
   expect not is_allowed("esi", db => db.listings.remove("wa"))
+}
+
+test "only a supervisor makes, changes or removes a seasonal setting" {
+  (user_id, crop_id): (Str, Text) = (each("esi", "ama", "yaw"), each("gari", "tomato"))
+  expect is_allowed(user_id, db => db.seasons.put((crop_id, "heap"), season_by(user_id)))
+    == (user_id == "esi")
+  expect is_allowed(user_id, db => db.seasons.remove(("tomato", "heap"))) == (user_id == "esi")
+}
+
+test "a supervisor sets a season in their own name, and at that moment" {
+  season = each(Season { ..season_by("abena"), good_days: 7 }, season_by("esi", Moment.epoch()))
+  expect not is_allowed("esi", db => db.seasons.put(("tomato", "heap"), season))
+}
+
+test "a change to the seasons can't touch a measurement, even as a supervisor otherwise may" {
+  is_approved = each(false, true)
+  for ends_season in [false, true] {
+    expect ends_season != is_allowed("esi", db => {
+      if ends_season { db.seasons.remove(("tomato", "heap")) }
+      if is_approved {
+        db.measurements.put("approved", retired_by("esi"))
+      } else {
+        db.submissions.remove("sent back")
+      }
+    })
+  }
+}
+
+test "a season is for a crop and a measure, which stay listed" {
+  ids: (Text, Text) = each(("heap", "heap"), ("tomato", "gari"), ("yam", "heap"))
+  expect not is_allowed("esi", db => db.seasons.put(ids, season_by("esi")))
+  expect not is_allowed("esi", db => db.listings.remove(each("tomato", "heap")))
 }
 
 test "a record's market and measures are on the right lists" {

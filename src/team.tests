@@ -3,13 +3,14 @@ import calls { Seen }
 import time
 import server/scenarios { TestClient }
 import ../share/catalog { Catalog }
-import ../share/records { Cost, Day, Observation, Quote, Reading, Subject, Thousandths }
+import ../share/records { Cost, Day, GoodDays, Observation, Quote, Reading, Subject, Thousandths }
 import ./account { joined, signed_in }
 import ./borrowing
 import ./lists
 import ./people { invited }
 import ./prices
 import ./review
+import ./seasons
 import ./submissions
 
 // Ama collects. A scene's first day is 2027-03-01.
@@ -78,4 +79,21 @@ pub fn Team.measure(self, words: Str, date: Str = "2027-03-01") -> Text {
 
 pub fn Team.let_borrow(self, borrower: Str, lender: Str) {
   @supervisor.send(Server.borrowing.allow(@id(borrower), @id(lender)))
+}
+
+// Reads words such as "Tomato heap".
+pub fn Team.crop_and_measure(self, words: Str) -> (Text, Text) {
+  (crop, some(measure)) = words.cut(' ') else panic("there's no measure")
+  (@id(crop), @id(measure))
+}
+
+pub fn Team.make_seasonal(self, words: Str, good_days: GoodDays) {
+  (crop_id, measure_id) = @crop_and_measure(words)
+  @supervisor.send(Server.seasons.add(crop_id, measure_id, good_days))
+}
+
+// `good_days` is what the setting says now.
+pub fn Team.end_season(self, words: Str, good_days: GoodDays) {
+  (crop_id, measure_id) = @crop_and_measure(words)
+  @supervisor.send(Server.seasons.remove(crop_id, measure_id, Seen.of(good_days)))
 }
