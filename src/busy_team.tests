@@ -56,7 +56,7 @@ fn add_prices(team: Team, week: Int) {
 
 const addresses: [Str] = [
   "/prices", "/measurements", "/measurements/waiting", "/measurements/missing", "/record",
-  "/record/measurement", "/lists", "/borrowing", "/account",
+  "/record/measurement", "/lists", "/borrowing", "/seasons", "/account",
 ]
 
 test "every screen opens for each kind of person" with scenarios, test_tabs {

@@ -1,5 +1,6 @@
 // Which of each crop's measures are seasonal, and for how long their measurements are good.
 import calls { Edit, Seen }
+import fields
 import time
 import server/backend { Tx, User }
 import ../share/catalog { Entry }
@@ -17,6 +18,8 @@ pub data Setting {
   supervisor: Text,
   set_on: time.Date,
 }
+
+pub Setting is fields.Fields
 
 // In order of crop, and then of measure.
 export query list(_user: User, db: State) -> List<Setting> {

@@ -14,6 +14,7 @@ import ./price_list_screen
 import ./price_screen
 import ./record_screens
 import ./reset_screens
+import ./seasons_screen
 import ./waiting_screen
 import ./sign_in { SignInForm }
 

@@ -69,7 +69,7 @@ pub view Shell(children: view()) in Layout {
             <span class="badge warning" aria-label="{@to_do} waiting for you">"{@to_do}"</span>
           }
         </NavLink>
-        <NavLink href="/lists" sections={["lists", "borrowing", "people", "account"]}>
+        <NavLink href="/lists" sections={["lists", "borrowing", "seasons", "people", "account"]}>
           <Icon name={icons.settings}/>"Settings"
         </NavLink>
       </nav>
@@ -105,7 +105,7 @@ pub view Measuring(children: view()) in Shell {
 pub view Settings(children: view()) in Shell {
   live me = await Server.account.me()
   live tabs =
-    [Tab.lists, :borrowing, :people, :account].filter(tab => tab != :people or @me.may_supervise)
+    [Tab.lists, :borrowing, :seasons, :people, :account].filter(tab => tab != :people or @me.may_supervise)
 
   <header>
     <h1>"Settings"</h1>

@@ -10,6 +10,7 @@ pub table Tab        | label: Str      | address: Href {
   missing            | "Missing"       | "/measurements/missing"
   lists              | "Lists"         | "/lists"
   borrowing          | "Borrowing"     | "/borrowing"
+  seasons            | "Seasons"       | "/seasons"
   people             | "People"        | "/people"
   account            | "Account"       | "/account"
 }
