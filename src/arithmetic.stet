@@ -4,17 +4,18 @@ part arithmetic_proofs
 import ../share/records { Cedis, Cost, Observation, Unit }
 import ./conversion { Step }
 import ./fraction { Fraction }
+import ./pools { Evidence }
 import ./ratio { Ratio }
 
 // What one of a measure comes to, on average.
 pub data Figure { measure_id: Text, amount: Fraction, unit: Unit }
 
-// Averages a step's measurements, the way round that the first of them was written.
-pub fn figure(step: Step) -> Figure {
-  claim result.amount.equals(mean_of(step)) and result.unit == first_unit(step)
+// Averages measurements of one thing, the way round that the first of them was written.
+pub fn figure(evidence: [Evidence]) -> Figure {
+  claim is_mean(result, evidence)
 
-  first = step.evidence[0].1.observation
-  amounts = step.evidence.map(((_, saved)) => amount_in(first.unit, saved.observation))
+  first = evidence[0].1.observation
+  amounts = evidence.map(((_, saved)) => amount_in(first.unit, saved.observation))
   Figure {
     measure_id: first.subject.measure_id,
     amount: fraction.average(amounts),
@@ -34,7 +35,7 @@ pub fn amount_in(unit: Unit, observation: Observation) -> Fraction {
 pub fn factor(step: Step) -> Fraction {
   claim result.equals(factor_of(step))
 
-  Figure { amount, unit, .. } = figure(step)
+  Figure { amount, unit, .. } = step.batch.figure
   if unit == step.hop.to { amount } else { amount.inverse() }
 }
 

@@ -7,21 +7,26 @@ spec fn written_in(unit: Unit, observation: Observation) -> Ratio {
   if observation.unit == unit { ratio.of(thousandths, 1_000) } else { ratio.of(1_000, thousandths) }
 }
 
-// A step always has a measurement, so the `else` is never taken.
-spec fn first_unit(step: Step) -> Unit {
-  (_, saved) = step.evidence.first() else return step.hop.to
+// There's always a measurement, so the `else` is never taken.
+spec fn first_unit(evidence: [Evidence]) -> Unit {
+  (_, saved) = evidence.first() else return :kilogram
   saved.observation.unit
 }
 
-// The mean of a step's measurements, the way round that the first was written.
-spec fn mean_of(step: Step) -> Ratio {
-  unit = first_unit(step)
-  ratio.mean(step.evidence.map(it => written_in(unit, it.1.observation)))
+// The mean of some measurements, the way round that the first was written.
+spec fn mean_of(evidence: [Evidence]) -> Ratio {
+  unit = first_unit(evidence)
+  ratio.mean(evidence.map(it => written_in(unit, it.1.observation)))
+}
+
+pub spec fn is_mean(found: Figure, evidence: [Evidence]) -> Bool {
+  found.amount.equals(mean_of(evidence)) and found.unit == first_unit(evidence)
 }
 
 // How many of the unit that a step leads to make one of the unit that it leaves.
 spec fn factor_of(step: Step) -> Ratio {
-  if first_unit(step) == step.hop.to { mean_of(step) } else { ratio.inverse(mean_of(step)) }
+  mean = mean_of(step.batch.evidence)
+  if first_unit(step.batch.evidence) == step.hop.to { mean } else { ratio.inverse(mean) }
 }
 
 pub spec fn weight_by(chain: [Step]) -> Ratio {

@@ -2,9 +2,10 @@
 import ../share/records { Observation }
 import ./arithmetic { amount_in }
 import ./chains { Hop }
-import ./conversion { Evidence, Step }
+import ./conversion { Step }
 import ./fraction { Fraction }
 import ./lists
+import ./pools { Batch, Pool, Thing }
 import ./state { State }
 import ./wording
 
@@ -17,21 +18,23 @@ const surprising_percent = 15
 // If it's flagged, `surprise` is how many percent above that it is, or is negative if it's below.
 pub data Comparison { benchmarks: List<Benchmark>, surprise: Int? }
 
-pub fn compare(db: State, observation: Observation) -> Comparison {
-  pool = conversion.of_crop(db, observation.subject.crop_id)
+// `pool` is that of the measurement's crop.
+pub fn compare(db: State, pool: Pool, observation: Observation) -> Comparison {
+  Thing { measure_id, unit, .. } = pools.thing_of(observation)
+  alike = pool.counting().filter(it => it.thing.measure_id == measure_id and it.thing.unit == unit)
   benchmarks = lists.entries(db, :market).filter_map(market => {
-    average = try average_in(market.id, pool, observation)
+    average = try average_in(market.id, alike, observation)
     some(Benchmark {
       market: market.name,
       average: wording.quantity(db, average, observation.unit),
     })
   })
 
-  Comparison { benchmarks, surprise: surprise(pool, observation) }
+  Comparison { benchmarks, surprise: surprise(alike, observation) }
 }
 
-fn surprise(pool: [Evidence], observation: Observation) -> Int? {
-  usual = try average_in(observation.subject.market_id, pool, observation)
+fn surprise(alike: [Frozen<Batch>], observation: Observation) -> Int? {
+  usual = try average_in(observation.subject.market_id, alike, observation)
   share = amount_in(observation.unit, observation).times(usual.inverse())
   is_high = share.is_at_least(Fraction(100 + surprising_percent, 100))
   is_low = Fraction(100 - surprising_percent, 100).is_at_least(share)
@@ -40,9 +43,8 @@ fn surprise(pool: [Evidence], observation: Observation) -> Int? {
 }
 
 // What a chain would take from a market for the same measure and unit as `like`.
-fn average_in(market_id: Str, pool: [Evidence], like: Observation) -> Fraction? {
+fn average_in(market_id: Str, alike: [Frozen<Batch>], like: Observation) -> Fraction? {
   hop = Hop { from: :measure(like.subject.measure_id), to: like.unit, lender_id: none }
-  evidence = conversion.behind(hop, pool, market_id)
-  if evidence.is_empty() { return none }
-  arithmetic.factor(Step { hop, evidence })
+  batch = try alike.first_where(it => it.thing.market_id == market_id)
+  arithmetic.factor(Step { hop, batch })
 }

@@ -1,113 +1,57 @@
 // Chooses the measurements that turn a tin, a heap or a sack into kilograms.
 part conversion_proofs
 
-import ../share/records { Observation, Subject, Unit }
+import ../share/records { Subject, Unit }
 import ./chains { Hop }
+import ./pools { Batch, Evidence, Pool, Thing }
 import ./state { Measurement, State }
 
-// An approved measurement, and its id.
-pub type Evidence = (Text, Measurement)
-
-// One hop of a chain, and all the measurements behind it, in the order that they were recorded.
-pub data Step { hop: Hop, evidence: List<Evidence> }
+// One hop of a chain, and all the measurements behind it.
+pub data Step { hop: Hop, batch: Frozen<Batch> }
 
 // The best chain for the subject, or none if nothing leads from it to a weight.
 pub fn chain_for(db: State, subject: Subject) -> List<Step>? {
-  chain_from(usable(db, subject), subject)
+  chain_in(db, Pool(db, subject.crop_id), subject)
 }
 
-// The measurements of a crop that count, from every market.
-pub fn of_crop(db: State, crop_id: Str) -> List<Evidence> {
-  claim has_no_repeats(result)
-
-  db.measurements
-    .all_with_key(it => it.crop, crop_id)
-    .to_list()
-    .filter(((_, saved)) => saved.retired is none)
-}
-
-// Those that are the subject's market's own, or that it may borrow.
-pub fn usable(db: State, subject: Subject) -> List<Evidence> {
-  claim every it in result {
-    db.measurements.row(it.0) == it.1 and may_use(db, subject, it.1)
-  }
-
-  claim every id: Text {
-    if db.measurements.row(id) is some(row) and may_use(db, subject, row) { result.has((id, row)) }
-  }
-
-  claim has_no_repeats(result)
-
-  of_crop(db, subject.crop_id).filter(((_, saved)) => {
-    may_draw_on(db, subject.market_id, saved.observation.subject.market_id)
+// The same, for a caller that already has the pool of the subject's crop.
+pub fn chain_in(db: State, pool: Pool, subject: Subject) -> List<Step>? {
+  ranked = usable(db, pool, subject.market_id).sorted_by(batch => tie_break(batch.value))
+  steps = steps_in(ranked, subject.market_id)
+  chain = try chains.best(steps.map(step => step.hop), :measure(subject.measure_id))
+  chain.map(hop => {
+    copy (steps.first_where(step => step.hop == hop) else panic("every hop comes from a step"))
   })
+}
+
+// The figures that are a market's own, or that it may borrow.
+pub fn usable(db: State, pool: Pool, market_id: Str) -> List<Frozen<Batch>> {
+  pool.counting().filter(batch => may_draw_on(db, market_id, batch.thing.market_id))
 }
 
 fn may_draw_on(db: State, market_id: Str, source_id: Str) -> Bool {
   source_id == market_id or db.borrowings.has((market_id, source_id))
 }
 
-fn chain_from(pool: [Evidence], subject: Subject) -> List<Step>? {
-  chain = try chains.best(ranked_hops(pool, subject.market_id), :measure(subject.measure_id))
-  chain.map(hop => Step { hop, evidence: behind(hop, pool, subject.market_id) })
+// A figure can be used in either direction.
+fn steps_in(batches: [Frozen<Batch>], market_id: Str) -> List<Step> {
+  batches.flat_map(batch => {
+    forward = hop_of(batch.thing, market_id)
+    [Step { hop: reversed(forward), batch }, Step { hop: forward, batch }]
+  })
 }
 
-fn ranked_hops(pool: [Evidence], market_id: Str) -> List<Hop> {
-  claim every hop: Hop {
-    result.has(hop) == any it in pool { measures(it.1, hop, market_id) }
-  }
-
-  hops_in(pool, market_id).sorted_by(hop => tie_break(behind(hop, pool, market_id)))
-}
-
-// Each hop that the measurements allow a market, once.
-pub fn hops_in(pool: [Evidence], market_id: Str) -> List<Hop> {
-  claim every hop: Hop {
-    result.has(hop) == any it in pool { measures(it.1, hop, market_id) }
-  }
-
-  var hops = List<Hop>()
-  for done, (_, saved) in pool {
-    invariant every hop: Hop {
-      hops.has(hop) == any it in pool[..done] { measures(it.1, hop, market_id) }
-    }
-
-    forward = hop_of(saved.observation, market_id)
-    if not hops.has(forward) { hops.push(forward) }
-    if not hops.has(reversed(forward)) { hops.push(reversed(forward)) }
-  }
-
-  hops
-}
-
-pub fn hop_of(observation: Observation, market_id: Str) -> Hop {
-  source_id = observation.subject.market_id
+pub fn hop_of(thing: Thing, market_id: Str) -> Hop {
   Hop {
-    from: :measure(observation.subject.measure_id),
-    to: observation.unit,
-    lender_id: if source_id == market_id { none } else { source_id },
+    from: :measure(thing.measure_id),
+    to: thing.unit,
+    lender_id: if thing.market_id == market_id { none } else { thing.market_id },
   }
 }
 
 fn reversed(hop: Hop) -> Hop { Hop { from: hop.to, to: hop.from, lender_id: hop.lender_id } }
 
-// The measurements of a hop, whichever way round they were written.
-pub fn behind(hop: Hop, pool: [Evidence], market_id: Str) -> List<Evidence> {
-  claim every it: Evidence {
-    result.has(it) == (pool.has(it) and measures(it.1, hop, market_id))
-  }
-
-  claim if has_no_repeats(pool) { has_no_repeats(result) }
-
-  backward = reversed(hop)
-  pool.filter(((_, saved)) => {
-    measured = hop_of(saved.observation, market_id)
-    measured == hop or measured == backward
-  })
-}
-
-// Sorts the hop that has the most measurements first, and then the one that was measured last.
-fn tie_break(evidence: [Evidence]) -> (Int, Int) {
-  latest = evidence.map(((_, saved)) => Int(saved.observation.day.day_number())).max()
-  (-evidence.size, -(latest else panic("every hop comes from a measurement")))
+// The most measurements come first, then what was measured last, and then what was sent in first.
+fn tie_break(batch: Batch) -> (Int, Int, Str) {
+  (-batch.evidence.size, -batch.last_day_number, batch.evidence[0].0)
 }

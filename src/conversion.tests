@@ -1,6 +1,6 @@
 // Here a market's, a crop's or a measure's id is just its name.
 import time
-import ../share/records { Cedis, Cost, Thousandths }
+import ../share/records { Cedis, Cost, Observation, Thousandths }
 import ./arithmetic
 import ./state { Permission }
 

@@ -30,7 +30,7 @@ pub proof fn chain_is_permitted(db: State, subject: Subject) {
 
   claim if chain_for(db, subject) is some(chain) {
     every step in chain {
-      not step.evidence.is_empty() and every it in step.evidence {
+      not step.batch.evidence.is_empty() and every it in step.batch.evidence {
         db.measurements.row(it.0) == it.1 and supports(db, subject, it.1, step.hop)
       }
     }
@@ -43,14 +43,14 @@ pub proof fn steps_are_complete(db: State, subject: Subject) {
     every step in chain {
       every id: Text {
         if db.measurements.row(id) is some(saved) and supports(db, subject, saved, step.hop) {
-          step.evidence.has((id, saved))
+          step.batch.evidence.has((id, saved))
         }
       }
     }
   }
 
   claim if chain_for(db, subject) is some(chain) {
-    every step in chain { has_no_repeats(step.evidence) }
+    every step in chain { has_no_repeats(step.batch.evidence) }
   }
 }
 
@@ -71,7 +71,9 @@ pub proof fn chain_is_best(db: State, subject: Subject, rival: [Hop], ids: [Text
     chains.is_as_good(chain.map(step => step.hop), rival)
   }
 
-  hops = ranked_hops(usable(db, subject), subject.market_id)
+  ranked = usable(db, Pool(db, subject.crop_id), subject.market_id)
+    .sorted_by(batch => tie_break(batch.value))
+  hops = steps_in(ranked, subject.market_id).map(step => step.hop)
   chains.no_rival_is_better(hops, :measure(subject.measure_id), rival)
 }
 
@@ -81,6 +83,6 @@ spec fn is_local(chain: [Step]) -> Bool {
 
 pub spec fn is_all_measured_in(market_id: Str, chain: [Step]) -> Bool {
   every step in chain {
-    every it in step.evidence { it.1.observation.subject.market_id == market_id }
+    every it in step.batch.evidence { it.1.observation.subject.market_id == market_id }
   }
 }

@@ -7,6 +7,7 @@ import ./access
 import ./chains { Hop }
 import ./conversion
 import ./lists
+import ./pools { Batch, Pool, Pools }
 import ./state { State, Submission }
 import ./wording { Names }
 
@@ -29,30 +30,35 @@ pub data Need { key id: Text, gap: Gap, price_count: Int }
 
 // In order of market, and in each the gap that holds up the most prices is first.
 export query list(user: User, db: State) -> List<Need> {
-  var price_counts = Map<Subject, Int>(), needs = List<Need>()
+  var price_counts = Map<Subject, Int>(), needs = List<Need>(), known = Pools()
   for stored in db.prices.all() {
     price_counts.get_or_insert(stored.value().quote.subject, 0) += 1
   }
 
   backlog = Backlog(db, user)
   for subject, price_count in price_counts {
-    if conversion.chain_for(db, subject) is not none { continue }
+    pool = known.of_crop(db, subject.crop_id)
+    if conversion.chain_in(db, pool.value, subject) is not none { continue }
     id: Text = "{subject.market_id} {subject.crop_id} {subject.measure_id}"
-    needs.push(Need { id, gap: describe(db, backlog, subject), price_count })
+    needs.push(Need { id, gap: describe(db, pool.value, backlog, subject), price_count })
   }
 
   needs.sorted_by(need => (need.gap.names.market[..], -need.price_count))
 }
 
-pub fn describe(db: State, backlog: Backlog, subject: Subject) -> Gap {
-  hops = conversion.hops_in(conversion.usable(db, subject), subject.market_id)
+pub fn describe(db: State, pool: Pool, backlog: Backlog, subject: Subject) -> Gap {
+  hops = hops_in(conversion.usable(db, pool, subject.market_id), subject)
   Gap {
     subject,
     names: wording.names(db, subject),
     linked_measures: linked_measures(db, subject, hops),
-    possible_lenders: possible_lenders(db, subject, hops),
+    possible_lenders: possible_lenders(db, subject, hops, hops_in(pool.counting(), subject)),
     awaits_approval: reached(subject, hops + backlog.hops_for(db, subject)).has(:kilogram),
   }
+}
+
+fn hops_in(batches: [Frozen<Batch>], subject: Subject) -> List<Hop> {
+  batches.map(batch => conversion.hop_of(batch.thing, subject.market_id))
 }
 
 // The units that the subject's measure leads to, by taking hops in either direction.
@@ -69,8 +75,7 @@ fn linked_measures(db: State, subject: Subject, hops: [Hop]) -> List<Entry> {
     .filter(it => it.id != subject.measure_id and units.has(:measure(it.id)))
 }
 
-fn possible_lenders(db: State, subject: Subject, hops: [Hop]) -> List<Entry> {
-  everywhere = conversion.hops_in(conversion.of_crop(db, subject.crop_id), subject.market_id)
+fn possible_lenders(db: State, subject: Subject, hops: [Hop], everywhere: [Hop]) -> List<Entry> {
   lists.entries(db, :market).filter(market => {
     reached(subject, hops + everywhere.filter(hop => hop.lender_id == market.id)).has(:kilogram)
   })
@@ -93,6 +98,6 @@ fn Backlog.hops_for(self, db: State, subject: Subject) -> List<Hop> {
   lender_ids = db.borrowings.all().under(subject.market_id).keys().map(markets => markets.1)
   ([subject.market_id] + lender_ids).flat_map(source_id => {
     observations = @waiting.get((source_id, subject.crop_id)) else return []
-    observations.map(it => conversion.hop_of(it, subject.market_id))
+    observations.map(it => conversion.hop_of(pools.thing_of(it), subject.market_id))
   })
 }

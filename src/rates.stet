@@ -4,6 +4,7 @@ import ../share/records { Cost, Quote, Subject }
 import ./arithmetic { PerKilogram, is_price, weight_by }
 import ./conversion
 import ./fraction { Fraction }
+import ./pools { Pool, Pools }
 import ./state { State }
 
 pub data Rate { per_kg: PerKilogram, is_borrowed: Bool }
@@ -32,13 +33,13 @@ pub fn rate_of(db: State, quote: Quote) -> Rate? {
 }
 
 // Many prices have the same subject, so a query keeps one of these to find each chain only once.
-pub type Scale { weights: Map<Subject, Weight?> = Map() }
+pub type Scale { pools: Pools = Pools(), weights: Map<Subject, Weight?> = Map() }
 
 pub fn Scale.new() -> Scale { Scale {} }
 
 // Whether each remembered weight is the one that this State gives its subject.
 pub spec fn Scale.is_true_to(self, db: State) -> Bool {
-  every subject, weight in @weights { identical(weight, weigh(db, subject)) }
+  @pools.is_true_to(db) and every subject, weight in @weights { identical(weight, weigh(db, subject)) }
 }
 
 // A price is only called missing if it has no weight, which `weigh` claims is when it has no chain.
@@ -53,7 +54,11 @@ pub fn Scale.rate_and_mark(edit self, db: State, quote: Quote) -> (Rate?, Mark) 
   claim result.0 == rate_of(db, quote) and result.1 == mark_of(db, quote)
   claim @is_true_to(db)
 
-  if not @weights.has(quote.subject) { @weights[quote.subject] = weigh(db, quote.subject) }
+  if not @weights.has(quote.subject) {
+    pool = @pools.of_crop(db, quote.subject.crop_id)
+    @weights[quote.subject] = weigh_in(db, pool.value, quote.subject)
+  }
+
   some(some(weight)) = @weights.get(quote.subject) else return (none, :missing)
   rate = rate_by(weight, quote.cost) else return (none, :check_weight)
   (rate, Mark.of_figure(rate.is_borrowed))
@@ -62,7 +67,11 @@ pub fn Scale.rate_and_mark(edit self, db: State, quote: Quote) -> (Rate?, Mark) 
 fn weigh(db: State, subject: Subject) -> Weight? {
   claim (result is none) == (conversion.chain_for(db, subject) is none)
 
-  chain = try conversion.chain_for(db, subject)
+  weigh_in(db, Pool(db, subject.crop_id), subject)
+}
+
+fn weigh_in(db: State, pool: Pool, subject: Subject) -> Weight? {
+  chain = try conversion.chain_in(db, pool, subject)
   Weight {
     kilograms: arithmetic.kilograms(chain),
     is_borrowed: chain.any(step => step.hop.is_borrowed()),

@@ -10,6 +10,7 @@ import ../share/records { Observation }
 import ./access
 import ./account
 import ./comparison { Comparison }
+import ./pools { Pools }
 import ./renames { Renaming }
 import ./roles { Role }
 import ./state { database, Round, State, Submission }
@@ -62,8 +63,10 @@ pub fn shown_to(user: User, db: State, accounts: Members) -> List<Unapproved> {
     every it in result { it.collector_email is none }
   }
 
+  var known = Pools()
   access.submission_ids(db, user).map(id => {
     (collector_id, saved) = access.submission(db, user, id)
+    pool = known.of_crop(db, saved.observation.subject.crop_id)
     Unapproved {
       id,
       observation: saved.observation,
@@ -75,7 +78,7 @@ pub fn shown_to(user: User, db: State, accounts: Members) -> List<Unapproved> {
       is_sent_back: saved.sent_back is not none,
       is_sent_again_unchanged: is_sent_again_unchanged(saved),
       renames: renames.since(db, saved.observation),
-      comparison: comparison.compare(db, saved.observation),
+      comparison: comparison.compare(db, pool.value, saved.observation),
       may_change: access.may_change_work_of(user, collector_id),
       is_my_turn: access.is_turn_of(db, user, id),
     }

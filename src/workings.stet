@@ -7,6 +7,7 @@ import ./arithmetic
 import ./conversion { Step }
 import ./gaps { Backlog, Gap }
 import ./measurements { Approved }
+import ./pools { Pool }
 import ./rates { Rate }
 import ./state { State }
 import ./wording { Names }
@@ -54,7 +55,7 @@ export query of_price(user: User, db: State, id: Text) -> Working {
     rate: rates.rate_of(db, saved.quote),
     basis: match conversion.chain_for(db, subject) {
       some(steps) => :chain(describe_chain(db, steps))
-      none => :missing(gaps.describe(db, Backlog(db, user), subject))
+      none => :missing(gaps.describe(db, Pool(db, subject.crop_id), Backlog(db, user), subject))
     },
     may_correct: access.price_refusal(user, saved, :correct) is none,
     may_delete: access.price_refusal(user, saved, :delete) is none,
@@ -67,9 +68,9 @@ spec fn shows_evidence(links: [Link], steps: [Step]) -> Bool {
 }
 
 spec fn lists_evidence(link: Link, step: Step) -> Bool {
-  link.measurements.size == step.evidence.size
+  link.measurements.size == step.batch.evidence.size
     and (link.lender is none) == (step.hop.lender_id is none)
-    and every i in 0..step.evidence.size { link.measurements[i].id == step.evidence[i].0 }
+    and every i in 0..step.batch.evidence.size { link.measurements[i].id == step.batch.evidence[i].0 }
 }
 
 fn describe_chain(db: State, steps: [Step]) -> Chain {
@@ -83,8 +84,8 @@ fn describe_link(db: State, step: Step) -> Link {
   claim lists_evidence(result, step)
 
   Link {
-    finding: wording.figure(db, arithmetic.figure(step)),
+    finding: wording.figure(db, step.batch.figure),
     lender: step.hop.lender_id.map(id => wording.name_of(db, id)),
-    measurements: step.evidence.map(((id, saved)) => measurements.describe_in_full(db, id, saved)),
+    measurements: step.batch.evidence.map(((id, saved)) => measurements.describe_in_full(db, id, saved)),
   }
 }
