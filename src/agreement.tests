@@ -20,11 +20,11 @@ fn words(names: Names) -> Text { "{names.market} {names.crop} {names.measure}" }
 pub fn expect_working(model: Model, sale: Sale, working: Working) {
   expect words(working.names) == sale.goods.words()
   expect answer_in(working.rate) == model.answer(sale)
-  best = model.chain(sale.goods)
+  best = model.chain(sale)
   expect (working.basis is :missing(_)) == (best is none)
   match working.basis {
     :chain(shown) => expect_chain(best else never, sale.goods, shown)
-    :missing(gap) => expect_advice(model, sale.goods, gap)
+    :missing(gap) => expect_advice(model, sale, gap)
   }
 }
 
@@ -49,22 +49,22 @@ fn ends_with_quantity(text: Str, amount: F64, unit: Str) -> Bool {
   shown_unit.starts_with(unit) and error <= min(0.0005, amount / 199.0) + float_error
 }
 
-fn expect_advice(model: Model, goods: Goods, gap: Gap) {
-  expect words(gap.names) == goods.words()
+fn expect_advice(model: Model, sale: Sale, gap: Gap) {
+  expect words(gap.names) == sale.goods.words()
   expect gap.linked_measures.map(it => Text(it.name))
-    == model.other_measures_to_weigh(goods).map(it => Text(it.name))
+    == model.other_measures_to_weigh(sale).map(it => Text(it.name))
   expect gap.possible_lenders.map(it => Text(it.name))
-    == model.markets_to_borrow_from(goods).map(it => Text(it.title))
-  expect gap.awaits_approval == model.would_approving_do(goods)
+    == model.markets_to_borrow_from(sale).map(it => Text(it.title))
+  expect gap.awaits_approval == model.would_approving_do(sale)
 }
 
 pub fn expect_needs(model: Model, needs: [Need]) {
-  held_up = model.sales.filter(sale => model.chain(sale.goods) is none).group_by(sale => sale.goods)
+  held_up = model.sales.filter(sale => model.chain(sale) is none).group_by(sale => sale.goods)
   expect needs.size == held_up.size
   for goods, sales in held_up {
     need = needs.first_where(it => words(it.gap.names) == goods.words()) else panic("not listed")
     expect need.price_count == sales.size
-    expect_advice(model, goods, need.gap)
+    expect_advice(model, sales.max_by(it => it.day) else never, need.gap)
   }
 
   order = needs.map(need => (need.gap.names.market, -need.price_count))

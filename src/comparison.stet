@@ -9,7 +9,7 @@ import ./pools { Batch, Pool, Thing }
 import ./state { State }
 import ./wording
 
-// A market's approved average, as in "2.5 kg".
+// A market's figure for the day of the new measurement, as in "2.5 kg".
 pub data Benchmark { market: Text, average: Text }
 
 // A measurement is flagged if it's at least this far from its own market's approved average.
@@ -21,7 +21,7 @@ pub data Comparison { benchmarks: List<Benchmark>, surprise: Int? }
 // `pool` is that of the measurement's crop.
 pub fn compare(db: State, pool: Pool, observation: Observation) -> Comparison {
   Thing { measure_id, unit, .. } = pools.thing_of(observation)
-  alike = pool.counting().filter(it => it.thing.measure_id == measure_id and it.thing.unit == unit)
+  alike = pool.counting_on(observation.day).filter(it => it.thing.measure_id == measure_id and it.thing.unit == unit)
   benchmarks = lists.entries(db, :market).filter_map(market => {
     average = try average_in(market.id, alike, observation)
     some(Benchmark {

@@ -1,7 +1,8 @@
 // Chooses the measurements that turn a tin, a heap or a sack into kilograms.
 part conversion_proofs
 
-import ../share/records { Subject, Unit }
+import time
+import ../share/records { Observation, Subject, Unit }
 import ./chains { Hop }
 import ./pools { Batch, Evidence, Pool, Thing }
 import ./state { Measurement, State }
@@ -9,14 +10,16 @@ import ./state { Measurement, State }
 // One hop of a chain, and all the measurements behind it.
 pub data Step { hop: Hop, batch: Frozen<Batch> }
 
-// The best chain for the subject, or none if nothing leads from it to a weight.
-pub fn chain_for(db: State, subject: Subject) -> List<Step>? {
-  chain_in(db, Pool(db, subject.crop_id), subject)
+// The best chain for a price of the subject on that day, or none if nothing leads from it to a
+// weight.
+pub fn chain_for(db: State, subject: Subject, day: time.Date) -> List<Step>? {
+  chain_in(db, Pool(db, subject.crop_id), subject, day)
 }
 
 // The same, for a caller that already has the pool of the subject's crop.
-pub fn chain_in(db: State, pool: Pool, subject: Subject) -> List<Step>? {
-  ranked = usable(db, pool, subject.market_id).sorted_by(batch => tie_break(batch.value))
+pub fn chain_in(db: State, pool: Pool, subject: Subject, day: time.Date) -> List<Step>? {
+  ranked =
+    usable(db, pool.counting_on(day), subject.market_id).sorted_by(batch => tie_break(batch.value))
   steps = steps_in(ranked, subject.market_id)
   chain = try chains.best(steps.map(step => step.hop), :measure(subject.measure_id))
   chain.map(hop => {
@@ -24,9 +27,9 @@ pub fn chain_in(db: State, pool: Pool, subject: Subject) -> List<Step>? {
   })
 }
 
-// The figures that are a market's own, or that it may borrow.
-pub fn usable(db: State, pool: Pool, market_id: Str) -> List<Frozen<Batch>> {
-  pool.counting().filter(batch => may_draw_on(db, market_id, batch.thing.market_id))
+// Those that are a market's own, or that it may borrow.
+pub fn usable(db: State, batches: [Frozen<Batch>], market_id: Str) -> List<Frozen<Batch>> {
+  batches.filter(batch => may_draw_on(db, market_id, batch.thing.market_id))
 }
 
 fn may_draw_on(db: State, market_id: Str, source_id: Str) -> Bool {

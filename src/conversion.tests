@@ -36,7 +36,8 @@ fn book(lines: [Str], borrowing: [(Str, Str)] = []) -> State {
 
 // The price of a kilogram of maize in Ho.
 fn price_in_ho(db: State, cost: Cost, measure_id: Str) -> Cedis? {
-  chain = try chain_for(db, Subject { market_id: "ho", crop_id: "maize", measure_id })
+  subject = Subject { market_id: "ho", crop_id: "maize", measure_id }
+  chain = try chain_for(db, subject, time.Date { year: 2027, month: 3, day: 1 })
   arithmetic.per_kilogram(cost, arithmetic.kilograms(chain))
 }
 

@@ -6,13 +6,15 @@ import server/backend
 import server/private_rows { Private }
 import server/saved_state
 import ../share/period { Period }
-import ../share/records { Amount, Cedis, Cost, Observation, Quote, Subject, Thousandths, Unit }
+import ../share/records {
+  Amount, Cedis, Cost, GoodDays, Observation, Quote, Subject, Thousandths, Unit,
+}
 import ./agreement
 import ./book
 import ./gaps
 import ./model { Crop, Finding, Goods, Market, Measure, Model, Sale, Status, today }
 import ./price_list
-import ./state { Listing, Measurement, Objection, Permission, Price, State, Submission }
+import ./state { Listing, Measurement, Objection, Permission, Price, Season, State, Submission }
 import ./submissions
 import ./workings
 
@@ -57,6 +59,18 @@ test "the averages and flags beside unapproved measurements are the model's" (se
   agreement.expect_comparisons(model, unapproved_for(backend.fake_user("ama"), saved(model)))
 }
 
+test "no seasonal measurement from too far away makes a difference to a price's screen" (
+  seed: u64,
+) {
+  (model, ama) = (drawn_book(seed), backend.fake_user("ama"))
+  db = saved(model)
+  for sale in model.sales {
+    near =
+      saved(Model { ..model, findings: model.findings.filter(it => model.is_good(it, sale.day)) })
+    expect workings.of_price(ama, db, sale.id) == workings.of_price(ama, near, sale.id)
+  }
+}
+
 // privacy.stet can't cover these replies, since they do depend on the user's own measurements.
 test "others' unapproved measurements make no difference to what a reader is sent" (seed: u64) {
   (model, kofi) = (drawn_book(seed), backend.fake_user("kofi"))
@@ -99,7 +113,19 @@ fn drawn_book(seed: u64) -> Model {
     }
   }
 
+  for _ in 0..dice.below(6) {
+    (key, good_days) = drawn_season(edit dice)
+    model.seasons[key] = good_days
+  }
+
   model
+}
+
+// Most of these just reach from one drawn day to another, or just fail to.
+pub fn drawn_season(edit dice: random.Rng) -> ((Crop, Measure), GoodDays) {
+  goods = drawn_goods(edit dice)
+  choices: [GoodDays] = [0, 0, 1, 1, 2, 28, 29, 60, 180]
+  ((goods.crop, goods.measure), one_of(edit dice, choices))
 }
 
 pub fn drawn_sale(edit dice: random.Rng, id: Str) -> Sale {
@@ -185,6 +211,14 @@ fn saved(model: Model) -> State {
     db.borrowings.insert((borrower.name, lender.name), Permission {
       supervisor_id: "esi",
       since: now,
+    })
+  }
+
+  for (crop, measure), good_days in model.seasons {
+    db.seasons.insert((crop.name, measure.name), Season {
+      good_days,
+      supervisor_id: "esi",
+      at: now,
     })
   }
 

@@ -8,13 +8,14 @@ import ../share/records { Observation, Quote, Reason, Unit }
 import ./agreement
 import ./book
 import ./borrowing
-import ./drawn_books { drawn_finding, drawn_sale, one_of }
+import ./drawn_books { drawn_finding, drawn_sale, drawn_season, one_of }
 import ./gaps
 import ./main { play }
 import ./model { Answer, Crop, Finding, Market, Model, Sale, Status }
 import ./price_list
 import ./prices
 import ./review
+import ./seasons
 import ./submissions
 import ./team { Team, as_read, reader }
 import ./workings
@@ -72,7 +73,7 @@ fn first_prices(team: Team, edit dice: random.Rng) -> Model {
 }
 
 fn take_step(team: Team, edit model: Model, edit dice: random.Rng) {
-  match dice.below(20) {
+  match dice.below(23) {
     0 => {
       kill()
       start([])
@@ -87,6 +88,7 @@ fn take_step(team: Team, edit model: Model, edit dice: random.Rng) {
       (index, deed) = (dice.below(model.findings.size), one_of(edit dice, Deed.all))
       attempt(team, edit model, edit dice, index, deed)
     }
+    20..=22 => switch_season(team, edit model, edit dice)
     else => {
       submit(team, edit model, edit dice)
       (index, deed) = (model.findings.size - 1, one_of(edit dice, first_deeds))
@@ -162,6 +164,18 @@ fn switch_borrowing(team: Team, edit model: Model, edit dice: random.Rng) {
     team.let_borrow(borrower.title, lender.title)
     model.borrowing.push((borrower, lender))
   }
+}
+
+fn switch_season(team: Team, edit model: Model, edit dice: random.Rng) {
+  (key, good_days) = drawn_season(edit dice)
+  words: Text = "{key.0.title} {key.1.name}"
+  match model.seasons.swap_remove(key) {
+    none => team.make_seasonal(words, good_days)
+    some(was) if dice.below(2) == 0 => return team.end_season(words, was)
+    some(was) => team.change_season(words, was, good_days)
+  }
+
+  model.seasons[key] = good_days
 }
 
 fn record_price(team: Team, edit model: Model, edit dice: random.Rng) {

@@ -1,5 +1,6 @@
 // Names what's missing where no chain leads to a weight.
 import graph
+import time
 import server/backend { User }
 import ../share/catalog { Entry }
 import ../share/records { Observation, Subject, Unit }
@@ -7,10 +8,12 @@ import ./access
 import ./chains { Hop }
 import ./conversion
 import ./lists
-import ./pools { Batch, Pool, Pools }
+import ./pools { Batch, Pool, Pools, number_of }
+import ./rates { Scale }
 import ./state { State, Submission }
 import ./wording { Names }
 
+// What a price lacks. All of it is about that price's own day.
 pub data Gap {
   subject: Subject,
   names: Names,
@@ -25,35 +28,42 @@ pub data Gap {
   awaits_approval: Bool,
 }
 
-// A gap, and how many prices it holds up.
+// How many prices of a subject have no chain. `gap` is that of the last.
 pub data Need { key id: Text, gap: Gap, price_count: Int }
 
 // In order of market, and in each the gap that holds up the most prices is first.
 export query list(user: User, db: State) -> List<Need> {
-  var price_counts = Map<Subject, Int>(), needs = List<Need>(), known = Pools()
+  var missing_days = Map<Subject, List<time.Date>>(), scale = Scale()
   for stored in db.prices.all() {
-    price_counts.get_or_insert(stored.value().quote.subject, 0) += 1
+    invariant scale.is_true_to(db)
+
+    quote = stored.value().quote
+    if scale.is_missing(db, quote) { missing_days.get_or_insert(quote.subject, []).push(quote.day) }
   }
 
   backlog = Backlog(db, user)
-  for subject, price_count in price_counts {
-    pool = known.of_crop(db, subject.crop_id)
-    if conversion.chain_in(db, pool.value, subject) is not none { continue }
+  var needs = List<Need>(), known = Pools()
+  for subject, days in missing_days {
+    invariant known.is_true_to(db)
+
+    last_day = days.max() else panic("each subject comes from a price")
     id: Text = "{subject.market_id} {subject.crop_id} {subject.measure_id}"
-    needs.push(Need { id, gap: describe(db, pool.value, backlog, subject), price_count })
+    gap = describe(db, known.of_crop(db, subject.crop_id).value, backlog, subject, last_day)
+    needs.push(Need { id, gap, price_count: days.size })
   }
 
   needs.sorted_by(need => (need.gap.names.market[..], -need.price_count))
 }
 
-pub fn describe(db: State, pool: Pool, backlog: Backlog, subject: Subject) -> Gap {
-  hops = hops_in(conversion.usable(db, pool, subject.market_id), subject)
+pub fn describe(db: State, pool: Pool, backlog: Backlog, subject: Subject, day: time.Date) -> Gap {
+  counting = pool.counting_on(day)
+  hops = hops_in(conversion.usable(db, counting, subject.market_id), subject)
   Gap {
     subject,
     names: wording.names(db, subject),
     linked_measures: linked_measures(db, subject, hops),
-    possible_lenders: possible_lenders(db, subject, hops, hops_in(pool.counting(), subject)),
-    awaits_approval: reached(subject, hops + backlog.hops_for(db, subject)).has(:kilogram),
+    possible_lenders: possible_lenders(db, subject, hops, hops_in(counting, subject)),
+    awaits_approval: reached(subject, hops + backlog.hops_for(db, subject, day)).has(:kilogram),
   }
 }
 
@@ -93,11 +103,15 @@ pub fn Backlog.new(db: State, user: User) -> Backlog {
   Backlog { waiting: observations.group_by(it => (it.subject.market_id, it.subject.crop_id)) }
 }
 
-// The hops that approving them would give the subject.
-fn Backlog.hops_for(self, db: State, subject: Subject) -> List<Hop> {
+// The hops that approving them would give the subject on that day.
+fn Backlog.hops_for(self, db: State, subject: Subject, day: time.Date) -> List<Hop> {
   lender_ids = db.borrowings.all().under(subject.market_id).keys().map(markets => markets.1)
   ([subject.market_id] + lender_ids).flat_map(source_id => {
     observations = @waiting.get((source_id, subject.crop_id)) else return []
-    observations.map(it => conversion.hop_of(pools.thing_of(it), subject.market_id))
+    observations.filter_map(it => {
+      (thing, days_after) = (pools.thing_of(it), number_of(it.day) - number_of(day))
+      is_good = pools.is_within(pools.good_days_of(db, subject.crop_id, thing), days_after)
+      if is_good { conversion.hop_of(thing, subject.market_id) } else { none }
+    })
   })
 }

@@ -2,7 +2,7 @@
 // It lists every chain and ranks them, and it shares no code with the server, not even fractions.
 import big { Integer }
 import time
-import ../share/records { Amount, Cedis, Cost }
+import ../share/records { Amount, Cedis, Cost, GoodDays }
 
 // This is also a scene's first day.
 pub const today = time.Date { year: 2027, month: 3, day: 1 }
@@ -57,6 +57,7 @@ pub data Model {
   findings: List<Finding> = [],
   sales: List<Sale> = [],
   borrowing: List<(Market, Market)> = [],  // The borrower, and then the lender.
+  seasons: Map<(Crop, Measure), GoodDays> = Map(),
 }
 
 // The book as it looks to someone who can't see the unapproved measurements.
@@ -64,13 +65,45 @@ pub fn Model.published(self) -> Model {
   Model { ..self, findings: @findings.filter(it => it.status is :approved | :retired) }
 }
 
+// ## Which findings count
+
+// The settings of both of a finding's measures. It's seasonal if there's any.
+pub fn Model.settings_on(self, finding: Finding) -> List<GoodDays> {
+  @seasons.keys()
+    .filter(((crop, measure)) => {
+      crop == finding.goods.crop and (measure == finding.goods.measure or measure == finding.unit)
+    })
+    .map(key => @seasons.get(key) else never)
+}
+
+pub fn Finding.days_after(self, day: time.Date) -> Int { @day.day_number() - day.day_number() }
+
+pub fn Model.is_good(self, finding: Finding, day: time.Date) -> Bool {
+  @settings_on(finding).all(days => -days <= finding.days_after(day) <= days)
+}
+
+fn Model.counting(self, day: time.Date) -> List<Finding> {
+  good = @findings.filter(it => it.status is :approved and @is_good(it, day))
+  good.filter(it => {
+    alike = good.filter(other => {
+      (other.goods.market, other.goods.crop) == (it.goods.market, it.goods.crop)
+        and other.joins(it.goods.measure, it.unit)
+    })
+
+    least = alike.map(other => other.days_after(day).abs()).min()
+    nearest_days = alike.filter(other => other.days_after(day).abs() == least).map(other => other.day)
+    @settings_on(it).is_empty() or it.day == nearest_days.min()
+  })
+}
+
 // ## Chains
 
 // A step, with all that one market has found about it.
 pub data Leg { to: Measure?, source: Market, findings: List<Finding> }
 
-pub fn Model.chain(self, goods: Goods) -> List<Leg>? {
-  ranked = all_chains(@pool(goods), goods.measure, none, [goods.measure]).sorted_by(chain => {
+pub fn Model.chain(self, sale: Sale) -> List<Leg>? {
+  goods = sale.goods
+  ranked = all_chains(@pool(goods, sale.day), goods.measure, none, [goods.measure]).sorted_by(chain => {
     borrowed = chain.count(leg => leg.source != goods.market)
     (borrowed > 0, chain.size, borrowed, chain.map(leg => @standing(leg)))
   })
@@ -84,10 +117,10 @@ fn Model.standing(self, leg: Leg) -> (Int, Int, Int) {
   (-leg.findings.size, -latest, @findings.find(leg.findings[0]) else never)
 }
 
-fn Model.pool(self, goods: Goods) -> List<Finding> {
-  @findings.filter(it => {
+fn Model.pool(self, goods: Goods, day: time.Date) -> List<Finding> {
+  @counting(day).filter(it => {
     is_near = it.goods.market == goods.market or @borrowing.has((goods.market, it.goods.market))
-    it.status is :approved and it.goods.crop == goods.crop and is_near
+    it.goods.crop == goods.crop and is_near
   })
 }
 
@@ -171,7 +204,7 @@ fn carried(take price: Ratio, chain: [Leg]) -> Ratio {
 pub data Answer { per_kg: Cedis, is_borrowed: Bool }
 
 pub fn Model.answer(self, sale: Sale) -> Answer? {
-  chain = try @chain(sale.goods)
+  chain = try @chain(sale)
   pesewas = try carried(ratio(sale.cost.units, 1), chain).nearest()
   if pesewas > 100 * 1_000_000_000 { return none }
   Answer {
@@ -182,7 +215,7 @@ pub fn Model.answer(self, sale: Sale) -> Answer? {
 
 // What the table calls a price.
 pub fn Model.label(self, sale: Sale) -> Str {
-  if @chain(sale.goods) is none { return "Missing" }
+  if @chain(sale) is none { return "Missing" }
   known = @answer(sale) else return "Check weight"
   if known.is_borrowed { "Borrowed" } else { "Local" }
 }
@@ -203,9 +236,9 @@ pub fn Model.history(self, sales: [Sale]) -> List<(time.Date, Answer)> {
 
 // ## Beside the approved ones
 
-// The step that a market's approved findings make, from `sent`'s measure to its unit.
+// The step that a market's findings make on `sent`'s day, from its measure to its unit.
 pub fn Model.usual(self, sent: Finding, market: Market) -> Leg? {
-  findings = @pool(Goods { ..sent.goods, market })
+  findings = @pool(Goods { ..sent.goods, market }, sent.day)
     .filter(it => it.goods.market == market and it.joins(sent.goods.measure, sent.unit))
   if findings.is_empty() { none } else { Leg { to: sent.unit, source: market, findings } }
 }
@@ -221,35 +254,29 @@ pub fn Model.surprise(self, sent: Finding) -> Int? {
 // ## Advice
 // Each piece of advice is found by taking it, and seeing whether there's then a chain.
 
-pub fn Model.other_measures_to_weigh(self, goods: Goods) -> List<Measure> {
-  Measure.all.filter(measure => {
-    weighing = Finding {
-      id: "new",
-      goods: Goods { ..goods, measure },
-      amount: 1,
-      unit: none,
-      day: time.Date { year: 2000, month: 1, day: 1 },
-      status: :approved,
-    }
-
-    weighed = Model { ..self, findings: @findings + [weighing] }
-    measure != goods.measure and weighed.chain(goods) is not none
-  })
+pub fn Model.would_weighing_do(self, sale: Sale, measure: Measure, day: time.Date) -> Bool {
+  goods = Goods { ..sale.goods, measure }
+  weighing = Finding { id: "new", goods, amount: 1, unit: none, day, status: :approved }
+  Model { ..self, findings: @findings + [weighing] }.chain(sale) is not none
 }
 
-pub fn Model.markets_to_borrow_from(self, goods: Goods) -> List<Market> {
+pub fn Model.other_measures_to_weigh(self, sale: Sale) -> List<Measure> {
+  Measure.all.filter(it => it != sale.goods.measure and @would_weighing_do(sale, it, sale.day))
+}
+
+pub fn Model.markets_to_borrow_from(self, sale: Sale) -> List<Market> {
   Market.all.filter(lender => {
-    allowed = Model { ..self, borrowing: @borrowing + [(goods.market, lender)] }
-    allowed.chain(goods) is not none
+    allowed = Model { ..self, borrowing: @borrowing + [(sale.goods.market, lender)] }
+    allowed.chain(sale) is not none
   })
 }
 
-pub fn Model.would_approving_do(self, goods: Goods) -> Bool {
+pub fn Model.would_approving_do(self, sale: Sale) -> Bool {
   findings = @findings.map(it => if it.status is :waiting {
     Finding { ..it, status: :approved }
   } else {
     it
   })
 
-  Model { ..self, findings }.chain(goods) is not none
+  Model { ..self, findings }.chain(sale) is not none
 }

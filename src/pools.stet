@@ -1,5 +1,6 @@
-// Sorts a crop's approved measurements by what they're of, and averages each market's just once.
-import ../share/records { Observation, Subject, Unit }
+// Says which of a crop's approved measurements count on a day, and averages each market's just once.
+import time
+import ../share/records { GoodDays, Observation, Subject, Unit }
 import ./arithmetic { Figure }
 import ./state { Measurement, State }
 
@@ -18,6 +19,21 @@ pub fn thing_of(observation: Observation) -> Thing {
   Thing { market_id, measure_id, unit: observation.unit }
 }
 
+// How many days a measurement of this is good for, or none if it isn't seasonal.
+pub fn good_days_of(db: State, crop_id: Str, thing: Thing) -> GoodDays? {
+  own = db.seasons.get((crop_id, thing.measure_id))?.good_days
+  :measure(other_id) = thing.unit else return own
+  others = db.seasons.get((crop_id, other_id))?.good_days else return own
+  if own is some(days) and days < others { days } else { others }
+}
+
+// Whether a measurement that's this many days after a price, or before it, is good for it.
+pub fn is_within(good_days: GoodDays?, days_after: Int) -> Bool {
+  days_after.abs() <= (good_days else return true)
+}
+
+pub fn number_of(day: time.Date) -> Int { Int(day.day_number()) }
+
 // The measurements that are averaged into one figure, in the order that they were recorded.
 pub type Batch {
   pub readonly thing: Thing,
@@ -28,17 +44,34 @@ pub type Batch {
   claim not @evidence.is_empty() and arithmetic.is_mean(@figure, @evidence)
 
 fn batch_of(thing: Thing, evidence: [Evidence]) -> Frozen<Batch> {
-  last_day_number = evidence.map(((_, saved)) => Int(saved.observation.day.day_number())).max()
+  last_day_number = evidence.map(((_, saved)) => number_of(saved.observation.day)).max()
     else panic("a batch is never empty")
   Frozen.of(Batch { thing, evidence, figure: arithmetic.figure(evidence), last_day_number })
 }
 
+// All the measurements of a thing. A seasonal one has a batch for each day, and any other just one.
+data Series { good_days: GoodDays?, batches: List<Frozen<Batch>> }
+
+fn series_of(thing: Thing, evidence: [Evidence], good_days: GoodDays?) -> Series {
+  if good_days is none { return Series { good_days, batches: [batch_of(thing, evidence)] } }
+  by_day = evidence.group_by(((_, saved)) => number_of(saved.observation.day))
+  Series { good_days, batches: by_day.map((_, on_day) => batch_of(thing, on_day)) }
+}
+
+// The nearest day's, or the earlier of two. If that's too far away, so are all the rest.
+fn Series.batch_for(self, day_number: Int) -> Frozen<Batch>? {
+  nearest = try @batches.min_by(it => ((it.last_day_number - day_number).abs(), it.last_day_number))
+  if is_within(@good_days, nearest.last_day_number - day_number) { nearest } else { none }
+}
+
 // A crop's measurements that are approved and not retired, from every market.
-pub type Pool { batches: List<Frozen<Batch>> }
+pub type Pool { series: List<Series> }
 
 pub fn Pool.new(db: State, crop_id: Str) -> Pool {
   by_thing = in_force(db, crop_id).group_by(((_, saved)) => thing_of(saved.observation))
-  Pool { batches: by_thing.map((thing, evidence) => batch_of(thing, evidence)) }
+  Pool {
+    series: by_thing.map((thing, evidence) => series_of(thing, evidence, good_days_of(db, crop_id, thing))),
+  }
 }
 
 fn in_force(db: State, crop_id: Str) -> List<Evidence> {
@@ -48,8 +81,13 @@ fn in_force(db: State, crop_id: Str) -> List<Evidence> {
     .filter(((_, saved)) => saved.retired is none)
 }
 
-// One for each thing that has a figure.
-pub fn Pool.counting(self) -> List<Frozen<Batch>> { @batches }
+// The batches that count for a price of that day. There's at most one for each thing.
+pub fn Pool.counting_on(self, day: time.Date) -> List<Frozen<Batch>> {
+  day_number = number_of(day)
+  @series.filter_map(series => series.batch_for(day_number))
+}
+
+pub fn Pool.is_seasonal(self) -> Bool { @series.any(series => series.good_days is not none) }
 
 // A query that looks at many records keeps one of these, to make each crop's pool only once.
 pub type Pools { by_crop: Map<Text, Frozen<Pool>> = Map() }

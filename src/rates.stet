@@ -1,4 +1,5 @@
 // Turns quoted prices into prices per kilogram.
+import time
 import ../share/marks { Mark }
 import ../share/records { Cost, Quote, Subject }
 import ./arithmetic { PerKilogram, is_price, weight_by }
@@ -12,39 +13,42 @@ pub data Rate { per_kg: PerKilogram, is_borrowed: Bool }
 data Weight { kilograms: Fraction, is_borrowed: Bool }
 
 pub fn rate_of(db: State, quote: Quote) -> Rate? {
-  // The figure comes from the chain for the price's own market, crop and measure, or there's none.
-  claim match conversion.chain_for(db, quote.subject) {
+  // The figure comes from the chain for the price's own market, crop, measure and day, or there's none.
+  claim match conversion.chain_for(db, quote.subject, quote.day) {
     some(chain) => is_price(result?.per_kg, quote.cost, weight_by(chain))
     none => result is none
   }
 
   // It's marked as borrowed just when another market made one of the measurements behind it.
-  claim if result is some(rate) and conversion.chain_for(db, quote.subject) is some(chain) {
+  claim if result is some(rate) and conversion.chain_for(db, quote.subject, quote.day) is some(chain) {
     rate.is_borrowed != conversion.is_all_measured_in(quote.subject.market_id, chain)
   }
 
-  proof conversion.chain_is_permitted(db, quote.subject)
-  prove if conversion.chain_for(db, quote.subject) is some(chain) {
+  proof conversion.chain_is_permitted(db, quote.subject, quote.day)
+  prove if conversion.chain_for(db, quote.subject, quote.day) is some(chain) {
     chain.any(step => step.hop.is_borrowed())
       != conversion.is_all_measured_in(quote.subject.market_id, chain)
   }
 
-  rate_by(try weigh(db, quote.subject), quote.cost)
+  rate_by(try weigh(db, quote.subject, quote.day), quote.cost)
 }
 
 // Many prices have the same subject, so a query keeps one of these to find each chain only once.
+// A weight is only remembered if it's the same on every day.
 pub type Scale { pools: Pools = Pools(), weights: Map<Subject, Weight?> = Map() }
 
 pub fn Scale.new() -> Scale { Scale {} }
 
 // Whether each remembered weight is the one that this State gives its subject.
 pub spec fn Scale.is_true_to(self, db: State) -> Bool {
-  @pools.is_true_to(db) and every subject, weight in @weights { identical(weight, weigh(db, subject)) }
+  @pools.is_true_to(db) and every subject, weight in @weights {
+    every day: time.Date { identical(weight, weigh(db, subject, day)) }
+  }
 }
 
 // A price is only called missing if it has no weight, which `weigh` claims is when it has no chain.
 pub spec fn mark_of(db: State, quote: Quote) -> Mark {
-  if weigh(db, quote.subject) is none { return :missing }
+  if weigh(db, quote.subject, quote.day) is none { return :missing }
   rate = rate_of(db, quote) else return :check_weight
   if rate.is_borrowed { :borrowed } else { :local }
 }
@@ -54,24 +58,37 @@ pub fn Scale.rate_and_mark(edit self, db: State, quote: Quote) -> (Rate?, Mark) 
   claim result.0 == rate_of(db, quote) and result.1 == mark_of(db, quote)
   claim @is_true_to(db)
 
-  if not @weights.has(quote.subject) {
-    pool = @pools.of_crop(db, quote.subject.crop_id)
-    @weights[quote.subject] = weigh_in(db, pool.value, quote.subject)
-  }
-
-  some(some(weight)) = @weights.get(quote.subject) else return (none, :missing)
+  weight = @weight_for(db, quote) else return (none, :missing)
   rate = rate_by(weight, quote.cost) else return (none, :check_weight)
   (rate, Mark.of_figure(rate.is_borrowed))
 }
 
-fn weigh(db: State, subject: Subject) -> Weight? {
-  claim (result is none) == (conversion.chain_for(db, subject) is none)
+fn Scale.weight_for(edit self, db: State, quote: Quote) -> Weight? {
+  proved require @is_true_to(db)
+  claim identical(result, weigh(db, quote.subject, quote.day)) and @is_true_to(db)
 
-  weigh_in(db, Pool(db, subject.crop_id), subject)
+  if @weights.get(quote.subject) is some(known) { return known }
+  pool = @pools.of_crop(db, quote.subject.crop_id)
+  weight = weigh_in(db, pool.value, quote.subject, quote.day)
+  if not pool.value.is_seasonal() { @weights[quote.subject] = weight }
+  weight
 }
 
-fn weigh_in(db: State, pool: Pool, subject: Subject) -> Weight? {
-  chain = try conversion.chain_in(db, pool, subject)
+pub fn Scale.is_missing(edit self, db: State, quote: Quote) -> Bool {
+  proved require @is_true_to(db)
+  claim result == (mark_of(db, quote) is :missing) and @is_true_to(db)
+
+  @weight_for(db, quote) is none
+}
+
+fn weigh(db: State, subject: Subject, day: time.Date) -> Weight? {
+  claim (result is none) == (conversion.chain_for(db, subject, day) is none)
+
+  weigh_in(db, Pool(db, subject.crop_id), subject, day)
+}
+
+fn weigh_in(db: State, pool: Pool, subject: Subject, day: time.Date) -> Weight? {
+  chain = try conversion.chain_in(db, pool, subject, day)
   Weight {
     kilograms: arithmetic.kilograms(chain),
     is_borrowed: chain.any(step => step.hop.is_borrowed()),

@@ -1,5 +1,5 @@
 // The people and the lists that most scenes start from, and short ways to add records.
-import calls { Seen }
+import calls { Edit, Seen }
 import time
 import server/scenarios { TestClient }
 import ../share/catalog { Catalog }
@@ -90,6 +90,11 @@ pub fn Team.crop_and_measure(self, words: Str) -> (Text, Text) {
 pub fn Team.make_seasonal(self, words: Str, good_days: GoodDays) {
   (crop_id, measure_id) = @crop_and_measure(words)
   @supervisor.send(Server.seasons.add(crop_id, measure_id, good_days))
+}
+
+pub fn Team.change_season(self, words: Str, from: GoodDays, to: GoodDays) {
+  (crop_id, measure_id) = @crop_and_measure(words)
+  _ = @supervisor.send(Server.seasons.change(crop_id, measure_id, Edit.of(from, to)))
 }
 
 // `good_days` is what the setting says now.

@@ -32,14 +32,14 @@ pub data Working {
 
 export query of_price(user: User, db: State, id: Text) -> Working {
   claim if db.prices.row(id) is some(price)
-      and conversion.chain_for(db, price.quote.subject) is not none {
+      and conversion.chain_for(db, price.quote.subject, price.quote.day) is not none {
     succeeds
   }
 
   claim if succeeds { db.prices.row(id)?.quote == result.quote }
   claim if succeeds { result.rate == rates.rate_of(db, result.quote) }
   claim if succeeds {
-    match (result.basis, conversion.chain_for(db, result.quote.subject)) {
+    match (result.basis, conversion.chain_for(db, result.quote.subject, result.quote.day)) {
       (:chain(shown), some(steps)) => shows_evidence(shown.links, steps)
       (:missing(gap), none) => gap.subject == result.quote.subject
       else => false
@@ -47,15 +47,15 @@ export query of_price(user: User, db: State, id: Text) -> Working {
   }
 
   saved = access.price(db, user, id, :read)
-  subject = saved.quote.subject
+  Quote { subject, day, .. } = saved.quote
   Working {
     quote: saved.quote,
     names: wording.names(db, subject),
     collector: account.name_of(db, saved.collector_id),
     rate: rates.rate_of(db, saved.quote),
-    basis: match conversion.chain_for(db, subject) {
+    basis: match conversion.chain_for(db, subject, day) {
       some(steps) => :chain(describe_chain(db, steps))
-      none => :missing(gaps.describe(db, Pool(db, subject.crop_id), Backlog(db, user), subject))
+      none => :missing(gaps.describe(db, Pool(db, subject.crop_id), Backlog(db, user), subject, day))
     },
     may_correct: access.price_refusal(user, saved, :correct) is none,
     may_delete: access.price_refusal(user, saved, :delete) is none,
