@@ -1,0 +1,155 @@
+// What a seasonal setting does to the prices per kilogram.
+import test_tabs { css }
+import extra/data_table { Query }
+import server/scenarios { becomes_true, kill, start }
+import ./borrowing
+import ./january { January }
+import ./main { play }
+import ./price_list
+import ./review
+import ./team { Team }
+
+with scenarios, test_tabs
+
+// A heap of Tomato is good for 30 days. In Makola it weighed 1.2 kg on 3 February, and 0.4 kg on
+// 2 June. Returns that second weighing's id too.
+pub fn tomato_book() -> (January, Text) {
+  book = January()
+  book.team.make_seasonal("Tomato heap", 30)
+  _ = book.team.measure("Makola Tomato heap = 1.2 kg", "2026-02-03")
+  june_id = book.team.measure("Makola Tomato heap = 0.4 kg", "2026-06-02")
+  (book, june_id)
+}
+
+// Records a price of 10.00 for a heap of Tomato on each day, and returns their ids.
+pub fn heaps(team: Team, days: [Str], market: Str = "Makola") -> List<Text> {
+  days.map(day => team.price("{market} Tomato heap", 10, day))
+}
+
+// What the table says of each price, as in "8.33 Local".
+pub fn figures(team: Team, ids: [Text]) -> List<Text> {
+  rows = team.ama.send(Server.price_list.page(Query {})).rows
+  ids.map(id => {
+    row = rows.first_where(it => it.id == id) else panic("that price isn't listed")
+    if row.rate is some(rate) { "{rate.per_kg} {row.mark.label}" } else { "{row.mark.label}" }
+  })
+}
+
+fn advice(book: January, price_id: Str) -> List<Text> {
+  book.abena.open_tab("/prices/{price_id}").texts(css(".gap p"))
+}
+
+test "a heap that shrinks is dearer in the table, the download and the chart, for that crop alone" {
+  play(() => {
+    (January { team, abena, .. }, _) = tomato_book()
+    tomatoes = heaps(team, ["2026-02-03", "2026-06-02"])
+    onions = [("1.2", "2026-02-03"), ("0.4", "2026-06-02")].map(((weight, day)) => {
+      _ = team.measure("Makola Onion heap = {weight} kg", day)
+      team.price("Makola Onion heap", 10, day)
+    })
+
+    if each(false, true) {
+      kill()
+      start([])
+    }
+
+    expect figures(team, onions) == ["12.50 Local", "12.50 Local"]
+    table = abena.open_tab("/prices?search=tomato")
+    per_kg = css("tbody tr > :nth-child(5)")
+    expect table.texts(per_kg) == ["GH₵25.00", "GH₵8.33"]
+    table.click("Download")
+    expect table.downloads()[0].text().lines()[1..] == [
+      "2026-06-02,Makola,Tomato,heap,10.00,25.00,local,Ama,",
+      "2026-02-03,Makola,Tomato,heap,10.00,8.33,local,Ama,",
+    ]
+
+    chart = abena.open_tab("/crops/{team.id("Tomato")}?period=ever")
+    expect ["0%", "100%"].map(
+      x => chart.attribute(css(".series circle[cx='{x}']"), "data-tip") else ""
+    ) == ["Makola, Feb 3, 2026: GH₵8.33", "Makola, Jun 2, 2026: GH₵25.00"]
+
+    team.end_season("Tomato heap", 30)
+    expect figures(team, tomatoes) == ["12.50 Local", "12.50 Local"]
+    expect becomes_true(15s, () => table.texts(per_kg) == ["GH₵12.50", "GH₵12.50"])
+  })
+}
+
+test "a weighing is good for just so many days before and after, which may be none" {
+  play(() => {
+    team = tomato_book().0.team
+    expect figures(team, heaps(team, ["2026-01-03", "2026-01-04", "2026-03-05", "2026-03-06"]))
+      == ["Missing", "8.33 Local", "8.33 Local", "Missing"]
+    team.change_season("Tomato heap", 30, 0)
+    expect figures(team, heaps(team, ["2026-02-03", "2026-02-04"])) == ["8.33 Local", "Missing"]
+  })
+}
+
+test "only the nearest day's weighings count, and of two days the earlier" {
+  play(() => {
+    (January { team, abena, .. }, june_id) = tomato_book()
+    for weight in ["0.5", "0.7"] {
+      _ = team.measure("Makola Tomato heap = {weight} kg", "2026-06-12")
+    }
+
+    ids = heaps(team, ["2026-02-03", "2026-06-07", "2026-06-08"])
+    expect figures(team, ids) == ["8.33 Local", "25.00 Local", "16.67 Local"]
+    expect abena.open_tab("/prices/{ids[2]}").texts(css(".finding"))
+      == ["1 heap weighs 0.5 kg", "1 heap weighs 0.7 kg"]
+    team.supervisor.send(Server.review.retire(june_id, "Wrong"))
+    expect figures(team, ids) == ["8.33 Local", "16.67 Local", "16.67 Local"]
+  })
+}
+
+test "a market borrows once its own weighing is too old, and is advised of a lender for that day" {
+  play(() => {
+    (book, _) = tomato_book()
+    team = book.team
+    team.let_borrow("Ho", "Makola")
+    _ = team.measure("Ho Tomato heap = 0.8 kg", "2026-05-10")
+    ids = heaps(team, ["2026-06-02", "2026-06-09", "2026-06-10", "2026-07-02", "2026-07-03"], "Ho")
+    expect figures(team, ids)
+      == ["12.50 Local", "12.50 Local", "25.00 Borrowed", "25.00 Borrowed", "Missing"]
+
+    team.supervisor.send(Server.borrowing.stop(team.id("Ho"), team.id("Makola")))
+    expect advice(book, ids[2])
+      .has("It could be borrowed from Makola, if a supervisor allows that.")
+    expect not advice(book, ids[4]).any(line => line.contains("borrowed"))
+  })
+}
+
+test "a count is seasonal if either of its measures is, and the fewer days apply" {
+  play(() => {
+    (book, _) = tomato_book()
+    team = book.team
+    _ = team.measure("Makola Tomato crate = 60 heap", "2026-02-03")
+    ids = ["2026-02-10", "2026-02-20", "2026-06-02"].map(
+      day => team.price("Makola Tomato crate", 720, day)
+    )
+    expect figures(team, ids) == ["10.00 Local", "10.00 Local", "Missing"]
+    expect not advice(book, ids[2]).any(line => line.contains("heap"))
+
+    team.make_seasonal("Tomato crate", 7)
+    expect figures(team, ids) == ["10.00 Local", "Missing", "Missing"]
+
+    team.end_season("Tomato crate", 7)
+    _ = team.measure("Makola Tomato crate = 50 kg", "2025-01-01")
+    expect figures(team, ids) == ["14.40 Local", "14.40 Local", "14.40 Local"]
+  })
+}
+
+test "a tie between lenders is broken by the measurements that count, and never by nearness" {
+  play(() => {
+    (January { team, abena, .. }, _) = tomato_book()
+    for lender in ["Ho", "Makola"] { team.let_borrow("Wa", lender) }
+
+    for day in ["2026-05-10", "2026-05-20", "2026-05-25"] {
+      _ = team.measure("Ho Tomato heap = 0.8 kg", day)
+    }
+
+    ids = heaps(team, ["2026-05-26"], "Wa")
+    expect figures(team, ids) == ["25.00 Borrowed"]
+    expect abena.open_tab("/prices/{ids[0]}").is_visible("Borrowed from Makola")
+    _ = team.measure("Ho Tomato heap = 1.2 kg", "2026-05-25")
+    expect figures(team, ids) == ["10.00 Borrowed"]
+  })
+}
