@@ -23,19 +23,21 @@ pub fn expect_working(model: Model, sale: Sale, working: Working) {
   best = model.chain(sale)
   expect (working.basis is :missing(_)) == (best is none)
   match working.basis {
-    :chain(shown) => expect_chain(best else never, sale.goods, shown)
+    :chain(shown) => expect_chain(model, best else never, sale, shown)
     :missing(gap) => expect_advice(model, sale, gap)
   }
 }
 
-fn expect_chain(best: [Leg], goods: Goods, shown: Chain) {
+fn expect_chain(model: Model, best: [Leg], sale: Sale, shown: Chain) {
   expect shown.links.map(link => link.measurements.map(it => it.id))
     == best.map(leg => leg.findings.map(it => it.id))
   expect ends_with_quantity(shown.weight, kilograms(best), "kg")
   for index, leg in best {
     (link, first) = (shown.links[index], leg.findings[0])
     expect link.lender
-      == if leg.source == goods.market { none } else { some(Text(leg.source.title)) }
+      == if leg.source == sale.goods.market { none } else { some(Text(leg.source.title)) }
+    expect link.days_after
+      == if model.settings_on(first).is_empty() { none } else { some(first.days_after(sale.day)) }
     expect link.finding.starts_with("1 {first.goods.measure.name} ")
     expect ends_with_quantity(link.finding, leg.amount(), first.unit?.name else "kg")
   }

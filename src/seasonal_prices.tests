@@ -84,6 +84,20 @@ test "a weighing is good for just so many days before and after, which may be no
   })
 }
 
+test "a working says how long before or after the price a seasonal step was measured" {
+  play(() => {
+    (January { team, abena, price_id, .. }, _) = tomato_book()
+    ids = heaps(team, ["2026-01-04", "2026-03-05", "2026-02-04", "2026-02-03"])
+    expect ids.flat_map(id => abena.open_tab("/prices/{id}").texts(css(".nearness"))) == [
+      "Measured 30 days after the price",
+      "Measured 30 days before the price",
+      "Measured 1 day before the price",
+      "Measured on the same day as the price",
+    ]
+    expect abena.open_tab("/prices/{price_id}").count(css(".nearness")) == 0
+  })
+}
+
 test "only the nearest day's weighings count, and of two days the earlier" {
   play(() => {
     (January { team, abena, .. }, june_id) = tomato_book()

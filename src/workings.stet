@@ -7,13 +7,14 @@ import ./arithmetic
 import ./conversion { Step }
 import ./gaps { Backlog, Gap }
 import ./measurements { Approved }
-import ./pools { Pool }
+import ./pools { Pool, number_of }
 import ./rates { Rate }
 import ./state { State }
 import ./wording { Names }
 
-// One step of a chain. `finding` is the average of its measurements.
-pub data Link { finding: Text, lender: Text?, measurements: List<Approved> }
+// One step of a chain. `finding` is the average of its measurements. If they're seasonal,
+// `days_after` is how long after the price they were made, or is negative if it was before.
+pub data Link { finding: Text, lender: Text?, days_after: Int?, measurements: List<Approved> }
 
 // `weight` is what the quoted measure comes to, as in "100 kg".
 pub data Chain { links: List<Link>, weight: Text }
@@ -54,7 +55,7 @@ export query of_price(user: User, db: State, id: Text) -> Working {
     collector: account.name_of(db, saved.collector_id),
     rate: rates.rate_of(db, saved.quote),
     basis: match conversion.chain_for(db, subject, day) {
-      some(steps) => :chain(describe_chain(db, steps))
+      some(steps) => :chain(describe_chain(db, steps, saved.quote))
       none => :missing(gaps.describe(db, Pool(db, subject.crop_id), Backlog(db, user), subject, day))
     },
     may_correct: access.price_refusal(user, saved, :correct) is none,
@@ -73,19 +74,21 @@ spec fn lists_evidence(link: Link, step: Step) -> Bool {
     and every i in 0..step.batch.evidence.size { link.measurements[i].id == step.batch.evidence[i].0 }
 }
 
-fn describe_chain(db: State, steps: [Step]) -> Chain {
+fn describe_chain(db: State, steps: [Step], quote: Quote) -> Chain {
   Chain {
-    links: steps.map(step => describe_link(db, step)),
+    links: steps.map(step => describe_link(db, step, quote)),
     weight: wording.quantity(db, arithmetic.kilograms(steps), :kilogram),
   }
 }
 
-fn describe_link(db: State, step: Step) -> Link {
+fn describe_link(db: State, step: Step, quote: Quote) -> Link {
   claim lists_evidence(result, step)
 
+  is_seasonal = pools.good_days_of(db, quote.subject.crop_id, step.batch.thing) is not none
   Link {
     finding: wording.figure(db, step.batch.figure),
     lender: step.hop.lender_id.map(id => wording.name_of(db, id)),
+    days_after: if is_seasonal { step.batch.last_day_number - number_of(quote.day) } else { none },
     measurements: step.batch.evidence.map(((id, saved)) => measurements.describe_in_full(db, id, saved)),
   }
 }

@@ -82,11 +82,18 @@ view LinkCard(link: Link, market: Str) {
           <span class="badge success end">"Measured in {market}"</span>
         }
       </div>
+      if link.days_after is some(days) { <p class="muted nearness">{nearness(days)}</p> }
       <ul class="list">
         for measurement in link.measurements { <MeasurementLine measurement={measurement}/> }
       </ul>
     </div>
   </li>
+}
+
+fn nearness(days_after: Int) -> Text {
+  if days_after == 0 { return "Measured on the same day as the price" }
+  side = if days_after > 0 { "after" } else { "before" }
+  "Measured {days_after.abs().with_noun("day", "days")} {side} the price"
 }
 
 view MeasurementLine(measurement: Approved) {
