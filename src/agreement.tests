@@ -2,7 +2,7 @@
 import ../share/period { Period }
 import ./book { CropPrices, MarketPrices, Source }
 import ./comparison { Comparison }
-import ./gaps { Gap, Need }
+import ./gaps { Gap, Need, Window }
 import ./model { Answer, Crop, Goods, Leg, Market, Measure, Model, Sale, kilograms, today }
 import ./price_list { PriceRow }
 import ./rates { Rate }
@@ -58,6 +58,21 @@ fn expect_advice(model: Model, sale: Sale, gap: Gap) {
   expect gap.possible_lenders.map(it => Text(it.name))
     == model.markets_to_borrow_from(sale).map(it => Text(it.title))
   expect gap.awaits_approval == model.would_approving_do(sale)
+
+  to_weigh = [sale.goods.measure] + model.other_measures_to_weigh(sale)
+  seasonal = to_weigh.filter(measure => model.seasons.has((sale.goods.crop, measure)))
+  expect gap.windows.map(it => it.measure) == seasonal.map(it => Text(it.name))
+  for index, measure in seasonal { expect_window(model, sale, measure, gap.windows[index]) }
+}
+
+// A weighing at either end would do, and one a day further out wouldn't.
+fn expect_window(model: Model, sale: Sale, measure: Measure, window: Window) {
+  for (end, outward) in [(window.first_day, -1), (window.last_day, 1)] {
+    expect model.would_weighing_do(sale, measure, end)
+    expect not model.would_weighing_do(sale, measure, end.plus_days(outward) else never)
+  }
+
+  expect window.has_passed == (window.last_day < today)
 }
 
 pub fn expect_needs(model: Model, needs: [Need]) {
@@ -65,7 +80,8 @@ pub fn expect_needs(model: Model, needs: [Need]) {
   expect needs.size == held_up.size
   for goods, sales in held_up {
     need = needs.first_where(it => words(it.gap.names) == goods.words()) else panic("not listed")
-    expect need.price_count == sales.size
+    days = sales.map(it => it.day).sorted()
+    expect (need.price_count, need.first_day, need.last_day) == (days.size, days[0], days[days.size - 1])
     expect_advice(model, sales.max_by(it => it.day) else never, need.gap)
   }
 

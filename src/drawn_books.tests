@@ -24,8 +24,8 @@ test "each price's figure, chain and advice are the model's" (seed: u64) {
   model = drawn_book(seed)
   (db, ama, kofi) = (saved(model), backend.fake_user("ama"), backend.fake_user("kofi"))
   for sale in model.sales {
-    agreement.expect_working(model, sale, workings.of_price(ama, db, sale.id))
-    agreement.expect_working(model.published(), sale, workings.of_price(kofi, db, sale.id))
+    agreement.expect_working(model, sale, workings.of_price(ama, db, now, sale.id))
+    agreement.expect_working(model.published(), sale, workings.of_price(kofi, db, now, sale.id))
   }
 }
 
@@ -34,7 +34,7 @@ test "the table, the download and the list of what's missing are the model's" (s
   (db, ama) = (saved(model), backend.fake_user("ama"))
   agreement.expect_table(model, price_list.page(ama, db, Query {}).rows)
   agreement.expect_sheet(model, price_list.sheet(ama, db, Query {}))
-  agreement.expect_needs(model, gaps.list(ama, db))
+  agreement.expect_needs(model, gaps.list(ama, db, now))
 }
 
 test "each choice of the table's filter gives just the prices that are called that" (seed: u64) {
@@ -67,7 +67,7 @@ test "no seasonal measurement from too far away makes a difference to a price's 
   for sale in model.sales {
     near =
       saved(Model { ..model, findings: model.findings.filter(it => model.is_good(it, sale.day)) })
-    expect workings.of_price(ama, db, sale.id) == workings.of_price(ama, near, sale.id)
+    expect workings.of_price(ama, db, now, sale.id) == workings.of_price(ama, near, now, sale.id)
   }
 }
 
@@ -84,9 +84,9 @@ test "others' unapproved measurements make no difference to what a reader is sen
 
   expect unapproved_for(kofi, db) == unapproved_for(kofi, alone)
   expect submissions.count_for_me(kofi, db) == submissions.count_for_me(kofi, alone)
-  expect gaps.list(kofi, db) == gaps.list(kofi, alone)
+  expect gaps.list(kofi, db, now) == gaps.list(kofi, alone, now)
   for sale in model.sales {
-    expect workings.of_price(kofi, db, sale.id) == workings.of_price(kofi, alone, sale.id)
+    expect workings.of_price(kofi, db, now, sale.id) == workings.of_price(kofi, alone, now, sale.id)
   }
 }
 

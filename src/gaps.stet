@@ -1,7 +1,7 @@
 // Names what's missing where no chain leads to a weight.
 import graph
 import time
-import server/backend { User }
+import server/backend { Now, User }
 import ../share/catalog { Entry }
 import ../share/records { Observation, Subject, Unit }
 import ./access
@@ -13,6 +13,9 @@ import ./rates { Scale }
 import ./state { State, Submission }
 import ./wording { Names }
 
+// The days on which a weighing of a seasonal measure would be good for a price.
+pub data Window { measure: Text, first_day: time.Date, last_day: time.Date, has_passed: Bool }
+
 // What a price lacks. All of it is about that price's own day.
 pub data Gap {
   subject: Subject,
@@ -20,6 +23,9 @@ pub data Gap {
 
   // The measures that have been counted against the subject's. Weighing one of these would do too.
   linked_measures: List<Entry>,
+
+  // One for the subject's measure and then for each of those, if it's seasonal.
+  windows: List<Window>,
 
   // Letting the market borrow from any one of these would complete a chain.
   possible_lenders: List<Entry>,
@@ -29,16 +35,24 @@ pub data Gap {
 }
 
 // How many prices of a subject have no chain. `gap` is that of the last.
-pub data Need { key id: Text, gap: Gap, price_count: Int }
+pub data Need {
+  key id: Text,
+  gap: Gap,
+  price_count: Int,
+  first_day: time.Date,
+  last_day: time.Date,
+}
 
 // In order of market, and in each the gap that holds up the most prices is first.
-export query list(user: User, db: State) -> List<Need> {
+export query list(user: User, db: State, now: Now) -> List<Need> {
   var missing_days = Map<Subject, List<time.Date>>(), scale = Scale()
   for stored in db.prices.all() {
     invariant scale.is_true_to(db)
 
     quote = stored.value().quote
-    if scale.is_missing(db, quote) { missing_days.get_or_insert(quote.subject, []).push(quote.day) }
+    if scale.is_missing(db, quote) {
+      missing_days.get_or_insert(quote.subject, []).push(quote.day)
+    }
   }
 
   backlog = Backlog(db, user)
@@ -46,25 +60,43 @@ export query list(user: User, db: State) -> List<Need> {
   for subject, days in missing_days {
     invariant known.is_true_to(db)
 
-    last_day = days.max() else panic("each subject comes from a price")
+    (some(first_day), some(last_day)) = (days.min(), days.max()) else panic("it has a price")
     id: Text = "{subject.market_id} {subject.crop_id} {subject.measure_id}"
-    gap = describe(db, known.of_crop(db, subject.crop_id).value, backlog, subject, last_day)
-    needs.push(Need { id, gap, price_count: days.size })
+    gap = describe(db, known.of_crop(db, subject.crop_id).value, backlog, subject, last_day, now)
+    needs.push(Need { id, gap, price_count: days.size, first_day, last_day })
   }
 
   needs.sorted_by(need => (need.gap.names.market[..], -need.price_count))
 }
 
-pub fn describe(db: State, pool: Pool, backlog: Backlog, subject: Subject, day: time.Date) -> Gap {
+pub fn describe(
+  db: State,
+  pool: Pool,
+  backlog: Backlog,
+  subject: Subject,
+  day: time.Date,
+  now: Moment,
+) -> Gap {
   counting = pool.counting_on(day)
   hops = hops_in(conversion.usable(db, counting, subject.market_id), subject)
+  linked = linked_measures(db, subject, hops)
+  to_weigh = [subject.measure_id] + linked.map(measure => copy measure.id)
   Gap {
     subject,
     names: wording.names(db, subject),
-    linked_measures: linked_measures(db, subject, hops),
+    linked_measures: linked,
+    windows: to_weigh.filter_map(id => window(db, subject.crop_id, id, day, now)),
     possible_lenders: possible_lenders(db, subject, hops, hops_in(counting, subject)),
     awaits_approval: reached(subject, hops + backlog.hops_for(db, subject, day)).has(:kilogram),
   }
+}
+
+fn window(db: State, crop_id: Str, measure_id: Str, day: time.Date, now: Moment) -> Window? {
+  good_days = try db.seasons.get((crop_id, measure_id))?.good_days
+  (some(first_day), some(last_day)) = (day.plus_days(-good_days), day.plus_days(good_days))
+    else panic("a price's day is far from either end of the calendar")
+  measure = wording.name_of(db, measure_id)
+  Window { measure, first_day, last_day, has_passed: last_day < time.date(now) }
 }
 
 fn hops_in(batches: [Frozen<Batch>], subject: Subject) -> List<Hop> {

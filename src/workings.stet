@@ -1,5 +1,5 @@
 // Shows how a price comes to a price per kilogram, with every measurement behind it.
-import server/backend { User }
+import server/backend { Now, User }
 import ../share/records { Quote }
 import ./access
 import ./account
@@ -31,7 +31,7 @@ pub data Working {
   may_delete: Bool,
 }
 
-export query of_price(user: User, db: State, id: Text) -> Working {
+export query of_price(user: User, db: State, now: Now, id: Text) -> Working {
   claim if db.prices.row(id) is some(price)
       and conversion.chain_for(db, price.quote.subject, price.quote.day) is not none {
     succeeds
@@ -56,7 +56,8 @@ export query of_price(user: User, db: State, id: Text) -> Working {
     rate: rates.rate_of(db, saved.quote),
     basis: match conversion.chain_for(db, subject, day) {
       some(steps) => :chain(describe_chain(db, steps, saved.quote))
-      none => :missing(gaps.describe(db, Pool(db, subject.crop_id), Backlog(db, user), subject, day))
+      none =>
+        :missing(gaps.describe(db, Pool(db, subject.crop_id), Backlog(db, user), subject, day, now))
     },
     may_correct: access.price_refusal(user, saved, :correct) is none,
     may_delete: access.price_refusal(user, saved, :delete) is none,
@@ -71,7 +72,9 @@ spec fn shows_evidence(links: [Link], steps: [Step]) -> Bool {
 spec fn lists_evidence(link: Link, step: Step) -> Bool {
   link.measurements.size == step.batch.evidence.size
     and (link.lender is none) == (step.hop.lender_id is none)
-    and every i in 0..step.batch.evidence.size { link.measurements[i].id == step.batch.evidence[i].0 }
+    and every i in 0..step.batch.evidence.size {
+      link.measurements[i].id == step.batch.evidence[i].0
+    }
 }
 
 fn describe_chain(db: State, steps: [Step], quote: Quote) -> Chain {
@@ -89,6 +92,8 @@ fn describe_link(db: State, step: Step, quote: Quote) -> Link {
     finding: wording.figure(db, step.batch.figure),
     lender: step.hop.lender_id.map(id => wording.name_of(db, id)),
     days_after: if is_seasonal { step.batch.last_day_number - number_of(quote.day) } else { none },
-    measurements: step.batch.evidence.map(((id, saved)) => measurements.describe_in_full(db, id, saved)),
+    measurements: step.batch.evidence.map(
+      ((id, saved)) => measurements.describe_in_full(db, id, saved)
+    ),
   }
 }

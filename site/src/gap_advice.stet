@@ -6,7 +6,7 @@ import ../../share/catalog { Entry }
 import ../../share/records { Subject }
 import ../../src/account
 import ../../src/borrowing
-import ../../src/gaps { Gap }
+import ../../src/gaps { Gap, Window }
 
 pub view GapAdvice(gap: Gap, me: account.Profile) {
   live names = gap.names
@@ -19,6 +19,9 @@ pub view GapAdvice(gap: Gap, me: account.Profile) {
       <p>
         "Weighing {locale.list(@linked, :disjunction)} would do too, since the counts are known."
       </p>
+    }
+    for window in gap.windows key window.measure {
+      <WindowAdvice window={window} is_alone={@linked.is_empty()}/>
     }
     if not @lenders.is_empty() {
       <p>
@@ -45,6 +48,21 @@ pub view GapAdvice(gap: Gap, me: account.Profile) {
       }
     </div>
   </div>
+}
+
+// It says which measure it's about, unless that's the only one to weigh.
+view WindowAdvice(window: Window, is_alone: Bool) {
+  (first, last) = (locale.date(window.first_day), locale.date(window.last_day))
+  is_one_day = window.first_day == window.last_day
+
+  <p class="window">
+    if is_alone { "A weighing" } else { "For the {window.measure}, a weighing" }
+    if is_one_day { " on {first}" } else { " from {first} to {last}" }
+    " would be good."
+    if window.has_passed {
+      if is_one_day { " That day has passed." } else { " Those days have passed." }
+    }
+  </p>
 }
 
 // The permission reaches further than this one gap, which the supervisor may not expect.
