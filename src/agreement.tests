@@ -189,16 +189,16 @@ fn expect_market(model: Model, sales: [Sale], shown: MarketPrices) {
   behind_bar = sales.filter(it => it.day == shown.latest?.day and model.answer(it) is not none)
   expect shown.sources == behind_bar.map(as_source)
 
-  expect shown.unweighed.sorted_by(it => it.measure) == newest_called("Missing", model, sales)
-  expect shown.to_check.sorted_by(it => it.measure) == newest_called("Check weight", model, sales)
+  expect shown.unweighed.sorted_by(it => it.measure)
+    == newest(sales).filter(it => model.label(it) == "Missing").map(as_source)
+  expect shown.to_check.sorted_by(it => it.measure)
+    == newest(sales.filter(it => model.label(it) == "Check weight")).map(as_source)
 }
 
-// The newest price by each measure, of those that have this label.
-fn newest_called(label: Str, model: Model, sales: [Sale]) -> List<Source> {
-  called = sales.filter(it => model.label(it) == label).sorted_by(it => it.day)
-  Measure.all.filter_map(
-    measure => called.last_where(it => it.goods.measure == measure).map(as_source)
-  )
+// The newest price by each measure.
+fn newest(sales: [Sale]) -> List<Sale> {
+  by_day = sales.sorted_by(it => it.day)
+  Measure.all.filter_map(measure => by_day.last_where(it => it.goods.measure == measure).map(it => copy it))
 }
 
 fn as_source(sale: Sale) -> Source {

@@ -23,8 +23,8 @@ pub data MarketPrices {
   key name: Text,
   latest: DayPrice?,
   sources: List<Source>,    // The prices behind `latest`.
-  unweighed: List<Source>,  // The newest price by each measure that has no weight.
-  to_check: List<Source>,   // The newest by each whose weight was too small to give a figure.
+  unweighed: List<Source>,  // Each measure's newest price, if that has no weight.
+  to_check: List<Source>,   // Each one's newest whose weight was too small to give a figure.
   history: List<DayPrice>,  // Oldest first.
 }
 
@@ -103,6 +103,7 @@ fn summarize(db: State, market_id: Str, prices: [Priced]) -> MarketPrices {
   var sources = List<Source>(), unweighed = Map<Text, Source>(), to_check = Map<Text, Source>()
   for price in prices {
     measure_id = price.quote.subject.measure_id
+    if price.mark is not :missing { _ = unweighed.swap_remove(measure_id) }
     match price.mark {
       :missing => unweighed[measure_id] = source(db, price)
       :check_weight => to_check[measure_id] = source(db, price)
