@@ -94,7 +94,7 @@ pub fn expect_comparisons(model: Model, listed: [Unapproved]) {
   unapproved = model.findings.filter(it => it.status is :waiting | :sent_back)
   expect listed.map(it => it.id) == unapproved.map(it => it.id)
   for index, sent in unapproved {
-    Comparison { benchmarks, surprise } = listed[index].comparison
+    Comparison { benchmarks, surprise, is_seasonal } = listed[index].comparison
     legs = Market.all.filter_map(market => model.usual(sent, market))
     expect benchmarks.map(it => it.market) == legs.map(leg => Text(leg.source.title))
     for i, leg in legs {
@@ -102,6 +102,7 @@ pub fn expect_comparisons(model: Model, listed: [Unapproved]) {
     }
 
     expect surprise == model.surprise(sent)
+    expect is_seasonal != model.settings_on(sent).is_empty()
   }
 }
 

@@ -16,11 +16,12 @@ pub data Benchmark { market: Text, average: Text }
 const surprising_percent = 15
 
 // If it's flagged, `surprise` is how many percent above that it is, or is negative if it's below.
-pub data Comparison { benchmarks: List<Benchmark>, surprise: Int? }
+pub data Comparison { benchmarks: List<Benchmark>, surprise: Int?, is_seasonal: Bool }
 
 // `pool` is that of the measurement's crop.
 pub fn compare(db: State, pool: Pool, observation: Observation) -> Comparison {
-  Thing { measure_id, unit, .. } = pools.thing_of(observation)
+  thing = pools.thing_of(observation)
+  Thing { measure_id, unit, .. } = thing
   alike = pool.counting_on(observation.day).filter(it => it.thing.measure_id == measure_id and it.thing.unit == unit)
   benchmarks = lists.entries(db, :market).filter_map(market => {
     average = try average_in(market.id, alike, observation)
@@ -30,7 +31,8 @@ pub fn compare(db: State, pool: Pool, observation: Observation) -> Comparison {
     })
   })
 
-  Comparison { benchmarks, surprise: surprise(alike, observation) }
+  is_seasonal = pools.good_days_of(db, observation.subject.crop_id, thing) is not none
+  Comparison { benchmarks, surprise: surprise(alike, observation), is_seasonal }
 }
 
 fn surprise(alike: [Frozen<Batch>], observation: Observation) -> Int? {

@@ -69,13 +69,16 @@ view RemarkNotice(shown: RemarkOn, is_open: Bool) {
   </div>
 }
 
+table introduction(is_empty: Bool, is_seasonal: Bool) -> Str {
+  true  | false => "No market has an approved figure for this yet."
+  true  | true  => "No market has an approved figure for that day."
+  false | false => "Approved so far:"
+  false | true  => "Approved for that day:"
+}
+
 view Benchmarks(comparison: Comparison, market: Str) {
   <p class="benchmarks">
-    if comparison.benchmarks.is_empty() {
-      "No market has an approved figure for this yet."
-    } else {
-      "Approved so far:"
-    }
+    {introduction(comparison.benchmarks.is_empty(), comparison.is_seasonal)}
     for benchmark in comparison.benchmarks key benchmark.market {
       <span class="badge" class.success={benchmark.market == market}>
         "{benchmark.market} {benchmark.average}"
