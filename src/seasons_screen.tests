@@ -16,6 +16,11 @@ fn add(tab: BrowserTab, crop: Str, measure: Str, days: Str) {
   tab.click("Make it seasonal")
 }
 
+fn choose(tab: BrowserTab, item: Str) {
+  tab.click("Change Tomato by the heap")
+  tab.click(item)
+}
+
 test "a supervisor makes a setting, another changes it, and it's removed" {
   play(() => {
     January { esi, yaw, .. } = January()
@@ -26,12 +31,12 @@ test "a supervisor makes a setting, another changes it, and it's removed" {
     expect rows(tab) == ["Tomato by the heap", "30 days", "Esi", "Jan 8, 2027"]
 
     other = yaw.open_tab("/seasons")
-    other.click("Change Tomato by the heap")
+    choose(other, "Change the days")
     other.type("New number of days", "1")
     other.click("Save")
     expect rows(other) == ["Tomato by the heap", "1 day", "Yaw", "Jan 8, 2027"]
 
-    other.click("Remove Tomato by the heap")
+    choose(other, "Remove the setting")
     other.click("Remove it")
     expect becomes_true(15s, () => tab.is_visible("No measure is seasonal."))
   })
@@ -58,7 +63,7 @@ test "both forms refuse 181 days, and -1, and say what's allowed" {
     add(tab, "Onion", "heap", days)
     expect tab.has_text(css("form.card"), refusal)
 
-    tab.click("Change Tomato by the heap")
+    choose(tab, "Change the days")
     tab.type("New number of days", days)
     tab.click("Save")
     expect tab.has_text(css("dialog form"), refusal)
@@ -71,7 +76,7 @@ test "a setting isn't removed if it has changed under the supervisor's eyes" {
     January { team, esi, yaw, .. } = January()
     team.make_seasonal("Tomato heap", 30)
     tab = esi.open_tab("/seasons")
-    tab.click("Remove Tomato by the heap")
+    choose(tab, "Remove the setting")
     (tomato, heap) = team.crop_and_measure("Tomato heap")
     _ = yaw.send(Server.seasons.change(tomato, heap, Edit.of(30, 7)))
     expect becomes_true(15s, () => tab.screen().contains("7 days"))

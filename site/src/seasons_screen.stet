@@ -5,6 +5,7 @@ import icons { Icon }
 import locale
 import extra/data_table
 import widgets/dialog
+import widgets/menus
 import ../../share/catalog { Catalog, Entry }
 import ../../src/account
 import ../../src/lists
@@ -36,7 +37,7 @@ view SeasonsScreen() at "/seasons" in Settings {
         "good_days" => "{setting.good_days.with_noun("day", "days")}"
         "supervisor" => "{setting.supervisor}"
         "set_on" => "{locale.date(setting.set_on)}"
-        else => <SettingActions setting={setting} on.change={@changed_id = id_of(setting)}/>
+        else => <SettingMenu setting={setting} on.change={@changed_id = id_of(setting)}/>
       }
     }
   </data_table.Table>
@@ -49,34 +50,27 @@ view SeasonsScreen() at "/seasons" in Settings {
 fn id_of(setting: Setting) -> Text { "{setting.crop.id} {setting.measure.id}" }
 fn title_of(setting: Setting) -> Text { "{setting.crop.name} by the {setting.measure.name}" }
 
-view SettingActions(setting: Setting, on.change) {
+view SettingMenu(setting: Setting, on.change) {
   live decision = calls.deciding_on(setting.good_days)
 
-  <button
-    class="ghost icon small"
-    aria-label="Change {title_of(setting)}"
-    data-tip="Change"
-    on.click={on.change()}
-  >
-    <Icon name={icons.pencil}/>
-  </button>
-  <button
-    class="ghost icon small"
-    aria-label="Remove {title_of(setting)}"
-    data-tip="Remove"
-    on.click={
-      if await dialog.confirm(
-        "Remove the setting for {title_of(setting)}?",
-        detail: "Its prices will be worked out again in every market, including past ones.",
-        accept: "Remove it",
-        is_destructive: true,
-      ) {
-        await Server.seasons.remove(setting.crop.id, setting.measure.id, @decision.seen)
+  <menus.Menu class="ghost icon small" aria-label="Change {title_of(setting)}">
+    view label() { <Icon name={icons.ellipsis}/> }
+    <menus.MenuItem on.click={on.change()}>"Change the days"</menus.MenuItem>
+    <menus.MenuItem
+      on.click={
+        if await dialog.confirm(
+          "Remove the setting for {title_of(setting)}?",
+          detail: "Its prices will be worked out again in every market, including past ones.",
+          accept: "Remove it",
+          is_destructive: true,
+        ) {
+          await Server.seasons.remove(setting.crop.id, setting.measure.id, @decision.seen)
+        }
       }
-    }
-  >
-    <Icon name={icons.x}/>
-  </button>
+    >
+      "Remove the setting"
+    </menus.MenuItem>
+  </menus.Menu>
 }
 
 view DaysEditor(setting: Setting, on.close) {
