@@ -81,7 +81,8 @@ pub fn expect_needs(model: Model, needs: [Need]) {
   for goods, sales in held_up {
     need = needs.first_where(it => words(it.gap.names) == goods.words()) else panic("not listed")
     days = sales.map(it => it.day).sorted()
-    expect (need.price_count, need.first_day, need.last_day) == (days.size, days[0], days[days.size - 1])
+    expect (need.price_count, need.first_day, need.last_day)
+      == (days.size, days[0], days[days.size - 1])
     expect_advice(model, sales.max_by(it => it.day) else never, need.gap)
   }
 
@@ -199,7 +200,9 @@ fn expect_market(model: Model, sales: [Sale], shown: MarketPrices) {
 // The newest price by each measure.
 fn newest(sales: [Sale]) -> List<Sale> {
   by_day = sales.sorted_by(it => it.day)
-  Measure.all.filter_map(measure => by_day.last_where(it => it.goods.measure == measure).map(it => copy it))
+  Measure.all.filter_map(
+    measure => by_day.last_where(it => it.goods.measure == measure).map(it => copy it)
+  )
 }
 
 fn as_source(sale: Sale) -> Source {

@@ -22,7 +22,8 @@ pub data Comparison { benchmarks: List<Benchmark>, surprise: Int?, is_seasonal: 
 pub fn compare(db: State, pool: Pool, observation: Observation) -> Comparison {
   thing = pools.thing_of(observation)
   Thing { measure_id, unit, .. } = thing
-  alike = pool.counting_on(observation.day).filter(it => it.thing.measure_id == measure_id and it.thing.unit == unit)
+  alike = pool.counting_on(observation.day)
+    .filter(it => it.thing.measure_id == measure_id and it.thing.unit == unit)
   benchmarks = lists.entries(db, :market).filter_map(market => {
     average = try average_in(market.id, alike, observation)
     some(Benchmark {

@@ -15,7 +15,6 @@ import ./model { Answer, Crop, Finding, Market, Model, Sale, Status }
 import ./price_list
 import ./prices
 import ./review
-import ./seasons
 import ./submissions
 import ./team { Team, as_read, reader }
 import ./workings

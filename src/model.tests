@@ -91,7 +91,8 @@ fn Model.counting(self, day: time.Date) -> List<Finding> {
     })
 
     least = alike.map(other => other.days_after(day).abs()).min()
-    nearest_days = alike.filter(other => other.days_after(day).abs() == least).map(other => other.day)
+    nearest_days =
+      alike.filter(other => other.days_after(day).abs() == least).map(other => other.day)
     @settings_on(it).is_empty() or it.day == nearest_days.min()
   })
 }
@@ -103,10 +104,11 @@ pub data Leg { to: Measure?, source: Market, findings: List<Finding> }
 
 pub fn Model.chain(self, sale: Sale) -> List<Leg>? {
   goods = sale.goods
-  ranked = all_chains(@pool(goods, sale.day), goods.measure, none, [goods.measure]).sorted_by(chain => {
-    borrowed = chain.count(leg => leg.source != goods.market)
-    (borrowed > 0, chain.size, borrowed, chain.map(leg => @standing(leg)))
-  })
+  ranked = all_chains(@pool(goods, sale.day), goods.measure, none, [goods.measure])
+    .sorted_by(chain => {
+      borrowed = chain.count(leg => leg.source != goods.market)
+      (borrowed > 0, chain.size, borrowed, chain.map(leg => @standing(leg)))
+    })
 
   copy try ranked.first()
 }

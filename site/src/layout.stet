@@ -104,8 +104,9 @@ pub view Measuring(children: view()) in Shell {
 
 pub view Settings(children: view()) in Shell {
   live me = await Server.account.me()
-  live tabs =
-    [Tab.lists, :borrowing, :seasons, :people, :account].filter(tab => tab != :people or @me.may_supervise)
+  live tabs = [Tab.lists, :borrowing, :seasons, :people, :account].filter(
+    tab => tab != :people or @me.may_supervise
+  )
 
   <header>
     <h1>"Settings"</h1>
