@@ -2,7 +2,7 @@
 part conversion_proofs
 
 import time
-import ../share/records { Observation, Subject, Unit }
+import ../share/records { Subject, Unit }
 import ./chains { Hop }
 import ./pools { Batch, Evidence, Pool, Thing }
 import ./state { Measurement, State }
@@ -13,19 +13,43 @@ pub data Step { hop: Hop, batch: Frozen<Batch> }
 // The best chain for a price of the subject on that day, or none if nothing leads from it to a
 // weight.
 pub fn chain_for(db: State, subject: Subject, day: time.Date) -> List<Step>? {
-  chain_in(db, Pool(db, subject.crop_id), subject, day)
+  chain_in(db, Pool(db, subject.crop_id).counting_on(day), subject)
 }
 
-// The same, for a caller that already has the pool of the subject's crop.
-pub fn chain_in(db: State, pool: Pool, subject: Subject, day: time.Date) -> List<Step>? {
-  ranked =
-    usable(db, pool.counting_on(day), subject.market_id).sorted_by(batch => tie_break(batch.value))
-  steps = steps_in(ranked, subject.market_id)
-  chain = try chains.best(steps.map(step => step.hop), :measure(subject.measure_id))
+// The same, for a caller that already has the crop's batches that count on that day.
+pub fn chain_in(db: State, counting: [Frozen<Batch>], subject: Subject) -> List<Step>? {
+  spec offered = ranked_steps(db, counting, subject.market_id)
+  claim match (result, chains.best(hops_of(offered), :measure(subject.measure_id))) {
+    (some(chain), some(hops)) => hops_of(chain) == hops
+      and every step in chain { offered.has(step) }
+    (none, none) => true
+    else => false
+  }
+
+  steps = ranked_steps(db, counting, subject.market_id)
+  chain = try chains.best(hops_of(steps), :measure(subject.measure_id))
   chain.map(hop => {
     copy (steps.first_where(step => step.hop == hop) else panic("every hop comes from a step"))
   })
 }
+
+// Each step that a market could take, in the order that breaks a tie.
+fn ranked_steps(db: State, counting: [Frozen<Batch>], market_id: Str) -> List<Step> {
+  claim every step: Step {
+    result.has(step)
+      == (counting.has(step.batch)
+        and may_draw_on(db, market_id, step.batch.thing.market_id)
+        and is_hop_of(step.batch.thing, step.hop, market_id))
+  }
+
+  steps_in(ranked(usable(db, counting, market_id)), market_id)
+}
+
+fn ranked(batches: [Frozen<Batch>]) -> List<Frozen<Batch>> {
+  batches.sorted_by(batch => tie_break(batch.value))
+}
+
+fn hops_of(steps: [Step]) -> List<Hop> { steps.map(step => step.hop) }
 
 // Those that are a market's own, or that it may borrow.
 pub fn usable(db: State, batches: [Frozen<Batch>], market_id: Str) -> List<Frozen<Batch>> {

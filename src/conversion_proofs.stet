@@ -2,72 +2,11 @@
 // the code that they judge.
 part of conversion
 
-// How many days a measure's own setting gives it, if it has one.
-spec fn setting_for(db: State, crop_id: Str, unit: Unit) -> Int? {
-  :measure(measure_id) = unit else return none
-  Int(try db.seasons.row((crop_id, measure_id))?.good_days)
-}
-
-spec fn settings_on(db: State, found: Observation) -> (Int?, Int?) {
-  Subject { crop_id, measure_id, .. } = found.subject
-  (setting_for(db, crop_id, :measure(measure_id)), setting_for(db, crop_id, found.unit))
-}
-
-pub spec fn is_seasonal(db: State, found: Observation) -> Bool {
-  (one, other) = settings_on(db, found)
-  one is not none or other is not none
-}
-
-spec fn days_between(a: time.Date, b: time.Date) -> Int {
-  (Int(a.day_number()) - Int(b.day_number())).abs()
-}
-
-// Whether it was measured no further from that day than the setting of either measure allows.
-pub spec fn is_good_for(db: State, found: Observation, day: time.Date) -> Bool {
-  (one, other) = settings_on(db, found)
-  (if one is some(days) { days_between(found.day, day) <= days })
-    and (if other is some(days) { days_between(found.day, day) <= days })
-}
-
-// Whether one market made both, of one crop and between the same two units.
-spec fn are_alike(a: Observation, b: Observation) -> Bool {
-  (a_measure, b_measure) = (Unit.measure(a.subject.measure_id), Unit.measure(b.subject.measure_id))
-  is_same_way = a_measure == b_measure and a.unit == b.unit
-  is_other_way = a_measure == b.unit and a.unit == b_measure
-  a.subject.market_id == b.subject.market_id
-    and a.subject.crop_id == b.subject.crop_id
-    and (is_same_way or is_other_way)
-}
-
-// Whether `a` is nearer to the day than `b`, or as near and earlier.
-spec fn is_nearer(a: time.Date, b: time.Date, day: time.Date) -> Bool {
-  days_between(a, day) < days_between(b, day)
-    or (days_between(a, day) == days_between(b, day) and a.day_number() < b.day_number())
-}
-
-spec fn is_candidate(db: State, saved: Measurement, day: time.Date) -> Bool {
-  saved.retired is none and is_good_for(db, saved.observation, day)
-}
-
-// Whether an approved measurement counts for prices of that day.
-pub spec fn counts_on(db: State, saved: Measurement, day: time.Date) -> Bool {
-  is_candidate(db, saved, day)
-    and if is_seasonal(db, saved.observation) {
-      every id: Text {
-        if db.measurements.row(id) is some(rival)
-            and is_candidate(db, rival, day)
-            and are_alike(rival.observation, saved.observation) {
-          not is_nearer(rival.observation.day, saved.observation.day, day)
-        }
-      }
-    }
-}
-
 // Whether an approved measurement may be used for the subject on that day.
 spec fn may_use(db: State, subject: Subject, day: time.Date, saved: Measurement) -> Bool {
   Subject { market_id, crop_id, .. } = saved.observation.subject
   is_permitted = market_id == subject.market_id or db.borrowings.has((subject.market_id, market_id))
-  crop_id == subject.crop_id and counts_on(db, saved, day) and is_permitted
+  crop_id == subject.crop_id and pools.counts_on(db, saved, day) and is_permitted
 }
 
 // Whether it's between a hop's two units, and was made where the hop says.
@@ -102,6 +41,8 @@ pub proof fn chain_is_permitted(db: State, subject: Subject, day: time.Date) {
       }
     }
   }
+
+  the_search_is_fair(db, subject, day)
 }
 
 // A step's average has every measurement that belongs in it, and none of them twice.
@@ -119,9 +60,94 @@ pub proof fn steps_are_complete(db: State, subject: Subject, day: time.Date) {
   claim if chain_for(db, subject, day) is some(chain) {
     every step in chain { has_no_repeats(step.batch.evidence) }
   }
+
+  the_search_is_fair(db, subject, day)
 }
 
 spec fn has_no_repeats(evidence: [Evidence]) -> Bool { evidence.all_distinct(it => it.0) }
+
+// Whether a step has just the measurements that support its hop.
+spec fn is_whole(db: State, subject: Subject, day: time.Date, step: Step) -> Bool {
+  has_no_repeats(step.batch.evidence)
+    and not step.batch.evidence.is_empty()
+    and every it: Evidence {
+      step.batch.evidence.has(it)
+        == (db.measurements.row(it.0) == it.1 and supports(db, subject, day, it.1, step.hop))
+    }
+}
+
+spec fn steps_for(db: State, subject: Subject, day: time.Date) -> [Step] {
+  ranked_steps(db, Pool(db, subject.crop_id).counting_on(day), subject.market_id)
+}
+
+spec fn are_those_supported(db: State, subject: Subject, day: time.Date, steps: [Step]) -> Bool {
+  (every step in steps { is_whole(db, subject, day, step) }) and every hop: Hop {
+    every id: Text {
+      if db.measurements.row(id) is some(saved) and supports(db, subject, day, saved, hop) {
+        any step in steps { step.hop == hop }
+      }
+    }
+  }
+}
+
+proof fn the_search_is_fair(db: State, subject: Subject, day: time.Date) {
+  claim if chain_for(db, subject, day) returns _ {
+    are_those_supported(db, subject, day, steps_for(db, subject, day))
+  }
+
+  if chain_for(db, subject, day) returns _ {
+    pool = Pool(db, subject.crop_id)
+    pools.just_those_count(db, subject.crop_id, pool, day)
+    steps_are_those_supported(db, subject, day, pool.counting_on(day))
+  }
+}
+
+// The search is offered a whole step for each hop that any measurement supports, and nothing else.
+proof fn steps_are_those_supported(
+  db: State,
+  subject: Subject,
+  day: time.Date,
+  counting: [Frozen<Batch>],
+) {
+  require pools.are_those_counting(db, subject.crop_id, day, counting)
+  claim are_those_supported(db, subject, day, ranked_steps(db, counting, subject.market_id))
+
+  steps = ranked_steps(db, counting, subject.market_id)
+  prove every step in steps { is_whole(db, subject, day, step) } by {
+    a_batch_supports_its_hops(db, subject, day, step)
+  }
+
+  prove every hop: Hop {
+    every saved: Measurement {
+      measures(saved, hop, subject.market_id)
+        == is_hop_of(pools.thing_of(saved.observation), hop, subject.market_id)
+    }
+  }
+
+  prove every id: Text {
+    if db.measurements.row(id) is some(saved) and may_use(db, subject, day, saved) {
+      pools.is_in_force(db, subject.crop_id, (id, saved))
+        and any batch in counting { batch.thing == pools.thing_of(saved.observation) }
+    }
+  }
+}
+
+spec fn is_hop_of(thing: Thing, hop: Hop, market_id: Str) -> Bool {
+  hop == hop_of(thing, market_id) or hop == reversed(hop_of(thing, market_id))
+}
+
+proof fn a_batch_supports_its_hops(db: State, subject: Subject, day: time.Date, step: Step) {
+  require step.batch.value.is_whole_on(db, subject.crop_id, day)
+  require may_draw_on(db, subject.market_id, step.batch.thing.market_id)
+  require is_hop_of(step.batch.thing, step.hop, subject.market_id)
+  claim is_whole(db, subject, day, step)
+
+  prove pools.thing_of(step.batch.evidence[0].1.observation) == step.batch.thing
+  prove every saved: Measurement {
+    measures(saved, step.hop, subject.market_id)
+      == (pools.thing_of(saved.observation) == step.batch.thing)
+  }
+}
 
 // Take any way to the kilogram that the saved measurements allow, where `ids` has a measurement for
 // each hop. Then a chain is found. It's local if the rival is, and no longer than a rival of its
@@ -132,17 +158,23 @@ pub proof fn chain_is_best(db: State, subject: Subject, day: time.Date, rival: [
     db.measurements.row(ids[i]) is some(saved) and supports(db, subject, day, saved, rival[i])
   }
 
-  claim chain_for(db, subject, day) is not none
+  claim if chain_for(db, subject, day) returns found { found is not none }
   claim if chain_for(db, subject, day) is some(chain) and chains.is_local(rival) { is_local(chain) }
   claim if chain_for(db, subject, day) is some(chain)
       and is_local(chain) == chains.is_local(rival) {
     chains.is_as_good(chain.map(step => step.hop), rival)
   }
 
-  ranked = usable(db, Pool(db, subject.crop_id).counting_on(day), subject.market_id)
-    .sorted_by(batch => tie_break(batch.value))
-  hops = steps_in(ranked, subject.market_id).map(step => step.hop)
-  chains.no_rival_is_better(hops, :measure(subject.measure_id), rival)
+  if chain_for(db, subject, day) returns _ {
+    the_search_is_fair(db, subject, day)
+    steps = steps_for(db, subject, day)
+    prove every hop in rival {
+      any step in steps { step.hop == hop }
+    }
+
+    prove every hop in rival { hops_of(steps).has(hop) }
+    chains.no_rival_is_better(hops_of(steps), :measure(subject.measure_id), rival)
+  }
 }
 
 spec fn is_local(chain: [Step]) -> Bool {

@@ -141,8 +141,8 @@ fn Backlog.hops_for(self, db: State, subject: Subject, day: time.Date) -> List<H
   ([subject.market_id] + lender_ids).flat_map(source_id => {
     observations = @waiting.get((source_id, subject.crop_id)) else return []
     observations.filter_map(it => {
-      (thing, days_after) = (pools.thing_of(it), number_of(it.day) - number_of(day))
-      is_good = pools.is_within(pools.good_days_of(db, subject.crop_id, thing), days_after)
+      (thing, days) = (pools.thing_of(it), pools.days_apart(number_of(it.day), number_of(day)))
+      is_good = pools.good_days_of(db, subject.crop_id, thing).map(most => days <= most) else true
       if is_good { conversion.hop_of(thing, subject.market_id) } else { none }
     })
   })

@@ -1,4 +1,6 @@
-// Says which of a crop's approved measurements count on a day, and averages each market's just once.
+// Says which of a crop's approved measurements count on a day. Each average is worked out once.
+part pool_proofs
+
 import time
 import ../share/records { GoodDays, Observation, Subject, Unit }
 import ./arithmetic { Figure }
@@ -27,54 +29,98 @@ pub fn good_days_of(db: State, crop_id: Str, thing: Thing) -> GoodDays? {
   if own is some(days) and days < others { days } else { others }
 }
 
-// Whether a measurement that's this many days after a price, or before it, is good for it.
-pub fn is_within(good_days: GoodDays?, days_after: Int) -> Bool {
-  days_after.abs() <= (good_days else return true)
-}
+pub fn number_of(day: time.Date) -> time.DayNumber { day.day_number() }
 
-pub fn number_of(day: time.Date) -> Int { Int(day.day_number()) }
+pub fn days_apart(a: time.DayNumber, b: time.DayNumber) -> Int { (Int(a) - Int(b)).abs() }
 
 // The measurements that are averaged into one figure, in the order that they were recorded.
 pub type Batch {
   pub readonly thing: Thing,
   pub readonly evidence: List<Evidence>,
   pub readonly figure: Figure,
-  pub readonly last_day_number: Int,
+  pub readonly last_day_number: time.DayNumber,
 }
   claim not @evidence.is_empty() and arithmetic.is_mean(@figure, @evidence)
 
 fn batch_of(thing: Thing, evidence: [Evidence]) -> Frozen<Batch> {
+  claim result.thing == thing and identical(result.evidence, evidence)
+  claim is_last_day(result.last_day_number, evidence)
+
   last_day_number = evidence.map(((_, saved)) => number_of(saved.observation.day)).max()
     else panic("a batch is never empty")
   Frozen.of(Batch { thing, evidence, figure: arithmetic.figure(evidence), last_day_number })
 }
 
 // All the measurements of a thing. A seasonal one has a batch for each day, and any other just one.
-data Series { good_days: GoodDays?, batches: List<Frozen<Batch>> }
+data Series { thing: Thing, good_days: GoodDays?, batches: List<Frozen<Batch>> }
 
 fn series_of(thing: Thing, evidence: [Evidence], good_days: GoodDays?) -> Series {
-  if good_days is none { return Series { good_days, batches: [batch_of(thing, evidence)] } }
+  claim result.thing == thing and result.good_days == good_days
+  claim if is_in_order(evidence) { result.holds(evidence) }
+
+  if good_days is none {
+    return Series { thing, good_days, batches: [batch_of(thing, evidence)] }
+  }
+
   by_day = evidence.group_by(((_, saved)) => number_of(saved.observation.day))
-  Series { good_days, batches: by_day.map((_, on_day) => batch_of(thing, on_day)) }
+  prove every day_number, on_day in by_day {
+    (if is_in_order(evidence) { is_in_order(on_day) }) and every it: Evidence {
+      on_day.has(it) == (evidence.has(it) and day_number_of(it) == day_number)
+    }
+  }
+
+  Series { thing, good_days, batches: by_day.map((_, on_day) => batch_of(thing, on_day)) }
 }
 
 // The nearest day's, or the earlier of two. If that's too far away, so are all the rest.
-fn Series.batch_for(self, day_number: Int) -> Frozen<Batch>? {
-  nearest = try @batches.min_by(it => ((it.last_day_number - day_number).abs(), it.last_day_number))
-  if is_within(@good_days, nearest.last_day_number - day_number) { nearest } else { none }
+fn Series.batch_for(self, day_number: time.DayNumber) -> Frozen<Batch>? {
+  good_days = @good_days else return copy try @batches.first()
+  nearest =
+    try @batches.min_by(it => (days_apart(it.last_day_number, day_number), it.last_day_number))
+  if days_apart(nearest.last_day_number, day_number) <= good_days { nearest } else { none }
 }
 
 // A crop's measurements that are approved and not retired, from every market.
 pub type Pool { series: List<Series> }
 
 pub fn Pool.new(db: State, crop_id: Str) -> Pool {
+  claim result.is_true_to(db, crop_id)
+
   by_thing = in_force(db, crop_id).group_by(((_, saved)) => thing_of(saved.observation))
-  Pool {
-    series: by_thing.map((thing, evidence) => series_of(thing, evidence, good_days_of(db, crop_id, thing))),
+  prove every thing, evidence in by_thing {
+    is_in_order(evidence)
+      and every it: Evidence { evidence.has(it) == is_of(db, crop_id, thing, it) }
   }
+
+  var all_series = List<Series>()
+  for thing, evidence in by_thing {
+    invariant every series in all_series { series.is_true_to(db, crop_id) }
+    invariant every done, _ in by_thing {
+      _rest.has(done) or any series in all_series { series.thing == done }
+    }
+
+    series = series_of(thing, evidence, good_days_of(db, crop_id, thing))
+    prove series.is_true_to(db, crop_id)
+    all_series.push(series)
+  }
+
+  prove every it: Evidence {
+    if is_in_force(db, crop_id, it) { by_thing.has(thing_of(it.1.observation)) }
+  }
+
+  Pool { series: all_series }
 }
 
 fn in_force(db: State, crop_id: Str) -> List<Evidence> {
+  claim every it in result { is_in_force(db, crop_id, it) }
+  claim every id: Text {
+    if db.measurements.row(id) is some(saved) and is_in_force(db, crop_id, (id, saved)) {
+      result.has((id, saved))
+    }
+  }
+
+  claim is_in_order(result)
+
   db.measurements
     .all_with_key(it => it.crop, crop_id)
     .to_list()
@@ -83,8 +129,11 @@ fn in_force(db: State, crop_id: Str) -> List<Evidence> {
 
 // The batches that count for a price of that day. There's at most one for each thing.
 pub fn Pool.counting_on(self, day: time.Date) -> List<Frozen<Batch>> {
-  day_number = number_of(day)
-  @series.filter_map(series => series.batch_for(day_number))
+  batches_for(@series, number_of(day))
+}
+
+fn batches_for(all_series: [Series], day_number: time.DayNumber) -> List<Frozen<Batch>> {
+  all_series.filter_map(series => series.batch_for(day_number))
 }
 
 pub fn Pool.is_seasonal(self) -> Bool { @series.any(series => series.good_days is not none) }
@@ -96,12 +145,12 @@ pub fn Pools.new() -> Pools { Pools {} }
 
 // Whether each remembered pool is the one that this State gives its crop.
 pub spec fn Pools.is_true_to(self, db: State) -> Bool {
-  every crop_id, pool in @by_crop { identical(pool.value, Pool(db, crop_id)) }
+  every crop_id, pool in @by_crop { pool.value.is_that_of(db, crop_id) }
 }
 
 pub fn Pools.of_crop(edit self, db: State, crop_id: Str) -> Frozen<Pool> {
   proved require @is_true_to(db)
-  claim identical(result.value, Pool(db, crop_id)) and @is_true_to(db)
+  claim result.value.is_that_of(db, crop_id) and @is_true_to(db)
 
   if @by_crop.get(crop_id) is some(known) { return known }
   pool = Frozen.of(Pool(db, crop_id))

@@ -5,7 +5,7 @@ import ../share/records { Cost, Quote, Subject }
 import ./arithmetic { PerKilogram, is_price, weight_by }
 import ./conversion
 import ./fraction { Fraction }
-import ./pools { Pool, Pools }
+import ./pools { Batch, Pool, Pools }
 import ./state { State }
 
 pub data Rate { per_kg: PerKilogram, is_borrowed: Bool }
@@ -13,14 +13,16 @@ pub data Rate { per_kg: PerKilogram, is_borrowed: Bool }
 data Weight { kilograms: Fraction, is_borrowed: Bool }
 
 pub fn rate_of(db: State, quote: Quote) -> Rate? {
-  // The figure comes from the chain for the price's own market, crop, measure and day, or there's none.
+  // The figure comes from the chain for the price's own market, crop, measure and day, or there's
+  // none.
   claim match conversion.chain_for(db, quote.subject, quote.day) {
     some(chain) => is_price(result?.per_kg, quote.cost, weight_by(chain))
     none => result is none
   }
 
   // It's marked as borrowed just when another market made one of the measurements behind it.
-  claim if result is some(rate) and conversion.chain_for(db, quote.subject, quote.day) is some(chain) {
+  claim if result is some(rate)
+      and conversion.chain_for(db, quote.subject, quote.day) is some(chain) {
     rate.is_borrowed != conversion.is_all_measured_in(quote.subject.market_id, chain)
   }
 
@@ -30,7 +32,8 @@ pub fn rate_of(db: State, quote: Quote) -> Rate? {
       != conversion.is_all_measured_in(quote.subject.market_id, chain)
   }
 
-  rate_by(try weigh(db, quote.subject, quote.day), quote.cost)
+  counting = Pool(db, quote.subject.crop_id).counting_on(quote.day)
+  rate_by(try weigh(db, counting, quote.subject), quote.cost)
 }
 
 // Many prices have the same subject, so a query keeps one of these to find each chain only once.
@@ -42,13 +45,13 @@ pub fn Scale.new() -> Scale { Scale {} }
 // Whether each remembered weight is the one that this State gives its subject.
 pub spec fn Scale.is_true_to(self, db: State) -> Bool {
   @pools.is_true_to(db) and every subject, weight in @weights {
-    every day: time.Date { identical(weight, weigh(db, subject, day)) }
+    every day: time.Date { is_weight_on(db, subject, day, weight) }
   }
 }
 
 // A price is only called missing if it has no weight, which `weigh` claims is when it has no chain.
 pub spec fn mark_of(db: State, quote: Quote) -> Mark {
-  if weigh(db, quote.subject, quote.day) is none { return :missing }
+  if weight_on(db, quote.subject, quote.day) is none { return :missing }
   rate = rate_of(db, quote) else return :check_weight
   if rate.is_borrowed { :borrowed } else { :local }
 }
@@ -65,12 +68,19 @@ pub fn Scale.rate_and_mark(edit self, db: State, quote: Quote) -> (Rate?, Mark) 
 
 fn Scale.weight_for(edit self, db: State, quote: Quote) -> Weight? {
   proved require @is_true_to(db)
-  claim identical(result, weigh(db, quote.subject, quote.day)) and @is_true_to(db)
+  claim is_weight_on(db, quote.subject, quote.day, result) and @is_true_to(db)
 
   if @weights.get(quote.subject) is some(known) { return known }
   pool = @pools.of_crop(db, quote.subject.crop_id)
-  weight = weigh_in(db, pool.value, quote.subject, quote.day)
-  if not pool.value.is_seasonal() { @weights[quote.subject] = weight }
+  weight = weigh(db, pool.value.counting_on(quote.day), quote.subject)
+  if pool.value.is_seasonal() { return weight }
+  prove every day: time.Date {
+    identical(pool.value.counting_on(day), pool.value.counting_on(quote.day))
+  } by {
+    pools.no_season_no_change(pool.value, day, quote.day)
+  }
+
+  @weights[quote.subject] = weight
   weight
 }
 
@@ -81,14 +91,21 @@ pub fn Scale.is_missing(edit self, db: State, quote: Quote) -> Bool {
   @weight_for(db, quote) is none
 }
 
-fn weigh(db: State, subject: Subject, day: time.Date) -> Weight? {
-  claim (result is none) == (conversion.chain_for(db, subject, day) is none)
-
-  weigh_in(db, Pool(db, subject.crop_id), subject, day)
+spec fn weight_on(db: State, subject: Subject, day: time.Date) -> Weight? {
+  weigh(db, Pool(db, subject.crop_id).counting_on(day), subject)
 }
 
-fn weigh_in(db: State, pool: Pool, subject: Subject, day: time.Date) -> Weight? {
-  chain = try conversion.chain_in(db, pool, subject, day)
+spec fn is_weight_on(db: State, subject: Subject, day: time.Date, weight: Weight?) -> Bool {
+  Pool(db, subject.crop_id) returns _
+    and Pool(db, subject.crop_id).counting_on(day) returns _
+    and weigh(db, Pool(db, subject.crop_id).counting_on(day), subject) returns _
+    and identical(weight, weight_on(db, subject, day))
+}
+
+fn weigh(db: State, counting: [Frozen<Batch>], subject: Subject) -> Weight? {
+  claim (result is none) == (conversion.chain_in(db, counting, subject) is none)
+
+  chain = try conversion.chain_in(db, counting, subject)
   Weight {
     kilograms: arithmetic.kilograms(chain),
     is_borrowed: chain.any(step => step.hop.is_borrowed()),
