@@ -35,17 +35,31 @@ pub fn chain_in(db: State, counting: [Frozen<Batch>], subject: Subject) -> List<
 
 // Each step that a market could take, in the order that breaks a tie.
 fn ranked_steps(db: State, counting: [Frozen<Batch>], market_id: Str) -> List<Step> {
-  claim every step: Step {
-    result.has(step)
-      == (counting.has(step.batch)
-        and may_draw_on(db, market_id, step.batch.thing.market_id)
-        and is_hop_of(step.batch.thing, step.hop, market_id))
+  claim every step in result {
+    counting.has(step.batch)
+      and may_draw_on(db, market_id, step.batch.thing.market_id)
+      and is_hop_of(step.batch.thing, step.hop, market_id)
+  }
+
+  claim every batch in counting {
+    if may_draw_on(db, market_id, batch.thing.market_id) {
+      every hop: Hop {
+        if is_hop_of(batch.thing, hop, market_id) {
+          any step in result { step.hop == hop }
+        }
+      }
+    }
   }
 
   steps_in(ranked(usable(db, counting, market_id)), market_id)
 }
 
 fn ranked(batches: [Frozen<Batch>]) -> List<Frozen<Batch>> {
+  claim is_permutation(result, batches)
+  claim if batches.all_distinct(it => it.evidence[0].0) {
+    result.strictly_sorted((a, b) => tie_break(a.value) < tie_break(b.value))
+  }
+
   batches.sorted_by(batch => tie_break(batch.value))
 }
 

@@ -177,6 +177,41 @@ pub proof fn chain_is_best(db: State, subject: Subject, day: time.Date, rival: [
   }
 }
 
+// No two batches tie, so the chain doesn't depend on the order that they come in.
+pub proof fn same_batches_same_chain(
+  db: State,
+  other: State,
+  subject: Subject,
+  batches: [Frozen<Batch>],
+  others: [Frozen<Batch>],
+) {
+  require identical(db.borrowings, other.borrowings)
+  require (every batch in batches { others.has(batch) })
+    and every batch in others { batches.has(batch) }
+  require batches.all_distinct(it => it.evidence[0].0)
+    and others.all_distinct(it => it.evidence[0].0)
+  claim if chain_in(db, batches, subject) returns chain
+      and chain_in(other, others, subject) returns twin {
+    identical(chain, twin)
+  }
+
+  if chain_in(db, batches, subject) returns _ and chain_in(other, others, subject) returns _ {
+    (mine, theirs) =
+      (usable(db, batches, subject.market_id), usable(other, others, subject.market_id))
+    prove mine.all_distinct(it => it.evidence[0].0) and theirs.all_distinct(it => it.evidence[0].0)
+    prove (every batch in mine { theirs.has(batch) }) and every batch in theirs { mine.has(batch) }
+    same_members_sorted(
+      ranked(mine),
+      ranked(theirs),
+      (a, b) => tie_break(a.value) < tie_break(b.value),
+    )
+    prove identical(
+      ranked_steps(db, batches, subject.market_id),
+      ranked_steps(other, others, subject.market_id),
+    )
+  }
+}
+
 spec fn is_local(chain: [Step]) -> Bool {
   every step in chain { step.hop.lender_id is none }
 }

@@ -93,11 +93,13 @@ pub spec fn are_those_counting(
   day: time.Date,
   batches: [Frozen<Batch>],
 ) -> Bool {
-  (every batch in batches { batch.value.is_whole_on(db, crop_id, day) }) and every it: Evidence {
-    if is_in_force(db, crop_id, it) and counts_on(db, it.1, day) {
-      any batch in batches { batch.thing == thing_of(it.1.observation) }
+  batches.all_distinct(it => it.thing)
+    and (every batch in batches { batch.value.is_whole_on(db, crop_id, day) })
+    and every it: Evidence {
+      if is_in_force(db, crop_id, it) and counts_on(db, it.1, day) {
+        any batch in batches { batch.thing == thing_of(it.1.observation) }
+      }
     }
-  }
 }
 
 pub proof fn just_those_count(db: State, crop_id: Str, pool: Pool, day: time.Date) {
@@ -106,6 +108,24 @@ pub proof fn just_those_count(db: State, crop_id: Str, pool: Pool, day: time.Dat
 
   prove every series in pool.series { series.picks_well(db, crop_id, day) } by {
     the_nearest_counts(db, crop_id, series, day)
+  }
+
+  one_for_each_thing(pool.series, number_of(day))
+}
+
+proof fn one_for_each_thing(all_series: [Series], day_number: time.DayNumber) {
+  require all_series.all_distinct(it => it.thing)
+  require every series in all_series {
+    every batch in series.batches { batch.thing == series.thing }
+  }
+
+  claim batches_for(all_series, day_number).all_distinct(it => it.thing)
+  claim every batch in batches_for(all_series, day_number) {
+    any series in all_series { series.thing == batch.thing }
+  }
+
+  if all_series.size > 0 {
+    one_for_each_thing(all_series[..all_series.size - 1], day_number)
   }
 }
 
@@ -128,11 +148,13 @@ pub spec fn Pool.is_that_of(self, db: State, crop_id: Str) -> Bool {
 }
 
 pub spec fn Pool.is_true_to(self, db: State, crop_id: Str) -> Bool {
-  (every series in @series { series.is_true_to(db, crop_id) }) and every it: Evidence {
-    if is_in_force(db, crop_id, it) {
-      any series in @series { series.thing == thing_of(it.1.observation) }
+  @series.all_distinct(it => it.thing)
+    and (every series in @series { series.is_true_to(db, crop_id) })
+    and every it: Evidence {
+      if is_in_force(db, crop_id, it) {
+        any series in @series { series.thing == thing_of(it.1.observation) }
+      }
     }
-  }
 }
 
 spec fn is_last_day(day_number: Int, evidence: [Evidence]) -> Bool {
@@ -236,4 +258,68 @@ proof fn counts_if_nearest(db: State, crop_id: Str, series: Series, day: time.Da
       any batch in series.batches { series.puts_in(batch.value, (id, rival)) }
     }
   }
+}
+
+// ## Two books in which the same measurements count
+
+pub spec fn count_the_same(db: State, other: State, crop_id: Str, day: time.Date) -> Bool {
+  every it: Evidence {
+    (is_in_force(db, crop_id, it) and counts_on(db, it.1, day))
+      == (is_in_force(other, crop_id, it) and counts_on(other, it.1, day))
+  }
+}
+
+pub proof fn same_counting_same_batches(
+  db: State,
+  other: State,
+  crop_id: Str,
+  day: time.Date,
+  batches: [Frozen<Batch>],
+  others: [Frozen<Batch>],
+) {
+  require count_the_same(db, other, crop_id, day)
+  require are_those_counting(db, crop_id, day, batches)
+    and are_those_counting(other, crop_id, day, others)
+  claim every batch in batches { others.has(batch) }
+
+  prove every batch in batches {
+    first = batch.evidence[0]
+    is_of(other, crop_id, batch.thing, first) and counts_on(other, first.1, day)
+  }
+
+  prove every batch in batches {
+    any twin in others { twin.thing == batch.thing }
+  }
+
+  prove every batch in batches {
+    every twin in others {
+      if twin.thing == batch.thing { identical(batch.value, twin.value) }
+    }
+  } by {
+    twins_are_identical(db, other, crop_id, day, batch.value, twin.value)
+  }
+}
+
+proof fn twins_are_identical(
+  db: State,
+  other: State,
+  crop_id: Str,
+  day: time.Date,
+  batch: Batch,
+  twin: Batch,
+) {
+  require count_the_same(db, other, crop_id, day) and batch.thing == twin.thing
+  require batch.is_whole_on(db, crop_id, day) and twin.is_whole_on(other, crop_id, day)
+  claim identical(batch, twin)
+
+  prove every it: Evidence { batch.evidence.has(it) == twin.evidence.has(it) }
+
+  same_members_sorted(batch.evidence, twin.evidence, (a, b) => a.0 < b.0)
+}
+
+pub proof fn no_batch_shares(db: State, crop_id: Str, day: time.Date, batches: [Frozen<Batch>]) {
+  require are_those_counting(db, crop_id, day, batches)
+  claim batches.all_distinct(it => it.evidence[0].0)
+
+  prove every batch in batches { is_of(db, crop_id, batch.thing, batch.evidence[0]) }
 }

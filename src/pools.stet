@@ -41,10 +41,11 @@ pub type Batch {
   pub readonly last_day_number: time.DayNumber,
 }
   claim not @evidence.is_empty() and arithmetic.is_mean(@figure, @evidence)
+  claim identical(@figure, arithmetic.figure(@evidence))
+    and is_last_day(@last_day_number, @evidence)
 
 fn batch_of(thing: Thing, evidence: [Evidence]) -> Frozen<Batch> {
   claim result.thing == thing and identical(result.evidence, evidence)
-  claim is_last_day(result.last_day_number, evidence)
 
   last_day_number = evidence.map(((_, saved)) => number_of(saved.observation.day)).max()
     else panic("a batch is never empty")
@@ -95,6 +96,8 @@ pub fn Pool.new(db: State, crop_id: Str) -> Pool {
   var all_series = List<Series>()
   for thing, evidence in by_thing {
     invariant every series in all_series { series.is_true_to(db, crop_id) }
+    invariant all_series.all_distinct(it => it.thing)
+      and every series in all_series { not _rest.has(series.thing) }
     invariant every done, _ in by_thing {
       _rest.has(done) or any series in all_series { series.thing == done }
     }

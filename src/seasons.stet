@@ -1,14 +1,19 @@
 // Which of each crop's measures are seasonal, and for how long their measurements are good.
+part seasons_proofs
+
 import calls { Edit, Seen }
 import fields
 import time
 import server/backend { Tx, User }
 import ../share/catalog { Entry }
-import ../share/records { GoodDays }
+import ../share/records { GoodDays, Observation, Quote }
 import ./access
 import ./account
+import ./conversion
 import ./lists
-import ./state { Season, State }
+import ./pools { Pool }
+import ./rates
+import ./state { Measurement, Season, State }
 import ./validation
 
 pub data Setting {
@@ -47,6 +52,8 @@ export mutation add(
   measure_id: Text,
   good_days: GoodDays,
 ) {
+  claim sets_just(old db, db, crop_id, measure_id)
+
   access.check_supervisor(user, supervisors_task)
   validation.check_listed(db, :crop, crop_id)
   validation.check_listed(db, :measure, measure_id)
@@ -65,6 +72,8 @@ export mutation change(
   measure_id: Text,
   days: Edit<GoodDays>,
 ) -> GoodDays {
+  claim sets_just(old db, db, crop_id, measure_id)
+
   access.check_supervisor(user, supervisors_task)
   saved = db.seasons.get((crop_id, measure_id))
     else fail calls.not_found("That setting has been removed.")
@@ -80,6 +89,8 @@ export mutation remove(
   measure_id: Text,
   seen: Seen<GoodDays>,
 ) {
+  claim sets_just(old db, db, crop_id, measure_id)
+
   access.check_supervisor(user, supervisors_task)
   saved = db.seasons.get((crop_id, measure_id)) else return
   seen.check_unchanged(saved.good_days)
