@@ -1,5 +1,5 @@
-// The brief's rules about chains, stated about the saved tables. The definitions here don't call
-// the code that they judge.
+// The brief's rules about chains, stated about the saved tables. The definitions in the first
+// section don't call the code that they judge.
 part of conversion
 
 // Whether an approved measurement may be used for the subject on that day.
@@ -65,6 +65,46 @@ pub proof fn steps_are_complete(db: State, subject: Subject, day: time.Date) {
 }
 
 spec fn has_no_repeats(evidence: [Evidence]) -> Bool { evidence.all_distinct(it => it.0) }
+
+// Take any way to the kilogram that the saved measurements allow, where `ids` has a measurement for
+// each hop. Then a chain is found. It's local if the rival is, and no longer than a rival of its
+// kind. If it's just as long, it borrows no more.
+pub proof fn chain_is_best(db: State, subject: Subject, day: time.Date, rival: [Hop], ids: [Text]) {
+  require chains.leads_to_kilogram(:measure(subject.measure_id), rival) and ids.size == rival.size
+  require every i in 0..rival.size {
+    db.measurements.row(ids[i]) is some(saved) and supports(db, subject, day, saved, rival[i])
+  }
+
+  claim if chain_for(db, subject, day) returns found { found is not none }
+  claim if chain_for(db, subject, day) is some(chain) and chains.is_local(rival) { is_local(chain) }
+  claim if chain_for(db, subject, day) is some(chain)
+      and is_local(chain) == chains.is_local(rival) {
+    chains.is_as_good(chain.map(step => step.hop), rival)
+  }
+
+  if chain_for(db, subject, day) returns _ {
+    the_search_is_fair(db, subject, day)
+    steps = steps_for(db, subject, day)
+    prove every hop in rival {
+      any step in steps { step.hop == hop }
+    }
+
+    prove every hop in rival { hops_of(steps).has(hop) }
+    chains.no_rival_is_better(hops_of(steps), :measure(subject.measure_id), rival)
+  }
+}
+
+spec fn is_local(chain: [Step]) -> Bool {
+  every step in chain { step.hop.lender_id is none }
+}
+
+pub spec fn is_all_measured_in(market_id: Str, chain: [Step]) -> Bool {
+  every step in chain {
+    every it in step.batch.evidence { it.1.observation.subject.market_id == market_id }
+  }
+}
+
+// ## Lemmas about the code, which those rest on
 
 // Whether a step has just the measurements that support its hop.
 spec fn is_whole(db: State, subject: Subject, day: time.Date, step: Step) -> Bool {
@@ -149,34 +189,6 @@ proof fn a_batch_supports_its_hops(db: State, subject: Subject, day: time.Date, 
   }
 }
 
-// Take any way to the kilogram that the saved measurements allow, where `ids` has a measurement for
-// each hop. Then a chain is found. It's local if the rival is, and no longer than a rival of its
-// kind. If it's just as long, it borrows no more.
-pub proof fn chain_is_best(db: State, subject: Subject, day: time.Date, rival: [Hop], ids: [Text]) {
-  require chains.leads_to_kilogram(:measure(subject.measure_id), rival) and ids.size == rival.size
-  require every i in 0..rival.size {
-    db.measurements.row(ids[i]) is some(saved) and supports(db, subject, day, saved, rival[i])
-  }
-
-  claim if chain_for(db, subject, day) returns found { found is not none }
-  claim if chain_for(db, subject, day) is some(chain) and chains.is_local(rival) { is_local(chain) }
-  claim if chain_for(db, subject, day) is some(chain)
-      and is_local(chain) == chains.is_local(rival) {
-    chains.is_as_good(chain.map(step => step.hop), rival)
-  }
-
-  if chain_for(db, subject, day) returns _ {
-    the_search_is_fair(db, subject, day)
-    steps = steps_for(db, subject, day)
-    prove every hop in rival {
-      any step in steps { step.hop == hop }
-    }
-
-    prove every hop in rival { hops_of(steps).has(hop) }
-    chains.no_rival_is_better(hops_of(steps), :measure(subject.measure_id), rival)
-  }
-}
-
 // No two batches tie, so the chain doesn't depend on the order that they come in.
 pub proof fn same_batches_same_chain(
   db: State,
@@ -209,15 +221,5 @@ pub proof fn same_batches_same_chain(
       ranked_steps(db, batches, subject.market_id),
       ranked_steps(other, others, subject.market_id),
     )
-  }
-}
-
-spec fn is_local(chain: [Step]) -> Bool {
-  every step in chain { step.hop.lender_id is none }
-}
-
-pub spec fn is_all_measured_in(market_id: Str, chain: [Step]) -> Bool {
-  every step in chain {
-    every it in step.batch.evidence { it.1.observation.subject.market_id == market_id }
   }
 }

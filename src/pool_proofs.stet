@@ -129,6 +129,7 @@ proof fn one_for_each_thing(all_series: [Series], day_number: time.DayNumber) {
   }
 }
 
+// So a weight from such a pool can be remembered for every day.
 pub proof fn no_season_no_change(pool: Pool, a: time.Date, b: time.Date) {
   require not pool.is_seasonal()
   claim identical(pool.counting_on(a), pool.counting_on(b))
@@ -143,10 +144,12 @@ proof fn same_batches(all_series: [Series], a: time.DayNumber, b: time.DayNumber
   if all_series.size > 0 { same_batches(all_series[..all_series.size - 1], a, b) }
 }
 
+// The first part tells the prover that making it didn't run out of memory.
 pub spec fn Pool.is_that_of(self, db: State, crop_id: Str) -> Bool {
   Pool(db, crop_id) returns _ and identical(self, Pool(db, crop_id))
 }
 
+// Whether it has one series for each thing that the crop's measurements are of.
 pub spec fn Pool.is_true_to(self, db: State, crop_id: Str) -> Bool {
   @series.all_distinct(it => it.thing)
     and (every series in @series { series.is_true_to(db, crop_id) })
@@ -180,6 +183,7 @@ spec fn Series.puts_in(self, batch: Batch, it: Evidence) -> Bool {
   @good_days is none or day_number_of(it) == batch.last_day_number
 }
 
+// Whether it has its thing's setting, and holds just its thing's saved measurements.
 spec fn Series.is_true_to(self, db: State, crop_id: Str) -> Bool {
   @good_days == good_days_of(db, crop_id, @thing)
     and (every batch in @batches {

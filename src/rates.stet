@@ -95,6 +95,7 @@ spec fn weight_on(db: State, subject: Subject, day: time.Date) -> Weight? {
   weigh(db, Pool(db, subject.crop_id).counting_on(day), subject)
 }
 
+// The prover only knows what a call gives once it's told that the call returns.
 spec fn is_weight_on(db: State, subject: Subject, day: time.Date, weight: Weight?) -> Bool {
   Pool(db, subject.crop_id) returns _
     and Pool(db, subject.crop_id).counting_on(day) returns _
