@@ -61,6 +61,7 @@ These are about the measurements that count for the price's day. See "Seasons".
 - A market's bar shows its latest day, in the chosen period, that has a price per kilogram.
 - Beside the bars, a measure is "not weighed" only if its newest price in the period is missing.
 - A seasonal setting shows who last set it, and when. Its crop and its measure count as in use, and prices follow a change at once, past ones too.
+- A crop's measure that's already seasonal can't be made so again, but only changed. Saving the same days again counts as setting it.
 - A price's working lists only the measurements that counted. A seasonal step says how many days before or after the price it was measured.
 - A missing price's advice is for its own day: what to weigh, who could lend, and whether waiting measurements would do. For each seasonal measure that it says to weigh, it gives the first and last day on which a weighing would be good, and says if they have passed.
 - The Missing screen has one entry for a market, crop and measure. It counts only the prices with no chain, gives their first and last day, and has the advice for the last.
