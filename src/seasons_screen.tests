@@ -49,7 +49,7 @@ test "a collector and a reader see each setting, and are offered no change" {
     for person in [ama, abena] {
       tab = person.open_tab("/seasons")
       expect rows(tab) == ["Tomato by the heap", "30 days", "Esi", "Jan 8, 2027"]
-      expect tab.count(css("[role=tabpanel] :is(button, form)")) == 0
+      expect tab.count(css("table button, main form")) == 0
     }
   })
 }

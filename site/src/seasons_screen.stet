@@ -23,7 +23,7 @@ view SeasonsScreen() at "/seasons" in Settings {
     data_table.column("set_on", "On", sortable: false),
     data_table.actions_column("Actions"),
   ].filter(column => @me.may_supervise or not column.is_actions)
-  live table = data_table.table(@settings, id_of, @columns, is_paged: false)
+  live table = data_table.table(@settings, id_of, @columns)
   var changed_id: Text? = none
 
   <title>"Seasons"</title>
@@ -41,6 +41,7 @@ view SeasonsScreen() at "/seasons" in Settings {
       }
     }
   </data_table.Table>
+  <data_table.Footer table={@table}/>
   if @me.may_supervise { <NewSettingForm catalog={@catalog}/> }
   if @settings.first_where(it => id_of(it) == @changed_id) is some(setting) {
     <DaysEditor setting={setting} on.close={@changed_id = none}/>
