@@ -47,6 +47,11 @@ These are about the measurements that count for the price's day. See "Seasons".
 21. Among one market's good, approved, unretired measurements of the same thing, only those of the day nearest the price's count. Of two days equally near, the earlier wins. Measurements that aren't seasonal count for every day.
 22. Nearness never chooses between markets or chains.
 
+### Approving those that agree
+23. A waiting measurement agrees if its own market has a figure beside it, it isn't flagged, and it isn't marked "Sent again unchanged". One that's sent back isn't waiting.
+24. Only a supervisor can approve them in one go. A press approves every one that agrees, and never one that doesn't, judged against the figures from before the press.
+25. A press is never left half done, even if the server stops in the middle of it.
+
 ## Other rules that a user would notice
 - Anyone with an account reads the book.
 - A supervisor may approve their own measurement. It waits like any other, and shows who measured it and who approved it.
@@ -72,6 +77,8 @@ These are about the measurements that count for the price's day. See "Seasons".
 - A form for a new record starts from the last one's market, crop, measure and day, until midnight or a reload.
 - A new record that's typed and not sent stays on the device, for that account alone, until it's sent or discarded. If the form would now start from something else, as it does after midnight, "Continue here" brings it back with its own market, crop, measure and day.
 - A waiting measurement is set beside each market's figure for the day that it was measured. It's flagged if it's 15% or more from its own market's, if there is one.
+- Rule 2 holds for "Approve the 68 that agree" too. If those that agree aren't just the ones that the supervisor's screen had, with the same figures and remarks, the press approves none and says so. They can then press again.
+- A seasonal measurement's screen suggests retiring it only if it's wrong, and says that an old one still serves the prices of its own time. That goes by the settings as they are now. Any other's suggests it for one that's out of date too.
 - Prices are in cedis, from 0.01 to 1,000,000. A measurement is from 0.001 to 10,000. Days are Ghana's, which are UTC's, from the year 2000 on.
 - A table's search, filters and order are refused if they come to over 20,000 bytes, which is about 500 ticked boxes.
 - Two names in one list can't differ only in capitals, spacing or invisible characters. Renaming is for spelling: the records keep pointing at the same market, crop or measure, so no price per kilogram changes.
