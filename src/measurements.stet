@@ -6,6 +6,7 @@ import unicode
 import extra/data_table { Query, ServerPage }
 import server/backend { User }
 import ./account
+import ./pools
 import ./renames { Renaming }
 import ./state { Measurement, State }
 import ./table_query { Sieve }
@@ -21,7 +22,10 @@ pub data Approved {
   approver: Text,
   approved_on: time.Date,
   retired: Remark?,
-  renames: List<Renaming> = [],  // The table leaves these out.
+
+  // The table leaves these two out.
+  renames: List<Renaming> = [],
+  is_seasonal: Bool = false,
 }
 
 pub Approved is fields.Fields
@@ -59,7 +63,12 @@ export query one(_user: User, db: State, id: Text) -> Approved {
 }
 
 pub fn describe_in_full(db: State, id: Str, saved: Measurement) -> Approved {
-  Approved { ..describe(db, id, saved), renames: renames.since(db, saved.observation) }
+  found = saved.observation
+  Approved {
+    ..describe(db, id, saved),
+    renames: renames.since(db, found),
+    is_seasonal: pools.good_days_of(db, found.subject.crop_id, pools.thing_of(found)) is not none,
+  }
 }
 
 fn describe(db: State, id: Str, saved: Measurement) -> Approved {

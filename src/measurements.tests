@@ -1,5 +1,6 @@
 import test_tabs { css }
-import server/scenarios
+import server/scenarios { TestClient }
+import ./january { January }
 import ./main { play }
 import ./team { Team, reader }
 
@@ -46,6 +47,30 @@ test "a supervisor follows a price to a bad weighing and retires it, which moves
     tab.visit("/measurements?filter=status:retired")
     expect tab.texts(css(".row-link, tbody .status")) == ["1 tin weighs 7.5 kg", "Retired"]
   })
+}
+
+test "a seasonal measurement's screen doesn't suggest retiring it for being old" {
+  play(() => {
+    January { team, esi, weighing_id, .. } = January()
+    team.make_seasonal("Tomato heap", 30)
+    ids = [
+      team.measure("Makola Tomato heap = 1.2 kg", "2026-02-03"),
+      team.measure("Makola Tomato crate = 60 heap", "2026-02-03"),
+      team.measure("Makola Onion heap = 1.2 kg", "2026-02-03"),
+      weighing_id,
+    ]
+    seasonal: Text = "Nobody can change this now. If it's wrong, a supervisor can retire it. It's seasonal, so even when it's old it still serves the prices of its own time."
+    other: Text =
+      "Nobody can change this now. If it's wrong or out of date, a supervisor can retire it."
+    expect ids.flat_map(id => advice_on(esi, id)) == [seasonal, seasonal, other, other]
+
+    team.end_season("Tomato heap", 30)
+    expect advice_on(esi, ids[0]) == [other]
+  })
+}
+
+fn advice_on(person: TestClient, id: Str) -> List<Text> {
+  person.open_tab("/measurements/{id}").texts(css("main > p.muted"))
 }
 
 test "sorting by market or crop doesn't just follow the days" {

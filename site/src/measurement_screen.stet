@@ -35,7 +35,11 @@ view MeasurementScreen(id: Text) at "/measurements/{id}" in Shell {
   if not @record.renames.is_empty() { <p><Renames renames={@record.renames}/></p> }
   if @record.retired is none {
     <p class="muted">
-      "Nobody can change this now. If it's wrong or out of date, a supervisor can retire it."
+      if @record.is_seasonal {
+        "Nobody can change this now. If it's wrong, a supervisor can retire it. It's seasonal, so even when it's old it still serves the prices of its own time."
+      } else {
+        "Nobody can change this now. If it's wrong or out of date, a supervisor can retire it."
+      }
     </p>
   } else {
     <p class="alert warning">"This no longer counts toward any price."</p>
