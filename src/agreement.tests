@@ -103,6 +103,7 @@ pub fn expect_comparisons(model: Model, listed: [Unapproved]) {
     }
 
     expect surprise == model.surprise(sent)
+    expect listed[index].agrees == model.agrees(sent)
     expect is_seasonal != model.settings_on(sent).is_empty()
   }
 }

@@ -20,10 +20,7 @@ pub data Comparison { benchmarks: List<Benchmark>, surprise: Int?, is_seasonal: 
 
 // `pool` is that of the measurement's crop.
 pub fn compare(db: State, pool: Pool, observation: Observation) -> Comparison {
-  thing = pools.thing_of(observation)
-  Thing { measure_id, unit, .. } = thing
-  alike = pool.counting_on(observation.day)
-    .filter(it => it.thing.measure_id == measure_id and it.thing.unit == unit)
+  (thing, alike) = (pools.thing_of(observation), alike_in(pool, observation))
   benchmarks = lists.entries(db, :market).filter_map(market => {
     average = try average_in(market.id, alike, observation)
     some(Benchmark {
@@ -36,13 +33,35 @@ pub fn compare(db: State, pool: Pool, observation: Observation) -> Comparison {
   Comparison { benchmarks, surprise: surprise(alike, observation), is_seasonal }
 }
 
+// Whether its own market has a figure beside it, and it isn't flagged.
+pub fn is_near_usual(pool: Pool, observation: Observation) -> Bool {
+  share = share_of_usual(alike_in(pool, observation), observation) else return false
+  not is_surprising(share)
+}
+
+// Each market's measurements of the same thing that count on its day.
+fn alike_in(pool: Pool, observation: Observation) -> List<Frozen<Batch>> {
+  Thing { measure_id, unit, .. } = pools.thing_of(observation)
+  pool.counting_on(observation.day)
+    .filter(it => it.thing.measure_id == measure_id and it.thing.unit == unit)
+}
+
 fn surprise(alike: [Frozen<Batch>], observation: Observation) -> Int? {
+  share = try share_of_usual(alike, observation)
+  if not is_surprising(share) { return none }
+  (try share.times(Fraction(100)).rounded()) - 100
+}
+
+// It over its own market's figure, if there is one.
+fn share_of_usual(alike: [Frozen<Batch>], observation: Observation) -> Fraction? {
   usual = try average_in(observation.subject.market_id, alike, observation)
-  share = amount_in(observation.unit, observation).times(usual.inverse())
+  amount_in(observation.unit, observation).times(usual.inverse())
+}
+
+fn is_surprising(share: Fraction) -> Bool {
   is_high = share.is_at_least(Fraction(100 + surprising_percent, 100))
   is_low = Fraction(100 - surprising_percent, 100).is_at_least(share)
-  if not is_high and not is_low { return none }
-  (try share.times(Fraction(100)).rounded()) - 100
+  is_high or is_low
 }
 
 // What a chain would take from a market for the same measure and unit as `like`.

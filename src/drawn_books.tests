@@ -14,7 +14,9 @@ import ./book
 import ./gaps
 import ./model { Crop, Finding, Goods, Market, Measure, Model, Sale, Status, today }
 import ./price_list
-import ./state { Listing, Measurement, Objection, Permission, Price, Season, State, Submission }
+import ./state {
+  Listing, Measurement, Objection, Permission, Price, Round, Season, State, Submission,
+}
 import ./submissions
 import ./workings
 
@@ -56,6 +58,11 @@ test "the charts are the model's" (seed: u64, period: Period) {
 
 test "the averages and flags beside unapproved measurements are the model's" (seed: u64) {
   model = drawn_book(seed)
+  agreement.expect_comparisons(model, unapproved_for(backend.fake_user("ama"), saved(model)))
+}
+
+test "the measurements that agree are the model's" (seed: u64) {
+  model = drawn_routine(seed)
   agreement.expect_comparisons(model, unapproved_for(backend.fake_user("ama"), saved(model)))
 }
 
@@ -119,6 +126,37 @@ fn drawn_book(seed: u64) -> Model {
   }
 
   model
+}
+
+// A book in which each measurement has been made again, since few others come near to agreeing.
+fn drawn_routine(seed: u64) -> Model {
+  var dice = random.new(seed), model = drawn_book(seed)
+  for first in copy model.findings {
+    var again = drawn_repeat(edit dice, first, "repeat of {first.id}")
+    for _ in 0..dice.below(3) {
+      said = if dice.below(3) == 0 { copy again } else { drawn_repeat(edit dice, first, "") }
+      again.remarks.push(said.remark("Wrong"))
+    }
+
+    if dice.below(6) == 0 { again.status = :sent_back }
+    model.findings.push(again)
+  }
+
+  model
+}
+
+// A waiting measurement of the same thing as `first`, which is often just inside or outside 15%.
+pub fn drawn_repeat(edit dice: random.Rng, first: Finding, id: Str) -> Finding {
+  percent = one_of(edit dice, [85, 90, 100, 110, 115])
+  thousandths = first.amount.units * percent / 100 + one_of(edit dice, [-1, 0, 1])
+  Finding {
+    id,
+    goods: first.goods,
+    amount: Amount.of(Thousandths.units(thousandths)) else first.amount,
+    unit: first.unit,
+    day: if dice.below(2) == 0 { first.day } else { drawn_day(edit dice) },
+    status: :waiting,
+  }
 }
 
 // Most of these just reach from one drawn day to another, or just fail to.
@@ -226,21 +264,25 @@ fn saved(model: Model) -> State {
 }
 
 fn save_finding(edit db: State, finding: Finding, collector_id: Str) {
-  Finding { id, goods, amount, unit, day, status, .. } = finding
-  observation = Observation {
-    subject: subject_of(goods),
-    amount,
-    unit: unit.map(it => Unit.measure(it.name)) else :kilogram,
-    day,
-  }
-
+  Finding { id, goods, amount, unit, day, status, remarks } = finding
+  observation = observation_of(goods, amount, unit, day)
+  wrong = Objection { supervisor_id: "esi", at: now, reason: "Wrong" }
   objection: Objection? = match status {
-    :sent_back | :retired => Objection { supervisor_id: "esi", at: now, reason: "Wrong" }
+    :sent_back | :retired => wrong
     :waiting | :approved => none
   }
 
   if status is :waiting | :sent_back {
-    db.submissions.put(id, Private(collector_id, Submission { observation, sent_back: objection }))
+    earlier = remarks.map(it => Round {
+      objection: wrong,
+      observation: observation_of(it.goods, it.amount, it.unit, it.day),
+    })
+
+    db.submissions.put(id, Private(collector_id, Submission {
+      observation,
+      sent_back: objection,
+      earlier,
+    }))
   } else {
     db.measurements.insert(id, Measurement {
       collector_id,
@@ -249,6 +291,15 @@ fn save_finding(edit db: State, finding: Finding, collector_id: Str) {
       approved_at: now,
       retired: objection,
     })
+  }
+}
+
+fn observation_of(goods: Goods, amount: Amount, unit: Measure?, day: time.Date) -> Observation {
+  Observation {
+    subject: subject_of(goods),
+    amount,
+    unit: unit.map(it => Unit.measure(it.name)) else :kilogram,
+    day,
   }
 }
 

@@ -253,6 +253,13 @@ pub fn Model.surprise(self, sent: Finding) -> Int? {
   if is_near { none } else { (percent.nearest() else never) - 100 }
 }
 
+pub fn Model.agrees(self, sent: Finding) -> Bool {
+  sent.status is :waiting
+    and @usual(sent, sent.goods.market) is not none
+    and @surprise(sent) is none
+    and not sent.is_sent_again_unchanged()
+}
+
 // ## Advice
 // Each piece of advice is found by taking it, and seeing whether there's then a chain.
 

@@ -10,7 +10,7 @@ import ../share/records { Observation }
 import ./access
 import ./account
 import ./comparison { Comparison }
-import ./pools { Pools }
+import ./pools { Pool, Pools }
 import ./renames { Renaming }
 import ./roles { Role }
 import ./state { database, Round, State, Submission }
@@ -32,6 +32,7 @@ pub data Unapproved {
   is_sent_again_unchanged: Bool,
   renames: List<Renaming>,
   comparison: Comparison,
+  agrees: Bool,
   may_change: Bool,
   is_my_turn: Bool,
 }
@@ -79,6 +80,7 @@ pub fn shown_to(user: User, db: State, accounts: Members) -> List<Unapproved> {
       is_sent_again_unchanged: is_sent_again_unchanged(saved),
       renames: renames.since(db, saved.observation),
       comparison: comparison.compare(db, pool.value, saved.observation),
+      agrees: agrees(pool.value, saved),
       may_change: access.may_change_work_of(user, collector_id),
       is_my_turn: access.is_turn_of(db, user, id),
     }
@@ -101,6 +103,13 @@ fn is_sent_again_unchanged(saved: Submission) -> Bool {
   last = saved.earlier.last() else return false
   saved.sent_back is none
     and saved.observation == Observation { ..last.observation, note: saved.observation.note }
+}
+
+// Whether it's routine enough to be approved in one go with others. `pool` is that of its crop.
+pub fn agrees(pool: Pool, saved: Submission) -> Bool {
+  saved.sent_back is none
+    and not is_sent_again_unchanged(saved)
+    and comparison.is_near_usual(pool, saved.observation)
 }
 
 export query count_for_me(user: User, db: State) -> Int {
