@@ -8,7 +8,7 @@ import ../share/records { Observation, Quote, Reason, Unit }
 import ./agreement
 import ./book
 import ./borrowing
-import ./drawn_books { drawn_finding, drawn_sale, drawn_season, one_of }
+import ./drawn_books { drawn_finding, drawn_repeat, drawn_sale, drawn_season, one_of }
 import ./gaps
 import ./main { play }
 import ./model { Answer, Crop, Finding, Market, Model, Sale, Status }
@@ -40,12 +40,33 @@ test "the remarks agree, however often a measurement goes back and forth" (seed:
   play(() => {
     team = Team()
     var dice = random.new(seed), model = Model {}
-    submit(team, edit model, edit dice)
+    submit(team, edit model, drawn_finding(edit dice, ""))
     for _ in 0..16 {
       deed = one_of(edit dice, [Deed.send_back, :correct])
       attempt(team, edit model, edit dice, 0, deed)
       agreement.expect_remarks(model, team.ama.send(Server.submissions.list()))
     }
+  })
+}
+
+test "each press approves just those that agreed before it" (seed: u64) {
+  set_time_limit(2m)
+  play(() => {
+    team = Team()
+    var dice = random.new(seed), model = first_prices(team, edit dice)
+    for _ in 0..3 {
+      for _ in 0..5 {
+        take_step(team, edit model, edit dice)
+        measure_again(team, edit model, edit dice)
+      }
+
+      count = team.supervisor.send(Server.review.approve_agreeing(team.shown()))
+      expect count == model.findings.count(it => model.agrees(it))
+      model = model.with_agreeing_approved()
+      agreement.expect_comparisons(model, team.supervisor.send(Server.submissions.list()))
+    }
+
+    expect_replies(team, team.supervisor, model)
   })
 }
 
@@ -89,15 +110,24 @@ fn take_step(team: Team, edit model: Model, edit dice: random.Rng) {
     }
     20..=22 => switch_season(team, edit model, edit dice)
     else => {
-      submit(team, edit model, edit dice)
+      submit(team, edit model, drawn_finding(edit dice, ""))
       (index, deed) = (model.findings.size - 1, one_of(edit dice, first_deeds))
       attempt(team, edit model, edit dice, index, deed)
     }
   }
 }
 
-fn submit(team: Team, edit model: Model, edit dice: random.Rng) {
-  finding = drawn_finding(edit dice, "")
+// Sends in a measurement that's much like an earlier one. It may then go back and forth.
+fn measure_again(team: Team, edit model: Model, edit dice: random.Rng) {
+  if model.findings.is_empty() { return }
+  submit(team, edit model, drawn_repeat(edit dice, one_of(edit dice, model.findings), ""))
+  if dice.below(4) > 0 { return }
+  for deed in [Deed.send_back, :correct] {
+    attempt(team, edit model, edit dice, model.findings.size - 1, deed)
+  }
+}
+
+fn submit(team: Team, edit model: Model, finding: Finding) {
   id = team.ama.send(Server.submissions.submit(observation_of(team, finding)))
   model.findings.push(Finding { ..finding, id, status: :waiting })
 }

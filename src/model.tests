@@ -260,6 +260,11 @@ pub fn Model.agrees(self, sent: Finding) -> Bool {
     and not sent.is_sent_again_unchanged()
 }
 
+pub fn Model.with_agreeing_approved(self) -> Model {
+  findings = @findings.map(it => if @agrees(it) { Finding { ..it, status: :approved } } else { it })
+  Model { ..self, findings }
+}
+
 // ## Advice
 // Each piece of advice is found by taking it, and seeing whether there's then a chain.
 

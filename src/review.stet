@@ -2,11 +2,13 @@
 import calls { Seen }
 import server/backend { Tx, User }
 import server/private_rows { Private }
+import ../share/fingerprint
 import ../share/records { Observation, Reading, Reason }
 import ./access
+import ./pools { Pools }
 import ./state { Measurement, Objection, State, Submission }
+import ./submissions
 
-// Moves a measurement to the table of those that count. It keeps its id.
 export mutation approve(user: User, edit db: State, edit tx: Tx, id: Text, seen: Seen<Reading>) {
   // The supervisor has been shown these figures, and every remark that was made on the way.
   claim if succeeds {
@@ -19,13 +21,58 @@ export mutation approve(user: User, edit db: State, edit tx: Tx, id: Text, seen:
 
   access.check_supervisor(user, "approve a measurement")
   (collector_id, saved) = waiting(db, user, id)
-  seen.check_unchanged(Reading { observation: saved.observation, remark_count: saved.earlier.size })
+  seen.check_unchanged(reading_of(saved))
+  put_in_force(edit db, user, tx.now, id, collector_id, saved.observation)
+}
+
+// Approves every waiting measurement that agrees, and returns how many. `seen` is the fingerprint
+// of those that the screen showed to agree, oldest first.
+export mutation approve_agreeing(user: User, edit db: State, edit tx: Tx, seen: Seen<Text>) -> Int {
+  access.check_supervisor(user, "approve a measurement")
+
+  // All are chosen before any is approved, since each approval moves its market's figure.
+  chosen = agreeing(db, user)
+  seen.check_unchanged(fingerprint.of(chosen.map(it => (it.id, reading_of(it.saved)))))
+  for it in chosen {
+    put_in_force(edit db, user, tx.now, it.id, it.collector_id, it.saved.observation)
+  }
+
+  chosen.size
+}
+
+data Chosen { id: Text, collector_id: Text, saved: Submission }
+
+// Oldest first.
+fn agreeing(db: State, user: User) -> List<Chosen> {
+  var known = Pools(), chosen = List<Chosen>()
+  for id in access.submission_ids(db, user) {
+    (collector_id, saved) = access.submission(db, user, id)
+    pool = known.of_crop(db, saved.observation.subject.crop_id)
+    if submissions.agrees(pool.value, saved) { chosen.push(Chosen { id, collector_id, saved }) }
+  }
+
+  chosen
+}
+
+fn reading_of(saved: Submission) -> Reading {
+  Reading { observation: saved.observation, remark_count: saved.earlier.size }
+}
+
+// Moves a measurement to the table of those that count. It keeps its id.
+fn put_in_force(
+  edit db: State,
+  user: User,
+  now: Moment,
+  id: Str,
+  collector_id: Str,
+  observation: Observation,
+) {
   db.submissions.remove(id)
   db.measurements.insert(id, Measurement {
     collector_id,
-    observation: saved.observation,
+    observation,
     approver_id: user.id,
-    approved_at: tx.now,
+    approved_at: now,
   })
 }
 

@@ -3,6 +3,7 @@ import calls { Edit, Seen }
 import time
 import server/scenarios { TestClient }
 import ../share/catalog { Catalog }
+import ../share/fingerprint
 import ../share/records { Cost, Day, GoodDays, Observation, Quote, Reading, Subject, Thousandths }
 import ./account { joined, signed_in }
 import ./borrowing
@@ -11,7 +12,7 @@ import ./people { invited }
 import ./prices
 import ./review
 import ./seasons
-import ./submissions
+import ./submissions { Unapproved }
 
 // Ama collects. A scene's first day is 2027-03-01.
 pub data Team { supervisor: TestClient, ama: TestClient, catalog: Catalog }
@@ -31,6 +32,18 @@ pub fn day(text: Str) -> Day { time.Date.parse(text) else panic("that isn't a da
 pub fn as_read(observation: Observation, remark_count: Int = 0) -> Seen<Reading> {
   Seen.of(Reading { observation, remark_count })
 }
+
+// What an approval of all that agree sends, from a screen with these on it.
+pub fn as_shown(listed: [Unapproved]) -> Seen<Text> {
+  readings = listed.filter(it => it.agrees).map(it => {
+    (it.id, Reading { observation: it.observation, remark_count: it.remarks.size })
+  })
+
+  Seen.of(fingerprint.of(readings))
+}
+
+// The same, from the supervisor's screen as it is now.
+pub fn Team.shown(self) -> Seen<Text> { as_shown(@supervisor.send(Server.submissions.list())) }
 
 // The id of a market, a crop or a measure.
 pub fn Team.id(self, name: Str) -> Text {
