@@ -11,14 +11,15 @@ import ../../src/submissions { Unapproved }
 import ./reason_dialog { ReasonDialog }
 import ./record_fields { ObservationFields }
 
+pub fn reading_of(submission: Unapproved) -> Reading {
+  Reading { observation: submission.observation, remark_count: submission.remarks.size }
+}
+
 // Each decision carries the figures that were on screen, and is refused if they've changed. An
 // approval is refused if there's a new remark too.
 pub view SubmissionActions(submission: Unapproved, catalog: Catalog, may_decide: Bool) {
   live decision = calls.deciding_on(submission.observation)
-  live approval = calls.deciding_on(Reading {
-    observation: submission.observation,
-    remark_count: submission.remarks.size,
-  })
+  live approval = calls.deciding_on(reading_of(submission))
 
   var is_correcting = false
   var is_sending_back = false

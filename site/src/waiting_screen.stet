@@ -5,6 +5,7 @@ import ../../src/account
 import ../../src/comparison { Comparison }
 import ../../src/lists
 import ../../src/submissions { RemarkOn, Unapproved }
+import ./approve_agreeing { ApproveAgreeing }
 import ./layout { Measuring }
 import ./parts { Renames }
 import ./submission_actions { SubmissionActions }
@@ -15,6 +16,7 @@ view WaitingScreen() at "/measurements/waiting" in Measuring {
   live unapproved = await Server.submissions.list()
 
   <title>"Waiting measurements"</title>
+  if @me.may_supervise { <ApproveAgreeing unapproved={@unapproved}/> }
   if @unapproved.is_empty() {
     <p class="empty">
       if @me.may_supervise {
