@@ -34,6 +34,20 @@ pub spec fn weight_by(chain: [Step]) -> Ratio {
   ratio.times(weight_by(chain[..chain.size - 1]), factor_of(last))
 }
 
+// A new measurement over the mean of some others of the same thing, turned the same way round as
+// it.
+pub spec fn share_of(found: Observation, evidence: [Evidence]) -> Ratio {
+  over(found, mean_in(found.unit, evidence))
+}
+
+spec fn over(found: Observation, usual: Ratio) -> Ratio {
+  ratio.times(ratio.of(found.amount.units, 1_000), ratio.inverse(usual))
+}
+
+spec fn mean_in(unit: Unit, evidence: [Evidence]) -> Ratio {
+  if first_unit(evidence) == unit { mean_of(evidence) } else { ratio.inverse(mean_of(evidence)) }
+}
+
 spec fn pesewas_per_kg(cost: Cost, weight: Ratio) -> Ratio {
   ratio.times(ratio.of(cost.units, 1), ratio.inverse(weight))
 }
@@ -55,4 +69,19 @@ proof fn equal_weights(pesewas: Ratio, cost: Cost, weight: Ratio, like: Ratio) {
   ratio.equal_products(paid, ratio.inverse(weight), paid, ratio.inverse(like))
   ratio.equal_in_turn(pesewas, pesewas_per_kg(cost, weight), pesewas_per_kg(cost, like))
   ratio.equal_roundings(pesewas, pesewas_per_kg(cost, like))
+}
+
+pub proof fn equal_shares(share: Ratio, found: Observation, usual: Ratio, evidence: [Evidence]) {
+  require ratio.are_equal(share, over(found, usual))
+  require ratio.are_equal(usual, mean_in(found.unit, evidence))
+  claim ratio.are_equal(share, share_of(found, evidence))
+
+  amount = ratio.of(found.amount.units, 1_000)
+  ratio.equal_products(
+    amount,
+    ratio.inverse(usual),
+    amount,
+    ratio.inverse(mean_in(found.unit, evidence)),
+  )
+  ratio.equal_in_turn(share, over(found, usual), share_of(found, evidence))
 }

@@ -1,11 +1,14 @@
 // Sets a new measurement beside the approved ones of the same thing, so that a slip stands out.
+part comparison_proofs
+
 import ../share/records { Observation }
 import ./arithmetic { amount_in }
 import ./chains { Hop }
 import ./conversion { Step }
 import ./fraction { Fraction }
 import ./lists
-import ./pools { Batch, Pool, Thing }
+import ./pools { Batch, Evidence, Pool, Thing }
+import ./ratio { Ratio }
 import ./state { State }
 import ./wording
 
@@ -35,6 +38,20 @@ pub fn compare(db: State, pool: Pool, observation: Observation) -> Comparison {
 
 // Whether its own market has a figure beside it, and it isn't flagged.
 pub fn is_near_usual(pool: Pool, observation: Observation) -> Bool {
+  claim if result {
+    any batch in pool.counting_on(observation.day) {
+      batch.thing == pools.thing_of(observation)
+        and is_close(arithmetic.share_of(observation, batch.evidence))
+    }
+  }
+
+  claim if not result and pool.counting_on(observation.day).all_distinct(it => it.thing) {
+    every batch in pool.counting_on(observation.day) {
+      batch.thing != pools.thing_of(observation)
+        or not is_close(arithmetic.share_of(observation, batch.evidence))
+    }
+  }
+
   share = share_of_usual(alike_in(pool, observation), observation) else return false
   not is_surprising(share)
 }
@@ -54,11 +71,31 @@ fn surprise(alike: [Frozen<Batch>], observation: Observation) -> Int? {
 
 // It over its own market's figure, if there is one.
 fn share_of_usual(alike: [Frozen<Batch>], observation: Observation) -> Fraction? {
+  claim match alike.first_where(it => it.thing.market_id == observation.subject.market_id) {
+    some(batch) =>
+      result is some(share) and share.equals(arithmetic.share_of(observation, batch.evidence))
+    none => result is none
+  }
+
   usual = try average_in(observation.subject.market_id, alike, observation)
-  amount_in(observation.unit, observation).times(usual.inverse())
+  share = amount_in(observation.unit, observation).times(usual.inverse())
+  spec batch =
+    alike.first_where(it => it.thing.market_id == observation.subject.market_id) else never
+  proof arithmetic.equal_shares(share.value(), observation, usual.value(), batch.evidence)
+  share
 }
 
 fn is_surprising(share: Fraction) -> Bool {
+  claim every like: Ratio {
+    if share.equals(like) { result != is_close(like) }
+  }
+
+  prove every like: Ratio {
+    if share.equals(like) { is_close(share.value()) == is_close(like) }
+  } by {
+    equally_close(share.value(), like)
+  }
+
   is_high = share.is_at_least(Fraction(100 + surprising_percent, 100))
   is_low = Fraction(100 - surprising_percent, 100).is_at_least(share)
   is_high or is_low

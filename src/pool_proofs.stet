@@ -63,6 +63,16 @@ pub spec fn counts_on(db: State, saved: Measurement, day: time.Date) -> Bool {
     }
 }
 
+// Whether these are just the measurements that make its own market's figure beside a new one.
+pub spec fn make_figure_for(db: State, found: Observation, evidence: [Evidence]) -> Bool {
+  not evidence.is_empty() and is_in_order(evidence) and every it: Evidence {
+    evidence.has(it)
+      == (db.measurements.row(it.0) == it.1
+        and are_alike(it.1.observation, found)
+        and counts_on(db, it.1, found.day))
+  }
+}
+
 // ## A pool gives just those
 
 pub spec fn is_in_force(db: State, crop_id: Str, it: Evidence) -> Bool {
@@ -111,6 +121,54 @@ pub proof fn just_those_count(db: State, crop_id: Str, pool: Pool, day: time.Dat
   }
 
   one_for_each_thing(pool.series, number_of(day))
+}
+
+// The figure beside a new measurement is the batch of its own thing, if there is one.
+pub proof fn own_batch_is_the_figure(db: State, pool: Pool, found: Observation) {
+  require pool.is_true_to(db, found.subject.crop_id)
+
+  spec batches = pool.counting_on(found.day)
+  claim batches.all_distinct(it => it.thing)
+  claim every batch in batches {
+    if batch.thing == thing_of(found) { make_figure_for(db, found, batch.evidence) }
+  }
+
+  claim every evidence: List<Evidence> {
+    if make_figure_for(db, found, evidence) {
+      any batch in batches {
+        batch.thing == thing_of(found) and identical(batch.evidence, evidence)
+      }
+    }
+  }
+
+  just_those_count(db, found.subject.crop_id, pool, found.day)
+  prove every other: Observation {
+    are_alike(other, found)
+      == (other.subject.crop_id == found.subject.crop_id and thing_of(other) == thing_of(found))
+  }
+
+  prove every evidence: List<Evidence> {
+    if make_figure_for(db, found, evidence) {
+      evidence.has(evidence[0]) and any batch in batches { batch.thing == thing_of(found) }
+    }
+  }
+
+  prove every evidence: List<Evidence> {
+    every batch in batches {
+      if make_figure_for(db, found, evidence) and make_figure_for(db, found, batch.evidence) {
+        identical(batch.evidence, evidence)
+      }
+    }
+  } by {
+    there_is_one_figure(db, found, batch.evidence, evidence)
+  }
+}
+
+proof fn there_is_one_figure(db: State, found: Observation, one: [Evidence], other: [Evidence]) {
+  require make_figure_for(db, found, one) and make_figure_for(db, found, other)
+  claim identical(one, other)
+
+  same_members_sorted(one, other, (a, b) => a.0 < b.0)
 }
 
 proof fn one_for_each_thing(all_series: [Series], day_number: time.DayNumber) {

@@ -1,11 +1,15 @@
 // A supervisor's decisions about measurements.
+part review_proofs
+
 import calls { Seen }
 import server/backend { Tx, User }
 import server/private_rows { Private }
 import ../share/fingerprint
 import ../share/records { Observation, Reading, Reason }
 import ./access
+import ./comparison
 import ./pools { Pools }
+import ./roles { Role }
 import ./state { Measurement, Objection, State, Submission }
 import ./submissions
 
@@ -28,12 +32,33 @@ export mutation approve(user: User, edit db: State, edit tx: Tx, id: Text, seen:
 // Approves every waiting measurement that agrees, and returns how many. `seen` is the fingerprint
 // of those that the screen showed to agree, oldest first.
 export mutation approve_agreeing(user: User, edit db: State, edit tx: Tx, seen: Seen<Text>) -> Int {
+  claim if succeeds { user.role >= Role.supervisor.rank() }
+
+  // Each one that agreed before the press is approved, and every other is left as it was.
+  claim if succeeds {
+    every id: Text {
+      if does_agree(old db, user, id) { is_approved(db, id) } else { is_untouched(old db, db, id) }
+    }
+  }
+
+  // The supervisor has been shown each one's figures, and every remark that was made on the way.
+  claim if succeeds {
+    any readings: List<(Text, Reading)> {
+      seen.value == fingerprint.of(readings) and every id: Text {
+        if does_agree(old db, user, id) { is_read(old db, user, id, readings) }
+      }
+    }
+  }
+
   access.check_supervisor(user, "approve a measurement")
 
   // All are chosen before any is approved, since each approval moves its market's figure.
   chosen = agreeing(db, user)
-  seen.check_unchanged(fingerprint.of(chosen.map(it => (it.id, reading_of(it.saved)))))
-  for it in chosen {
+  readings = chosen.map(it => (it.id, reading_of(it.saved)))
+  seen.check_unchanged(fingerprint.of(readings))
+  for done, it in chosen {
+    invariant has_approved_just(old db, db, user, tx.now, chosen[..done])
+
     put_in_force(edit db, user, tx.now, it.id, it.collector_id, it.saved.observation)
   }
 
@@ -44,10 +69,32 @@ data Chosen { id: Text, collector_id: Text, saved: Submission }
 
 // Oldest first.
 fn agreeing(db: State, user: User) -> List<Chosen> {
+  claim if succeeds {
+    every it in result { is_chosen_well(db, user, it) }
+  }
+
+  claim if succeeds {
+    every id: Text {
+      if does_agree(db, user, id) {
+        any it in result { it.id == id }
+      }
+    }
+  }
+
   var known = Pools(), chosen = List<Chosen>()
-  for id in access.submission_ids(db, user) {
+  ids = access.submission_ids(db, user)
+  for done, id in ids {
+    invariant known.is_true_to(db)
+    invariant every it in chosen { is_chosen_well(db, user, it) }
+    invariant every tried in ids[..done] {
+      if does_agree(db, user, tried) {
+        any it in chosen { it.id == tried }
+      }
+    }
+
     (collector_id, saved) = access.submission(db, user, id)
     pool = known.of_crop(db, saved.observation.subject.crop_id)
+    proof comparison.nearness_is_right(db, pool.value, saved.observation)
     if submissions.agrees(pool.value, saved) { chosen.push(Chosen { id, collector_id, saved }) }
   }
 
