@@ -77,7 +77,7 @@ These are about the measurements that count for the price's day. See "Seasons".
 - A form for a new record starts from the last one's market, crop, measure and day, until midnight or a reload.
 - A new record that's typed and not sent stays on the device, for that account alone, until it's sent or discarded. If the form would now start from something else, as it does after midnight, "Continue here" brings it back with its own market, crop, measure and day.
 - A waiting measurement is set beside each market's figure for the day that it was measured. It's flagged if it's 15% or more from its own market's, if there is one.
-- Rule 2 holds for "Approve the 68 that agree" too. If those that agree aren't just the ones that the supervisor's screen had, with the same figures and remarks, the press approves none and says so. They can then press again.
+- Rule 2 holds for "Approve the 68 that agree" too. If someone else has changed which ones agree, or their figures or remarks, since the supervisor opened the screen, the press approves none and says so. They can then press again. A new measurement that doesn't agree never stops a press, and nor do their own decisions.
 - A seasonal measurement's screen suggests retiring it only if it's wrong, and says that an old one still serves the prices of its own time. That goes by the settings as they are now. Any other's suggests it for one that's out of date too.
 - Prices are in cedis, from 0.01 to 1,000,000. A measurement is from 0.001 to 10,000. Days are Ghana's, which are UTC's, from the year 2000 on.
 - A table's search, filters and order are refused if they come to over 20,000 bytes, which is about 500 ticked boxes.

@@ -4,6 +4,8 @@ A price book for Ghana's food markets. Collectors record prices by the tin, heap
 
 A heap shrinks in the lean season. So in Settings, under Seasons, a supervisor can make a crop's measure seasonal. Each price then uses each market's nearest measurements of it, if they're within so many days.
 
+Most weighings are close to the last. So on the Waiting screen, one button lets a supervisor approve all those that agree with their own market's figure, and leaves the odd ones to be looked at.
+
 NOTES.md has the rules, and the questions that are still open.
 
 ## Starting it
@@ -40,6 +42,13 @@ A server that refused everything would keep those too. That people can do what t
 The proofs know a crop, a market, a measure or a person by its id, and not by the name that's shown. See "What it can't stop".
 
 **Proved for an approval** (src/review.stet): it only goes through if it gives the measurement's figures and its number of remarks as they now are. That the page sends the ones on its screen is only tested.
+
+**Proved for approving those that agree** (src/review.stet, src/review_proofs.stet and src/comparison_proofs.stet):
+- Only a supervisor's press goes through.
+- One that does approves every measurement that agreed before it, and leaves every other as it was. To agree, it has to be waiting, not sent again unchanged, and less than 15% from the exact average of its own market's measurements of the same thing that count on its day.
+- It only goes through if it gives the fingerprint of a list that has each one's figures and number of remarks as they now are. A fingerprint is a SHA-256 digest, and two lists are taken never to share one.
+
+That the fingerprint covers every field, and that the page makes it from what's on its screen, are only tested. So are the numbers on the button and in the answer, and that the flags on the cards match. A press is one change to the store, which saves all of it or none. That's tested with crashes and disk failures.
 
 **Proved about seasons** (src/pool_proofs.stet and src/seasons_proofs.stet):
 - A seasonal measurement counts for a price just when it's approved, unretired and within the days of each of its measures' settings, and its market has no such measurement of the same thing that's nearer, or as near and earlier. Any other approved, unretired one counts for every day.
@@ -83,11 +92,12 @@ All the proofs take it for granted that Stet's store and libraries work as they 
 - On every sum: reducing a fraction leaves nothing over. The proof of the sums rests on that.
 
 **Only tested:**
-- Against a slow, plain model (src/model.tests), on thousands of drawn books: the other ties between chains, the advice about what's missing and which prices it holds up, the averages and flags beside a waiting measurement, and that a price's screen, the table, the download and the charts all agree. The real server's prices, charts, advice and remarks are compared with it too, after drawn approvals, retirements, corrections, restarts and changes to the borrowing and the seasons.
+- Against a slow, plain model (src/model.tests), on thousands of drawn books: the other ties between chains, the advice about what's missing and which prices it holds up, the averages and flags beside a waiting measurement, which ones the list says agree, and that a price's screen, the table, the download and the charts all agree. The real server's prices, charts, advice and remarks are compared with it too, after drawn approvals, singly and in one go, retirements, corrections, restarts and changes to the borrowing and the seasons.
 - That a visitor is refused everything but joining, signing in and resetting a password, and that no other reply gives an email address to anyone but a supervisor.
 - That a decision is refused if its screen was out of date, and that a name can't be listed twice with other spacing.
 - That neither a long search nor a backlog of waiting measurements slows the book (test/large_book.py).
 - That Book, Prices and Missing each answer within two seconds, with three years of weekly prices and seasonal weighings (test/seasonal_book.py).
+- That one press approves three years of weekly weighings, 11,160 of them (test/long_backlog.py).
 - Accounts and roles, people acting at once, lost replies, restarts and crashes.
 - Everything on the page, including where each bar and point is drawn, the tables' sorting and filters, and that an unsent record is kept under its own day.
 - That a book from before renames, earlier remarks and seasons were kept still opens (test/old_book.py). Once it has any of them, the older server won't start on it.
@@ -104,6 +114,7 @@ All the proofs take it for granted that Stet's store and libraries work as they 
 - site/ is the page, which starts in site/src/app.stet. share/ has the types that both sides use.
 - src/busy_team.tests has three months of made-up data, for screenshots.
 - Prices per kilogram aren't saved, but worked out for each query. With the 21,600 prices in test/large_book.py, the queries that read them all took about a tenth of a second. With 3,600 gaps in 50 more markets, the list of what's missing took a quarter of a second. A crop with a seasonal measure needs a chain for each price, so with the 22,464 in test/seasonal_book.py they took up to half a second.
+- Approving the 11,160 in test/long_backlog.py took half a second, and 37,000 took two seconds. Other changes wait meanwhile. With 93,000, the press ran out of a request's memory and approved none.
 
 The page uses Stet's look, data tables, dialogs, toasts, tabs, menus, tooltips, icons and MultiSelect. The charts are drawn by hand, since this copy of Stet has no part for them. The forms use plain selects in place of the combobox, since the lists are short and a phone's own picker needs no typing.
 
