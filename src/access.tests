@@ -10,8 +10,9 @@ import ./main { play }
 import ./measurements
 import ./people { invited }
 import ./prices
+import ./review
 import ./submissions
-import ./team { Team, collector, reader }
+import ./team { Team, as_shown, collector, reader }
 
 // This finds each export by itself, and fails if a user can see or change what's another's, or use
 // what's only for a higher role. What's listed as shared is the book that everyone reads.
@@ -48,6 +49,7 @@ test "only a supervisor can tell what someone's email address is" with scenarios
     add_records(team)
     _ = team.ama.send(Server.book.of_crop(team.id("Maize"), :ever))
     expect team.ama.send(Server.borrowing.allow(team.id("Ho"), team.id("Wa"))) fails _
+    expect team.ama.send(Server.review.approve_agreeing(as_shown([]))) fails _
   })
 }
 
@@ -65,6 +67,7 @@ test "a collector's work doesn't give their email address away" with scenarios {
     add_records(team)
     for outsider in [team.ama, yaw] {
       expect outsider.send(Server.borrowing.allow(team.id("Ho"), team.id("Wa"))) fails _
+      expect outsider.send(Server.review.approve_agreeing(as_shown([]))) fails _
     }
   })
 }
