@@ -24,6 +24,12 @@ Inviting and joining both need mail. With SMTP=log the server prints each mail a
 
 ## What's proved, and what's tested
 
+These limits go for all the proofs below:
+- They're about the server. Everything on the page is only tested, and so are signing in and who has which role.
+- They say what a change can't do, and not that it goes through. That people can do what they're allowed to is only tested.
+- They know a crop, a market, a measure or a person by its id, and not by the name that's shown. See "What it can't stop".
+- They take it for granted that Stet's store and libraries work as they say. They say nothing of a call that panics or runs out of memory or time.
+
 **Proved for every change to the data** (src/state.stet and src/rules.stet):
 - Only a supervisor approves a measurement, and what's approved is just what its collector sent.
 - An approved measurement is never changed or deleted, except that a supervisor can retire it, once.
@@ -37,23 +43,24 @@ Inviting and joining both need mail. With SMTP=log the server prints each mail a
 - A market, crop or measure only changes its name along with a record of the old name, the new one, the supervisor and the time. No rename is made up or changed, and they only go when their entry does.
 - Only a supervisor changes a person's name. All that anyone else can do is set their own first one.
 
-A server that refused everything would keep those too. That people can do what they're allowed to is tested, and so is which renames and remarks each screen shows.
+Which renames and remarks each screen shows is only tested.
 
-The proofs know a crop, a market, a measure or a person by its id, and not by the name that's shown. See "What it can't stop".
+**Proved about approving** (src/review.stet, src/review_proofs.stet and src/comparison_proofs.stet):
+- "Approve the 68 that agree" only works for a supervisor.
+- A press that goes through approves every measurement that agreed just before it, and leaves every other as it was.
+- One agrees if it's waiting, wasn't sent again unchanged, and is less than 15% from its own market's figure. That figure is the exact average of the market's measurements of the same thing that count on its day.
+- An approval, of one or of many, is refused unless the page sends each one's latest figures and number of remarks. For many, the page sends a SHA-256 fingerprint of them, and two lists are taken never to share one.
 
-**Proved for an approval** (src/review.stet): it only goes through if it gives the measurement's figures and its number of remarks as they now are. That the page sends the ones on its screen is only tested.
+That doesn't prove that the supervisor has read those figures, since the Waiting screen updates by itself. The page usually stops a press after someone else's change, but not always: see bug 1 in REVIEWS.md.
 
-**Proved for approving those that agree** (src/review.stet, src/review_proofs.stet and src/comparison_proofs.stet):
-- Only a supervisor's press goes through.
-- One that does approves every measurement that agreed before it, and leaves every other as it was. To agree, it has to be waiting, not sent again unchanged, and less than 15% from the exact average of its own market's measurements of the same thing that count on its day.
-- It only goes through if it gives the fingerprint of a list that has each one's figures and number of remarks as they now are. A fingerprint is a SHA-256 digest, and two lists are taken never to share one.
-
-That the fingerprint covers every field, and that the page makes it from what's on its screen, are only tested. So are the numbers on the button and in the answer, and that the flags on the cards match. A press is one change to the store, which saves all of it or none. That's tested with crashes and disk failures.
+It's only tested that the fingerprint covers every field, that the flags and the numbers shown are right, and that a crash or a disk failure never leaves a press half done.
 
 **Proved about seasons** (src/pool_proofs.stet and src/seasons_proofs.stet):
-- A seasonal measurement counts for a price just when it's approved, unretired and within the days of each of its measures' settings, and its market has no such measurement of the same thing that's nearer, or as near and earlier. Any other approved, unretired one counts for every day.
-- Adding, changing or taking away measurements that are too far from a price's day, in any market, changes neither its figure nor its mark. Nor do the settings of any other crop.
-- Making, changing or removing a setting changes nothing else in the book.
+- Only approved, unretired measurements count. One that isn't seasonal counts for every day.
+- A seasonal one is good for a price if it was measured within its setting's days of it. If both its measures have a setting, the fewer days apply.
+- Of a market's good measurements of the same thing, just those of the nearest day count. Of two days equally near, the earlier wins.
+- A seasonal measurement that's too far from a price's day, in any market, has no effect on its price per kilogram, or on whether it's marked as local, borrowed or missing. Nor has another crop's setting.
+- Making, changing or removing a setting changes nothing else that's saved. That crop's prices per kilogram do follow it, past ones too.
 
 That the setting which is saved is the one that was typed is only tested, and so are the days that a working and the advice give.
 
@@ -61,8 +68,8 @@ That the setting which is saved is the one that was typed is only tested, and so
 - It leads from the quoted measure to the kilogram.
 - Every measurement behind it counts for the price's day, and is of the same crop. Each is the market's own, or from a market that it may borrow from.
 - Each step has all such measurements that one market made between its two units, and none of them twice.
-- The search ends. If such measurements make any chain, one is found. If there's a local one, the chosen one is local.
-- No local chain is shorter than a chosen local one. If the chosen one borrows, no chain at all is shorter, or is as short and borrows less.
+- The search ends. If such measurements make any chain, one is found.
+- If there's a local chain, a shortest local one is chosen. If not, a shortest of all is chosen, and none as short borrows less.
 
 **Proved for a price per kilogram** (src/rates.stet and src/arithmetic_proofs.stet):
 - It's the quoted price over the weight that the chain for its own market, crop, measure and day gives. That weight is the exact product of each step's average, and the price is rounded once, with halves going up.
@@ -71,21 +78,20 @@ That the setting which is saved is the one that was typed is only tested, and so
 - The averages and weights that a query remembers never change an answer.
 
 **Proved for what the server sends** (src/workings.stet, src/price_list.stet and src/book_proofs.stet):
-- A price's screen, and each row of the table, is sent that price's own figure and mark. The screen is sent just the measurements behind each step.
+- A price's screen, and each row of the table, gets that price's own figure, and whether it's borrowed.
+- The screen lists just the measurements behind each step. What it says of each, such as its weight, its collector, its approver and the market that lent it, is only tested.
 - A row of the table is "Missing" just when it has no chain, and "Check weight" just when it has a chain but no figure. That the filter and the bars call it the same is only tested.
 - Each bar and point is the average of such figures, for one day's prices of that crop in that market. It's marked as borrowed just when one of them is. Finding the period's prices is only tested, and so are that a bar has the latest day, and which measures are "not weighed".
 
-These stop at the reply. That no row, market or day is left out of it, the words for each weight, and writing the rows as CSV are only tested.
+It's only tested that no row, market or day is left out, and that the download writes the rows correctly.
 
 **Proved about unapproved measurements** (src/privacy.stet, src/submissions.stet and src/access.stet):
 - They make no difference to any price per kilogram, or to the charts, the tables, the download, the lists, the renames, the borrowing or the seasons.
-- The list of waiting measurements has none but the user's own, unless they're a supervisor, and the count beside Weighings is never more than that list has. For anyone else, looking up another's by its id is refused just as if it didn't exist.
-- That list, which is where remarks are shown, only has email addresses for a supervisor. Both are proved of the reply that's sent.
-- Apart from the store's rules and index, only one function can open one, and it does so just for its collector or a supervisor.
+- Except to check and file it as it's saved, the server only opens one for its collector or a supervisor. Anyone else who looks it up by its id is refused just as if it didn't exist.
+- Only a supervisor's Waiting list has other people's measurements, or any email address.
+- The count beside Weighings is never more than the user may see.
 
-That the other replies give nothing away, such as the advice about what's missing and the refusals of changes, is only tested. Nothing covers how long a reply takes. An id shows when its record was made, and how many others were made before it in that millisecond.
-
-All the proofs take it for granted that Stet's store and libraries work as they say. They say nothing of a call that panics or runs out of memory or time.
+It's only tested that the Waiting list leaves none out, and that the other replies give nothing away, such as the advice about what's missing and the refusals of changes. Nothing covers how long a reply takes. An id shows when its record was made, and how many others were made before it in that millisecond.
 
 **Checked as it runs:**
 - On every change: a price, a measurement or a remark is about a market, a crop and measures that are on the lists, borrowing is between two listed markets, a setting is for a listed crop and measure, and none of those can be removed.
@@ -94,7 +100,7 @@ All the proofs take it for granted that Stet's store and libraries work as they 
 **Only tested:**
 - Against a slow, plain model (src/model.tests), on thousands of drawn books: the other ties between chains, the advice about what's missing and which prices it holds up, the averages and flags beside a waiting measurement, which ones the list says agree, and that a price's screen, the table, the download and the charts all agree. The real server's prices, charts, advice and remarks are compared with it too, after drawn approvals, singly and in one go, retirements, corrections, restarts and changes to the borrowing and the seasons.
 - That a visitor is refused everything but joining, signing in and resetting a password, and that no other reply gives an email address to anyone but a supervisor.
-- That a decision is refused if its screen was out of date, and that a name can't be listed twice with other spacing.
+- That a decision is refused if its screen was out of date, apart from bug 1 in REVIEWS.md, and that a name can't be listed twice with other spacing.
 - That neither a long search nor a backlog of waiting measurements slows the book (test/large_book.py).
 - That Book, Prices and Missing each answer within two seconds, with three years of weekly prices and seasonal weighings (test/seasonal_book.py).
 - That one press approves three years of weekly weighings, 11,160 of them (test/long_backlog.py).
