@@ -36,3 +36,39 @@ Each follows the rules as they're written, and I saw each happen.
 4. **Should there be a limit on waiting measurements?** In a minute, one collector's script sent 93,000 with long notes. The supervisors' Waiting list then failed for lack of memory, as did the press, so they had no way to approve or clear any from the page. At 140,000, the Missing list failed too. The book's bars still loaded.
 5. **Should a new weighing that agrees stop a press?** If one arrives while the screen is open, the button's number goes up, and the supervisor confirms that number, but is still refused once. On a day when collectors are sending them in, that could be most presses.
 6. **Should a supervisor be able to rename one crop as another?** After Maize was renamed Yam, the download gave maize's price per kilogram as yam's, with no sign of the rename. README.md names this gap.
+
+## 8 January 2027, a second look, at 2b18e44
+
+Two more bugs, both minor. I found no wrong price, lost data or leak. The code is the same as above, so bugs 1 and 2 are still open, and the numbers go on from there.
+
+### What I tried
+On the built server, in Chromium and in scenes, mostly away from the button:
+- **The record forms:** offline, on a slow line, changed or reloaded after a lost reply, and left overnight. An unsent weighing, and then a link to weigh another crop. French, German and Arabic browsers, in other time zones.
+- **Other screens:** Back with a dialog open and after signing out, a double tap on Approve, deleting a price just after correcting it, removing a season while another was added, the lenders' picker, the search, and long names on a phone.
+- **Accounts:** two supervisors demoting each other at once, a hundred times. Withdrawn and disabled invitations, ADMIN_EMAIL set to a member's address, and an invitation made while the mail relay was down, which arrived after a restart.
+- **The data folder:** a second server on it, and a changed byte or a missing file, each of which stops it from starting. With a file cut short, it starts with what's left and says so in its log.
+- **Size:** a chain of 60 steps, 1,500 counts written the other way round from the first, and the books in question 11.
+
+I couldn't try the Dockerfile or out/backup, since this copy of Stet lacks the tool that makes them.
+
+### Bugs
+
+**3. Searching the approved measurements leaves out rows that show the word.**
+- Input: three measurements of Maize are approved: in Wa, "1 tin weighs 2.5 kg" and "1 sack holds 40 tins", and in Ho, "1 tin holds 0.025 sacks". Under Weighings, Approved, search for `tin`, and then for `sack`.
+- Right: `tin` finds all three, and `sack` finds both counts. Each row shows the word, and NOTES.md says that a count works in both directions. The table has no filter by measure, so this is how a supervisor would look for every measurement of a tin.
+- Seen: `tin` leaves out "1 sack holds 40 tins", and `sack` leaves out "1 tin holds 0.025 sacks". `40 tins` gives "No results". Nothing says that the second measure isn't searched.
+
+**4. A list can have two names that look the same.** Only a supervisor can do it, and hardly by accident.
+- Input: with Maize on the list, add a crop that's "Maize" followed by U+2800, the blank Braille character.
+- Right: it's refused, as it is with U+200B. NOTES.md says that two names can't differ only in invisible characters.
+- Seen: it's added, and the Lists screen shows "Maize" twice. The control character U+0001 is accepted too, though Chromium draws a box for that.
+
+### For the owner to decide
+I saw each of these happen, and no rule is against any.
+
+7. **Should a weighing be set beside what the market's chain already gives?** In Wa a sack holds 40 tins of 2.5 kg, so it's 100 kg. A weighing of a sack was sent in as 10 kg. Its card had no flag, and said "No market has an approved figure for this yet." Once approved it was the shortest chain, and an 800.00 sack went from 8.00 to 80.00 a kilogram.
+8. **Should "Cheapest" and "Dearest" compare different days?** Tomato's screen said "Cheapest GH₵4.00 Tamale", with no date or mark. That was a borrowed figure from 12 October, when Ho was at 3.00. The others were January's, at 12.00 and 13.00. Only the bars below gave the days.
+9. **Should sending yesterday's unsent record put the next forms under yesterday?** On the morning of the 9th, Ama pressed "Continue here" on a price of the 8th, and sent it. Three hours later her form still started from the 8th. The Day field is the only sign of it.
+10. **Should ending a permission to borrow ask first?** Esi typed "Kej" among Tamale's lenders, and pressed Backspace four times. The fourth ended its borrowing from Wa, with no question and no record, and its price of 8.00 became Missing.
+11. **How large does a book with seasons have to get?** Each crop had a seasonal heap that was weighed weekly, and every market could borrow from every other. With 105,000 prices, which is a year of four measures daily, the Prices table, Missing and the download each took 3 seconds. With 420,000 they took 15 or 16, and an open Prices screen often said that it "couldn't be brought up to date". The 90-day Book stayed under a second.
+12. **Should disabling a supervisor end the invitations that they sent?** Yaw invited a new address as a supervisor, and Esi then disabled him. The link still worked, and made a new supervisor. The People screen lists an invitation, but not who sent it.
