@@ -15,14 +15,14 @@ with scenarios, test_tabs
 const waiting = "/measurements/waiting"
 
 // Its label, or nothing if there's no button.
-fn button(tab: BrowserTab) -> List<Text> {
+pub fn button(tab: BrowserTab) -> List<Text> {
   tab.texts(css("main button")).filter(label => label.starts_with("Approve the "))
 }
 
-fn press(tab: BrowserTab) { tab.click(button(tab)[0]) }
-fn confirm(tab: BrowserTab) { tab.click(css("dialog button.primary")) }
+pub fn press(tab: BrowserTab) { tab.click(button(tab)[0]) }
+pub fn confirm(tab: BrowserTab) { tab.click(css("dialog button.primary")) }
 
-fn press_and_confirm(tab: BrowserTab) {
+pub fn press_and_confirm(tab: BrowserTab) {
   press(tab)
   confirm(tab)
 }
