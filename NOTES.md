@@ -52,6 +52,9 @@ These are about the measurements that count for the price's day. See "Seasons".
 24. Only a supervisor can approve them in one go. A press approves every one that agrees, and never one that doesn't, judged against the figures from before the press.
 25. A press is never left half done, even if the server stops in the middle of it.
 
+### Warnings
+26. If someone else changes a measurement while a supervisor's Waiting screen is open, it's never approved from that screen without a warning first. Neither time passing nor a decision about another measurement cancels the warning. Once warned, they can press again.
+
 ## Other rules that a user would notice
 - Anyone with an account reads the book.
 - A supervisor may approve their own measurement. It waits like any other, and shows who measured it and who approved it.
@@ -77,7 +80,9 @@ These are about the measurements that count for the price's day. See "Seasons".
 - A form for a new record starts from the last one's market, crop, measure and day, until midnight or a reload.
 - A new record that's typed and not sent stays on the device, for that account alone, until it's sent or discarded. If the form would now start from something else, as it does after midnight, "Continue here" brings it back with its own market, crop, measure and day.
 - A waiting measurement is set beside each market's figure for the day that it was measured. It's flagged if it's 15% or more from its own market's, if there is one.
-- Rule 2 holds for "Approve the 68 that agree" too. If someone else has changed which ones agree, or their figures or remarks, since the supervisor opened the screen, the press approves none and says so. They can then press again. A new measurement that doesn't agree never stops a press, and nor do their own decisions.
+- Rule 2 holds for "Approve the 68 that agree" too. If someone else has changed which ones agree, or their figures or remarks, since the supervisor opened the screen, the press approves none and says so. They can then press again. A new measurement doesn't stop a press unless it agrees. Nor do their own decisions on that screen, but one in another tab may stop it once.
+- A card's own Approve is stopped once if someone else has corrected it, sent it back or sent it again since the card appeared. The card and the button each give their own warning.
+- A change that's undone is still warned of, unless it was undone before the screen had it. Reloading the screen, or coming back to it from another, opens it afresh.
 - A seasonal measurement's screen suggests retiring it only if it's wrong, and says that an old one still serves the prices of its own time. That goes by the settings as they are now. Any other's suggests it for one that's out of date too.
 - Prices are in cedis, from 0.01 to 1,000,000. A measurement is from 0.001 to 10,000. Days are Ghana's, which are UTC's, from the year 2000 on.
 - A table's search, filters and order are refused if they come to over 20,000 bytes, which is about 500 ticked boxes.

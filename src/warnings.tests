@@ -1,12 +1,14 @@
 // The Waiting screen warns a supervisor before they approve what someone else has changed.
-import calls { Edit }
+import calls { Edit, Seen }
 import test_tabs { BrowserTab, css }
 import server/scenarios { wait }
 import ./agreeing { price, unapproved_ids, weigh, weighing }
 import ./agreeing_screen { button, press_and_confirm }
 import ./january { January }
 import ./main { play }
+import ./review
 import ./submissions
+import ./team { as_read }
 
 with scenarios, test_tabs
 
@@ -90,5 +92,116 @@ test "approving one card doesn't cancel another's warning" {
     expect price(book) == "8.16" and is_warned(tab)
     tab.click(on_card(tab, "26", "Approve"))
     expect price(book) == "1.94"
+  })
+}
+
+type Way = card | button
+
+// Returns whether the weighing is still unapproved afterwards.
+fn is_stopped(book: January, tab: BrowserTab, way: Way, id: Str, kilograms: Str) -> Bool {
+  wait(2s)
+  if way is :card { tab.click(on_card(tab, kilograms, "Approve")) } else { press_and_confirm(tab) }
+  expect is_warned(tab) == unapproved_ids(book).has(id)
+  is_warned(tab)
+}
+
+test "a figure that's changed and changed back is still warned of" {
+  play(() => {
+    book = January()
+    id = weigh(book, "2.87")
+    (tab, way) = (book.esi.open_tab(waiting), each(Way.all))
+    correct(book, id, "2.87", "2.5")
+    wait(5s)
+    correct(book, id, "2.5", "2.87")
+    expect is_stopped(book, tab, way, id, "2.87") and not is_stopped(book, tab, way, id, "2.87")
+  })
+}
+
+test "one that's corrected after being sent back is warned of, though its button is new" {
+  play(() => {
+    book = January()
+    id = weigh(book, "9")
+    book.yaw.send(Server.review.send_back(id, Seen.of(weighing(book, "9")), "Too heavy"))
+    (tab, way) = (book.esi.open_tab(waiting), each(Way.all))
+    correct(book, id, "9", "2.87")
+    expect is_stopped(book, tab, way, id, "2.87") and not is_stopped(book, tab, way, id, "2.87")
+  })
+}
+
+test "a change after a warning gets another" {
+  play(() => {
+    book = January()
+    id = weigh(book, "2.6")
+    (tab, way) = (book.esi.open_tab(waiting), each(Way.all))
+    for (from, to) in [("2.6", "2.7"), ("2.7", "2.8")] {
+      correct(book, id, from, to)
+      expect is_stopped(book, tab, way, id, to)
+    }
+
+    expect not is_stopped(book, tab, way, id, "2.8")
+  })
+}
+
+test "neither a double click nor a press that got no answer uses up the warning" {
+  play(() => {
+    book = January()
+    id = weigh(book, "2.6")
+    tab = book.esi.open_tab(waiting)
+    correct(book, id, "2.6", "26")
+    wait(5s)
+    tab.set_network(:offline)
+    tab.click("Approve")
+    wait(1m)
+    tab.set_network(:ok)
+    wait(1m)
+    tab.double_click("Approve")
+    wait(5s)
+    expect unapproved_ids(book) == [id] and is_warned(tab)
+  })
+}
+
+// Approving the 2.75 kg makes the other agree.
+test "one that comes to agree stops the button, unless that was all the supervisor's own doing" {
+  play(() => {
+    book = January()
+    [first_id, id] = ["2.75", "2.95"].map(it => weigh(book, it)) else never
+    (tab, is_corrected) = (book.esi.open_tab(waiting), each(false, true))
+    if is_corrected { correct(book, id, "2.95", "2.9") }
+    wait(11m)
+    is_by_yaw = each(false, true)
+    if is_by_yaw {
+      book.yaw.send(Server.review.approve(first_id, as_read(weighing(book, "2.75"))))
+    } else {
+      tab.click(on_card(tab, "2.75", "Approve"))
+    }
+
+    expect is_stopped(book, tab, :button, id, "") == (is_corrected or is_by_yaw)
+  })
+}
+
+test "an approval that overtakes the supervisor's own decision isn't taken for theirs" {
+  play(() => {
+    book = January()
+    [first_id, id] = ["2.75", "2.9"].map(it => weigh(book, it)) else never
+    tab = book.esi.open_tab(waiting)
+    tab.set_network(:late_request(1s))
+    send_back(tab, "2.75")
+    book.yaw.send(Server.review.approve(first_id, as_read(weighing(book, "2.75"))))
+    expect is_stopped(book, tab, :button, id, "") and not is_stopped(book, tab, :button, id, "")
+  })
+}
+
+test "correcting or withdrawing their own measurement doesn't stop a supervisor" {
+  play(() => {
+    book = January()
+    [id, _] = ["2.6", "2.7"].map(it => book.esi.send(Server.submissions.submit(weighing(book, it))))
+      else never
+    tab = book.esi.open_tab(waiting)
+    tab.click(on_card(tab, "2.6", "Correct"))
+    tab.type("Kilograms, without the container", "2.8")
+    tab.click("Send again")
+    tab.click(on_card(tab, "2.7", "Withdraw"))
+    tab.click("Withdraw it")
+    expect not is_stopped(book, tab, each(Way.all), id, "2.8")
   })
 }

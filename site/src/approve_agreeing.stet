@@ -1,28 +1,24 @@
 // The button that approves all the waiting measurements that agree.
-import calls
 import icons { Icon }
 import widgets/dialog
 import widgets/toasts
-import ../../share/fingerprint
-import ../../src/review
 import ../../src/submissions { Unapproved }
-import ./submission_actions { reading_of }
+import ./decisions { decisions_on, reading_of }
 
 // A press is refused if those that agree are no longer just the ones that were on screen.
-pub view ApproveAgreeing(unapproved: [Unapproved]) {
+pub view ApproveAgreeing(unapproved: [Unapproved], decisions: decisions_on) {
   live readings = unapproved.filter(it => it.agrees).map(it => (it.id, reading_of(it)))
-  live decision = calls.deciding_on(fingerprint.of(@readings))
 
   fn approve() {
     // This is read before asking, so that the answer is about the number in the question.
-    (seen, count) = (@decision.seen, @readings.size)
+    (shown, count) = (copy @readings, @readings.size)
     is_sure = await dialog.confirm(
       "Approve {measurements(count)}?",
       detail: "An approved measurement counts at once, and can't be changed.",
       accept: if count == 1 { "Approve it" } else { "Approve them" },
     )
     if not is_sure { return }
-    approved = await Server.review.approve_agreeing(seen)
+    approved = await decisions.approve_agreeing(shown)
     toasts.show("Approved {measurements(approved)}.", kind: :success)
   }
 

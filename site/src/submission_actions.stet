@@ -5,21 +5,21 @@ import icons { Icon }
 import widgets/dialog
 import widgets/toasts
 import ../../share/catalog { Catalog }
-import ../../share/records { Reading }
 import ../../src/review
 import ../../src/submissions { Unapproved }
+import ./decisions { decisions_on, reading_of }
 import ./reason_dialog { ReasonDialog }
 import ./record_fields { ObservationFields }
 
-pub fn reading_of(submission: Unapproved) -> Reading {
-  Reading { observation: submission.observation, remark_count: submission.remarks.size }
-}
-
 // Each decision carries the figures that were on screen, and is refused if they've changed. An
 // approval is refused if there's a new remark too.
-pub view SubmissionActions(submission: Unapproved, catalog: Catalog, may_decide: Bool) {
+pub view SubmissionActions(
+  submission: Unapproved,
+  catalog: Catalog,
+  may_decide: Bool,
+  decisions: decisions_on,
+) {
   live decision = calls.deciding_on(submission.observation)
-  live approval = calls.deciding_on(reading_of(submission))
 
   var is_correcting = false
   var is_sending_back = false
@@ -35,7 +35,10 @@ pub view SubmissionActions(submission: Unapproved, catalog: Catalog, may_decide:
             accept: "Withdraw it",
             is_destructive: true,
           ) {
-            await Server.submissions.withdraw(submission.id, @decision.seen)
+            await decisions.decide(
+              [submission.id],
+              () => await Server.submissions.withdraw(submission.id, @decision.seen),
+            )
           }
         }
       >
@@ -47,7 +50,7 @@ pub view SubmissionActions(submission: Unapproved, catalog: Catalog, may_decide:
       <button
         class="primary"
         on.click={
-          await Server.review.approve(submission.id, @approval.seen)
+          await decisions.approve(submission.id, reading_of(submission))
           toasts.show("Approved. It now counts.", kind: :success)
         }
       >
@@ -77,7 +80,12 @@ pub view SubmissionActions(submission: Unapproved, catalog: Catalog, may_decide:
       title="Send back to {submission.collector}"
       detail="They can correct “{submission.finding}” and send it again."
       accept="Send it back"
-      on.answer={await Server.review.send_back(submission.id, @decision.seen, value)}
+      on.answer={
+        await decisions.decide(
+          [submission.id],
+          () => await Server.review.send_back(submission.id, @decision.seen, value),
+        )
+      }
       on.close={@is_sending_back = false}
     />
   }

@@ -6,6 +6,7 @@ import ../../src/comparison { Comparison }
 import ../../src/lists
 import ../../src/submissions { RemarkOn, Unapproved }
 import ./approve_agreeing { ApproveAgreeing }
+import ./decisions { decisions_on }
 import ./layout { Measuring }
 import ./parts { Renames }
 import ./submission_actions { SubmissionActions }
@@ -14,9 +15,12 @@ view WaitingScreen() at "/measurements/waiting" in Measuring {
   live me = await Server.account.me()
   live catalog = await Server.lists.all()
   live unapproved = await Server.submissions.list()
+  live decisions = decisions_on(@unapproved)
 
   <title>"Waiting measurements"</title>
-  if @me.may_supervise { <ApproveAgreeing unapproved={@unapproved}/> }
+  if @me.may_supervise {
+    <ApproveAgreeing unapproved={@unapproved} decisions={@decisions}/>
+  }
   if @unapproved.is_empty() {
     <p class="empty">
       if @me.may_supervise {
@@ -27,11 +31,21 @@ view WaitingScreen() at "/measurements/waiting" in Measuring {
     </p>
   }
   for submission in @unapproved.sorted_by(it => not it.is_my_turn) {
-    <SubmissionCard submission={submission} catalog={@catalog} may_decide={@me.may_supervise}/>
+    <SubmissionCard
+      submission={submission}
+      catalog={@catalog}
+      may_decide={@me.may_supervise}
+      decisions={@decisions}
+    />
   }
 }
 
-view SubmissionCard(submission: Unapproved, catalog: Catalog, may_decide: Bool) {
+view SubmissionCard(
+  submission: Unapproved,
+  catalog: Catalog,
+  may_decide: Bool,
+  decisions: decisions_on,
+) {
   live observation = submission.observation
 
   <div class="card submission" tabindex="-1">
@@ -54,7 +68,12 @@ view SubmissionCard(submission: Unapproved, catalog: Catalog, may_decide: Bool) 
         <p><span class="badge warning">"Sent again unchanged"</span></p>
       }
     </div>
-    <SubmissionActions submission={submission} catalog={catalog} may_decide={may_decide}/>
+    <SubmissionActions
+      submission={submission}
+      catalog={catalog}
+      may_decide={may_decide}
+      decisions={decisions}
+    />
   </div>
 }
 
