@@ -12,7 +12,7 @@ import ../share/records {
 import ./agreement
 import ./book
 import ./gaps
-import ./model { Crop, Finding, Goods, Market, Measure, Model, Sale, Status, today }
+import ./model { Crop, Finding, Goods, Market, Measure, Model, Sale, Status, kilograms, today }
 import ./price_list
 import ./state {
   Listing, Measurement, Objection, Permission, Price, Round, Season, State, Submission,
@@ -64,6 +64,25 @@ test "the averages and flags beside unapproved measurements are the model's" (se
 test "the measurements that agree are the model's" (seed: u64) {
   model = drawn_routine(seed)
   agreement.expect_comparisons(model, unapproved_for(backend.fake_user("ama"), saved(model)))
+}
+
+// This goes by what an approval would do, and not by the rules for a flag.
+test "a weighing is flagged if approving it would move a local price's weight by over 15%" (
+  seed: u64,
+) {
+  model = drawn_book(seed)
+  listed = unapproved_for(backend.fake_user("ama"), saved(model))
+  for index, sent in model.findings {
+    if sent.unit is not none or sent.status is not :waiting { continue }
+    sale = Sale { id: "", goods: sent.goods, cost: 1, day: sent.day }
+    chain = model.chain(sale) else continue
+    var approved = copy model
+    approved.findings[index].status = :approved
+    change = kilograms(approved.chain(sale) else never) / kilograms(chain) - 1.0
+    if change.abs() > 0.150001 and chain.all(leg => leg.source == sent.goods.market) {
+      expect listed.any(it => it.id == sent.id and it.comparison.surprise is not none)
+    }
+  }
 }
 
 test "no seasonal measurement from too far away makes a difference to a price's screen" (
