@@ -48,7 +48,7 @@ These are about the measurements that count for the price's day. See "Seasons".
 22. Nearness never chooses between markets or chains.
 
 ### Approving those that agree
-23. A waiting measurement agrees if its own market has a figure beside it, it isn't flagged, and it isn't marked "Sent again unchanged". One that's sent back isn't waiting.
+23. A waiting measurement agrees if its own market has a figure beside it, it isn't flagged, and it isn't marked "Sent again unchanged". One that's sent back isn't waiting. A chain isn't a figure, so the button never approves a weighing that has only a chain beside it.
 24. Only a supervisor can approve them in one go. A press approves every one that agrees, and never one that doesn't, judged against the figures from before the press.
 25. A press is never left half done, even if the server stops in the middle of it.
 
@@ -80,6 +80,7 @@ These are about the measurements that count for the price's day. See "Seasons".
 - A form for a new record starts from the last one's market, crop, measure and day, until midnight or a reload.
 - A new record that's typed and not sent stays on the device, for that account alone, until it's sent or discarded. If the form would now start from something else, as it does after midnight, "Continue here" brings it back with its own market, crop, measure and day.
 - A waiting measurement is set beside each market's figure for the day that it was measured. It's flagged if it's 15% or more from its own market's, if there is one.
+- If a weighing's own market has no such figure, but a price of that market, crop, measure and day would have a local chain, its card gives that chain's weight, and doesn't say that no market has a figure. It's flagged if it's 15% or more from that. A chain that borrows isn't used, and a count isn't set beside a chain.
 - Rule 2 holds for "Approve the 68 that agree" too. If someone else has changed which ones agree, or their figures or remarks, since the supervisor opened the screen, the press approves none and says so. They can then press again. A new measurement doesn't stop a press unless it agrees. Nor do their own decisions on that screen, but one in another tab may stop it once.
 - A card's own Approve is stopped once if someone else has corrected it, sent it back or sent it again since the card appeared. The card and the button each give their own warning.
 - A change that's undone is still warned of, unless it was undone before the screen had it. Reloading the screen, or coming back to it from another, opens it afresh.

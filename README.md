@@ -48,7 +48,7 @@ Which renames and remarks each screen shows is only tested.
 **Proved about approving** (src/review.stet, src/review_proofs.stet and src/comparison_proofs.stet):
 - "Approve the 68 that agree" only works for a supervisor.
 - A press that goes through approves every measurement that agreed just before it, and leaves every other as it was.
-- One agrees if it's waiting, wasn't sent again unchanged, and is less than 15% from its own market's figure. That figure is the exact average of the market's measurements of the same thing that count on its day.
+- One agrees if it's waiting, wasn't sent again unchanged, and is less than 15% from its own market's figure. That figure is the exact average of the market's measurements of the same thing that count on its day. So a weighing that has only a chain beside it never agrees.
 - An approval, of one or of many, is refused unless the page sends each one's latest figures and number of remarks. For many, the page sends a SHA-256 fingerprint of them, and two lists are taken never to share one.
 
 That doesn't prove that the supervisor has read those figures, since the Waiting screen updates by itself. So the page stops the first press after someone else's change, which is only tested.
@@ -98,7 +98,7 @@ It's only tested that the Waiting list leaves none out, and that the other repli
 - On every sum: reducing a fraction leaves nothing over. The proof of the sums rests on that.
 
 **Only tested:**
-- Against a slow, plain model (src/model.tests), on thousands of drawn books: the other ties between chains, the advice about what's missing and which prices it holds up, the averages and flags beside a waiting measurement, which ones the list says agree, and that a price's screen, the table, the download and the charts all agree. The real server's prices, charts, advice and remarks are compared with it too, after drawn approvals, singly and in one go, retirements, corrections, restarts and changes to the borrowing and the seasons.
+- Against a slow, plain model (src/model.tests), on thousands of drawn books: the other ties between chains, the advice about what's missing and which prices it holds up, the averages, the chain's weight and the flags beside a waiting measurement, which ones the list says agree, and that a price's screen, the table, the download and the charts all agree. The real server's prices, charts, advice and remarks are compared with it too, after drawn approvals, singly and in one go, retirements, corrections, restarts and changes to the borrowing and the seasons.
 - That a visitor is refused everything but joining, signing in and resetting a password, and that no other reply gives an email address to anyone but a supervisor.
 - That someone else's change isn't approved before a warning, in drawn sittings at the Waiting screen (src/drawn_sittings.tests).
 - That a decision is refused if its screen was out of date, and that a name can't be listed twice with other spacing.

@@ -95,11 +95,17 @@ pub fn expect_comparisons(model: Model, listed: [Unapproved]) {
   unapproved = model.findings.filter(it => it.status is :waiting | :sent_back)
   expect listed.map(it => it.id) == unapproved.map(it => it.id)
   for index, sent in unapproved {
-    Comparison { benchmarks, surprise, is_seasonal } = listed[index].comparison
+    Comparison { benchmarks, chain_weight, surprise, is_seasonal } = listed[index].comparison
     legs = Market.all.filter_map(market => model.usual(sent, market))
     expect benchmarks.map(it => it.market) == legs.map(leg => Text(leg.source.title))
     for i, leg in legs {
       expect ends_with_quantity(benchmarks[i].average, kilograms([leg]), sent.unit?.name else "kg")
+    }
+
+    expect match (chain_weight, model.chain_beside(sent)) {
+      (some(shown), some(chain)) => ends_with_quantity(shown, kilograms(chain), "kg")
+      (none, none) => true
+      else => false
     }
 
     expect surprise == model.surprise(sent)

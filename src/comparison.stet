@@ -8,6 +8,7 @@ import ./conversion { Step }
 import ./fraction { Fraction }
 import ./lists
 import ./pools { Batch, Evidence, Pool, Thing }
+import ./rates
 import ./ratio { Ratio }
 import ./state { State }
 import ./wording
@@ -15,11 +16,15 @@ import ./wording
 // A market's figure for the day of the new measurement, as in "2.5 kg".
 pub data Benchmark { market: Text, average: Text }
 
-// A measurement is flagged if it's at least this far from its own market's approved average.
+// A measurement is flagged if it's at least this far from its own market's average or chain.
 const surprising_percent = 15
 
-// If it's flagged, `surprise` is how many percent above that it is, or is negative if it's below.
-pub data Comparison { benchmarks: List<Benchmark>, surprise: Int?, is_seasonal: Bool }
+pub data Comparison {
+  benchmarks: List<Benchmark>,
+  chain_weight: Text?,  // As in "100 kg", for a weighing whose own market has no benchmark.
+  surprise: Text?,      // As in "90% below", if it's flagged.
+  is_seasonal: Bool,
+}
 
 // `pool` is that of the measurement's crop.
 pub fn compare(db: State, pool: Pool, observation: Observation) -> Comparison {
@@ -32,8 +37,25 @@ pub fn compare(db: State, pool: Pool, observation: Observation) -> Comparison {
     })
   })
 
-  is_seasonal = pools.good_days_of(db, observation.subject.crop_id, thing) is not none
-  Comparison { benchmarks, surprise: surprise(alike, observation), is_seasonal }
+  var share = share_of_usual(alike, observation), chain_weight: Text? = none
+  if share is none and weight_by_own_chain(db, pool, observation) is some(kilograms) {
+    share = amount_in(:kilogram, observation).times(kilograms.inverse())
+    chain_weight = wording.quantity(db, kilograms, :kilogram)
+  }
+
+  Comparison {
+    benchmarks,
+    chain_weight,
+    surprise: if share is some(known) { surprise(known) } else { none },
+    is_seasonal: pools.good_days_of(db, observation.subject.crop_id, thing) is not none,
+  }
+}
+
+// The weight that a price of a weighing's own subject and day has, unless that's borrowed.
+fn weight_by_own_chain(db: State, pool: Pool, observation: Observation) -> Fraction? {
+  if observation.unit is not :kilogram { return none }
+  weight = try rates.weigh(db, pool.counting_on(observation.day), observation.subject)
+  if weight.is_borrowed { none } else { weight.kilograms }
 }
 
 // Whether its own market has a figure beside it, and it isn't flagged.
@@ -63,10 +85,11 @@ fn alike_in(pool: Pool, observation: Observation) -> List<Frozen<Batch>> {
     .filter(it => it.thing.measure_id == measure_id and it.thing.unit == unit)
 }
 
-fn surprise(alike: [Frozen<Batch>], observation: Observation) -> Int? {
-  share = try share_of_usual(alike, observation)
+// A chain can give so small a weight that the percentage wouldn't fit in an Int.
+fn surprise(share: Fraction) -> Text? {
   if not is_surprising(share) { return none }
-  (try share.times(Fraction(100)).rounded()) - 100
+  percent = share.times(Fraction(100)).rounded_in_full().sub_int(100)
+  "{percent.abs()}% {if percent.negative { "below" } else { "above" }}"
 }
 
 // It over its own market's figure, if there is one.

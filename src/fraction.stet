@@ -94,6 +94,9 @@ pub fn Fraction.rounded(self) -> Int? {
   quotient(@numerator, @denominator).to_int()
 }
 
+// The same, however large it is.
+pub fn Fraction.rounded_in_full(self) -> Integer { quotient(@numerator, @denominator) }
+
 // Writes it to three decimal places, or more if it takes that to show three digits.
 pub fn Fraction.digits(self) -> Text {
   var places = 3

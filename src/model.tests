@@ -174,8 +174,8 @@ fn Ratio.flipped_if(self, is_flipped: Bool) -> Ratio {
 }
 
 // Adds a half, and drops what's after the point.
-fn Ratio.nearest(self) -> Int? {
-  (try @top.mul_int(2).add(@bottom).div_rem_floor(@bottom.mul_int(2))).quotient.to_int()
+fn Ratio.nearest(self) -> Integer {
+  (@top.mul_int(2).add(@bottom).div_rem_floor(@bottom.mul_int(2)) else never).quotient
 }
 
 fn Ratio.roughly(self) -> F64 { @top.divide_to_float(@bottom) else never }
@@ -207,7 +207,7 @@ pub data Answer { per_kg: Cedis, is_borrowed: Bool }
 
 pub fn Model.answer(self, sale: Sale) -> Answer? {
   chain = try @chain(sale)
-  pesewas = try carried(ratio(sale.cost.units, 1), chain).nearest()
+  pesewas = try carried(ratio(sale.cost.units, 1), chain).nearest().to_int()
   if pesewas > 100 * 1_000_000_000 { return none }
   Answer {
     per_kg: Cedis.units(pesewas),
@@ -228,7 +228,7 @@ pub fn Model.history(self, sales: [Sale]) -> List<(time.Date, Answer)> {
   for day in sales.map(sale => sale.day).sorted() {
     answers = sales.filter(sale => sale.day == day).filter_map(sale => @answer(sale))
     if answers.is_empty() or points.any(point => point.0 == day) { continue }
-    mean = ratio(answers.sum(it => it.per_kg.units), answers.size).nearest() else never
+    mean = ratio(answers.sum(it => it.per_kg.units), answers.size).nearest().to_int() else never
     is_borrowed = answers.any(it => it.is_borrowed)
     points.push((day, Answer { per_kg: Cedis.units(mean), is_borrowed }))
   }
@@ -245,12 +245,22 @@ pub fn Model.usual(self, sent: Finding, market: Market) -> Leg? {
   if findings.is_empty() { none } else { Leg { to: sent.unit, source: market, findings } }
 }
 
-// How many percent above its own market's step it is, if that's 15 or more either way.
-pub fn Model.surprise(self, sent: Finding) -> Int? {
-  percent = carried(ratio(sent.amount.units, 10), [try @usual(sent, sent.goods.market)])
+// For a weighing whose market has no step for it, the local chain that a price would have.
+pub fn Model.chain_beside(self, sent: Finding) -> List<Leg>? {
+  if sent.unit is not none or @usual(sent, sent.goods.market) is not none { return none }
+  chain = try @chain(Sale { id: "", goods: sent.goods, cost: 1, day: sent.day })
+  if chain.all(leg => leg.source == sent.goods.market) { chain } else { none }
+}
+
+// How far it is from its own market's step or chain, if that's 15% or more either way.
+pub fn Model.surprise(self, sent: Finding) -> Text? {
+  legs: List<Leg> = @chain_beside(sent) else [try @usual(sent, sent.goods.market)]
+  percent = carried(ratio(sent.amount.units, 10), legs)
   is_near = percent.top.compare(percent.bottom.mul_int(85)) > 0
     and percent.top.compare(percent.bottom.mul_int(115)) < 0
-  if is_near { none } else { (percent.nearest() else never) - 100 }
+  if is_near { return none }
+  excess = percent.nearest().sub_int(100)
+  if excess.sign() > 0 { "{excess}% above" } else { "{excess.neg()}% below" }
 }
 
 pub fn Model.agrees(self, sent: Finding) -> Bool {

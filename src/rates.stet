@@ -10,7 +10,7 @@ import ./state { State }
 
 pub data Rate { per_kg: PerKilogram, is_borrowed: Bool }
 
-data Weight { kilograms: Fraction, is_borrowed: Bool }
+pub data Weight { kilograms: Fraction, is_borrowed: Bool }
 
 pub fn rate_of(db: State, quote: Quote) -> Rate? {
   // The figure comes from the chain for the price's own market, crop, measure and day, or there's
@@ -103,7 +103,7 @@ spec fn is_weight_on(db: State, subject: Subject, day: time.Date, weight: Weight
     and identical(weight, weight_on(db, subject, day))
 }
 
-fn weigh(db: State, counting: [Frozen<Batch>], subject: Subject) -> Weight? {
+pub fn weigh(db: State, counting: [Frozen<Batch>], subject: Subject) -> Weight? {
   claim (result is none) == (conversion.chain_in(db, counting, subject) is none)
 
   chain = try conversion.chain_in(db, counting, subject)

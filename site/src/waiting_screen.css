@@ -1,5 +1,5 @@
 .submission { display: flex; flex-wrap: wrap; align-items: start; gap: 1rem }
-.submission > .stack { --gap: .6rem; flex: 1 1 22rem }
+.submission > .stack { --gap: .6rem; flex: 1 1 22rem; overflow-wrap: anywhere }
 /* The look keeps a paragraph short, which would make the flag narrower than the remarks. */
 .submission .alert { max-width: none }
 .benchmarks { display: flex; flex-wrap: wrap; align-items: center; gap: .35rem; color: var(--muted-foreground) }

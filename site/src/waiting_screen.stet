@@ -98,16 +98,22 @@ table introduction(is_empty: Bool, is_seasonal: Bool) -> Str {
 }
 
 view Benchmarks(comparison: Comparison, market: Str) {
-  <p class="benchmarks">
-    {introduction(comparison.benchmarks.is_empty(), comparison.is_seasonal)}
-    for benchmark in comparison.benchmarks key benchmark.market {
-      <span class="badge" class.success={benchmark.market == market}>
-        "{benchmark.market} {benchmark.average}"
-      </span>
-    }
-  </p>
-  if comparison.surprise is some(percent) {
-    direction = if percent > 0 { "above" } else { "below" }
-    <p class="alert warning">"That's {percent.abs()}% {direction} the average in {market}."</p>
+  Comparison { benchmarks, chain_weight, surprise, is_seasonal } = comparison
+
+  if not benchmarks.is_empty() or chain_weight is none {
+    <p class="benchmarks">
+      {introduction(benchmarks.is_empty(), is_seasonal)}
+      for benchmark in benchmarks key benchmark.market {
+        <span class="badge" class.success={benchmark.market == market}>
+          "{benchmark.market} {benchmark.average}"
+        </span>
+      }
+    </p>
+  }
+  if chain_weight is some(weight) {
+    <p class="benchmarks">"{market}'s other measurements make it {weight}."</p>
+  }
+  if surprise is some(how_far) {
+    <p class="alert warning">"That's {how_far} {chain_weight else "the average in {market}"}."</p>
   }
 }
