@@ -1,5 +1,6 @@
 import test_tabs { css }
 import server/scenarios
+import ./january { January }
 import ./main { play }
 import ./team { Team, reader }
 
@@ -47,6 +48,34 @@ test "a crop's screen has its extremes for the period, and leads to the prices b
       == ["GH₵20.00 per tin", "GH₵24.00 per tin", "GH₵700.00 per sack, not weighed"]
     tab.click("GH₵24.00 per tin")
     expect tab.is_visible("Borrowed from Wa")
+  })
+}
+
+test "the cheapest and the dearest give their days, and say if they're borrowed" {
+  play(() => {
+    January { team, abena, .. } = January()
+    for market in ["Ho", "Wa"] {
+      _ = team.measure("{market} Tomato heap = 1 kg", "2027-01-08")
+    }
+
+    team.let_borrow("Tamale", "Ho")
+    _ = team.price("Tamale Tomato heap", 4, "2026-10-12")
+    _ = team.price("Ho Tomato heap", 12, "2027-01-07")
+    _ = team.price("Wa Tomato heap", 13, "2027-01-08")
+    tab = abena.open_tab("/crops/{team.id("Tomato")}")
+    expect tab.texts(css(".stats :is(dt, dd)")) == [
+      "Cheapest", "GH₵4.00", "Tamale", "Oct 12, 2026", "Borrowed",
+      "Dearest", "GH₵13.00", "Wa", "Jan 8",
+      "Difference", "GH₵9.00", "Across 3 markets, on different days",
+    ]
+
+    _ = team.price("Tamale Tomato heap", 11, "2027-01-08")
+    tab.reload()
+    expect tab.texts(css(".stats :is(dt, dd)")) == [
+      "Cheapest", "GH₵11.00", "Tamale", "Jan 8", "Borrowed",
+      "Dearest", "GH₵13.00", "Wa", "Jan 8",
+      "Difference", "GH₵2.00", "Across 3 markets",
+    ]
   })
 }
 
