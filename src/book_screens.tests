@@ -1,5 +1,8 @@
+import random
 import test_tabs { css }
 import server/scenarios
+import ../share/records { Cost }
+import ./drawn_books { one_of }
 import ./january { January }
 import ./main { play }
 import ./team { Team, reader }
@@ -76,6 +79,32 @@ test "the cheapest and the dearest give their days, and say if they're borrowed"
       "Dearest", "GH₵13.00", "Wa", "Jan 8",
       "Difference", "GH₵2.00", "Across 3 markets",
     ]
+  })
+}
+
+test "a figure that's singled out says all that its bar does" (seed: u64) {
+  play(() => {
+    team = Team()
+    var dice = random.new(seed)
+    _ = team.measure("Wa Maize tin = 2 kg")
+    for market in ["Ho", "Tamale"] {
+      team.let_borrow(market, "Wa")
+      if dice.below(2) == 0 { _ = team.measure("{market} Maize tin = 2 kg") }
+    }
+
+    for market in ["Ho", "Tamale", "Wa", one_of(edit dice, ["Ho", "Makola", "Wa"])] {
+      day = one_of(edit dice, ["2026-03-01", "2027-02-28", "2027-03-01"])
+      _ = team.price("{market} Maize tin", one_of(edit dice, [Cost(10), 12, 14]), day)
+    }
+
+    tab = team.ama.open_tab("/crops/{team.id("Maize")}?period=ever")
+    for (place, bar) in [(1, ".bars li:nth-child(1)"), (2, ".bars li:nth-child(3)")] {
+      expect tab.texts(css(".stats > :nth-child({place}) dd")).sorted()
+        == tab.texts(css("{bar} :is(.market, .borrowed, .number, .day)")).sorted()
+    }
+
+    days = tab.texts(css(".bars .day"))
+    expect tab.has_text(css(".stats"), "on different days") == (days[0] != days[2])
   })
 }
 
