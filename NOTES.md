@@ -67,6 +67,7 @@ These are about the measurements that count for the price's day. See "Seasons".
 - Such a price has a chain, so it's never called missing. It's "Check weight" in the table, in the table's filter, among a collector's latest prices and beside the bars, and "check weight" in the download. Its own screen says to check the measurements.
 - A market's price for a day is the average of that day's prices per kilogram. It's marked as borrowed if any of them is.
 - A market's bar shows its latest day, in the chosen period, that has a price per kilogram.
+- A crop's Cheapest and Dearest are two of its bars. Each gives its day, and says "Borrowed" if its bar is. If the two days differ, Difference says "on different days".
 - Beside the bars, a measure is "not weighed" only if its newest price in the period is missing.
 - A seasonal setting shows who last set it, and when. Its crop and its measure count as in use, and prices follow a change at once, past ones too.
 - A crop's measure that's already seasonal can't be made so again, but only changed. Saving the same days again counts as setting it.

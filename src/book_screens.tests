@@ -43,10 +43,17 @@ test "a crop's screen has its extremes for the period, and leads to the prices b
   play(() => {
     tab = team_with_prices().ama.open_tab("/")
     tab.click("Maize")
-    expect tab.texts(css("dd"))
-      == ["GH₵5.00", "Wa", "GH₵8.00", "Tamale", "GH₵3.00", "Across 3 markets"]
+    expect tab.texts(css("dd")) == [
+      "GH₵5.00", "Wa", "Mar 1",
+      "GH₵8.00", "Tamale", "Jan 30",
+      "GH₵3.00", "Across 3 markets, on different days",
+    ]
     tab.click("30 days")
-    expect tab.texts(css("dd")) == ["GH₵5.00", "Wa", "GH₵6.00", "Ho", "GH₵1.00", "Across 2 markets"]
+    expect tab.texts(css("dd")) == [
+      "GH₵5.00", "Wa", "Mar 1",
+      "GH₵6.00", "Ho", "Feb 19", "Borrowed",
+      "GH₵1.00", "Across 2 markets, on different days",
+    ]
     expect tab.texts(css(".sources a"))
       == ["GH₵20.00 per tin", "GH₵24.00 per tin", "GH₵700.00 per sack, not weighed"]
     tab.click("GH₵24.00 per tin")

@@ -2,10 +2,10 @@
 import icons { Icon }
 import ../../share/period { Period }
 import ../../src/account
-import ../../src/book { CropPrices, MarketPrices }
+import ../../src/book { CropPrices, DayPrice, MarketPrices }
 import ./layout { Shell }
 import ./market_bars { BarKey, MarketBars }
-import ./parts { cedis }
+import ./parts { SourceBadge, cedis, short_day }
 import ./trend_chart { TrendChart }
 
 view BookScreen(edit period: Period = :quarter) at "/" in Shell {
@@ -75,18 +75,33 @@ view CropScreen(id: Text, edit period: Period = :quarter) at "/crops/{id}" in Sh
 
 // It takes two markets with a price to have a cheapest and a dearest.
 view Extremes(markets: [MarketPrices]) {
-  live priced = markets.filter_map(market => market.latest.map(it => (market.name, it.rate.per_kg)))
+  live priced = markets.filter_map(market => market.latest.map(it => (market.name, it)))
 
   if @priced.size >= 2 {
     ((cheapest, low), (dearest, high)) = (@priced[0], @priced[@priced.size - 1])
     <dl class="stats">
-      <div><dt>"Cheapest"</dt><dd>{cedis(low)}</dd><dd>{cheapest}</dd></div>
-      <div><dt>"Dearest"</dt><dd>{cedis(high)}</dd><dd>{dearest}</dd></div>
+      <Extreme title="Cheapest" market={cheapest} price={low}/>
+      <Extreme title="Dearest" market={dearest} price={high}/>
       <div>
-        <dt>"Difference"</dt><dd>{cedis(high - low)}</dd><dd>"Across {@priced.size} markets"</dd>
+        <dt>"Difference"</dt>
+        <dd>{cedis(high.rate.per_kg - low.rate.per_kg)}</dd>
+        <dd>
+          "Across {@priced.size} markets"
+          if low.day != high.day { ", on different days" }
+        </dd>
       </div>
     </dl>
   }
+}
+
+view Extreme(title: Str, market: Str, price: DayPrice) {
+  <div>
+    <dt>{title}</dt>
+    <dd>{cedis(price.rate.per_kg)}</dd>
+    <dd>{market}</dd>
+    <dd>{short_day(price.day)}</dd>
+    if price.rate.is_borrowed { <dd><SourceBadge mark={:borrowed}/></dd> }
+  </div>
 }
 
 view PeriodPicker(edit period: Period) {
