@@ -1,4 +1,4 @@
-import test_tabs { css }
+import test_tabs { BrowserTab, css }
 import server/scenarios { TestClient }
 import ./january { January }
 import ./main { play }
@@ -20,6 +20,30 @@ test "the table has the approved measurements, newest first, and no others" {
     expect tab.texts(css("tbody tr > *"))
       == ["1 tin weighs 2.5 kg", "Maize", "Ho", "Feb 1, 2027", "ama", "In force"]
   })
+}
+
+test "a search finds an amount and either unit, but not the verb between them" {
+  play(() => {
+    January { team, abena, .. } = January()
+    for words in ["Wa Maize tin = 2.5 kg", "Wa Maize sack = 40 tin", "Ho Maize tin = 0.025 sack"] {
+      _ = team.measure(words, "2027-01-08")
+    }
+
+    (weighing, tins, sacks) =
+      ("1 tin weighs 2.5 kg", "1 sack holds 40 tins", "1 tin holds 0.025 sacks")
+    tab = abena.open_tab("/measurements")
+    expect found(tab, "tin") == [sacks, tins, weighing, weighing]
+    expect found(tab, "sack") == [sacks, tins]
+    expect found(tab, "40+tins") == [tins]
+    expect found(tab, "2.5+kg") == [weighing, weighing]
+    expect found(tab, "Ho") == [sacks, weighing] and not tab.is_visible("Wa")
+    expect found(tab, "weighs") == []
+  })
+}
+
+fn found(tab: BrowserTab, search: Str) -> List<Text> {
+  tab.visit("/measurements?search={search}")
+  tab.texts(css(".row-link"))
 }
 
 test "a supervisor follows a price to a bad weighing and retires it, which moves the price" {
