@@ -12,6 +12,7 @@ import ../share/records {
 import ./agreement
 import ./book
 import ./gaps
+import ./measurements
 import ./model { Crop, Finding, Goods, Market, Measure, Model, Sale, Status, kilograms, today }
 import ./price_list
 import ./state {
@@ -46,6 +47,21 @@ test "each choice of the table's filter gives just the prices that are called th
     query = Query { filter: "chain:{label.lower_ascii().replace(" ", "_")}" }
     expect price_list.page(ama, db, query).rows.map(it => it.id)
       == agreement.newest_first(model).filter(it => model.label(it) == label).map(it => it.id)
+  }
+}
+
+test "a search finds just the approved measurements that show its word" (seed: u64) {
+  (db, ama) = (saved(drawn_book(seed)), backend.fake_user("ama"))
+  rows = measurements.page(ama, db, Query { page_size: 50 }).rows
+  shown = rows.map(row => {
+    [_, measure, _, amount, unit] = row.finding.split(' ').list() else panic("it has five words")
+    Text("{measure} {amount} {unit} {row.names.crop} {row.names.market} {row.collector}")
+      .lower_ascii()
+  })
+
+  for word in Set.of(shown.flat_map(line => line.split(' ').list().map(it => Text(it)))) {
+    found = measurements.page(ama, db, Query { search: word, page_size: 50 }).rows
+    for index, row in rows { expect found.has(row) == shown[index].contains(word) }
   }
 }
 
