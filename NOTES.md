@@ -87,6 +87,7 @@ These are about the measurements that count for the price's day. See "Seasons".
 - A change that's undone is still warned of, unless it was undone before the screen had it. Reloading the screen, or coming back to it from another, opens it afresh.
 - A seasonal measurement's screen suggests retiring it only if it's wrong, and says that an old one still serves the prices of its own time. That goes by the settings as they are now. Any other's suggests it for one that's out of date too.
 - Prices are in cedis, from 0.01 to 1,000,000. A measurement is from 0.001 to 10,000. Days are Ghana's, which are UTC's, from the year 2000 on.
+- A search of the approved measurements looks at each one's market, crop, collector and note, and at its amount and both its units as they're shown. It leaves out "holds", "weighs" and the "1" that each begins with.
 - A table's search, filters and order are refused if they come to over 20,000 bytes, which is about 500 ticked boxes.
 - Two names in one list can't differ only in capitals, spacing or invisible characters. Renaming is for spelling: the records keep pointing at the same market, crop or measure, so no price per kilogram changes.
 - A change of a person's name isn't recorded. All their past work shows the new name.

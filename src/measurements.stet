@@ -38,7 +38,13 @@ export query page(_user: User, db: State, query: Query) -> ServerPage<Approved> 
     if not sieve.allows_subject(saved.observation.subject) { continue }
     row = describe(db, stored.key(), saved)
     status = if row.retired is none { "in_force" } else { "retired" }
-    if sieve.allows_kind(status) and sieve.finds(row.names, row.collector, row.note) {
+    quantity: Text = if sieve.has_search() {
+      wording.found_quantity(db, saved.observation)
+    } else {
+      ""
+    }
+
+    if sieve.allows_kind(status) and sieve.finds(row.names, row.collector, row.note, quantity) {
       rows.push(row)
     }
   }

@@ -33,8 +33,11 @@ pub fn Sieve.allows_kind(self, kind: Str) -> Bool { allows(@kinds, kind) }
 // A filter with nothing ticked lets every row through.
 fn allows(ticked: Set<Text>, value: Str) -> Bool { ticked.is_empty() or ticked.has(value) }
 
-pub fn Sieve.finds(self, names: Names, collector: Str, note: Str) -> Bool {
-  if @words.is_empty() { return true }
-  folded = text_search.fold("{names.market} {names.crop} {names.measure} {collector} {note}")
+pub fn Sieve.has_search(self) -> Bool { not @words.is_empty() }
+
+// `quantity` is what a measurement came to, as in "40 tins".
+pub fn Sieve.finds(self, names: Names, collector: Str, note: Str, quantity: Str = "") -> Bool {
+  if not @has_search() { return true }
+  folded = text_search.fold("{names.market} {names.crop} {names.measure} {quantity} {collector} {note}")
   @words.all(word => folded.contains(word))
 }

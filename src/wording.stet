@@ -43,6 +43,11 @@ pub fn finding(db: State, observation: Observation, as_of: Moment? = none) -> Te
   )
 }
 
+// The end of its finding.
+pub fn found_quantity(db: State, observation: Observation) -> Text {
+  quantity(db, arithmetic.amount_in(observation.unit, observation), observation.unit)
+}
+
 // As in "1 tin weighs 2.5 kg" or "1 sack holds 40 tins".
 pub fn figure(db: State, found: Figure, as_of: Moment? = none) -> Text {
   verb = if found.unit is :kilogram { "weighs" } else { "holds" }
