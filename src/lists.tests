@@ -1,8 +1,10 @@
 import test_tabs { css }
 import server/scenarios { anonymous }
 import ./account { signed_in }
+import ./january { January }
 import ./main { play }
 import ./people { invited }
+import ./renames
 
 with scenarios
 
@@ -66,6 +68,26 @@ test "a crop can't be listed again with other spacing" {
     name: Name = each("Sweetpotato", "Sweet\u{a0}potato", "Sweet potato\u{200b}")
     expect supervisor.send(Server.lists.add(:crop, name)) fails e
       and e.message == "There's already a crop called Sweet potato."
+  })
+}
+
+test "a blank or a control character doesn't make a new name, or a name at all" {
+  play(() => {
+    January { team, esi, .. } = January()
+    names: [Name] = ["Maize\u{2800}", "Maize\u{1}", "Maize\u{7f}"]
+    for name in names {
+      refusal = "There's already a crop called Maize."
+      expect esi.send(Server.lists.add(:crop, name)) fails e and e.message == refusal
+      expect esi.send(Server.lists.rename(team.id("Rice"), Edit.of("Rice", name))) fails e
+        and e.message == refusal
+    }
+
+    expect esi.send(Server.lists.add(:market, "\u{2800}")) fails e and e.message == "Enter a name."
+    expect esi.send(Server.lists.all()) == team.catalog
+    expect esi.send(Server.renames.by_entry()).all((_, history) => history.is_empty())
+
+    esi.send(Server.lists.add(:measure, "Ɔlɔnka"))
+    expect esi.send(Server.lists.all()).measures.any(it => it.name == "Ɔlɔnka")
   })
 }
 
