@@ -91,22 +91,37 @@ test "a blank or a control character doesn't make a new name, or a name at all" 
   })
 }
 
+// All that's assigned and isn't printable, all that Unicode says to ignore, and the symbols that
+// are drawn as nothing.
+fn blanks() -> List<Char> {
+  List.filled_by(0x110000, code => Char.of(code)).filter_map(char => char).filter(char => {
+    is_in_use = unicode.category(char) is not :unassigned | :private_use
+    (is_in_use and not unicode.is_printable(char))
+      or unicode.is_default_ignorable(char)
+      or " \u{2800}\u{fffc}\u{1d159}".contains("{char}")
+  })
+}
+
+test "no name is made of blanks alone" {
+  for blank in blanks() {
+    if Name.of("{blank} {blank}") is some(name) {
+      expect unique_listing(State {}, "first", :crop, name) fails _
+    }
+  }
+}
+
 test "no space or invisible character makes a new name, wherever it is, and a letter does" {
   var db = State {}
   db.listings.insert("first", Listing { kind: :crop, name: "Kontomire" })
-  blanks = List
-    .filled_by(0x10000, code => Char.of(code))
-    .filter_map(char => char)
-    .filter(char => char.is_space() or unicode.is_default_ignorable(char))
   (before, after) = each(("", "kontomire"), ("KONTO", "mire"), ("Kontomire", ""))
-  for blank in blanks {
+  for blank in blanks() {
     name: Name = "{before}{blank}{after}"
     expect unique_listing(db, "second", :crop, name) fails _
     expect unique_listing(db, "first", :crop, name).kind == :crop
     expect unique_listing(db, "second", :market, name).kind == :market
   }
 
-  for letter in "aɛɔé2".chars {
+  for letter in "aɛɔé2\u{2801}".chars {
     name: Name = "{before}{letter}{after}"
     expect unique_listing(db, "second", :crop, name).name == name
   }
