@@ -89,7 +89,8 @@ These are about the measurements that count for the price's day. See "Seasons".
 - Prices are in cedis, from 0.01 to 1,000,000. A measurement is from 0.001 to 10,000. Days are Ghana's, which are UTC's, from the year 2000 on.
 - A search of the approved measurements looks at each one's market, crop, collector and note, and at its amount and both its units as they're shown. It leaves out "holds", "weighs" and the "1" that each begins with.
 - A table's search, filters and order are refused if they come to over 20,000 bytes, which is about 500 ticked boxes.
-- Two names in one list can't differ only in capitals, spacing or invisible characters. Renaming is for spelling: the records keep pointing at the same market, crop or measure, so no price per kilogram changes.
+- Two names in one list can't differ only in capitals, spacing or invisible characters, and a name can't have nothing else. Control characters and the blank Braille character count as invisible. A book that already has such names keeps them until they're renamed or removed.
+- Renaming is for spelling: the records keep pointing at the same market, crop or measure, so no price per kilogram changes.
 - A change of a person's name isn't recorded. All their past work shows the new name.
 - Saving the same name again isn't a rename, even with spare spaces. Changing a capital is.
 - The Lists screen shows each entry's renames to everyone, oldest first. A measurement shows those of its market, its crop and its measures that were made on or after the day it was measured: while it's unapproved, on its own screen, and in a price's working.

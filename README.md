@@ -19,6 +19,7 @@ Inviting and joining both need mail. With SMTP=log the server prints each mail a
 
 ## What it can't stop
 - **Renaming one crop as another.** Only a person can tell a spelling from another crop, so a supervisor can rename Maize to Yam, and its weighings then count as yam's. The same goes for markets and measures. Each rename is shown on the Lists screen, and on the measurements from that day or before. Any that were made before the app kept them are unknown.
+- **Names that only look alike.** A list refuses a name that differs from another only in capitals, spacing or invisible characters. It doesn't catch letters of other alphabets, so "Maize" with a Cyrillic "а" can be listed beside Maize.
 - **Starting a measurement again.** One that's withdrawn and typed in anew starts with no remarks.
 - **Two people with one name.** Supervisors tell them apart by email address, on the People screen and on unapproved measurements. A change of a person's name shows on all their past work, and no record is kept of it.
 
@@ -101,7 +102,8 @@ It's only tested that the Waiting list leaves none out, and that the other repli
 - Against a slow, plain model (src/model.tests), on thousands of drawn books: the other ties between chains, the advice about what's missing and which prices it holds up, the averages, the chain's weight and the flags beside a waiting measurement, which ones the list says agree, and that a price's screen, the table, the download and the charts all agree. The real server's prices, charts, advice and remarks are compared with it too, after drawn approvals, singly and in one go, retirements, corrections, restarts and changes to the borrowing and the seasons.
 - That a visitor is refused everything but joining, signing in and resetting a password, and that no other reply gives an email address to anyone but a supervisor.
 - That someone else's change isn't approved before a warning, in drawn sittings at the Waiting screen (src/drawn_sittings.tests).
-- That a decision is refused if its screen was out of date, and that a name can't be listed twice with other spacing.
+- That a decision is refused if its screen was out of date.
+- That a name can't be listed twice with other spacing or invisible characters, and that a book which already has such names still opens (test/blank_names.py).
 - That neither a long search nor a backlog of waiting measurements slows the book (test/large_book.py).
 - That Book, Prices and Missing each answer within two seconds, with three years of weekly prices and seasonal weighings (test/seasonal_book.py).
 - That one press approves three years of weekly weighings, 11,160 of them (test/long_backlog.py).

@@ -82,10 +82,13 @@ export mutation remove(user: User, edit db: State, seen: Seen<Entry>) {
   db.listings.remove(id)
 }
 
-// Tidies the spaces in a name, and refuses it if anything else in its list has it.
+// Tidies the spaces in a name, and refuses it if it shows nothing, or if anything else in its list
+// has it. A book may already have such a name, so neither Name nor the index can rule them out.
 fn unique_listing(db: State, id: Str, kind: Kind, typed: Name) -> Listing {
   words = unicode.trim(typed).words().list().map(word => Text(word))
   name = Name.of(words.join(" ")) else fail calls.invalid("Enter a name.")
+  if db.listings.get(id)?.name == name { return Listing { kind, name } }
+  if spelling(name).is_empty() { fail calls.invalid("Enter a name.") }
   others = entries(db, kind).filter(entry => entry.id != id)
   if others.first_where(other => spelling(other.name) == spelling(name)) is some(twin) {
     fail calls.invalid("There's already a {kind.name} called {twin.name}.")
@@ -98,8 +101,17 @@ fn unique_listing(db: State, id: Str, kind: Kind, typed: Name) -> Listing {
 fn spelling(name: Str) -> Text {
   var visible = ""
   for char in name.chars {
-    if not char.is_space() and not unicode.is_default_ignorable(char) { visible.push_char(char) }
+    if not is_invisible(char) { visible.push_char(char) }
   }
 
   unicode.name_key(visible)
+}
+
+// Unicode calls the blank Braille cell, the stand-in for an object and the null notehead symbols,
+// though they draw nothing.
+fn is_invisible(char: Char) -> Bool {
+  char.is_space()
+    or unicode.is_default_ignorable(char)
+    or unicode.category(char) is :control | :format
+    or char is '\u{2800}' | '\u{fffc}' | '\u{1d159}'
 }
