@@ -54,8 +54,9 @@ pub fn compare(db: State, pool: Pool, observation: Observation) -> Comparison {
 // The weight that a price of a weighing's own subject and day has, unless that's borrowed.
 fn weight_by_own_chain(db: State, pool: Pool, observation: Observation) -> Fraction? {
   if observation.unit is not :kilogram { return none }
-  weight = try rates.weigh(db, pool.counting_on(observation.day), observation.subject)
-  if weight.is_borrowed { none } else { weight.kilograms }
+  market_id = observation.subject.market_id
+  own = pool.counting_on(observation.day).filter(it => it.thing.market_id == market_id)
+  rates.weigh(db, own, observation.subject)?.kilograms
 }
 
 // Whether its own market has a figure beside it, and it isn't flagged.
