@@ -22,11 +22,15 @@ Inviting and joining both need mail. With SMTP=log the server prints each mail a
 - **Names that only look alike.** A list refuses a name that differs from another only in capitals, spacing or invisible characters. It doesn't catch letters of other alphabets, so "Maize" with a Cyrillic "а" can be listed beside Maize.
 - **Starting a measurement again.** One that's withdrawn and typed in anew starts with no remarks.
 - **Two people with one name.** Supervisors tell them apart by email address, on the People screen and on unapproved measurements. A change of a person's name shows on all their past work, and no record is kept of it.
+- **Wrong weighings that agree.** Repeated weighings, small steps away from the figure, and one that was sent back and corrected by a gram can all agree.
+- **A flood of waiting measurements.** There's no limit on them, and some 100,000 can stop the Waiting and Missing lists from loading.
+- **A slow list in a large book.** With seasons, 100,000 prices take about three seconds to list.
+- **A disabled supervisor's invitations.** They work until they're withdrawn.
 
 ## What's proved, and what's tested
 
 These limits go for all the proofs below:
-- They're about the server. Everything on the page is only tested, and so are signing in and who has which role.
+- All but one are about the server. The rest of the page is only tested, and so are signing in and who has which role.
 - They say what a change can't do, and not that it goes through. That people can do what they're allowed to is only tested.
 - They know a crop, a market, a measure or a person by its id, and not by the name that's shown. See "What it can't stop".
 - They take it for granted that Stet's store and libraries work as they say. They say nothing of a call that panics or runs out of memory or time.
@@ -52,7 +56,7 @@ Which renames and remarks each screen shows is only tested.
 - One agrees if it's waiting, wasn't sent again unchanged, and is less than 15% from its own market's figure. That figure is the exact average of the market's measurements of the same thing that count on its day. So a weighing that has only a chain beside it never agrees.
 - An approval, of one or of many, is refused unless the page sends each one's latest figures and number of remarks. For many, the page sends a SHA-256 fingerprint of them, and two lists are taken never to share one.
 
-That doesn't prove that the supervisor has read those figures, since the Waiting screen updates by itself. So the page stops the first press after someone else's change, which is only tested.
+That doesn't prove that the supervisor has read those figures, since the Waiting screen updates by itself. So the page stops the first press after someone else's change. It's proved (site/src/changes.stet) that when the page takes in a new list, it notes each new measurement, and each change to another person's waiting one, and drops no such note from before. That a note stops the press, and lasts until it has, is only tested. The page can't note a change that was undone before it had it.
 
 It's only tested that the fingerprint covers every field, that the flags and the numbers shown are right, and that a crash or a disk failure never leaves a press half done.
 
@@ -108,7 +112,7 @@ It's only tested that the Waiting list leaves none out, and that the other repli
 - That Book, Prices and Missing each answer within two seconds, with three years of weekly prices and seasonal weighings (test/seasonal_book.py).
 - That one press approves three years of weekly weighings, 11,160 of them (test/long_backlog.py).
 - Accounts and roles, people acting at once, lost replies, restarts and crashes.
-- Everything on the page, including where each bar and point is drawn, the tables' sorting and filters, and that an unsent record is kept under its own day.
+- The rest of the page, including where each bar and point is drawn, the tables' sorting and filters, and that an unsent record is kept under its own day.
 - That a book from before renames, earlier remarks and seasons were kept still opens (test/old_book.py). Once it has any of them, the older server won't start on it.
 - "Starting it", on the built server, as far as a collector and a reader signing in (test/first_start.py).
 

@@ -1,5 +1,7 @@
 # Reviews
 
+Bugs 1, 3 and 4 below have been fixed, and so have the cases in questions 7 and 8. The owner has settled the other points, which need no change.
+
 ## 8 January 2027, at 1a2ebe1
 
 Two bugs, both in when the Waiting screen stops a press. I found no wrong price, lost data or leak.
