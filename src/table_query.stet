@@ -38,6 +38,7 @@ pub fn Sieve.has_search(self) -> Bool { not @words.is_empty() }
 // `quantity` is what a measurement came to, as in "40 tins".
 pub fn Sieve.finds(self, names: Names, collector: Str, note: Str, quantity: Str = "") -> Bool {
   if not @has_search() { return true }
-  folded = text_search.fold("{names.market} {names.crop} {names.measure} {quantity} {collector} {note}")
+  folded =
+    text_search.fold("{names.market} {names.crop} {names.measure} {quantity} {collector} {note}")
   @words.all(word => folded.contains(word))
 }
