@@ -1,7 +1,8 @@
 # Notes
 
 ## Open questions
-None.
+- Should rule 26 cover a change that's undone before the screen has had it, as while its tab is hidden? It doesn't now, since the supervisor approves just what the screen showed all along. It would take a saved count of each measurement's corrections.
+- Should it cover a card's own Approve on a measurement that arrived while the screen was open? That isn't stopped unless it has changed since, as there was no earlier figure to mistake it for. The button is.
 
 ## Rules that always hold
 
@@ -84,7 +85,7 @@ These are about the measurements that count for the price's day. See "Seasons".
 - If a weighing's own market has no such figure, but a price of that market, crop, measure and day would have a local chain, its card gives that chain's weight, and doesn't say that no market has a figure. It's flagged if it's 15% or more from that. A chain that borrows isn't used, and a count isn't set beside a chain.
 - Rule 2 holds for "Approve the 68 that agree" too. If someone else has changed which ones agree, or their figures or remarks, since the supervisor opened the screen, the press approves none and says so. They can then press again. A new measurement doesn't stop a press unless it agrees. Nor do their own decisions on that screen, but one in another tab may stop it once.
 - A card's own Approve is stopped once if someone else has corrected it, sent it back or sent it again since the card appeared. The card and the button each give their own warning.
-- A change that's undone is still warned of, unless it was undone before the screen had it. Reloading the screen, or coming back to it from another, opens it afresh.
+- A change that the screen has shown is warned of even if it's undone. Reloading the screen, or coming back to it from another, opens it afresh.
 - A seasonal measurement's screen suggests retiring it only if it's wrong, and says that an old one still serves the prices of its own time. That goes by the settings as they are now. Any other's suggests it for one that's out of date too.
 - Prices are in cedis, from 0.01 to 1,000,000. A measurement is from 0.001 to 10,000. Days are Ghana's, which are UTC's, from the year 2000 on.
 - A search of the approved measurements looks at each one's market, crop, collector and note, and at its amount and both its units as they're shown. It leaves out "holds", "weighs" and the "1" that each begins with.
