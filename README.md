@@ -6,7 +6,9 @@ A heap shrinks in the lean season. So in Settings, under Seasons, a supervisor c
 
 Most weighings are close to the last. So on the Waiting screen, one button lets a supervisor approve all those that agree with their own market's figure, and leaves the odd ones to be looked at.
 
-NOTES.md has the rules, and the questions that are still open.
+A price counts as soon as it's recorded, and only measurements wait for approval. A supervisor's own wait like any other, and they may approve those themselves.
+
+NOTES.md has the rules.
 
 ## Starting it
 
@@ -23,6 +25,8 @@ Inviting and joining both need mail. With SMTP=log the server prints each mail a
 - **Starting a measurement again.** One that's withdrawn and typed in anew starts with no remarks.
 - **Two people with one name.** Supervisors tell them apart by email address, on the People screen and on unapproved measurements. A change of a person's name shows on all their past work, and no record is kept of it.
 - **Wrong weighings that agree.** Repeated weighings, small steps away from the figure, and one that was sent back and corrected by a gram can all agree.
+- **A shift that hides behind a supervisor's own approval.** If someone retires a measurement or changes a season just as that approval goes through, it may not stop "Approve the 68 that agree".
+- **An old change, when nothing is being approved.** Send back, Discard, Withdraw and the deletes may forget a change after ten minutes, and go through with no warning.
 - **A flood of waiting measurements.** There's no limit on them, and some 100,000 can stop the Waiting and Missing lists from loading.
 - **A slow list in a large book.** With seasons, 100,000 prices take about three seconds to list.
 - **A disabled supervisor's invitations.** They work until they're withdrawn.
