@@ -42,14 +42,14 @@ test "only a supervisor can tell what someone's email address is" with scenarios
     supervisor = team.supervisor
     _ = worlds.secretly_either(
       owner: supervisor,
-      outsiders: [team.ama, anonymous()],
+      outsiders: [team.collector, anonymous()],
       () => supervisor.post_call(Server.people.invite("Aba", "abena@example.com", :reader)),
       () => supervisor.post_call(Server.people.invite("Aba", "aba@example.com", :reader)),
     )
     add_records(team)
-    _ = team.ama.send(Server.book.of_crop(team.id("Maize"), :ever))
-    expect team.ama.send(Server.borrowing.allow(team.id("Ho"), team.id("Wa"))) fails _
-    expect team.ama.send(Server.review.approve_agreeing(as_shown([]))) fails _
+    _ = team.collector.send(Server.book.of_crop(team.id("Maize"), :ever))
+    expect team.collector.send(Server.borrowing.allow(team.id("Ho"), team.id("Wa"))) fails _
+    expect team.collector.send(Server.review.approve_agreeing(as_shown([]))) fails _
   })
 }
 
@@ -60,12 +60,12 @@ test "a collector's work doesn't give their email address away" with scenarios {
     (team, yaw) = (Team(), reader())
     _ = worlds.secretly_either(
       owner: team.supervisor,
-      outsiders: [team.ama, copy yaw, anonymous()],
+      outsiders: [team.collector, copy yaw, anonymous()],
       () => work_as_kofi(team, "kofi"),
       () => work_as_kofi(team, "addo"),
     )
     add_records(team)
-    for outsider in [team.ama, yaw] {
+    for outsider in [team.collector, yaw] {
       expect outsider.send(Server.borrowing.allow(team.id("Ho"), team.id("Wa"))) fails _
       expect outsider.send(Server.review.approve_agreeing(as_shown([]))) fails _
     }
@@ -75,7 +75,7 @@ test "a collector's work doesn't give their email address away" with scenarios {
 // `mailbox` is the part of his address before the @.
 fn work_as_kofi(team: Team, mailbox: account.UserName) -> Reply {
   (kofi, id) = invited(mailbox, :collector)
-  (kofis, words) = (Team { ..team, ama: kofi }, "Ho Maize tin = 9 kg")
+  (kofis, words) = (team.by(kofi), "Ho Maize tin = 9 kg")
   _ = (kofis.price("Ho Maize tin", 20), kofis.measure(words), kofis.submit(words))
   team.supervisor.post_call(Server.people.rename(id, Edit.of(mailbox, "Kofi Addo")))
 }
@@ -89,17 +89,17 @@ test "another collector can't tell what an unapproved measurement says" with sce
     // This price's gap stays open to the end, and just one of the two secrets would fill it.
     _ = (team.price("Wa Gari sack", 600), team.measure("Wa Gari tin = 2 kg"))
     _ = worlds.secretly_either(
-      owner: team.ama,
+      owner: team.collector,
       outsiders: [copy kofi, anonymous()],
-      () => team.ama.post_call(
+      () => team.collector.post_call(
         Server.submissions.submit(team.observation("Tamale Maize tin = 3 kg"))
       ),
-      () => team.ama.post_call(
+      () => team.collector.post_call(
         Server.submissions.submit(team.observation("Wa Gari sack = 37 tin"))
       ),
     )
     _ = kofi.send(Server.book.of_crop(team.id("Maize"), :ever))
-    add_records(Team { ..team, ama: kofi })
+    add_records(team.by(kofi))
   })
 }
 
@@ -114,7 +114,7 @@ fn set_up_users(name: Str) -> Customer {
   member = collector(name)
   (leaver, leaver_id) = invited("left-{name}", :supervisor)
   supervisor.send(Server.lists.add_usual())
-  team = Team { supervisor, ama: member, catalog: supervisor.send(Server.lists.all()) }
+  team = Team { supervisor, collector: member, catalog: supervisor.send(Server.lists.all()) }
   add_records(team)
   Customer {
     people: [member],
@@ -136,12 +136,12 @@ fn set_up_users(name: Str) -> Customer {
 fn add_records(team: Team) {
   quote = team.quote("Tamale Maize tin", 15)
   (kept, deleted) = (team.price("Tamale Maize tin", 15), team.price("Tamale Maize tin", 15))
-  _ = team.ama.send(Server.prices.correct(kept, Edit.of(quote, quote)))
-  team.ama.send(Server.prices.delete(deleted, Seen.of(quote)))
+  _ = team.collector.send(Server.prices.correct(kept, Edit.of(quote, quote)))
+  team.collector.send(Server.prices.delete(deleted, Seen.of(quote)))
 
   words = "Tamale Maize tin = 2.5 kg"
   weighed = team.observation(words)
-  _ = team.ama.send(Server.submissions.correct(team.submit(words), Edit.of(weighed, weighed)))
-  team.ama.send(Server.submissions.withdraw(team.submit(words), Seen.of(weighed)))
-  _ = team.ama.send(Server.measurements.one(team.measure(words)))
+  _ = team.collector.send(Server.submissions.correct(team.submit(words), Edit.of(weighed, weighed)))
+  team.collector.send(Server.submissions.withdraw(team.submit(words), Seen.of(weighed)))
+  _ = team.collector.send(Server.measurements.one(team.measure(words)))
 }

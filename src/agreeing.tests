@@ -13,15 +13,13 @@ import ./workings
 
 with scenarios
 
-const today = "2027-01-08"
-
 // Has Ama send in a weighing of a tin of maize in Ho, and returns its id.
 pub fn weigh(book: January, kilograms: Str) -> Text {
-  book.team.submit("Ho Maize tin = {kilograms} kg", today)
+  book.team.submit("Ho Maize tin = {kilograms} kg")
 }
 
 pub fn weighing(book: January, kilograms: Str) -> Observation {
-  book.team.observation("Ho Maize tin = {kilograms} kg", today)
+  book.team.observation("Ho Maize tin = {kilograms} kg")
 }
 
 // What the book's one price comes to, for a kilogram.
@@ -92,7 +90,7 @@ test "none is approved if those that agree aren't just the ones that the supervi
       }
       :joined => _ = weigh(book, "2.6")
       :approved => yaw.send(Server.review.approve(id, as_read(sent)))
-      :outdone => _ = book.team.measure("Ho Maize tin = 2.2 kg", today)  // Now 2.8 kg is flagged.
+      :outdone => _ = book.team.measure("Ho Maize tin = 2.2 kg")  // Now 2.8 kg is flagged.
     }
 
     left = unapproved_ids(book)

@@ -97,8 +97,7 @@ test "one with no figure of its own, or that's sent back or unchanged, doesn't a
     book = January()
     January { team, ama, esi, .. } = book
     team.let_borrow("Wa", "Ho")
-    others =
-      ["Wa Maize tin = 2.5 kg", "Ho Rice tin = 2.5 kg"].map(it => team.submit(it, "2027-01-08"))
+    others = ["Wa Maize tin = 2.5 kg", "Ho Rice tin = 2.5 kg"].map(it => team.submit(it))
     [corrected_id, unchanged_id] = ["2.6", "2.55"].map(kilograms => {
       id = weigh(book, kilograms)
       esi.send(Server.review.send_back(id, Seen.of(weighing(book, kilograms)), "Was it dry?"))
@@ -150,7 +149,7 @@ test "the page and the server have one fingerprint for a count with an odd note"
   play(() => {
     book = January()
     _ = book.team.measure("Ho Maize tin = 0.025 sack", "2027-01-07")
-    count = book.team.observation("Ho Maize sack = 41.5 tin", "2027-01-08")
+    count = book.team.observation("Ho Maize sack = 41.5 tin")
     note = "Ɛyɛ \"dry\" \\ <b>\n🌽"
     _ = book.ama.send(Server.submissions.submit(Observation { ..count, note }))
     press_and_confirm(book.esi.open_tab(waiting))

@@ -10,7 +10,6 @@ import ./warnings { on_card }
 with scenarios, test_tabs
 
 const waiting = "/measurements/waiting"
-const today = "2027-01-08"
 
 // What the cards say beside their own figures.
 fn notices(tab: BrowserTab) -> List<Text> { tab.texts(css(".submission .stack > p")) }
@@ -18,9 +17,7 @@ fn notices(tab: BrowserTab) -> List<Text> { tab.texts(css(".submission .stack > 
 // In Wa, a sack of Maize holds 40 tins of 2.5 kg.
 fn book_with_sacks() -> January {
   book = January()
-  for words in ["Wa Maize tin = 2.5 kg", "Wa Maize sack = 40 tin"] {
-    _ = book.team.measure(words, today)
-  }
+  for words in ["Wa Maize tin = 2.5 kg", "Wa Maize sack = 40 tin"] { _ = book.team.measure(words) }
 
   book
 }
@@ -28,8 +25,8 @@ fn book_with_sacks() -> January {
 test "a first weighing is flagged from 15% off its market's chain, and is only approved singly" {
   play(() => {
     January { team, esi, .. } = book_with_sacks()
-    sack = [team.price("Wa Maize sack", 800, today)]
-    for weight in [10, 85, 90, 115] { _ = team.submit("Wa Maize sack = {weight} kg", today) }
+    sack = [team.price("Wa Maize sack", 800)]
+    for weight in [10, 85, 90, 115] { _ = team.submit("Wa Maize sack = {weight} kg") }
 
     tab = esi.open_tab(waiting)
     known: Text = "Wa's other measurements make it 100 kg."
@@ -51,13 +48,9 @@ test "a first weighing is flagged from 15% off its market's chain, and is only a
 test "other markets' figures stay beside the chain, and a count isn't set beside one" {
   play(() => {
     January { team, esi, .. } = book_with_sacks()
-    for words in ["Ho Maize sack = 10 kg", "Wa Maize cup = 0.5 kg"] {
-      _ = team.measure(words, today)
-    }
+    for words in ["Ho Maize sack = 10 kg", "Wa Maize cup = 0.5 kg"] { _ = team.measure(words) }
 
-    for words in ["Wa Maize sack = 10 kg", "Wa Maize sack = 7 cup"] {
-      _ = team.submit(words, today)
-    }
+    for words in ["Wa Maize sack = 10 kg", "Wa Maize sack = 7 cup"] { _ = team.submit(words) }
 
     expect notices(esi.open_tab(waiting)) == [
       "Approved so far: Ho 10 kg",
@@ -79,8 +72,8 @@ test "the chain is that of the weighing's own day, and never one that borrows" {
     for day in ["2026-02-10", "2026-09-01"] { _ = team.submit("Makola Tomato basket = 12 kg", day) }
 
     team.let_borrow("Tamale", "Ho")
-    _ = team.measure("Tamale Maize sack = 40 tin", today)
-    _ = team.submit("Tamale Maize sack = 10 kg", today)
+    _ = team.measure("Tamale Maize sack = 40 tin")
+    _ = team.submit("Tamale Maize sack = 10 kg")
     expect notices(esi.open_tab(waiting)) == [
       "Makola's other measurements make it 24 kg.",
       "That's 50% below 24 kg.",
@@ -95,10 +88,10 @@ test "a weighing is flagged however far it is from the chain" {
   play(() => {
     January { team, esi, .. } = January()
     for words in ["bowl = 0.001 kg", "bowl = 10000 cup", "cup = 10000 heap", "heap = 10000 sack"] {
-      _ = team.measure("Wa Gari {words}", today)
+      _ = team.measure("Wa Gari {words}")
     }
 
-    _ = team.submit("Wa Gari sack = 10000 kg", today)
+    _ = team.submit("Wa Gari sack = 10000 kg")
     expect notices(esi.open_tab(waiting))[1..]
       == ["That's 999999999999999999900% above 0.000000000000001 kg."]
   })

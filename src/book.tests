@@ -5,7 +5,7 @@ import ./team { Team, day }
 with scenarios
 
 fn maize(team: Team, period: Period = :quarter) -> List<MarketPrices> {
-  team.ama.send(Server.book.of_crop(team.id("Maize"), period)).markets
+  team.collector.send(Server.book.of_crop(team.id("Maize"), period)).markets
 }
 
 test "a market's price is the average of its latest day that has one, however they were entered" {

@@ -25,7 +25,7 @@ fn team_with_prices() -> Team {
 
 test "the book charts each crop that has a price, cheapest market first" {
   play(() => {
-    tab = team_with_prices().ama.open_tab("/")
+    tab = team_with_prices().collector.open_tab("/")
     expect tab.texts(css(".crop h2")) == ["Gari", "Maize"]
     expect tab.texts(css(".market")) == ["Wa", "Wa", "Ho", "Tamale", "Makola"]
     expect tab.texts(css(".bars strong")) == ["GH₵5.00", "GH₵6.00", "GH₵8.00"]
@@ -41,7 +41,7 @@ test "the book charts each crop that has a price, cheapest market first" {
 
 test "a crop's screen has its extremes for the period, and leads to the prices behind each bar" {
   play(() => {
-    tab = team_with_prices().ama.open_tab("/")
+    tab = team_with_prices().collector.open_tab("/")
     tab.click("Maize")
     expect tab.texts(css("dd")) == [
       "GH₵5.00", "Wa", "Mar 1",
@@ -104,7 +104,7 @@ test "a figure that's singled out says all that its bar does" (seed: u64) {
       _ = team.price("{market} Maize tin", one_of(edit dice, [Cost(10), 12, 14]), day)
     }
 
-    tab = team.ama.open_tab("/crops/{team.id("Maize")}?period=ever")
+    tab = team.collector.open_tab("/crops/{team.id("Maize")}?period=ever")
     for (place, bar) in [(1, ".bars li:nth-child(1)"), (2, ".bars li:nth-child(3)")] {
       expect tab.texts(css(".stats > :nth-child({place}) dd")).sorted()
         == tab.texts(css("{bar} :is(.market, .borrowed, .number, .day)")).sorted()
@@ -118,7 +118,7 @@ test "a figure that's singled out says all that its bar does" (seed: u64) {
 test "the chart over time puts each market's days and prices in their places" {
   play(() => {
     team = team_with_prices()
-    tab = team.ama.open_tab("/crops/{team.id("Maize")}")
+    tab = team.collector.open_tab("/crops/{team.id("Maize")}")
     expect tab.texts(css(".price-label")) == ["GH₵4.00", "GH₵5.00", "GH₵6.00", "GH₵7.00", "GH₵8.00"]
     expect tab.attribute(css(".price-label", text: "GH₵5.00"), "y") == "75%"
     expect tab.texts(css(".day-label")) == ["Jan 20", "Feb 9", "Mar 1"]
@@ -144,7 +144,7 @@ test "the chart over time puts each market's days and prices in their places" {
 test "a market's prices over time can be read without a mouse" {
   play(() => {
     team = team_with_prices()
-    tab = team.ama.open_tab("/crops/{team.id("Maize")}")
+    tab = team.collector.open_tab("/crops/{team.id("Maize")}")
     tab.press_in(css(".legend button", text: "Wa"), "enter")
     expect tab.texts(css("tbody tr > *"))
       == ["Mar 1", "GH₵5.00", "Local", "Jan 20", "GH₵4.00", "Local"]
@@ -157,7 +157,7 @@ test "a price from another year says which" {
   play(() => {
     team = Team()
     _ = (team.measure("Wa Maize tin = 4 kg"), team.price("Wa Maize tin", 16, "2026-02-20"))
-    expect team.ama.open_tab("/?period=ever").texts(css(".day")) == ["Feb 20, 2026"]
+    expect team.collector.open_tab("/?period=ever").texts(css(".day")) == ["Feb 20, 2026"]
   })
 }
 

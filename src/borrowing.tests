@@ -16,7 +16,7 @@ test "a supervisor picks a market's lenders, which doesn't let them borrow back"
     }
 
     tab.click("Remove: Makola")
-    shown = team.ama.open_tab("/borrowing")
+    shown = team.collector.open_tab("/borrowing")
     expect shown.texts(css("dt"))[1].starts_with("Ho") and shown.texts(css("dd"))[1] == "Tamale"
     expect shown.texts(css("dd")).count(it => it == "No other market") == 7
   })
@@ -27,7 +27,7 @@ test "only a supervisor decides, and only between two different markets" {
     team = Team()
     (ho, wa) = (team.id("Ho"), team.id("Wa"))
     for call in [Server.borrowing.allow(ho, wa), Server.borrowing.stop(ho, wa)] {
-      expect team.ama.send(call) fails e and e.kind is :forbidden
+      expect team.collector.send(call) fails e and e.kind is :forbidden
     }
 
     expect team.let_borrow("Ho", "Ho") fails e and e.message == "A market can't borrow from itself."

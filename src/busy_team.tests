@@ -63,7 +63,7 @@ test "every screen opens for each kind of person" with scenarios, test_tabs {
   set_time_limit(2m)
   play(() => {
     team = busy_team()
-    for person in [copy team.supervisor, copy team.ama, reader()] {
+    for person in [copy team.supervisor, copy team.collector, reader()] {
       tab = person.open_tab("/")
       expect tab.texts(css(".crop h2")) == ["Cowpea", "Gari", "Maize", "Tomato"]
       for address in addresses {

@@ -10,7 +10,7 @@ with scenarios, test_tabs
 fn with_a_tiny_cup() -> January {
   book = January()
   for words in ["Wa Rice cup = 0.001 tin", "Wa Rice tin = 0.001 kg"] {
-    _ = book.team.measure(words, "2027-01-08")
+    _ = book.team.measure(words)
   }
 
   book
@@ -19,9 +19,9 @@ fn with_a_tiny_cup() -> January {
 test "a price over the limit says to check the weight, and only one with no chain is missing" {
   play(() => {
     January { team, ama, abena, .. } = with_a_tiny_cup()
-    _ = team.price("Wa Rice cup", 1_000, "2027-01-08")
-    _ = team.price("Wa Rice cup", 2_000, "2027-01-08")
-    _ = team.price("Wa Rice sack", 500, "2027-01-08")
+    _ = team.price("Wa Rice cup", 1_000)
+    _ = team.price("Wa Rice cup", 2_000)
+    _ = team.price("Wa Rice sack", 500)
     cells = css("tbody tr > :is(:nth-child(4), :nth-child(5), :nth-child(6))")
     sack: [Text] = ["GH₵500.00 per sack", "–", "Missing"]
     dear_cup: [Text] = ["GH₵2,000.00 per cup", "–", "Check weight"]
@@ -58,10 +58,10 @@ test "a price over the limit says to check the weight, and only one with no chai
 test "a market with no bar says which measures have no weight, and which to check" {
   play(() => {
     January { team, abena, .. } = with_a_tiny_cup()
-    _ = team.price("Wa Rice cup", 2_000, "2027-01-08")
+    _ = team.price("Wa Rice cup", 2_000)
     tab = abena.open_tab("/")
     expect tab.texts(css(".lack")) == ["Check weight of the cup"]
-    _ = team.price("Wa Rice sack", 500, "2027-01-08")
+    _ = team.price("Wa Rice sack", 500)
     tab.reload()
     expect tab.texts(css(".lack")) == ["No weight for the sack", "Check weight of the cup"]
   })

@@ -44,7 +44,7 @@ test "the remarks agree, however often a measurement goes back and forth" (seed:
     for _ in 0..16 {
       deed = one_of(edit dice, [Deed.send_back, :correct])
       attempt(team, edit model, edit dice, 0, deed)
-      agreement.expect_remarks(model, team.ama.send(Server.submissions.list()))
+      agreement.expect_remarks(model, team.collector.send(Server.submissions.list()))
     }
   })
 }
@@ -128,7 +128,7 @@ fn measure_again(team: Team, edit model: Model, edit dice: random.Rng) {
 }
 
 fn submit(team: Team, edit model: Model, finding: Finding) {
-  id = team.ama.send(Server.submissions.submit(observation_of(team, finding)))
+  id = team.collector.send(Server.submissions.submit(observation_of(team, finding)))
   model.findings.push(Finding { ..finding, id, status: :waiting })
 }
 
@@ -165,8 +165,8 @@ fn attempt(team: Team, edit model: Model, edit dice: random.Rng, index: Int, dee
     :send_back => team.supervisor.post_call(Server.review.send_back(id, Seen.of(sent), reason))
     :retire => team.supervisor.post_call(Server.review.retire(id, "Wrong"))
     :discard => team.supervisor.post_call(Server.review.discard(id, Seen.of(sent)))
-    :withdraw => team.ama.post_call(Server.submissions.withdraw(id, Seen.of(sent)))
-    :correct => team.ama.post_call(
+    :withdraw => team.collector.post_call(Server.submissions.withdraw(id, Seen.of(sent)))
+    :correct => team.collector.post_call(
       Server.submissions.correct(id, Edit.of(sent, observation_of(team, wanted)))
     )
   }
@@ -209,7 +209,7 @@ fn switch_season(team: Team, edit model: Model, edit dice: random.Rng) {
 
 fn record_price(team: Team, edit model: Model, edit dice: random.Rng) {
   sale = drawn_sale(edit dice, "")
-  id = team.ama.send(Server.prices.record(quote_of(team, sale)))
+  id = team.collector.send(Server.prices.record(quote_of(team, sale)))
   model.sales.push(Sale { ..sale, id })
 }
 
@@ -217,7 +217,7 @@ fn correct_price(team: Team, edit model: Model, edit dice: random.Rng) {
   edit sale = model.sales[dice.below(model.sales.size)]
   wanted = drawn_sale(edit dice, sale.id)
   change = Edit.of(quote_of(team, sale), quote_of(team, wanted))
-  _ = team.ama.send(Server.prices.correct(sale.id, change))
+  _ = team.collector.send(Server.prices.correct(sale.id, change))
   sale = wanted
 }
 

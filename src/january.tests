@@ -22,7 +22,8 @@ pub fn January.new() -> January {
   move_clock(-(24h * 52))  // from 1 March
   (ama, esi) = (invited("Ama", :collector).0, invited("Esi", :supervisor).0)
   esi.send(Server.lists.add_usual())
-  team = Team { supervisor: esi, ama, catalog: esi.send(Server.lists.all()) }
+  catalog = esi.send(Server.lists.all())
+  team = Team { supervisor: esi, collector: ama, catalog, first_day: "2027-01-08" }
   January {
     team,
     ama,

@@ -26,7 +26,7 @@ test "a search finds an amount and either unit, but not the verb between them" {
   play(() => {
     January { team, abena, .. } = January()
     for words in ["Wa Maize tin = 2.5 kg", "Wa Maize sack = 40 tin", "Ho Maize tin = 0.025 sack"] {
-      _ = team.measure(words, "2027-01-08")
+      _ = team.measure(words)
     }
 
     (weighing, tins, sacks) =
@@ -51,7 +51,7 @@ test "a supervisor follows a price to a bad weighing and retires it, which moves
     team = Team()
     _ = team.measure("Ho Maize tin = 2.5 kg")
     bad_id = team.measure("Ho Maize tin = 7.5 kg", "2027-02-01")
-    expect not team.ama.open_tab("/measurements/{bad_id}").is_visible("Retire")
+    expect not team.collector.open_tab("/measurements/{bad_id}").is_visible("Retire")
 
     tab = team.supervisor.open_tab("/prices/{team.price("Ho Maize tin", 15)}")
     expect tab.is_visible("GH₵3.00")
@@ -103,7 +103,7 @@ test "sorting by market or crop doesn't just follow the days" {
     _ = team.measure("Tamale Rice tin = 1 kg", "2027-02-01")
     _ = team.measure("Wa Gari tin = 2 kg", "2027-02-02")
     _ = team.measure("Ho Maize tin = 3 kg", "2027-02-03")
-    tab = team.ama.open_tab("/measurements?sort=market")
+    tab = team.collector.open_tab("/measurements?sort=market")
     expect tab.texts(css("tbody tr > :nth-child(3)")) == ["Ho", "Tamale", "Wa"]
     tab.visit("/measurements?sort=crop")
     expect tab.texts(css("tbody tr > :nth-child(2)")) == ["Gari", "Maize", "Rice"]

@@ -79,8 +79,7 @@ test "supervisors, and nobody else, tell two Amas apart by their addresses" with
     January { team, ama, kofi, esi, yaw, abena, price_id, .. } = January()
     _ = esi.send(Server.people.rename(id_of(esi, "Kofi"), Edit.of("Kofi", "Ama")))
     for (collector, weight) in [(kofi, 9), (ama, 3)] {
-      weighing = team.observation("Ho Maize tin = {weight} kg", "2027-01-08")
-      _ = collector.send(Server.submissions.submit(weighing))
+      _ = team.by(collector).submit("Ho Maize tin = {weight} kg")
       expect not collector.post_call(Server.submissions.list()).contains("@example.com")
     }
 

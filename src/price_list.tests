@@ -22,7 +22,7 @@ fn column(tab: BrowserTab, number: Int) -> List<Text> {
 
 test "the table has each price, newest first, and leads to its working" {
   play(() => {
-    tab = team_with_prices().ama.open_tab("/prices")
+    tab = team_with_prices().collector.open_tab("/prices")
     expect column(tab, 1) == ["Gari", "Maize", "Maize"] and column(tab, 2) == ["Wa", "Wa", "Ho"]
     expect column(tab, 3) == ["Feb 3, 2027", "Feb 2, 2027", "Feb 1, 2027"]
     expect column(tab, 4) == ["GH₵30.00 per tin", "GH₵500.00 per sack", "GH₵20.00 per tin"]
@@ -36,7 +36,7 @@ test "the table has each price, newest first, and leads to its working" {
 test "the table is sorted, filtered and searched, with unknown prices last" {
   play(() => {
     team = team_with_prices()
-    tab = team.ama.open_tab("/prices?sort=per_kg")
+    tab = team.collector.open_tab("/prices?sort=per_kg")
     expect column(tab, 5) == ["GH₵5.00", "GH₵8.00", "–"]
     tab.visit("/prices?sort=-per_kg")
     expect column(tab, 5) == ["GH₵8.00", "GH₵5.00", "–"]
@@ -60,7 +60,7 @@ test "a filter can have 450 markets ticked" {
     team = team_with_prices()
     filter = List.filled_by(449, i => Text("market:{i.zero_pad(32)},")).join("")
     query = Query { filter: "{filter}market:{team.id("Ho")}" }
-    expect team.ama.send(Server.price_list.page(query)).total == 1
+    expect team.collector.send(Server.price_list.page(query)).total == 1
   })
 }
 
@@ -70,7 +70,7 @@ test "sorting by market or crop doesn't just follow the days" {
     _ = team.price("Tamale Rice tin", 10, "2027-02-01")
     _ = team.price("Wa Gari tin", 20, "2027-02-02")
     _ = team.price("Ho Maize tin", 30, "2027-02-03")
-    tab = team.ama.open_tab("/prices?sort=market")
+    tab = team.collector.open_tab("/prices?sort=market")
     expect column(tab, 2) == ["Ho", "Tamale", "Wa"]
     tab.visit("/prices?sort=crop")
     expect column(tab, 1) == ["Gari", "Maize", "Rice"]
@@ -79,7 +79,7 @@ test "sorting by market or crop doesn't just follow the days" {
 
 test "the spreadsheet has the rows that match" {
   play(() => {
-    tab = team_with_prices().ama.open_tab("/prices?search=tin")
+    tab = team_with_prices().collector.open_tab("/prices?search=tin")
     tab.click("Download")
     expect tab.downloads()[0].text().lines()[1..] == [
       "2027-02-03,Wa,Gari,tin,30.00,,missing,ama,",

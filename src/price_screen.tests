@@ -37,7 +37,7 @@ test "a price with no chain says what's missing, and a supervisor can borrow it 
     _ = team.measure("Ho Maize sack = 40 tin")
     _ = team.measure("Wa Maize tin = 2.5 kg")
     address = "/prices/{team.price("Ho Maize sack", 600)}"
-    (field, office) = (team.ama.open_tab(address), team.supervisor.open_tab(address))
+    (field, office) = (team.collector.open_tab(address), team.supervisor.open_tab(address))
     expect field.texts(css(".sum strong")) == ["GH₵600.00", "? kg", "Not known"]
     expect field.texts(css(".gap h3, .gap p")) == [
       "Missing: what one sack of Maize weighs in Ho",
@@ -57,7 +57,7 @@ test "its collector corrects a price, a supervisor deletes it, and a reader is o
     team = Team()
     _ = team.measure("Ho Maize tin = 2.5 kg")
     address = "/prices/{team.price("Ho Maize tin", 150)}"
-    field = team.ama.open_tab(address)
+    field = team.collector.open_tab(address)
     field.click("Correct")
     field.type("Price of one, in cedis", "15")
     field.click("Save")

@@ -24,7 +24,7 @@ test "a price can't be for tomorrow, or have a crop for its market" {
     id = team.price("Tamale Maize tin", 15)
     postponed =
       Edit.of(team.quote("Tamale Maize tin", 15), team.quote("Tamale Maize tin", 15, "2027-03-02"))
-    expect team.ama.send(Server.prices.correct(id, postponed)) fails e and e.kind is :invalid
+    expect team.collector.send(Server.prices.correct(id, postponed)) fails e and e.kind is :invalid
   })
 }
 
@@ -36,13 +36,13 @@ test "only its collector corrects a price, and only they or a supervisor delete 
     correcting = Server.prices.correct(id, Edit.of(first, second))
     expect kofi.send(correcting) fails e and e.kind is :forbidden
     expect team.supervisor.send(correcting) fails e and e.kind is :forbidden
-    expect team.ama.send(correcting) == second
+    expect team.collector.send(correcting) == second
 
     expect kofi.send(Server.prices.delete(id, Seen.of(second))) fails e and e.kind is :forbidden
     expect team.supervisor.send(Server.prices.delete(id, Seen.of(first))) fails e
       and e.code == "changed_elsewhere"
     team.supervisor.send(Server.prices.delete(id, Seen.of(second)))
-    expect team.ama.send(correcting) fails e and e.message == "That price has been deleted."
+    expect team.collector.send(correcting) fails e and e.message == "That price has been deleted."
   })
 }
 
@@ -52,7 +52,7 @@ test "what a price is about stays on the lists until the price is deleted" {
     id = team.price("Tamale Maize tin", 15)
     removing = Server.lists.remove(Seen.of(Entry { id: team.id(name), name }))
     expect team.supervisor.send(removing) fails e and e.message.contains("is in use")
-    team.ama.send(Server.prices.delete(id, Seen.of(team.quote("Tamale Maize tin", 15))))
+    team.collector.send(Server.prices.delete(id, Seen.of(team.quote("Tamale Maize tin", 15))))
     team.supervisor.send(removing)
     expect team.price("Tamale Maize tin", 15) fails e
       and e.message.contains("no longer on the list")

@@ -2,7 +2,6 @@ import test_tabs { BrowserTab, css }
 import server/scenarios { wait }
 import ./account { sign_in_by_form }
 import ./main { play }
-import ./prices
 import ./team { Team, collector, reader }
 
 with scenarios, test_tabs
@@ -22,8 +21,8 @@ test "a collector records one price after another, and sees each per kilogram" {
   play(() => {
     team = Team()
     _ = team.measure("Tamale Maize tin = 2.5 kg")
-    _ = team.supervisor.send(Server.prices.record(team.quote("Wa Rice cup", 9)))
-    tab = team.ama.open_tab("/record")
+    _ = team.by(team.supervisor).price("Wa Rice cup", 9)
+    tab = team.collector.open_tab("/record")
     expect tab.value("Day") == "2027-03-01"
     choose(tab, "Tamale", "Maize", "tin")
     tab.type("Day", "2027-02-27")
@@ -42,7 +41,7 @@ test "a collector records one price after another, and sees each per kilogram" {
 
 test "a mistake in a price is explained, and what was typed stays" {
   play(() => {
-    tab = Team().ama.open_tab("/record")
+    tab = Team().collector.open_tab("/record")
     choose(tab, "Tamale", "Maize", "tin")
     record_price(tab, "0")
     expect tab.is_visible("Enter a price from 0.01 to 1,000,000 cedis.")
@@ -55,7 +54,7 @@ test "a mistake in a price is explained, and what was typed stays" {
 
 test "a price is recorded once, whatever the network does" {
   play(() => {
-    tab = Team().ama.open_tab("/record")
+    tab = Team().collector.open_tab("/record")
     choose(tab, "Tamale", "Maize", "tin")
     tab.set_network(each(:lost_request(1), :lost_reply(1), :repeat(5s)))
     record_price(tab, "15")
@@ -66,7 +65,7 @@ test "a price is recorded once, whatever the network does" {
 
 test "a form that's left open overnight starts afresh, on the new day" {
   play(() => {
-    tab = Team().ama.open_tab("/record")
+    tab = Team().collector.open_tab("/record")
     choose(tab, "Tamale", "Maize", "tin")
     record_price(tab, "15")
     put_away(tab, 16h)
@@ -85,7 +84,7 @@ test "a reader is told how to become a collector" {
 test "a collector follows a missing weight to a form that's filled in, and sends it" {
   play(() => {
     team = Team()
-    tab = team.ama.open_tab("/prices/{team.price("Ho Tomato heap", 10)}")
+    tab = team.collector.open_tab("/prices/{team.price("Ho Tomato heap", 10)}")
     tab.click("Record a weighing")
     tab.type("Kilograms, without the container", "0.65")
     tab.click("Send for approval")
@@ -100,7 +99,7 @@ test "a collector follows a missing weight to a form that's filled in, and sends
 
 test "a count needs two different measures" {
   play(() => {
-    tab = Team().ama.open_tab("/record")
+    tab = Team().collector.open_tab("/record")
     tab.click("A measurement")
     choose(tab, "Tamale", "Maize", "sack")
     tab.type("What you did", "measure")
@@ -118,7 +117,7 @@ test "a count needs two different measures" {
 
 test "a weighing that's been typed is still there after a look at the other tab" {
   play(() => {
-    tab = Team().ama.open_tab("/record/measurement")
+    tab = Team().collector.open_tab("/record/measurement")
     choose(tab, "Tamale", "Maize", "tin")
     tab.type("Kilograms, without the container", "2.5")
     tab.click("A price")
@@ -147,7 +146,7 @@ fn Form.entries(self, tab: BrowserTab) -> List<Text> {
 
 // Sends one record for an earlier day, so that the next form starts from a visit.
 fn Form.open_on_a_visit(self, team: Team) -> BrowserTab {
-  tab = team.ama.open_tab(@address)
+  tab = team.collector.open_tab(@address)
   choose(tab, "Tamale", "Maize", "tin")
   tab.type("Day", "2027-02-20")
   @send(tab, "3")
@@ -179,7 +178,7 @@ test "whatever interrupts a record, it comes back whole, with its own crop and d
       :reload => tab.reload()
       :closed_tab => {
         tab.close()
-        tab = team.ama.open_tab("/record")
+        tab = team.collector.open_tab("/record")
       }
     }
 
@@ -204,7 +203,7 @@ fn change_to(tab: BrowserTab, name: Str) {
 
 test "on a shared phone, an unsent record is only shown to whoever typed it" {
   play(() => {
-    (tab, _) = (Team().ama.open_tab("/record/measurement"), collector("kofi"))
+    (tab, _) = (Team().collector.open_tab("/record/measurement"), collector("kofi"))
     tab.type("Note", "Heaped")
     change_to(tab, "kofi")
     expect tab.value("Note") == "" and not tab.screen().contains("Heaped")
@@ -225,7 +224,7 @@ fn put_away(tab: BrowserTab, time: Duration) {
 test "a price isn't put under yesterday because its crop was chosen then" {
   set_time_limit(2m)
   play(() => {
-    tab = Team().ama.open_tab("/record")
+    tab = Team().collector.open_tab("/record")
     tab.type("Crop", "Gari")
     put_away(tab, 16h)
     choose(tab, "Wa", "Rice", "cup")

@@ -133,11 +133,11 @@ test "what a remark was about stays on the lists, and keeps the names that it ha
       team.observation("Wa Gari sack = 40 cup", "2027-01-07"),
       team.observation("Ho Maize tin = 3 kg", "2027-01-07"),
     )
-    id = team.ama.send(Server.submissions.submit(first))
+    id = team.collector.send(Server.submissions.submit(first))
     _ = esi.send(Server.lists.rename(team.id("Gari"), Edit.of("Gari", "Garri")))
     wait(1s)
     esi.send(Server.review.send_back(id, Seen.of(first), "Which market?"))
-    _ = team.ama.send(Server.submissions.correct(id, Edit.of(first, again)))
+    _ = team.collector.send(Server.submissions.correct(id, Edit.of(first, again)))
     wait(1s)
     removals = [
       ("Wa", "Wa", "WA"), ("Gari", "Garri", "Yam"), ("sack", "sack", "bag"), ("cup", "cup", "mug"),
@@ -152,7 +152,7 @@ test "what a remark was about stays on the lists, and keeps the names that it ha
 
     expect remarks_on(esi.open_tab(waiting))[1]
       == "On Jan 8, 2027 it said: Garri in Wa, 1 sack holds 40 cups, measured on Jan 7, 2027"
-    team.ama.send(Server.submissions.withdraw(id, Seen.of(again)))
+    team.collector.send(Server.submissions.withdraw(id, Seen.of(again)))
     for removal in removals { esi.send(removal) }
   })
 }

@@ -8,7 +8,6 @@ import ./january { January }
 import ./lists
 import ./main { play }
 import ./measurements
-import ./submissions
 
 with scenarios, test_tabs
 
@@ -60,7 +59,7 @@ test "a measurement shows the renames from its own day on, and the same name aga
       ("Ho Maize tin = 2 kg", "2027-01-08"),
       ("Ho Maize tin = 3 kg", "2027-01-09"),
     ] {
-      _ = kofi.send(Server.submissions.submit(team.observation(words, date)))
+      _ = team.by(kofi).submit(words, date)
     }
 
     expect kofi.open_tab("/measurements/waiting").texts(css(".submission :is(h2, .rename)"))
@@ -72,7 +71,7 @@ test "a measurement shows the renames from its own day on, and the same name aga
 test "a count shows the renames of its market, its crop and both its measures, oldest first" {
   play(() => {
     January { team, esi, abena, .. } = January()
-    id = team.measure("Wa Gari sack = 40 cup", "2027-01-08")
+    id = team.measure("Wa Gari sack = 40 cup")
     for (from, to) in [
       ("cup", "mug"), ("Gari", "Garri"), ("Ho", "Hohoe"), ("Wa", "WA"), ("sack", "bag"),
       ("tin", "can"),

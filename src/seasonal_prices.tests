@@ -28,7 +28,7 @@ pub fn heaps(team: Team, days: [Str], market: Str = "Makola") -> List<Text> {
 
 // What the table says of each price, as in "8.33 Local".
 pub fn figures(team: Team, ids: [Text]) -> List<Text> {
-  rows = team.ama.send(Server.price_list.page(Query {})).rows
+  rows = team.collector.send(Server.price_list.page(Query {})).rows
   ids.map(id => {
     row = rows.first_where(it => it.id == id) else panic("that price isn't listed")
     if row.rate is some(rate) { "{rate.per_kg} {row.mark.label}" } else { "{row.mark.label}" }

@@ -91,7 +91,7 @@ test "a screen that's out of date can't undo another supervisor's setting" {
     expect team.make_seasonal("Tomato heap", 7) fails e and e.message.contains("already seasonal")
     expect team.supervisor.send(changing) fails _
     expect team.end_season("Tomato heap", 14) fails _
-    expect team.ama.send(Server.seasons.list()).map(it => it.good_days) == [30]
+    expect team.collector.send(Server.seasons.list()).map(it => it.good_days) == [30]
 
     team.end_season("Tomato heap", 30)
     expect team.supervisor.send(changing) fails e and e.kind is :not_found

@@ -9,9 +9,9 @@ test "an unapproved measurement is seen by its collector and the supervisor alon
   play(() => {
     (team, kofi) = (Team(), collector("kofi"))
     _ = team.submit("Tamale Maize tin = 2.5 kg")
-    _ = kofi.send(Server.submissions.submit(team.observation("Wa Gari sack = 40 tin")))
+    _ = team.by(kofi).submit("Wa Gari sack = 40 tin")
     listing = Server.submissions.list()
-    expect team.ama.send(listing).map(it => it.finding) == ["1 tin weighs 2.5 kg"]
+    expect team.collector.send(listing).map(it => it.finding) == ["1 tin weighs 2.5 kg"]
     expect kofi.send(listing).map(it => it.finding) == ["1 sack holds 40 tins"]
     expect team.supervisor.send(listing).map(it => it.collector) == ["ama", "kofi"]
     expect reader().send(listing).is_empty()
@@ -24,14 +24,14 @@ test "an unapproved measurement is seen by its collector and the supervisor alon
 test "a collector's count has only their own that were sent back" {
   play(() => {
     (team, words) = (Team(), "Tamale Maize tin = 2.5 kg")
-    kofis = Team { ..team, ama: collector("kofi") }
+    kofis = team.by(collector("kofi"))
     _ = (team.submit(words), kofis.submit(words))
     for id in [team.submit(words), team.submit(words), kofis.submit(words)] {
       team.supervisor.send(Server.review.send_back(id, Seen.of(team.observation(words)), "Why?"))
     }
 
     counting = Server.submissions.count_for_me()
-    expect [team.ama, kofis.ama, reader()].map(it => it.send(counting)) == [2, 1, 0]
+    expect [team.collector, kofis.collector, reader()].map(it => it.send(counting)) == [2, 1, 0]
   })
 }
 
@@ -44,12 +44,12 @@ test "only its collector corrects or withdraws a measurement" {
     correcting = Server.submissions.correct(id, Edit.of(wrong, right))
     expect kofi.send(correcting) fails e and e.kind is :not_found
     expect team.supervisor.send(correcting) fails e and e.kind is :forbidden
-    expect team.ama.send(correcting) == right
+    expect team.collector.send(correcting) == right
 
     withdrawing = Server.submissions.withdraw(id, Seen.of(right))
     expect kofi.send(withdrawing) fails e and e.kind is :not_found
     expect team.supervisor.send(withdrawing) fails e and e.kind is :forbidden
-    team.ama.send(withdrawing)
+    team.collector.send(withdrawing)
     expect team.supervisor.send(Server.submissions.list()).is_empty()
   })
 }

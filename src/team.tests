@@ -14,14 +14,24 @@ import ./review
 import ./seasons
 import ./submissions { Unapproved }
 
-// Ama collects. A scene's first day is 2027-03-01.
-pub data Team { supervisor: TestClient, ama: TestClient, catalog: Catalog }
+// `collector` makes the records below, and `supervisor` decides. A record that's given no date is
+// of `first_day`, on which the scene starts.
+pub data Team {
+  supervisor: TestClient,
+  collector: TestClient,
+  catalog: Catalog,
+  first_day: Text = "2027-03-01",
+}
 
+// Ama collects.
 pub fn Team.new() -> Team {
   supervisor = signed_in("supervisor")
   supervisor.send(Server.lists.add_usual())
-  Team { catalog: supervisor.send(Server.lists.all()), supervisor, ama: collector("ama") }
+  Team { catalog: supervisor.send(Server.lists.all()), supervisor, collector: collector("ama") }
 }
+
+// Has someone else make the records, as in `team.by(kofi).submit(…)`.
+pub fn Team.by(self, person: TestClient) -> Team { Team { ..self, collector: person } }
 
 pub fn collector(name: Str) -> TestClient { invited(name, :collector).0 }
 pub fn reader() -> TestClient { joined("yaw") }
@@ -57,34 +67,34 @@ pub fn Team.subject(self, words: Str) -> Subject {
   Subject { market_id: ids[0], crop_id: ids[1], measure_id: ids[2] }
 }
 
-pub fn Team.quote(self, subject: Str, cost: Cost, date: Str = "2027-03-01") -> Quote {
-  Quote { subject: @subject(subject), cost, day: day(date) }
+pub fn Team.quote(self, subject: Str, cost: Cost, date: Str? = none) -> Quote {
+  Quote { subject: @subject(subject), cost, day: day(date else @first_day) }
 }
 
-// Has Ama record a price, and returns its id.
-pub fn Team.price(self, subject: Str, cost: Cost, date: Str = "2027-03-01") -> Text {
-  @ama.send(Server.prices.record(@quote(subject, cost, date)))
+// Has the collector record a price, and returns its id.
+pub fn Team.price(self, subject: Str, cost: Cost, date: Str? = none) -> Text {
+  @collector.send(Server.prices.record(@quote(subject, cost, date)))
 }
 
 // Reads words such as "Tamale Maize tin = 2.5 kg" or "Tamale Maize sack = 40 tin".
-pub fn Team.observation(self, words: Str, date: Str = "2027-03-01") -> Observation {
+pub fn Team.observation(self, words: Str, date: Str? = none) -> Observation {
   (subject, some(quantity)) = words.cut_text(" = ") else panic("there's no =")
   (amount, some(unit)) = quantity.cut(' ') else panic("there's no unit")
   Observation {
     subject: @subject(subject),
     amount: Thousandths.read(amount) else panic("that isn't an amount"),
     unit: if unit == "kg" { :kilogram } else { :measure(@id(unit)) },
-    day: day(date),
+    day: day(date else @first_day),
   }
 }
 
-// Has Ama send in a measurement, and returns its id.
-pub fn Team.submit(self, words: Str, date: Str = "2027-03-01") -> Text {
-  @ama.send(Server.submissions.submit(@observation(words, date)))
+// Has the collector send in a measurement, and returns its id.
+pub fn Team.submit(self, words: Str, date: Str? = none) -> Text {
+  @collector.send(Server.submissions.submit(@observation(words, date)))
 }
 
 // The same, and the supervisor approves it.
-pub fn Team.measure(self, words: Str, date: Str = "2027-03-01") -> Text {
+pub fn Team.measure(self, words: Str, date: Str? = none) -> Text {
   id = @submit(words, date)
   @supervisor.send(Server.review.approve(id, as_read(@observation(words, date))))
   id

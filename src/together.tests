@@ -27,14 +27,14 @@ test "of a correction and an approval at once, just one is saved" {
         reply = if i == 0 {
           team.supervisor.post_call(Server.review.approve(id, as_read(sent)))
         } else {
-          team.ama.post_call(Server.submissions.correct(id, change))
+          team.collector.post_call(Server.submissions.correct(id, change))
         }
 
         reply.status() == 200
       })
 
       expect were_saved[0] != were_saved[1]
-      rate = team.ama.send(asking).rate
+      rate = team.collector.send(asking).rate
       expect if were_saved[0] { rate?.per_kg == 6 } else { rate is none }
     })
   })
@@ -51,8 +51,8 @@ test "of two supervisors who decide differently at once, just one is heard" {
     simulate(only: [], () => {
       were_saved = tasks.map_index(2, i => decisions[i].0.post_call(decisions[i].1).status() == 200)
       expect were_saved[0] != were_saved[1]
-      expect team.ama.send(Server.submissions.list()).is_empty() == were_saved[0]
-      expect (team.ama.send(Server.measurements.one(id)) fails _) == were_saved[1]
+      expect team.collector.send(Server.submissions.list()).is_empty() == were_saved[0]
+      expect (team.collector.send(Server.measurements.one(id)) fails _) == were_saved[1]
     })
   })
 }
@@ -60,7 +60,7 @@ test "of two supervisors who decide differently at once, just one is heard" {
 test "a collector who is made a reader can't touch their work, which still counts" {
   play(() => {
     (kofi, kofi_id) = invited("kofi", :collector)
-    team = Team { ..Team(), ama: copy kofi }
+    team = Team().by(kofi)
     (price_id, _) = (team.price("Ho Maize tin", 15), team.measure(weighed))
     withdrawing =
       Server.submissions.withdraw(team.submit(weighed), Seen.of(team.observation(weighed)))
@@ -84,8 +84,8 @@ test "prices, approvals, retirements and borrowing all survive a restart" {
     asking = Server.workings.of_price(team.price("Wa Maize tin", 15))
     kill()
     start([])
-    expect team.ama.send(asking).rate?.per_kg == 6
-    expect team.ama.send(Server.submissions.list()).size == 1
+    expect team.collector.send(asking).rate?.per_kg == 6
+    expect team.collector.send(Server.submissions.list()).size == 1
   })
 }
 
@@ -94,9 +94,9 @@ test "a price is saved once, even if the server crashes or its disk fails" {
   play(() => {
     team = Team()
     recording = Server.prices.record(team.quote("Ho Maize tin", 15))
-    same_call = team.ama.with_header("idempotency-key", "first-price")
+    same_call = team.collector.with_header("idempotency-key", "first-price")
     _ = simulate(() => same_call.post_call(recording))
     _ = same_call.send(recording)
-    expect team.ama.send(Server.price_list.my_latest()).size == 1
+    expect team.collector.send(Server.price_list.my_latest()).size == 1
   })
 }

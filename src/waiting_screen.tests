@@ -24,7 +24,7 @@ test "a measurement is flagged, sent back, corrected and approved" {
     }
 
     _ = team.submit("Ho Maize tin = 26 kg")
-    (field, office) = (team.ama.open_tab(waiting), team.supervisor.open_tab(waiting))
+    (field, office) = (team.collector.open_tab(waiting), team.supervisor.open_tab(waiting))
     expect office.texts(css(".benchmarks .badge")) == ["Ho 2.5 kg", "Wa 4 kg"]
     expect office.is_visible("That's 940% above the average in Ho.")
     expect office.texts(css("nav .badge")) == ["1"] and field.count(css("nav .badge")) == 0
@@ -89,7 +89,7 @@ test "a collector can stand by a figure that was sent back, or withdraw it" {
     (team, words) = (Team(), "Ho Maize tin = 3 kg")
     seen = calls.Seen.of(team.observation(words))
     team.supervisor.send(Server.review.send_back(team.submit(words), seen, "Are you sure?"))
-    tab = team.ama.open_tab(waiting)
+    tab = team.collector.open_tab(waiting)
     tab.click("Correct")
     tab.click("Send again")
     expect tab.count(css(".submission")) == 1 and tab.is_visible("Sent again unchanged")
@@ -107,7 +107,7 @@ test "Approve is refused once if the figure has changed under the supervisor's e
     office = team.supervisor.open_tab(waiting)
     change =
       Edit.of(team.observation("Ho Maize tin = 3 kg"), team.observation("Ho Maize tin = 8 kg"))
-    _ = team.ama.send(Server.submissions.correct(id, change))
+    _ = team.collector.send(Server.submissions.correct(id, change))
     expect becomes_true(15s, () => office.is_visible("Maize in Ho: 1 tin weighs 8 kg"))
     office.click("Approve")
     expect office.has_text(css("body"), "has changed since") and office.is_visible("Approve")
@@ -118,7 +118,7 @@ test "a collector whose correction is overtaken by the approval is told so" {
   play(() => {
     team = Team()
     id = team.submit("Ho Maize tin = 3 kg")
-    (field, office) = (team.ama.open_tab(waiting), team.supervisor.open_tab(waiting))
+    (field, office) = (team.collector.open_tab(waiting), team.supervisor.open_tab(waiting))
     field.click("Correct")
     field.type("Kilograms, without the container", "8")
     field.set_network(:late_request(2s))
@@ -128,7 +128,7 @@ test "a collector whose correction is overtaken by the approval is told so" {
       15s,
       () => field.has_text(css("body"), "has been approved, and can't be changed"),
     )
-    expect team.ama.send(Server.measurements.one(id)).finding == "1 tin weighs 3 kg"
+    expect team.collector.send(Server.measurements.one(id)).finding == "1 tin weighs 3 kg"
   })
 }
 
