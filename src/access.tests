@@ -57,15 +57,15 @@ test "only a supervisor can tell what someone's email address is" with scenarios
 test "a collector's work doesn't give their email address away" with scenarios {
   set_time_limit(5m)
   two_worlds.run(play, except: ["POST /_calls/account/sign_in"], worlds => {
-    (team, yaw) = (Team(), reader())
+    (team, abena) = (Team(), reader())
     _ = worlds.secretly_either(
       owner: team.supervisor,
-      outsiders: [team.collector, copy yaw, anonymous()],
+      outsiders: [team.collector, copy abena, anonymous()],
       () => work_as_kofi(team, "kofi"),
       () => work_as_kofi(team, "addo"),
     )
     add_records(team)
-    for outsider in [team.collector, yaw] {
+    for outsider in [team.collector, abena] {
       expect outsider.send(Server.borrowing.allow(team.id("Ho"), team.id("Wa"))) fails _
       expect outsider.send(Server.review.approve_agreeing(as_shown([]))) fails _
     }

@@ -86,9 +86,9 @@ test "nobody joins without the code that was mailed to their address" with scena
 test "whoever joins is a reader, and has to ask to change their name" with scenarios, test_tabs {
   play(() => {
     tab = open_tab("/account")
-    join_by_form(tab, "yaw")
-    expect tab.has_text(css(".me"), "yaw") and tab.texts(css(".me small")) == ["reader"]
-    expect tab.texts(css(".own-name p")) == ["yaw", "To change it, ask a supervisor."]
+    join_by_form(tab, "abena")
+    expect tab.has_text(css(".me"), "abena") and tab.texts(css(".me small")) == ["reader"]
+    expect tab.texts(css(".own-name p")) == ["abena", "To change it, ask a supervisor."]
     expect not tab.is_visible("Save name")
   })
 }

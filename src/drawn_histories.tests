@@ -24,13 +24,13 @@ with scenarios
 test "every reply agrees, whatever is approved, retired or borrowed" (seed: u64) {
   set_time_limit(2m)
   play(() => {
-    (team, yaw) = (Team(), reader())
+    (team, abena) = (Team(), reader())
     var dice = random.new(seed), model = first_prices(team, edit dice)
     for _ in 0..4 {
       for _ in 0..8 { take_step(team, edit model, edit dice) }
 
       expect_replies(team, team.supervisor, model)
-      expect_replies(team, yaw, model.published())
+      expect_replies(team, abena, model.published())
     }
   })
 }

@@ -42,12 +42,12 @@ test "a supervisor invites a collector, demotes them, and disables them" with sc
 
 test "a collector can't see the accounts, invite anyone or give a role" with scenarios {
   play(() => {
-    ((ama, _), (_, yaw_id)) = (invited("ama", :collector), invited("yaw"))
+    ((ama, _), (_, abena_id)) = (invited("ama", :collector), invited("abena"))
     expect ama.send(Server.people.list()) fails e and e.kind is :forbidden
     for call in [
       Server.people.invite("esi", "esi@example.com", :reader),
-      Server.people.set_role(yaw_id, :collector),
-      Server.people.set_disabled(yaw_id, true),
+      Server.people.set_role(abena_id, :collector),
+      Server.people.set_disabled(abena_id, true),
     ] {
       expect ama.send(call) fails e and e.kind is :forbidden
     }

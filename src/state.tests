@@ -3,16 +3,16 @@
 
 import ../share/records { Amount }
 
-// Esi and Abena supervise, Ama and Kofi collect, and anyone else reads.
+// Esi and Yaw supervise, Ama and Kofi collect, and anyone else reads.
 table role_of(user_id: Str) -> Role {
-  "esi" or "abena" => :supervisor
-  "ama" or "kofi"  => :collector
-  else             => :reader
+  "esi" or "yaw"  => :supervisor
+  "ama" or "kofi" => :collector
+  else            => :reader
 }
 
 fn sample_state() -> State {
   var sample = State {}
-  for id in ["esi", "kofi", "yaw"] { sample.names.insert(id, id) }
+  for id in ["esi", "kofi", "abena"] { sample.names.insert(id, id) }
 
   for id in ["tamale", "makola", "wa"] {
     sample.listings.insert(id, Listing { kind: :market, name: id })
@@ -30,17 +30,14 @@ fn sample_state() -> State {
   sample.prices.insert("price", price_by("ama"))
   sample.submissions.insert("waiting", sent_by("ama", weighing(2.5)))
   sample.submissions.insert("sent back", sent_back(objection_by("esi")))
-  sample.submissions.insert("sent again", after_rounds([round_by("abena")]))
-  sample.submissions.insert(
-    "sent back twice",
-    after_rounds([round_by("abena")], objection_by("esi")),
-  )
+  sample.submissions.insert("sent again", after_rounds([round_by("yaw")]))
+  sample.submissions.insert("sent back twice", after_rounds([round_by("yaw")], objection_by("esi")))
   sample.measurements.insert("approved", approved_by("esi"))
   sample.measurements.insert("retired", retired_by("esi"))
   sample.borrowings.insert(("wa", "tamale"), permission_by("esi"))
   sample.listings.insert("tomato", Listing { kind: :crop, name: "tomato" })
   sample.listings.insert("heap", Listing { kind: :measure, name: "heap" })
-  sample.seasons.insert(("tomato", "heap"), season_by("abena"))
+  sample.seasons.insert(("tomato", "heap"), season_by("yaw"))
   sample
 }
 
@@ -51,7 +48,7 @@ const this_moment = today.start_of_day()
 const corn_to_millet = Rename {
   from: "corn",
   to: "millet",
-  supervisor_id: "abena",
+  supervisor_id: "yaw",
   at: Moment.epoch(),
 }
 
@@ -125,13 +122,13 @@ test "only a supervisor sets someone else's first name" {
 }
 
 test "only a supervisor changes or removes a name, even one's own" {
-  (user_id, named_id) = (each("esi", "kofi", "yaw"), each("esi", "kofi", "yaw"))
+  (user_id, named_id) = (each("esi", "kofi", "abena"), each("esi", "kofi", "abena"))
   expect is_allowed(user_id, db => db.names.put(named_id, "Ama")) == (user_id == "esi")
   expect is_allowed(user_id, db => db.names.remove(named_id)) == (user_id == "esi")
 }
 
 test "only a supervisor changes the lists" {
-  user_id = each("esi", "ama", "yaw")
+  user_id = each("esi", "ama", "abena")
   rice = Listing { kind: :crop, name: "Rice" }
   rename = Rename { from: "gari", to: "Rice", supervisor_id: user_id, at: this_moment }
   renamed = Listing { ..rice, renames: [rename] }
@@ -152,7 +149,7 @@ test "a name only changes with a true record of who changed it, when, and from w
   untrue = each(
     Rename { ..millet_to_rice, from: "corn" },
     Rename { ..millet_to_rice, to: "corn" },
-    Rename { ..millet_to_rice, supervisor_id: "abena" },
+    Rename { ..millet_to_rice, supervisor_id: "yaw" },
     Rename { ..millet_to_rice, at: Moment.epoch() },
   )
   expect not may_list("millet", millet_after([corn_to_millet, untrue], "rice"))
@@ -173,8 +170,8 @@ test "no rename is changed, removed or made up, but an unused entry's go with it
 }
 
 test "only its collector writes a price" {
-  user_id = each("esi", "ama", "kofi", "yaw")
-  expect is_allowed(user_id, db => db.prices.put("new", price_by(user_id))) == (user_id != "yaw")
+  user_id = each("esi", "ama", "kofi", "abena")
+  expect is_allowed(user_id, db => db.prices.put("new", price_by(user_id))) == (user_id != "abena")
   for id in ["new", "price"] {
     expect is_allowed(user_id, db => db.prices.put(id, price_by("ama", "gari")))
       == (user_id == "ama")
@@ -184,7 +181,7 @@ test "only its collector writes a price" {
 }
 
 test "only its collector or a supervisor deletes a price" {
-  user_id = each("esi", "ama", "kofi", "yaw")
+  user_id = each("esi", "ama", "kofi", "abena")
   expect is_allowed(user_id, db => db.prices.remove("price")) == (user_id is "ama" | "esi")
 }
 
@@ -196,11 +193,11 @@ test "a price is for a day that has come, and for a crop that stays listed" {
 }
 
 test "only its collector changes an unapproved measurement" {
-  (user_id, id) = (each("esi", "ama", "kofi", "yaw"), each("new", "waiting"))
+  (user_id, id) = (each("esi", "ama", "kofi", "abena"), each("new", "waiting"))
   is_ama = user_id == "ama"
   expect is_allowed(user_id, db => db.submissions.put(id, sent_by("ama", weighing(3)))) == is_ama
   expect is_allowed(user_id, db => db.submissions.remove("waiting")) == is_ama
-  expect not is_allowed(user_id, db => db.submissions.put(id, sent_by("yaw", weighing(2.5))))
+  expect not is_allowed(user_id, db => db.submissions.put(id, sent_by("abena", weighing(2.5))))
 }
 
 test "a measurement is for a day that has come, and for a listed crop" {
@@ -224,7 +221,7 @@ test "only its collector sends a measurement again" {
 }
 
 test "only a supervisor sends a measurement back, in their own name and at that moment" {
-  (user_id, name) = (each("esi", "ama"), each("esi", "abena", "ama"))
+  (user_id, name) = (each("esi", "ama"), each("esi", "yaw", "ama"))
   expect is_allowed(user_id, db => db.submissions.put("waiting", sent_back(objection_by(name))))
     == (user_id == "esi" and name == "esi")
   expect not is_allowed(user_id, db => db.submissions.put("new", sent_back(objection_by(name))))
@@ -234,7 +231,7 @@ test "only a supervisor sends a measurement back, in their own name and at that 
 }
 
 test "nobody rewords a remark, or leaves it on other figures" {
-  user_id = each("esi", "abena", "ama")
+  user_id = each("esi", "yaw", "ama")
   changed = each(
     sent_back(Objection { ..objection_by("esi"), reason: "Well done" }),
     sent_back(objection_by("esi"), amount: 3),
@@ -243,18 +240,18 @@ test "nobody rewords a remark, or leaves it on other figures" {
 }
 
 test "a change keeps just the remarks that there were, in order, with what each was about" {
-  (abenas, esis) = (round_by("abena"), round_by("esi"))
-  reworded = Round { ..abenas, objection: Objection { ..abenas.objection, reason: "Well done" } }
+  (yaws, esis) = (round_by("yaw"), round_by("esi"))
+  reworded = Round { ..yaws, objection: Objection { ..yaws.objection, reason: "Well done" } }
   (user_id, id, objection, kept): (Str, Str, Objection?, List<Round>) = each(
     ("ama", "new", none, []),
     ("ama", "waiting", none, []),
     ("ama", "sent back", none, [esis]),
-    ("ama", "sent again", none, [abenas]),
-    ("ama", "sent back twice", none, [abenas, esis]),
+    ("ama", "sent again", none, [yaws]),
+    ("ama", "sent back twice", none, [yaws, esis]),
     ("esi", "waiting", objection_by("esi"), []),
-    ("esi", "sent again", objection_by("esi"), [abenas]),
+    ("esi", "sent again", objection_by("esi"), [yaws]),
   )
-  rounds = [abenas, esis, reworded, round_by("abena", 3), round_by("esi", 3)]
+  rounds = [yaws, esis, reworded, round_by("yaw", 3), round_by("esi", 3)]
   var histories: List<List<Round>> = [[]]
   for first in rounds {
     histories.push([first])
@@ -294,7 +291,7 @@ test "a measurement is approved by a supervisor, just as its collector sent it" 
 test "an approval isn't backdated or already retired, and leaves nothing waiting" {
   backdated = Measurement { ..approved_by("esi"), approved_at: Moment.epoch() }
   expect not may_approve("esi", "waiting", backdated)
-  expect not may_approve("esi", "waiting", retired_by("abena"))
+  expect not may_approve("esi", "waiting", retired_by("yaw"))
   expect not is_allowed("esi", db => db.measurements.put("waiting", approved_by("esi")))
 }
 
@@ -309,7 +306,7 @@ test "an approved measurement never changes, except that a supervisor can retire
 }
 
 test "a supervisor retires a measurement in their own name, and at that moment" {
-  objection = each(objection_by("abena"), objection_by("esi", Moment.epoch()))
+  objection = each(objection_by("yaw"), objection_by("esi", Moment.epoch()))
   retired = Measurement { ..approved_by("esi"), retired: objection }
   expect not is_allowed("esi", db => db.measurements.put("approved", retired))
 }
@@ -324,7 +321,7 @@ test "only a supervisor says who borrows" {
 test "a supervisor allows borrowing in their own name, and at that moment" {
   (user_id, permission) = each(
     ("ama", permission_by("esi")),
-    ("esi", permission_by("abena")),
+    ("esi", permission_by("yaw")),
     ("esi", permission_by("esi", Moment.epoch())),
   )
   expect not is_allowed(user_id, db => db.borrowings.put(("makola", "tamale"), permission))
@@ -337,14 +334,14 @@ test "borrowing is between two different markets, which stay listed" {
 }
 
 test "only a supervisor makes, changes or removes a seasonal setting" {
-  (user_id, crop_id): (Str, Text) = (each("esi", "ama", "yaw"), each("gari", "tomato"))
+  (user_id, crop_id): (Str, Text) = (each("esi", "ama", "abena"), each("gari", "tomato"))
   expect is_allowed(user_id, db => db.seasons.put((crop_id, "heap"), season_by(user_id)))
     == (user_id == "esi")
   expect is_allowed(user_id, db => db.seasons.remove(("tomato", "heap"))) == (user_id == "esi")
 }
 
 test "a supervisor sets a season in their own name, and at that moment" {
-  season = each(Season { ..season_by("abena"), good_days: 7 }, season_by("esi", Moment.epoch()))
+  season = each(Season { ..season_by("yaw"), good_days: 7 }, season_by("esi", Moment.epoch()))
   expect not is_allowed("esi", db => db.seasons.put(("tomato", "heap"), season))
 }
 

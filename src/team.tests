@@ -1,4 +1,5 @@
 // The people and the lists that most scenes start from, and short ways to add records.
+// In every test, Ama and Kofi collect, Esi and Yaw supervise, and Abena reads.
 import calls { Edit, Seen }
 import time
 import server/scenarios { TestClient }
@@ -34,7 +35,7 @@ pub fn Team.new() -> Team {
 pub fn Team.by(self, person: TestClient) -> Team { Team { ..self, collector: person } }
 
 pub fn collector(name: Str) -> TestClient { invited(name, :collector).0 }
-pub fn reader() -> TestClient { joined("yaw") }
+pub fn reader() -> TestClient { joined("abena") }
 
 pub fn day(text: Str) -> Day { time.Date.parse(text) else panic("that isn't a date") }
 

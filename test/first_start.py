@@ -31,8 +31,8 @@ def invite_ama(supervisor):
     supervisor.call("people/invite", name="Ama", email="ama@example.com", role="collector")
 
 
-def join_as_yaw(code=None):
-    Client().call("account/join", name="Yaw", email="yaw@example.com", password=PASSWORD, code=code)
+def join_as_abena(code=None):
+    Client().call("account/join", name="Abena", email="abena@example.com", password=PASSWORD, code=code)
 
 
 def check_that_a_collector_can_work(server, supervisor):
@@ -50,11 +50,11 @@ def check_that_a_collector_can_work(server, supervisor):
 
 
 def check_that_a_reader_can_read(server):
-    join_as_yaw()
-    join_as_yaw(first_line_of_mail(server, "yaw@example.com"))
-    yaw = signed_in("yaw@example.com")
-    assert yaw.call("account/me")["role"] == "reader"
-    assert [row["collector"] for row in yaw.call("price_list/page", query={})["rows"]] == ["Ama"]
+    join_as_abena()
+    join_as_abena(first_line_of_mail(server, "abena@example.com"))
+    abena = signed_in("abena@example.com")
+    assert abena.call("account/me")["role"] == "reader"
+    assert [row["collector"] for row in abena.call("price_list/page", query={})["rows"]] == ["Ama"]
 
 
 settings = settings_in_readme()
@@ -67,4 +67,4 @@ del settings["SMTP"]
 with running_server({**settings, "MAIL_FROM": "app@example.com"}):
     supervisor = signed_in(settings["ADMIN_EMAIL"])
     assert "This site can't send email yet." in refusal_of(lambda: invite_ama(supervisor))
-    assert "This site can't send email yet." in refusal_of(join_as_yaw)
+    assert "This site can't send email yet." in refusal_of(join_as_abena)
