@@ -9,25 +9,11 @@ import ./main { play }
 import ./review
 import ./seasonal_prices { figures, heaps, tomato_book }
 import ./submissions
+import ./tab_helpers {
+  button, cards, confirm, is_warned, on_card, press, press_and_confirm, send_back, waiting,
+}
 
 with scenarios, test_tabs
-
-const waiting = "/measurements/waiting"
-
-// Its label, or nothing if there's no button.
-pub fn button(tab: BrowserTab) -> List<Text> {
-  tab.texts(css("main button")).filter(label => label.starts_with("Approve the "))
-}
-
-pub fn press(tab: BrowserTab) { tab.click(button(tab)[0]) }
-pub fn confirm(tab: BrowserTab) { tab.click(css("dialog button.primary")) }
-
-pub fn press_and_confirm(tab: BrowserTab) {
-  press(tab)
-  confirm(tab)
-}
-
-fn cards(tab: BrowserTab) -> List<Text> { tab.texts(css(".submission h2")) }
 
 test "the button asks once, approves those that agree, and sets the rest beside the new figure" {
   play(() => {
@@ -177,7 +163,7 @@ test "a press is refused once if a figure changes under the supervisor's eyes" {
     if timing is :before_the_press { press(tab) }
     if timing is not :on_the_way { confirm(tab) }
     wait(15s)
-    expect unapproved_ids(book) == ids and tab.has_text(css("body"), "has changed since")
+    expect unapproved_ids(book) == ids and is_warned(tab)
 
     press_and_confirm(tab)
     expect unapproved_ids(book) == []
@@ -194,7 +180,7 @@ test "one that arrives while the question is open isn't approved unseen" {
     expect becomes_true(15s, () => cards(tab).size == 2)
     tab.click("Approve it")
     expect unapproved_ids(book) == [first_id, late_id]
-    expect tab.has_text(css("body"), "has changed since")
+    expect is_warned(tab)
 
     tab.click("Approve the 2 that agree")
     confirm(tab)
@@ -209,11 +195,9 @@ test "a supervisor's own decision about one doesn't stop their press" {
 
     tab = book.esi.open_tab(waiting)
     if each(true, false) {
-      tab.click(css(".submission:last-of-type button", text: "Approve"))
+      tab.click(on_card(tab, "2.7", "Approve"))
     } else {
-      tab.click(css(".submission:last-of-type button", text: "Send back"))
-      tab.type("Reason", "Was it dry?")
-      tab.click("Send it back")
+      send_back(tab, "2.7")
     }
 
     wait(15s)

@@ -1,15 +1,12 @@
 // A waiting weighing whose market has no figure for it is set beside that market's own chain.
 import test_tabs { BrowserTab, css }
 import server/scenarios
-import ./agreeing_screen { button }
 import ./january { January }
 import ./main { play }
 import ./seasonal_prices { figures }
-import ./warnings { on_card }
+import ./tab_helpers { button, on_card, waiting }
 
 with scenarios, test_tabs
-
-const waiting = "/measurements/waiting"
 
 // What the cards say beside their own figures.
 fn notices(tab: BrowserTab) -> List<Text> { tab.texts(css(".submission .stack > p")) }

@@ -5,14 +5,13 @@ import test_tabs { BrowserTab, css }
 import server/scenarios { wait }
 import ../share/records { Observation, Thousandths }
 import ./agreeing { weigh }
-import ./agreeing_screen { press_and_confirm }
 import ./drawn_books { one_of }
 import ./january { January }
 import ./main { play }
 import ./review
 import ./submissions { Unapproved }
+import ./tab_helpers { is_warned, on_card, press_and_confirm, send_back, waiting }
 import ./team { as_read }
-import ./warnings { is_warned, on_card, send_back }
 
 with scenarios, test_tabs
 
@@ -31,7 +30,7 @@ test "nothing that someone else has changed is approved before a warning, and on
     book = January()
     for kilograms in ["2.401", "2.602", "2.803", "2.904", "5.005"] { _ = weigh(book, kilograms) }
 
-    tab = book.esi.open_tab("/measurements/waiting")
+    tab = book.esi.open_tab(waiting)
     var dice = random.new(seed), unwarned = Unwarned {}
     for serial in 10..34 {
       open = listed(book).filter(it => not it.is_sent_back)

@@ -8,6 +8,7 @@ import ./main { play }
 import ./measurements
 import ./people { id_of }
 import ./submissions
+import ./tab_helpers { waiting }
 import ./workings
 
 with scenarios
@@ -83,8 +84,7 @@ test "supervisors, and nobody else, tell two Amas apart by their addresses" with
       expect not collector.post_call(Server.submissions.list()).contains("@example.com")
     }
 
-    (office, field) =
-      (yaw.open_tab("/measurements/waiting"), kofi.open_tab("/measurements/waiting"))
+    (office, field) = (yaw.open_tab(waiting), kofi.open_tab(waiting))
     expect field.texts(css(".submission hgroup p")) == ["Jan 8, 2027 · measured by Ama"]
     expect office.texts(css(".submission hgroup > *")) == [
       "Maize in Ho: 1 tin weighs 9 kg",

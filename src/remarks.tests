@@ -10,11 +10,10 @@ import ./main { play }
 import ./measurements
 import ./review
 import ./submissions
+import ./tab_helpers { is_warned, waiting }
 import ./workings
 
 with scenarios, test_tabs
-
-const waiting = "/measurements/waiting"
 
 fn nine_kilograms(book: January) -> Observation {
   book.team.observation("Ho Maize tin = 9 kg", "2027-01-07")
@@ -176,7 +175,7 @@ test "Approve is refused once if a remark was made after the screen was drawn" {
     if not is_late { tab.click("Approve") }
     wait(15s)
     expect book.kofi.send(Server.measurements.one(id)) fails e and e.kind is :not_found
-    expect tab.has_text(css("body"), "has changed since") and remarks_on(tab) == esis_remark
+    expect is_warned(tab) and remarks_on(tab) == esis_remark
 
     tab.click("Approve")
     expect book.kofi.send(Server.measurements.one(id)).approver == "Yaw"

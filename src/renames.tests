@@ -8,6 +8,7 @@ import ./january { January }
 import ./lists
 import ./main { play }
 import ./measurements
+import ./tab_helpers { waiting }
 
 with scenarios, test_tabs
 
@@ -62,7 +63,7 @@ test "a measurement shows the renames from its own day on, and the same name aga
       _ = team.by(kofi).submit(words, date)
     }
 
-    expect kofi.open_tab("/measurements/waiting").texts(css(".submission :is(h2, .rename)"))
+    expect kofi.open_tab(waiting).texts(css(".submission :is(h2, .rename)"))
       == ["Maize in Ho: 1 olonka weighs 2 kg", line, "Maize in Ho: 1 olonka weighs 3 kg"]
     expect renames_at("/record/measurement", kofi) == [line]
   })

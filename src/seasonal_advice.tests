@@ -4,6 +4,7 @@ import server/scenarios { move_clock }
 import ./january { January }
 import ./main { play }
 import ./seasonal_prices { heaps, tomato_book }
+import ./tab_helpers { waiting }
 
 with scenarios, test_tabs
 
@@ -79,7 +80,7 @@ test "a waiting measurement is set beside the figure for its own day, if there i
       _ = team.submit("Makola Tomato heap = 0.42 kg", day)
     }
 
-    tab = yaw.open_tab("/measurements/waiting")
+    tab = yaw.open_tab(waiting)
     expect tab.texts(css(".submission :is(.benchmarks, .alert)")) == [
       "Approved for that day: Makola 0.4 kg",
       "Approved for that day: Makola 1.2 kg",

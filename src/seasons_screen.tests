@@ -4,6 +4,7 @@ import server/scenarios { becomes_true }
 import ./january { January }
 import ./main { play }
 import ./seasons
+import ./tab_helpers { is_warned }
 
 with scenarios, test_tabs
 
@@ -81,7 +82,7 @@ test "a setting isn't removed if it has changed under the supervisor's eyes" {
     _ = yaw.send(Server.seasons.change(tomato, heap, Edit.of(30, 7)))
     expect becomes_true(15s, () => tab.screen().contains("7 days"))
     tab.click("Remove it")
-    expect tab.has_text(css("body"), "has changed since")
+    expect is_warned(tab)
     expect rows(tab) == ["Tomato by the heap", "7 days", "Yaw", "Jan 8, 2027"]
   })
 }

@@ -5,11 +5,10 @@ import ./main { play }
 import ./measurements
 import ./review
 import ./submissions
+import ./tab_helpers { is_warned, send_back, waiting }
 import ./team { Team }
 
 with scenarios, test_tabs
-
-const waiting = "/measurements/waiting"
 
 test "a measurement is flagged, sent back, corrected and approved" {
   play(() => {
@@ -30,9 +29,7 @@ test "a measurement is flagged, sent back, corrected and approved" {
     expect office.texts(css("nav .badge")) == ["1"] and field.count(css("nav .badge")) == 0
     expect not field.is_visible("Approve") and not office.is_visible("Correct")
 
-    office.click("Send back")
-    office.type("Reason", "Did you mean 2.6?")
-    office.click("Send it back")
+    send_back(office, "26", "Did you mean 2.6?")
     expect becomes_true(15s, () => field.is_visible("Supervisor sent this back: Did you mean 2.6?"))
     expect field.texts(css("nav .badge")) == ["1"] and office.count(css("nav .badge")) == 0
     expect not office.is_visible("Approve") and office.count(css(".alert.danger")) == 1
@@ -110,7 +107,7 @@ test "Approve is refused once if the figure has changed under the supervisor's e
     _ = team.collector.send(Server.submissions.correct(id, change))
     expect becomes_true(15s, () => office.is_visible("Maize in Ho: 1 tin weighs 8 kg"))
     office.click("Approve")
-    expect office.has_text(css("body"), "has changed since") and office.is_visible("Approve")
+    expect is_warned(office) and office.is_visible("Approve")
   })
 }
 

@@ -3,32 +3,14 @@ import calls { Edit, Seen }
 import test_tabs { BrowserTab, css }
 import server/scenarios { wait }
 import ./agreeing { price, unapproved_ids, weigh, weighing }
-import ./agreeing_screen { button, press_and_confirm }
 import ./january { January }
 import ./main { play }
 import ./review
 import ./submissions
+import ./tab_helpers { button, is_warned, on_card, press_and_confirm, send_back, waiting }
 import ./team { as_read }
 
 with scenarios, test_tabs
-
-const waiting = "/measurements/waiting"
-
-pub fn is_warned(tab: BrowserTab) -> Bool { tab.has_text(css("body"), "has changed since") }
-
-// The button on the card of a weighing of a tin.
-pub fn on_card(tab: BrowserTab, kilograms: Str, label: Str) -> Text {
-  index = tab.texts(css(".submission h2")).find_where(it => it.ends_with(" {kilograms} kg"))
-    else panic("there's no such card")
-  row_count = button(tab).size  // That button's row comes before the cards.
-  css(".submission:nth-of-type({row_count + index + 1}) button", text: label)
-}
-
-pub fn send_back(tab: BrowserTab, kilograms: Str) {
-  tab.click(on_card(tab, kilograms, "Send back"))
-  tab.type("Reason", "Was it dry?")
-  tab.click("Send it back")
-}
 
 fn correct(book: January, id: Str, from: Str, to: Str) {
   change = Edit.of(weighing(book, from), weighing(book, to))
