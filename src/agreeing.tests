@@ -13,29 +13,11 @@ import ./workings
 
 with scenarios
 
-// Has Ama send in a weighing of a tin of maize in Ho, and returns its id.
-pub fn weigh(book: January, kilograms: Str) -> Text {
-  book.team.submit("Ho Maize tin = {kilograms} kg")
-}
-
-pub fn weighing(book: January, kilograms: Str) -> Observation {
-  book.team.observation("Ho Maize tin = {kilograms} kg")
-}
-
-// What the book's one price comes to, for a kilogram.
-pub fn price(book: January) -> Text {
-  "{book.abena.send(Server.workings.of_price(book.price_id)).rate?.per_kg else never}"
-}
-
-pub fn unapproved_ids(book: January) -> List<Text> {
-  book.esi.send(Server.submissions.list()).map(it => it.id)
-}
-
 test "only a supervisor approves three hundred in one go, and that lasts" {
   set_time_limit(2m)
   play(() => {
     book = January()
-    for _ in 0..300 { _ = weigh(book, "2.6") }
+    for _ in 0..300 { _ = book.weigh("2.6") }
 
     approving = Server.review.approve_agreeing(book.team.shown())
     for person in [book.ama, book.abena] {
@@ -43,13 +25,13 @@ test "only a supervisor approves three hundred in one go, and that lasts" {
     }
 
     expect anonymous().post_call(approving).status() == 401
-    expect price(book) == "8.00" and unapproved_ids(book).size == 300
+    expect book.per_kg() == "8.00" and book.unapproved_ids().size == 300
 
     expect book.esi.send(approving) == 300
-    expect price(book) == "7.69" and unapproved_ids(book) == []
+    expect book.per_kg() == "7.69" and book.unapproved_ids() == []
     kill()
     start([])
-    expect price(book) == "7.69" and unapproved_ids(book) == []
+    expect book.per_kg() == "7.69" and book.unapproved_ids() == []
   })
 }
 
@@ -68,19 +50,17 @@ test "none is approved if those that agree aren't just the ones that the supervi
   play(() => {
     book = January()
     January { ama, esi, yaw, .. } = book
-    (untouched_id, id, sent) = (weigh(book, "2.5"), weigh(book, "2.8"), weighing(book, "2.8"))
+    (untouched_id, id, sent) = (book.weigh("2.5"), book.weigh("2.8"), book.weighing("2.8"))
     approving = Server.review.approve_agreeing(book.team.shown())
     match each(Change.all) {
-      :corrected =>
-        _ = ama.send(Server.submissions.correct(id, Edit.of(sent, weighing(book, "2.7"))))
+      :corrected => book.correct(id, "2.8", "2.7")
       :noted => _ =
         ama.send(Server.submissions.correct(id, Edit.of(sent, Observation { ..sent, note: "Wet" })))
       :remarked_on => {
         // It ends up as it was, but isn't marked as unchanged.
-        slip = weighing(book, "28")
-        _ = ama.send(Server.submissions.correct(id, Edit.of(sent, slip)))
-        yaw.send(Server.review.send_back(id, Seen.of(slip), "Too heavy"))
-        _ = ama.send(Server.submissions.correct(id, Edit.of(slip, sent)))
+        book.correct(id, "2.8", "28")
+        yaw.send(Server.review.send_back(id, Seen.of(book.weighing("28")), "Too heavy"))
+        book.correct(id, "28", "2.8")
       }
       :sent_back => yaw.send(Server.review.send_back(id, Seen.of(sent), "Too heavy"))
       :withdrawn => ama.send(Server.submissions.withdraw(id, Seen.of(sent)))
@@ -88,14 +68,14 @@ test "none is approved if those that agree aren't just the ones that the supervi
         ama.send(Server.submissions.withdraw(id, Seen.of(sent)))
         _ = book.kofi.send(Server.submissions.submit(sent))
       }
-      :joined => _ = weigh(book, "2.6")
+      :joined => _ = book.weigh("2.6")
       :approved => yaw.send(Server.review.approve(id, as_read(sent)))
       :outdone => _ = book.team.measure("Ho Maize tin = 2.2 kg")  // Now 2.8 kg is flagged.
     }
 
-    left = unapproved_ids(book)
+    left = book.unapproved_ids()
     expect esi.send(approving) fails e and e.code == "changed_elsewhere"
-    expect unapproved_ids(book) == left
+    expect book.unapproved_ids() == left
 
     _ = esi.send(Server.review.approve_agreeing(book.team.shown()))
     expect ama.send(Server.measurements.one(untouched_id)).approver == "Esi"
@@ -105,10 +85,10 @@ test "none is approved if those that agree aren't just the ones that the supervi
 test "a new measurement that doesn't agree doesn't stop a press" {
   play(() => {
     book = January()
-    _ = weigh(book, "2.6")
+    _ = book.weigh("2.6")
     approving = Server.review.approve_agreeing(book.team.shown())
-    odd_id = weigh(book, "9")
-    expect book.esi.send(approving) == 1 and unapproved_ids(book) == [odd_id]
+    odd_id = book.weigh("9")
+    expect book.esi.send(approving) == 1 and book.unapproved_ids() == [odd_id]
   })
 }
 
@@ -116,10 +96,10 @@ test "a new measurement that doesn't agree doesn't stop a press" {
 test "of two supervisors' presses and a correction at once, just one is saved" {
   play(() => {
     book = January()
-    ids = ["2.4", "2.75", "2.9"].map(kilograms => weigh(book, kilograms))
+    ids = ["2.4", "2.75", "2.9"].map(kilograms => book.weigh(kilograms))
     approving = Server.review.approve_agreeing(book.team.shown())
     correcting =
-      Server.submissions.correct(ids[1], Edit.of(weighing(book, "2.75"), weighing(book, "9")))
+      Server.submissions.correct(ids[1], Edit.of(book.weighing("2.75"), book.weighing("9")))
     simulate(only: [], () => {
       were_saved = tasks.map_index(3, i => {
         reply = match i {
@@ -132,8 +112,8 @@ test "of two supervisors' presses and a correction at once, just one is saved" {
       })
 
       expect were_saved.count(it => it) == 1
-      expect unapproved_ids(book) == if were_saved[2] { ids[..] } else { ids[2..] }
-      expect price(book) == if were_saved[2] { "8.00" } else { "7.84" }
+      expect book.unapproved_ids() == if were_saved[2] { ids[..] } else { ids[2..] }
+      expect book.per_kg() == if were_saved[2] { "8.00" } else { "7.84" }
     })
   })
 }
@@ -142,14 +122,14 @@ test "a press is never half done, even if the server crashes or its disk fails" 
   set_time_limit(2m)
   play(() => {
     book = January()
-    ids = ["2.4", "2.75", "2.9"].map(kilograms => weigh(book, kilograms))
+    ids = ["2.4", "2.75", "2.9"].map(kilograms => book.weigh(kilograms))
     approving = Server.review.approve_agreeing(book.team.shown())
     same_call = book.esi.with_header("idempotency-key", "first-press")
     reply = simulate(() => same_call.post_call(approving))
 
-    is_done = unapproved_ids(book) == ids[2..] and price(book) == "7.84"
-    is_undone = unapproved_ids(book) == ids and price(book) == "8.00"
+    is_done = book.unapproved_ids() == ids[2..] and book.per_kg() == "7.84"
+    is_undone = book.unapproved_ids() == ids and book.per_kg() == "8.00"
     expect is_done or (is_undone and reply.end != :status(200))
-    expect same_call.send(approving) == 2 and unapproved_ids(book) == ids[2..]
+    expect same_call.send(approving) == 2 and book.unapproved_ids() == ids[2..]
   })
 }

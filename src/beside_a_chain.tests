@@ -3,7 +3,6 @@ import test_tabs { BrowserTab, css }
 import server/scenarios
 import ./january { January }
 import ./main { play }
-import ./seasonal_prices { figures }
 import ./tab_helpers { button, on_card, waiting }
 
 with scenarios, test_tabs
@@ -33,10 +32,10 @@ test "a first weighing is flagged from 15% off its market's chain, and is only a
       known,
       known, "That's 15% above 100 kg.",
     ]
-    expect button(tab) == [] and figures(team, sack) == ["8.00 Local"]
+    expect button(tab) == [] and team.per_kg_of(sack) == ["8.00 Local"]
 
     tab.click(on_card(tab, "90", "Approve"))
-    expect figures(team, sack) == ["8.89 Local"] and not tab.has_text(css("main"), "100 kg")
+    expect team.per_kg_of(sack) == ["8.89 Local"] and not tab.has_text(css("main"), "100 kg")
     expect tab.texts(css(".benchmarks .badge")) == ["Wa 90 kg", "Wa 90 kg", "Wa 90 kg"]
     expect button(tab) == ["Approve the 1 that agrees"]
   })

@@ -4,7 +4,6 @@ import random
 import test_tabs { BrowserTab, css }
 import server/scenarios { wait }
 import ../share/records { Observation, Thousandths }
-import ./agreeing { weigh }
 import ./drawn_books { one_of }
 import ./january { January }
 import ./main { play }
@@ -28,7 +27,7 @@ test "nothing that someone else has changed is approved before a warning, and on
   seed = u64(each(0..16))
   play(() => {
     book = January()
-    for kilograms in ["2.401", "2.602", "2.803", "2.904", "5.005"] { _ = weigh(book, kilograms) }
+    for kilograms in ["2.401", "2.602", "2.803", "2.904", "5.005"] { _ = book.weigh(kilograms) }
 
     tab = book.esi.open_tab(waiting)
     var dice = random.new(seed), unwarned = Unwarned {}
@@ -103,7 +102,7 @@ fn interfere(
   grams = one_of(edit dice, [2_200, 2_400, 2_600, 2_800, 2_900, 5_000])
   unwarned.may_stop_button = true
   if cards.is_empty() or dice.below(3) == 0 {
-    unwarned.new_to_button.add(weigh(book, "{Thousandths.units(grams + serial)}"))
+    unwarned.new_to_button.add(book.weigh("{Thousandths.units(grams + serial)}"))
     return
   }
 

@@ -1,9 +1,8 @@
 // What people are told about a seasonal measure's missing prices and waiting measurements.
 import test_tabs { css }
 import server/scenarios { move_clock }
-import ./january { January }
+import ./january { January, heaps, tomato_book }
 import ./main { play }
-import ./seasonal_prices { heaps, tomato_book }
 import ./tab_helpers { waiting }
 
 with scenarios, test_tabs

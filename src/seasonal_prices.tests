@@ -3,37 +3,13 @@ import test_tabs { css }
 import extra/data_table { Query }
 import server/scenarios { becomes_true, kill, start }
 import ./borrowing
-import ./january { January }
+import ./january { January, heaps, tomato_book }
 import ./main { play }
 import ./price_list
 import ./review
 import ./team { Team }
 
 with scenarios, test_tabs
-
-// A heap of Tomato is good for 30 days. In Makola it weighed 1.2 kg on 3 February, and 0.4 kg on
-// 2 June. Returns that second weighing's id too.
-pub fn tomato_book() -> (January, Text) {
-  book = January()
-  book.team.make_seasonal("Tomato heap", 30)
-  _ = book.team.measure("Makola Tomato heap = 1.2 kg", "2026-02-03")
-  june_id = book.team.measure("Makola Tomato heap = 0.4 kg", "2026-06-02")
-  (book, june_id)
-}
-
-// Records a price of 10.00 for a heap of Tomato on each day, and returns their ids.
-pub fn heaps(team: Team, days: [Str], market: Str = "Makola") -> List<Text> {
-  days.map(day => team.price("{market} Tomato heap", 10, day))
-}
-
-// What the table says of each price, as in "8.33 Local".
-pub fn figures(team: Team, ids: [Text]) -> List<Text> {
-  rows = team.collector.send(Server.price_list.page(Query {})).rows
-  ids.map(id => {
-    row = rows.first_where(it => it.id == id) else panic("that price isn't listed")
-    if row.rate is some(rate) { "{rate.per_kg} {row.mark.label}" } else { "{row.mark.label}" }
-  })
-}
 
 fn advice(book: January, price_id: Str) -> List<Text> {
   book.abena.open_tab("/prices/{price_id}").texts(css(".gap p"))
@@ -53,7 +29,7 @@ test "a heap that shrinks is dearer in the table, the download and the chart, fo
       start([])
     }
 
-    expect figures(team, onions) == ["12.50 Local", "12.50 Local"]
+    expect team.per_kg_of(onions) == ["12.50 Local", "12.50 Local"]
     table = abena.open_tab("/prices?search=tomato")
     per_kg = css("tbody tr > :nth-child(5)")
     expect table.texts(per_kg) == ["GH₵25.00", "GH₵8.33"]
@@ -69,7 +45,7 @@ test "a heap that shrinks is dearer in the table, the download and the chart, fo
     ) == ["Makola, Feb 3, 2026: GH₵8.33", "Makola, Jun 2, 2026: GH₵25.00"]
 
     team.end_season("Tomato heap", 30)
-    expect figures(team, tomatoes) == ["12.50 Local", "12.50 Local"]
+    expect team.per_kg_of(tomatoes) == ["12.50 Local", "12.50 Local"]
     expect becomes_true(15s, () => table.texts(per_kg) == ["GH₵12.50", "GH₵12.50"])
   })
 }
@@ -77,10 +53,10 @@ test "a heap that shrinks is dearer in the table, the download and the chart, fo
 test "a weighing is good for just so many days before and after, which may be none" {
   play(() => {
     team = tomato_book().0.team
-    expect figures(team, heaps(team, ["2026-01-03", "2026-01-04", "2026-03-05", "2026-03-06"]))
+    expect team.per_kg_of(heaps(team, ["2026-01-03", "2026-01-04", "2026-03-05", "2026-03-06"]))
       == ["Missing", "8.33 Local", "8.33 Local", "Missing"]
     team.change_season("Tomato heap", 30, 0)
-    expect figures(team, heaps(team, ["2026-02-03", "2026-02-04"])) == ["8.33 Local", "Missing"]
+    expect team.per_kg_of(heaps(team, ["2026-02-03", "2026-02-04"])) == ["8.33 Local", "Missing"]
   })
 }
 
@@ -106,11 +82,11 @@ test "only the nearest day's weighings count, and of two days the earlier" {
     }
 
     ids = heaps(team, ["2026-02-03", "2026-06-07", "2026-06-08"])
-    expect figures(team, ids) == ["8.33 Local", "25.00 Local", "16.67 Local"]
+    expect team.per_kg_of(ids) == ["8.33 Local", "25.00 Local", "16.67 Local"]
     expect abena.open_tab("/prices/{ids[2]}").texts(css(".finding"))
       == ["1 heap weighs 0.5 kg", "1 heap weighs 0.7 kg"]
     team.supervisor.send(Server.review.retire(june_id, "Wrong"))
-    expect figures(team, ids) == ["8.33 Local", "16.67 Local", "16.67 Local"]
+    expect team.per_kg_of(ids) == ["8.33 Local", "16.67 Local", "16.67 Local"]
   })
 }
 
@@ -121,7 +97,7 @@ test "a market borrows once its own weighing is too old, and is advised of a len
     team.let_borrow("Ho", "Makola")
     _ = team.measure("Ho Tomato heap = 0.8 kg", "2026-05-10")
     ids = heaps(team, ["2026-06-02", "2026-06-09", "2026-06-10", "2026-07-02", "2026-07-03"], "Ho")
-    expect figures(team, ids)
+    expect team.per_kg_of(ids)
       == ["12.50 Local", "12.50 Local", "25.00 Borrowed", "25.00 Borrowed", "Missing"]
 
     team.supervisor.send(Server.borrowing.stop(team.id("Ho"), team.id("Makola")))
@@ -139,15 +115,15 @@ test "a count is seasonal if either of its measures is, and the fewer days apply
     ids = ["2026-02-10", "2026-02-20", "2026-06-02"].map(
       day => team.price("Makola Tomato crate", 720, day)
     )
-    expect figures(team, ids) == ["10.00 Local", "10.00 Local", "Missing"]
+    expect team.per_kg_of(ids) == ["10.00 Local", "10.00 Local", "Missing"]
     expect not advice(book, ids[2]).any(line => line.contains("heap"))
 
     team.make_seasonal("Tomato crate", 7)
-    expect figures(team, ids) == ["10.00 Local", "Missing", "Missing"]
+    expect team.per_kg_of(ids) == ["10.00 Local", "Missing", "Missing"]
 
     team.end_season("Tomato crate", 7)
     _ = team.measure("Makola Tomato crate = 50 kg", "2025-01-01")
-    expect figures(team, ids) == ["14.40 Local", "14.40 Local", "14.40 Local"]
+    expect team.per_kg_of(ids) == ["14.40 Local", "14.40 Local", "14.40 Local"]
   })
 }
 
@@ -161,9 +137,9 @@ test "a tie between lenders is broken by the measurements that count, and never 
     }
 
     ids = heaps(team, ["2026-05-26"], "Wa")
-    expect figures(team, ids) == ["25.00 Borrowed"]
+    expect team.per_kg_of(ids) == ["25.00 Borrowed"]
     expect abena.open_tab("/prices/{ids[0]}").is_visible("Borrowed from Makola")
     _ = team.measure("Ho Tomato heap = 1.2 kg", "2026-05-25")
-    expect figures(team, ids) == ["10.00 Borrowed"]
+    expect team.per_kg_of(ids) == ["10.00 Borrowed"]
   })
 }

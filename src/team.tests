@@ -2,6 +2,7 @@
 // In every test, Ama and Kofi collect, Esi and Yaw supervise, and Abena reads.
 import calls { Edit, Seen }
 import time
+import extra/data_table { Query }
 import server/scenarios { TestClient }
 import ../share/catalog { Catalog }
 import ../share/fingerprint
@@ -10,6 +11,7 @@ import ./account { joined, signed_in }
 import ./borrowing
 import ./lists
 import ./people { invited }
+import ./price_list
 import ./prices
 import ./review
 import ./seasons
@@ -75,6 +77,15 @@ pub fn Team.quote(self, subject: Str, cost: Cost, date: Str? = none) -> Quote {
 // Has the collector record a price, and returns its id.
 pub fn Team.price(self, subject: Str, cost: Cost, date: Str? = none) -> Text {
   @collector.send(Server.prices.record(@quote(subject, cost, date)))
+}
+
+// What the table of prices says of each, as in "8.33 Local".
+pub fn Team.per_kg_of(self, price_ids: [Text]) -> List<Text> {
+  rows = @collector.send(Server.price_list.page(Query {})).rows
+  price_ids.map(id => {
+    row = rows.first_where(it => it.id == id) else panic("that price isn't listed")
+    if row.rate is some(rate) { "{rate.per_kg} {row.mark.label}" } else { "{row.mark.label}" }
+  })
 }
 
 // Reads words such as "Tamale Maize tin = 2.5 kg" or "Tamale Maize sack = 40 tin".

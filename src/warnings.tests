@@ -2,7 +2,6 @@
 import calls { Edit, Seen }
 import test_tabs { BrowserTab, css }
 import server/scenarios { wait }
-import ./agreeing { price, unapproved_ids, weigh, weighing }
 import ./january { January }
 import ./main { play }
 import ./review
@@ -12,11 +11,6 @@ import ./team { as_read }
 
 with scenarios, test_tabs
 
-fn correct(book: January, id: Str, from: Str, to: Str) {
-  change = Edit.of(weighing(book, from), weighing(book, to))
-  _ = book.ama.send(Server.submissions.correct(id, change))
-}
-
 type News = correction | new_weighing | nothing
 type Timing = minutes_before | hours_before | meanwhile
 
@@ -24,7 +18,7 @@ test "sending one back doesn't cancel the button's warning about another" {
   set_time_limit(2m)
   play(() => {
     book = January()
-    ids = ["2.4", "2.6", "5"].map(it => weigh(book, it))
+    ids = ["2.4", "2.6", "5"].map(it => book.weigh(it))
     (tab, news, timing) = (book.esi.open_tab(waiting), each(News.all), each(Timing.all))
     if timing is :meanwhile {
       tab.set_network(:late_request(1s))
@@ -32,8 +26,8 @@ test "sending one back doesn't cancel the button's warning about another" {
     }
 
     match news {
-      :correction => correct(book, ids[1], "2.6", "2.87")
-      :new_weighing => _ = weigh(book, "2.87")
+      :correction => book.correct(ids[1], "2.6", "2.87")
+      :new_weighing => _ = book.weigh("2.87")
       :nothing => {}
     }
 
@@ -45,14 +39,14 @@ test "sending one back doesn't cancel the button's warning about another" {
     wait(15s)
     expect button(tab) == ["Approve the {if news is :new_weighing { 3 } else { 2 }} that agree"]
     if news is not :nothing {
-      unapproved = unapproved_ids(book)
+      unapproved = book.unapproved_ids()
       press_and_confirm(tab)
-      expect unapproved_ids(book) == unapproved and price(book) == "8.00" and is_warned(tab)
+      expect book.unapproved_ids() == unapproved and book.per_kg() == "8.00" and is_warned(tab)
     }
 
     press_and_confirm(tab)
-    expect unapproved_ids(book) == [ids[2]] and not is_warned(tab)
-    expect price(book) == match news {
+    expect book.unapproved_ids() == [ids[2]] and not is_warned(tab)
+    expect book.per_kg() == match news {
       :correction => "7.72"
       :new_weighing => "7.71"
       :nothing => "8.00"
@@ -63,17 +57,17 @@ test "sending one back doesn't cancel the button's warning about another" {
 test "approving one card doesn't cancel another's warning" {
   play(() => {
     book = January()
-    ids = ["2.4", "2.6"].map(it => weigh(book, it))
+    ids = ["2.4", "2.6"].map(it => book.weigh(it))
     tab = book.esi.open_tab(waiting)
-    correct(book, ids[1], "2.6", "26")
+    book.correct(ids[1], "2.6", "26")
     wait(11m)
     tab.click(on_card(tab, "2.4", "Approve"))
-    expect price(book) == "8.16" and not is_warned(tab)
+    expect book.per_kg() == "8.16" and not is_warned(tab)
 
     tab.click(on_card(tab, "26", "Approve"))
-    expect price(book) == "8.16" and is_warned(tab)
+    expect book.per_kg() == "8.16" and is_warned(tab)
     tab.click(on_card(tab, "26", "Approve"))
-    expect price(book) == "1.94"
+    expect book.per_kg() == "1.94"
   })
 }
 
@@ -83,18 +77,18 @@ type Way = card | button
 fn is_stopped(book: January, tab: BrowserTab, way: Way, id: Str, kilograms: Str) -> Bool {
   wait(2s)
   if way is :card { tab.click(on_card(tab, kilograms, "Approve")) } else { press_and_confirm(tab) }
-  expect is_warned(tab) == unapproved_ids(book).has(id)
+  expect is_warned(tab) == book.unapproved_ids().has(id)
   is_warned(tab)
 }
 
 test "a figure that's changed and changed back is still warned of" {
   play(() => {
     book = January()
-    id = weigh(book, "2.87")
+    id = book.weigh("2.87")
     (tab, way) = (book.esi.open_tab(waiting), each(Way.all))
-    correct(book, id, "2.87", "2.5")
+    book.correct(id, "2.87", "2.5")
     wait(5s)
-    correct(book, id, "2.5", "2.87")
+    book.correct(id, "2.5", "2.87")
     expect is_stopped(book, tab, way, id, "2.87") and not is_stopped(book, tab, way, id, "2.87")
   })
 }
@@ -102,10 +96,10 @@ test "a figure that's changed and changed back is still warned of" {
 test "one that's corrected after being sent back is warned of, though its button is new" {
   play(() => {
     book = January()
-    id = weigh(book, "9")
-    book.yaw.send(Server.review.send_back(id, Seen.of(weighing(book, "9")), "Too heavy"))
+    id = book.weigh("9")
+    book.yaw.send(Server.review.send_back(id, Seen.of(book.weighing("9")), "Too heavy"))
     (tab, way) = (book.esi.open_tab(waiting), each(Way.all))
-    correct(book, id, "9", "2.87")
+    book.correct(id, "9", "2.87")
     expect is_stopped(book, tab, way, id, "2.87") and not is_stopped(book, tab, way, id, "2.87")
   })
 }
@@ -113,10 +107,10 @@ test "one that's corrected after being sent back is warned of, though its button
 test "a change after a warning gets another" {
   play(() => {
     book = January()
-    id = weigh(book, "2.6")
+    id = book.weigh("2.6")
     (tab, way) = (book.esi.open_tab(waiting), each(Way.all))
     for (from, to) in [("2.6", "2.7"), ("2.7", "2.8")] {
-      correct(book, id, from, to)
+      book.correct(id, from, to)
       expect is_stopped(book, tab, way, id, to)
     }
 
@@ -127,9 +121,9 @@ test "a change after a warning gets another" {
 test "neither a double click nor a press that got no answer uses up the warning" {
   play(() => {
     book = January()
-    id = weigh(book, "2.6")
+    id = book.weigh("2.6")
     tab = book.esi.open_tab(waiting)
-    correct(book, id, "2.6", "26")
+    book.correct(id, "2.6", "26")
     wait(5s)
     tab.set_network(:offline)
     tab.click("Approve")
@@ -138,7 +132,7 @@ test "neither a double click nor a press that got no answer uses up the warning"
     wait(1m)
     tab.double_click("Approve")
     wait(5s)
-    expect unapproved_ids(book) == [id] and is_warned(tab)
+    expect book.unapproved_ids() == [id] and is_warned(tab)
   })
 }
 
@@ -146,13 +140,13 @@ test "neither a double click nor a press that got no answer uses up the warning"
 test "one that comes to agree stops the button, unless that was all the supervisor's own doing" {
   play(() => {
     book = January()
-    [first_id, id] = ["2.75", "2.95"].map(it => weigh(book, it)) else never
+    [first_id, id] = ["2.75", "2.95"].map(it => book.weigh(it)) else never
     (tab, is_corrected) = (book.esi.open_tab(waiting), each(false, true))
-    if is_corrected { correct(book, id, "2.95", "2.9") }
+    if is_corrected { book.correct(id, "2.95", "2.9") }
     wait(11m)
     is_by_yaw = each(false, true)
     if is_by_yaw {
-      book.yaw.send(Server.review.approve(first_id, as_read(weighing(book, "2.75"))))
+      book.yaw.send(Server.review.approve(first_id, as_read(book.weighing("2.75"))))
     } else {
       tab.click(on_card(tab, "2.75", "Approve"))
     }
@@ -164,11 +158,11 @@ test "one that comes to agree stops the button, unless that was all the supervis
 test "an approval that overtakes the supervisor's own decision isn't taken for theirs" {
   play(() => {
     book = January()
-    [first_id, id] = ["2.75", "2.9"].map(it => weigh(book, it)) else never
+    [first_id, id] = ["2.75", "2.9"].map(it => book.weigh(it)) else never
     tab = book.esi.open_tab(waiting)
     tab.set_network(:late_request(1s))
     send_back(tab, "2.75")
-    book.yaw.send(Server.review.approve(first_id, as_read(weighing(book, "2.75"))))
+    book.yaw.send(Server.review.approve(first_id, as_read(book.weighing("2.75"))))
     expect is_stopped(book, tab, :button, id, "") and not is_stopped(book, tab, :button, id, "")
   })
 }
@@ -176,7 +170,7 @@ test "an approval that overtakes the supervisor's own decision isn't taken for t
 test "correcting or withdrawing their own measurement doesn't stop a supervisor" {
   play(() => {
     book = January()
-    [id, _] = ["2.6", "2.7"].map(it => book.esi.send(Server.submissions.submit(weighing(book, it))))
+    [id, _] = ["2.6", "2.7"].map(it => book.esi.send(Server.submissions.submit(book.weighing(it))))
       else never
     tab = book.esi.open_tab(waiting)
     tab.click(on_card(tab, "2.6", "Correct"))
