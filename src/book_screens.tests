@@ -2,7 +2,7 @@ import random
 import test_tabs { css }
 import server/scenarios
 import ../share/records { Cost }
-import ./drawn_books { one_of }
+import ./draws { one_of }
 import ./january { January }
 import ./main { play }
 import ./team { Team, reader }

@@ -5,13 +5,13 @@ import test_tabs { css }
 import extra/data_table { Query }
 import server/scenarios { TestClient, kill, start }
 import ../share/records { Observation, Quote, Reason, Unit }
-import ./agreement
 import ./book
 import ./borrowing
-import ./drawn_books { drawn_finding, drawn_repeat, drawn_sale, drawn_season, one_of }
+import ./draws { drawn_finding, drawn_repeat, drawn_sale, drawn_season, one_of }
 import ./gaps
 import ./main { play }
 import ./model { Answer, Crop, Finding, Market, Model, Sale, Status }
+import ./model_checks
 import ./price_list
 import ./prices
 import ./review
@@ -44,7 +44,7 @@ test "the remarks agree, however often a measurement goes back and forth" (seed:
     for _ in 0..16 {
       deed = one_of(edit dice, [Deed.send_back, :correct])
       attempt(team, edit model, edit dice, 0, deed)
-      agreement.expect_remarks(model, team.collector.send(Server.submissions.list()))
+      model_checks.expect_remarks(model, team.collector.send(Server.submissions.list()))
     }
   })
 }
@@ -63,7 +63,7 @@ test "each press approves just those that agreed before it" (seed: u64) {
       count = team.supervisor.send(Server.review.approve_agreeing(team.shown()))
       expect count == model.findings.count(it => model.agrees(it))
       model = model.with_agreeing_approved()
-      agreement.expect_comparisons(model, team.supervisor.send(Server.submissions.list()))
+      model_checks.expect_comparisons(model, team.supervisor.send(Server.submissions.list()))
     }
 
     expect_replies(team, team.supervisor, model)
@@ -243,22 +243,22 @@ fn observation_of(team: Team, finding: Finding) -> Observation {
 
 fn expect_replies(team: Team, asker: TestClient, model: Model) {
   for sale in model.sales {
-    agreement.expect_working(model, sale, asker.send(Server.workings.of_price(sale.id)))
+    model_checks.expect_working(model, sale, asker.send(Server.workings.of_price(sale.id)))
   }
 
-  agreement.expect_table(model, asker.send(Server.price_list.page(Query {})).rows)
-  agreement.expect_sheet(model, asker.send(Server.price_list.sheet(Query {})))
-  agreement.expect_remarks(model, asker.send(Server.submissions.list()))
-  agreement.expect_needs(model, asker.send(Server.gaps.list()))
+  model_checks.expect_table(model, asker.send(Server.price_list.page(Query {})).rows)
+  model_checks.expect_sheet(model, asker.send(Server.price_list.sheet(Query {})))
+  model_checks.expect_remarks(model, asker.send(Server.submissions.list()))
+  model_checks.expect_needs(model, asker.send(Server.gaps.list()))
   charts = Crop.all.map(crop => asker.send(Server.book.of_crop(team.id(crop.title), :year)))
-  agreement.expect_charts(model, :year, charts, asker.send(Server.book.overview(:year)))
+  model_checks.expect_charts(model, :year, charts, asker.send(Server.book.overview(:year)))
 }
 
 fn expect_screens(team: Team, asker: TestClient, model: Model) {
   (table, tab) = (asker.open_tab("/prices"), asker.open_tab("/"))
   figures = table.texts(css("tbody tr > :nth-child(5)"))
   marks = table.texts(css("tbody tr > :nth-child(6)"))
-  for row, sale in agreement.newest_first(model) {
+  for row, sale in model_checks.newest_first(model) {
     answer = model.answer(sale)
     expect figures[row] == (answer.map(in_cedis) else "–") and marks[row] == model.label(sale)
     tab.visit("/prices/{sale.id}")

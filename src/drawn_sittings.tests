@@ -4,7 +4,7 @@ import random
 import test_tabs { BrowserTab, css }
 import server/scenarios { wait }
 import ../share/records { Observation, Thousandths }
-import ./drawn_books { one_of }
+import ./draws { one_of }
 import ./january { January }
 import ./main { play }
 import ./review

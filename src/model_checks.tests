@@ -1,4 +1,4 @@
-// What it takes for each of the server's replies to agree with the model.
+// Checks each of the server's replies against the model.
 import ../share/period { Period }
 import ./book { CropPrices, MarketPrices, Source }
 import ./comparison { Comparison }
