@@ -3,7 +3,8 @@ import test_tabs { BrowserTab, css }
 import server/scenarios
 import ./january { January }
 import ./main { play }
-import ./tab_helpers { button, on_card, waiting }
+import ./review
+import ./tab_helpers { button, on_card, send_back, waiting }
 
 with scenarios, test_tabs
 
@@ -90,5 +91,22 @@ test "a weighing is flagged however far it is from the chain" {
     _ = team.submit("Wa Gari sack = 10000 kg")
     expect notices(esi.open_tab(waiting))[1..]
       == ["That's 999999999999999999900% above 0.000000000000001 kg."]
+  })
+}
+
+test "the chain and its flag stay when a weighing is sent back, and go when the chain does" {
+  play(() => {
+    January { team, ama, esi, .. } = January()
+    sack_id = team.measure("Wa Gari sack = 100 kg")
+    _ = (team.measure("Wa Gari sack = 40 tin"), team.submit("Wa Gari tin = 3 kg"))
+    tab = esi.open_tab(waiting)
+    said: [Text] = ["Wa's other measurements make it 2.5 kg.", "That's 20% above 2.5 kg."]
+    expect notices(tab) == said
+    send_back(tab, "3")
+    expect notices(ama.open_tab(waiting)) == said
+
+    esi.send(Server.review.retire(sack_id, "The sack was wet"))
+    tab.reload()
+    expect notices(tab) == ["No market has an approved figure for this yet."]
   })
 }

@@ -1,8 +1,11 @@
 import test_tabs { BrowserTab, css }
 import server/scenarios { TestClient }
+import ../share/records { Observation }
 import ./january { January }
 import ./main { play }
-import ./team { Team, reader }
+import ./review
+import ./submissions
+import ./team { Team, as_read, reader }
 
 with scenarios, test_tabs
 
@@ -38,6 +41,21 @@ test "a search finds an amount and either unit, but not the verb between them" {
     expect found(tab, "2.5+kg") == [weighing, weighing]
     expect found(tab, "Ho") == [sacks, weighing] and not tab.is_visible("Wa")
     expect found(tab, "weighs") == []
+  })
+}
+
+test "a search finds a collector and a note, and needs every word in one row" {
+  play(() => {
+    January { team, kofi, esi, abena, .. } = January()
+    count = Observation { ..team.observation("Wa Gari sack = 40 cup"), note: "Levelled" }
+    esi.send(Server.review.approve(kofi.send(Server.submissions.submit(count)), as_read(count)))
+    tab = abena.open_tab("/measurements")
+    for search in ["levelled", "kofi", "kofi+cups"] {
+      expect found(tab, search) == ["1 sack holds 40 cups"]
+    }
+
+    expect found(tab, "ama") == ["1 tin weighs 2.5 kg"]
+    expect found(tab, "kofi+kg") == [] and found(tab, "1") == []
   })
 }
 

@@ -1,5 +1,6 @@
 import test_tabs { BrowserTab, css }
 import server/scenarios
+import ./january { January }
 import ./main { play }
 import ./team { Team, reader }
 
@@ -85,6 +86,24 @@ test "the spreadsheet has the rows that match" {
       "2027-02-03,Wa,Gari,tin,30.00,,missing,ama,",
       "2027-02-01,Ho,Maize,tin,20.00,8.00,borrowed,ama,",
     ]
+  })
+}
+
+test "the second page lasts through a reload, and its download has every page's rows" {
+  play(() => {
+    January { team, abena, .. } = January()
+    for cedis in 101..=130 { _ = team.price("Ho Maize tin", Cedis(cedis)) }
+
+    tab = abena.open_tab("/prices?sort=per_kg")
+    first = column(tab, 5)
+    expect first.size == 25 and first[0] == "GH₵8.00" and first[24] == "GH₵49.60"
+    second: [Text] = ["GH₵50.00", "GH₵50.40", "GH₵50.80", "GH₵51.20", "GH₵51.60", "GH₵52.00"]
+    tab.click("Next page")
+    expect column(tab, 5) == second
+    tab.reload()
+    expect column(tab, 5) == second
+    tab.click("Download")
+    expect tab.downloads()[0].text().lines()[1..].size == 31
   })
 }
 

@@ -87,6 +87,17 @@ test "a count shows the renames of its market, its crop and both its measures, o
   })
 }
 
+test "a new name's spaces are tidied, and it then keeps its twins out of its own list alone" {
+  play(() => {
+    January { team, esi, abena, .. } = January()
+    rename(esi, team.id("Groundnut"), "Groundnut", "  Ground   nut")
+    expect renames_at("/lists", abena) == ["Esi renamed Groundnut to Ground nut on Jan 8, 2027"]
+    expect esi.send(Server.lists.add(:crop, "groundnut")) fails e
+      and e.message == "There's already a crop called Ground nut."
+    esi.send(Server.lists.add(:market, "Groundnut"))
+  })
+}
+
 test "an unused entry takes its renames with it, and one that's in use can't" {
   play(() => {
     January { team, esi, abena, .. } = January()

@@ -72,6 +72,18 @@ test "a supervisor is told of a waiting measurement only if it's good for the pr
   })
 }
 
+test "a waiting weighing would do from just so many days before or after the price" {
+  play(() => {
+    January { team, esi, .. } = January()
+    team.make_seasonal("Tomato heap", 30)
+    (day, would_do) =
+      each(("2026-08-01", false), ("2026-08-02", true), ("2026-10-01", true), ("2026-10-02", false))
+    _ = team.submit("Makola Tomato heap = 0.42 kg", day)
+    tab = esi.open_tab("/prices/{heaps(team, ["2026-09-01"])[0]}")
+    expect tab.is_visible("It has been measured, and is waiting for approval.") == would_do
+  })
+}
+
 test "a waiting measurement is set beside the figure for its own day, if there is one" {
   play(() => {
     (January { team, yaw, .. }, _) = tomato_book()

@@ -181,3 +181,94 @@ test "correcting or withdrawing their own measurement doesn't stop a supervisor"
     expect not is_stopped(book, tab, each(Way.all), id, "2.8")
   })
 }
+
+test "a card that arrives while the screen is open, and doesn't change, needs no warning" {
+  play(() => {
+    book = January()
+    tab = book.esi.open_tab(waiting)
+    id = book.weigh("2.6")
+    expect not is_stopped(book, tab, :card, id, "2.6") and book.per_kg() == "7.84"
+  })
+}
+
+test "a change that's undone before the screen has had it needs no warning" {
+  play(() => {
+    book = January()
+    id = book.weigh("2.6")
+    tab = book.esi.open_tab(waiting)
+    tab.hide()
+    for (from, to) in [("2.6", "2.8"), ("2.8", "2.6")] {
+      wait(1m)
+      book.correct(id, from, to)
+    }
+
+    tab.show()
+    expect not is_stopped(book, tab, each(Way.all), id, "2.6") and book.per_kg() == "7.84"
+  })
+}
+
+test "a supervisor's approval in another tab stops the button once" {
+  play(() => {
+    book = January()
+    ids = ["2.4", "2.6", "2.7"].map(it => book.weigh(it))
+    (first, second) = (book.esi.open_tab(waiting), book.esi.open_tab(waiting))
+    first.click(on_card(first, "2.7", "Approve"))
+    wait(5s)
+    expect book.per_kg() == "7.69" and button(second) == ["Approve the 2 that agree"]
+
+    press_and_confirm(second)
+    expect is_warned(second) and book.unapproved_ids() == ids[..2]
+    press_and_confirm(second)
+    expect book.unapproved_ids() == [] and book.per_kg() == "7.84"
+  })
+}
+
+test "discarding one neither stops the button, nor cancels the warning that it was sent back" {
+  play(() => {
+    book = January()
+    (kilograms, is_sent_back_later) = each(("9", false), ("2.6", true))
+    (id, discarded_id) = (book.weigh("2.4"), book.weigh(kilograms))
+    sending_back = Server.review.send_back(discarded_id, Seen.of(book.weighing(kilograms)), "No")
+    if not is_sent_back_later { book.yaw.send(sending_back) }
+    tab = book.esi.open_tab(waiting)
+    if is_sent_back_later { book.yaw.send(sending_back) }
+    wait(5s)
+    tab.click("Discard")
+    tab.click("Discard it")
+    expect button(tab) == ["Approve the 1 that agrees"]
+    expect is_stopped(book, tab, :button, id, "") == is_sent_back_later
+    expect book.per_kg() == if is_sent_back_later { "8.00" } else { "8.16" }
+  })
+}
+
+test "Send back, Discard and Withdraw are each stopped once if the figure has just changed" {
+  play(() => {
+    (book, label) = (January(), each("Send back", "Discard", "Withdraw"))
+    id = book.weigh("9")
+    if label == "Discard" {
+      book.yaw.send(Server.review.send_back(id, Seen.of(book.weighing("9")), "No"))
+    }
+
+    tab = (if label == "Withdraw" { book.ama } else { book.esi }).open_tab(waiting)
+    book.correct(id, "9", "8")
+    if label == "Discard" {
+      book.yaw.send(Server.review.send_back(id, Seen.of(book.weighing("8")), "Still no"))
+    }
+
+    listed = book.esi.send(Server.submissions.list())
+    for is_first in [true, false] {
+      wait(5s)
+      if label != "Send back" {
+        tab.click(label)
+        tab.click("{label} it")
+      } else if is_first {
+        send_back(tab, "8")
+      } else {
+        tab.click("Send it back")
+      }
+
+      expect is_warned(tab) == is_first
+      expect (book.esi.send(Server.submissions.list()) == listed) == is_first
+    }
+  })
+}
