@@ -9,7 +9,6 @@ import ./measurements
 import ./review
 import ./submissions
 import ./team { as_read }
-import ./workings
 
 with scenarios
 

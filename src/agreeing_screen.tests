@@ -1,6 +1,6 @@
 // The Waiting screen's button that approves all the measurements that agree.
-import calls { Edit, Seen }
-import test_tabs { BrowserTab, css }
+import calls { Seen }
+import test_tabs { css }
 import server/scenarios { becomes_true, wait }
 import ../share/records { Observation }
 import ./january { January, heaps, tomato_book }

@@ -1,19 +1,16 @@
 // Compares the queries with the model on drawn books. There's no server here, so many are tried.
-import random
 import time
 import extra/data_table { Query }
 import server/backend
 import server/private_rows { Private }
 import server/saved_state
 import ../share/period { Period }
-import ../share/records {
-  Amount, Cedis, Cost, GoodDays, Observation, Quote, Subject, Thousandths, Unit,
-}
+import ../share/records { Amount, Observation, Quote, Subject, Unit }
 import ./book
 import ./draws { drawn_book, drawn_routine }
 import ./gaps
 import ./measurements
-import ./model { Crop, Finding, Goods, Market, Measure, Model, Sale, Status, kilograms, today }
+import ./model { Crop, Finding, Goods, Market, Measure, Model, Sale, kilograms, today }
 import ./model_checks
 import ./price_list
 import ./state {

@@ -3,7 +3,7 @@ import ../share/period { Period }
 import ./book { CropPrices, MarketPrices, Source }
 import ./comparison { Comparison }
 import ./gaps { Gap, Need, Window }
-import ./model { Answer, Crop, Goods, Leg, Market, Measure, Model, Sale, kilograms, today }
+import ./model { Answer, Crop, Leg, Market, Measure, Model, Sale, kilograms, today }
 import ./price_list { PriceRow }
 import ./rates { Rate }
 import ./submissions { Unapproved }

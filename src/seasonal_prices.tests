@@ -1,13 +1,10 @@
 // What a seasonal setting does to the prices per kilogram.
 import test_tabs { css }
-import extra/data_table { Query }
 import server/scenarios { becomes_true, kill, start }
 import ./borrowing
 import ./january { January, heaps, tomato_book }
 import ./main { play }
-import ./price_list
 import ./review
-import ./team { Team }
 
 with scenarios, test_tabs
 

@@ -1,6 +1,6 @@
 // The Waiting screen warns a supervisor before they approve what someone else has changed.
-import calls { Edit, Seen }
-import test_tabs { BrowserTab, css }
+import calls { Seen }
+import test_tabs { BrowserTab }
 import server/scenarios { wait }
 import ./january { January }
 import ./main { play }
