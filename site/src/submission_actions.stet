@@ -5,21 +5,22 @@ import icons { Icon }
 import widgets/dialog
 import widgets/toasts
 import ../../share/catalog { Catalog }
-import ../../src/review
 import ../../src/submissions { Unapproved }
 import ./decisions { decisions_on, reading_of }
 import ./reason_dialog { ReasonDialog }
 import ./record_fields { ObservationFields }
 
-// Each decision carries the figures that were on screen, and is refused if they've changed. An
-// approval is refused if there's a new remark too.
+// `decisions` sends each decision with the figures that were on screen, and the server refuses it
+// if they've changed. But the screen updates by itself, so it may show a change that nobody has
+// read. For Approve, `decisions` remembers such a change until it has warned of it. The other
+// buttons make nothing count, so `figures` will do for them, though it may forget an old change.
 pub view SubmissionActions(
   submission: Unapproved,
   catalog: Catalog,
   may_decide: Bool,
   decisions: decisions_on,
 ) {
-  live decision = calls.deciding_on(submission.observation)
+  live figures = calls.deciding_on(submission.observation)
 
   var is_correcting = false
   var is_sending_back = false
@@ -35,10 +36,7 @@ pub view SubmissionActions(
             accept: "Withdraw it",
             is_destructive: true,
           ) {
-            await decisions.decide(
-              [submission.id],
-              () => await Server.submissions.withdraw(submission.id, @decision.seen),
-            )
+            await decisions.withdraw(submission.id, @figures.seen)
           }
         }
       >
@@ -64,7 +62,7 @@ pub view SubmissionActions(
             accept: "Discard it",
             is_destructive: true,
           ) {
-            await Server.review.discard(submission.id, @decision.seen)
+            await decisions.discard(submission.id, @figures.seen)
           }
         }
       >
@@ -80,12 +78,7 @@ pub view SubmissionActions(
       title="Send back to {submission.collector}"
       detail="They can correct “{submission.finding}” and send it again."
       accept="Send it back"
-      on.answer={
-        await decisions.decide(
-          [submission.id],
-          () => await Server.review.send_back(submission.id, @decision.seen, value),
-        )
-      }
+      on.answer={await decisions.send_back(submission.id, @figures.seen, value)}
       on.close={@is_sending_back = false}
     />
   }
