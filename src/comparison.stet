@@ -28,7 +28,7 @@ pub data Comparison {
 
 // `pool` is that of the measurement's crop.
 pub fn compare(db: State, pool: Pool, observation: Observation) -> Comparison {
-  (thing, alike) = (pools.thing_of(observation), alike_in(pool, observation))
+  alike = alike_in(pool, observation)
   benchmarks = lists.entries(db, :market).filter_map(market => {
     average = try average_in(market.id, alike, observation)
     some(Benchmark {
@@ -47,7 +47,7 @@ pub fn compare(db: State, pool: Pool, observation: Observation) -> Comparison {
     benchmarks,
     chain_weight,
     surprise: if share is some(known) { surprise(known) } else { none },
-    is_seasonal: pools.good_days_of(db, observation.subject.crop_id, thing) is not none,
+    is_seasonal: pools.has_season(db, observation),
   }
 }
 

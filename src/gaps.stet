@@ -8,7 +8,7 @@ import ./access
 import ./chains { Hop }
 import ./conversion
 import ./lists
-import ./pools { Batch, Pool, Pools, number_of }
+import ./pools { Batch, Pool, Pools }
 import ./rates { Scale }
 import ./state { State, Submission }
 import ./wording { Names }
@@ -141,9 +141,8 @@ fn Backlog.hops_for(self, db: State, subject: Subject, day: time.Date) -> List<H
   ([subject.market_id] + lender_ids).flat_map(source_id => {
     observations = @waiting.get((source_id, subject.crop_id)) else return []
     observations.filter_map(it => {
-      (thing, days) = (pools.thing_of(it), pools.days_apart(number_of(it.day), number_of(day)))
-      is_good = pools.good_days_of(db, subject.crop_id, thing).map(most => days <= most) else true
-      if is_good { conversion.hop_of(thing, subject.market_id) } else { none }
+      if not pools.would_be_good(db, it, day) { return none }
+      conversion.hop_of(pools.thing_of(it), subject.market_id)
     })
   })
 }

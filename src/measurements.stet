@@ -73,7 +73,7 @@ pub fn describe_in_full(db: State, id: Str, saved: Measurement) -> Approved {
   Approved {
     ..describe(db, id, saved),
     renames: renames.since(db, found),
-    is_seasonal: pools.good_days_of(db, found.subject.crop_id, pools.thing_of(found)) is not none,
+    is_seasonal: pools.has_season(db, found),
   }
 }
 

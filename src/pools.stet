@@ -22,16 +22,30 @@ pub fn thing_of(observation: Observation) -> Thing {
 }
 
 // How many days a measurement of this is good for, or none if it isn't seasonal.
-pub fn good_days_of(db: State, crop_id: Str, thing: Thing) -> GoodDays? {
+fn good_days_of(db: State, crop_id: Str, thing: Thing) -> GoodDays? {
   own = db.seasons.get((crop_id, thing.measure_id))?.good_days
   :measure(other_id) = thing.unit else return own
   others = db.seasons.get((crop_id, other_id))?.good_days else return own
   if own is some(days) and days < others { days } else { others }
 }
 
+pub fn has_season(db: State, observation: Observation) -> Bool {
+  good_days_of(db, observation.subject.crop_id, thing_of(observation)) is not none
+}
+
+// Whether a measurement would be good for a price of that day, once it's approved.
+pub fn would_be_good(db: State, observation: Observation, day: time.Date) -> Bool {
+  good_days = good_days_of(db, observation.subject.crop_id, thing_of(observation)) else return true
+  are_within(good_days, number_of(observation.day), number_of(day))
+}
+
 pub fn number_of(day: time.Date) -> time.DayNumber { day.day_number() }
 
-pub fn days_apart(a: time.DayNumber, b: time.DayNumber) -> Int { (Int(a) - Int(b)).abs() }
+fn days_apart(a: time.DayNumber, b: time.DayNumber) -> Int { (Int(a) - Int(b)).abs() }
+
+fn are_within(good_days: GoodDays, a: time.DayNumber, b: time.DayNumber) -> Bool {
+  days_apart(a, b) <= good_days
+}
 
 // The measurements that are averaged into one figure, in the order that they were recorded.
 pub type Batch {
@@ -78,7 +92,7 @@ fn Series.batch_for(self, day_number: time.DayNumber) -> Frozen<Batch>? {
   good_days = @good_days else return copy try @batches.first()
   nearest =
     try @batches.min_by(it => (days_apart(it.last_day_number, day_number), it.last_day_number))
-  if days_apart(nearest.last_day_number, day_number) <= good_days { nearest } else { none }
+  if are_within(good_days, nearest.last_day_number, day_number) { nearest } else { none }
 }
 
 // A crop's measurements that are approved and not retired, from every market.

@@ -87,7 +87,8 @@ fn describe_chain(db: State, steps: [Step], quote: Quote) -> Chain {
 fn describe_link(db: State, step: Step, quote: Quote) -> Link {
   claim lists_evidence(result, step)
 
-  is_seasonal = pools.good_days_of(db, quote.subject.crop_id, step.batch.thing) is not none
+  (_, first) = step.batch.evidence[0]
+  is_seasonal = pools.has_season(db, first.observation)
   Link {
     finding: wording.figure(db, step.batch.figure),
     lender: step.hop.lender_id.map(id => wording.name_of(db, id)),
