@@ -4,7 +4,7 @@ part arithmetic_proofs
 import ../share/records { Cedis, Cost, Observation, Unit }
 import ./conversion { Step }
 import ./fraction { Fraction }
-import ./pools { Evidence }
+import ./pools { Batch, Evidence }
 import ./ratio { Ratio }
 
 // What one of a measure comes to, on average.
@@ -31,12 +31,18 @@ pub fn amount_in(unit: Unit, observation: Observation) -> Fraction {
   if observation.unit == unit { amount } else { amount.inverse() }
 }
 
+// The same, by a batch's figure.
+pub fn figure_amount_in(unit: Unit, batch: Batch) -> Fraction {
+  claim result.equals(mean_in(unit, batch.evidence))
+
+  if batch.figure.unit == unit { batch.figure.amount } else { batch.figure.amount.inverse() }
+}
+
 // How many of the unit that a step leads to make one of the unit that it leaves.
 pub fn factor(step: Step) -> Fraction {
   claim result.equals(factor_of(step))
 
-  Figure { amount, unit, .. } = step.batch.figure
-  if unit == step.hop.to { amount } else { amount.inverse() }
+  figure_amount_in(step.hop.to, step.batch.value)
 }
 
 // What the measure at the start of the chain weighs.

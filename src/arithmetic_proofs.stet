@@ -40,8 +40,8 @@ pub spec fn share_of(found: Observation, evidence: [Evidence]) -> Ratio {
   over(found, mean_in(found.unit, evidence))
 }
 
-spec fn over(found: Observation, usual: Ratio) -> Ratio {
-  ratio.times(ratio.of(found.amount.units, 1_000), ratio.inverse(usual))
+spec fn over(found: Observation, expected: Ratio) -> Ratio {
+  ratio.times(ratio.of(found.amount.units, 1_000), ratio.inverse(expected))
 }
 
 spec fn mean_in(unit: Unit, evidence: [Evidence]) -> Ratio {
@@ -71,17 +71,17 @@ proof fn equal_weights(pesewas: Ratio, cost: Cost, weight: Ratio, like: Ratio) {
   ratio.equal_roundings(pesewas, pesewas_per_kg(cost, like))
 }
 
-pub proof fn equal_shares(share: Ratio, found: Observation, usual: Ratio, evidence: [Evidence]) {
-  require ratio.are_equal(share, over(found, usual))
-  require ratio.are_equal(usual, mean_in(found.unit, evidence))
+pub proof fn equal_shares(share: Ratio, found: Observation, expected: Ratio, evidence: [Evidence]) {
+  require ratio.are_equal(share, over(found, expected))
+  require ratio.are_equal(expected, mean_in(found.unit, evidence))
   claim ratio.are_equal(share, share_of(found, evidence))
 
   amount = ratio.of(found.amount.units, 1_000)
   ratio.equal_products(
     amount,
-    ratio.inverse(usual),
+    ratio.inverse(expected),
     amount,
     ratio.inverse(mean_in(found.unit, evidence)),
   )
-  ratio.equal_in_turn(share, over(found, usual), share_of(found, evidence))
+  ratio.equal_in_turn(share, over(found, expected), share_of(found, evidence))
 }

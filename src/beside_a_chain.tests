@@ -37,7 +37,7 @@ test "a first weighing is flagged from 15% off its market's chain, and is only a
 
     tab.click(on_card(tab, "90", "Approve"))
     expect team.per_kg_of(sack) == ["8.89 Local"] and not tab.has_text(css("main"), "100 kg")
-    expect tab.texts(css(".benchmarks .badge")) == ["Wa 90 kg", "Wa 90 kg", "Wa 90 kg"]
+    expect tab.texts(css(".comparison .badge")) == ["Wa 90 kg", "Wa 90 kg", "Wa 90 kg"]
     expect button(tab) == ["Approve the 1 that agrees"]
   })
 }

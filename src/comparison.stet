@@ -1,10 +1,9 @@
-// Sets a new measurement beside the approved ones of the same thing, so that a slip stands out.
+// Sets a new measurement beside each market's figure for the same thing, so that a slip stands out.
+// A weighing whose own market has no figure is set beside that market's chain too.
 part comparison_proofs
 
 import ../share/records { Observation }
 import ./arithmetic { amount_in }
-import ./chains { Hop }
-import ./conversion { Step }
 import ./fraction { Fraction }
 import ./lists
 import ./pools { Batch, Evidence, Pool, Thing }
@@ -14,41 +13,62 @@ import ./state { State }
 import ./wording
 
 // A market's figure for the day of the new measurement, as in "2.5 kg".
-pub data Benchmark { market: Text, average: Text }
+pub data MarketFigure { market: Text, quantity: Text }
 
-// A measurement is flagged if it's at least this far from its own market's average or chain.
-const surprising_percent = 15
+// A measurement is flagged if it's at least this far from its own market's figure or chain.
+const flagged_percent = 15
+
+// How far off it is. A chain can give so small a weight that `percent` wouldn't fit in an Int.
+pub data Flag { percent: Text, is_above: Bool }
 
 pub data Comparison {
-  benchmarks: List<Benchmark>,
-  chain_weight: Text?,  // As in "100 kg", for a weighing whose own market has no benchmark.
-  surprise: Text?,      // As in "90% below", if it's flagged.
+  figures: List<MarketFigure>,
+  chain_weight: Text?,  // As in "100 kg", for a weighing whose own market has no figure.
+  flag: Flag?,
   is_seasonal: Bool,
 }
 
 // `pool` is that of the measurement's crop.
 pub fn compare(db: State, pool: Pool, observation: Observation) -> Comparison {
   alike = alike_in(pool, observation)
-  benchmarks = lists.entries(db, :market).filter_map(market => {
-    average = try average_in(market.id, alike, observation)
-    some(Benchmark {
+  figures = lists.entries(db, :market).filter_map(market => {
+    figure = try figure_in(market.id, alike, observation)
+    some(MarketFigure {
       market: market.name,
-      average: wording.quantity(db, average, observation.unit),
+      quantity: wording.quantity(db, figure, observation.unit),
     })
   })
 
-  var share = share_of_usual(alike, observation), chain_weight: Text? = none
-  if share is none and weight_by_own_chain(db, pool, observation) is some(kilograms) {
-    share = amount_in(:kilogram, observation).times(kilograms.inverse())
-    chain_weight = wording.quantity(db, kilograms, :kilogram)
-  }
-
+  yardstick = yardstick_for(db, pool, alike, observation)
   Comparison {
-    benchmarks,
-    chain_weight,
-    surprise: if share is some(known) { surprise(known) } else { none },
+    figures,
+    chain_weight: match yardstick {
+      :chain(kilograms) => wording.quantity(db, kilograms, :kilogram)
+      :figure(_) | :nothing => none
+    },
+    flag: match yardstick {
+      :figure(amount) | :chain(amount) => flag_for(share_of_expected(observation, amount))
+      :nothing => none
+    },
     is_seasonal: pools.has_season(db, observation),
   }
+}
+
+// What its own market would lead one to expect of a measurement.
+type Yardstick = figure(Fraction) | chain(Fraction) | nothing
+
+fn yardstick_for(
+  db: State,
+  pool: Pool,
+  alike: [Frozen<Batch>],
+  observation: Observation,
+) -> Yardstick {
+  if figure_in(observation.subject.market_id, alike, observation) is some(amount) {
+    return :figure(amount)
+  }
+
+  kilograms = weight_by_own_chain(db, pool, observation) else return :nothing
+  :chain(kilograms)
 }
 
 // The weight that a price of a weighing's own subject and day has, unless that's borrowed.
@@ -59,8 +79,14 @@ fn weight_by_own_chain(db: State, pool: Pool, observation: Observation) -> Fract
   rates.weigh(db, own, observation.subject)?.kilograms
 }
 
+fn flag_for(share: Fraction) -> Flag? {
+  if not is_flagged(share) { return none }
+  excess = share.times(Fraction(100)).rounded_in_full().sub_int(100)
+  Flag { percent: "{excess.abs()}", is_above: not excess.negative }
+}
+
 // Whether its own market has a figure beside it, and it isn't flagged.
-pub fn is_near_usual(pool: Pool, observation: Observation) -> Bool {
+pub fn matches_own_figure(pool: Pool, observation: Observation) -> Bool {
   claim if result {
     any batch in pool.counting_on(observation.day) {
       batch.thing == pools.thing_of(observation)
@@ -75,8 +101,8 @@ pub fn is_near_usual(pool: Pool, observation: Observation) -> Bool {
     }
   }
 
-  share = share_of_usual(alike_in(pool, observation), observation) else return false
-  not is_surprising(share)
+  share = share_of_own_figure(alike_in(pool, observation), observation) else return false
+  not is_flagged(share)
 }
 
 // Each market's measurements of the same thing that count on its day.
@@ -86,30 +112,33 @@ fn alike_in(pool: Pool, observation: Observation) -> List<Frozen<Batch>> {
     .filter(it => it.thing.measure_id == measure_id and it.thing.unit == unit)
 }
 
-// A chain can give so small a weight that the percentage wouldn't fit in an Int.
-fn surprise(share: Fraction) -> Text? {
-  if not is_surprising(share) { return none }
-  percent = share.times(Fraction(100)).rounded_in_full().sub_int(100)
-  "{percent.abs()}% {if percent.negative { "below" } else { "above" }}"
+// A market's figure, if it has one, turned the same way round as `like`.
+fn figure_in(market_id: Str, alike: [Frozen<Batch>], like: Observation) -> Fraction? {
+  batch = try alike.first_where(it => it.thing.market_id == market_id)
+  arithmetic.figure_amount_in(like.unit, batch.value)
 }
 
-// It over its own market's figure, if there is one.
-fn share_of_usual(alike: [Frozen<Batch>], observation: Observation) -> Fraction? {
+fn share_of_own_figure(alike: [Frozen<Batch>], observation: Observation) -> Fraction? {
   claim match alike.first_where(it => it.thing.market_id == observation.subject.market_id) {
     some(batch) =>
       result is some(share) and share.equals(arithmetic.share_of(observation, batch.evidence))
     none => result is none
   }
 
-  usual = try average_in(observation.subject.market_id, alike, observation)
-  share = amount_in(observation.unit, observation).times(usual.inverse())
+  figure = try figure_in(observation.subject.market_id, alike, observation)
+  share = share_of_expected(observation, figure)
   spec batch =
     alike.first_where(it => it.thing.market_id == observation.subject.market_id) else never
-  proof arithmetic.equal_shares(share.value(), observation, usual.value(), batch.evidence)
+  proof arithmetic.equal_shares(share.value(), observation, figure.value(), batch.evidence)
   share
 }
 
-fn is_surprising(share: Fraction) -> Bool {
+// What a measurement found, over what was expected.
+fn share_of_expected(observation: Observation, expected: Fraction) -> Fraction {
+  amount_in(observation.unit, observation).times(expected.inverse())
+}
+
+fn is_flagged(share: Fraction) -> Bool {
   claim every like: Ratio {
     if share.equals(like) { result != is_close(like) }
   }
@@ -120,14 +149,7 @@ fn is_surprising(share: Fraction) -> Bool {
     equally_close(share.value(), like)
   }
 
-  is_high = share.is_at_least(Fraction(100 + surprising_percent, 100))
-  is_low = Fraction(100 - surprising_percent, 100).is_at_least(share)
+  is_high = share.is_at_least(Fraction(100 + flagged_percent, 100))
+  is_low = Fraction(100 - flagged_percent, 100).is_at_least(share)
   is_high or is_low
-}
-
-// What a chain would take from a market for the same measure and unit as `like`.
-fn average_in(market_id: Str, alike: [Frozen<Batch>], like: Observation) -> Fraction? {
-  hop = Hop { from: :measure(like.subject.measure_id), to: like.unit, lender_id: none }
-  batch = try alike.first_where(it => it.thing.market_id == market_id)
-  arithmetic.factor(Step { hop, batch })
 }

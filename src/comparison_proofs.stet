@@ -16,8 +16,8 @@ spec fn is_close(share: Ratio) -> Bool { 85 * share.bottom < 100 * share.top < 1
 
 pub proof fn nearness_is_right(db: State, pool: Pool, found: Observation) {
   require pool.is_true_to(db, found.subject.crop_id)
-  claim if is_near_usual(pool, found) returns _ {
-    is_near_usual(pool, found) == is_near_own_figure(db, found)
+  claim if matches_own_figure(pool, found) returns _ {
+    matches_own_figure(pool, found) == is_near_own_figure(db, found)
   }
 
   pools.own_batch_is_the_figure(db, pool, found)

@@ -94,7 +94,7 @@ test "a weighing is flagged if approving it would move a local price's weight by
     approved.findings[index].status = :approved
     change = kilograms(approved.chain(sale) else never) / kilograms(chain) - 1.0
     if change.abs() > 0.150001 and chain.all(leg => leg.source == sent.goods.market) {
-      expect listed.any(it => it.id == sent.id and it.comparison.surprise is not none)
+      expect listed.any(it => it.id == sent.id and it.comparison.flag is not none)
     }
   }
 }

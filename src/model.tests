@@ -239,7 +239,7 @@ pub fn Model.history(self, sales: [Sale]) -> List<(time.Date, Answer)> {
 // ## Beside the approved ones
 
 // The step that a market's findings make on `sent`'s day, from its measure to its unit.
-pub fn Model.usual(self, sent: Finding, market: Market) -> Leg? {
+pub fn Model.figure(self, sent: Finding, market: Market) -> Leg? {
   findings = @pool(Goods { ..sent.goods, market }, sent.day)
     .filter(it => it.goods.market == market and it.joins(sent.goods.measure, sent.unit))
   if findings.is_empty() { none } else { Leg { to: sent.unit, source: market, findings } }
@@ -247,26 +247,27 @@ pub fn Model.usual(self, sent: Finding, market: Market) -> Leg? {
 
 // For a weighing whose market has no step for it, the local chain that a price would have.
 pub fn Model.chain_beside(self, sent: Finding) -> List<Leg>? {
-  if sent.unit is not none or @usual(sent, sent.goods.market) is not none { return none }
+  if sent.unit is not none or @figure(sent, sent.goods.market) is not none { return none }
   chain = try @chain(Sale { id: "", goods: sent.goods, cost: 1, day: sent.day })
   if chain.all(leg => leg.source == sent.goods.market) { chain } else { none }
 }
 
-// How far it is from its own market's step or chain, if that's 15% or more either way.
-pub fn Model.surprise(self, sent: Finding) -> Text? {
-  legs: List<Leg> = @chain_beside(sent) else [try @usual(sent, sent.goods.market)]
+// By what percentage it's off its own market's step or chain, if that's 15 or more, and whether
+// it's above.
+pub fn Model.flag(self, sent: Finding) -> (Text, Bool)? {
+  legs: List<Leg> = @chain_beside(sent) else [try @figure(sent, sent.goods.market)]
   percent = carried(ratio(sent.amount.units, 10), legs)
   is_near = percent.top.compare(percent.bottom.mul_int(85)) > 0
     and percent.top.compare(percent.bottom.mul_int(115)) < 0
   if is_near { return none }
   excess = percent.nearest().sub_int(100)
-  if excess.sign() > 0 { "{excess}% above" } else { "{excess.neg()}% below" }
+  if excess.sign() > 0 { ("{excess}", true) } else { ("{excess.neg()}", false) }
 }
 
 pub fn Model.agrees(self, sent: Finding) -> Bool {
   sent.status is :waiting
-    and @usual(sent, sent.goods.market) is not none
-    and @surprise(sent) is none
+    and @figure(sent, sent.goods.market) is not none
+    and @flag(sent) is none
     and not sent.is_sent_again_unchanged()
 }
 

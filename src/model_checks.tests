@@ -95,11 +95,11 @@ pub fn expect_comparisons(model: Model, listed: [Unapproved]) {
   unapproved = model.findings.filter(it => it.status is :waiting | :sent_back)
   expect listed.map(it => it.id) == unapproved.map(it => it.id)
   for index, sent in unapproved {
-    Comparison { benchmarks, chain_weight, surprise, is_seasonal } = listed[index].comparison
-    legs = Market.all.filter_map(market => model.usual(sent, market))
-    expect benchmarks.map(it => it.market) == legs.map(leg => Text(leg.source.title))
+    Comparison { figures, chain_weight, flag, is_seasonal } = listed[index].comparison
+    legs = Market.all.filter_map(market => model.figure(sent, market))
+    expect figures.map(it => it.market) == legs.map(leg => Text(leg.source.title))
     for i, leg in legs {
-      expect ends_with_quantity(benchmarks[i].average, kilograms([leg]), sent.unit?.name else "kg")
+      expect ends_with_quantity(figures[i].quantity, kilograms([leg]), sent.unit?.name else "kg")
     }
 
     expect match (chain_weight, model.chain_beside(sent)) {
@@ -108,7 +108,7 @@ pub fn expect_comparisons(model: Model, listed: [Unapproved]) {
       else => false
     }
 
-    expect surprise == model.surprise(sent)
+    expect flag.map(it => (it.percent, it.is_above)) == model.flag(sent)
     expect listed[index].agrees == model.agrees(sent)
     expect is_seasonal != model.settings_on(sent).is_empty()
   }

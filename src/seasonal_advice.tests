@@ -92,7 +92,7 @@ test "a waiting measurement is set beside the figure for its own day, if there i
     }
 
     tab = yaw.open_tab(waiting)
-    expect tab.texts(css(".submission :is(.benchmarks, .alert)")) == [
+    expect tab.texts(css(".submission :is(.comparison, .alert)")) == [
       "Approved for that day: Makola 0.4 kg",
       "Approved for that day: Makola 1.2 kg",
       "That's 65% below the average in Makola.",

@@ -109,7 +109,7 @@ fn is_sent_again_unchanged(saved: Submission) -> Bool {
 pub fn agrees(pool: Pool, saved: Submission) -> Bool {
   saved.sent_back is none
     and not is_sent_again_unchanged(saved)
-    and comparison.is_near_usual(pool, saved.observation)
+    and comparison.matches_own_figure(pool, saved.observation)
 }
 
 export query count_for_me(user: User, db: State) -> Int {

@@ -24,7 +24,7 @@ test "a measurement is flagged, sent back, corrected and approved" {
 
     _ = team.submit("Ho Maize tin = 26 kg")
     (field, office) = (team.collector.open_tab(waiting), team.supervisor.open_tab(waiting))
-    expect office.texts(css(".benchmarks .badge")) == ["Ho 2.5 kg", "Wa 4 kg"]
+    expect office.texts(css(".comparison .badge")) == ["Ho 2.5 kg", "Wa 4 kg"]
     expect office.is_visible("That's 940% above the average in Ho.")
     expect office.texts(css("nav .badge")) == ["1"] and field.count(css("nav .badge")) == 0
     expect not field.is_visible("Approve") and not office.is_visible("Correct")
@@ -52,7 +52,7 @@ test "a count is flagged from 15% below one that was written the other way round
     _ = team.measure("Ho Maize tin = 0.025 sack")
     _ = (team.submit("Ho Maize sack = 34 tin"), team.submit("Ho Maize sack = 34.4 tin"))
     office = team.supervisor.open_tab(waiting)
-    expect office.texts(css(".benchmarks .badge")) == ["Ho 40 tins", "Ho 40 tins"]
+    expect office.texts(css(".comparison .badge")) == ["Ho 40 tins", "Ho 40 tins"]
     expect office.texts(css(".alert")) == ["That's 15% below the average in Ho."]
   })
 }
@@ -64,7 +64,7 @@ test "a count that matches the average isn't flagged for being written the other
     _ = (team.submit("Ho Maize sack = 50 tin"), team.submit("Ho Maize tin = 0.02 sack"))
     office = team.supervisor.open_tab(waiting)
     expect office.texts(css(".alert")) == []
-    expect office.texts(css(".benchmarks .badge")) == ["Ho 50 tins", "Ho 0.02 sacks"]
+    expect office.texts(css(".comparison .badge")) == ["Ho 50 tins", "Ho 0.02 sacks"]
   })
 }
 

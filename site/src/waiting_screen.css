@@ -2,6 +2,6 @@
 .submission > .stack { --gap: .6rem; flex: 1 1 22rem; overflow-wrap: anywhere }
 /* The look keeps a paragraph short, which would make the flag narrower than the remarks. */
 .submission .alert { max-width: none }
-.benchmarks { display: flex; flex-wrap: wrap; align-items: center; gap: .35rem; color: var(--muted-foreground) }
-.benchmarks .badge { margin: 0 }
+.comparison { display: flex; flex-wrap: wrap; align-items: center; gap: .35rem; color: var(--muted-foreground) }
+.comparison .badge { margin: 0 }
 .remark { display: grid; gap: .15rem; overflow-wrap: anywhere }

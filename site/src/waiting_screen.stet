@@ -2,7 +2,7 @@
 import locale
 import ../../share/catalog { Catalog }
 import ../../src/account
-import ../../src/comparison { Comparison }
+import ../../src/comparison { Comparison, Flag }
 import ../../src/lists
 import ../../src/submissions { RemarkOn, Unapproved }
 import ./approve_agreeing { ApproveAgreeing }
@@ -59,7 +59,7 @@ view SubmissionCard(
       </hgroup>
       if not @observation.note.is_blank() { <p class="note">{@observation.note}</p> }
       if not submission.renames.is_empty() { <p><Renames renames={submission.renames}/></p> }
-      <Benchmarks comparison={submission.comparison} market={submission.names.market}/>
+      <ComparisonLines comparison={submission.comparison} market={submission.names.market}/>
       for i, shown in submission.remarks key i {
         is_open = submission.is_sent_back and i == submission.remarks.size - 1
         <RemarkNotice shown={shown} is_open={is_open}/>
@@ -97,23 +97,26 @@ table introduction(is_empty: Bool, is_seasonal: Bool) -> Str {
   false | true  => "Approved for that day:"
 }
 
-view Benchmarks(comparison: Comparison, market: Str) {
-  Comparison { benchmarks, chain_weight, surprise, is_seasonal } = comparison
+view ComparisonLines(comparison: Comparison, market: Str) {
+  Comparison { figures, chain_weight, flag, is_seasonal } = comparison
 
-  if not benchmarks.is_empty() or chain_weight is none {
-    <p class="benchmarks">
-      {introduction(benchmarks.is_empty(), is_seasonal)}
-      for benchmark in benchmarks key benchmark.market {
-        <span class="badge" class.success={benchmark.market == market}>
-          "{benchmark.market} {benchmark.average}"
+  if not figures.is_empty() or chain_weight is none {
+    <p class="comparison">
+      {introduction(figures.is_empty(), is_seasonal)}
+      for figure in figures key figure.market {
+        <span class="badge" class.success={figure.market == market}>
+          "{figure.market} {figure.quantity}"
         </span>
       }
     </p>
   }
   if chain_weight is some(weight) {
-    <p class="benchmarks">"{market}'s other measurements make it {weight}."</p>
+    <p class="comparison">"{market}'s other measurements make it {weight}."</p>
   }
-  if surprise is some(how_far) {
-    <p class="alert warning">"That's {how_far} {chain_weight else "the average in {market}"}."</p>
+  if flag is some(Flag { percent, is_above }) {
+    side = if is_above { "above" } else { "below" }
+    <p class="alert warning">
+      "That's {percent}% {side} {chain_weight else "the average in {market}"}."
+    </p>
   }
 }
