@@ -97,13 +97,18 @@ fn matching(db: State, query: Query) -> List<PriceRow> {
     saved = stored.value()
     if not sieve.allows_subject(saved.quote.subject) { continue }
     row = describe(db, edit scale, stored.key(), saved)
-    if sieve.allows_kind(row.mark.name) and sieve.finds(row.names, row.collector, row.note) {
+    if sieve.allows_status(row.mark.name) and sieve.finds(() => searched_text(row)) {
       rows.push(row)
     }
   }
 
   sort(edit rows, query.order("-day"))
   rows
+}
+
+fn searched_text(row: PriceRow) -> Text {
+  Names { market, crop, measure } = row.names
+  "{market} {crop} {measure} {row.collector} {row.note}"
 }
 
 fn describe(db: State, edit scale: Scale, id: Str, saved: Price) -> PriceRow {

@@ -13,7 +13,7 @@ import ./account
 import ./book { CropPrices }
 import ./borrowing { Borrower }
 import ./lists
-import ./measurements { Approved }
+import ./measurements { Approved, MeasurementRow }
 import ./price_list { PriceRow }
 import ./rates { Rate }
 import ./renames { Renaming }
@@ -51,7 +51,7 @@ data Replies {
   prices: Outcome<ServerPage<PriceRow>>,
   latest_prices: Outcome<List<PriceRow>>,
   sheet: Outcome<Text>,
-  measurements: Outcome<ServerPage<Approved>>,
+  measurements: Outcome<ServerPage<MeasurementRow>>,
   measurement: Outcome<Approved>,
   figure: Rate?,
 }

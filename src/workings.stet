@@ -93,8 +93,6 @@ fn describe_link(db: State, step: Step, quote: Quote) -> Link {
     finding: wording.figure(db, step.batch.figure),
     lender: step.hop.lender_id.map(id => wording.name_of(db, id)),
     days_after: if is_seasonal { step.batch.last_day_number - number_of(quote.day) } else { none },
-    measurements: step.batch.evidence.map(
-      ((id, saved)) => measurements.describe_in_full(db, id, saved)
-    ),
+    measurements: step.batch.evidence.map(((id, saved)) => measurements.describe(db, id, saved)),
   }
 }

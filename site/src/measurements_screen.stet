@@ -3,7 +3,7 @@ import locale
 import extra/data_table { Column, FilterOption, Query }
 import ../../share/catalog { Catalog }
 import ../../src/lists
-import ../../src/measurements { Approved }
+import ../../src/measurements { MeasurementRow }
 import ./layout { Measuring }
 import ./parts { filter_options }
 
@@ -71,17 +71,17 @@ view MeasurementsScreen(
   </data_table.DataTable>
 }
 
-view MeasurementCell(row: Approved, field: Str) {
+view MeasurementCell(row: MeasurementRow, field: Str) {
   match field {
     "finding" => <a class="row-link" href="/measurements/{row.id}">{row.finding}</a>
     "crop" => "{row.names.crop}"
     "market" => "{row.names.market}"
     "day" => "{locale.date(row.day)}"
     "collector" => "{row.collector}"
-    else => if row.retired is none {
-      <span class="status success">"In force"</span>
-    } else {
+    else => if row.is_retired {
       <span class="status">"Retired"</span>
+    } else {
+      <span class="status success">"In force"</span>
     }
   }
 }
