@@ -1,11 +1,11 @@
 // Every measurement that has been approved. The server does the paging.
 import locale
-import extra/data_table { Column, FilterOption, Query }
+import extra/data_table { Column, FilterOption }
 import ../../share/catalog { Catalog }
 import ../../src/lists
 import ../../src/measurements { MeasurementRow }
 import ./layout { Measuring }
-import ./parts { filter_options }
+import ./parts { filter_options, query_of }
 
 fn columns_for(catalog: Catalog) -> List<Column> {
   statuses = [
@@ -37,21 +37,10 @@ view MeasurementsScreen(
   edit page_size: Int = 25,
 ) at "/measurements" in Measuring {
   live catalog = await Server.lists.all()
-  live query = Query {
-    search: @search,
-    filter: @filter,
-    sort: @sort,
-    page: @page,
-    page_size: @page_size,
-  }
 
-  live found = await Server.measurements.page(Query {
-    search: @search,
-    filter: @filter,
-    sort: @sort,
-    page: @page,
-    page_size: @page_size,
-  })
+  // An awaited call can only use the screen's parameters, so it can't be given `@query`.
+  live query = query_of(@search, @filter, @sort, @page, @page_size)
+  live found = await Server.measurements.page(query_of(@search, @filter, @sort, @page, @page_size))
 
   live columns = columns_for(@catalog)
   live table = data_table.table(

@@ -1,7 +1,7 @@
 // Small pieces that several screens show.
 import locale
 import time
-import extra/data_table { FilterOption }
+import extra/data_table { FilterOption, Query }
 import ../../share/catalog { Entry }
 import ../../share/marks { Mark }
 import ../../share/records { Cedis }
@@ -17,6 +17,11 @@ pub fn short_day(day: time.Date) -> Text {
 
 pub fn filter_options(entries: [Entry]) -> List<FilterOption> {
   entries.map(entry => FilterOption { value: entry.id, label: entry.name })
+}
+
+// What a table's address asks for.
+pub fn query_of(search: Str, filter: Str, sort: Str, page: Int, page_size: Int) -> Query {
+  Query { search, filter, sort, page, page_size }
 }
 
 table tone_of(mark: Mark) -> Literal {

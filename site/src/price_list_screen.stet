@@ -8,7 +8,7 @@ import ../../share/marks { Mark }
 import ../../src/lists
 import ../../src/price_list { PriceRow }
 import ./layout { Shell }
-import ./parts { SourceBadge, cedis, filter_options }
+import ./parts { SourceBadge, cedis, filter_options, query_of }
 
 fn columns_for(catalog: Catalog) -> List<Column> {
   chain_kinds = Mark.all.map(mark => FilterOption { value: mark.name, label: mark.label })
@@ -37,21 +37,10 @@ view PriceListScreen(
   edit page_size: Int = 25,
 ) at "/prices" in Shell {
   live catalog = await Server.lists.all()
-  live query = Query {
-    search: @search,
-    filter: @filter,
-    sort: @sort,
-    page: @page,
-    page_size: @page_size,
-  }
 
-  live found = await Server.price_list.page(Query {
-    search: @search,
-    filter: @filter,
-    sort: @sort,
-    page: @page,
-    page_size: @page_size,
-  })
+  // An awaited call can only use the screen's parameters, so it can't be given `@query`.
+  live query = query_of(@search, @filter, @sort, @page, @page_size)
+  live found = await Server.price_list.page(query_of(@search, @filter, @sort, @page, @page_size))
 
   live columns = columns_for(@catalog)
   live table = data_table.table(
