@@ -3,14 +3,11 @@
 
 blank_names.zip is the data folder that commit d43b786 wrote. Esi supervises.
 """
-import pathlib, tempfile, zipfile
-from built_server import Client, refusal_of, running_server
+from built_server import refusal_of, running_server, signed_in, unpacked
 
-with tempfile.TemporaryDirectory() as data:
-    zipfile.ZipFile(pathlib.Path(__file__).with_suffix(".zip")).extractall(data)
+with unpacked("blank_names.zip") as data:
     with running_server({"DATA": data}):
-        esi = Client()
-        esi.call("account/sign_in", email="esi@example.com", password="a-password")
+        esi = signed_in("esi@example.com")
         lists = esi.call("lists/all")
         ids = {it["name"]: it["id"] for it in lists["crops"] + lists["markets"]}
         assert set(ids) == {"Maize", "Maize\u2800", "Maize\x01", "\u2800"}

@@ -1,7 +1,8 @@
 """Starts the built server for a script, and calls it as the page does."""
-import contextlib, http.client, json, os, pathlib, re, subprocess, tempfile, time
+import contextlib, http.client, json, os, pathlib, re, subprocess, tempfile, time, zipfile
 
 PORT = int(os.environ["PORT"])
+PASSWORD = "a-password"
 
 
 class Refused(Exception):
@@ -36,6 +37,27 @@ class Client:
         if cookies := reply.headers.get_all("set-cookie"):
             self.cookie = "; ".join(cookie.split(";")[0] for cookie in cookies)
         return json.loads(body or "null")
+
+    def timed(self, export, tries=1, **arguments):
+        """Returns the reply, and the fewest seconds that a try took. It prints those too."""
+        times = []
+        for _ in range(tries):
+            start = time.monotonic()
+            reply = self.call(export, **arguments)
+            times.append(time.monotonic() - start)
+        print(f"{export} {arguments!s:.32}: {min(times):.3f} s")
+        return reply, min(times)
+
+    def measure(self, observation):
+        """Sends in a measurement and approves it, as a supervisor can."""
+        sent_id = self.call("submissions/submit", observation=observation)
+        self.call("review/approve", id=sent_id, seen={"observation": observation, "remark_count": 0})
+
+
+def signed_in(email, password=PASSWORD):
+    client = Client()
+    client.call("account/sign_in", email=email, password=password)
+    return client
 
 
 class Server:
@@ -73,3 +95,20 @@ def running_server(settings):
         finally:
             process.kill()
             process.wait()
+
+
+@contextlib.contextmanager
+def new_book(settings={}):
+    """Runs it with Ghana's usual lists. Gives its supervisor, and those lists."""
+    with running_server({**settings, "ADMIN_EMAIL": "esi@example.com", "ADMIN_PASSWORD": PASSWORD}):
+        esi = signed_in("esi@example.com")
+        esi.call("lists/add_usual")
+        yield esi, esi.call("lists/all")
+
+
+@contextlib.contextmanager
+def unpacked(zip_name):
+    """Gives a copy of a data folder that's kept in test/."""
+    with tempfile.TemporaryDirectory() as data:
+        zipfile.ZipFile(pathlib.Path(__file__).with_name(zip_name)).extractall(data)
+        yield data

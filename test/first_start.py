@@ -5,21 +5,13 @@ Only `stet test --thorough --scripts` gives this the build that README.md makes.
 it gets a development build, which prints its mail even with no mail settings.
 """
 import pathlib, re, urllib.request
-from built_server import Client, refusal_of, running_server
-
-PASSWORD = "a-password"
+from built_server import PASSWORD, Client, refusal_of, running_server, signed_in
 
 
 def settings_in_readme():
     readme = (pathlib.Path(__file__).resolve().parents[1] / "README.md").read_text("utf-8")
     [words] = re.findall(r"^    (.*) tmp/main\b", readme, re.MULTILINE)
     return dict(word.split("=") for word in words.replace("…", PASSWORD).split())
-
-
-def signed_in(email):
-    client = Client()
-    client.call("account/sign_in", email=email, password=PASSWORD)
-    return client
 
 
 def first_line_of_mail(server, email):

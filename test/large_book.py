@@ -1,25 +1,12 @@
 #!/usr/bin/env python3
 """Fills the built server with a few years of work, checks its answers, and prints their times."""
-import datetime, itertools, time
+import datetime, itertools
 from concurrent.futures import ThreadPoolExecutor
-from built_server import Client, refusal_of, running_server
+from built_server import new_book, refusal_of
 
 WEEKS = 150
 WEIGHINGS_OF_A_TIN = 20
 LONGEST_QUERY = 20_000
-
-
-class TimingClient(Client):
-    def seconds(self, export, **arguments):
-        start = time.monotonic()
-        self.call(export, **arguments)
-        return time.monotonic() - start
-
-    def timed(self, export, **arguments):
-        start = time.monotonic()
-        result = self.call(export, **arguments)
-        print(f"{export}: {time.monotonic() - start:.3f} s")
-        return result
 
 
 def fill(client, tin, sack):
@@ -27,9 +14,7 @@ def fill(client, tin, sack):
     findings = [(tin, ("2.4", "2.6")[i % 2], "kilogram") for i in range(WEIGHINGS_OF_A_TIN)]
     findings.append((sack, "40", {"measure": tin["measure_id"]}))
     for subject, amount, unit in findings:
-        found = {"subject": subject, "amount": amount, "unit": unit, "day": "2020-01-01", "note": ""}
-        seen = {"observation": found, "remark_count": 0}
-        client.call("review/approve", id=client.call("submissions/submit", observation=found), seen=seen)
+        client.measure({"subject": subject, "amount": amount, "unit": unit, "day": "2020-01-01", "note": ""})
     for week in range(WEEKS):
         day = datetime.date(2020, 1, 1) + datetime.timedelta(weeks=week)
         for subject, cost in [(tin, "15"), (sack, "600")]:
@@ -39,7 +24,6 @@ def fill(client, tin, sack):
 
 def check_no_slower(what, seconds, usual_seconds):
     """There's room here for a busy machine, but not for work that's repeated for every row."""
-    print(f"{what}: {seconds:.3f} s")
     assert seconds < 3 * usual_seconds + 2, f"{what} took {seconds:.1f} s, not {usual_seconds:.1f} s"
 
 
@@ -58,10 +42,10 @@ def check_long_queries(client):
         "sort": ["day," * 20_000, ",".join(numbers)],
     }
     for export in ("price_list/page", "price_list/sheet", "measurements/page"):
-        usual = client.seconds(export, query={})
+        _, usual = client.timed(export, query={})
         for field, texts in paddings.items():
             for text in texts:
-                padded = client.seconds(export, query={field: text[:LONGEST_QUERY]})
+                _, padded = client.timed(export, query={field: text[:LONGEST_QUERY]})
                 check_no_slower(f"{export} with {field}={text[:9]}…", padded, usual)
                 refusal = refusal_of(lambda: client.call(export, query={field: text}))
                 assert "That search or filter is too long." in refusal
@@ -95,20 +79,18 @@ def check_a_backlog(client, subjects):
         "submissions/count_for_me": {},
         "gaps/list": {},
     }
-    usual = {export: client.seconds(export, **arguments) for export, arguments in queries.items()}
+    usual = {export: client.timed(export, **arguments)[1] for export, arguments in queries.items()}
     weighing = {"amount": "2", "unit": "kilogram", "day": "2020-01-01", "note": ""}
     with ThreadPoolExecutor(8) as pool:
         observations = [{"subject": it, **weighing} for it in subjects]
         list(pool.map(lambda found: client.call("submissions/submit", observation=found), observations))
+    print("With a backlog:")
     for export, arguments in queries.items():
-        check_no_slower(f"{export} with a backlog", client.seconds(export, **arguments), usual[export])
+        _, seconds = client.timed(export, **arguments)
+        check_no_slower(f"{export} with a backlog", seconds, usual[export])
 
 
-with running_server({"ADMIN_EMAIL": "esi@example.com", "ADMIN_PASSWORD": "a-password"}):
-    client = TimingClient()
-    client.call("account/sign_in", email="esi@example.com", password="a-password")
-    client.call("lists/add_usual")
-    lists = client.call("lists/all")
+with new_book() as (client, lists):
     measure_ids = {entry["name"]: entry["id"] for entry in lists["measures"]}
     stalls = [
         [
@@ -121,12 +103,15 @@ with running_server({"ADMIN_EMAIL": "esi@example.com", "ADMIN_PASSWORD": "a-pass
         list(pool.map(lambda stall: fill(client, *stall), stalls))
 
     price_count = len(stalls) * WEEKS * 2
-    book = client.timed("book/overview", period="ever")
+    book, _ = client.timed("book/overview", period="ever")
     latest = [market["latest"]["rate"]["per_kg"] for crop in book for market in crop["markets"]]
     assert [float(price) for price in latest] == [6.0] * len(stalls)
-    assert client.timed("price_list/page", query={})["total"] == price_count
-    assert client.timed("price_list/page", query={"search": "sack"})["total"] == price_count / 2
-    assert client.timed("price_list/sheet", query={}).count(",6.00,local,") == price_count
-    assert client.timed("gaps/list") == []
+    table, _ = client.timed("price_list/page", query={})
+    sacks, _ = client.timed("price_list/page", query={"search": "sack"})
+    sheet, _ = client.timed("price_list/sheet", query={})
+    needs, _ = client.timed("gaps/list")
+    assert table["total"] == price_count and sacks["total"] == price_count / 2
+    assert sheet.count(",6.00,local,") == price_count
+    assert needs == []
     check_long_queries(client)
     check_a_backlog(client, add_a_survey(client, lists))

@@ -4,9 +4,9 @@
 Each has the longest note, so a list of them wouldn't fit in a request. A heap is seasonal, and was
 approved at 1 kg every 13 weeks. It's waiting at 1.1 kg for each week, but at 2 kg for the last.
 """
-import datetime, hashlib, itertools, json, tempfile, time
+import datetime, hashlib, itertools, json, tempfile
 from concurrent.futures import ThreadPoolExecutor
-from built_server import Client, running_server
+from built_server import new_book, running_server
 
 WEEKS = 156
 NOTE = "ɛ" * 300
@@ -20,9 +20,7 @@ def weighing(subject, amount, week):
 def fill(client, subject):
     for week in range(WEEKS):
         if week % 13 == 0:
-            found = weighing(subject, "1", week)
-            seen = {"observation": found, "remark_count": 0}
-            client.call("review/approve", id=client.call("submissions/submit", observation=found), seen=seen)
+            client.measure(weighing(subject, "1", week))
         amount = "2" if week == WEEKS - 1 else "1.1"
         client.call("submissions/submit", observation=weighing(subject, amount, week))
 
@@ -38,19 +36,8 @@ def fingerprint(weighings):
     return hashlib.sha256(json.dumps(rows, separators=(",", ":"), ensure_ascii=False).encode()).hexdigest()
 
 
-def timed(client, export, **arguments):
-    start = time.monotonic()
-    result = client.call(export, **arguments)
-    print(f"{export}: {time.monotonic() - start:.3f} s")
-    return result
-
-
 with tempfile.TemporaryDirectory() as data:
-    with running_server({"DATA": data, "ADMIN_EMAIL": "esi@example.com", "ADMIN_PASSWORD": "a-password"}):
-        client = Client()
-        client.call("account/sign_in", email="esi@example.com", password="a-password")
-        client.call("lists/add_usual")
-        lists = client.call("lists/all")
+    with new_book({"DATA": data}) as (client, lists):
         [heap_id] = [it["id"] for it in lists["measures"] if it["name"] == "heap"]
         for crop in lists["crops"]:
             client.call("seasons/add", crop_id=crop["id"], measure_id=heap_id, good_days=90)
@@ -61,8 +48,9 @@ with tempfile.TemporaryDirectory() as data:
         with ThreadPoolExecutor(8) as pool:
             list(pool.map(lambda subject: fill(client, subject), subjects))
 
-        agreeing = [it for it in timed(client, "submissions/list") if it["agrees"]]
-        count = timed(client, "review/approve_agreeing", seen=fingerprint(agreeing))
+        listed, _ = client.timed("submissions/list")
+        agreeing = [it for it in listed if it["agrees"]]
+        count, _ = client.timed("review/approve_agreeing", seen=fingerprint(agreeing))
         assert count == len(agreeing) == len(subjects) * (WEEKS - 1)
 
     # That server was killed, with no chance to tidy up.

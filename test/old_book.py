@@ -4,14 +4,7 @@
 old_book.zip is the data folder that commit 751f64f wrote. Esi supervises and Kofi Addo collects.
 His tin of maize in Ho is approved at 2.5 kg, sent back at 9 kg, and waiting at 3 kg.
 """
-import pathlib, tempfile, zipfile
-from built_server import Client, running_server
-
-
-def signed_in(email):
-    client = Client()
-    client.call("account/sign_in", email=email, password="a-password")
-    return client
+from built_server import running_server, signed_in, unpacked
 
 
 def remarks_on(measurement):
@@ -23,8 +16,7 @@ def remarks_on(measurement):
 
 ESIS_REMARK = ("Esi", "The scale was wet", "1 tin weighs 9 kg")
 
-with tempfile.TemporaryDirectory() as data:
-    zipfile.ZipFile(pathlib.Path(__file__).with_suffix(".zip")).extractall(data)
+with unpacked("old_book.zip") as data:
     with running_server({"DATA": data}):
         esi, kofi = signed_in("esi@example.com"), signed_in("kofi@example.com")
         [price] = kofi.call("price_list/page", query={})["rows"]

@@ -4,9 +4,9 @@
 Each week, each of nine crops is priced by the heap and the crate in eight markets, and its heap is
 weighed. Ho's heaps aren't weighed in the last year, and nor are Wa's. Only Ho may not borrow.
 """
-import datetime, itertools, time
+import datetime, itertools
 from concurrent.futures import ThreadPoolExecutor
-from built_server import Client, running_server
+from built_server import new_book
 
 WEEKS = 156
 WEEKS_OF_TWO_YEARS = 104
@@ -29,10 +29,8 @@ def rate_of(point):
     return float(point["rate"]["per_kg"]), point["rate"]["is_borrowed"]
 
 
-def measure(client, subject, amount, unit, week):
-    found = {"subject": subject, "amount": amount, "unit": unit, "day": day_of(week), "note": ""}
-    seen = {"observation": found, "remark_count": 0}
-    client.call("review/approve", id=client.call("submissions/submit", observation=found), seen=seen)
+def observation(subject, amount, unit, week):
+    return {"subject": subject, "amount": amount, "unit": unit, "day": day_of(week), "note": ""}
 
 
 def fill(client, market, crop, measure_ids):
@@ -42,9 +40,9 @@ def fill(client, market, crop, measure_ids):
     )
     for week in range(WEEKS):
         if week < WEEKS_OF_TWO_YEARS or market["name"] not in ("Ho", "Wa"):
-            measure(client, heap, WEIGHTS_AND_PRICES[week % 3][0], "kilogram", week)
+            client.measure(observation(heap, WEIGHTS_AND_PRICES[week % 3][0], "kilogram", week))
         if week % 13 == 0:
-            measure(client, crate, "60", {"measure": heap["measure_id"]}, week)
+            client.measure(observation(crate, "60", {"measure": heap["measure_id"]}, week))
         for subject, cost in [(heap, "10"), (crate, "600")]:
             quote = {"subject": subject, "cost": cost, "day": day_of(week), "note": ""}
             client.call("prices/record", quote=quote)
@@ -52,21 +50,12 @@ def fill(client, market, crop, measure_ids):
 
 def in_time(client, export, **arguments):
     """The other scripts run beside this one, so the best of three tries is what's judged."""
-    times = []
-    for _ in range(3):
-        start = time.monotonic()
-        result = client.call(export, **arguments)
-        times.append(time.monotonic() - start)
-    print(f"{export}: {min(times):.3f} to {max(times):.3f} s")
-    assert min(times) < SECONDS_ALLOWED, f"{export} took {min(times):.1f} s"
-    return result
+    reply, seconds = client.timed(export, tries=3, **arguments)
+    assert seconds < SECONDS_ALLOWED, f"{export} took {seconds:.1f} s"
+    return reply
 
 
-with running_server({"ADMIN_EMAIL": "esi@example.com", "ADMIN_PASSWORD": "a-password"}):
-    client = Client()
-    client.call("account/sign_in", email="esi@example.com", password="a-password")
-    client.call("lists/add_usual")
-    lists = client.call("lists/all")
+with new_book() as (client, lists):
     markets, crops = lists["markets"], lists["crops"]
     measure_ids = {entry["name"]: entry["id"] for entry in lists["measures"]}
     for crop in crops:
