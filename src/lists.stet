@@ -25,8 +25,9 @@ pub fn entries(db: State, kind: Kind) -> List<Entry> {
 
 export mutation add(user: User, edit db: State, edit tx: Tx, kind: Kind, name: Name) {
   access.check_supervisor(user, "change the lists")
-  id = tx.new_id()
-  db.listings.insert(id, unique_listing(db, id, kind, name))
+  (id, new_name) = (tx.new_id(), tidied(name))
+  check_name(db, id, kind, new_name)
+  db.listings.insert(id, Listing { kind, name: new_name })
 }
 
 // Gives a new book something to start from. A list that already has an entry is left alone.
@@ -62,9 +63,10 @@ export mutation rename(
 ) -> Name {
   access.check_supervisor(user, "change the lists")
   saved = db.listings.get(id) else fail calls.not_found("That has been removed from the list.")
-  new_name = unique_listing(db, id, saved.kind, name.over(saved.name)).name
+  new_name = tidied(name.over(saved.name))
   if new_name == saved.name { return new_name }
 
+  check_name(db, id, saved.kind, new_name)
   record = Rename { from: saved.name, to: new_name, supervisor_id: user.id, at: tx.now }
   db.listings.put(id, Listing { ..saved, name: new_name, renames: saved.renames + [record] })
   new_name
@@ -82,19 +84,20 @@ export mutation remove(user: User, edit db: State, seen: Seen<Entry>) {
   db.listings.remove(id)
 }
 
-// Tidies the spaces in a name, and refuses it if it shows nothing, or if anything else in its list
-// has it. A book may already have such a name, so neither Name nor the index can rule them out.
-fn unique_listing(db: State, id: Str, kind: Kind, typed: Name) -> Listing {
+// Leaves one space between its words, and none at either end.
+fn tidied(typed: Name) -> Name {
   words = unicode.trim(typed).words().list().map(word => Text(word))
-  name = Name.of(words.join(" ")) else fail calls.invalid("Enter a name.")
-  if db.listings.get(id)?.name == name { return Listing { kind, name } }
+  Name.of(words.join(" ")) else fail calls.invalid("Enter a name.")
+}
+
+// Refuses a new name for the entry `id` if it shows nothing, or if another in its list has it. An
+// old book may have such names, so neither Name nor the index can rule them out.
+fn check_name(db: State, id: Str, kind: Kind, name: Name) {
   if spelling(name).is_empty() { fail calls.invalid("Enter a name.") }
   others = entries(db, kind).filter(entry => entry.id != id)
   if others.first_where(other => spelling(other.name) == spelling(name)) is some(twin) {
     fail calls.invalid("There's already a {kind.name} called {twin.name}.")
   }
-
-  Listing { kind, name }
 }
 
 // What's left of a name without its capitals, its spaces or anything invisible.
@@ -107,11 +110,16 @@ fn spelling(name: Str) -> Text {
   unicode.name_key(visible)
 }
 
-// Unicode calls the blank Braille cell, the stand-in for an object and the null notehead symbols,
-// though they draw nothing.
+// These draw nothing, but Unicode counts them as ordinary symbols.
+const blank_symbols: [Char] = [
+  '\u{2800}',   // the blank Braille cell
+  '\u{fffc}',   // the stand-in for an object
+  '\u{1d159}',  // the null notehead
+]
+
 fn is_invisible(char: Char) -> Bool {
   char.is_space()
     or unicode.is_default_ignorable(char)
     or unicode.category(char) is :control | :format
-    or char is '\u{2800}' | '\u{fffc}' | '\u{1d159}'
+    or blank_symbols.has(char)
 }

@@ -105,7 +105,7 @@ fn blanks() -> List<Char> {
 test "no name is made of blanks alone" {
   for blank in blanks() {
     if Name.of("{blank} {blank}") is some(name) {
-      expect unique_listing(State {}, "first", :crop, name) fails _
+      expect check_name(State {}, "first", :crop, tidied(name)) fails _
     }
   }
 }
@@ -116,13 +116,14 @@ test "no space or invisible character makes a new name, wherever it is, and a le
   (before, after) = each(("", "kontomire"), ("KONTO", "mire"), ("Kontomire", ""))
   for blank in blanks() {
     name: Name = "{before}{blank}{after}"
-    expect unique_listing(db, "second", :crop, name) fails _
-    expect unique_listing(db, "first", :crop, name).kind == :crop
-    expect unique_listing(db, "second", :market, name).kind == :market
+    expect check_name(db, "second", :crop, tidied(name)) fails _
+    check_name(db, "first", :crop, tidied(name))
+    check_name(db, "second", :market, tidied(name))
   }
 
   for letter in "aɛɔé2\u{2801}".chars {
     name: Name = "{before}{letter}{after}"
-    expect unique_listing(db, "second", :crop, name).name == name
+    expect tidied(name) == name
+    check_name(db, "second", :crop, name)
   }
 }
