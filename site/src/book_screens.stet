@@ -5,7 +5,7 @@ import ../../src/account
 import ../../src/book { CropPrices, DayPrice, MarketPrices }
 import ./layout { Shell }
 import ./market_bars { BarKey, MarketBars }
-import ./parts { SourceBadge, cedis, short_day }
+import ./parts { MarkBadge, cedis, short_day }
 import ./trend_chart { TrendChart }
 
 view BookScreen(edit period: Period = :quarter) at "/" in Shell {
@@ -100,7 +100,7 @@ view Extreme(title: Str, market: Str, price: DayPrice) {
     <dd>{cedis(price.rate.per_kg)}</dd>
     <dd>{market}</dd>
     <dd>{short_day(price.day)}</dd>
-    if price.rate.is_borrowed { <dd><SourceBadge mark={:borrowed}/></dd> }
+    if price.rate.is_borrowed { <dd><MarkBadge mark={:borrowed}/></dd> }
   </div>
 }
 

@@ -3,7 +3,7 @@ import fields
 import extra/data_table
 import ../../share/marks { Mark }
 import ../../src/book { DayPrice, MarketPrices }
-import ./parts { SourceBadge, cedis, short_day }
+import ./parts { MarkBadge, cedis, short_day }
 
 data Point { price: DayPrice }
 
@@ -24,7 +24,7 @@ pub view HistoryTable(market: MarketPrices) {
       match field {
         "day" => "{short_day(point.price.day)}"
         "per_kg" => "{cedis(point.price.rate.per_kg)}"
-        else => <SourceBadge mark={Mark.of_figure(point.price.rate.is_borrowed)}/>
+        else => <MarkBadge mark={Mark.of_figure(point.price.rate.is_borrowed)}/>
       }
     }
   </data_table.Table>

@@ -6,6 +6,7 @@ import router
 import widgets/dialog
 import widgets/toasts
 import widgets/tooltips
+import ../../share/catalog { Entry }
 import ../../src/account
 import ../../src/submissions
 import ./section_tabs { SectionTabs, Tab }
@@ -118,3 +119,16 @@ pub view Settings(children: view()) in Shell {
 // An input and its label. If what's typed is refused, Stet puts the reason after the label, inside
 // the div.
 pub view Field(label: Str, ...input) {<div><label>{label} <input .../></label></div>}
+
+// The same, for choosing a market, a crop or a measure by its id.
+pub view Choice(label: Str, entries: [Entry], ...select) {
+  <div>
+    <label>
+      {label}
+      <select required ...>
+        <option value="">"Choose…"</option>
+        for entry in entries { <option value={entry.id}>{entry.name}</option> }
+      </select>
+    </label>
+  </div>
+}

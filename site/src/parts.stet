@@ -30,7 +30,7 @@ table tone_of(mark: Mark) -> Literal {
   :check_weight or :missing => "danger"
 }
 
-pub view SourceBadge(mark: Mark) { <span class="badge {tone_of(mark)}">{mark.label}</span> }
+pub view MarkBadge(mark: Mark) { <span class="badge {tone_of(mark)}">{mark.label}</span> }
 
 pub view Renames(renames: [Renaming]) {
   for i, it in renames key i {

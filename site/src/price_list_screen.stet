@@ -8,7 +8,7 @@ import ../../share/marks { Mark }
 import ../../src/lists
 import ../../src/price_list { PriceRow }
 import ./layout { Shell }
-import ./parts { SourceBadge, cedis, filter_options, query_of }
+import ./parts { MarkBadge, cedis, filter_options, query_of }
 
 fn columns_for(catalog: Catalog) -> List<Column> {
   chain_kinds = Mark.all.map(mark => FilterOption { value: mark.name, label: mark.label })
@@ -71,7 +71,7 @@ view PriceCell(row: PriceRow, field: Str) {
     "day" => "{locale.date(row.day)}"
     "cost" => "{cedis(row.cost)} per {row.names.measure}"
     "per_kg" => if row.rate is some(rate) { <strong>{cedis(rate.per_kg)}</strong> } else { "–" }
-    "chain" => <SourceBadge mark={row.mark}/>
+    "chain" => <MarkBadge mark={row.mark}/>
     else => "{row.collector}"
   }
 }

@@ -7,7 +7,7 @@ import ../../src/measurements { Approved }
 import ../../src/workings { Link, Working }
 import ./gap_advice { GapAdvice }
 import ./layout { Shell }
-import ./parts { Renames, SourceBadge, cedis }
+import ./parts { MarkBadge, Renames, cedis }
 import ./price_actions { PriceActions }
 
 view PriceScreen(id: Text) at "/prices/{id}" in Shell {
@@ -59,7 +59,7 @@ view Sum(working: Working) {
     <p class="answer">
       if working.rate is some(rate) {
         <strong>{cedis(rate.per_kg)}</strong>
-        <small>"per kilogram " <SourceBadge mark={Mark.of_figure(rate.is_borrowed)}/></small>
+        <small>"per kilogram " <MarkBadge mark={Mark.of_figure(rate.is_borrowed)}/></small>
       } else {
         <strong>"Not known"</strong>
         <small>"per kilogram"</small>

@@ -1,8 +1,8 @@
 // The fields of a record, which the forms for adding one and for correcting one share.
 import editing { Draft }
-import ../../share/catalog { Catalog, Entry }
+import ../../share/catalog { Catalog }
 import ../../share/records { Day, Observation, Quote, Subject }
-import ./layout { Field }
+import ./layout { Choice, Field }
 
 pub view QuoteFields(edit quote: Draft<Quote>, catalog: Catalog) {
   <SubjectFields subject={edit @quote.subject} day={edit @quote.day} catalog={catalog}/>
@@ -22,7 +22,7 @@ pub view ObservationFields(edit found: Draft<Observation>, catalog: Catalog) {
   if @found.unit.measure.is_on() {
     <div class="fields">
       <Field label="How many fill it" inputmode="decimal" value={edit @found.amount} required/>
-      <Choice label="Of which measure" entries={catalog.measures} id={edit @found.unit.measure}/>
+      <Choice label="Of which measure" entries={catalog.measures} value={edit @found.unit.measure}/>
     </div>
   } else {
     <Field
@@ -37,23 +37,11 @@ pub view ObservationFields(edit found: Draft<Observation>, catalog: Catalog) {
 
 view SubjectFields(edit subject: Draft<Subject>, edit day: Draft<Day>, catalog: Catalog) {
   <div class="fields">
-    <Choice label="Market" entries={catalog.markets} id={edit @subject.market_id}/>
+    <Choice label="Market" entries={catalog.markets} value={edit @subject.market_id}/>
     <Field label="Day" type="date" value={edit @day} required/>
   </div>
   <div class="fields">
-    <Choice label="Crop" entries={catalog.crops} id={edit @subject.crop_id}/>
-    <Choice label="Measure" entries={catalog.measures} id={edit @subject.measure_id}/>
-  </div>
-}
-
-view Choice(label: Str, entries: [Entry], edit id: Draft<Text>) {
-  <div>
-    <label>
-      {label}
-      <select value={edit @id} required>
-        <option value="">"Choose…"</option>
-        for entry in entries { <option value={entry.id}>{entry.name}</option> }
-      </select>
-    </label>
+    <Choice label="Crop" entries={catalog.crops} value={edit @subject.crop_id}/>
+    <Choice label="Measure" entries={catalog.measures} value={edit @subject.measure_id}/>
   </div>
 }

@@ -11,7 +11,7 @@ import ../../src/price_list { PriceRow }
 import ../../src/prices
 import ../../src/submissions
 import ./layout { Shell }
-import ./parts { Renames, SourceBadge, cedis, short_day }
+import ./parts { MarkBadge, Renames, cedis, short_day }
 import ./record_fields { ObservationFields, QuoteFields }
 import ./section_tabs { SectionTabs }
 import ./visit
@@ -83,7 +83,7 @@ view LatestPrice(row: PriceRow) {
       <small>"{cedis(row.cost)} per {row.names.measure} · {short_day(row.day)}"</small>
     </div>
     if row.rate is some(rate) { <strong class="number">"{cedis(rate.per_kg)}/kg"</strong> }
-    <SourceBadge mark={row.mark}/>
+    <MarkBadge mark={row.mark}/>
   </li>
 }
 

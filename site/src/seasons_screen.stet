@@ -6,11 +6,11 @@ import locale
 import extra/data_table
 import widgets/dialog
 import widgets/menus
-import ../../share/catalog { Catalog, Entry }
+import ../../share/catalog { Catalog }
 import ../../src/account
 import ../../src/lists
 import ../../src/seasons { Setting }
-import ./layout { Field, Settings }
+import ./layout { Choice, Field, Settings }
 
 view SeasonsScreen() at "/seasons" in Settings {
   live me = await Server.account.me()
@@ -113,16 +113,4 @@ view NewSettingForm(catalog: Catalog) {
     </div>
     <footer><button class="primary">"Make it seasonal"</button></footer>
   </form>
-}
-
-view Choice(label: Str, entries: [Entry], ...select) {
-  <div>
-    <label>
-      {label}
-      <select required ...>
-        <option value="">"Choose…"</option>
-        for entry in entries { <option value={entry.id}>{entry.name}</option> }
-      </select>
-    </label>
-  </div>
 }
