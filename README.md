@@ -1,23 +1,32 @@
 # Market Measures
 
-A price book for Ghana's food markets. Collectors record prices by the tin, heap or sack, and measure what those weigh or hold. A supervisor approves the measurements, and says which market may borrow from which. The app follows the shortest chain of measurements to a price per kilogram, shows the weighings behind it, and charts each crop across the markets. Where there's no chain, it names what's missing.
+Market Measures is a price book for Ghana's food markets. Food there sells by the tin, heap or sack, and those hold different amounts from place to place, so the quoted prices can't be compared. This web app turns each one into a price per kilogram, shows the weighings behind it, and charts each crop across the markets.
 
-A heap shrinks in the lean season. So in Settings, under Seasons, a supervisor can make a crop's measure seasonal. Each price then uses each market's nearest measurements of it, if they're within so many days.
+Collectors record prices, and measure what a tin weighs or how many tins fill a sack. A price counts at once, but a measurement waits until a supervisor approves it. Supervisors also say which market may borrow measurements from which. The app follows the shortest chain of measurements from the quoted measure to the kilogram, and always prefers a market's own. Where there's no chain, it names what's missing.
 
-Most weighings are close to the last. So on the Waiting screen, one button lets a supervisor approve all those that agree with their own market's figure, and leaves the odd ones to be looked at.
+NOTES.md has the rules in full.
 
-A price counts as soon as it's recorded, and only measurements wait for approval. A supervisor's own wait like any other, and they may approve those themselves.
+## A first price per kilogram
 
-NOTES.md has the rules.
-
-## Starting it
+In this folder, build the server and start it. The first build takes a few minutes.
 
     stet build
-    SMTP=log ADMIN_EMAIL=you@example.com ADMIN_PASSWORD=… tmp/main    # then open http://127.0.0.1:8080
+    SMTP=log ADMIN_EMAIL=you@example.com ADMIN_PASSWORD=a-password tmp/main
 
-The two ADMIN settings make the first supervisor, whose password needs at least 8 characters. Sign in, and in Settings list your markets, crops and measures, or start with Ghana's usual ones. Then invite your collectors. Anyone else can join as a reader. Supervisors can demote or disable each other, and only they can change anyone's name.
+It saves the book in the folder data/, and serves only your own machine. The two ADMIN settings make the first supervisor. For a real book, use your own address, and a password of at least 8 characters.
 
-Inviting and joining both need mail. With SMTP=log the server prints each mail and doesn't send it, so look in its output for a collector's link or a reader's code. With no SMTP at all, it refuses both. Started like this, it serves only your own machine. For other machines and real mail, see "Putting it online".
+1. Open http://127.0.0.1:8080, and sign in as `you@example.com` with the password `a-password`.
+2. Open **Settings**, and press **Start with Ghana's usual ones**. That lists some markets, crops and measures.
+3. Open **Record**. Choose the market Ho, the crop Maize and the measure tin. Enter a price of `20`, and press **Record price**. It's marked "Missing", since nobody has weighed a tin yet.
+4. Choose **A measurement**, which starts from the same tin. Enter `2.4` kilograms, and press **Send for approval**. Then send `2.6` in the same way.
+5. Open **Weighings**, and press **Approve** on each of the two. A supervisor's own measurements wait like any other, and they may approve them.
+6. Open **Prices**, and choose **Maize**. The screen shows GH₵20.00 ÷ 2.5 kg = **GH₵8.00** per kilogram. Below that are the two weighings, of 2.4 and 2.6 kg, each with who measured it and who approved it.
+
+## Going further
+
+- **Add people.** In Settings, under People, invite your collectors. Anyone else can join as a reader. Supervisors can demote or disable each other. Inviting and joining both need mail. With SMTP=log the server prints each mail and doesn't send it, so look in its output for a collector's link or a reader's code. With no SMTP at all, it refuses both.
+- **Allow for the seasons.** A heap shrinks in the lean season. So in Settings, under Seasons, a supervisor can make a crop's measure seasonal. Each price then uses each market's nearest measurements of it, if they're within so many days.
+- **Approve many at once.** Most weighings are close to the last. So on the Waiting screen, one button approves all those that agree with their own market's figure, and leaves the odd ones to be looked at.
 
 ## What it can't stop
 - **Renaming one crop as another.** Only a person can tell a spelling from another crop, so a supervisor can rename Maize to Yam, and its weighings then count as yam's. The same goes for markets and measures. Each rename is shown on the Lists screen, and on the measurements from that day or before. Any that were made before the app kept them are unknown.
@@ -33,92 +42,26 @@ Inviting and joining both need mail. With SMTP=log the server prints each mail a
 
 ## What's proved, and what's tested
 
-These limits go for all the proofs below:
-- All but one are about the server. The rest of the page is only tested, and so are signing in and who has which role.
-- They say what a change can't do, and not that it goes through. That people can do what they're allowed to is only tested.
-- They know a crop, a market, a measure or a person by its id, and not by the name that's shown. See "What it can't stop".
-- They take it for granted that Stet's store and libraries work as they say. They say nothing of a call that panics or runs out of memory or time.
+`stet prove` shows that the following hold for every input.
 
-**Proved for every change to the data** (src/state.stet and src/rules.stet):
-- Only a supervisor approves a measurement, and what's approved is just what its collector sent.
-- An approved measurement is never changed or deleted, except that a supervisor can retire it, once.
-- Only its collector writes a price, or the figures of an unapproved measurement. Only they or a supervisor can remove one.
-- Only a supervisor sends a measurement back. It can't then be approved until its collector, and nobody else, sends it again.
-- Until it's approved, withdrawn or discarded, each remark stays as it was, in order, with what the measurement said then.
-- An approval, a remark, a retirement, a permission to borrow or a seasonal setting is saved under the account of the supervisor who made it, with the time that they did.
-- No price or measurement is recorded for a day that hasn't come.
-- Only a supervisor changes the lists, or who may borrow from whom.
-- Only a supervisor makes, changes or removes a seasonal setting, and doing so changes no measurement.
-- A market, crop or measure only changes its name along with a record of the old name, the new one, the supervisor and the time. No rename is made up or changed, and they only go when their entry does.
-- Only a supervisor changes a person's name. All that anyone else can do is set their own first one.
+- **Only approved measurements count.** Only a supervisor approves one, and what's approved is just what its collector sent. It's never changed or deleted afterwards, except that a supervisor can retire it. An unapproved one makes no difference to any price per kilogram, to the charts or to the two tables, and the Waiting list only has it for its collector and the supervisors.
+- **Each record keeps its author.** Only its collector writes a price or an unapproved measurement. Only a supervisor changes the lists, the borrowing, the seasons or a name that a person already has. No entry on a list is renamed without a record, and a remark stays as it is while its measurement is unapproved.
+- **The right chain is chosen.** It uses only the price's own crop, and only its own market or those that it may borrow from. If there's such a chain, one is found. A local one always wins, and otherwise the shortest does.
+- **The seasons are kept apart.** Of a market's seasonal measurements of one thing, just those of the nearest day count, and only if that's within the setting's days of the price.
+- **The sum is exact.** A price per kilogram is the quoted price over that chain's weight, rounded once, and is given unless it's over a billion cedis. It's marked as borrowed just when another market made one of its measurements. The server sends that figure for the price's screen and its row in the table, and the screen gets just the measurements behind it. Each bar and point is an average of such figures, for one day in one market.
+- **The button approves just those that agree.** One agrees if it's waiting, wasn't sent again unchanged, and is less than 15% from its own market's figure. Any approval is refused unless the page sends the latest figures and number of remarks. For the button it sends a SHA-256 fingerprint, and two lists are taken never to share one.
 
-Which renames and remarks each screen shows is only tested.
+Those proofs are about the server. They don't say that a permitted change goes through, or cover a call that panics or runs out of memory or time. They know things by id and not by name, and they trust Stet's store and libraries. The sums also rest on a check, made on every call, that reducing a fraction leaves nothing over. Every change is checked to keep what's in use on its list.
 
-**Proved about approving** (src/review.stet, src/review_proofs.stet and src/comparison_proofs.stet):
-- "Approve the 68 that agree" only works for a supervisor.
-- A press that goes through approves every measurement that agreed just before it, and leaves every other as it was.
-- One agrees if it's waiting, wasn't sent again unchanged, and is less than 15% from its own market's figure. That figure is the exact average of the market's measurements of the same thing that count on its day. So a weighing that has only a chain beside it never agrees.
-- An approval, of one or of many, is refused unless the page sends each one's latest figures and number of remarks. For many, the page sends a SHA-256 fingerprint of them, and two lists are taken never to share one.
+One proof is about the page: when the Waiting screen takes in a new list, it notes each new measurement, and each change to another person's waiting one. That a note then stops a press is only tested.
 
-That doesn't prove that the supervisor has read those figures, since the Waiting screen updates by itself. So the page stops the first press after someone else's change. It's proved (site/src/changes.stet) that when the page takes in a new list, it notes each new measurement, and each change to another person's waiting one, and drops no such note from before. That a note stops the press, and lasts until it has, is only tested. The page can't note a change that was undone before it had it.
+Everything else is only tested. That includes:
 
-It's only tested that the fingerprint covers every field, that the flags and the numbers shown are right, and that a crash or a disk failure never leaves a press half done.
-
-**Proved about seasons** (src/pool_proofs.stet and src/seasons_proofs.stet):
-- Only approved, unretired measurements count. One that isn't seasonal counts for every day.
-- A seasonal one is good for a price if it was measured within its setting's days of it. If both its measures have a setting, the fewer days apply.
-- Of a market's good measurements of the same thing, just those of the nearest day count. Of two days equally near, the earlier wins.
-- A seasonal measurement that's too far from a price's day, in any market, has no effect on its price per kilogram, or on whether it's marked as local, borrowed or missing. Nor has another crop's setting.
-- Making, changing or removing a setting changes nothing else that's saved. That crop's prices per kilogram do follow it, past ones too.
-
-That the setting which is saved is the one that was typed is only tested, and so are the days that a working and the advice give.
-
-**Proved for the chain that's chosen,** whatever has been saved (src/conversion_proofs.stet and src/chains.stet):
-- It leads from the quoted measure to the kilogram.
-- Every measurement behind it counts for the price's day, and is of the same crop. Each is the market's own, or from a market that it may borrow from.
-- Each step has all such measurements that one market made between its two units, and none of them twice.
-- The search ends. If such measurements make any chain, one is found.
-- If there's a local chain, a shortest local one is chosen. If not, a shortest of all is chosen, and none as short borrows less.
-
-**Proved for a price per kilogram** (src/rates.stet and src/arithmetic_proofs.stet):
-- It's the quoted price over the weight that the chain for its own market, crop, measure and day gives. That weight is the exact product of each step's average, and the price is rounded once, with halves going up.
-- There's no figure just when there's no chain, or it would be over a billion cedis.
-- It's marked as borrowed just when another market made one of the measurements behind it.
-- The averages and weights that a query remembers never change an answer.
-
-**Proved for what the server sends** (src/workings.stet, src/price_list.stet and src/book_proofs.stet):
-- A price's screen, and each row of the table, gets that price's own figure, and whether it's borrowed.
-- The screen lists just the measurements behind each step. What it says of each, such as its weight, its collector, its approver and the market that lent it, is only tested.
-- A row of the table is "Missing" just when it has no chain, and "Check weight" just when it has a chain but no figure. That the filter and the bars call it the same is only tested.
-- Each bar and point is the average of such figures, for one day's prices of that crop in that market. It's marked as borrowed just when one of them is. Finding the period's prices is only tested, and so are that a bar has the latest day, and which measures are "not weighed".
-
-It's only tested that no row, market or day is left out, and that the download writes the rows correctly.
-
-**Proved about unapproved measurements** (src/privacy.stet, src/submissions.stet and src/access.stet):
-- They make no difference to any price per kilogram, or to the charts, the tables, the download, the lists, the renames, the borrowing or the seasons.
-- Except to check and file it as it's saved, the server only opens one for its collector or a supervisor. Anyone else who looks it up by its id is refused just as if it didn't exist.
-- Only a supervisor's Waiting list has other people's measurements, or any email address.
-- The count beside Weighings is never more than the user may see.
-
-It's only tested that the Waiting list leaves none out, and that the other replies give nothing away, such as the advice about what's missing and the refusals of changes. Nothing covers how long a reply takes. An id shows when its record was made, and how many others were made before it in that millisecond.
-
-**Checked as it runs:**
-- On every change: a price, a measurement or a remark is about a market, a crop and measures that are on the lists, borrowing is between two listed markets, a setting is for a listed crop and measure, and none of those can be removed.
-- On every sum: reducing a fraction leaves nothing over. The proof of the sums rests on that.
-
-**Only tested:**
-- Against a slow, plain model (src/model.tests), on thousands of drawn books: the other ties between chains, the advice about what's missing and which prices it holds up, the averages, the chain's weight and the flags beside a waiting measurement, which ones the list says agree, and that a price's screen, the table, the download and the charts all agree. The real server's prices, charts, advice and remarks are compared with it too, after drawn approvals, singly and in one go, retirements, corrections, restarts and changes to the borrowing and the seasons.
-- That a visitor is refused everything but joining, signing in and resetting a password, and that no other reply gives an email address to anyone but a supervisor.
-- That someone else's change isn't approved before a warning, in drawn sittings at the Waiting screen (src/drawn_sittings.tests).
-- That a decision is refused if its screen was out of date.
-- That a name can't be listed twice with other spacing or invisible characters, and that a book which already has such names still opens (test/blank_names.py).
-- That neither a long search nor a backlog of waiting measurements slows the book (test/large_book.py).
-- That Book, Prices and Missing each answer within two seconds, with three years of weekly prices and seasonal weighings (test/seasonal_book.py).
-- That one press approves three years of weekly weighings, 11,160 of them (test/long_backlog.py).
-- Accounts and roles, people acting at once, lost replies, restarts and crashes.
-- The rest of the page, including where each bar and point is drawn, the tables' sorting and filters, and that an unsent record is kept under its own day.
-- That a book from before renames, earlier remarks and seasons were kept still opens (test/old_book.py). Once it has any of them, the older server won't start on it.
-- "Starting it", on the built server, as far as a collector and a reader signing in (test/first_start.py).
+- signing in, who has which role, and that the other replies give away no email address or unapproved measurement. Nothing covers what a reply's timing or a record's id gives away.
+- the other ties between chains, the advice about what's missing, the flags, and the download. These are compared with a slow, plain model (src/model.tests) on drawn books.
+- that no row, market or day is left out, that a chart has its period's prices, that the fingerprint covers every field, and all that the page shows.
+- people acting at once, lost replies, restarts and crashes, and that a press is never left half done.
+- the example above, speed with three years of records, and opening books that older servers saved. Once a book has a rename, an earlier remark or a season, a server from before those won't start on it.
 
 ## Working on it
 
@@ -129,6 +72,8 @@ It's only tested that the Waiting list leaves none out, and that the other repli
 
 - src/ is the server. Start with state.stet, which has the data, and access.stet, which says who may do what. A price per kilogram comes from pools.stet, chains.stet, conversion.stet, arithmetic.stet and rates.stet, in that order.
 - site/ is the page, which starts in site/src/app.stet. share/ has the types that both sides use.
+- Each claim is beside the code that it's about, or in src/*_proofs.stet. The rules for every change are in src/state.stet and src/rules.stet, and those for unapproved measurements in src/privacy.stet.
+- The scenes are in src/*.tests, and the scripts in test/ run the built server.
 - src/busy_team.tests has three months of made-up data, for screenshots.
 - Prices per kilogram aren't saved, but worked out for each query. With the 21,600 prices in test/large_book.py, the queries that read them all took about a tenth of a second. With 3,600 gaps in 50 more markets, the list of what's missing took a quarter of a second. A crop with a seasonal measure needs a chain for each price, so with the 22,464 in test/seasonal_book.py they took up to half a second.
 - Approving the 11,160 in test/long_backlog.py took half a second, and 37,000 took two seconds. Other changes wait meanwhile. With 93,000, the press ran out of a request's memory and approved none.

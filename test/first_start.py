@@ -1,5 +1,5 @@
 #!/usr/bin/env python3
-"""Follows "Starting it" in README.md on the built server, with the settings that it shows.
+"""Starts the built server with the settings that README.md shows, and adds people as it says.
 
 Only `stet test --thorough --scripts` gives this the build that README.md makes. Without --thorough
 it gets a development build, which prints its mail even with no mail settings.
@@ -11,7 +11,7 @@ from built_server import PASSWORD, Client, refusal_of, running_server, signed_in
 def settings_in_readme():
     readme = (pathlib.Path(__file__).resolve().parents[1] / "README.md").read_text("utf-8")
     [words] = re.findall(r"^    (.*) tmp/main\b", readme, re.MULTILINE)
-    return dict(word.split("=") for word in words.replace("…", PASSWORD).split())
+    return dict(word.split("=") for word in words.split())
 
 
 def first_line_of_mail(server, email):
@@ -51,12 +51,12 @@ def check_that_a_reader_can_read(server):
 
 settings = settings_in_readme()
 with running_server(settings) as server:
-    check_that_a_collector_can_work(server, signed_in(settings["ADMIN_EMAIL"]))
+    check_that_a_collector_can_work(server, signed_in(settings["ADMIN_EMAIL"], settings["ADMIN_PASSWORD"]))
     check_that_a_reader_can_read(server)
 
 # README.md also says what happens without SMTP. MAIL_FROM makes a development build do the same.
 del settings["SMTP"]
 with running_server({**settings, "MAIL_FROM": "app@example.com"}):
-    supervisor = signed_in(settings["ADMIN_EMAIL"])
+    supervisor = signed_in(settings["ADMIN_EMAIL"], settings["ADMIN_PASSWORD"])
     assert "This site can't send email yet." in refusal_of(lambda: invite_ama(supervisor))
     assert "This site can't send email yet." in refusal_of(join_as_abena)
