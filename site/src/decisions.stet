@@ -51,8 +51,12 @@ pub helper decisions_on(unapproved: [Unapproved]) {
 
   // Returns how many were approved.
   pub fn approve_agreeing(readings: List<(Text, Reading)>) -> Int {
-    seen: Text =
-      if @changes.stops_button() { refused_fingerprint } else { fingerprint.of(readings) }
+    seen: Text = if @changes.stops_button() {
+      refused_fingerprint
+    } else {
+      fingerprint.of(readings)
+    }
+
     ids = readings.map(it => it.0)
 
     // allow(unchecked-edit): `changes` has followed every refresh.
